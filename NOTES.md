@@ -1,0 +1,38 @@
+# Notes
+
+## Open questions
+- **May a release lead pledge?** The brief says that only a maintainer can, so a lead can't. Someone who does both jobs needs an account for each.
+- **What happens to the pledges of someone who has left?** Nobody else may withdraw them, but counting them would hide real gaps. So they stay on record, marked as lapsed, and cover nothing from the month in which their maker was disabled or given another role. They count again if that person comes back as a maintainer.
+- **Does an edition have a first month?** The brief gives it only a last one. So a version is carried alone from the month after upstream stops, even if that's before the edition came out.
+
+## Rules that must always hold
+| Who | May see | May do |
+|-|-|-|
+| A stranger | Nothing | Nothing. People join by a lead's invitation |
+| An observer | The whole plan, its history, and previews | Change nothing in the plan |
+| A maintainer | The same | List, edit and remove package versions. Make and withdraw their own pledges |
+| A release lead | The same, and people's email addresses | List, edit and remove package versions. Add, rename, extend, shorten and remove editions. Invite people, give roles and disable accounts |
+
+- We carry a version alone from the month after upstream stops through the last month promised for any edition that has it.
+- A version counts once a month, however many editions share it, and however many people pledge it.
+- A package version is listed only once.
+- A gap is a month that we carry alone and that nobody has pledged.
+- Only a maintainer can make a pledge, and only in their own name.
+- Nobody else can change or withdraw my pledge, not even by removing its version or an edition.
+- My pledge never gets longer, and never moves to another version. Extending an edition doesn't touch it.
+- I can pledge only months that we carry alone, and that haven't passed.
+- Only a release lead can change an edition, and a preview changes nothing.
+- The history is never edited.
+
+## Other rules that a user would notice
+- Months are those of UTC, from January 1990 to December 2099. The present month hasn't passed.
+- Totals and lists of gaps count from the present month on. A version's own page shows its past months too.
+- An edition can't be given a last month that has passed, though one that has ended can be extended.
+- A promise isn't changed if the gaps that it would open or close differ from those that the lead was shown.
+- Names that differ only in capitals or spacing are the same name, for editions and for package versions.
+- Two maintainers may pledge the same month, but nobody may pledge a month of a version twice.
+- Withdrawing a pledge that has begun keeps the months that have passed. One that's over can't be withdrawn.
+- If upstream carries on for longer, or an edition is shortened or removed, pledges stay as they were made. Their spare months cover nothing until they're needed again.
+- A version that has any pledge on record can't be removed, but it can be taken out of every edition.
+- Removing an edition keeps its package versions.
+- A pasted list is added whole or not at all. It never changes the upstream date of a version that's already listed.
