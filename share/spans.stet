@@ -1,0 +1,73 @@
+// Stretches of months, and what's left of one when others are taken out of it.
+import ./months { Month }
+
+// Both ends are included.
+pub data Span { first: Month, last: Month } where first <= last
+
+// Returns none if there are no such months.
+pub fn between(first: Month, last: Month) -> Span? {
+  if first <= last { Span { first, last } } else { none }
+}
+
+pub fn Span.has(self, month: Month) -> Bool { @first <= month <= @last }
+pub fn Span.length(self) -> Int { Int(@last) - Int(@first) + 1 }
+
+pub fn Span.overlap(self, other: Span) -> Span? {
+  between(max(@first, other.first), min(@last, other.last))
+}
+
+// The part of it from `month` on.
+pub fn Span.since(self, month: Month) -> Span? { between(max(@first, month), @last) }
+
+// The rest of it.
+pub fn Span.before(self, month: Month) -> Span? { between(@first, min(@last, try month.plus(-1))) }
+
+// Such as "Mar 2027 – Jun 2028", or just "Mar 2027".
+pub fn Span.label(self) -> Text {
+  if @first == @last { @first.label() } else { "{@first.label()} – {@last.label()}" }
+}
+
+pub fn cover(spans: [Span], month: Month) -> Bool { spans.any(span => span.has(month)) }
+pub fn total_length(spans: [Span]) -> Int { spans.sum(span => span.length()) }
+
+// Spans like these share no month, so adding up their lengths counts each month once.
+pub spec fn are_in_order_and_apart(spans: [Span]) -> Bool {
+  every i in 1..spans.size { Int(spans[i - 1].last) + 1 < Int(spans[i].first) }
+}
+
+// Returns the stretches of it that none of `others` has. Those may overlap, and be in any order.
+pub fn Span.without(self, others: [Span]) -> List<Span> {
+  claim every month: Month {
+    cover(result, month) == (@has(month) and not cover(others, month))
+  }
+
+  claim are_in_order_and_apart(result)
+
+  var left = List<Span>()
+  for number in Int(@first)..=Int(@last) {
+    invariant every span in left { Int(span.last) < number }
+    invariant are_in_order_and_apart(left)
+    invariant every done: Month {
+      cover(left, done) == (@first <= done and Int(done) < number and not cover(others, done))
+    }
+
+    month = Month(number)
+    if not cover(others, month) { add_month(edit left, month) }
+  }
+
+  left
+}
+
+fn add_month(edit spans: List<Span>, month: Month) {
+  proved require are_in_order_and_apart(spans) and every span in spans { span.last < month }
+  claim are_in_order_and_apart(spans) and every span in spans { span.last <= month }
+  claim every other: Month {
+    cover(spans, other) == (cover(old spans, other) or other == month)
+  }
+
+  if spans.last() is some(latest) and Int(latest.last) + 1 == Int(month) {
+    spans[spans.size - 1] = Span { first: latest.first, last: month }
+  } else {
+    spans.push(Span { first: month, last: month })
+  }
+}
