@@ -1,11 +1,47 @@
-// The plan, as the server sends it to the page.
+// The plan, as the server sends it to the page. coverage.stet works out what follows from it.
 import ./months { Month }
+import ./spans { Span }
 
 // A form shows the message that follows each `where`.
 pub type EditionName = Text
   where not it.is_blank() and it.char_count() <= 60, "Enter a name of up to 60 characters."
 
+pub type PackageName = Text
+  where not it.is_blank() and it.char_count() <= 80, "Enter a package of up to 80 characters."
+
+pub type VersionNumber = Text
+  where not it.is_blank() and it.char_count() <= 40, "Enter a version of up to 40 characters."
+
+pub type Note = Text where it.char_count() <= 300, "Keep the note to 300 characters."
+
 pub data Edition { key id: Text, name: EditionName, promised_until: Month }
+
+// `lapses` is the month in which its maker stopped being a maintainer, if they have.
+pub data Pledge {
+  key id: Text,
+  maintainer_id: Text,
+  maintainer: Text,
+  span: Span,
+  note: Note = "",
+  lapses: Month? = none,
+}
+
+// `upstream_until` is the last month in which upstream still issues fixes.
+pub data Version {
+  key id: Text,
+  package: PackageName,
+  number: VersionNumber,
+  upstream_until: Month,
+  note: Note = "",
+  editions: List<Edition>,
+  pledges: List<Pledge> = [],
+}
+
+pub fn Version.title(self) -> Text { "{@package} {@number}" }
+
+pub fn Version.is_in(self, edition_id: Str) -> Bool {
+  @editions.any(edition => edition.id == edition_id)
+}
 
 // The editions are in the order that they end.
 pub data Plan { this_month: Month, editions: List<Edition> }

@@ -12,6 +12,8 @@ pub fn between(first: Month, last: Month) -> Span? {
 pub fn Span.has(self, month: Month) -> Bool { @first <= month <= @last }
 pub fn Span.length(self) -> Int { Int(@last) - Int(@first) + 1 }
 
+pub fn Span.months(self) -> List<Month> { List.filled_by(@length(), i => Month(Int(@first) + i)) }
+
 pub fn Span.overlap(self, other: Span) -> Span? {
   between(max(@first, other.first), min(@last, other.last))
 }

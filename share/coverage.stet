@@ -1,0 +1,115 @@
+// Which months of a package version the group carries alone, and which of those nobody has pledged.
+import ./months { Month }
+import ./plan { Pledge, Version }
+import ./spans { Span, cover }
+
+// ## The rules, a month at a time
+
+pub spec fn is_alone(version: Version, month: Month) -> Bool {
+  month > version.upstream_until
+    and any edition in version.editions { month <= edition.promised_until }
+}
+
+pub spec fn is_pledged(version: Version, month: Month) -> Bool {
+  any pledge in version.pledges { stands_for(pledge, month) }
+}
+
+spec fn stands_for(pledge: Pledge, month: Month) -> Bool {
+  pledge.span.first <= month <= pledge.span.last
+    and not (pledge.lapses is some(lapse) and lapse <= month)
+}
+
+pub spec fn is_gap(version: Version, month: Month) -> Bool {
+  is_alone(version, month) and not is_pledged(version, month)
+}
+
+// ## The same as spans
+
+pub fn last_promised(version: Version) -> Month? {
+  version.editions.max_by(edition => Int(edition.promised_until))?.promised_until
+}
+
+// The months that we carry it alone, or none if upstream outlasts all of its editions.
+pub fn alone(version: Version) -> Span? {
+  claim every month: Month {
+    (result is some(span) and span.has(month)) == is_alone(version, month)
+  }
+
+  spans.between(try version.upstream_until.plus(1), try last_promised(version))
+}
+
+pub fn alone_since(version: Version, start: Month) -> Span? { (try alone(version)).since(start) }
+
+// The months of a pledge that can be counted on.
+pub fn standing(pledge: Pledge) -> Span? {
+  claim every month: Month {
+    (result is some(span) and span.has(month)) == stands_for(pledge, month)
+  }
+
+  lapse = pledge.lapses else return pledge.span
+  pledge.span.before(lapse)
+}
+
+pub fn pledged(version: Version) -> List<Span> {
+  claim every month: Month { cover(result, month) == is_pledged(version, month) }
+
+  version.pledges.filter_map(standing)
+}
+
+pub fn gaps(version: Version, start: Month) -> List<Span> {
+  claim every month: Month {
+    cover(result, month) == (month >= start and is_gap(version, month))
+  }
+
+  claim spans.are_in_order_and_apart(result)
+
+  needed = alone_since(version, start) else return []
+  needed.without(pledged(version))
+}
+
+// The harm to rule out is a promised month in which nobody issues fixes, and nobody is told.
+pub proof fn no_promised_month_goes_unnoticed(version: Version, start: Month, month: Month) {
+  claim every edition in version.editions {
+    if start <= month <= edition.promised_until {
+      month <= version.upstream_until
+        or (any pledge in version.pledges { pledge.span.first <= month <= pledge.span.last })
+        or (any gap in gaps(version, start) { gap.first <= month <= gap.last })
+    }
+  }
+
+  prove cover(gaps(version, start), month) == (month >= start and is_gap(version, month))
+}
+
+// ## Totals
+
+// A count of months that are carried alone, with one for each version in each month.
+pub data Load { alone: Int = 0, unpledged: Int = 0 }
+
+pub fn Load.pledged(self) -> Int { @alone - @unpledged }
+
+// This rounds down, so it's 100 only if there's no gap at all.
+pub fn Load.percent_pledged(self) -> Int {
+  if @alone == 0 { 100 } else { @pledged() * 100 / @alone }
+}
+
+pub fn load(version: Version, start: Month) -> Load {
+  Load {
+    alone: alone_since(version, start)?.length() else 0,
+    unpledged: spans.total_length(gaps(version, start)),
+  }
+}
+
+pub fn total(loads: [Load]) -> Load {
+  Load { alone: loads.sum(it => it.alone), unpledged: loads.sum(it => it.unpledged) }
+}
+
+// Returns the load in each month of `period`, in order.
+pub fn load_by_month(versions: [Version], period: Span) -> List<Load> {
+  carried = count_by_month(versions.filter_map(alone), period)
+  open = count_by_month(versions.flat_map(version => gaps(version, period.first)), period)
+  List.filled_by(period.length(), i => Load { alone: carried[i], unpledged: open[i] })
+}
+
+fn count_by_month(stretches: [Span], period: Span) -> List<Int> {
+  period.months().map(month => stretches.count(stretch => stretch.has(month)))
+}
