@@ -1,16 +1,20 @@
 // The plan, as the server sends it to the page. coverage.stet works out what follows from it.
+import unicode
 import ./months { Month }
 import ./spans { Span }
 
 // A form shows the message that follows each `where`.
 pub type EditionName = Text
-  where not it.is_blank() and it.char_count() <= 60, "Enter a name of up to 60 characters."
+  where not unicode.trim(it).is_empty() and it.char_count() <= 60,
+    "Enter a name of up to 60 characters."
 
 pub type PackageName = Text
-  where not it.is_blank() and it.char_count() <= 80, "Enter a package of up to 80 characters."
+  where not unicode.trim(it).is_empty() and it.char_count() <= 80,
+    "Enter a package of up to 80 characters."
 
 pub type VersionNumber = Text
-  where not it.is_blank() and it.char_count() <= 40, "Enter a version of up to 40 characters."
+  where not unicode.trim(it).is_empty() and it.char_count() <= 40,
+    "Enter a version of up to 40 characters."
 
 pub type Note = Text where it.char_count() <= 300, "Keep the note to 300 characters."
 
@@ -43,5 +47,24 @@ pub fn Version.is_in(self, edition_id: Str) -> Bool {
   @editions.any(edition => edition.id == edition_id)
 }
 
-// The editions are in the order that they end.
-pub data Plan { this_month: Month, editions: List<Edition> }
+// What a maintainer enters for a version.
+pub data VersionDetails {
+  package: PackageName,
+  number: VersionNumber,
+  upstream_until: Month,
+  note: Note = "",
+  edition_ids: List<Text> = [],
+}
+
+pub fn Version.details(self) -> VersionDetails {
+  VersionDetails {
+    package: @package,
+    number: @number,
+    upstream_until: @upstream_until,
+    note: @note,
+    edition_ids: @editions.map(edition => edition.id).sorted(),
+  }
+}
+
+// The editions are in the order that they end, and the versions in the order of their titles.
+pub data Plan { this_month: Month, editions: List<Edition>, versions: List<Version> }

@@ -3,7 +3,7 @@
 import calls
 import server/backend { User }
 import ./roles { Role }
-import ./state { Edition, State }
+import ./state { Edition, State, Version }
 
 pub type Action = change_editions | list_versions | pledge | manage_people
 
@@ -29,3 +29,12 @@ pub fn permit(user: User, action: Action) {
 }
 
 pub fn editions(db: State, _reader: User) -> List<(Text, Edition)> { db.editions.all().to_list() }
+pub fn versions(db: State, _reader: User) -> List<(Text, Version)> { db.versions.all().to_list() }
+
+pub fn edition(db: State, _reader: User, id: Str) -> Edition {
+  db.editions.get(id) else fail calls.not_found("That edition has been removed.")
+}
+
+pub fn version(db: State, _reader: User, id: Str) -> Version {
+  db.versions.get(id) else fail calls.not_found("That package version has been removed.")
+}

@@ -1,10 +1,12 @@
+import calls { Edit, Seen }
 import server/access_test { Customer }
-import server/scenarios { anonymous }
+import server/scenarios { TestClient, anonymous }
 import server/two_worlds
 import ../share/months { month }
 import ./account { joined, signed_in }
 import ./main { play }
 import ./people { invited }
+import ./versions { details_of }
 import ./editions
 
 // This finds each export by itself, and fails if a user can see or change what's another's, or use
@@ -14,7 +16,8 @@ test "each route keeps users apart" with scenarios {
   access_test.run(play, set_up_users, [
     :shared("/_calls/account/join"),
     :shared("/_calls/reset/*"),
-    :shared("/_calls/plans/current"),
+    :shared("/_calls/plans/*"),
+    :shared("/_calls/versions/*"),
   ])
 }
 
@@ -40,12 +43,23 @@ fn set_up_users(name: Str) -> Customer {
   expect signed_out.post("/_calls/sign_out", "").status() == 204
   ((observer, _), (leaver, leaver_id)) =
     (invited("observer-{name}", :observer), invited("left-{name}", :lead))
-  _ = lead.send(Server.editions.add("Edition of {name}", month("2029-06")))
+  use_the_plan(name, lead, user)
   Customer {
     people: [user],
     staff: [copy lead],  // They may see every user's data.
     staff_only: ["/_calls/people/*", "/_calls/editions/*"],
-    refused: [(signed_out, "/_calls/account/me"), (observer, "/_calls/editions/*")],
+    refused: [
+      (signed_out, "/_calls/account/me"),
+      (copy observer, "/_calls/editions/*"),
+      (observer, "/_calls/versions/*"),
+    ],
     leavers: [(leaver, lead.new_call(Server.people.set_disabled(leaver_id, true)))],
   }
+}
+
+fn use_the_plan(name: Str, lead: TestClient, maintainer: TestClient) {
+  edition_id = lead.send(Server.editions.add("Edition of {name}", month("2029-06")))
+  details = details_of("{name} 1.0", "2027-09", [edition_id])
+  version_id = maintainer.send(Server.versions.add(details))
+  _ = maintainer.send(Server.versions.update(version_id, Edit.of(details, details)))
 }

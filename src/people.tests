@@ -9,14 +9,15 @@ import ./roles { Role }
 // Returns someone whom the lead has invited, and their account's id.
 pub fn invited(name: Str, role: Role = :maintainer) -> (TestClient, Text) {
   (lead, since) = (signed_in("lead"), checkpoint())
-  lead.send(Server.people.invite(name, "{name}@example.com", role))
+  lead.send(Server.people.invite(name, "{name.lower_ascii()}@example.com", role))
   anonymous().send(Server.reset.set_password(mailed_code(name, since), "a-password"))
   (signed_in(name), id_of(lead, name))
 }
 
 fn id_of(staff: TestClient, name: Str) -> Text {
   everyone = staff.send(Server.people.list())
-  copy (everyone.first_where(it => it.email == "{name}@example.com") else panic("not listed")).id
+  copy (everyone.first_where(it => it.email.equals_no_case_ascii("{name}@example.com"))
+    else panic("not listed")).id
 }
 
 test "a lead invites a maintainer, gives them another role, and disables them"

@@ -1,18 +1,48 @@
 // Reads the plan. The page works out its charts and figures from this, with the code in share/.
+import extra/text_order
 import server/backend { Now, User }
-import ../share/months
-import ../share/plan { Edition, Plan }
+import ../share/months { Month }
+import ../share/plan { Edition, Plan, Version }
 import ./access
 import ./state { State }
 
 export query current(user: User, db: State, now: Now) -> Plan { read(db, user, now) }
 
+// A version, with the little that its screen needs from the rest of the plan.
+pub data VersionPage { this_month: Month, editions: List<Edition>, version: Version }
+
+export query version(user: User, db: State, now: Now, id: Text) -> VersionPage {
+  VersionPage {
+    this_month: months.at(now),
+    editions: editions(db, user),
+    version: read_version(db, user, id),
+  }
+}
+
 pub fn read(db: State, user: User, now: Moment) -> Plan {
-  Plan { this_month: months.at(now), editions: editions(db, user) }
+  all_editions = editions(db, user)
+  var versions = access.versions(db, user).map(((id, saved)) => shown(id, saved, all_editions))
+  text_order.sort_by(edit versions, it => it.title())
+  Plan { this_month: months.at(now), editions: all_editions, versions }
+}
+
+pub fn read_version(db: State, user: User, id: Str) -> Version {
+  shown(id, access.version(db, user, id), editions(db, user))
 }
 
 fn editions(db: State, user: User) -> List<Edition> {
   access.editions(db, user)
     .map(((id, saved)) => Edition { id, name: saved.name, promised_until: saved.promised_until })
     .sorted_by(edition => (Int(edition.promised_until), edition.name[..]))
+}
+
+fn shown(id: Str, saved: state.Version, all_editions: [Edition]) -> Version {
+  Version {
+    id,
+    package: saved.package,
+    number: saved.number,
+    upstream_until: saved.upstream_until,
+    note: saved.note,
+    editions: all_editions.filter(edition => saved.edition_ids.has(edition.id)),
+  }
 }

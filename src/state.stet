@@ -5,7 +5,7 @@ import server/members
 import server/saved_state
 import server/store
 import ../share/months { Month }
-import ../share/plan { EditionName }
+import ../share/plan { EditionName, Note, PackageName, VersionNumber }
 import ./roles { Role }
 
 // A form shows the message that follows each `where`.
@@ -23,11 +23,30 @@ pub EditionIndexes is store.Indexes<Text, Edition> {
   fn add_keys(edit self, _id: Text, edition: Edition) { @name.add_unique(name_key(edition.name)) }
 }
 
+// A version is one row, however many editions have it.
+pub data Version {
+  package: PackageName,
+  number: VersionNumber,
+  upstream_until: Month,
+  note: Note,
+  edition_ids: List<Text>,
+}
+
+pub data VersionIndexes { title: store.Index<(Text, Text)>, edition: store.Index<Text> }
+
+pub VersionIndexes is store.Indexes<Text, Version> {
+  fn add_keys(edit self, _id: Text, version: Version) {
+    @title.add_unique((name_key(version.package), name_key(version.number)))
+    for edition_id in version.edition_ids { @edition.add(edition_id) }
+  }
+}
+
 // Everyone who has an account may see all of these rows, so none of them is private.
 pub type State {
   // By user id. Show these to others, and not email addresses.
   pub names: store.Table<Text, UserName> = store.Table(),
   pub editions: store.Table<Text, Edition, store.InMemory, EditionIndexes> = store.Table(),
+  pub versions: store.Table<Text, Version, store.InMemory, VersionIndexes> = store.Table(),
 }
 
 pub State is store.Tables
@@ -52,8 +71,9 @@ pub State is saved_state.Stored {
   // This runs after every change, whichever mutation, job or sign-up made it. If a rule is broken,
   // nothing is saved. state.tests breaks each one on purpose.
   fn rules(before: State, after: State, edit tx: saved_state.Tx) {
-    State { names, editions } = after
+    State { names, editions, versions } = after
     is_lead = tx.role == Role.lead.rank()
+    is_maintainer = tx.role == Role.maintainer.rank()
 
     only_own_name = names.all_changes(before.names, (member_id, _, _) => member_id == tx.user_id)
     tx.guard_rule("only a release lead can set someone else's name", only_own_name or is_lead)
@@ -62,5 +82,26 @@ pub State is saved_state.Stored {
     kept_editions =
       tx.keeps_rule("only a release lead can change an edition", is_lead or editions_are_same)
     proved require kept_editions
+
+    versions_are_same = versions.all_changes(before.versions, (_, _, _) => false)
+    kept_versions = tx.keeps_rule(
+      "only a maintainer or a release lead can change a package version",
+      is_maintainer or is_lead or versions_are_same,
+    )
+    proved require kept_versions
+  }
+
+  fn invariants(before: State, after: State, edit checks: saved_state.Checks) {
+    State { editions, versions, .. } = after
+    editions_exist = versions.all_new_values(
+      before.versions,
+      version => version.edition_ids,
+      ids => ids.all(id => editions.has(id)),
+    )
+      and editions.all_changes(
+        before.editions,
+        (id, _, _) => editions.has(id) or versions.count_by(it => it.edition, id) == 0,
+      )
+    checks.guard_rule("a version's editions exist", editions_exist)
   }
 }

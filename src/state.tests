@@ -4,9 +4,20 @@ import ../share/months { month }
 
 fn basalt(until: Str) -> Edition { Edition { name: "Basalt", promised_until: month(until) } }
 
+fn openssl(edition_ids: List<Text>) -> Version {
+  Version {
+    package: "openssl",
+    number: "3.0",
+    upstream_until: month("2027-09"),
+    note: "",
+    edition_ids,
+  }
+}
+
 fn sample_state() -> State {
   var sample = State {}
   sample.editions.insert("basalt", basalt("2029-06"))
+  sample.versions.insert("openssl", openssl(["basalt"]))
   sample
 }
 
@@ -27,5 +38,18 @@ test "only a release lead can set someone else's name" (role: Role) {
 test "only a release lead can change an edition" (role: Role) {
   is_lead = role is :lead
   expect is_allowed("ann", role, db => db.editions.put("basalt", basalt("2031-06"))) == is_lead
-  expect is_allowed("ann", role, db => db.editions.remove("basalt")) == is_lead
+  expect is_allowed("ann", role, db => {
+    db.versions.put("openssl", openssl([]))
+    db.editions.remove("basalt")
+  }) == is_lead
+}
+
+test "only a maintainer or a release lead can change a package version" (role: Role) {
+  expect is_allowed("ann", role, db => db.versions.put("openssl", openssl([])))
+    == (role != :observer)
+}
+
+test "a version's editions exist" {
+  expect not is_allowed("ann", :lead, db => db.versions.put("openssl", openssl(["chert"])))
+  expect not is_allowed("ann", :lead, db => db.editions.remove("basalt"))
 }

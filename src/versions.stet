@@ -1,0 +1,58 @@
+// Listing the package versions that are in each edition.
+import calls { Edit, Seen }
+import unicode
+import server/backend { Tx, User }
+import ../share/plan { VersionDetails }
+import ./access
+import ./plans
+import ./state { name_key, State, Version }
+
+export mutation add(user: User, edit db: State, edit tx: Tx, details: VersionDetails) -> Text {
+  access.permit(user, :list_versions)
+  id = tx.new_id()
+  db.versions.insert(id, checked_row(db, id, details))
+  id
+}
+
+export mutation update(
+  user: User,
+  edit db: State,
+  id: Text,
+  change: Edit<VersionDetails>,
+) -> VersionDetails {
+  access.permit(user, :list_versions)
+  details = change.over(plans.read_version(db, user, id).details())
+  db.versions.put(id, checked_row(db, id, details))
+  plans.read_version(db, user, id).details()
+}
+
+export mutation remove(user: User, edit db: State, id: Text, seen: Seen<VersionDetails>) {
+  access.permit(user, :list_versions)
+  version = plans.read_version(db, user, id)
+  seen.check_unchanged(version.details())
+  db.versions.remove(id)
+}
+
+pub fn find(db: State, package: Str, number: Str) -> (Text, Version)? {
+  db.versions.find(it => it.title, (name_key(package), name_key(number)))
+}
+
+fn checked_row(db: State, id: Str, details: VersionDetails) -> Version {
+  if find(db, details.package, details.number) is some((other_id, other)) and other_id != id {
+    fail calls.invalid(
+      "{other.package} {other.number} is already listed. To put it in another edition, edit it."
+    )
+  }
+
+  if not details.edition_ids.all(edition_id => db.editions.has(edition_id)) {
+    fail calls.invalid("One of those editions has been removed. Close this form and begin again.")
+  }
+
+  Version {
+    package: unicode.trim(details.package),
+    number: unicode.trim(details.number),
+    upstream_until: details.upstream_until,
+    note: details.note,
+    edition_ids: db.editions.all().keys().filter(edition_id => details.edition_ids.has(edition_id)),
+  }
+}

@@ -1,0 +1,111 @@
+import tasks
+import server/scenarios { TestClient }
+import ../share/months { month }
+import ./account { joined, signed_in }
+import ./editions
+import ./main { play }
+import ./people { invited }
+
+// The title is a package and a number, such as "openssl 3.0".
+pub fn details_of(title: Str, upstream_until: Str, edition_ids: List<Text>) -> VersionDetails {
+  (package, number) = title.cut(' ')
+  VersionDetails {
+    package,
+    number: number else never,
+    upstream_until: month(upstream_until),
+    edition_ids,
+  }
+}
+
+// The people and ids in the plan that most scenes begin with. It's March 2027.
+pub type Group {
+  pub lead: TestClient,
+  pub ann: TestClient,
+  pub ann_id: Text,
+  pub basalt: Text,
+  pub chert: Text,
+  pub openssl: Text,
+  pub python: Text,
+  pub nginx: Text,
+}
+
+// Basalt is promised through June 2028, and Chert through December 2028.
+// - openssl is in both, and is carried alone from October 2027, which is 15 months.
+// - python is in Basalt. It has been carried alone since November 2026, and has 16 months left.
+// - nginx is in Basalt, which its upstream outlasts by 9 months.
+pub fn set_up() -> Group {
+  (lead, (ann, ann_id)) = (signed_in("lead"), invited("Ann"))
+  basalt = lead.send(Server.editions.add("Basalt", month("2028-06")))
+  chert = lead.send(Server.editions.add("Chert", month("2028-12")))
+  python = ann.send(Server.versions.add(details_of("python 3.10", "2026-10", [basalt])))
+  openssl = ann.send(Server.versions.add(details_of("openssl 3.0", "2027-09", [basalt, chert])))
+  nginx = ann.send(Server.versions.add(details_of("nginx 1.26", "2029-03", [basalt])))
+  Group { lead, ann, ann_id, basalt, chert, openssl, python, nginx }
+}
+
+pub fn Group.version(self, id: Str) -> plan.Version { @lead.send(Server.plans.version(id)).version }
+
+test "a version is listed once, however it's spelled" with scenarios {
+  play(() => {
+    group = set_up()
+    again = VersionDetails { package: " OpenSSL", number: "3.0 ", upstream_until: month("2030-01") }
+    expect group.ann.send(Server.versions.add(again)) fails e
+      and e.message.starts_with("openssl 3.0 is already listed.")
+    renaming = Edit.of(group.version(group.nginx).details(), again)
+    expect group.ann.send(Server.versions.update(group.nginx, renaming)) fails e
+      and e.message.starts_with("openssl 3.0 is already listed.")
+  })
+}
+
+test "when three maintainers list the same version at once, one succeeds" with scenarios {
+  play(() => {
+    maintainers = ["ann", "bo", "cy"].map(name => joined(name))
+    simulate(only: [], () => {
+      adding = Server.versions.add(details_of("zlib 1.3", "2029-01", []))
+      replies = tasks.map_index(3, i => maintainers[i].post_call(adding))
+      expect replies.count(reply => reply.status() == 200) == 1
+    })
+  })
+}
+
+test "a version's editions have to exist, and each is kept once" with scenarios {
+  play(() => {
+    group = set_up()
+    expect group.ann.send(Server.versions.add(details_of("zlib 1.3", "2029-01", ["gone"]))) fails e
+      and e.message.starts_with("One of those editions has been removed.")
+    twice = details_of("zlib 1.3", "2029-01", [group.chert, group.chert])
+    zlib = group.ann.send(Server.versions.add(twice))
+    expect group.version(zlib).editions.map(it => it.name) == ["Chert"]
+  })
+}
+
+test "a screen that's out of date can't edit or remove a version" with scenarios {
+  play(() => {
+    group = set_up()
+    seen = group.version(group.nginx).details()
+    corrected = VersionDetails { ..seen, upstream_until: month("2027-12") }
+    _ = group.ann.send(Server.versions.update(group.nginx, Edit.of(seen, corrected)))
+
+    late = Edit.of(seen, VersionDetails { ..seen, upstream_until: month("2031-01") })
+    expect group.lead.send(Server.versions.update(group.nginx, late)) fails e
+      and e.code == "changed_elsewhere"
+    expect group.lead.send(Server.versions.remove(group.nginx, Seen.of(seen))) fails e
+      and e.code == "changed_elsewhere"
+    expect group.version(group.nginx).details() == corrected
+  })
+}
+
+test "an observer sees the versions, but can't add, edit or remove one" with scenarios {
+  play(() => {
+    (group, (observer, _)) = (set_up(), invited("olga", :observer))
+    expect observer.send(Server.plans.current()).versions.map(it => it.title())
+      == ["nginx 1.26", "openssl 3.0", "python 3.10"]
+
+    (seen, zlib) = (group.version(group.nginx).details(), details_of("zlib 1.3", "2029-01", []))
+    expect observer.send(Server.versions.add(zlib)) fails e and e.kind is :forbidden
+    expect observer.send(Server.versions.update(group.nginx, Edit.of(seen, zlib))) fails e
+      and e.kind is :forbidden
+    expect observer.send(Server.versions.remove(group.nginx, Seen.of(seen))) fails e
+      and e.kind is :forbidden
+  })
+}
