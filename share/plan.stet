@@ -43,6 +43,8 @@ pub data Version {
 
 pub fn Version.title(self) -> Text { "{@package} {@number}" }
 
+pub fn Version.edition_names(self) -> Text { @editions.map(edition => edition.name).join(", ") }
+
 pub fn Version.is_in(self, edition_id: Str) -> Bool {
   @editions.any(edition => edition.id == edition_id)
 }

@@ -1,4 +1,5 @@
 import tasks
+import test_tabs { css }
 import server/scenarios { TestClient }
 import ../share/months { month }
 import ./account { joined, signed_in }
@@ -107,5 +108,48 @@ test "an observer sees the versions, but can't add, edit or remove one" with sce
       and e.kind is :forbidden
     expect observer.send(Server.versions.remove(group.nginx, Seen.of(seen))) fails e
       and e.kind is :forbidden
+  })
+}
+
+// ## Through the page
+
+test "a maintainer lists a version, and the table shows what each has left to carry"
+    with scenarios, test_tabs {
+  play(() => {
+    tab = set_up().ann.open_tab("/packages")
+    tab.click("List a version")
+    tab.type("Package", "zlib")
+    tab.type("Version", "1.3")
+    tab.type("Last month of upstream fixes", "next June")
+    tab.click("Chert")
+    tab.click("List it")
+    expect tab.has_text(css("dialog"), "such as 2031-06") and tab.value("Package") == "zlib"
+    tab.type("Last month of upstream fixes", "2028-06")
+    tab.click("List it")
+
+    expect tab.texts(css("tbody td")).chunks(6).map(cells => cells.join(" | ")) == [
+      "nginx 1.26 | Basalt | Mar 2029 | 0 | 0 | Nothing to carry",
+      "openssl 3.0 | Basalt, Chert | Sep 2027 | 15 | 15 | Gap ahead",
+      "python 3.10 | Basalt | Oct 2026 | 16 | 16 | Uncovered now",
+      "zlib 1.3 | Chert | Jun 2028 | 6 | 6 | Gap ahead",
+    ]
+  })
+}
+
+test "a maintainer edits a version, and then removes it" with scenarios, test_tabs {
+  play(() => {
+    tab = set_up().ann.open_tab("/packages")
+    tab.click("openssl 3.0")
+    expect tab.is_visible("Ours alone for 15 months in all: Oct 2027 – Dec 2028.")
+    tab.click("Edit")
+    tab.type("Last month of upstream fixes", "2026-12")
+    tab.click(css("dialog label", text: "Chert"))
+    tab.click("Save")
+    expect tab.is_visible("Ours alone for 18 months in all: Jan 2027 – Jun 2028.")
+    expect tab.texts(css(".figure")) == ["Dec 2026", "16", "0", "16"]
+
+    tab.click("Remove")
+    tab.click("Remove it")
+    expect tab.texts(css(".row-link")) == ["nginx 1.26", "python 3.10"]
   })
 }

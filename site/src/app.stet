@@ -5,10 +5,12 @@ import site
 import ./layout { Layout }
 import ./account_screen
 import ./editions_screen
+import ./packages_screen
 import ./people_screen
 import ./reset_screens
 import ./sign_in { SignInForm }
 import ./timeline_screen
+import ./version_screen
 
 const config = site.Config {}
 

@@ -26,7 +26,6 @@ pub view Narrow(children: view()) in Layout { <main class="flow narrow">children
 // Goes around the screens that do.
 pub view Shell(children: view()) in Layout {
   live me = await Server.account.me()
-  live section = Text(router.segments().first() else "")
 
   task live { await Server.follow_changes() }
 
@@ -34,13 +33,10 @@ pub view Shell(children: view()) in Layout {
     <header>
       <a class="brand" href="/"><Icon name={icons.life_buoy}/>"After Upstream"</a>
       <nav>
-        <a href="/editions" aria-current={if @section == "editions" { "page" }}>
-          <Icon name={icons.layers}/>"Editions"
-        </a>
+        <NavLink section="editions"><Icon name={icons.layers}/>"Editions"</NavLink>
+        <NavLink section="packages"><Icon name={icons.package}/>"Packages"</NavLink>
         if @me.allowed.has(:manage_people) {
-          <a href="/people" aria-current={if @section == "people" { "page" }}>
-            <Icon name={icons.users}/>"People"
-          </a>
+          <NavLink section="people"><Icon name={icons.users}/>"People"</NavLink>
         }
       </nav>
       <div class="row">
@@ -60,4 +56,12 @@ pub view Shell(children: view()) in Layout {
   <dialog.ConfirmDialog/>
   <toasts.ToastList/>
   <tooltips.Tooltips/>
+}
+
+view NavLink(section: Str, children: view()) {
+  live is_current = (router.segments().first() else "") == section
+
+  <a href="/{section}" aria-current={if @is_current { "page" }}>
+    children()
+  </a>
 }

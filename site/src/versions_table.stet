@@ -1,0 +1,67 @@
+// A table of package versions, with the months that each has left to carry.
+import fields
+import extra/data_table { DataTable }
+import ../../share/coverage { Load }
+import ../../share/months { Month }
+import ../../share/plan { Version }
+
+table Status | label: Str         | tone: Literal {
+  gap_now    | "Uncovered now"    | "danger"
+  gap_ahead  | "Gap ahead"        | "warning"
+  pledged    | "Fully pledged"    | "success"
+  not_alone  | "Nothing to carry" | "muted"
+}
+
+data VersionRow {
+  id: Text,
+  title: Text,
+  editions: Text,
+  upstream_until: Month,
+  load: Load,
+  status: Status,
+}
+
+pub VersionRow is fields.Fields
+
+fn status_of(version: Version, this_month: Month) -> Status {
+  if coverage.alone_since(version, this_month) is none { return :not_alone }
+  gaps = coverage.gaps(version, this_month)
+  next_gap = gaps.first() else return :pledged
+  if next_gap.has(this_month) { :gap_now } else { :gap_ahead }
+}
+
+fn row_for(version: Version, this_month: Month) -> VersionRow {
+  VersionRow {
+    id: version.id,
+    title: version.title(),
+    editions: version.edition_names(),
+    upstream_until: version.upstream_until,
+    load: coverage.load(version, this_month),
+    status: status_of(version, this_month),
+  }
+}
+
+pub view VersionsTable(versions: [Version], this_month: Month) {
+  live statuses = Status.all.map(it => data_table.FilterOption { value: it.name, label: it.label })
+  live columns = [
+    data_table.column("title", "Package version"),
+    data_table.column("editions", "In editions", cell_class: "wrap"),
+    data_table.column("upstream_until", "Upstream through"),
+    data_table.column("load.alone", "Months to carry"),
+    data_table.column("load.unpledged", "In gaps"),
+    data_table.column("status", "Status", options: @statuses),
+  ]
+  live rows = versions.map(version => row_for(version, this_month))
+  live table = data_table.table(@rows, row => row.id, @columns)
+
+  <DataTable table={@table} label="Package versions" empty="No package versions are listed yet.">
+    view cell(row, field) {
+      match field {
+        "title" => <a class="row-link" href="/packages/{row.id}">{row.title}</a>
+        "upstream_until" => "{row.upstream_until.label()}"
+        "status" => <span class="status {row.status.tone}">{row.status.label}</span>
+        else => "{@table.cell_text(row, field)}"
+      }
+    }
+  </DataTable>
+}
