@@ -3,7 +3,7 @@
 import calls
 import server/backend { User }
 import ./roles { Role }
-import ./state { Edition, State, Version }
+import ./state { Edition, Pledge, State, Version }
 
 pub type Action = change_editions | list_versions | pledge | manage_people
 
@@ -37,4 +37,15 @@ pub fn edition(db: State, _reader: User, id: Str) -> Edition {
 
 pub fn version(db: State, _reader: User, id: Str) -> Version {
   db.versions.get(id) else fail calls.not_found("That package version has been removed.")
+}
+
+pub fn pledges(db: State, _reader: User, version_id: Str) -> List<(Text, Pledge)> {
+  db.pledges.all_with_key(it => it.version, version_id).to_list()
+}
+
+pub fn own_pledge(db: State, user: User, id: Str) -> Pledge {
+  permit(user, :pledge)
+  pledge = db.pledges.get(id) else fail calls.not_found("That pledge has been withdrawn.")
+  if pledge.maintainer_id != user.id { fail calls.forbidden("That isn't your pledge.") }
+  pledge
 }

@@ -6,6 +6,7 @@ import ../share/months { month }
 import ./account { joined, signed_in }
 import ./main { play }
 import ./people { invited }
+import ./pledges { pledge }
 import ./versions { details_of }
 import ./editions
 
@@ -51,6 +52,7 @@ fn set_up_users(name: Str) -> Customer {
     refused: [
       (signed_out, "/_calls/account/me"),
       (copy observer, "/_calls/editions/*"),
+      (copy observer, "/_calls/pledges/*"),
       (observer, "/_calls/versions/*"),
     ],
     leavers: [(leaver, lead.new_call(Server.people.set_disabled(leaver_id, true)))],
@@ -62,4 +64,5 @@ fn use_the_plan(name: Str, lead: TestClient, maintainer: TestClient) {
   details = details_of("{name} 1.0", "2027-09", [edition_id])
   version_id = maintainer.send(Server.versions.add(details))
   _ = maintainer.send(Server.versions.update(version_id, Edit.of(details, details)))
+  _ = maintainer.send(pledge(version_id, "2028-01", "2028-06"))
 }

@@ -2,8 +2,9 @@
 import extra/text_order
 import server/backend { Now, User }
 import ../share/months { Month }
-import ../share/plan { Edition, Plan, Version }
+import ../share/plan { Edition, Plan, Pledge, Version }
 import ./access
+import ./account
 import ./state { State }
 
 export query current(user: User, db: State, now: Now) -> Plan { read(db, user, now) }
@@ -21,13 +22,14 @@ export query version(user: User, db: State, now: Now, id: Text) -> VersionPage {
 
 pub fn read(db: State, user: User, now: Moment) -> Plan {
   all_editions = editions(db, user)
-  var versions = access.versions(db, user).map(((id, saved)) => shown(id, saved, all_editions))
+  var versions =
+    access.versions(db, user).map(((id, saved)) => shown(db, user, id, saved, all_editions))
   text_order.sort_by(edit versions, it => it.title())
   Plan { this_month: months.at(now), editions: all_editions, versions }
 }
 
 pub fn read_version(db: State, user: User, id: Str) -> Version {
-  shown(id, access.version(db, user, id), editions(db, user))
+  shown(db, user, id, access.version(db, user, id), editions(db, user))
 }
 
 fn editions(db: State, user: User) -> List<Edition> {
@@ -36,7 +38,7 @@ fn editions(db: State, user: User) -> List<Edition> {
     .sorted_by(edition => (Int(edition.promised_until), edition.name[..]))
 }
 
-fn shown(id: Str, saved: state.Version, all_editions: [Edition]) -> Version {
+fn shown(db: State, user: User, id: Str, saved: state.Version, all_editions: [Edition]) -> Version {
   Version {
     id,
     package: saved.package,
@@ -44,5 +46,18 @@ fn shown(id: Str, saved: state.Version, all_editions: [Edition]) -> Version {
     upstream_until: saved.upstream_until,
     note: saved.note,
     editions: all_editions.filter(edition => saved.edition_ids.has(edition.id)),
+    pledges: pledges(db, user, id),
   }
+}
+
+fn pledges(db: State, user: User, version_id: Str) -> List<Pledge> {
+  found = access.pledges(db, user, version_id).map(((id, saved)) => Pledge {
+    id,
+    maintainer_id: saved.maintainer_id,
+    maintainer: account.name_of(db, saved.maintainer_id),
+    span: saved.span,
+    note: saved.note,
+  })
+
+  found.sorted_by(pledge => Int(pledge.span.first))
 }

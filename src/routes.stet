@@ -6,6 +6,7 @@ import ./account_mail
 import ./editions
 import ./people
 import ./plans
+import ./pledges
 import ./reset
 import ./state { database }
 import ./versions
@@ -23,6 +24,7 @@ pub fn add(edit router: backend.Router) {
   editions.add_routes(edit router)
   people.add_routes(edit router)
   plans.add_routes(edit router)
+  pledges.add_routes(edit router)
   reset.add_routes(edit router)
   versions.add_routes(edit router)
   backend.add_sign_out(edit router, database)

@@ -6,6 +6,7 @@ import server/saved_state
 import server/store
 import ../share/months { Month }
 import ../share/plan { EditionName, Note, PackageName, VersionNumber }
+import ../share/spans { Span }
 import ./roles { Role }
 
 // A form shows the message that follows each `where`.
@@ -41,12 +42,21 @@ pub VersionIndexes is store.Indexes<Text, Version> {
   }
 }
 
+pub data Pledge { version_id: Text, maintainer_id: Text, span: Span, note: Note }
+
+pub data PledgeIndexes { version: store.Index<Text> }
+
+pub PledgeIndexes is store.Indexes<Text, Pledge> {
+  fn add_keys(edit self, _id: Text, pledge: Pledge) { @version.add(pledge.version_id) }
+}
+
 // Everyone who has an account may see all of these rows, so none of them is private.
 pub type State {
   // By user id. Show these to others, and not email addresses.
   pub names: store.Table<Text, UserName> = store.Table(),
   pub editions: store.Table<Text, Edition, store.InMemory, EditionIndexes> = store.Table(),
   pub versions: store.Table<Text, Version, store.InMemory, VersionIndexes> = store.Table(),
+  pub pledges: store.Table<Text, Pledge, store.InMemory, PledgeIndexes> = store.Table(),
 }
 
 pub State is store.Tables
@@ -71,7 +81,7 @@ pub State is saved_state.Stored {
   // This runs after every change, whichever mutation, job or sign-up made it. If a rule is broken,
   // nothing is saved. state.tests breaks each one on purpose.
   fn rules(before: State, after: State, edit tx: saved_state.Tx) {
-    State { names, editions, versions } = after
+    State { names, editions, versions, pledges } = after
     is_lead = tx.role == Role.lead.rank()
     is_maintainer = tx.role == Role.maintainer.rank()
 
@@ -89,10 +99,47 @@ pub State is saved_state.Stored {
       is_maintainer or is_lead or versions_are_same,
     )
     proved require kept_versions
+
+    pledges_are_same = pledges.all_changes(before.pledges, (_, _, _) => false)
+    only_own_pledges = pledges.all_old_rows(
+      before.pledges,
+      pledge => pledge.maintainer_id == tx.user_id,
+    )
+      and pledges.all_new_values(
+        before.pledges,
+        pledge => pledge.maintainer_id,
+        id => id == tx.user_id,
+      )
+    kept_pledges = tx.keeps_rule(
+      "only a maintainer can make or withdraw a pledge, and only their own",
+      pledges_are_same or (is_maintainer and only_own_pledges),
+    )
+    proved require kept_pledges
+
+    kept_apart =
+      tx.keeps_rule("changing an edition touches no pledge", editions_are_same or pledges_are_same)
+    proved require kept_apart
+
+    none_grows = pledges.all_changes(before.pledges, (_, old_pledge, new_pledge) => {
+      (some(was), some(now)) = (old_pledge, new_pledge) else return true
+      now.version_id == was.version_id
+        and now.span.first >= was.span.first
+        and now.span.last <= was.span.last
+    })
+
+    kept_length = tx.keeps_rule("a pledge never gets longer, or moves", none_grows)
+    proved require kept_length
+
+    are_needed = pledges.all_changes(before.pledges, (_, old_pledge, new_pledge) => {
+      (none, some(made)) = (old_pledge, new_pledge) else return true
+      made.span.first >= months.at(tx.now) and after.carries_alone(made.version_id, made.span)
+    })
+
+    tx.guard_rule("a new pledge is for months that are left to carry", are_needed)
   }
 
   fn invariants(before: State, after: State, edit checks: saved_state.Checks) {
-    State { editions, versions, .. } = after
+    State { editions, versions, pledges, .. } = after
     editions_exist = versions.all_new_values(
       before.versions,
       version => version.edition_ids,
@@ -103,5 +150,26 @@ pub State is saved_state.Stored {
         (id, _, _) => editions.has(id) or versions.count_by(it => it.edition, id) == 0,
       )
     checks.guard_rule("a version's editions exist", editions_exist)
+
+    versions_exist = pledges.all_new_values(
+      before.pledges,
+      pledge => pledge.version_id,
+      id => versions.has(id),
+    )
+      and versions.all_changes(
+        before.versions,
+        (id, _, _) => versions.has(id) or pledges.count_by(it => it.version, id) == 0,
+      )
+    kept_pledged_versions = checks.keeps_rule("a pledge's version exists", versions_exist)
+    proved require kept_pledged_versions
   }
+}
+
+// This reads the saved rows, and not share/coverage.stet, so that it would catch a mistake there.
+fn State.carries_alone(self, version_id: Str, span: Span) -> Bool {
+  version = @versions.get(version_id) else return false
+  span.first > version.upstream_until
+    and version.edition_ids.any(
+      id => @editions.get(id) is some(edition) and span.last <= edition.promised_until
+    )
 }

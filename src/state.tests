@@ -1,6 +1,8 @@
 // These tests break each rule in `State.rules` on purpose. The mutations never do, so nothing else
 // would notice if a rule were weakened or removed.
+import time
 import ../share/months { month }
+import ../share/spans { span }
 
 fn basalt(until: Str) -> Edition { Edition { name: "Basalt", promised_until: month(until) } }
 
@@ -14,17 +16,29 @@ fn openssl(edition_ids: List<Text>) -> Version {
   }
 }
 
+fn pledge_by(maintainer_id: Str, first: Str, last: Str) -> Pledge {
+  Pledge { version_id: "openssl", maintainer_id, span: span(first, last), note: "" }
+}
+
 fn sample_state() -> State {
   var sample = State {}
   sample.editions.insert("basalt", basalt("2029-06"))
   sample.versions.insert("openssl", openssl(["basalt"]))
+  sample.versions.insert("zlib", Version { ..openssl([]), package: "zlib" })
+  sample.pledges.insert("anns", pledge_by("ann", "2028-01", "2028-06"))
   sample
 }
 
 // Returns whether the rules let this person make this edit to the sample.
-fn is_allowed(user_id: Str, role: Role, make_edit: fn(edit State)) -> Bool {
+fn is_allowed(
+  user_id: Str,
+  role: Role,
+  today: Str = "2027-03-01",
+  make_edit: fn(edit State),
+) -> Bool {
   before = sample_state()
-  var after = copy before, tx = saved_state.fake_tx(user_id, Moment.epoch(), role.rank())
+  now = time.Date.parse(today)?.start_of_day() else never
+  var after = copy before, tx = saved_state.fake_tx(user_id, now, role.rank())
   make_edit(edit after)
   saved_state.run_rules(before, after, edit tx)
   tx.broken_rule is none
@@ -52,4 +66,49 @@ test "only a maintainer or a release lead can change a package version" (role: R
 test "a version's editions exist" {
   expect not is_allowed("ann", :lead, db => db.versions.put("openssl", openssl(["chert"])))
   expect not is_allowed("ann", :lead, db => db.editions.remove("basalt"))
+}
+
+test "only a maintainer can make or withdraw a pledge, and only their own" (role: Role) {
+  user_id = each("ann", "bo")
+  may = user_id == "ann" and role is :maintainer
+  another = pledge_by("ann", "2029-01", "2029-06")
+  expect is_allowed(user_id, role, db => db.pledges.put("another", another)) == may
+  expect is_allowed(user_id, role, db => db.pledges.remove("anns")) == may
+  expect not is_allowed(
+    user_id,
+    role,
+    db => db.pledges.put("anns", pledge_by("bo", "2028-01", "2028-06")),
+  )
+}
+
+test "a pledge never gets longer, or moves" {
+  shorter = pledge_by("ann", "2028-01", "2028-03")
+  expect is_allowed("ann", :maintainer, db => db.pledges.put("anns", shorter))
+
+  changed = each(
+    pledge_by("ann", "2028-01", "2028-07"),
+    pledge_by("ann", "2027-12", "2028-03"),
+    Pledge { ..shorter, version_id: "zlib" },
+  )
+  expect not is_allowed("ann", :maintainer, db => db.pledges.put("anns", changed))
+}
+
+test "changing an edition touches no pledge" (role: Role) {
+  expect not is_allowed("ann", role, db => {
+    db.editions.put("basalt", basalt("2031-06"))
+    db.pledges.put("more", pledge_by("ann", "2029-07", "2031-06"))
+  })
+}
+
+test "a new pledge is for months that are left to carry" {
+  outside = each(pledge_by("bo", "2027-09", "2027-10"), pledge_by("bo", "2029-06", "2029-07"))
+  expect not is_allowed("bo", :maintainer, db => db.pledges.put("bos", outside))
+
+  whole = pledge_by("bo", "2027-10", "2029-06")
+  expect is_allowed("bo", :maintainer, today: "2027-10-31", db => db.pledges.put("bos", whole))
+  expect not is_allowed("bo", :maintainer, today: "2027-11-01", db => db.pledges.put("bos", whole))
+}
+
+test "a pledge's version exists" {
+  expect not is_allowed("bo", :maintainer, db => db.versions.remove("openssl"))
 }

@@ -30,6 +30,12 @@ export mutation remove(user: User, edit db: State, id: Text, seen: Seen<VersionD
   access.permit(user, :list_versions)
   version = plans.read_version(db, user, id)
   seen.check_unchanged(version.details())
+  if db.pledges.count_by(it => it.version, id) > 0 {
+    fail calls.invalid(
+      "{version.title()} has pledges, so it stays on record. Take it out of its editions instead."
+    )
+  }
+
   db.versions.remove(id)
 }
 

@@ -1,0 +1,44 @@
+// Making and withdrawing pledges.
+import calls
+import server/backend { Tx, User }
+import ../share/months { Month }
+import ../share/plan { Note }
+import ../share/pledging
+import ../share/spans
+import ./access
+import ./plans
+import ./state { Pledge, State }
+
+// A pledge is saved as its two months, and never as "to the end", so nothing else can stretch it.
+export mutation make(
+  user: User,
+  edit db: State,
+  edit tx: Tx,
+  version_id: Text,
+  first: Month,
+  last: Month,
+  note: Note,
+) -> Text {
+  access.permit(user, :pledge)
+  version = plans.read_version(db, user, version_id)
+  span = spans.between(first, last) else fail calls.invalid("A pledge can't end before it begins.")
+  if pledging.refusal(version, user.id, span, months.at(tx.now)) is some(reason) {
+    fail calls.invalid(reason)
+  }
+
+  id = tx.new_id()
+  db.pledges.insert(id, Pledge { version_id, maintainer_id: user.id, span, note })
+  id
+}
+
+// The months that have passed were covered, so they stay on record.
+export mutation withdraw(user: User, edit db: State, edit tx: Tx, id: Text) {
+  pledge = access.own_pledge(db, user, id)
+  this_month = months.at(tx.now)
+  if pledge.span.last < this_month { fail calls.invalid("That pledge is already over.") }
+
+  match pledge.span.before(this_month) {
+    some(served) => db.pledges.put(id, Pledge { ..pledge, span: served })
+    none => db.pledges.remove(id)
+  }
+}
