@@ -7,7 +7,7 @@ import ./account { joined, signed_in }
 import ./main { play }
 import ./people { invited }
 import ./pledges { pledge }
-import ./versions { details_of }
+import ./versions { details_of, set_up }
 import ./editions
 
 // This finds each export by itself, and fails if a user can see or change what's another's, or use
@@ -19,6 +19,7 @@ test "each route keeps users apart" with scenarios {
     :shared("/_calls/reset/*"),
     :shared("/_calls/plans/*"),
     :shared("/_calls/versions/*"),
+    :shared("/_calls/pledges/make"),
   ])
 }
 
@@ -27,13 +28,16 @@ test "each route keeps users apart" with scenarios {
 test "only a lead can tell what a member's email address is" with scenarios {
   set_time_limit(5m)
   two_worlds.run(play, worlds => {
-    (lead, (bo, _)) = (signed_in("lead"), invited("bo"))
+    (group, (bo, _)) = (set_up(), invited("bo"))
+    lead = group.lead
     _ = worlds.secretly_either(
       owner: lead,
       outsiders: [bo, anonymous()],
-      () => lead.post_call(Server.people.invite("Ann", "ann@example.com", :maintainer)),
-      () => lead.post_call(Server.people.invite("Ann", "amy@example.com", :maintainer)),
+      () => lead.post_call(Server.people.invite("Cy", "cy@example.com", :maintainer)),
+      () => lead.post_call(Server.people.invite("Cy", "sy@example.com", :maintainer)),
     )
+    _ = bo.send(pledge(group.openssl, "2028-01", "2028-06"))
+    _ = anonymous().post_call(pledge(group.openssl, "2028-01", "2028-06"))
   })
 }
 
@@ -64,5 +68,9 @@ fn use_the_plan(name: Str, lead: TestClient, maintainer: TestClient) {
   details = details_of("{name} 1.0", "2027-09", [edition_id])
   version_id = maintainer.send(Server.versions.add(details))
   _ = maintainer.send(Server.versions.update(version_id, Edit.of(details, details)))
-  _ = maintainer.send(pledge(version_id, "2028-01", "2028-06"))
+
+  // Nobody can pledge a month twice, so the test can only repeat a pledge that has been withdrawn.
+  withdrawn = maintainer.send(pledge(version_id, "2028-01", "2028-06"))
+  maintainer.send(Server.pledges.withdraw(withdrawn))
+  _ = maintainer.send(pledge(version_id, "2029-01", "2029-06"))
 }

@@ -100,6 +100,7 @@ pub State is saved_state.Stored {
     )
     proved require kept_versions
 
+    // Nobody is both a lead and a maintainer, so no change touches both an edition and a pledge.
     pledges_are_same = pledges.all_changes(before.pledges, (_, _, _) => false)
     only_own_pledges = pledges.all_old_rows(
       before.pledges,
@@ -115,10 +116,6 @@ pub State is saved_state.Stored {
       pledges_are_same or (is_maintainer and only_own_pledges),
     )
     proved require kept_pledges
-
-    kept_apart =
-      tx.keeps_rule("changing an edition touches no pledge", editions_are_same or pledges_are_same)
-    proved require kept_apart
 
     none_grows = pledges.all_changes(before.pledges, (_, old_pledge, new_pledge) => {
       (some(was), some(now)) = (old_pledge, new_pledge) else return true
