@@ -2,6 +2,7 @@
 // user themselves. Everyone who has an account may read the whole plan.
 import calls
 import server/backend { User }
+import ../share/months { Month }
 import ./roles { Role }
 import ./state { Edition, Pledge, State, Version }
 
@@ -49,3 +50,5 @@ pub fn own_pledge(db: State, user: User, id: Str) -> Pledge {
   if pledge.maintainer_id != user.id { fail calls.forbidden("That isn't your pledge.") }
   pledge
 }
+
+pub fn departure(db: State, _reader: User, user_id: Str) -> Month? { db.departures.get(user_id) }

@@ -6,6 +6,7 @@
 import server/backend { After, Staff, Tx }
 import server/members
 import server/password_reset
+import ../share/months
 import ./account
 import ./account { UserName }
 import ./account_mail
@@ -69,16 +70,18 @@ Invitation is backend.Change {
 export mutation withdraw(staff: Staff, edit db: State, edit tx: Tx, id: Text) {
   members.withdraw_invitation(edit tx, id, members.as_staff(staff), database)
   db.names.remove(id)
+  db.departures.remove(id)
 }
 
-export mutation set_role(staff: Staff, edit _db: State, edit tx: Tx, id: Text, role: Role) {
+export mutation set_role(staff: Staff, edit db: State, edit tx: Tx, id: Text, role: Role) {
   members.set_role(edit tx, id, role.rank(), members.as_staff(staff), database)
+  update_departure(edit db, tx, id)
 }
 
 // For someone who has left. They're signed out and can't sign in, and their rows stay.
 export mutation set_disabled(
   staff: Staff,
-  edit _db: State,
+  edit db: State,
   edit tx: Tx,
   id: Text,
   is_disabled: Bool,
@@ -87,5 +90,18 @@ export mutation set_disabled(
     members.disable(edit tx, id, members.as_staff(staff), database)
   } else {
     members.enable(edit tx, id, members.as_staff(staff), database)
+  }
+
+  update_departure(edit db, tx, id)
+}
+
+// Nobody may withdraw the pledges of a maintainer who has left, but they mustn't hide a gap either.
+// So they lapse from the month that's saved here.
+fn update_departure(edit db: State, tx: Tx, id: Str) {
+  member = tx.members.get(id) else panic("this account has just been changed")
+  if member.role == Role.maintainer.rank() and not member.disabled {
+    db.departures.remove(id)
+  } else if not db.departures.has(id) {
+    db.departures.insert(id, months.at(tx.now))
   }
 }

@@ -57,6 +57,7 @@ fn pledges(db: State, user: User, version_id: Str) -> List<Pledge> {
     maintainer: account.name_of(db, saved.maintainer_id),
     span: saved.span,
     note: saved.note,
+    lapses: access.departure(db, user, saved.maintainer_id),
   })
 
   found.sorted_by(pledge => Int(pledge.span.first))

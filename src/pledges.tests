@@ -115,3 +115,26 @@ test "a pledge is saved once, even if the server crashes or its disk fails" with
     expect group.version(group.openssl).pledges.size == 1
   })
 }
+
+test "the pledges of a maintainer who has left cover nothing until they're back" with scenarios {
+  play(() => {
+    (group, whole) = (set_up(), span("2027-03", "2028-06"))
+    _ = group.ann.send(pledge(group.python, "2027-03", "2028-06"))
+    (leaving, returning) = each(
+      (
+        Server.people.set_disabled(group.ann_id, true),
+        Server.people.set_disabled(group.ann_id, false),
+      ),
+      (
+        Server.people.set_role(group.ann_id, :observer),
+        Server.people.set_role(group.ann_id, :maintainer),
+      ),
+    )
+
+    group.lead.send(leaving)
+    expect coverage.gaps(group.version(group.python), whole.first) == [whole]
+    expect group.version(group.python).pledges.map(it => it.span) == [whole]
+    group.lead.send(returning)
+    expect coverage.gaps(group.version(group.python), whole.first).is_empty()
+  })
+}

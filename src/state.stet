@@ -57,6 +57,9 @@ pub type State {
   pub editions: store.Table<Text, Edition, store.InMemory, EditionIndexes> = store.Table(),
   pub versions: store.Table<Text, Version, store.InMemory, VersionIndexes> = store.Table(),
   pub pledges: store.Table<Text, Pledge, store.InMemory, PledgeIndexes> = store.Table(),
+
+  // By user id, the month since which an account hasn't been a working maintainer's.
+  pub departures: store.Table<Text, Month> = store.Table(),
 }
 
 pub State is store.Tables
@@ -81,12 +84,15 @@ pub State is saved_state.Stored {
   // This runs after every change, whichever mutation, job or sign-up made it. If a rule is broken,
   // nothing is saved. state.tests breaks each one on purpose.
   fn rules(before: State, after: State, edit tx: saved_state.Tx) {
-    State { names, editions, versions, pledges } = after
+    State { names, editions, versions, pledges, departures } = after
     is_lead = tx.role == Role.lead.rank()
     is_maintainer = tx.role == Role.maintainer.rank()
 
     only_own_name = names.all_changes(before.names, (member_id, _, _) => member_id == tx.user_id)
     tx.guard_rule("only a release lead can set someone else's name", only_own_name or is_lead)
+
+    departures_are_same = departures.all_changes(before.departures, (_, _, _) => false)
+    tx.guard_rule("only a release lead can say who has left", is_lead or departures_are_same)
 
     editions_are_same = editions.all_changes(before.editions, (_, _, _) => false)
     kept_editions =

@@ -112,3 +112,7 @@ test "a new pledge is for months that are left to carry" {
 test "a pledge's version exists" {
   expect not is_allowed("bo", :maintainer, db => db.versions.remove("openssl"))
 }
+
+test "only a release lead can say who has left" (role: Role) {
+  expect is_allowed("bo", role, db => db.departures.put("ann", month("2027-03"))) == (role is :lead)
+}
