@@ -24,6 +24,11 @@ pub fn Span.since(self, month: Month) -> Span? { between(max(@first, month), @la
 // The rest of it.
 pub fn Span.before(self, month: Month) -> Span? { between(@first, min(@last, try month.plus(-1))) }
 
+// Widens it to begin in a January and end in a December.
+pub fn Span.whole_years(self) -> Span {
+  Span { first: Month(@first.year() * 12), last: Month(@last.year() * 12 + 11) }
+}
+
 // Such as "Mar 2027 – Jun 2028", or just "Mar 2027".
 pub fn Span.label(self) -> Text {
   if @first == @last { @first.label() } else { "{@first.label()} – {@last.label()}" }

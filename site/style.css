@@ -19,3 +19,25 @@ fieldset[name=code] { display: contents }
 .editions { display: grid; gap: 1rem; grid-template-columns: repeat(auto-fill, minmax(min(19rem, 100%), 1fr)) }
 .field-pair { display: grid; grid-template-columns: 1fr 1fr; gap: .75rem; align-items: start }
 .field-pair input { min-width: 0; width: 100% }
+
+/* Who looks after a month. A gap is hatched too, so that it doesn't depend on telling red from green. */
+:root {
+  --upstream: light-dark(#dde2ec, #333b4a);
+  --pledged: light-dark(#1b7f6b, #2a8775);
+  --mine: light-dark(#3454b4, #5170d0);
+  --gap: light-dark(#fbd5cb, #5a2a22);
+  --gap-line: light-dark(#ee9c88, #94422f);
+}
+.care-upstream { background: var(--upstream); color: var(--foreground) }
+.care-pledged { background: var(--pledged); color: white }
+.care-mine { background: var(--mine); color: white }
+.care-unpromised { border: 1px dashed var(--border); color: var(--muted-foreground) }
+.care-gap {
+  background: repeating-linear-gradient(135deg, var(--gap) 0 4px, var(--gap-line) 4px 6px);
+  color: var(--foreground);
+}
+[class*="care-"] { print-color-adjust: exact }
+
+.legend { display: flex; flex-wrap: wrap; gap: .25rem 1rem; padding: 0; list-style: none; font-size: .8125rem; color: var(--muted-foreground) }
+.legend li { display: flex; align-items: center; gap: .375rem; margin: 0 }
+.swatch { width: 1.25rem; height: .75rem; border-radius: 2px }

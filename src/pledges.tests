@@ -1,6 +1,7 @@
 import calls { Edit, ExportCall, Seen }
 import tasks
-import server/scenarios { anonymous, kill, start, wait }
+import test_tabs { css }
+import server/scenarios { anonymous, becomes_true, kill, start, wait }
 import ../share/coverage
 import ../share/months { month }
 import ../share/plan { VersionDetails }
@@ -136,5 +137,81 @@ test "the pledges of a maintainer who has left cover nothing until they're back"
     expect group.version(group.python).pledges.map(it => it.span) == [whole]
     group.lead.send(returning)
     expect coverage.gaps(group.version(group.python), whole.first).is_empty()
+  })
+}
+
+// ## Through the page
+
+test "a maintainer picks months in the calendar, pledges them, and withdraws"
+    with scenarios, test_tabs {
+  play(() => {
+    group = set_up()
+    _ = joined("Bo").send(pledge(group.openssl, "2028-03", "2028-08"))
+    tab = group.ann.open_tab("/packages/{group.openssl}")
+    tab.click("Apr 2028: Pledged by Bo")
+    tab.click("Dec 2027: Gap")
+    expect tab.is_visible("You'd cover 5 months: 3 in gaps, and 2 beside someone else.")
+    tab.click("Pledge these months")
+
+    expect tab.texts(css(".figure")) == ["Sep 2027", "15", "9", "6"]
+    expect tab.is_visible("60% of those months") and tab.value("From") == ""
+    expect tab.texts(css(".gaps span")) == ["Oct 2027 – Nov 2027", "Sep 2028 – Dec 2028"]
+    expect tab.texts(css(".pledge")) == ["Ann · Dec 2027 – Apr 2028", "Bo · Mar 2028 – Aug 2028"]
+    expect tab.texts(css(".month.care-mine")) == ["Dec", "Jan", "Feb", "Mar", "Apr"]
+    expect tab.texts(css(".month.care-pledged")) == ["May", "Jun", "Jul", "Aug"]
+    expect tab.count(css(".month.care-upstream")) == 9 and tab.count(css(".month.care-gap")) == 6
+    expect tab.count(css(".pledges button")) == 1 and not tab.is_visible("Remove")
+
+    tab.click("Withdraw openssl 3.0, Dec 2027 – Apr 2028")
+    tab.click("Withdraw it")
+    expect tab.texts(css(".gaps span")) == ["Oct 2027 – Feb 2028", "Sep 2028 – Dec 2028"]
+  })
+}
+
+test "a gap is pledged once, whatever the network does" with scenarios, test_tabs {
+  play(() => {
+    group = set_up()
+    tab = group.ann.open_tab("/packages/{group.python}")
+    expect tab.is_disabled("Feb 2027: Gap") and tab.is_disabled("Jul 2028: Not promised")
+    tab.click("Pick Mar 2027 – Jun 2028")
+    tab.set_network(each(:lost_request(1), :lost_reply(1), :repeat(5s)))
+    tab.click("Pledge these months")
+    wait(45s)
+    expect tab.texts(css(".pledge")) == ["Ann · Mar 2027 – Jun 2028"]
+    expect tab.is_visible("There are none ahead.") and tab.count(css(".form-error")) == 0
+  })
+}
+
+test "a pledge that's overtaken by a new upstream date is refused, with the reason"
+    with scenarios, test_tabs {
+  play(() => {
+    group = set_up()
+    _ = joined("Bo").send(pledge(group.openssl, "2027-10", "2028-03"))
+    tab = group.ann.open_tab("/packages/{group.openssl}")
+    tab.type("From", "2027-10")
+    tab.type("Through", "2028-12")
+    tab.set_network(:late_request(2s))
+    tab.click("Pledge these months")
+
+    seen = group.version(group.openssl).details()
+    later = VersionDetails { ..seen, upstream_until: month("2027-11") }
+    _ = group.lead.send(Server.versions.update(group.openssl, Edit.of(seen, later)))
+    expect becomes_true(20s, () => tab.is_visible("2 months no longer needed"))
+    expect tab.texts(css(".form-error"))
+      == ["We only carry openssl 3.0 alone in Dec 2027 – Dec 2028."]
+    expect tab.value("From") == "2027-10"
+  })
+}
+
+test "someone who is no longer a maintainer sees their pledge as lapsed, and has no buttons"
+    with scenarios, test_tabs {
+  play(() => {
+    group = set_up()
+    _ = group.ann.send(pledge(group.openssl, "2028-03", "2028-08"))
+    group.lead.send(Server.people.set_role(group.ann_id, :observer))
+    tab = signed_in("ann").open_tab("/packages/{group.openssl}")
+    expect tab.is_visible("Lapsed in Mar 2027")
+    expect tab.texts(css(".figure")) == ["Sep 2027", "15", "0", "15"]
+    expect tab.count(css("main button:not([disabled])")) == 0
   })
 }

@@ -1,4 +1,4 @@
-// One package version.
+// One package version, where maintainers pledge its months.
 import calls
 import router
 import widgets/dialog
@@ -9,6 +9,8 @@ import ../../src/plans
 import ../../src/versions
 import ./figures { Figure, LoadFigures, month_count }
 import ./layout { Shell }
+import ./pledge_list { PledgeList }
+import ./pledge_planner { PledgePlanner }
 import ./version_form { EditVersionDialog }
 
 view VersionScreen(id: Text) at "/packages/{id}" in Shell {
@@ -31,6 +33,27 @@ view VersionScreen(id: Text) at "/packages/{id}" in Shell {
     />
     <LoadFigures load={coverage.load(@version, @found.this_month)}/>
   </dl>
+  if coverage.alone(@version) is some(alone) {
+    <PledgePlanner version={@version} alone={alone} this_month={@found.this_month} me={@me}/>
+  }
+  <div class="columns">
+    <section class="wide">
+      <h2>"Pledges"</h2>
+      <PledgeList version={@version} this_month={@found.this_month} me={@me}/>
+    </section>
+    <section>
+      <h2>"In editions"</h2>
+      if @version.editions.is_empty() { <p class="muted">"No edition has it."</p> }
+      <ul class="list">
+        for edition in @version.editions {
+          <li>
+            <div>{edition.name}</div>
+            <span class="muted">"Through {edition.promised_until.label()}"</span>
+          </li>
+        }
+      </ul>
+    </section>
+  </div>
 }
 
 fn summary(version: Version) -> Text {
@@ -44,22 +67,24 @@ view VersionButtons(version: Version, editions: [Edition]) {
   var is_editing = false
 
   <button on.click={@is_editing = true}>"Edit"</button>
-  <button
-    class="ghost"
-    on.click={
-      if await dialog.confirm(
-        "Remove {version.title()}?",
-        detail: "It goes from every edition.",
-        accept: "Remove it",
-        is_destructive: true,
-      ) {
-        await Server.versions.remove(version.id, @decision.seen)
-        router.replace("/packages")
+  if version.pledges.is_empty() {
+    <button
+      class="ghost"
+      on.click={
+        if await dialog.confirm(
+          "Remove {version.title()}?",
+          detail: "It goes from every edition.",
+          accept: "Remove it",
+          is_destructive: true,
+        ) {
+          await Server.versions.remove(version.id, @decision.seen)
+          router.replace("/packages")
+        }
       }
-    }
-  >
-    "Remove"
-  </button>
+    >
+      "Remove"
+    </button>
+  }
   if @is_editing {
     <EditVersionDialog version={version} editions={editions} on.close={@is_editing = false}/>
   }

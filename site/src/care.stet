@@ -1,0 +1,17 @@
+// Who looks after a version in a month. The calendar and the timeline draw each case alike, with
+// the class `care-` and its name.
+pub table Care | label: Str {
+  upstream     | "Upstream fixes it"
+  pledged      | "Pledged"
+  mine         | "Pledged by you"
+  gap          | "Gap"
+  unpromised   | "Not promised"
+}
+
+pub view Legend(cases: [Care]) {
+  <ul class="legend" aria-label="Legend">
+    for care in cases key care {
+      <li><span class="swatch care-{care.name}"></span>{care.label}</li>
+    }
+  </ul>
+}
