@@ -99,7 +99,8 @@ pub fn load(version: Version, start: Month) -> Load {
   }
 }
 
-pub fn total(loads: [Load]) -> Load {
+pub fn total_load(versions: [Version], start: Month) -> Load {
+  loads = versions.map(version => load(version, start))
   Load { alone: loads.sum(it => it.alone), unpledged: loads.sum(it => it.unpledged) }
 }
 

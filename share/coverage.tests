@@ -80,8 +80,9 @@ test "the totals match a count of single months" (
   }
 
   expect load(version, calendar[start]) == expected
-  expect total(load_by_month([version], Span { first: calendar[start], last: calendar[23] }))
-    == expected
+  monthly = load_by_month([version], Span { first: calendar[start], last: calendar[23] })
+  expect monthly.sum(it => it.alone) == expected.alone
+  expect monthly.sum(it => it.unpledged) == expected.unpledged
 }
 
 expect Load { alone: 1000, unpledged: 1 }.percent_pledged() == 99

@@ -70,3 +70,20 @@ pub fn Version.details(self) -> VersionDetails {
 
 // The editions are in the order that they end, and the versions in the order of their titles.
 pub data Plan { this_month: Month, editions: List<Edition>, versions: List<Version> }
+
+// The plan as if this were its only edition, so its months end where that edition's promise does.
+pub fn Plan.for_edition(self, edition_id: Str) -> Plan? {
+  edition = try @editions.first_where(it => it.id == edition_id)
+  versions = @versions_in(edition_id).map(version => Version { ..version, editions: [edition] })
+  Plan { this_month: @this_month, editions: [edition], versions }
+}
+
+pub fn Plan.versions_in(self, edition_id: Str) -> List<Version> {
+  @versions.filter(version => version.is_in(edition_id))
+}
+
+// From this year through the last in which anything is promised.
+pub fn Plan.years_ahead(self) -> Span {
+  last_promised = @editions.map(edition => edition.promised_until).max() else @this_month
+  Span { first: @this_month, last: max(@this_month, last_promised) }.whole_years()
+}

@@ -41,3 +41,5 @@ fieldset[name=code] { display: contents }
 .legend { display: flex; flex-wrap: wrap; gap: .25rem 1rem; padding: 0; list-style: none; font-size: .8125rem; color: var(--muted-foreground) }
 .legend li { display: flex; align-items: center; gap: .375rem; margin: 0 }
 .swatch { width: 1.25rem; height: .75rem; border-radius: 2px }
+
+.filters :is(input, select) { width: auto }

@@ -35,7 +35,7 @@ pub view Calendar(
       </button>
     }
   </div>
-  <Legend cases={Care.all.filter(care => care != :mine or me.allowed.has(:pledge))}/>
+  <Legend cases={Care.all} me={me}/>
 }
 
 fn pledges_in(version: Version, month: Month) -> List<Pledge> {

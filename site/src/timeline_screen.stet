@@ -1,6 +1,155 @@
-// The first screen.
+// The first screen, which charts the months that the group carries each version alone.
+import text_search
+import ../../share/coverage
+import ../../share/months { Month }
+import ../../share/plan { Plan, Version }
+import ../../src/account
+import ../../src/plans
+import ./care { Legend }
+import ./chart { Chart, EditionLane, LaneHeading, LoadLane, VersionLane }
+import ./figures { Figure, LoadFigures }
 import ./layout { Shell }
 
-view TimelineScreen() at "/" in Shell {
-  <p class="empty"><a href="/editions">"Begin with the editions."</a></p>
+table Showing | label: Str {
+  everything  | "All versions"
+  gaps        | "With gaps"
+  mine        | "Pledged by you"
+}
+
+// The filters are kept in the address, so a link shows someone else the same chart.
+view TimelineScreen(
+  edit search: Text = "",
+  edit edition: Text = "",
+  edit show: Showing = :everything,
+) at "/" in Shell {
+  live me = await Server.account.me()
+  live current = await Server.plans.current()
+  live scope = @current.for_edition(@edition) else @current
+  live shown = @scope.versions.filter(
+    version => text_search.contains(version.title(), @search)
+      and is_shown(version, @show, @me.id, @current.this_month)
+  )
+
+  <title>"Timeline"</title>
+  <header>
+    <hgroup>
+      <h1>"Timeline"</h1>
+      <p>"The months between upstream's last fix and the end of our promise."</p>
+    </hgroup>
+  </header>
+  if @current.editions.is_empty() or @current.versions.is_empty() {
+    <FirstSteps/>
+  } else {
+    <Summary versions={@shown} this_month={@current.this_month}/>
+    <div class="row filters">
+      <input
+        type="search"
+        aria-label="Find a package"
+        placeholder="Find a package"
+        value={edit @search}
+      />
+      <select aria-label="Edition" value={edit @edition}>
+        <option value="">"All editions"</option>
+        for choice in @current.editions { <option value={choice.id}>{choice.name}</option> }
+      </select>
+      <select aria-label="Show" value={edit @show}>
+        for choice in Showing.all if choice != :mine or @me.allowed.has(:pledge) {
+          <option value={choice}>{choice.label}</option>
+        }
+      </select>
+      <Legend cases={[:upstream, :pledged, :mine, :gap]} me={@me} class="end"/>
+    </div>
+    <Timeline scope={@scope} versions={@shown} my_id={@me.id}/>
+  }
+}
+
+fn is_shown(version: Version, show: Showing, my_id: Str, this_month: Month) -> Bool {
+  if coverage.alone_since(version, this_month) is none { return false }
+  match show {
+    :everything => true
+    :gaps => next_gap(version, this_month) is not none
+    :mine => version.pledges.any(pledge => pledge.maintainer_id == my_id)
+  }
+}
+
+fn next_gap(version: Version, this_month: Month) -> Month? {
+  coverage.gaps(version, this_month).first()?.first
+}
+
+view Summary(versions: [Version], this_month: Month) {
+  live soonest = versions.filter_map(version => next_gap(version, this_month)).min()
+
+  <dl class="stats">
+    <LoadFigures load={coverage.total_load(versions, this_month)}/>
+    if @soonest is some(month) {
+      titles = versions
+        .filter(version => next_gap(version, this_month) == month)
+        .map(version => version.title())
+      <Figure
+        label="Next gap"
+        value={if month == this_month { "Now" } else { month.label() }}
+        detail={
+          if titles.size > 2 {
+            "{titles[0]} and {titles.size - 1} more"
+          } else {
+            titles.join(" and ")
+          }
+        }
+        is_bad={month == this_month}
+      />
+    } else {
+      <Figure label="Next gap" value="None" detail=""/>
+    }
+  </dl>
+}
+
+view Timeline(scope: Plan, versions: [Version], my_id: Str) {
+  live period = scope.years_ahead()
+  live most_urgent_first = versions.sorted_by(
+    version => next_gap(version, scope.this_month).map(month => Int(month)) else Int.max_value()
+  )
+
+  <Chart label="Timeline" period={@period} this_month={scope.this_month}>
+    <LaneHeading title="Our promises" figure="Through"/>
+    for edition in scope.editions if edition.promised_until >= @period.first {
+      <EditionLane edition={edition} period={@period}/>
+    }
+    if versions.is_empty() {
+      <p class="empty">"No version that matches has any months left for us to carry alone."</p>
+    } else {
+      <LaneHeading title="Our load" figure="At its peak"/>
+      <LoadLane versions={versions} period={@period}/>
+      <LaneHeading title="Versions, soonest gap first" figure="Months in gaps"/>
+      for version in @most_urgent_first row_height 32 {
+        <VersionLane
+          version={version}
+          period={@period}
+          my_id={my_id}
+          figure={coverage.load(version, scope.this_month).unpledged}
+        />
+      }
+    }
+  </Chart>
+}
+
+view FirstSteps() {
+  <ol class="list">
+    <li>
+      <div>
+        <a href="/editions">"1. Enter the editions"</a>
+        <small>"A release lead says how long each is promised support."</small>
+      </div>
+    </li>
+    <li>
+      <div>
+        <a href="/packages">"2. List their package versions"</a>
+        <small>"Maintainers say when each one's upstream stops issuing fixes."</small>
+      </div>
+    </li>
+    <li>
+      <div>
+        "3. Pledge the gaps"<small>"The months that we carry alone will be charted here."</small>
+      </div>
+    </li>
+  </ol>
 }

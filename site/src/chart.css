@@ -1,0 +1,59 @@
+.chart { font-size: .875rem }
+
+.lane { display: grid; grid-template-columns: 11rem minmax(0, 1fr) 5.5rem; column-gap: .75rem; align-items: center }
+.lane > a { overflow: hidden; text-overflow: ellipsis; white-space: nowrap; color: inherit; font-weight: 500; text-decoration: none }
+.lane:has(> a):hover { background: var(--muted) }
+.lane > a:hover { text-decoration: underline }
+.lane-figure { text-align: end; font-variant-numeric: tabular-nums; white-space: nowrap }
+
+.lane-heading { display: flex; justify-content: space-between; align-items: baseline; padding-block: 1rem .375rem; border-bottom: 1px solid var(--border) }
+.lane-heading h3 { font-size: .875rem }
+.lane-heading span { color: var(--muted-foreground); font-size: .75rem }
+
+.axis { position: sticky; top: var(--look-bars, 0); z-index: 2; background: var(--background) }
+.years { grid-column: 2; display: flex; color: var(--muted-foreground); font-size: .75rem }
+.years span { flex: 1; min-width: 0; overflow: hidden; padding-block: .375rem; text-indent: .25rem; box-shadow: inset 1px 0 var(--border) }
+
+.track {
+  position: relative;
+  height: 2rem;
+  background: linear-gradient(to right, var(--border) 1px, transparent 0) 0 0 / calc(100% / var(--years));
+}
+
+/* This fades the months that have passed, and its edge marks the present one. */
+.track::after {
+  content: "";
+  position: absolute;
+  inset: 0 auto 0 0;
+  width: var(--now);
+  border-right: 2px solid var(--primary);
+  background: color-mix(in srgb, var(--background) 55%, transparent);
+  pointer-events: none;
+}
+
+.bar {
+  position: absolute;
+  top: .3125rem;
+  height: 1.375rem;
+  overflow: hidden;
+  border-radius: 3px;
+  outline: 1px solid var(--background);
+  font-size: .75rem;
+  line-height: 1.375rem;
+  text-indent: .375rem;
+  text-overflow: ellipsis;
+  white-space: nowrap;
+}
+.promise { top: .75rem; height: .5rem; background: var(--muted-foreground); print-color-adjust: exact }
+
+.load-lane .track { display: flex; height: 7rem; padding-top: .5rem }
+.load-lane .lane-figure { align-self: start; padding-top: .25rem }
+.column { flex: 1; display: flex; flex-direction: column; justify-content: end; box-shadow: 1px 0 var(--background) }
+.column span { box-shadow: inset -1px 0 var(--background) }
+.column:hover { background: var(--muted) }
+
+@media (width < 44rem) {
+  .lane { grid-template-columns: minmax(0, 1fr) auto; padding-top: .375rem }
+  .track, .years { grid-column: 1 / -1; order: 1 }
+  .axis { top: 0 }
+}

@@ -1,0 +1,139 @@
+// The parts of a chart of months. Each lane has a label, a track that spans `period`, and a figure.
+import ../../share/coverage { Load }
+import ../../share/months { Month }
+import ../../share/plan { Edition, Version }
+import ../../share/spans { Span }
+import ./care { Care }
+import ./figures { version_count }
+
+// The period has to be whole years.
+pub view Chart(label: Str, period: Span, this_month: Month, children: view()) {
+  live years = period.length() / 12
+
+  <div
+    class="chart"
+    role="group"
+    aria-label={label}
+    style.--years="{@years}"
+    style.--now="{offset(this_month, period)}%"
+  >
+    <div class="lane axis">
+      <div class="years">
+        for year in period.first.year()..=period.last.year() { <span>"{year}"</span> }
+      </div>
+    </div>
+    children()
+  </div>
+}
+
+pub view LaneHeading(title: Str, figure: Str) {
+  <div class="lane-heading"><h3>{title}</h3><span>{figure}</span></div>
+}
+
+pub view EditionLane(edition: Edition, period: Span) {
+  <div class="lane edition-lane">
+    <a href="/editions/{edition.id}">{edition.name}</a>
+    <div class="track">
+      if spans.between(period.first, edition.promised_until) is some(promised) {
+        <Bar
+          span={promised}
+          period={period}
+          class="promise"
+          label="Promised through {edition.promised_until.label()}"
+        />
+      }
+    </div>
+    <span class="lane-figure">{edition.promised_until.label()}</span>
+  </div>
+}
+
+// A column for each month, as tall as the number of versions that are carried alone in it.
+pub view LoadLane(versions: [Version], period: Span) {
+  live loads = coverage.load_by_month(versions, period)
+  live peak = @loads.map(load => load.alone).max() else 0
+
+  <div class="lane load-lane">
+    <span class="muted">"Versions that we carry alone in each month"</span>
+    <div class="track">
+      for i, month in period.months() key i {
+        <LoadColumn month={month} load={@loads[i]} peak={max(@peak, 1)}/>
+      }
+    </div>
+    <span class="lane-figure">{version_count(@peak)}</span>
+  </div>
+}
+
+view LoadColumn(month: Month, load: Load, peak: Int) {
+  live label = "{month.label()}: {load.alone} alone, {load.unpledged} in gaps"
+
+  <div class="column" role="img" aria-label={@label} data-tip={@label}>
+    <span class="care-gap" style.height="{percent(load.unpledged, peak)}%"></span>
+    <span class="care-pledged" style.height="{percent(load.pledged(), peak)}%"></span>
+  </div>
+}
+
+// `children` is drawn over the version's own bars.
+pub view VersionLane(version: Version, period: Span, my_id: Str, figure: Int, children: view()) {
+  <div class="lane version-lane">
+    <a href="/packages/{version.id}" data-tip="In {version.edition_names()}">{version.title()}</a>
+    <div class="track">
+      for i, stretch in stretches(version, period, my_id) key i {
+        <Bar
+          span={stretch.span}
+          period={period}
+          class="care-{stretch.care.name}"
+          label={stretch.label}
+          caption={stretch.caption}
+        />
+      }
+      children()
+    </div>
+    <span class="lane-figure" class.danger={figure > 0}>"{figure}"</span>
+  </div>
+}
+
+data Stretch { span: Span, care: Care, label: Text, caption: Text = "" }
+
+// Where pledges overlap, the one that comes later in this list is on top.
+fn stretches(version: Version, period: Span, my_id: Str) -> List<Stretch> {
+  var found = List<Stretch>()
+  if spans.between(period.first, version.upstream_until) is some(span) {
+    found.push(Stretch { span, care: :upstream, label: "Upstream through {span.last.label()}" })
+  }
+
+  for gap in coverage.gaps(version, version.upstream_until) {
+    found.push(Stretch { span: gap, care: :gap, label: "Gap: {gap.label()}" })
+  }
+
+  alone = coverage.alone(version) else return found
+  for pledge in version.pledges {
+    span = coverage.standing(pledge)?.overlap(alone) else continue
+    care: Care = if pledge.maintainer_id == my_id { :mine } else { :pledged }
+    label = "{pledge.maintainer}: {span.label()}"
+    found.push(Stretch { span, care, label, caption: pledge.maintainer })
+  }
+
+  found
+}
+
+pub view Bar(span: Span, period: Span, label: Str, caption: Str = "", ...div) {
+  if span.overlap(period) is some(shown) {
+    <div
+      class="bar"
+      role="img"
+      aria-label={label}
+      data-tip={label}
+      style.left="{offset(shown.first, period)}%"
+      style.width="{percent(shown.length(), period.length())}%"
+      ...
+    >
+      {caption}
+    </div>
+  }
+}
+
+fn offset(month: Month, period: Span) -> F64 {
+  percent(Int(month) - Int(period.first), period.length())
+}
+
+fn percent(part: Int, whole: Int) -> F64 { 100.0 * F64(part) / F64(whole) }

@@ -1,0 +1,82 @@
+// These read the timeline back, and compare it with answers that were worked out by hand.
+import test_tabs { BrowserTab, css }
+import server/scenarios { becomes_true }
+import ./account { joined, signed_in }
+import ./main { play }
+import ./pledges { pledge }
+import ./versions { set_up }
+
+// Returns where a bar is drawn, as in "left:25%;width:50%".
+pub fn place_of(tab: BrowserTab, label: Str) -> Text {
+  style = tab.attribute(css("[aria-label='{label}']"), "style") else ""
+  style.replace(" ", "").split(';').list().filter(part => not part.is_empty()).join(";")
+}
+
+test "an empty plan says how to begin" with scenarios, test_tabs {
+  play(() => {
+    tab = signed_in("lead").open_tab("/")
+    tab.click("1. Enter the editions")
+    expect tab.address() == "/editions"
+  })
+}
+
+test "the timeline draws each stretch in its place, and counts a shared version once"
+    with scenarios, test_tabs {
+  play(() => {
+    group = set_up()
+    _ = group.ann.send(pledge(group.openssl, "2028-01", "2028-06"))
+    _ = joined("Bo").send(pledge(group.openssl, "2028-04", "2028-09"))
+    tab = group.ann.open_tab("/")
+    expect tab.texts(css(".figure")) == ["31", "9", "22", "Now"]
+    expect tab.texts(css(".years span")) == ["2027", "2028"]
+    expect tab.texts(css(".version-lane > a")) == ["python 3.10", "openssl 3.0"]
+    expect tab.texts(css(".lane-figure")) == ["Jun 2028", "Dec 2028", "2 versions", "16", "6"]
+
+    // The chart has 24 months, so three of them are 12.5% of it.
+    expect place_of(tab, "Promised through Jun 2028") == "left:0%;width:75%"
+    expect place_of(tab, "Upstream through Sep 2027") == "left:0%;width:37.5%"
+    expect place_of(tab, "Gap: Oct 2027 – Dec 2027") == "left:37.5%;width:12.5%"
+    expect place_of(tab, "Ann: Jan 2028 – Jun 2028") == "left:50%;width:25%"
+    expect place_of(tab, "Bo: Apr 2028 – Sep 2028") == "left:62.5%;width:25%"
+    expect place_of(tab, "Gap: Nov 2026 – Jun 2028") == "left:0%;width:75%"
+    expect tab.texts(css(".bar.care-mine")) == ["Ann"]
+
+    for column in [
+      "Sep 2027: 1 alone, 1 in gaps",
+      "Oct 2027: 2 alone, 2 in gaps",
+      "Jun 2028: 2 alone, 1 in gaps",
+      "Jul 2028: 1 alone, 0 in gaps",
+    ] {
+      expect tab.count(css(".column[aria-label='{column}']")) == 1
+    }
+
+    pledged_in_july = css("[aria-label='Jul 2028: 1 alone, 0 in gaps'] .care-pledged")
+    expect tab.attribute(pledged_in_july, "style")?.contains("50%") == true
+  })
+}
+
+test "the figures follow the filters, and an edition's stop at its own promise"
+    with scenarios, test_tabs {
+  play(() => {
+    group = set_up()
+    _ = group.ann.send(pledge(group.python, "2027-03", "2028-06"))
+    tab = group.ann.open_tab("/")
+    tab.type("Edition", "Basalt")
+    expect tab.texts(css(".figure")) == ["25", "16", "9", "Oct 2027"]
+    tab.type("Show", "With gaps")
+    expect tab.texts(css(".version-lane > a")) == ["openssl 3.0"]
+    tab.type("Show", "Pledged by you")
+    expect tab.texts(css(".figure")) == ["16", "16", "0", "None"]
+    tab.type("Find a package", "ssl")
+    expect tab.is_visible("No version that matches has any months left for us to carry alone.")
+  })
+}
+
+test "an open timeline shows someone else's pledge" with scenarios, test_tabs {
+  play(() => {
+    group = set_up()
+    tab = group.lead.open_tab("/")
+    _ = group.ann.send(pledge(group.python, "2027-03", "2027-05"))
+    expect becomes_true(15s, () => tab.texts(css(".figure")) == ["31", "3", "28", "Jun 2027"])
+  })
+}
