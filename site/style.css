@@ -25,15 +25,15 @@ fieldset[name=code] { display: contents }
   --upstream: light-dark(#dde2ec, #333b4a);
   --pledged: light-dark(#1b7f6b, #2a8775);
   --mine: light-dark(#3454b4, #5170d0);
-  --gap: light-dark(#fbd5cb, #5a2a22);
-  --gap-line: light-dark(#ee9c88, #94422f);
+  --unpledged: light-dark(#fbd5cb, #5a2a22);
+  --unpledged-line: light-dark(#ee9c88, #94422f);
 }
 .care-upstream { background: var(--upstream); color: var(--foreground) }
 .care-pledged { background: var(--pledged); color: white }
 .care-mine { background: var(--mine); color: white }
 .care-unpromised { border: 1px dashed var(--border); color: var(--muted-foreground) }
 .care-gap {
-  background: repeating-linear-gradient(135deg, var(--gap) 0 4px, var(--gap-line) 4px 6px);
+  background: repeating-linear-gradient(135deg, var(--unpledged) 0 4px, var(--unpledged-line) 4px 6px);
   color: var(--foreground);
 }
 [class*="care-"] { print-color-adjust: exact }
@@ -42,4 +42,5 @@ fieldset[name=code] { display: contents }
 .legend li { display: flex; align-items: center; gap: .375rem; margin: 0 }
 .swatch { width: 1.25rem; height: .75rem; border-radius: 2px }
 
+.filters { margin-top: 2rem }
 .filters :is(input, select) { width: auto }

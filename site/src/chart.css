@@ -11,8 +11,17 @@
 .lane-heading span { color: var(--muted-foreground); font-size: .75rem }
 
 .axis { position: sticky; top: var(--look-bars, 0); z-index: 2; background: var(--background) }
-.years { grid-column: 2; display: flex; color: var(--muted-foreground); font-size: .75rem }
-.years span { flex: 1; min-width: 0; overflow: hidden; padding-block: .375rem; text-indent: .25rem; box-shadow: inset 1px 0 var(--border) }
+.years { position: relative; grid-column: 2; display: flex; color: var(--muted-foreground); font-size: .75rem }
+.years span { flex: 1; min-width: 0; overflow: hidden; margin-top: 1.125rem; padding-block: .25rem; text-indent: .25rem; box-shadow: inset 1px 0 var(--border) }
+.years::after {
+  content: "Now";
+  position: absolute;
+  top: 0;
+  left: var(--now);
+  translate: -50%;
+  color: var(--primary-text);
+  font-weight: 600;
+}
 
 .track {
   position: relative;

@@ -33,6 +33,7 @@ pub view Shell(children: view()) in Layout {
     <header>
       <a class="brand" href="/"><Icon name={icons.life_buoy}/>"After Upstream"</a>
       <nav>
+        <NavLink section=""><Icon name={icons.chart_gantt}/>"Timeline"</NavLink>
         <NavLink section="editions"><Icon name={icons.layers}/>"Editions"</NavLink>
         <NavLink section="packages"><Icon name={icons.package}/>"Packages"</NavLink>
         if @me.allowed.has(:manage_people) {
