@@ -8,6 +8,8 @@ const last_year = 2099
 // keep a mistyped year from stretching every chart over centuries.
 pub type Month = distinct Int where first_year * 12 <= it <= last_year * 12 + 11
 
+pub const latest = Month(last_year * 12 + 11)
+
 // This is the form that a month field, an address and a pasted list use, such as 2027-03.
 pub Month is Shown {
   fn text(self) -> Text { "{@year()}-{@number_in_year().zero_pad(2)}" }

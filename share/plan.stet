@@ -71,10 +71,19 @@ pub fn Version.details(self) -> VersionDetails {
 // The editions are in the order that they end, and the versions in the order of their titles.
 pub data Plan { this_month: Month, editions: List<Edition>, versions: List<Version> }
 
-// The plan as if this were its only edition, so its months end where that edition's promise does.
-pub fn Plan.for_edition(self, edition_id: Str) -> Plan? {
-  edition = try @editions.first_where(it => it.id == edition_id)
-  versions = @versions_in(edition_id).map(version => Version { ..version, editions: [edition] })
+pub fn Plan.edition(self, id: Str) -> Edition? {
+  @editions.first_where(edition => edition.id == id)
+}
+
+// The part of the plan that one edition needs, which is its versions through its own last month.
+pub fn Plan.for_edition(self, edition: Edition) -> Plan {
+  var versions = @versions_in(edition.id)
+  for edit version in versions {
+    for edit other in version.editions {
+      other.promised_until = min(other.promised_until, edition.promised_until)
+    }
+  }
+
   Plan { this_month: @this_month, editions: [edition], versions }
 }
 

@@ -65,6 +65,7 @@ fn set_up_users(name: Str) -> Customer {
 
 fn use_the_plan(name: Str, lead: TestClient, maintainer: TestClient) {
   edition_id = lead.send(Server.editions.add("Edition of {name}", month("2029-06")))
+  lead.send(editions.new_promise(lead, edition_id, "2029-06"))
   details = details_of("{name} 1.0", "2027-09", [edition_id])
   version_id = maintainer.send(Server.versions.add(details))
   _ = maintainer.send(Server.versions.update(version_id, Edit.of(details, details)))

@@ -1,9 +1,11 @@
 // What a release lead does to the editions.
-import calls
+import calls { Edit, Seen }
 import server/backend { Tx, User }
 import ../share/months { Month }
 import ../share/plan { EditionName }
+import ../share/preview { Preview }
 import ./access
+import ./plans
 import ./state { Edition, State }
 
 export mutation add(
@@ -19,6 +21,47 @@ export mutation add(
   check_has_not_passed(promised_until, tx.now)
   db.editions.insert(id, Edition { name, promised_until })
   id
+}
+
+export mutation rename(
+  user: User,
+  edit db: State,
+  id: Text,
+  change: Edit<EditionName>,
+) -> EditionName {
+  access.permit(user, :change_editions)
+  saved = access.edition(db, user, id)
+  name = change.over(saved.name)
+  check_name_is_free(db, id, name)
+  db.editions.put(id, Edition { ..saved, name })
+  name
+}
+
+// This takes the preview that the lead saw, so they can't open a gap that they weren't shown.
+export mutation change_promise(user: User, edit db: State, edit tx: Tx, seen: Seen<Preview>) {
+  access.permit(user, :change_editions)
+  (edition, until) = (plans.read_edition(db, user, seen.value.edition.id), seen.value.until)
+  check_has_not_passed(until, tx.now)
+  seen.check_unchanged(
+    Preview(plans.read(db, user, tx.now), edition, until),
+    message: "The plan has changed since this preview. Look at it again before you decide.",
+  )
+  db.editions.put(edition.id, Edition { name: edition.name, promised_until: until })
+}
+
+// Its versions stay listed, and so do their pledges.
+export mutation remove(user: User, edit db: State, seen: Seen<plan.Edition>) {
+  access.permit(user, :change_editions)
+  edition = plans.read_edition(db, user, seen.value.id)
+  seen.check_unchanged(edition)
+  for version_id in db.versions.all_with_key(it => it.edition, edition.id).keys() {
+    _ = db.versions.update(
+      version_id,
+      version => version.edition_ids.retain(id => id != edition.id),
+    )
+  }
+
+  db.editions.remove(edition.id)
 }
 
 fn check_name_is_free(db: State, id: Str, name: Str) {

@@ -1,9 +1,14 @@
+import calls { ExportCall }
+import tasks
 import test_tabs { css }
-import server/scenarios { anonymous }
+import server/scenarios { anonymous, kill, start }
+import ../share/coverage
 import ../share/months { month }
+import ../share/spans { span }
 import ./account { joined, signed_in }
 import ./main { play }
-import ./plans
+import ./pledges { pledge }
+import ./versions { Group, set_up }
 
 test "a lead adds editions, which are listed in the order that they end" with scenarios, test_tabs {
   play(() => {
@@ -40,5 +45,78 @@ test "only a lead can add an edition, and a stranger sees none" with scenarios, 
     expect ann.send(Server.editions.add("Basalt", month("2029-06"))) fails e
       and e.message == "Only a release lead can change an edition."
     expect anonymous().send(Server.plans.current()) fails e and e.kind is :signed_out
+  })
+}
+
+// The call that a lead's page would make, from the plan as it is now.
+pub fn new_promise(lead: scenarios.TestClient, edition_id: Str, until: Str) -> ExportCall<()> {
+  current = lead.send(Server.plans.current())
+  edition = current.edition(edition_id) else never
+  Server.editions.change_promise(Seen.of(Preview(current, edition, month(until))))
+}
+
+test "extending an edition opens gaps and lengthens no pledge, even after a restart"
+    with scenarios {
+  play(() => {
+    group = set_up()
+    _ = group.ann.send(pledge(group.python, "2027-03", "2028-06"))
+    group.lead.send(new_promise(group.lead, group.basalt, "2029-06"))
+    kill()
+    start([])
+    python = group.version(group.python)
+    expect python.pledges.map(it => it.span) == [span("2027-03", "2028-06")]
+    expect coverage.gaps(python, month("2027-03")) == [span("2028-07", "2029-06")]
+  })
+}
+
+test "an extension is refused if it would open gaps that the lead wasn't shown" with scenarios {
+  play(() => {
+    group = set_up()
+    extending = new_promise(group.lead, group.basalt, "2029-06")
+    _ = group.ann.send(Server.versions.add(versions.details_of("zlib 1.3", "2029-01", [
+      group.basalt,
+    ])))
+    expect group.lead.send(extending) fails e and e.message.starts_with("The plan has changed")
+
+    // A pledge of months that were already promised doesn't change the preview.
+    again = new_promise(group.lead, group.basalt, "2029-06")
+    _ = group.ann.send(pledge(group.python, "2027-03", "2028-06"))
+    group.lead.send(again)
+  })
+}
+
+test "of two promises that are changed at once from the same screen, one stands" with scenarios {
+  play(() => {
+    group = set_up()
+    changes = ["2029-06", "2028-01"].map(until => new_promise(group.lead, group.basalt, until))
+    simulate(only: [], () => {
+      replies = tasks.map_index(2, i => group.lead.post_call(changes[i]))
+      expect replies.count(reply => reply.status() == 200) == 1
+    })
+  })
+}
+
+test "shortening or removing an edition leaves its versions and their pledges" with scenarios {
+  play(() => {
+    group = set_up()
+    _ = group.ann.send(pledge(group.python, "2027-03", "2028-06"))
+    expect group.lead.send(new_promise(group.lead, group.basalt, "2027-02")) fails e
+      and e.message == "Feb 2027 has already passed."
+    group.lead.send(new_promise(group.lead, group.basalt, "2027-03"))
+    group.lead.send(Server.editions.remove(Seen.of(group.version(group.python).editions[0])))
+    expect group.version(group.python).pledges.map(it => it.span) == [span("2027-03", "2028-06")]
+    expect group.version(group.openssl).edition_names() == "Chert"
+  })
+}
+
+test "a maintainer can't extend, rename or remove an edition" with scenarios {
+  play(() => {
+    group = set_up()
+    basalt = copy group.version(group.python).editions[0]
+    expect group.ann.send(new_promise(group.ann, basalt.id, "2029-06")) fails e
+      and e.kind is :forbidden
+    expect group.ann.send(Server.editions.rename(basalt.id, Edit.of("Basalt", "Mine"))) fails e
+      and e.kind is :forbidden
+    expect group.ann.send(Server.editions.remove(Seen.of(basalt))) fails e and e.kind is :forbidden
   })
 }

@@ -32,6 +32,11 @@ pub fn read_version(db: State, user: User, id: Str) -> Version {
   shown(db, user, id, access.version(db, user, id), editions(db, user))
 }
 
+pub fn read_edition(db: State, user: User, id: Str) -> Edition {
+  saved = access.edition(db, user, id)
+  Edition { id, name: saved.name, promised_until: saved.promised_until }
+}
+
 fn editions(db: State, user: User) -> List<Edition> {
   access.editions(db, user)
     .map(((id, saved)) => Edition { id, name: saved.name, promised_until: saved.promised_until })

@@ -24,7 +24,7 @@ view TimelineScreen(
 ) at "/" in Shell {
   live me = await Server.account.me()
   live current = await Server.plans.current()
-  live scope = @current.for_edition(@edition) else @current
+  live scope = @current.edition(@edition).map(chosen => @current.for_edition(chosen)) else @current
   live shown = @scope.versions.filter(
     version => text_search.contains(version.title(), @search)
       and is_shown(version, @show, @me.id, @current.this_month)
