@@ -120,3 +120,40 @@ test "a maintainer can't extend, rename or remove an edition" with scenarios {
     expect group.ann.send(Server.editions.remove(Seen.of(basalt))) fails e and e.kind is :forbidden
   })
 }
+
+test "an edition counts a shared version only through its own last month"
+    with scenarios, test_tabs {
+  play(() => {
+    group = set_up()
+    _ = group.ann.send(pledge(group.openssl, "2028-04", "2028-09"))
+    tab = group.ann.open_tab("/editions")
+    expect tab.texts(css(".coverage"))
+      == ["3 versions · 3 of 25 months pledged", "1 version · 6 of 15 months pledged"]
+    tab.click("Basalt")
+    expect tab.texts(css(".figure")) == ["25", "3", "22"] and not tab.is_visible("More")
+    expect tab.texts(css("tbody td"))[6..12].join(" | ")
+      == "openssl 3.0 | Basalt, Chert | Sep 2027 | 9 | 6 | Gap ahead"
+  })
+}
+
+test "a lead renames an edition, and then removes it" with scenarios, test_tabs {
+  play(() => {
+    group = set_up()
+    tab = group.lead.open_tab("/editions/{group.basalt}")
+    tab.click("More")
+    tab.click("Rename")
+    tab.type("Name", "chert")
+    tab.click("Save")
+    expect tab.is_visible("There's already an edition called Chert.")
+    tab.type("Name", "BASALT")
+    tab.click("Save")
+    expect tab.texts(css("h1")) == ["BASALT"]
+
+    tab.click("More")
+    tab.click("Remove")
+    tab.click("Remove it")
+    expect tab.texts(css(".edition h2")) == ["Chert"]
+    tab.visit("/editions/{group.basalt}")
+    expect tab.is_visible("That edition has been removed.")
+  })
+}

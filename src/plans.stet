@@ -20,6 +20,12 @@ export query version(user: User, db: State, now: Now, id: Text) -> VersionPage {
   }
 }
 
+pub data EditionPage { current: Plan, edition: Edition }
+
+export query edition(user: User, db: State, now: Now, id: Text) -> EditionPage {
+  EditionPage { current: read(db, user, now), edition: read_edition(db, user, id) }
+}
+
 pub fn read(db: State, user: User, now: Moment) -> Plan {
   all_editions = editions(db, user)
   var versions =

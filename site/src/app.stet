@@ -4,6 +4,7 @@ import calls { CallError }
 import site
 import ./layout { Layout }
 import ./account_screen
+import ./edition_screen
 import ./editions_screen
 import ./packages_screen
 import ./people_screen

@@ -1,10 +1,12 @@
 // The list of editions, where a release lead adds one.
 import icons { Icon }
+import ../../share/coverage
 import ../../share/months { Month }
-import ../../share/plan { Edition }
+import ../../share/plan { Edition, Plan }
 import ../../src/account
 import ../../src/editions
 import ../../src/plans
+import ./figures { month_count, version_count }
 import ./forms { Field, FormButtons, FormDialog, MonthField }
 import ./layout { Shell }
 
@@ -25,22 +27,39 @@ view EditionsScreen() at "/editions" in Shell {
   if @current.editions.is_empty() { <p class="empty">"There are no editions yet."</p> }
   <div class="editions">
     for edition in @current.editions {
-      <article class="edition card stack">
-        <hgroup>
-          <h2>{edition.name}</h2>
-          <p>{describe_promise(edition, @current.this_month)}</p>
-        </hgroup>
-      </article>
+      <EditionCard edition={edition} scope={@current.for_edition(edition)}/>
     }
   </div>
   if @is_adding { <NewEditionDialog on.close={@is_adding = false}/> }
+}
+
+view EditionCard(edition: Edition, scope: Plan) {
+  live load = coverage.total_load(scope.versions, scope.this_month)
+
+  <article class="edition card stack">
+    <hgroup>
+      <h2><a href="/editions/{edition.id}">{edition.name}</a></h2>
+      <p>{describe_promise(edition, scope.this_month)}</p>
+    </hgroup>
+    if @load.alone == 0 {
+      <div class="meter care-upstream"></div>
+      <p class="coverage">"{version_count(scope.versions.size)} · Nothing to carry alone"</p>
+    } else {
+      <div class="meter care-gap">
+        <div class="care-pledged" style.width="{@load.percent_pledged()}%"></div>
+      </div>
+      <p class="coverage">
+        "{version_count(scope.versions.size)} · {@load.pledged()} of {month_count(@load.alone)} pledged"
+      </p>
+    }
+  </article>
 }
 
 pub fn describe_promise(edition: Edition, this_month: Month) -> Text {
   last = edition.promised_until
   if last < this_month { return "Ended after {last.label()}" }
   left = Int(last) - Int(this_month) + 1
-  "Through {last.label()} · {left.with_noun("month", "months")} left"
+  "Through {last.label()} · {month_count(left)} left"
 }
 
 view NewEditionDialog(on.close) {

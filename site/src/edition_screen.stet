@@ -1,0 +1,85 @@
+// One edition, and the package versions in it.
+import calls
+import editing { Draft }
+import icons { Icon }
+import router
+import widgets/dialog
+import widgets/menus
+import ../../share/coverage
+import ../../share/plan { Edition }
+import ../../src/account
+import ../../src/editions
+import ../../src/plans
+import ./editions_screen { describe_promise }
+import ./figures { LoadFigures }
+import ./forms { Field, FormButtons, FormDialog }
+import ./layout { Shell }
+import ./versions_table { VersionsTable }
+
+view EditionScreen(id: Text) at "/editions/{id}" in Shell {
+  live me = await Server.account.me()
+  live found = await Server.plans.edition(id)
+  live edition = @found.edition
+  live scope = @found.current.for_edition(@edition)
+
+  <title>{@edition.name}</title>
+  <header>
+    <hgroup><h1>{@edition.name}</h1><p>{describe_promise(@edition, @scope.this_month)}</p></hgroup>
+    <a class="button ghost" href="/?edition={id}">"See its timeline"</a>
+    if @me.allowed.has(:change_editions) { <EditionMenu edition={@edition}/> }
+  </header>
+  <dl class="stats">
+    <LoadFigures load={coverage.total_load(@scope.versions, @scope.this_month)}/>
+  </dl>
+  <section>
+    <h2>"Its package versions, through {@edition.promised_until.label()}"</h2>
+    <VersionsTable versions={@scope.versions} this_month={@scope.this_month}/>
+  </section>
+}
+
+view EditionMenu(edition: Edition) {
+  live decision = calls.deciding_on(edition)
+  var is_renaming = false
+
+  action remove() {
+    skip if running
+
+    detail = "Its package versions and their pledges stay listed."
+    if await dialog.confirm(
+      "Remove {edition.name}?",
+      detail: detail,
+      accept: "Remove it",
+      is_destructive: true,
+    ) {
+      await Server.editions.remove(@decision.seen)
+      router.replace("/editions")
+    }
+  }
+
+  <menus.Menu class="ghost icon" aria-label="More">
+    view label() { <Icon name={icons.ellipsis}/> }
+    <menus.MenuItem on.click={@is_renaming = true}>"Rename"</menus.MenuItem>
+    <menus.MenuItem on.click={remove()}>"Remove"</menus.MenuItem>
+  </menus.Menu>
+  if @is_renaming {
+    <RenameDialog edition={edition} on.close={@is_renaming = false}/>
+  }
+}
+
+view RenameDialog(edition: Edition, on.close) {
+  var draft = Draft.of(edition.name)
+
+  <FormDialog title="Rename the edition" on.close={on.close()}>
+    <form
+      edits={edit @draft}
+      key={edition.id}
+      on.submit={
+        await Server.editions.rename(edition.id, form)
+        on.close()
+      }
+    >
+      <Field label="Name" value={edit @draft} required autofocus autocomplete="off"/>
+      <FormButtons submit="Save" on.cancel={on.close()}/>
+    </form>
+  </FormDialog>
+}
