@@ -37,6 +37,9 @@ fieldset[name=code] { display: contents }
   background: repeating-linear-gradient(135deg, var(--unpledged) 0 4px, var(--unpledged-line) 4px 6px);
   color: var(--foreground);
 }
+.care-opened { background: light-dark(#c2321c, #cf4630); color: white }
+.care-closed { background: var(--background); box-shadow: inset 0 0 0 1px var(--unpledged-line); color: var(--muted-foreground) }
+.proposed { box-shadow: inset 0 0 0 1px var(--foreground); background: var(--card) }
 [class*="care-"] { print-color-adjust: exact }
 
 .legend { display: flex; flex-wrap: wrap; gap: .25rem 1rem; padding: 0; list-style: none; font-size: .8125rem; color: var(--muted-foreground) }
@@ -45,3 +48,7 @@ fieldset[name=code] { display: contents }
 
 .filters { margin-top: 2rem }
 .filters :is(input, select) { width: auto }
+
+.chooser { display: flex; flex-wrap: wrap; align-items: end; gap: 1rem 1.5rem; margin-bottom: 2rem }
+.chooser label { width: 9rem }
+.chooser [type=range] { flex: 1 1 8rem; width: auto; margin-block: .5rem }

@@ -1,7 +1,7 @@
 import calls { ExportCall }
 import tasks
 import test_tabs { css }
-import server/scenarios { anonymous, kill, start }
+import server/scenarios { anonymous, becomes_true, kill, start }
 import ../share/coverage
 import ../share/months { month }
 import ../share/spans { span }
@@ -155,5 +155,69 @@ test "a lead renames an edition, and then removes it" with scenarios, test_tabs 
     expect tab.texts(css(".edition h2")) == ["Chert"]
     tab.visit("/editions/{group.basalt}")
     expect tab.is_visible("That edition has been removed.")
+  })
+}
+
+// ## The preview
+
+test "a lead previews extensions, and nothing changes until they go ahead"
+    with scenarios, test_tabs {
+  play(() => {
+    group = set_up()
+    _ = group.ann.send(pledge(group.python, "2027-03", "2028-06"))
+    (before, tab) = (group.lead.send(Server.plans.current()), group.lead.open_tab("/editions"))
+    tab.click("Preview an extension of Basalt")
+    expect tab.is_visible("It's promised through Jun 2028. Any extension opens a gap.")
+    expect tab.texts(css(".figure")) == ["21", "3", "36"]
+    expect tab.texts(css(".version-lane > a")) == ["nginx 1.26", "openssl 3.0", "python 3.10"]
+    expect tab.texts(css(".version-lane .lane-figure")) == ["3", "6", "12"]
+    expect tab.texts(css(".bar.care-opened"))
+      == ["Apr 2029 – Jun 2029", "Jan 2029 – Jun 2029", "Jul 2028 – Jun 2029"]
+
+    tab.click("+6 months")
+    expect tab.texts(css(".figure")) == ["6", "1", "21"]
+    expect plans.place_of(tab, "New gap: Jul 2028 – Dec 2028") == "left:75%;width:25%"
+    tab.type("Last month", "{Int(month("2029-01"))}")
+    expect tab.texts(css(".figure")) == ["8", "2", "23"]
+    expect group.lead.send(Server.plans.current()) == before
+
+    tab.click("Extend to Jan 2029")
+    expect tab.is_visible("This opens 8 months of gaps in 2 versions.")
+    tab.click("Extend it")
+    expect tab.is_visible("Through Jan 2029 · 23 months left")
+    expect tab.texts(css(".figure")) == ["39", "16", "23"]
+  })
+}
+
+test "a lead is stopped if the gaps change while they're being asked" with scenarios, test_tabs {
+  play(() => {
+    group = set_up()
+    tab = group.lead.open_tab("/editions/{group.basalt}/preview?until=2028-12")
+    tab.click("Extend to Dec 2028")
+    _ = group.ann.send(Server.versions.add(versions.details_of("zlib 1.3", "2028-10", [
+      group.basalt,
+    ])))
+    expect becomes_true(15s, () => tab.count(css(".bar.care-opened")) == 2)
+    tab.click("Extend it")
+    expect tab.has_text(css("body"), "The plan has changed since this preview.")
+    expect group.version(group.python).editions[0].promised_until == month("2028-06")
+  })
+}
+
+test "a maintainer can preview any month that hasn't passed, but can't go ahead"
+    with scenarios, test_tabs {
+  play(() => {
+    group = set_up()
+    group.lead.send(new_promise(group.lead, group.basalt, "2029-06"))
+    tab = group.ann.open_tab("/editions/{group.chert}/preview?until=2029-06")
+    expect tab.has_text(css("main hgroup"), "It could run through Jun 2029 with no new gap.")
+    expect tab.texts(css(".figure")) == ["0", "0", "52"]
+      and not tab.is_visible("Extend to Jun 2029")
+
+    tab.visit("/editions/{group.basalt}/preview?until=2028-09")
+    expect tab.texts(css(".figure")) == ["18", "3", "34"]
+    expect tab.texts(css(".version-lane .lane-figure")) == ["-3", "-6", "-9"]
+    tab.type("Promise it through", "2027-02")
+    expect tab.has_text(css(".empty"), "Choose a month from 2027-03 on")
   })
 }

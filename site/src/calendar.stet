@@ -35,7 +35,7 @@ pub view Calendar(
       </button>
     }
   </div>
-  <Legend cases={Care.all} me={me}/>
+  <Legend cases={[:upstream, :pledged, :mine, :gap, :unpromised]} me={me}/>
 }
 
 fn pledges_in(version: Version, month: Month) -> List<Pledge> {

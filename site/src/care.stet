@@ -8,6 +8,8 @@ pub table Care | label: Str {
   mine         | "Pledged by you"
   gap          | "Gap"
   unpromised   | "Not promised"
+  opened       | "New gap"
+  closed       | "Closed gap"
 }
 
 pub view Legend(cases: [Care], me: Me, ...ul) {

@@ -30,7 +30,7 @@ pub view LaneHeading(title: Str, figure: Str) {
   <div class="lane-heading"><h3>{title}</h3><span>{figure}</span></div>
 }
 
-pub view EditionLane(edition: Edition, period: Span) {
+pub view EditionLane(edition: Edition, period: Span, children: view()) {
   <div class="lane edition-lane">
     <a href="/editions/{edition.id}">{edition.name}</a>
     <div class="track">
@@ -42,6 +42,7 @@ pub view EditionLane(edition: Edition, period: Span) {
           label="Promised through {edition.promised_until.label()}"
         />
       }
+      children()
     </div>
     <span class="lane-figure">{edition.promised_until.label()}</span>
   </div>

@@ -14,6 +14,7 @@ import ./editions_screen { describe_promise }
 import ./figures { LoadFigures }
 import ./forms { Field, FormButtons, FormDialog }
 import ./layout { Shell }
+import ./preview_screen { PreviewLink }
 import ./versions_table { VersionsTable }
 
 view EditionScreen(id: Text) at "/editions/{id}" in Shell {
@@ -26,6 +27,7 @@ view EditionScreen(id: Text) at "/editions/{id}" in Shell {
   <header>
     <hgroup><h1>{@edition.name}</h1><p>{describe_promise(@edition, @scope.this_month)}</p></hgroup>
     <a class="button ghost" href="/?edition={id}">"See its timeline"</a>
+    <PreviewLink edition={@edition} this_month={@scope.this_month} class="primary"/>
     if @me.allowed.has(:change_editions) { <EditionMenu edition={@edition}/> }
   </header>
   <dl class="stats">

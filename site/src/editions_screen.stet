@@ -9,6 +9,7 @@ import ../../src/plans
 import ./figures { month_count, version_count }
 import ./forms { Field, FormButtons, FormDialog, MonthField }
 import ./layout { Shell }
+import ./preview_screen { PreviewLink }
 
 view EditionsScreen() at "/editions" in Shell {
   live me = await Server.account.me()
@@ -52,6 +53,11 @@ view EditionCard(edition: Edition, scope: Plan) {
         "{version_count(scope.versions.size)} · {@load.pledged()} of {month_count(@load.alone)} pledged"
       </p>
     }
+    <PreviewLink
+      edition={edition}
+      this_month={scope.this_month}
+      aria-label="Preview an extension of {edition.name}"
+    />
   </article>
 }
 

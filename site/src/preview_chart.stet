@@ -1,0 +1,104 @@
+// An edition's versions as they would be with a new promise, with the gaps that it opens marked.
+import ../../share/coverage
+import ../../share/plan { Plan, Version }
+import ../../share/preview { Effect, Preview }
+import ../../share/spans { Span }
+import ../../src/account { Me }
+import ./care { Legend }
+import ./chart { Bar, Chart, EditionLane, LaneHeading, VersionLane }
+
+pub view PreviewChart(proposal: Preview, current: Plan, me: Me) {
+  live ahead = current.years_ahead()
+  live period = Span { first: @ahead.first, last: max(@ahead.last, proposal.until) }.whole_years()
+  live effects = Map.of(proposal.effects, effect => (effect.version_id, effect))
+  live versions = current.versions_in(proposal.edition.id)
+    .map(version => preview.with_promise(version, proposal.edition.id, proposal.until))
+  live affected = @versions.filter(version => @effects.has(version.id))
+  live others = @versions.filter(version => not @effects.has(version.id))
+
+  <Legend
+    cases={[
+      :upstream,
+      :pledged,
+      :mine,
+      :gap,
+      if proposal.is_shortening() { :closed } else { :opened },
+    ]}
+    me={me}
+    class="filters"
+  />
+  <Chart label="Preview" period={@period} this_month={current.this_month}>
+    <LaneHeading title="Our promises" figure="Now through"/>
+    for edition in current.editions
+        if edition.promised_until >= @period.first or edition.id == proposal.edition.id {
+      <EditionLane edition={edition} period={@period}>
+        if edition.id == proposal.edition.id { <ProposedBar proposal={proposal} period={@period}/> }
+      </EditionLane>
+    }
+    if not @affected.is_empty() {
+      <LaneHeading
+        title={
+          if proposal.is_shortening() { "Gaps that this closes" } else { "Gaps that this opens" }
+        }
+        figure="Months"
+      />
+    }
+    for version in @affected row_height 32 {
+      <AffectedLane
+        version={version}
+        effect={@effects.get(version.id) else never}
+        period={@period}
+        my_id={me.id}
+      />
+    }
+    if not @others.is_empty() {
+      <LaneHeading title="Versions whose gaps stay the same" figure=""/>
+    }
+    for version in @others row_height 32 {
+      <VersionLane version={version} period={@period} my_id={me.id} figure={0}/>
+    }
+  </Chart>
+}
+
+view ProposedBar(proposal: Preview, period: Span) {
+  ends = [proposal.edition.promised_until, proposal.until].sorted()
+  first = ends[0].plus(1) else return
+  span = spans.between(first, ends[1]) else return
+
+  if proposal.is_shortening() {
+    <Bar span={span} period={period} class="care-closed" label="Taken back: {span.label()}"/>
+  } else {
+    <Bar
+      span={span}
+      period={period}
+      class="proposed"
+      label="Extension: {span.label()}"
+      caption="Extension"
+    />
+  }
+}
+
+view AffectedLane(version: Version, effect: Effect, period: Span, my_id: Str) {
+  live change = spans.total_length(effect.opened) - spans.total_length(effect.closed)
+
+  <VersionLane version={version} period={period} my_id={my_id} figure={@change}>
+    for gap in effect.opened key Int(gap.first) {
+      <Bar
+        span={gap}
+        period={period}
+        class="care-opened"
+        label="New gap: {gap.label()}"
+        caption={gap.label()}
+      />
+    }
+    for gap in effect.closed key Int(gap.first) {
+      <Bar
+        span={gap}
+        period={period}
+        class="care-closed"
+        label="Closed gap: {gap.label()}"
+        caption={gap.label()}
+      />
+    }
+  </VersionLane>
+}

@@ -1,0 +1,165 @@
+// Previews a new last month for an edition. Anyone can look, and a release lead can go ahead.
+import calls
+import router
+import widgets/dialog
+import widgets/toasts
+import ../../share/coverage
+import ../../share/months { Month }
+import ../../share/plan { Edition, Plan }
+import ../../share/preview { Preview }
+import ../../src/account
+import ../../src/editions
+import ../../src/plans
+import ./figures { Figure, month_count, version_count }
+import ./forms { MonthField }
+import ./layout { Shell }
+import ./preview_chart { PreviewChart }
+
+// The month is kept in the address, so a lead can send maintainers a link to what's proposed.
+view PreviewScreen(id: Text, edit until: Text = "") at "/editions/{id}/preview" in Shell {
+  live me = await Server.account.me()
+  live found = await Server.plans.edition(id)
+  live current = @found.current
+  live edition = @found.edition
+  live proposal = if Month.read(@until) is some(month) and month >= @current.this_month {
+    some(Preview(@current, @edition, month))
+  } else {
+    none
+  }
+
+  <title>"Extending {@edition.name}"</title>
+  <header>
+    <hgroup>
+      <h1>"What if we extend {@edition.name}?"</h1>
+      <p>
+        "It's promised through {@edition.promised_until.label()}. {headroom(@current, @edition)}"
+      </p>
+    </hgroup>
+    if not @me.allowed.has(:change_editions) {
+      <span class="muted">"Only a release lead can go ahead."</span>
+    } else if @proposal is some(proposal) and proposal.until != @edition.promised_until {
+      <PromiseButton proposal={proposal}/>
+    }
+  </header>
+  <MonthChooser until={edit @until} edition={@edition} this_month={@current.this_month}/>
+  if @proposal is some(proposal) {
+    <Summary proposal={proposal} current={@current}/>
+    <PreviewChart proposal={proposal} current={@current} me={@me}/>
+  } else {
+    <p class="empty">
+      "Choose a month from {@current.this_month} on, to see the gaps that it would open."
+    </p>
+  }
+}
+
+// Opens the preview at one more year.
+pub view PreviewLink(edition: Edition, this_month: Month, ...a) {
+  until = "{extended(edition, this_month, 12)}"
+  <a href="/editions/{edition.id}/preview?until={until}" class="button" ...>
+    "Preview an extension"
+  </a>
+}
+
+// An edition that has ended is extended from the present month.
+fn extended(edition: Edition, this_month: Month, count: i32) -> Month {
+  Month(max(edition.promised_until, this_month)).plus(count) else months.latest
+}
+
+fn headroom(current: Plan, edition: Edition) -> Text {
+  first_gap = preview.first_new_gap(current, edition) else return "No extension would open a gap."
+  last_free = first_gap.plus(-1) else panic("a gap follows upstream's last month")
+  if last_free <= edition.promised_until or last_free < current.this_month {
+    return "Any extension opens a gap."
+  }
+
+  "It could run through {last_free.label()} with no new gap."
+}
+
+const steps: List<(i32, Text)> = [
+  (6, "+6 months"), (12, "+1 year"), (24, "+2 years"), (60, "+5 years"),
+]
+
+view MonthChooser(edit until: Text, edition: Edition, this_month: Month) {
+  live chosen = Month.read(@until) else edition.promised_until
+
+  <div class="card chooser">
+    <MonthField label="Promise it through" value={edit @until}/>
+    <input
+      type="range"
+      aria-label="Last month"
+      aria-valuetext={@chosen.label()}
+      min={Int(this_month)}
+      max={Int(extended(edition, this_month, 60))}
+      value={Int(@chosen)}
+      on.input={@until = "{Month(value)}"}
+    />
+    <div class="segmented">
+      for (count, label) in steps key count {
+        month = extended(edition, this_month, count)
+        <button aria-pressed={month == @chosen} on.click={@until = "{month}"}>{label}</button>
+      }
+    </div>
+  </div>
+}
+
+view Summary(proposal: Preview, current: Plan) {
+  live before = coverage.total_load(current.versions, current.this_month).unpledged
+  live opened = proposal.months_opened()
+  live closed = proposal.months_closed()
+
+  <dl class="stats">
+    if proposal.is_shortening() {
+      <Figure
+        label="Months in closed gaps"
+        value={@closed.with_commas()}
+        detail="This would shorten the promise"
+      />
+    } else {
+      <Figure
+        label="Months in new gaps"
+        value={@opened.with_commas()}
+        detail="Nobody's pledge gets longer"
+        is_bad={@opened > 0}
+      />
+    }
+    <Figure
+      label="Versions affected"
+      value="{proposal.effects.size}"
+      detail="Of {current.versions_in(proposal.edition.id).size} in this edition"
+    />
+    <Figure
+      label="Months in gaps, across all editions"
+      value={(@before + @opened - @closed).with_commas()}
+      detail="{@before.with_commas()} as things stand"
+    />
+  </dl>
+}
+
+view PromiseButton(proposal: Preview) {
+  live verb = if proposal.is_shortening() { "Shorten" } else { "Extend" }
+
+  // The server is sent the preview that the question was about, even if a newer one has been drawn.
+  action promise(asked: Preview) {
+    skip if running
+
+    question = "{@verb} {asked.edition.name} to {asked.until.label()}?"
+    if await dialog.confirm(question, detail: consequence(asked), accept: "{@verb} it") {
+      await Server.editions.change_promise(calls.Seen.of(asked))
+      toasts.show(
+        "{asked.edition.name} is now promised through {asked.until.label()}.",
+        kind: :success,
+      )
+      router.push("/editions/{asked.edition.id}")
+    }
+  }
+
+  <button class="primary" on.click={promise(proposal)}>
+    "{@verb} to {proposal.until.label()}"
+  </button>
+}
+
+fn consequence(proposal: Preview) -> Text {
+  if proposal.is_shortening() { return "This takes back support that has been promised." }
+  if proposal.effects.is_empty() { return "This opens no new gaps." }
+  "This opens {month_count(proposal.months_opened())} of gaps in {version_count(proposal.effects.size)}."
+}
