@@ -9,6 +9,7 @@ import ./people { invited }
 import ./pledges { pledge }
 import ./versions { details_of, set_up }
 import ./editions
+import ./pasted_lists
 
 // This finds each export by itself, and fails if a user can see or change what's another's, or use
 // what's only for leads. What the whole group shares is listed here.
@@ -19,6 +20,7 @@ test "each route keeps users apart" with scenarios {
     :shared("/_calls/reset/*"),
     :shared("/_calls/plans/*"),
     :shared("/_calls/versions/*"),
+    :shared("/_calls/pasted_lists/add"),
     :shared("/_calls/pledges/make"),
   ])
 }
@@ -69,6 +71,7 @@ fn use_the_plan(name: Str, lead: TestClient, maintainer: TestClient) {
   details = details_of("{name} 1.0", "2027-09", [edition_id])
   version_id = maintainer.send(Server.versions.add(details))
   _ = maintainer.send(Server.versions.update(version_id, Edit.of(details, details)))
+  _ = maintainer.send(Server.pasted_lists.add(edition_id, "{name} 2.0 2028-09"))
 
   // Nobody can pledge a month twice, so the test can only repeat a pledge that has been withdrawn.
   withdrawn = maintainer.send(pledge(version_id, "2028-01", "2028-06"))

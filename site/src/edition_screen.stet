@@ -15,6 +15,7 @@ import ./figures { LoadFigures }
 import ./forms { Field, FormButtons, FormDialog }
 import ./layout { Shell }
 import ./preview_screen { PreviewLink }
+import ./version_form { PasteDialog }
 import ./versions_table { VersionsTable }
 
 view EditionScreen(id: Text) at "/editions/{id}" in Shell {
@@ -22,6 +23,7 @@ view EditionScreen(id: Text) at "/editions/{id}" in Shell {
   live found = await Server.plans.edition(id)
   live edition = @found.edition
   live scope = @found.current.for_edition(@edition)
+  var is_pasting = false
 
   <title>{@edition.name}</title>
   <header>
@@ -34,9 +36,17 @@ view EditionScreen(id: Text) at "/editions/{id}" in Shell {
     <LoadFigures load={coverage.total_load(@scope.versions, @scope.this_month)}/>
   </dl>
   <section>
-    <h2>"Its package versions, through {@edition.promised_until.label()}"</h2>
+    <header>
+      <h2>"Its package versions, through {@edition.promised_until.label()}"</h2>
+      if @me.allowed.has(:list_versions) {
+        <button on.click={@is_pasting = true}><Icon name={icons.plus}/>"Add versions"</button>
+      }
+    </header>
     <VersionsTable versions={@scope.versions} this_month={@scope.this_month}/>
   </section>
+  if @is_pasting {
+    <PasteDialog edition={@edition} on.close={@is_pasting = false}/>
+  }
 }
 
 view EditionMenu(edition: Edition) {

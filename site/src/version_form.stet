@@ -1,8 +1,10 @@
-// The dialogs that list a package version and edit one.
+// The dialogs that list a package version, edit one, and take a pasted list of them.
 import editing { Draft }
 import widgets/toasts
 import ../../share/plan { Edition, Version, VersionDetails }
+import ../../src/pasted_lists
 import ../../src/versions
+import ./figures { version_count }
 import ./forms { Field, FormButtons, FormDialog, MonthField }
 
 pub view NewVersionDialog(editions: [Edition], on.close) {
@@ -64,4 +66,34 @@ view VersionFields(edit details: Draft<VersionDetails>, editions: [Edition]) {
     value={edit @details.note}
     autocomplete="off"
   />
+}
+
+pub view PasteDialog(edition: Edition, on.close) {
+  <FormDialog title="Add versions to {edition.name}" on.close={on.close()}>
+    <form
+      on.submit={
+        gained = await Server.pasted_lists.add(edition.id, form)
+        toasts.show("Added {version_count(gained)} to {edition.name}.", kind: :success)
+        on.close()
+      }
+    >
+      <div>
+        <label>
+          "Package versions, one on each line"
+          <textarea
+            name="list"
+            class="pasted"
+            placeholder="openssl 3.0 2026-09"
+            required
+            autofocus
+            spellcheck="false"
+          ></textarea>
+        </label>
+      </div>
+      <p class="muted">
+        "Give the package, its version and the last month of upstream fixes, or paste those three columns from a spreadsheet. A version that's already listed is shared, and not added twice."
+      </p>
+      <FormButtons submit="Add them" on.cancel={on.close()}/>
+    </form>
+  </FormDialog>
 }

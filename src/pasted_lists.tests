@@ -1,0 +1,52 @@
+import test_tabs { css }
+import server/scenarios
+import ./main { play }
+import ./people { invited }
+import ./plans
+import ./versions { set_up }
+
+test "a line may use spaces, commas or tabs" {
+  line =
+    each("Apache httpd 2.4 2030-01", " Apache httpd, 2.4,2030-01\r", "Apache httpd\t2.4\t2030-01")
+  parsed = parse(line) else never
+  expect "{parsed.package}|{parsed.number}|{parsed.upstream_until}" == "Apache httpd|2.4|2030-01"
+}
+
+test "a line needs all three parts" {
+  expect parse(each(",", "2030-01", "zlib 2030-01", "zlib 1.3", "zlib 1.3 2030-13")) is none
+}
+
+test "a pasted list shares the versions that are already listed, and is added whole or not at all"
+    with scenarios, test_tabs {
+  play(() => {
+    group = set_up()
+    tab = group.ann.open_tab("/editions/{group.chert}")
+    tab.click("Add versions")
+    tab.type("Package versions, one on each line", "zlib 1.3 2028-06\n\nPython 3.10 2027-10")
+    tab.click("Add them")
+    expect tab.has_text(
+      css("dialog"),
+      "Line 3: It's already listed with upstream fixes through 2026-10.",
+    )
+    expect group.ann.send(Server.plans.current()).versions.size == 3
+
+    tab.type(
+      "Package versions, one on each line",
+      "# Base\nzlib 1.3 2028-06\nPython 3.10 2026-10\nzlib 1.3 2028-06",
+    )
+    tab.click("Add them")
+    expect tab.is_visible("Added 2 versions to Chert.")
+    expect group.ann.send(Server.plans.current()).versions.map(it => it.edition_names())
+      == ["Basalt", "Basalt, Chert", "Basalt, Chert", "Chert"]
+    expect tab.texts(css(".figure")) == ["43", "0", "43"]
+  })
+}
+
+test "an observer can't paste a list" with scenarios, test_tabs {
+  play(() => {
+    (group, (observer, _)) = (set_up(), invited("olga", :observer))
+    expect not observer.open_tab("/editions/{group.chert}").is_visible("Add versions")
+    expect observer.send(Server.pasted_lists.add(group.chert, "zlib 1.3 2028-06")) fails e
+      and e.kind is :forbidden
+  })
+}
