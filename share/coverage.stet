@@ -50,6 +50,11 @@ pub fn standing(pledge: Pledge) -> Span? {
   pledge.span.before(lapse)
 }
 
+// The months of those that we need.
+pub fn covered_by(pledge: Pledge, version: Version) -> Span? {
+  standing(pledge)?.overlap(try alone(version))
+}
+
 pub fn pledged(version: Version) -> List<Span> {
   claim every month: Month { cover(result, month) == is_pledged(version, month) }
 
@@ -106,11 +111,7 @@ pub fn total_load(versions: [Version], start: Month) -> Load {
 
 // Returns the load in each month of `period`, in order.
 pub fn load_by_month(versions: [Version], period: Span) -> List<Load> {
-  carried = count_by_month(versions.filter_map(alone), period)
-  open = count_by_month(versions.flat_map(version => gaps(version, period.first)), period)
+  carried = spans.count_by_month(versions.filter_map(alone), period)
+  open = spans.count_by_month(versions.flat_map(version => gaps(version, period.first)), period)
   List.filled_by(period.length(), i => Load { alone: carried[i], unpledged: open[i] })
-}
-
-fn count_by_month(stretches: [Span], period: Span) -> List<Int> {
-  period.months().map(month => stretches.count(stretch => stretch.has(month)))
 }

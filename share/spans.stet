@@ -37,6 +37,26 @@ pub fn Span.label(self) -> Text {
 pub fn cover(spans: [Span], month: Month) -> Bool { spans.any(span => span.has(month)) }
 pub fn total_length(spans: [Span]) -> Int { spans.sum(span => span.length()) }
 
+// Returns how many of them have each month of `period`, in order.
+pub fn count_by_month(spans: [Span], period: Span) -> List<Int> {
+  period.months().map(month => spans.count(span => span.has(month)))
+}
+
+// Returns each stretch of `period` that some of them have, and how many of them do.
+pub fn layers(spans: [Span], period: Span) -> List<(Span, Int)> {
+  counts = count_by_month(spans, period)
+  var found = List<(Span, Int)>()
+  for i, month in period.months() {
+    if i > 0 and counts[i] == counts[i - 1] {
+      found[found.size - 1].0.last = month
+    } else {
+      found.push((Span { first: month, last: month }, counts[i]))
+    }
+  }
+
+  found.filter(((_, count)) => count > 0)
+}
+
 // Spans like these share no month, so adding up their lengths counts each month once.
 pub spec fn are_in_order_and_apart(spans: [Span]) -> Bool {
   every i in 1..spans.size { Int(spans[i - 1].last) + 1 < Int(spans[i].first) }

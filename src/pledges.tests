@@ -7,6 +7,7 @@ import ../share/months { month }
 import ../share/plan { VersionDetails }
 import ../share/spans { span }
 import ./account { joined, signed_in }
+import ./editions
 import ./main { play }
 import ./people { invited }
 import ./versions { set_up }
@@ -213,5 +214,32 @@ test "someone who is no longer a maintainer sees their pledge as lapsed, and has
     expect tab.is_visible("Lapsed in Mar 2027")
     expect tab.texts(css(".figure")) == ["Sep 2027", "15", "0", "15"]
     expect tab.count(css("main button:not([disabled])")) == 0
+  })
+}
+
+test "the list of pledges begins with your own, and shows how many each person covers at once"
+    with scenarios, test_tabs {
+  play(() => {
+    (group, bo) = (set_up(), joined("Bo"))
+    expect bo.open_tab("/pledges").has_text(css(".empty"), "Nobody has pledged yet.")
+    _ = group.ann.send(pledge(group.openssl, "2028-07", "2028-12"))
+    _ = bo.send(pledge(group.openssl, "2027-10", "2028-03"))
+    _ = bo.send(pledge(group.python, "2027-07", "2027-12"))
+    group.lead.send(editions.new_promise(group.lead, group.chert, "2028-10"))
+
+    tab = bo.open_tab("/pledges")
+    expect tab.texts(css(".workload-lane .bar")) == ["1", "2", "1", "1"]
+    expect plans.place_of(tab, "Bo: 2 versions in Oct 2027 – Dec 2027")
+      .contains("left:37.5%;width:12.5%")
+    expect tab.texts(css(".lane-figure")) == ["12", "4"]
+    expect tab.texts(css("tbody td"))
+        .filter(cell => not cell.is_empty())
+        .chunks(6)
+        .map(cells => cells.join(" | "))
+      == [
+        "python 3.10 | Bo | Jul 2027 | Dec 2027 | 6 | Withdraw",
+        "openssl 3.0 | Bo | Oct 2027 | Mar 2028 | 6 | Withdraw",
+        "openssl 3.0 | Ann | Jul 2028 | Dec 2028 | 4 | 2 months no longer needed",
+      ]
   })
 }

@@ -8,6 +8,7 @@ import ./edition_screen
 import ./editions_screen
 import ./packages_screen
 import ./people_screen
+import ./pledges_screen
 import ./preview_screen
 import ./reset_screens
 import ./sign_in { SignInForm }

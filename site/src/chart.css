@@ -1,7 +1,7 @@
 .chart { font-size: .875rem }
 
 .lane { display: grid; grid-template-columns: 11rem minmax(0, 1fr) 5.5rem; column-gap: .75rem; align-items: center }
-.lane > a { overflow: hidden; text-overflow: ellipsis; white-space: nowrap; color: inherit; font-weight: 500; text-decoration: none }
+.lane > :is(a, b) { overflow: hidden; text-overflow: ellipsis; white-space: nowrap; color: inherit; font-weight: 500; text-decoration: none }
 .lane:has(> a):hover { background: var(--muted) }
 .lane > a:hover { text-decoration: underline }
 .lane-figure { text-align: end; font-variant-numeric: tabular-nums; white-space: nowrap }
@@ -54,6 +54,9 @@
   white-space: nowrap;
 }
 .promise { top: .75rem; height: .5rem; background: var(--muted-foreground); print-color-adjust: exact }
+
+/* The more versions someone covers at once, the darker their bar. */
+.workload-lane .bar { box-shadow: inset 0 2rem rgb(0 0 0 / min(.6, .18 * (var(--layers) - 1))) }
 
 .load-lane .track { display: flex; height: 7rem; padding-top: .5rem }
 .load-lane .lane-figure { align-self: start; padding-top: .25rem }

@@ -73,12 +73,32 @@ view LoadColumn(month: Month, load: Load, peak: Int) {
   </div>
 }
 
+// One maintainer's lane, with a bar for each stretch in which their number of versions is steady.
+pub view WorkloadLane(name: Str, stretches: [Span], period: Span, is_me: Bool) {
+  <div class="lane workload-lane">
+    <b>{name}</b>
+    <div class="track">
+      for (span, count) in spans.layers(stretches, period) key Int(span.first) {
+        <Bar
+          span={span}
+          period={period}
+          class={if is_me { "care-mine" } else { "care-pledged" }}
+          style.--layers="{count}"
+          label="{name}: {version_count(count)} in {span.label()}"
+          caption="{count}"
+        />
+      }
+    </div>
+    <span class="lane-figure">"{spans.total_length(stretches)}"</span>
+  </div>
+}
+
 // `children` is drawn over the version's own bars.
 pub view VersionLane(version: Version, period: Span, my_id: Str, figure: Int, children: view()) {
   <div class="lane version-lane">
     <a href="/packages/{version.id}" data-tip="In {version.edition_names()}">{version.title()}</a>
     <div class="track">
-      for i, stretch in stretches(version, period, my_id) key i {
+      for i, stretch in stretches_of(version, period, my_id) key i {
         <Bar
           span={stretch.span}
           period={period}
@@ -96,7 +116,7 @@ pub view VersionLane(version: Version, period: Span, my_id: Str, figure: Int, ch
 data Stretch { span: Span, care: Care, label: Text, caption: Text = "" }
 
 // Where pledges overlap, the one that comes later in this list is on top.
-fn stretches(version: Version, period: Span, my_id: Str) -> List<Stretch> {
+fn stretches_of(version: Version, period: Span, my_id: Str) -> List<Stretch> {
   var found = List<Stretch>()
   if spans.between(period.first, version.upstream_until) is some(span) {
     found.push(Stretch { span, care: :upstream, label: "Upstream through {span.last.label()}" })
@@ -106,9 +126,8 @@ fn stretches(version: Version, period: Span, my_id: Str) -> List<Stretch> {
     found.push(Stretch { span: gap, care: :gap, label: "Gap: {gap.label()}" })
   }
 
-  alone = coverage.alone(version) else return found
   for pledge in version.pledges {
-    span = coverage.standing(pledge)?.overlap(alone) else continue
+    span = coverage.covered_by(pledge, version) else continue
     care: Care = if pledge.maintainer_id == my_id { :mine } else { :pledged }
     label = "{pledge.maintainer}: {span.label()}"
     found.push(Stretch { span, care, label, caption: pledge.maintainer })
