@@ -43,7 +43,9 @@ pub data Version {
 
 pub fn Version.title(self) -> Text { "{@package} {@number}" }
 
-pub fn Version.edition_names(self) -> Text { @editions.map(edition => edition.name).join(", ") }
+pub fn Version.edition_names(self) -> Text {
+  if @editions.is_empty() { "none" } else { @editions.map(edition => edition.name).join(", ") }
+}
 
 pub fn Version.is_in(self, edition_id: Str) -> Bool {
   @editions.any(edition => edition.id == edition_id)

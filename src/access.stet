@@ -2,9 +2,10 @@
 // user themselves. Everyone who has an account may read the whole plan.
 import calls
 import server/backend { User }
+import server/store
 import ../share/months { Month }
 import ./roles { Role }
-import ./state { Edition, Pledge, State, Version }
+import ./state { Edition, Event, Pledge, State, Version }
 
 pub type Action = change_editions | list_versions | pledge | manage_people
 
@@ -52,3 +53,9 @@ pub fn own_pledge(db: State, user: User, id: Str) -> Pledge {
 }
 
 pub fn departure(db: State, _reader: User, user_id: Str) -> Month? { db.departures.get(user_id) }
+
+pub fn history(db: State, _reader: User) -> read store.Table<Text, Event> {
+  from db
+
+  db.history
+}

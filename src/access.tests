@@ -18,6 +18,7 @@ test "each route keeps users apart" with scenarios {
   access_test.run(play, set_up_users, [
     :shared("/_calls/account/join"),
     :shared("/_calls/reset/*"),
+    :shared("/_calls/history/list"),
     :shared("/_calls/plans/*"),
     :shared("/_calls/versions/*"),
     :shared("/_calls/pasted_lists/add"),

@@ -5,6 +5,7 @@ import ../share/months { Month }
 import ../share/plan { EditionName }
 import ../share/preview { Preview }
 import ./access
+import ./history
 import ./plans
 import ./state { Edition, State }
 
@@ -20,20 +21,25 @@ export mutation add(
   check_name_is_free(db, id, name)
   check_has_not_passed(promised_until, tx.now)
   db.editions.insert(id, Edition { name, promised_until })
+  history.record(edit db, edit tx, "added {name}, promised through {promised_until.label()}")
   id
 }
 
 export mutation rename(
   user: User,
   edit db: State,
+  edit tx: Tx,
   id: Text,
   change: Edit<EditionName>,
 ) -> EditionName {
   access.permit(user, :change_editions)
   saved = access.edition(db, user, id)
   name = change.over(saved.name)
+  if name == saved.name { return name }
+
   check_name_is_free(db, id, name)
   db.editions.put(id, Edition { ..saved, name })
+  history.record(edit db, edit tx, "renamed {saved.name} to {name}")
   name
 }
 
@@ -46,11 +52,16 @@ export mutation change_promise(user: User, edit db: State, edit tx: Tx, seen: Se
     Preview(plans.read(db, user, tx.now), edition, until),
     message: "The plan has changed since this preview. Look at it again before you decide.",
   )
+  if until == edition.promised_until { return }
+
   db.editions.put(edition.id, Edition { name: edition.name, promised_until: until })
+  verb = if until < edition.promised_until { "shortened" } else { "extended" }
+  deed = "{verb} {edition.name} from {edition.promised_until.label()} to {until.label()}"
+  history.record(edit db, edit tx, deed)
 }
 
 // Its versions stay listed, and so do their pledges.
-export mutation remove(user: User, edit db: State, seen: Seen<plan.Edition>) {
+export mutation remove(user: User, edit db: State, edit tx: Tx, seen: Seen<plan.Edition>) {
   access.permit(user, :change_editions)
   edition = plans.read_edition(db, user, seen.value.id)
   seen.check_unchanged(edition)
@@ -62,6 +73,7 @@ export mutation remove(user: User, edit db: State, seen: Seen<plan.Edition>) {
   }
 
   db.editions.remove(edition.id)
+  history.record(edit db, edit tx, "removed {edition.name}")
 }
 
 fn check_name_is_free(db: State, id: Str, name: Str) {

@@ -4,13 +4,14 @@ import server/backend { Tx, User }
 import ../share/months { Month }
 import ../share/plan { PackageName, VersionNumber }
 import ./access
+import ./history
 import ./state { State, Version }
 import ./versions
 
 // Returns how many versions the edition has gained. If any line is refused, none is saved.
 export mutation add(user: User, edit db: State, edit tx: Tx, edition_id: Text, list: Text) -> Int {
   access.permit(user, :list_versions)
-  _ = access.edition(db, user, edition_id)
+  edition = access.edition(db, user, edition_id)
   var gained = 0
   for index, line in list.lines() {
     if line.is_blank() or line.trim().starts_with("#") { continue }
@@ -27,6 +28,11 @@ export mutation add(user: User, edit db: State, edit tx: Tx, edition_id: Text, l
     if listed.edition_ids.has(edition_id) { continue }
     db.versions.put(id, Version { ..listed, edition_ids: listed.edition_ids + [edition_id] })
     gained += 1
+  }
+
+  if gained > 0 {
+    deed = "added {gained.with_noun("version", "versions")} to {edition.name}"
+    history.record(edit db, edit tx, deed)
   }
 
   gained

@@ -10,7 +10,7 @@ import ../share/months
 import ./account
 import ./account { UserName }
 import ./account_mail
-import ./roles
+import ./history
 import ./roles { Role }
 import ./state { database, State }
 
@@ -63,6 +63,7 @@ Invitation is backend.Change {
     member = password_reset.invite(edit tx, @email, members.as_staff(staff), database)
     members.set_role(edit tx, member.id, @role.rank(), members.as_staff(staff), database)
     db.names.put(member.id, @name)
+    update_departure(edit db, edit tx, member.id)
   }
 }
 
@@ -75,7 +76,7 @@ export mutation withdraw(staff: Staff, edit db: State, edit tx: Tx, id: Text) {
 
 export mutation set_role(staff: Staff, edit db: State, edit tx: Tx, id: Text, role: Role) {
   members.set_role(edit tx, id, role.rank(), members.as_staff(staff), database)
-  update_departure(edit db, tx, id)
+  update_departure(edit db, edit tx, id)
 }
 
 // For someone who has left. They're signed out and can't sign in, and their rows stay.
@@ -92,16 +93,24 @@ export mutation set_disabled(
     members.enable(edit tx, id, members.as_staff(staff), database)
   }
 
-  update_departure(edit db, tx, id)
+  update_departure(edit db, edit tx, id)
 }
 
 // Nobody may withdraw the pledges of a maintainer who has left, but they mustn't hide a gap either.
 // So they lapse from the month that's saved here.
-fn update_departure(edit db: State, tx: Tx, id: Str) {
+fn update_departure(edit db: State, edit tx: Tx, id: Str) {
   member = tx.members.get(id) else panic("this account has just been changed")
-  if member.role == Role.maintainer.rank() and not member.disabled {
-    db.departures.remove(id)
-  } else if not db.departures.has(id) {
-    db.departures.insert(id, months.at(tx.now))
+  has_left = member.role != Role.maintainer.rank() or member.disabled
+  if has_left == db.departures.has(id) { return }
+  if has_left { db.departures.insert(id, months.at(tx.now)) } else { db.departures.remove(id) }
+
+  if db.pledges.count_by(it => it.maintainer, id) == 0 { return }
+  name = account.name_of(db, id)
+  deed = if has_left {
+    "ended {name}'s time as a maintainer, so their pledges have lapsed"
+  } else {
+    "made {name} a maintainer again, so their pledges count"
   }
+
+  history.record(edit db, edit tx, deed)
 }

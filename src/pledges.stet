@@ -6,6 +6,7 @@ import ../share/plan { Note }
 import ../share/pledging
 import ../share/spans
 import ./access
+import ./history
 import ./plans
 import ./state { Pledge, State }
 
@@ -28,6 +29,7 @@ export mutation make(
 
   id = tx.new_id()
   db.pledges.insert(id, Pledge { version_id, maintainer_id: user.id, span, note })
+  history.record(edit db, edit tx, "pledged {version.title()} for {span.label()}")
   id
 }
 
@@ -35,10 +37,13 @@ export mutation make(
 export mutation withdraw(user: User, edit db: State, edit tx: Tx, id: Text) {
   pledge = access.own_pledge(db, user, id)
   this_month = months.at(tx.now)
-  if pledge.span.last < this_month { fail calls.invalid("That pledge is already over.") }
+  left = pledge.span.since(this_month) else fail calls.invalid("That pledge is already over.")
 
   match pledge.span.before(this_month) {
     some(served) => db.pledges.put(id, Pledge { ..pledge, span: served })
     none => db.pledges.remove(id)
   }
+
+  title = plans.read_version(db, user, pledge.version_id).title()
+  history.record(edit db, edit tx, "withdrew from {title} for {left.label()}")
 }

@@ -141,6 +141,17 @@ test "the pledges of a maintainer who has left cover nothing until they're back"
   })
 }
 
+test "the pledges of someone who was first invited in another role count" with scenarios {
+  play(() => {
+    group = set_up()
+    group.lead.send(Server.people.invite("bo", "bo@example.com", :maintainer))
+    group.lead.send(Server.people.set_role(people.id_of(group.lead, "bo"), :observer))
+    wait(1h)
+    _ = joined("bo").send(pledge(group.python, "2027-03", "2028-06"))
+    expect coverage.gaps(group.version(group.python), month("2027-03")).is_empty()
+  })
+}
+
 // ## Through the page
 
 test "a maintainer picks months in the calendar, pledges them, and withdraws"

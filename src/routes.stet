@@ -4,6 +4,7 @@ import server/http
 import ./account
 import ./account_mail
 import ./editions
+import ./history
 import ./pasted_lists
 import ./people
 import ./plans
@@ -23,6 +24,7 @@ pub fn config() -> http.Config {
 pub fn add(edit router: backend.Router) {
   account.add_routes(edit router)
   editions.add_routes(edit router)
+  history.add_routes(edit router)
   pasted_lists.add_routes(edit router)
   people.add_routes(edit router)
   plans.add_routes(edit router)

@@ -44,11 +44,16 @@ pub VersionIndexes is store.Indexes<Text, Version> {
 
 pub data Pledge { version_id: Text, maintainer_id: Text, span: Span, note: Note }
 
-pub data PledgeIndexes { version: store.Index<Text> }
+pub data PledgeIndexes { version: store.Index<Text>, maintainer: store.Index<Text> }
 
 pub PledgeIndexes is store.Indexes<Text, Pledge> {
-  fn add_keys(edit self, _id: Text, pledge: Pledge) { @version.add(pledge.version_id) }
+  fn add_keys(edit self, _id: Text, pledge: Pledge) {
+    @version.add(pledge.version_id)
+    @maintainer.add(pledge.maintainer_id)
+  }
 }
+
+pub data Event { at: Moment, author_id: Text, deed: Text }
 
 // Everyone who has an account may see all of these rows, so none of them is private.
 pub type State {
@@ -57,6 +62,7 @@ pub type State {
   pub editions: store.Table<Text, Edition, store.InMemory, EditionIndexes> = store.Table(),
   pub versions: store.Table<Text, Version, store.InMemory, VersionIndexes> = store.Table(),
   pub pledges: store.Table<Text, Pledge, store.InMemory, PledgeIndexes> = store.Table(),
+  pub history: store.Table<Text, Event> = store.Table(),
 
   // By user id, the month since which an account hasn't been a working maintainer's.
   pub departures: store.Table<Text, Month> = store.Table(),
@@ -84,7 +90,7 @@ pub State is saved_state.Stored {
   // This runs after every change, whichever mutation, job or sign-up made it. If a rule is broken,
   // nothing is saved. state.tests breaks each one on purpose.
   fn rules(before: State, after: State, edit tx: saved_state.Tx) {
-    State { names, editions, versions, pledges, departures } = after
+    State { names, editions, versions, pledges, history, departures } = after
     is_lead = tx.role == Role.lead.rank()
     is_maintainer = tx.role == Role.maintainer.rank()
 
@@ -139,6 +145,10 @@ pub State is saved_state.Stored {
     })
 
     tx.guard_rule("a new pledge is for months that are left to carry", are_needed)
+
+    history_is_fixed = history.all_old_rows(before.history, _ => false)
+    kept_history = tx.keeps_rule("the history is never edited", history_is_fixed)
+    proved require kept_history
   }
 
   fn invariants(before: State, after: State, edit checks: saved_state.Checks) {

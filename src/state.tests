@@ -26,6 +26,7 @@ fn sample_state() -> State {
   sample.versions.insert("openssl", openssl(["basalt"]))
   sample.versions.insert("zlib", Version { ..openssl([]), package: "zlib" })
   sample.pledges.insert("anns", pledge_by("ann", "2028-01", "2028-06"))
+  sample.history.insert("first", Event { at: Moment.epoch(), author_id: "ann", deed: "began" })
   sample
 }
 
@@ -115,4 +116,8 @@ test "a pledge's version exists" {
 
 test "only a release lead can say who has left" (role: Role) {
   expect is_allowed("bo", role, db => db.departures.put("ann", month("2027-03"))) == (role is :lead)
+}
+
+test "the history is never edited" (role: Role) {
+  expect not is_allowed("ann", role, db => db.history.remove("first"))
 }

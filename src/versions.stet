@@ -4,29 +4,45 @@ import unicode
 import server/backend { Tx, User }
 import ../share/plan { VersionDetails }
 import ./access
+import ./history
 import ./plans
 import ./state { name_key, State, Version }
 
 export mutation add(user: User, edit db: State, edit tx: Tx, details: VersionDetails) -> Text {
   access.permit(user, :list_versions)
   id = tx.new_id()
-  db.versions.insert(id, checked_row(db, id, details))
+  row = checked_row(db, id, details)
+  db.versions.insert(id, row)
+  history.record(
+    edit db,
+    edit tx,
+    "listed {row.package} {row.number}, with upstream fixes through {row.upstream_until.label()}",
+  )
   id
 }
 
 export mutation update(
   user: User,
   edit db: State,
+  edit tx: Tx,
   id: Text,
   change: Edit<VersionDetails>,
 ) -> VersionDetails {
   access.permit(user, :list_versions)
-  details = change.over(plans.read_version(db, user, id).details())
-  db.versions.put(id, checked_row(db, id, details))
-  plans.read_version(db, user, id).details()
+  was = plans.read_version(db, user, id)
+  db.versions.put(id, checked_row(db, id, change.over(was.details())))
+  edited = plans.read_version(db, user, id)
+  if edited != was { history.record(edit db, edit tx, describe_edit(was, edited)) }
+  edited.details()
 }
 
-export mutation remove(user: User, edit db: State, id: Text, seen: Seen<VersionDetails>) {
+export mutation remove(
+  user: User,
+  edit db: State,
+  edit tx: Tx,
+  id: Text,
+  seen: Seen<VersionDetails>,
+) {
   access.permit(user, :list_versions)
   version = plans.read_version(db, user, id)
   seen.check_unchanged(version.details())
@@ -37,6 +53,7 @@ export mutation remove(user: User, edit db: State, id: Text, seen: Seen<VersionD
   }
 
   db.versions.remove(id)
+  history.record(edit db, edit tx, "removed {version.title()}")
 }
 
 pub fn find(db: State, package: Str, number: Str) -> (Text, Version)? {
@@ -61,4 +78,21 @@ fn checked_row(db: State, id: Str, details: VersionDetails) -> Version {
     note: details.note,
     edition_ids: db.editions.all().keys().filter(edition_id => details.edition_ids.has(edition_id)),
   }
+}
+
+fn describe_edit(was: plan.Version, edited: plan.Version) -> Text {
+  var changes = List<Text>()
+  if edited.title() != was.title() { changes.push("now called {edited.title()}") }
+  if edited.upstream_until != was.upstream_until {
+    changes.push(
+      "upstream fixes through {edited.upstream_until.label()} (was {was.upstream_until.label()})"
+    )
+  }
+
+  if edited.editions != was.editions {
+    changes.push("in {edited.edition_names()} (was {was.edition_names()})")
+  }
+
+  if edited.note != was.note { changes.push("a new note") }
+  "edited {was.title()}: {changes.join("; ")}"
 }

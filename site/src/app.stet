@@ -6,6 +6,7 @@ import ./layout { Layout }
 import ./account_screen
 import ./edition_screen
 import ./editions_screen
+import ./history_screen
 import ./packages_screen
 import ./people_screen
 import ./pledges_screen

@@ -37,6 +37,7 @@ pub view Shell(children: view()) in Layout {
         <NavLink section="editions"><Icon name={icons.layers}/>"Editions"</NavLink>
         <NavLink section="packages"><Icon name={icons.package}/>"Packages"</NavLink>
         <NavLink section="pledges"><Icon name={icons.handshake}/>"Pledges"</NavLink>
+        <NavLink section="history"><Icon name={icons.history}/>"History"</NavLink>
         if @me.allowed.has(:manage_people) {
           <NavLink section="people"><Icon name={icons.users}/>"People"</NavLink>
         }

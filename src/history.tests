@@ -1,0 +1,55 @@
+import calls { Edit, Seen }
+import test_tabs { css }
+import server/scenarios
+import ./editions { new_promise }
+import ./main { play }
+import ./pasted_lists
+import ./people
+import ./pledges { pledge }
+import ./versions { details_of, set_up }
+
+test "the history says who made each change, and leaves out what was refused"
+    with scenarios, test_tabs {
+  play(() => {
+    group = set_up()
+    (lead, ann) = (copy group.lead, copy group.ann)
+    ann.send(Server.pledges.withdraw(ann.send(pledge(group.python, "2027-03", "2027-08"))))
+    _ = ann.send(pledge(group.openssl, "2028-01", "2028-01"))
+    _ = ann.post_call(pledge(group.python, "2026-12", "2027-08"))
+    lead.send(new_promise(lead, group.basalt, "2029-06"))
+    moved = details_of("nginx 1.26", "2028-03", [group.chert])
+    _ = ann.send(
+      Server.versions.update(group.nginx, Edit.of(group.version(group.nginx).details(), moved))
+    )
+    _ = ann.send(Server.versions.update(group.nginx, Edit.of(moved, moved)))
+    ann.send(Server.versions.remove(group.nginx, Seen.of(moved)))
+    _ = ann.send(Server.pasted_lists.add(group.chert, "zlib 1.3 2028-06\nxz 5.6 2028-06"))
+    lead.send(Server.people.set_disabled(group.ann_id, true))
+
+    expect lead.open_tab("/history").texts(css(".deed"))[..9] == [
+      "Release lead ended Ann's time as a maintainer, so their pledges have lapsed",
+      "Ann added 2 versions to Chert",
+      "Ann removed nginx 1.26",
+      "Ann edited nginx 1.26: upstream fixes through Mar 2028 (was Mar 2029); in Chert (was Basalt)",
+      "Release lead extended Basalt from Jun 2028 to Jun 2029",
+      "Ann pledged openssl 3.0 for Jan 2028",
+      "Ann withdrew from python 3.10 for Mar 2027 – Aug 2027",
+      "Ann pledged python 3.10 for Mar 2027 – Aug 2027",
+      "Ann listed nginx 1.26, with upstream fixes through Mar 2029",
+    ]
+  })
+}
+
+test "the second page starts where the first one ends" with scenarios, test_tabs {
+  play(() => {
+    ann = account.joined("Ann")
+    for number in 1..=51 {
+      _ = ann.send(Server.versions.add(details_of("gcc {number}", "2030-01", [])))
+    }
+
+    tab = ann.open_tab("/history")
+    expect tab.count(css(".deed")) == 50
+    tab.click("Older changes")
+    expect tab.texts(css(".deed")) == ["Ann listed gcc 1, with upstream fixes through Jan 2030"]
+  })
+}
