@@ -1,5 +1,5 @@
 // Joining, signing in, and a user's own account.
-import calls
+import calls { Edit }
 import server/backend { Password, Session, User }
 import ../share/joining { anyone_may_join }
 import ./access
@@ -9,9 +9,9 @@ import ./state { database, State }
 
 pub type UserName = state.UserName
 
-pub fn name_of(db: State, user_id: Str) -> Text { db.names.get(user_id) else "" }
+pub fn name_of(db: State, user_id: Str) -> UserName { db.names.get(user_id) else "Someone" }
 
-pub data Me { id: Text, name: Text, role: Role, allowed: List<access.Action> }
+pub data Me { id: Text, name: UserName, role: Role, allowed: List<access.Action> }
 
 export query me(user: User, db: State) -> Me {
   Me {
@@ -20,6 +20,12 @@ export query me(user: User, db: State) -> Me {
     role: roles.with_rank(user.role),
     allowed: access.allowed(user),
   }
+}
+
+export mutation rename(user: User, edit db: State, change: Edit<UserName>) -> UserName {
+  name = change.over(name_of(db, user.id))
+  db.names.put(user.id, name)
+  name
 }
 
 // The page calls this twice: the first call mails a code, and the second brings it. Without that, a
