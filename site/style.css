@@ -8,6 +8,8 @@
 dialog:has(> form) { width: 32rem }
 
 .sign-in { width: 100%; max-width: 24rem; margin-inline: auto }
+.emblem { height: 1.25rem; gap: 2px }
+.emblem > * { flex: 1 }
 .signed-out { visibility: hidden }
 .sign-in-again { width: 26rem; border: 0; background: none; box-shadow: none }
 .sign-in-again[open] { display: grid; gap: 1rem }
@@ -17,6 +19,8 @@ fieldset[name=code] { display: contents }
 
 .account-link { text-decoration: none }
 .editions { display: grid; gap: 1rem; grid-template-columns: repeat(auto-fill, minmax(min(19rem, 100%), 1fr)) }
+.list > li { align-items: center }
+.pasted { min-height: 9rem; max-height: 50vh; font-family: ui-monospace, monospace }
 .meter { display: flex; height: .75rem; border-radius: 3px; overflow: hidden }
 .field-pair { display: grid; grid-template-columns: 1fr 1fr; gap: .75rem; align-items: start }
 .field-pair input { min-width: 0; width: 100% }

@@ -10,9 +10,9 @@
 .lane-heading h3 { font-size: .875rem }
 .lane-heading span { color: var(--muted-foreground); font-size: .75rem }
 
-.axis { position: sticky; top: var(--look-bars, 0); z-index: 2; background: var(--background) }
+.axis { overflow: clip; position: sticky; top: var(--look-bars, 0); z-index: 2; background: var(--background) }
 .years { position: relative; grid-column: 2; display: flex; color: var(--muted-foreground); font-size: .75rem }
-.years span { flex: 1; min-width: 0; overflow: hidden; margin-top: 1.125rem; padding-block: .25rem; text-indent: .25rem; box-shadow: inset 1px 0 var(--border) }
+.years span { flex: none; margin-top: 1.125rem; padding-block: .25rem; text-indent: .25rem; box-shadow: inset 1px 0 var(--border) }
 .years::after {
   content: "Now";
   position: absolute;
@@ -60,12 +60,14 @@
 
 .load-lane .track { display: flex; height: 7rem; padding-top: .5rem }
 .load-lane .lane-figure { align-self: start; padding-top: .25rem }
-.column { flex: 1; display: flex; flex-direction: column; justify-content: end; box-shadow: 1px 0 var(--background) }
+.column { flex: 1; display: flex; flex-direction: column; justify-content: end }
 .column span { box-shadow: inset -1px 0 var(--background) }
 .column:hover { background: var(--muted) }
 
 @media (width < 44rem) {
   .lane { grid-template-columns: minmax(0, 1fr) auto; padding-top: .375rem }
   .track, .years { grid-column: 1 / -1; order: 1 }
-  .axis { top: 0 }
+  .axis { top: 3.25rem }
+  .years::after { translate: none }
+  .column span { box-shadow: none }
 }

@@ -6,9 +6,13 @@ import ../../share/spans { Span }
 import ./care { Care }
 import ./figures { version_count }
 
+// More than this wouldn't fit across a phone.
+const max_year_labels = 9
+
 // The period has to be whole years.
 pub view Chart(label: Str, period: Span, this_month: Month, children: view()) {
   live years = period.length() / 12
+  live years_per_label = @years.ceil_div(max_year_labels)
 
   <div
     class="chart"
@@ -19,7 +23,9 @@ pub view Chart(label: Str, period: Span, this_month: Month, children: view()) {
   >
     <div class="lane axis">
       <div class="years">
-        for year in period.first.year()..=period.last.year() { <span>"{year}"</span> }
+        for year in period.first.year()..=period.last.year() by @years_per_label {
+          <span style.width="{percent(@years_per_label, @years)}%">"{year}"</span>
+        }
       </div>
     </div>
     children()

@@ -27,10 +27,12 @@ view PreviewScreen(id: Text, edit until: Text = "") at "/editions/{id}/preview" 
     none
   }
 
-  <title>"Extending {@edition.name}"</title>
+  live verb = if @proposal?.is_shortening() == true { "shorten" } else { "extend" }
+
+  <title>"Preview for {@edition.name}"</title>
   <header>
     <hgroup>
-      <h1>"What if we extend {@edition.name}?"</h1>
+      <h1>"What if we {@verb} {@edition.name}?"</h1>
       <p>
         "It's promised through {@edition.promised_until.label()}. {headroom(@current, @edition)}"
       </p>

@@ -8,6 +8,11 @@ pub view SignInForm() {
   var is_joining = false
 
   <div class="card stack sign-in">
+    <div class="meter emblem" aria-hidden="true">
+      <span class="care-upstream"></span>
+      <span class="care-pledged"></span>
+      <span class="care-gap"></span>
+    </div>
     <hgroup>
       <h1>"Support After Upstream Ends"</h1>
       <p>"Find the months that we carry software alone, and who will cover them."</p>

@@ -11,7 +11,7 @@ import ./figures { Figure, LoadFigures }
 import ./layout { Shell }
 
 table Showing | label: Str {
-  everything  | "All versions"
+  everything  | "Any coverage"
   gaps        | "With gaps"
   mine        | "Pledged by you"
 }
@@ -60,6 +60,10 @@ view TimelineScreen(
       <Legend cases={[:upstream, :pledged, :mine, :gap]} me={@me} class="end"/>
     </div>
     <Timeline scope={@scope} versions={@shown} my_id={@me.id}/>
+    <p class="muted">
+      "Only versions with months left to carry are charted. "
+      <a href="/packages">"See every version."</a>
+    </p>
   }
 }
 

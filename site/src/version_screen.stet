@@ -47,7 +47,7 @@ view VersionScreen(id: Text) at "/packages/{id}" in Shell {
       <ul class="list">
         for edition in @version.editions {
           <li>
-            <div>{edition.name}</div>
+            <div><a href="/editions/{edition.id}">{edition.name}</a></div>
             <span class="muted">"Through {edition.promised_until.label()}"</span>
           </li>
         }
