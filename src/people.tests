@@ -35,6 +35,7 @@ test "a lead invites a maintainer, gives them another role, and disables them"
     expect ann.send(Server.account.me()).role is :maintainer
     tab.click("Change ann@example.com")
     tab.click("Make observer")
+    tab.click("Go ahead")
     expect ann.send(Server.account.me()).role is :observer
     tab.click("Change ann@example.com")
     tab.click("Disable")

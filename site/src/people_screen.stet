@@ -3,6 +3,7 @@
 import fields
 import icons { Icon }
 import extra/data_table { DataTable }
+import widgets/dialog
 import widgets/menus
 import ../../src/people { Person }
 import ../../src/roles { Role }
@@ -68,11 +69,19 @@ view PersonMenu(person: Person) {
   <menus.Menu class="ghost icon" aria-label="Change {person.email}">
     view label() { <Icon name={icons.ellipsis}/> }
     for role in Role.all.filter(it => it != person.role) key role {
-      <menus.MenuItem on.click={await Server.people.set_role(person.id, role)}>
+      <menus.MenuItem
+        on.click={if await is_confirmed(person) { await Server.people.set_role(person.id, role) }}
+      >
         "Make {role.label.lower_ascii()}"
       </menus.MenuItem>
     }
-    <menus.MenuItem on.click={await Server.people.set_disabled(person.id, not person.is_disabled)}>
+    <menus.MenuItem
+      on.click={
+        if await is_confirmed(person) {
+          await Server.people.set_disabled(person.id, not person.is_disabled)
+        }
+      }
+    >
       if person.is_disabled { "Enable" } else { "Disable" }
     </menus.MenuItem>
     if person.is_invited {
@@ -81,6 +90,17 @@ view PersonMenu(person: Person) {
       </menus.MenuItem>
     }
   </menus.Menu>
+}
+
+// Any change to a working maintainer's account may open gaps, so the lead is asked first.
+fn is_confirmed(person: Person) -> Bool {
+  if person.role != :maintainer or person.is_disabled { return true }
+  await dialog.confirm(
+    "End {person.name}'s time as a maintainer?",
+    detail: "Their pledges stay on record, but cover nothing from this month on, unless they come back.",
+    accept: "Go ahead",
+    is_destructive: true,
+  )
 }
 
 view InvitationDialog(on.close) {
