@@ -1,9 +1,9 @@
 // Which months of a package version the group carries alone, and which of those nobody has pledged.
 import ./months { Month }
-import ./plan { Pledge, Version }
+import ./plan { Edition, Pledge, Version }
 import ./spans { Span, cover }
 
-// ## The rules, a month at a time
+// ## The rules, as the claims state them
 
 pub spec fn is_alone(version: Version, month: Month) -> Bool {
   month > version.upstream_until
@@ -21,6 +21,10 @@ spec fn stands_for(pledge: Pledge, month: Month) -> Bool {
 
 pub spec fn is_gap(version: Version, month: Month) -> Bool {
   is_alone(version, month) and not is_pledged(version, month)
+}
+
+spec fn months_needed(version: Version, edition: Edition, start: Month) -> Int {
+  max(0, Int(edition.promised_until) - max(Int(version.upstream_until), Int(start) - 1))
 }
 
 // ## The same as spans
@@ -98,6 +102,11 @@ pub fn Load.percent_pledged(self) -> Int {
 }
 
 pub fn load(version: Version, start: Month) -> Load {
+  // However many editions share it, the count is that of the one that needs the most months.
+  claim every edition in version.editions { result.alone >= months_needed(version, edition, start) }
+  claim result.alone == 0
+    or any edition in version.editions { result.alone == months_needed(version, edition, start) }
+
   Load {
     alone: alone_since(version, start)?.length() else 0,
     unpledged: spans.total_length(gaps(version, start)),

@@ -43,6 +43,8 @@ pub fn effect_on(version: Version, edition_id: Str, until: Month, start: Month) 
 
 // The version as it would be. Its pledges stay as they were made.
 pub fn with_promise(version: Version, edition_id: Str, until: Month) -> Version {
+  claim result.pledges == version.pledges
+
   editions = version.editions.map(edition => if edition.id == edition_id {
     Edition { ..edition, promised_until: until }
   } else {

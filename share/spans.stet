@@ -34,7 +34,13 @@ pub fn Span.label(self) -> Text {
   if @first == @last { @first.label() } else { "{@first.label()} – {@last.label()}" }
 }
 
-pub fn cover(spans: [Span], month: Month) -> Bool { spans.any(span => span.has(month)) }
+pub fn cover(spans: [Span], month: Month) -> Bool {
+  // The code and the other claims both rest on this, so only this one would notice a mistake in it.
+  claim result == any span in spans { span.first <= month <= span.last }
+
+  spans.any(span => span.has(month))
+}
+
 pub fn total_length(spans: [Span]) -> Int { spans.sum(span => span.length()) }
 
 // Returns how many of them have each month of `period`, in order.

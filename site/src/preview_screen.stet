@@ -146,6 +146,7 @@ view PromiseButton(proposal: Preview) {
 
     question = "{@verb} {asked.edition.name} to {asked.until.label()}?"
     if await dialog.confirm(question, detail: consequence(asked), accept: "{@verb} it") {
+      // allow(unchecked-edit): The preview follows the slider, and the question has restated it.
       await Server.editions.change_promise(calls.Seen.of(asked))
       toasts.show(
         "{asked.edition.name} is now promised through {asked.until.label()}.",
