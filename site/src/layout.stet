@@ -33,13 +33,13 @@ pub view Shell(children: view()) in Layout {
     <header>
       <a class="brand" href="/"><Icon name={icons.life_buoy}/>"After Upstream"</a>
       <nav>
-        <NavLink section=""><Icon name={icons.chart_gantt}/>"Timeline"</NavLink>
-        <NavLink section="editions"><Icon name={icons.layers}/>"Editions"</NavLink>
-        <NavLink section="packages"><Icon name={icons.package}/>"Packages"</NavLink>
-        <NavLink section="pledges"><Icon name={icons.handshake}/>"Pledges"</NavLink>
-        <NavLink section="history"><Icon name={icons.history}/>"History"</NavLink>
+        <NavLink href="/"><Icon name={icons.chart_gantt}/>"Timeline"</NavLink>
+        <NavLink href="/editions"><Icon name={icons.layers}/>"Editions"</NavLink>
+        <NavLink href="/packages"><Icon name={icons.package}/>"Packages"</NavLink>
+        <NavLink href="/pledges"><Icon name={icons.handshake}/>"Pledges"</NavLink>
+        <NavLink href="/history"><Icon name={icons.history}/>"History"</NavLink>
         if @me.allowed.has(:manage_people) {
-          <NavLink section="people"><Icon name={icons.users}/>"People"</NavLink>
+          <NavLink href="/people"><Icon name={icons.users}/>"People"</NavLink>
         }
       </nav>
       <div class="row">
@@ -61,10 +61,10 @@ pub view Shell(children: view()) in Layout {
   <tooltips.Tooltips/>
 }
 
-view NavLink(section: Str, children: view()) {
-  live is_current = (router.segments().first() else "") == section
+view NavLink(href: Href, children: view()) {
+  live is_current = "/{router.segments().first() else ""}" == "{href}"
 
-  <a href="/{section}" aria-current={if @is_current { "page" }}>
+  <a href={href} aria-current={if @is_current { "page" }}>
     children()
   </a>
 }
