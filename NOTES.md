@@ -26,13 +26,15 @@
 
 ## Other rules that a user would notice
 - Months are those of UTC, from January 1990 to December 2099. The present month hasn't passed.
-- Totals and lists of gaps count from the present month on. A version's own page shows its past months too.
+- Totals and lists of gaps count from the present month on. The timeline begins with this year's January, and charts only versions with months left to carry. A version's own page shows its past months too.
+- An edition's own figures stop at its last month, even for a version that a later edition needs for longer.
 - An edition can't be given a last month that has passed, though one that has ended can be extended.
 - A promise isn't changed if the gaps that it would open or close differ from those that the lead was shown.
-- Names that differ only in capitals or spacing are the same name, for editions and for package versions.
+- Names that differ only in capitals or extra spaces are the same name, for editions and for package versions.
 - Two maintainers may pledge the same month, but nobody may pledge a month of a version twice.
 - Withdrawing a pledge that has begun keeps the months that have passed. One that's over can't be withdrawn.
 - If upstream carries on for longer, or an edition is shortened or removed, pledges stay as they were made. Their spare months cover nothing until they're needed again.
 - A version that has any pledge on record can't be removed, but it can be taken out of every edition.
 - Removing an edition keeps its package versions.
 - A pasted list is added whole or not at all. It never changes the upstream date of a version that's already listed.
+- Anyone can change their own name, and their pledges and changes are then shown under the new one.
