@@ -129,6 +129,7 @@ test "an edition counts a shared version only through its own last month"
     tab = group.ann.open_tab("/editions")
     expect tab.texts(css(".coverage"))
       == ["3 versions · 3 of 25 months pledged", "1 version · 6 of 15 months pledged"]
+    expect tab.attribute(css(".edition:last-child .care-pledged"), "style")?.contains("40%") == true
     tab.click("Basalt")
     expect tab.texts(css(".figure")) == ["25", "3", "22"] and not tab.is_visible("More")
     expect tab.texts(css("tbody td"))[6..12].join(" | ")

@@ -28,6 +28,7 @@ test "the timeline draws each stretch in its place, and counts a shared version 
     _ = joined("Bo").send(pledge(group.openssl, "2028-04", "2028-09"))
     tab = group.ann.open_tab("/")
     expect tab.texts(css(".figure")) == ["31", "9", "22", "Now"]
+    expect tab.texts(css(".detail"))[3] == "python 3.10"
     expect tab.texts(css(".years span")) == ["2027", "2028"]
     expect tab.texts(css(".version-lane > a")) == ["python 3.10", "openssl 3.0"]
     expect tab.texts(css(".lane-figure")) == ["Jun 2028", "Dec 2028", "2 versions", "16", "6"]
@@ -52,6 +53,11 @@ test "the timeline draws each stretch in its place, and counts a shared version 
 
     pledged_in_july = css("[aria-label='Jul 2028: 1 alone, 0 in gaps'] .care-pledged")
     expect tab.attribute(pledged_in_july, "style")?.contains("50%") == true
+    open_in_june = css("[aria-label='Jun 2028: 2 alone, 1 in gaps'] .care-gap")
+    expect tab.attribute(open_in_june, "style")?.contains("50%") == true
+
+    // The present month is marked two months in.
+    expect tab.attribute(css(".chart"), "style")?.replace(" ", "").contains("--now:8.33") == true
   })
 }
 

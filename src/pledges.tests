@@ -191,6 +191,8 @@ test "a gap is pledged once, whatever the network does" with scenarios, test_tab
     wait(45s)
     expect tab.texts(css(".pledge")) == ["Ann · Mar 2027 – Jun 2028"]
     expect tab.is_visible("There are none ahead.") and tab.count(css(".form-error")) == 0
+    tab.click("Packages")
+    expect tab.texts(css("td .status")) == ["Nothing to carry", "Gap ahead", "Fully pledged"]
   })
 }
 
