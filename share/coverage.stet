@@ -3,6 +3,8 @@ import ./months { Month }
 import ./plan { Edition, Pledge, Version }
 import ./spans { Span, cover }
 
+part proofs/coverage
+
 // ## The rules, as the claims state them
 
 pub spec fn is_alone(version: Version, month: Month) -> Bool {
@@ -25,6 +27,15 @@ pub spec fn is_gap(version: Version, month: Month) -> Bool {
 
 spec fn months_needed(version: Version, edition: Edition, start: Month) -> Int {
   max(0, Int(edition.promised_until) - max(Int(version.upstream_until), Int(start) - 1))
+}
+
+// These go through the calendar a month at a time, so they can't count one twice.
+pub spec fn months_alone(version: Version, start: Month) -> Int {
+  months.calendar().count(month => month >= start and is_alone(version, month))
+}
+
+pub spec fn months_in_gaps(version: Version, start: Month) -> Int {
+  months.calendar().count(month => month >= start and is_gap(version, month))
 }
 
 // ## The same as spans
@@ -98,15 +109,26 @@ pub fn Load.pledged(self) -> Int { @alone - @unpledged }
 
 // This rounds down, so it's 100 only if there's no gap at all.
 pub fn Load.percent_pledged(self) -> Int {
+  claim if 0 <= @unpledged <= @alone {
+    (result == 100) == (@unpledged == 0)
+      and (@alone == 0 or result * @alone <= (@alone - @unpledged) * 100 < (result + 1) * @alone)
+  }
+
   if @alone == 0 { 100 } else { @pledged() * 100 / @alone }
 }
 
 pub fn load(version: Version, start: Month) -> Load {
+  claim result.alone == months_alone(version, start)
+  claim result.unpledged == months_in_gaps(version, start)
+  claim result.pledged() == months.calendar()
+    .count(month => month >= start and is_alone(version, month) and is_pledged(version, month))
+
   // However many editions share it, the count is that of the one that needs the most months.
   claim every edition in version.editions { result.alone >= months_needed(version, edition, start) }
   claim result.alone == 0
     or any edition in version.editions { result.alone == months_needed(version, edition, start) }
 
+  proof alone_months_are_counted(version, start)
   Load {
     alone: alone_since(version, start)?.length() else 0,
     unpledged: spans.total_length(gaps(version, start)),
@@ -114,13 +136,41 @@ pub fn load(version: Version, start: Month) -> Load {
 }
 
 pub fn total_load(versions: [Version], start: Month) -> Load {
+  claim result.alone == versions.sum(version => months_alone(version, start))
+  claim result.unpledged == versions.sum(version => months_in_gaps(version, start))
+
   loads = versions.map(version => load(version, start))
   Load { alone: loads.sum(it => it.alone), unpledged: loads.sum(it => it.unpledged) }
 }
 
 // Returns the load in each month of `period`, in order.
 pub fn load_by_month(versions: [Version], period: Span) -> List<Load> {
+  claim result.size == period.length()
+  claim every month: Month {
+    if period.has(month) {
+      found = result[Int(month) - Int(period.first)]
+      found.alone == versions.count(version => is_alone(version, month))
+        and found.unpledged == versions.count(version => is_gap(version, month))
+    }
+  }
+
   carried = spans.count_by_month(versions.filter_map(alone), period)
   open = spans.count_by_month(versions.flat_map(version => gaps(version, period.first)), period)
+  prove every month: Month {
+    versions.filter_map(alone).count(span => span.has(month))
+      == versions.count(version => is_alone(version, month))
+  } by {
+    each_is_carried_once(versions, month)
+  }
+
+  prove every month: Month {
+    if period.has(month) {
+      versions.flat_map(version => gaps(version, period.first)).count(span => span.has(month))
+        == versions.count(version => is_gap(version, month))
+    }
+  } by {
+    each_is_open_once(versions, period.first, month)
+  }
+
   List.filled_by(period.length(), i => Load { alone: carried[i], unpledged: open[i] })
 }

@@ -10,6 +10,16 @@ pub type Month = distinct Int where first_year * 12 <= it <= last_year * 12 + 11
 
 pub const latest = Month(last_year * 12 + 11)
 
+// Each month once, in order. A claim says what a figure should be by counting these.
+pub spec fn calendar() -> List<Month> {
+  opaque
+
+  claim result.size == (last_year - first_year + 1) * 12
+  claim every i, month in result { Int(month) == first_year * 12 + i }
+
+  range_list(first_year * 12, Int(latest) + 1).map(number => Month.of(number) else latest)
+}
+
 // This is the form that a month field, an address and a pasted list use, such as 2027-03.
 pub Month is Shown {
   fn text(self) -> Text { "{@year()}-{@number_in_year().zero_pad(2)}" }

@@ -1,6 +1,8 @@
 // Stretches of months, and what's left of one when others are taken out of it.
 import ./months { Month }
 
+part proofs/spans
+
 // Both ends are included.
 pub data Span { first: Month, last: Month } where first <= last
 
@@ -41,10 +43,24 @@ pub fn cover(spans: [Span], month: Month) -> Bool {
   spans.any(span => span.has(month))
 }
 
-pub fn total_length(spans: [Span]) -> Int { spans.sum(span => span.length()) }
+pub fn total_length(spans: [Span]) -> Int {
+  claim if are_in_order_and_apart(spans) {
+    result == months.calendar().count(month => cover(spans, month))
+  }
+
+  proof lengths_count_months(spans)
+  spans.sum(span => span.length())
+}
 
 // Returns how many of them have each month of `period`, in order.
 pub fn count_by_month(spans: [Span], period: Span) -> List<Int> {
+  claim result.size == period.length()
+  claim every month: Month {
+    if period.has(month) {
+      result[Int(month) - Int(period.first)] == spans.count(span => span.has(month))
+    }
+  }
+
   period.months().map(month => spans.count(span => span.has(month)))
 }
 
