@@ -1,6 +1,6 @@
 // Which months of a package version the group carries alone, and which of those nobody has pledged.
 import ./months { Month }
-import ./plan { Edition, Pledge, Version }
+import ./plan { Edition, Plan, Pledge, Version }
 import ./spans { Span, cover }
 
 part proofs/coverage
@@ -173,4 +173,52 @@ pub fn load_by_month(versions: [Version], period: Span) -> List<Load> {
   }
 
   List.filled_by(period.length(), i => Load { alone: carried[i], unpledged: open[i] })
+}
+
+// ## An edition's own figures
+
+// No other edition comes into this, however long it needs the version for.
+spec fn is_needed_by(edition: Edition, version: Version, month: Month) -> Bool {
+  version.is_in(edition.id) and version.upstream_until < month <= edition.promised_until
+}
+
+spec fn own_months(edition: Edition, version: Version, start: Month) -> Int {
+  months.calendar().count(month => month >= start and is_needed_by(edition, version, month))
+}
+
+spec fn own_months_in_gaps(edition: Edition, version: Version, start: Month) -> Int {
+  months.calendar().count(
+    month => month >= start
+      and is_needed_by(edition, version, month)
+      and not is_pledged(version, month)
+  )
+}
+
+// This is how the screens work them out.
+pub proof fn an_edition_counts_only_its_own_months(current: Plan, edition: Edition, start: Month) {
+  require current.agrees_with(edition)
+  claim if current.for_edition(edition) returns scope {
+    if total_load(scope.versions, start) returns total {
+      total.alone == current.versions.sum(version => own_months(edition, version, start))
+        and total.unpledged
+          == current.versions.sum(version => own_months_in_gaps(edition, version, start))
+    }
+  }
+
+  prove every version in current.versions {
+    own_months(edition, version, start)
+        == if version.is_in(edition.id) {
+          months_alone(version.needed_through(edition.promised_until), start)
+        } else {
+          0
+        }
+      and own_months_in_gaps(edition, version, start)
+        == if version.is_in(edition.id) {
+          months_in_gaps(version.needed_through(edition.promised_until), start)
+        } else {
+          0
+        }
+  } by {
+    own_share(edition, version, start)
+  }
 }

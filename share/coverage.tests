@@ -59,6 +59,15 @@ test "each month's load counts each version once" {
     == [(0, 0), (1, 1), (2, 1), (1, 1), (0, 0)]
 }
 
+test "an edition's figures leave out other editions' versions, and their later months" {
+  shared = version_with("2027-09", ["2028-03", "2028-12"], [span("2028-02", "2028-08")])
+  versions = [copy shared, version_with("2027-01", ["2028-12"])]
+  current = Plan { this_month: month("2027-03"), editions: shared.editions, versions }
+  scope = current.for_edition(shared.editions[0])
+  expect total_load(scope.versions, month("2027-03")) == Load { alone: 6, unpledged: 4 }
+  expect total_load(scope.versions, month("2028-04")) == Load {}
+}
+
 type Offset = Int where 0 <= it <= 23
 
 test "the totals match a count of single months" (

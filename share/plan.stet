@@ -1,5 +1,6 @@
 // The plan, as the server sends it to the page. coverage.stet works out what follows from it.
 import unicode
+import ./coverage { is_alone }
 import ./months { Month }
 import ./spans { Span }
 
@@ -48,6 +49,9 @@ pub fn Version.edition_names(self) -> Text {
 }
 
 pub fn Version.is_in(self, edition_id: Str) -> Bool {
+  // Code and claims both pick an edition's versions by this.
+  claim result == any edition in @editions { edition.id == edition_id }
+
   @editions.any(edition => edition.id == edition_id)
 }
 
@@ -77,16 +81,37 @@ pub fn Plan.edition(self, id: Str) -> Edition? {
   @editions.first_where(edition => edition.id == id)
 }
 
-// The part of the plan that one edition needs, which is its versions through its own last month.
-pub fn Plan.for_edition(self, edition: Edition) -> Plan {
-  var versions = @versions_in(edition.id)
-  for edit version in versions {
-    for edit other in version.editions {
-      other.promised_until = min(other.promised_until, edition.promised_until)
+// Each version has its own copies of its editions, and this says that they end when this one does.
+pub spec fn Plan.agrees_with(self, edition: Edition) -> Bool {
+  every version in @versions {
+    every other in version.editions {
+      if other.id == edition.id { other.promised_until == edition.promised_until }
     }
   }
+}
 
+// The part of the plan that one edition needs, which is its versions through its own last month.
+pub fn Plan.for_edition(self, edition: Edition) -> Plan {
+  claim result.this_month == @this_month and result.editions == [edition]
+  claim identical(
+    result.versions,
+    @versions
+      .filter(version => version.is_in(edition.id))
+      .map(version => version.needed_through(edition.promised_until)),
+  )
+
+  versions = @versions_in(edition.id).map(version => version.needed_through(edition.promised_until))
   Plan { this_month: @this_month, editions: [edition], versions }
+}
+
+pub fn Version.needed_through(self, last: Month) -> Version {
+  claim identical(result, Version { ..self, editions: result.editions })
+  claim every month: Month {
+    is_alone(result, month) == (is_alone(self, month) and month <= last)
+  }
+
+  editions = @editions.map(it => Edition { ..it, promised_until: min(it.promised_until, last) })
+  Version { ..self, editions }
 }
 
 pub fn Plan.versions_in(self, edition_id: Str) -> List<Version> {

@@ -29,3 +29,23 @@ proof fn each_is_open_once(versions: [Version], start: Month, month: Month) {
     spans.only_one_has(gaps(latest, start), month)
   }
 }
+
+proof fn own_share(edition: Edition, version: Version, start: Month) {
+  require every other in version.editions {
+    if other.id == edition.id { other.promised_until == edition.promised_until }
+  }
+
+  spec share = version.needed_through(edition.promised_until)
+  claim own_months(edition, version, start)
+    == if version.is_in(edition.id) { months_alone(share, start) } else { 0 }
+  claim own_months_in_gaps(edition, version, start)
+    == if version.is_in(edition.id) { months_in_gaps(share, start) } else { 0 }
+
+  if version.is_in(edition.id) {
+    prove every month: Month {
+      is_alone(share, month) == is_needed_by(edition, version, month)
+    }
+
+    prove every month: Month { is_pledged(share, month) == is_pledged(version, month) }
+  }
+}
