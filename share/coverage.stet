@@ -67,6 +67,11 @@ pub fn standing(pledge: Pledge) -> Span? {
 
 // The months of those that we need.
 pub fn covered_by(pledge: Pledge, version: Version) -> Span? {
+  claim every month: Month {
+    (result is some(span) and span.has(month))
+      == (stands_for(pledge, month) and is_alone(version, month))
+  }
+
   standing(pledge)?.overlap(try alone(version))
 }
 
@@ -85,6 +90,29 @@ pub fn gaps(version: Version, start: Month) -> List<Span> {
 
   needed = alone_since(version, start) else return []
   needed.without(pledged(version))
+}
+
+pub fn next_gap(version: Version, start: Month) -> Month? {
+  claim if result is some(found) { found >= start and is_gap(version, found) }
+  claim every month: Month {
+    if month >= start and is_gap(version, month) { result is some(found) and found <= month }
+  }
+
+  spans.first_month(gaps(version, start))
+}
+
+pub fn soonest_gap(versions: [Version], start: Month) -> Month? {
+  claim if result is some(found) {
+    found >= start and any version in versions { is_gap(version, found) }
+  }
+
+  claim every version in versions {
+    every month: Month {
+      if month >= start and is_gap(version, month) { result is some(found) and found <= month }
+    }
+  }
+
+  versions.filter_map(version => next_gap(version, start)).min()
 }
 
 // The harm to rule out is a promised month in which nobody issues fixes, and nobody is told.

@@ -52,6 +52,21 @@ pub fn total_length(spans: [Span]) -> Int {
   spans.sum(span => span.length())
 }
 
+pub fn first_month(spans: [Span]) -> Month? {
+  claim if result is some(first) { cover(spans, first) }
+  claim every month: Month {
+    if are_in_order_and_apart(spans) and cover(spans, month) {
+      result is some(first) and first <= month
+    }
+  }
+
+  prove if are_in_order_and_apart(spans) {
+    every i in 0..spans.size { spans[0].first <= spans[i].first }
+  }
+
+  spans.first()?.first
+}
+
 // Returns how many of them have each month of `period`, in order.
 pub fn count_by_month(spans: [Span], period: Span) -> List<Int> {
   claim result.size == period.length()
@@ -66,9 +81,43 @@ pub fn count_by_month(spans: [Span], period: Span) -> List<Int> {
 
 // Returns each stretch of `period` that some of them have, and how many of them do.
 pub fn layers(spans: [Span], period: Span) -> List<(Span, Int)> {
+  claim every (stretch, count) in result {
+    count > 0 and every month: Month {
+      if stretch.has(month) {
+        period.has(month) and count == spans.count(span => span.has(month))
+      }
+    }
+  }
+
+  claim every month: Month {
+    if period.has(month) and cover(spans, month) {
+      any (stretch, _) in result { stretch.has(month) }
+    }
+  }
+
   counts = count_by_month(spans, period)
   var found = List<(Span, Int)>()
   for i, month in period.months() {
+    invariant if i > 0 {
+      found.last() is some((stretch, count))
+        and Int(stretch.last) == Int(period.first) + i - 1
+        and count == counts[i - 1]
+    }
+
+    invariant every (stretch, count) in found {
+      every done: Month {
+        if stretch.has(done) {
+          period.has(done) and count == counts[Int(done) - Int(period.first)]
+        }
+      }
+    }
+
+    invariant every done: Month {
+      if 0 <= Int(done) - Int(period.first) < i {
+        any (stretch, _) in found { stretch.has(done) }
+      }
+    }
+
     if i > 0 and counts[i] == counts[i - 1] {
       found[found.size - 1].0.last = month
     } else {

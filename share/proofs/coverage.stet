@@ -1,7 +1,7 @@
 // Why the figures that are worked out from spans count each version once a month.
 part of coverage
 
-proof fn alone_months_are_counted(version: Version, start: Month) {
+pub proof fn alone_months_are_counted(version: Version, start: Month) {
   claim (alone_since(version, start)?.length() else 0) == months_alone(version, start)
 
   if alone_since(version, start) is some(span) {

@@ -43,6 +43,9 @@ fn pledges_in(version: Version, month: Month) -> List<Pledge> {
 }
 
 fn care_in(version: Version, month: Month, my_id: Str) -> Care {
+  claim (result is :gap) == coverage.is_gap(version, month)
+  claim (result is :gap | :pledged | :mine) == coverage.is_alone(version, month)
+
   if month <= version.upstream_until { return :upstream }
   if coverage.alone(version)?.has(month) != true { return :unpromised }
   pledges = pledges_in(version, month)

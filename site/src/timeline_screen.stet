@@ -1,6 +1,6 @@
 // The first screen, which charts the months that the group carries each version alone.
 import text_search
-import ../../share/coverage
+import ../../share/coverage { next_gap }
 import ../../share/months { Month }
 import ../../share/plan { Plan, Version }
 import ../../src/account
@@ -76,12 +76,8 @@ fn is_shown(version: Version, show: Showing, my_id: Str, this_month: Month) -> B
   }
 }
 
-fn next_gap(version: Version, this_month: Month) -> Month? {
-  coverage.gaps(version, this_month).first()?.first
-}
-
 view Summary(versions: [Version], this_month: Month) {
-  live soonest = versions.filter_map(version => next_gap(version, this_month)).min()
+  live soonest = coverage.soonest_gap(versions, this_month)
 
   <dl class="stats">
     <LoadFigures load={coverage.total_load(versions, this_month)}/>

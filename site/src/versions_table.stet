@@ -1,7 +1,7 @@
 // A table of package versions, with the months that each has left to carry.
 import fields
 import extra/data_table { DataTable }
-import ../../share/coverage { Load }
+import ../../share/coverage { is_gap, Load }
 import ../../share/months { Month }
 import ../../share/plan { Version }
 
@@ -24,10 +24,15 @@ data VersionRow {
 pub VersionRow is fields.Fields
 
 fn status_of(version: Version, this_month: Month) -> Status {
+  claim (result is :gap_now) == is_gap(version, this_month)
+  claim (result is :gap_now | :gap_ahead)
+    == any month: Month { month >= this_month and is_gap(version, month) }
+  claim (result is :not_alone) == (coverage.months_alone(version, this_month) == 0)
+
+  proof coverage.alone_months_are_counted(version, this_month)
   if coverage.alone_since(version, this_month) is none { return :not_alone }
-  gaps = coverage.gaps(version, this_month)
-  next_gap = gaps.first() else return :pledged
-  if next_gap.has(this_month) { :gap_now } else { :gap_ahead }
+  next_gap = coverage.next_gap(version, this_month) else return :pledged
+  if next_gap == this_month { :gap_now } else { :gap_ahead }
 }
 
 fn row_for(version: Version, this_month: Month) -> VersionRow {
