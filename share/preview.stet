@@ -7,13 +7,74 @@ import ./spans { Span, cover }
 // The gaps that the change would open or close in one version, from the present month on.
 pub data Effect { version_id: Text, opened: List<Span>, closed: List<Span> }
 
+fn Effect.is_empty(self) -> Bool { @opened.is_empty() and @closed.is_empty() }
+
 // `edition` is as it's promised now. A version whose gaps would stay the same has no Effect.
 pub data Preview { edition: Edition, until: Month, effects: List<Effect> }
 
+// ## The rules, as the claims state them
+
+// A gap opens just where neither upstream, a promise that we've already made nor a pledge reaches.
+spec fn opens(version: Version, edition_id: Str, until: Month, month: Month) -> Bool {
+  (any edition in version.editions { edition.id == edition_id })
+    and version.upstream_until < month <= until
+    and not is_alone(version, month)
+    and not is_pledged(version, month)
+}
+
+// A gap closes just where neither the new promise nor any other edition's reaches.
+spec fn closes(version: Version, edition_id: Str, until: Month, month: Month) -> Bool {
+  is_gap(version, month)
+    and month > until
+    and every other in version.editions { other.id == edition_id or other.promised_until < month }
+}
+
+spec fn is_affected(version: Version, edition_id: Str, until: Month, start: Month) -> Bool {
+  any month: Month {
+    month >= start
+      and (opens(version, edition_id, until, month) or closes(version, edition_id, until, month))
+  }
+}
+
+spec fn Effect.is_exact(
+  self,
+  version: Version,
+  edition_id: Str,
+  until: Month,
+  start: Month,
+) -> Bool {
+  @version_id == version.id
+    and spans.are_in_order_and_apart(@opened)
+    and spans.are_in_order_and_apart(@closed)
+    and every month: Month {
+      cover(@opened, month) == (month >= start and opens(version, edition_id, until, month))
+        and cover(@closed, month) == (month >= start and closes(version, edition_id, until, month))
+    }
+}
+
+// ## The same as spans
+
 pub fn Preview.new(current: Plan, edition: Edition, until: Month) -> Preview {
-  var effects = current.versions_in(edition.id)
-    .map(version => effect_on(version, edition.id, until, current.this_month))
-  effects.retain(effect => not (effect.opened.is_empty() and effect.closed.is_empty()))
+  spec start = current.this_month
+  spec affected = current.versions.filter(version => is_affected(version, edition.id, until, start))
+  claim result.edition == edition and result.until == until
+
+  // No version is left out, and none is there twice or for nothing.
+  claim result.effects.size == affected.size
+    and every i, effect in result.effects { effect.is_exact(affected[i], edition.id, until, start) }
+
+  var effects = List<Effect>()
+  for at, version in current.versions {
+    spec found = current.versions[..at].filter(it => is_affected(it, edition.id, until, start))
+
+    invariant effects.size == found.size
+      and every i, effect in effects { effect.is_exact(found[i], edition.id, until, start) }
+
+    if not version.is_in(edition.id) { continue }
+    effect = effect_on(version, edition.id, until, current.this_month)
+    if not effect.is_empty() { effects.push(effect) }
+  }
+
   Preview { edition, until, effects }
 }
 
@@ -22,15 +83,10 @@ pub fn Preview.months_opened(self) -> Int { @effects.sum(it => spans.total_lengt
 pub fn Preview.months_closed(self) -> Int { @effects.sum(it => spans.total_length(it.closed)) }
 
 pub fn effect_on(version: Version, edition_id: Str, until: Month, start: Month) -> Effect {
-  // A gap opens just where neither upstream, a promise that we've already made nor a pledge
-  // reaches.
-  claim every month: Month {
-    cover(result.opened, month)
-      == ((any edition in version.editions { edition.id == edition_id })
-        and start <= month <= until
-        and month > version.upstream_until
-        and not is_alone(version, month)
-        and not is_pledged(version, month))
+  claim result.is_exact(version, edition_id, until, start)
+  claim result.is_empty() == not is_affected(version, edition_id, until, start) by {
+    prove every span in result.opened { cover(result.opened, span.first) }
+    prove every span in result.closed { cover(result.closed, span.first) }
   }
 
   changed = with_promise(version, edition_id, until)
@@ -59,11 +115,42 @@ fn gaps_only_in(version: Version, other: Version, start: Month) -> List<Span> {
     cover(result, month) == (month >= start and is_gap(version, month) and not is_gap(other, month))
   }
 
+  claim spans.are_in_order_and_apart(result)
+
   needed = coverage.alone_since(version, start) else return []
   needed.without(coverage.pledged(version) + coverage.gaps(other, start))
 }
 
 // The first month in which extending the edition would open a gap, or none if it never would.
 pub fn first_new_gap(current: Plan, edition: Edition) -> Month? {
-  Preview(current, edition, months.latest).effects.filter_map(it => it.opened.first()?.first).min()
+  claim if result is some(first) {
+    first >= current.this_month
+      and any version in current.versions { opens(version, edition.id, first, first) }
+  }
+
+  // However far it's extended, no gap opens any sooner.
+  claim every version in current.versions {
+    every until: Month {
+      every month: Month {
+        if month >= current.this_month and opens(version, edition.id, until, month) {
+          result is some(first) and first <= month
+        }
+      }
+    }
+  }
+
+  current.versions_in(edition.id)
+    .filter_map(version => first_opened(version, edition.id, current.this_month))
+    .min()
+}
+
+fn first_opened(version: Version, edition_id: Str, start: Month) -> Month? {
+  claim if result is some(first) { first >= start and opens(version, edition_id, first, first) }
+  claim every month: Month {
+    if month >= start and opens(version, edition_id, months.latest, month) {
+      result is some(first) and first <= month
+    }
+  }
+
+  spans.first_month(effect_on(version, edition_id, months.latest, start).opened)
 }

@@ -33,3 +33,24 @@ test "shortening closes only the gaps that no other edition needs" {
   expect preview_of(version, "2028-01").effects
     == [Effect { version_id: "openssl", opened: [], closed: [span("2028-07", "2028-10")] }]
 }
+
+test "a preview has each version that's affected, and the first new gap is the soonest of theirs" {
+  pledged = version_with("2027-09", ["2028-06"], [span("2028-07", "2028-10")])
+  var current = plan_with(pledged)
+  current.versions.extend([
+    Version { ..version_with("2027-01", ["2027-12"]), id: "in another edition" },
+    Version { ..version_with("2028-08", ["2028-06"]), id: "zlib" },
+    Version { ..version_with("2028-12", ["2028-06"]), id: "outlasts it" },
+  ])
+
+  proposal = Preview(current, current.editions[0], month("2028-12"))
+  expect proposal.effects.map(effect => effect.version_id) == ["openssl", "zlib"]
+  expect proposal.months_opened() == 2 + 4
+  expect first_new_gap(current, current.editions[0]) == month("2028-09")
+}
+
+test "no extension opens a gap if upstream lasts to the calendar's end" {
+  (lasting, nearly) = (version_with("2099-12", ["2028-06"]), version_with("2099-11", ["2028-06"]))
+  expect first_new_gap(plan_with(lasting), lasting.editions[0]) is none
+  expect first_new_gap(plan_with(nearly), nearly.editions[0]) == month("2099-12")
+}
