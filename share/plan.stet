@@ -81,13 +81,15 @@ pub fn Plan.edition(self, id: Str) -> Edition? {
   @editions.first_where(edition => edition.id == id)
 }
 
-// Each version has its own copies of its editions, and this says that they end when this one does.
-pub spec fn Plan.agrees_with(self, edition: Edition) -> Bool {
-  every version in @versions {
-    every other in version.editions {
-      if other.id == edition.id { other.promised_until == edition.promised_until }
-    }
+// A version has its own copies of its editions. This says that any copy of this one ends with it.
+pub spec fn Version.agrees_with(self, edition: Edition) -> Bool {
+  every other in @editions {
+    if other.id == edition.id { other.promised_until == edition.promised_until }
   }
+}
+
+pub spec fn Plan.agrees_with(self, edition: Edition) -> Bool {
+  every version in @versions { version.agrees_with(edition) }
 }
 
 // The part of the plan that one edition needs, which is its versions through its own last month.

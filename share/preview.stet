@@ -1,8 +1,10 @@
 // What would happen if an edition were promised through another month.
-import ./coverage { is_alone, is_gap, is_pledged }
+import ./coverage { is_alone, is_gap, is_pledged, months_in_gaps }
 import ./months { Month }
 import ./plan { Edition, Plan, Version }
 import ./spans { Span, cover }
+
+part proofs/preview
 
 // The gaps that the change would open or close in one version, from the present month on.
 pub data Effect { version_id: Text, opened: List<Span>, closed: List<Span> }
@@ -153,4 +155,67 @@ fn first_opened(version: Version, edition_id: Str, start: Month) -> Month? {
   }
 
   spans.first_month(effect_on(version, edition_id, months.latest, start).opened)
+}
+
+// ## What a lead relies on
+
+// The screen has a figure for just one kind of change, so there mustn't be any of the other.
+pub proof fn extending_only_opens_and_shortening_only_closes(
+  current: Plan,
+  edition: Edition,
+  until: Month,
+) {
+  require current.agrees_with(edition)
+  claim if Preview(current, edition, until) returns shown {
+    every effect in shown.effects {
+      if shown.is_shortening() { effect.opened.is_empty() } else { effect.closed.is_empty() }
+    }
+  }
+
+  if Preview(current, edition, until) returns shown {
+    affected = current.versions.filter(it => is_affected(it, edition.id, until, current.this_month))
+    prove every i, effect in shown.effects {
+      if until < edition.promised_until {
+        effect.opened.is_empty()
+      } else {
+        effect.closed.is_empty()
+      }
+    } by {
+      goes_one_way(effect, affected[i], edition, until, current.this_month)
+    }
+  }
+}
+
+// The harm to rule out is that a lead goes ahead, and finds more months in gaps than they were
+// told.
+pub proof fn its_figures_come_true(current: Plan, edition: Edition, until: Month) {
+  spec start = current.this_month
+  claim if Preview(current, edition, until) returns shown {
+    current.versions.sum(version => months_in_gaps(with_promise(version, edition.id, until), start))
+      == current.versions.sum(version => months_in_gaps(version, start))
+        + shown.months_opened()
+        - shown.months_closed()
+  }
+
+  if Preview(current, edition, until) returns shown {
+    effects_add_up(
+      shown.effects,
+      current.versions.filter(version => is_affected(version, edition.id, until, start)),
+      edition.id,
+      until,
+      start,
+    )
+    prove every version in current.versions {
+      is_affected(version, edition.id, until, start)
+        or change_in_gaps(version, edition.id, until, start) == 0
+    } by {
+      gaps_after(version, edition.id, until)
+    }
+
+    filter_sum(
+      current.versions,
+      version => is_affected(version, edition.id, until, start),
+      version => change_in_gaps(version, edition.id, until, start),
+    )
+  }
 }

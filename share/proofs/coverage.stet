@@ -31,9 +31,7 @@ proof fn each_is_open_once(versions: [Version], start: Month, month: Month) {
 }
 
 proof fn own_share(edition: Edition, version: Version, start: Month) {
-  require every other in version.editions {
-    if other.id == edition.id { other.promised_until == edition.promised_until }
-  }
+  require version.agrees_with(edition)
 
   spec share = version.needed_through(edition.promised_until)
   claim own_months(edition, version, start)
