@@ -39,6 +39,9 @@ pub fn in_year(year: time.Year, number: time.Month) -> Month? { Month.of(year * 
 
 // The month of UTC that a moment is in.
 pub fn at(moment: Moment) -> Month {
+  // Both the store's rules and the code that they judge get the present month from here.
+  claim Int(result) == time.date(moment).year * 12 + time.date(moment).month - 1
+
   date = time.date(moment)
   in_year(date.year, date.month) else panic("the clock is outside the years that can be planned")
 }

@@ -8,6 +8,7 @@ import ../share/spans
 import ./access
 import ./history
 import ./plans
+import ./roles { Role }
 import ./state { Pledge, State }
 
 // A pledge is saved as its two months, and never as "to the end", so nothing else can stretch it.
@@ -35,6 +36,24 @@ export mutation make(
 
 // The months that have passed were covered, so they stay on record.
 export mutation withdraw(user: User, edit db: State, edit tx: Tx, id: Text) {
+  spec was = (old db).pledges.row(id)
+  spec present = months.at(old tx.now)
+
+  // Nobody is held to months that are still to come.
+  claim if was is some(made) and (old db).versions.row(made.version_id) is not none {
+    succeeds
+      == (user.role == Role.maintainer.rank()
+        and made.maintainer_id == user.id
+        and made.span.last >= present)
+  }
+
+  claim if succeeds {
+    db.pledges.differs_only_at((old db).pledges, id) and every month: Month {
+      (db.pledges.row(id) is some(kept) and kept.span.has(month))
+        == (was is some(made) and made.span.has(month) and month < present)
+    }
+  }
+
   pledge = access.own_pledge(db, user, id)
   this_month = months.at(tx.now)
   left = pledge.span.since(this_month) else fail calls.invalid("That pledge is already over.")

@@ -139,6 +139,15 @@ pub State is saved_state.Stored {
     kept_length = tx.keeps_rule("a pledge never gets longer, or moves", none_grows)
     proved require kept_length
 
+    past_is_kept = pledges.all_changes(before.pledges, (_, old_pledge, new_pledge) => {
+      was = old_pledge else return true
+      new_pledge?.span == was.span or is_past_of(was.span, new_pledge?.span, months.at(tx.now))
+    })
+
+    kept_past =
+      tx.keeps_rule("a withdrawal keeps exactly the months that have passed", past_is_kept)
+    proved require kept_past
+
     are_needed = pledges.all_changes(before.pledges, (_, old_pledge, new_pledge) => {
       (none, some(made)) = (old_pledge, new_pledge) else return true
       made.span.first >= months.at(tx.now) and after.carries_alone(made.version_id, made.span)
@@ -185,4 +194,11 @@ fn State.carries_alone(self, version_id: Str, span: Span) -> Bool {
     and version.edition_ids.any(
       id => @editions.get(id) is some(edition) and span.last <= edition.promised_until
     )
+}
+
+// Whether `kept` is just the months of `whole` that have passed. Withdrawing uses `Span.before`, so
+// this doesn't.
+fn is_past_of(whole: Span, kept: Span?, this_month: Month) -> Bool {
+  part = kept else return whole.first >= this_month
+  part.first == whole.first and Int(part.last) == min(Int(whole.last), Int(this_month) - 1)
 }

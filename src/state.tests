@@ -37,12 +37,17 @@ fn is_allowed(
   today: Str = "2027-03-01",
   make_edit: fn(edit State),
 ) -> Bool {
+  broken_rule(user_id, role, today, make_edit) is none
+}
+
+// This tells rules apart, where an edit would break more than one.
+fn broken_rule(user_id: Str, role: Role, today: Str, make_edit: fn(edit State)) -> Text? {
   before = sample_state()
   now = time.Date.parse(today)?.start_of_day() else never
   var after = copy before, tx = saved_state.fake_tx(user_id, now, role.rank())
   make_edit(edit after)
   saved_state.run_rules(before, after, edit tx)
-  tx.broken_rule is none
+  tx.broken_rule.map(rule => Text(rule.text()))
 }
 
 test "only a release lead can set someone else's name" (role: Role) {
@@ -84,14 +89,39 @@ test "only a maintainer can make or withdraw a pledge, and only their own" (role
 
 test "a pledge never gets longer, or moves" {
   shorter = pledge_by("ann", "2028-01", "2028-03")
-  expect is_allowed("ann", :maintainer, db => db.pledges.put("anns", shorter))
+  expect is_allowed("ann", :maintainer, today: "2028-04-01", db => db.pledges.put("anns", shorter))
 
   changed = each(
     pledge_by("ann", "2028-01", "2028-07"),
     pledge_by("ann", "2027-12", "2028-03"),
     Pledge { ..shorter, version_id: "zlib" },
   )
-  expect not is_allowed("ann", :maintainer, db => db.pledges.put("anns", changed))
+  expect broken_rule("ann", :maintainer, "2028-04-01", db => db.pledges.put("anns", changed))
+    == "a pledge never gets longer, or moves"
+}
+
+// Ann's pledge is for January through June 2028.
+test "a withdrawal keeps exactly the months that have passed" {
+  (today, passed) = each(
+    ("2027-03-01", none),
+    ("2028-01-31", none),
+    ("2028-02-01", some(span("2028-01", "2028-01"))),
+    ("2028-06-30", some(span("2028-01", "2028-05"))),
+    ("2028-07-01", some(span("2028-01", "2028-06"))),
+    ("2099-12-31", some(span("2028-01", "2028-06"))),
+  )
+  expect is_allowed("ann", :maintainer, today: today, db => db.pledges.remove("anns"))
+    == (passed is none)
+
+  made = pledge_by("ann", "2028-01", "2028-06")
+  for first in made.span.months() {
+    for last in made.span.months() {
+      part = spans.between(first, last) else continue
+      cut = Pledge { ..made, span: part }
+      expect is_allowed("ann", :maintainer, today: today, db => db.pledges.put("anns", cut))
+        == (part == passed or part == made.span)
+    }
+  }
 }
 
 test "changing an edition touches no pledge" (role: Role) {
