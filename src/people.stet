@@ -99,6 +99,11 @@ export mutation set_disabled(
 // Nobody may withdraw the pledges of a maintainer who has left, but they mustn't hide a gap either.
 // So they lapse from the month that's saved here.
 fn update_departure(edit db: State, edit tx: Tx, id: Str) {
+  claim db.departures.differs_only_at((old db).departures, id)
+  claim (old tx).members.get(id) is some(found)
+    and (db.departures.row(id) is none)
+      == (found.role == Role.maintainer.rank() and not found.disabled)
+
   member = tx.members.get(id) else panic("this account has just been changed")
   has_left = member.role != Role.maintainer.rank() or member.disabled
   if has_left == db.departures.has(id) { return }

@@ -141,6 +141,28 @@ test "the pledges of a maintainer who has left cover nothing until they're back"
   })
 }
 
+test "a lapse keeps the months that were served, and lasts until both of its causes are gone"
+    with scenarios {
+  play(() => {
+    (group, march) = (set_up(), month("2027-03"))
+    _ = group.ann.send(pledge(group.python, "2027-03", "2028-06"))
+    for change in [
+      Server.people.set_disabled(group.ann_id, true),
+      Server.people.set_role(group.ann_id, :lead),
+      Server.people.set_disabled(group.ann_id, false),
+    ] {
+      kill()
+      wait(24h * 100)  // It's June the first time.
+      start([])
+
+      lead = signed_in("lead")
+      lead.send(change)
+      python = lead.send(Server.plans.version(group.python)).version
+      expect coverage.gaps(python, march) == [span("2027-06", "2028-06")]
+    }
+  })
+}
+
 test "the pledges of someone who was first invited in another role count" with scenarios {
   play(() => {
     group = set_up()
@@ -149,6 +171,27 @@ test "the pledges of someone who was first invited in another role count" with s
     wait(1h)
     _ = joined("bo").send(pledge(group.python, "2027-03", "2028-06"))
     expect coverage.gaps(group.version(group.python), month("2027-03")).is_empty()
+  })
+}
+
+test "a pledge that's made just as its maker leaves hides no gap" with scenarios {
+  play(() => {
+    (group, whole) = (set_up(), span("2027-03", "2028-06"))
+    leaving = each(
+      Server.people.set_disabled(group.ann_id, true),
+      Server.people.set_role(group.ann_id, :lead),
+    )
+    simulate(only: [], () => {
+      replies = tasks.map_index(2, i => if i == 0 {
+        group.ann.post_call(pledge(group.python, "2027-03", "2028-06"))
+      } else {
+        group.lead.post_call(leaving)
+      })
+
+      python = group.version(group.python)
+      expect replies[1].status() == 200 and python.pledges.size == Int(replies[0].status() == 200)
+      expect coverage.gaps(python, whole.first) == [whole]
+    })
   })
 }
 

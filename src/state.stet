@@ -100,6 +100,21 @@ pub State is saved_state.Stored {
     departures_are_same = departures.all_changes(before.departures, (_, _, _) => false)
     tx.guard_rule("only a release lead can say who has left", is_lead or departures_are_same)
 
+    // A later month would hide gaps, and an earlier one would take away months that were covered.
+    are_dated = departures.all_changes(before.departures, (_, old_month, new_month) => {
+      new_month is none or (old_month is none and new_month == months.at(tx.now))
+    })
+
+    kept_dates = tx.keeps_rule("a lapse begins in the present month, and never moves", are_dated)
+    proved require kept_dates
+
+    // A rule isn't shown the accounts as they were before. So this has to look at all of them, and
+    // a proof would have nothing to start from.
+    tx.guard_rule(
+      "a pledge has lapsed exactly when its maker isn't a working maintainer",
+      after.lapses_match(tx.members),
+    )
+
     editions_are_same = editions.all_changes(before.editions, (_, _, _) => false)
     kept_editions =
       tx.keeps_rule("only a release lead can change an edition", is_lead or editions_are_same)
@@ -201,4 +216,19 @@ fn State.carries_alone(self, version_id: Str, span: Span) -> Bool {
 fn is_past_of(whole: Span, kept: Span?, this_month: Month) -> Bool {
   part = kept else return whole.first >= this_month
   part.first == whole.first and Int(part.last) == min(Int(whole.last), Int(this_month) - 1)
+}
+
+// This takes a few lookups for each account, however many pledges there are.
+fn State.lapses_match(self, accounts: members.Members) -> Bool {
+  var standing = 0
+  for account in accounts.list().items {
+    if account.role != Role.maintainer.rank() or account.disabled { continue }
+    made = @pledges.count_by(it => it.maintainer, account.id)
+    if made > 0 and @departures.has(account.id) { return false }
+    standing += made
+  }
+
+  // All the others have to have lapsed, including any whose maker's account is gone.
+  lapsed = @departures.all().keys().sum(id => @pledges.count_by(it => it.maintainer, id))
+  standing + lapsed == @pledges.size()
 }

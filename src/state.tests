@@ -16,8 +16,29 @@ fn openssl(edition_ids: List<Text>) -> Version {
   }
 }
 
-fn pledge_by(maintainer_id: Str, first: Str, last: Str) -> Pledge {
-  Pledge { version_id: "openssl", maintainer_id, span: span(first, last), note: "" }
+// A change that's made when Ann and Bo are working maintainers.
+fn sample_tx(role: Role, now: Moment) -> saved_state.Tx {
+  var joining = saved_state.fake_tx("", Moment.epoch())
+  for name in ["ann", "bo"] {
+    added = members.add_account(edit joining, name, members.no_password(), database)
+    set_role(edit joining, added.id, :maintainer)
+  }
+
+  var tx = saved_state.fake_tx("", now, role.rank())
+  tx.members = joining.members
+  tx
+}
+
+fn set_role(edit tx: saved_state.Tx, id: Str, role: Role) {
+  members.set_role(edit tx, id, role.rank(), members.allowed_by_app(), database)
+}
+
+fn id_of(name: Str) -> Text {
+  sample_tx(:lead, Moment.epoch()).members.by_name(name)?.id else panic("they have no account")
+}
+
+fn pledge_by(name: Str, first: Str, last: Str) -> Pledge {
+  Pledge { version_id: "openssl", maintainer_id: id_of(name), span: span(first, last), note: "" }
 }
 
 fn sample_state() -> State {
@@ -31,28 +52,24 @@ fn sample_state() -> State {
 }
 
 // Returns whether the rules let this person make this edit to the sample.
-fn is_allowed(
-  user_id: Str,
-  role: Role,
-  today: Str = "2027-03-01",
-  make_edit: fn(edit State),
-) -> Bool {
-  broken_rule(user_id, role, today, make_edit) is none
+fn is_allowed(name: Str, role: Role, today: Str = "2027-03-01", make_edit: fn(edit State)) -> Bool {
+  broken_rule(name, role, today, make_edit) is none
 }
 
 // This tells rules apart, where an edit would break more than one.
-fn broken_rule(user_id: Str, role: Role, today: Str, make_edit: fn(edit State)) -> Text? {
+fn broken_rule(name: Str, role: Role, today: Str, make_edit: fn(edit State)) -> Text? {
   before = sample_state()
   now = time.Date.parse(today)?.start_of_day() else never
-  var after = copy before, tx = saved_state.fake_tx(user_id, now, role.rank())
+  var after = copy before, tx = sample_tx(role, now)
+  saved_state.act_as(edit tx, id_of(name))
   make_edit(edit after)
   saved_state.run_rules(before, after, edit tx)
   tx.broken_rule.map(rule => Text(rule.text()))
 }
 
 test "only a release lead can set someone else's name" (role: Role) {
-  expect is_allowed("ann", role, db => db.names.put("ann", "Ann"))
-  expect is_allowed("bo", role, db => db.names.put("ann", "Ann")) == (role is :lead)
+  expect is_allowed("ann", role, db => db.names.put(id_of("ann"), "Ann"))
+  expect is_allowed("bo", role, db => db.names.put(id_of("ann"), "Ann")) == (role is :lead)
 }
 
 test "only a release lead can change an edition" (role: Role) {
@@ -75,13 +92,13 @@ test "a version's editions exist" {
 }
 
 test "only a maintainer can make or withdraw a pledge, and only their own" (role: Role) {
-  user_id = each("ann", "bo")
-  may = user_id == "ann" and role is :maintainer
+  name = each("ann", "bo")
+  may = name == "ann" and role is :maintainer
   another = pledge_by("ann", "2029-01", "2029-06")
-  expect is_allowed(user_id, role, db => db.pledges.put("another", another)) == may
-  expect is_allowed(user_id, role, db => db.pledges.remove("anns")) == may
+  expect is_allowed(name, role, db => db.pledges.put("another", another)) == may
+  expect is_allowed(name, role, db => db.pledges.remove("anns")) == may
   expect not is_allowed(
-    user_id,
+    name,
     role,
     db => db.pledges.put("anns", pledge_by("bo", "2028-01", "2028-06")),
   )
@@ -145,7 +162,52 @@ test "a pledge's version exists" {
 }
 
 test "only a release lead can say who has left" (role: Role) {
-  expect is_allowed("bo", role, db => db.departures.put("ann", month("2027-03"))) == (role is :lead)
+  expect is_allowed("ann", role, db => db.departures.put(id_of("bo"), month("2027-03")))
+    == (role is :lead)
+}
+
+type Fate = stays | is_disabled | is_demoted | is_promoted | is_removed
+
+// In March 2027, a lead does this to an account, and changes its lapse from `was` to `lapse`.
+fn broken_by_lead(name: Str, fate: Fate, was: Month?, lapse: Month?) -> Text? {
+  var tx = sample_tx(:lead, time.parse("2027-03-31T23:59:59Z") else never)
+  (id, permission) = (id_of(name), members.allowed_by_app())
+  match fate {
+    :stays => {}
+    :is_disabled => members.disable(edit tx, id, permission, database)
+    :is_demoted => set_role(edit tx, id, :observer)
+    :is_promoted => set_role(edit tx, id, :lead)
+    :is_removed => members.remove_account(edit tx, id, permission, database)
+  }
+
+  var before = sample_state()
+  if was is some(since) { before.departures.put(id, since) }
+  var after = copy before
+  if lapse is some(since) { after.departures.put(id, since) } else { after.departures.remove(id) }
+  saved_state.run_rules(before, after, edit tx)
+  tx.broken_rule.map(rule => Text(rule.text()))
+}
+
+test "a pledge has lapsed exactly when its maker isn't a working maintainer" (fate: Fate) {
+  (was, lapse) = (each(none, some(month("2027-03"))), each(none, some(month("2027-03"))))
+  broken = broken_by_lead("ann", fate, was, lapse)
+  if (lapse is none) == (fate is :stays) {
+    expect broken is none
+  } else {
+    expect broken == "a pledge has lapsed exactly when its maker isn't a working maintainer"
+  }
+
+  // Bo has no pledge. Nor has the first lead, who is added with no departure on record.
+  expect broken_by_lead("bo", fate, was, lapse) is none
+}
+
+test "a lapse begins in the present month, and never moves" {
+  (february, march, april) = (month("2027-02"), month("2027-03"), month("2027-04"))
+  expect broken_by_lead("ann", :is_disabled, february, february) is none
+
+  (was, lapse) = each<(Month?, Month)>((none, february), (none, april), (february, march))
+  expect broken_by_lead("ann", :is_disabled, was, lapse)
+    == "a lapse begins in the present month, and never moves"
 }
 
 test "the history is never edited" (role: Role) {
