@@ -5,14 +5,27 @@ import ../share/months { Month }
 import ../share/plan { Edition, Plan, Pledge, Version }
 import ./access
 import ./account
+import ./as_saved
 import ./state { State }
 
-export query current(user: User, db: State, now: Now) -> Plan { read(db, user, now) }
+export query current(user: User, db: State, now: Now) -> Plan {
+  claim succeeds and as_saved.is_plan(db, now, result)
+
+  read(db, user, now)
+}
 
 // A version, with the little that its screen needs from the rest of the plan.
 pub data VersionPage { this_month: Month, editions: List<Edition>, version: Version }
 
 export query version(user: User, db: State, now: Now, id: Text) -> VersionPage {
+  claim succeeds == (db.versions.row(id) is not none)
+  claim if succeeds {
+    result.this_month == months.at(now)
+      and as_saved.are_all_editions(db, result.editions)
+      and result.version.id == id
+      and as_saved.is_version(db, result.version)
+  }
+
   VersionPage {
     this_month: months.at(now),
     editions: editions(db, user),
@@ -23,14 +36,25 @@ export query version(user: User, db: State, now: Now, id: Text) -> VersionPage {
 pub data EditionPage { current: Plan, edition: Edition }
 
 export query edition(user: User, db: State, now: Now, id: Text) -> EditionPage {
+  claim succeeds == (db.editions.row(id) is not none)
+  claim if succeeds {
+    as_saved.is_plan(db, now, result.current)
+      and result.edition.id == id
+      and as_saved.is_edition(db, result.edition)
+  }
+
   EditionPage { current: read(db, user, now), edition: read_edition(db, user, id) }
 }
 
 pub fn read(db: State, user: User, now: Moment) -> Plan {
+  claim as_saved.is_plan(db, now, result)
+
   all_editions = editions(db, user)
   var versions =
     access.versions(db, user).map(((id, saved)) => shown(db, user, id, saved, all_editions))
-  text_order.sort_by(edit versions, it => it.title())
+
+  // A proof knows that this sort loses nothing, which it doesn't of `text_order.sort_by`.
+  versions.sort_by(it => text_order.sort_key(it.title()))
   Plan { this_month: months.at(now), editions: all_editions, versions }
 }
 
@@ -44,12 +68,19 @@ pub fn read_edition(db: State, user: User, id: Str) -> Edition {
 }
 
 fn editions(db: State, user: User) -> List<Edition> {
+  claim as_saved.are_all_editions(db, result)
+
   access.editions(db, user)
     .map(((id, saved)) => Edition { id, name: saved.name, promised_until: saved.promised_until })
     .sorted_by(edition => (Int(edition.promised_until), edition.name[..]))
 }
 
 fn shown(db: State, user: User, id: Str, saved: state.Version, all_editions: [Edition]) -> Version {
+  claim result.id == id
+  claim if db.versions.row(id) == saved and as_saved.are_all_editions(db, all_editions) {
+    as_saved.is_version(db, result)
+  }
+
   Version {
     id,
     package: saved.package,
@@ -62,6 +93,8 @@ fn shown(db: State, user: User, id: Str, saved: state.Version, all_editions: [Ed
 }
 
 fn pledges(db: State, user: User, version_id: Str) -> List<Pledge> {
+  claim as_saved.are_pledges_of(db, version_id, result)
+
   found = access.pledges(db, user, version_id).map(((id, saved)) => Pledge {
     id,
     maintainer_id: saved.maintainer_id,
