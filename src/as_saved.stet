@@ -74,7 +74,7 @@ spec fn is_pledge_of(db: State, version_id: Str, shown: Pledge) -> Bool {
 
 // ## What follows
 
-spec fn is_alone(db: State, version_id: Str, month: Month) -> Bool {
+pub spec fn is_alone(db: State, version_id: Str, month: Month) -> Bool {
   db.versions.row(version_id) is some(saved)
     and month > saved.upstream_until
     and any id in saved.edition_ids {

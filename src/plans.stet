@@ -59,6 +59,9 @@ pub fn read(db: State, user: User, now: Moment) -> Plan {
 }
 
 pub fn read_version(db: State, user: User, id: Str) -> Version {
+  claim succeeds == (db.versions.row(id) is not none)
+  claim if succeeds { result.id == id and as_saved.is_version(db, result) }
+
   shown(db, user, id, access.version(db, user, id), editions(db, user))
 }
 

@@ -4,8 +4,9 @@ import server/backend { Tx, User }
 import ../share/months { Month }
 import ../share/plan { Note }
 import ../share/pledging
-import ../share/spans
+import ../share/spans { Span }
 import ./access
+import ./as_saved
 import ./history
 import ./plans
 import ./roles { Role }
@@ -21,6 +22,28 @@ export mutation make(
   last: Month,
   note: Note,
 ) -> Text {
+  // The store's rules would all be kept by a server that refused every pledge.
+  claim succeeds
+    == (user.role == Role.maintainer.rank()
+      and first <= last
+      and as_saved.is_alone(old db, version_id, first)
+      and as_saved.is_alone(old db, version_id, last)
+      and first >= months.at(old tx.now)
+      and every other_id: Text {
+        if (old db).pledges.row(other_id) is some(other)
+            and other.version_id == version_id
+            and other.maintainer_id == user.id {
+          other.span.last < first or last < other.span.first
+        }
+      })
+
+  claim if succeeds {
+    db.pledges.differs_only_at((old db).pledges, result)
+      and (old db).pledges.row(result) is none
+      and db.pledges.row(result)
+        == Pledge { version_id, maintainer_id: user.id, span: Span { first, last }, note }
+  }
+
   access.permit(user, :pledge)
   version = plans.read_version(db, user, version_id)
   span = spans.between(first, last) else fail calls.invalid("A pledge can't end before it begins.")

@@ -168,7 +168,17 @@ pub State is saved_state.Stored {
       made.span.first >= months.at(tx.now) and after.carries_alone(made.version_id, made.span)
     })
 
-    tx.guard_rule("a new pledge is for months that are left to carry", are_needed)
+    kept_needed = tx.keeps_rule("a new pledge is for months that are left to carry", are_needed)
+    proved require kept_needed
+
+    // A maintainer's workload adds up their pledges, so it would count such a month twice.
+    none_repeats = pledges.all_changes(before.pledges, (id, old_pledge, new_pledge) => {
+      (none, some(made)) = (old_pledge, new_pledge) else return true
+      not after.repeats_another(id, made)
+    })
+
+    kept_apart = tx.keeps_rule("nobody pledges a month of a version twice", none_repeats)
+    proved require kept_apart
 
     history_is_fixed = history.all_old_rows(before.history, _ => false)
     kept_history = tx.keeps_rule("the history is never edited", history_is_fixed)
@@ -209,6 +219,15 @@ fn State.carries_alone(self, version_id: Str, span: Span) -> Bool {
     and version.edition_ids.any(
       id => @editions.get(id) is some(edition) and span.last <= edition.promised_until
     )
+}
+
+fn State.repeats_another(self, id: Str, made: Pledge) -> Bool {
+  @pledges.all_with_key(it => it.version, made.version_id).to_list().any(((other_id, other)) => {
+    other_id != id
+      and other.maintainer_id == made.maintainer_id
+      and other.span.first <= made.span.last
+      and made.span.first <= other.span.last
+  })
 }
 
 // Whether `kept` is just the months of `whole` that have passed. Withdrawing uses `Span.before`, so

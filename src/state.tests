@@ -157,6 +157,18 @@ test "a new pledge is for months that are left to carry" {
   expect not is_allowed("bo", :maintainer, today: "2027-11-01", db => db.pledges.put("bos", whole))
 }
 
+test "nobody pledges a month of a version twice" {
+  (first, last) = each(("2027-12", "2028-01"), ("2028-06", "2028-07"), ("2027-12", "2028-07"))
+  (again, bos) = (pledge_by("ann", first, last), pledge_by("bo", first, last))
+  expect broken_rule("ann", :maintainer, "2027-03-01", db => db.pledges.put("again", again))
+    == "nobody pledges a month of a version twice"
+  expect is_allowed("bo", :maintainer, db => db.pledges.put("bos", bos))
+  expect is_allowed("ann", :maintainer, db => {
+    db.pledges.put("earlier", pledge_by("ann", "2027-12", "2027-12"))
+    db.pledges.put("later", pledge_by("ann", "2028-07", "2028-07"))
+  })
+}
+
 test "a pledge's version exists" {
   expect not is_allowed("bo", :maintainer, db => db.versions.remove("openssl"))
 }
