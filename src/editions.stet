@@ -5,6 +5,7 @@ import ../share/months { Month }
 import ../share/plan { EditionName }
 import ../share/preview { Preview }
 import ./access
+import ./as_saved
 import ./history
 import ./plans
 import ./state { Edition, State }
@@ -45,6 +46,24 @@ export mutation rename(
 
 // This takes the preview that the lead saw, so they can't open a gap that they weren't shown.
 export mutation change_promise(user: User, edit db: State, edit tx: Tx, seen: Seen<Preview>) {
+  spec shown = seen.value
+
+  // What they saw is the preview of the plan as it's saved now.
+  claim if succeeds {
+    as_saved.is_edition(old db, shown.edition) and any plans.read returned current {
+      as_saved.is_plan(old db, old tx.now, current)
+        and shown == Preview(current, shown.edition, shown.until)
+    }
+  }
+
+  // And the plan changes in just the way that was previewed.
+  claim if succeeds {
+    db.editions.row(shown.edition.id)
+        == Edition { name: shown.edition.name, promised_until: shown.until }
+      and db.editions.differs_only_at((old db).editions, shown.edition.id)
+      and identical(db, State { ..old db, editions: db.editions, history: db.history })
+  }
+
   access.permit(user, :change_editions)
   (edition, until) = (plans.read_edition(db, user, seen.value.edition.id), seen.value.until)
   check_has_not_passed(until, tx.now)
