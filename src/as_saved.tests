@@ -1,0 +1,250 @@
+// Takes the real server and a plain model through the same changes, as the months go by. The model
+// is written from NOTES.md, and shares no code with the server. Its month 0 is March 2027.
+import calls { Edit }
+import server/scenarios { Reply, TestClient, kill, start, wait }
+import ../share/months { month }
+import ../share/plan { VersionDetails }
+import ./account { signed_in }
+import ./editions { new_promise }
+import ./history
+import ./main { play }
+import ./people { invited }
+import ./plans
+import ./pledges
+import ./roles { Role }
+import ./versions { details_of }
+
+const last_month = 7
+
+type Offset = Int where 0 <= it <= last_month
+
+// There are two people, two editions and two versions.
+type Which = Int where 0 <= it <= 1
+
+type Step =
+  | pledge(person: Which, version: Which, first: Offset, last: Offset)
+  | withdraw(person: Which, pledge: Offset)
+  | set_role(person: Which, role: Role)
+  | set_disabled(person: Which, is_disabled: Bool)
+  | promise(edition: Which, until: Offset)
+  | relist(version: Which, upstream_until: Offset, is_in: [Bool; 2])
+  | next_month
+
+data ModelPerson { role: Role = :maintainer, is_disabled: Bool = false, left_in: Int? = none }
+data ModelVersion { upstream_until: Int = -1, is_in: [Bool; 2] }
+data ModelPledge { person: Which, version: Which, months: List<Int> }
+
+data Model {
+  now: Int = 0,
+  people: List<ModelPerson> = [ModelPerson {}, ModelPerson {}],
+  promises: List<Int> = [1, 6],
+  versions: List<ModelVersion> = [
+    ModelVersion { is_in: [true, true] },
+    ModelVersion { is_in: [false, true] },
+  ],
+  pledges: List<ModelPledge> = [],
+}
+
+fn Model.is_alone(self, version: Which, at: Int) -> Bool {
+  listed = @versions[version]
+  at > listed.upstream_until
+    and [0, 1].any(edition => listed.is_in[edition] and at <= @promises[edition])
+}
+
+fn Model.is_gap(self, version: Which, at: Int) -> Bool {
+  @is_alone(version, at) and not @pledges.any(it => {
+    it.version == version
+      and it.months.has(at)
+      and not (@people[it.person].left_in is some(left) and left <= at)
+  })
+}
+
+fn through(first: Int, last: Int) -> List<Int> {
+  List.filled_by(max(0, last - first + 1), i => first + i)
+}
+
+// Returns whether the step is allowed.
+fn Model.apply(edit self, step: Step) -> Bool {
+  now = @now
+  match step {
+    :pledge(person, version, first, last) => {
+      asked = through(first, last)
+      if @people[person].left_in is not none or asked.is_empty() { return false }
+      for at in asked {
+        is_repeat =
+          @pledges.any(it => it.person == person and it.version == version and it.months.has(at))
+        if at < now or is_repeat or not @is_alone(version, at) { return false }
+      }
+
+      @pledges.push(ModelPledge { person, version, months: asked })
+    }
+    :withdraw(person, index) => {
+      if @pledges.is_empty() or @people[person].left_in is not none { return false }
+      edit made = @pledges[index % @pledges.size]
+      if made.person != person or made.months.all(at => at < now) { return false }
+      made.months.retain(at => at < now)
+    }
+    :set_role(person, role) => @people[person].role = role
+    :set_disabled(person, is_disabled) => @people[person].is_disabled = is_disabled
+    :promise(edition, until) => {
+      if until < now { return false }
+      @promises[edition] = until
+    }
+    :relist(version, upstream_until, is_in) => @versions[version] = ModelVersion {
+      upstream_until,
+      is_in,
+    }
+    :next_month => @now += 1
+  }
+
+  for edit person in @people {
+    is_working = person.role is :maintainer and not person.is_disabled
+    person.left_in = if is_working { none } else { person.left_in else now }
+  }
+
+  true
+}
+
+// ## The real server
+
+data Real {
+  lead: TestClient,
+  people: List<(TestClient, Text)>,
+  edition_ids: List<Text>,
+  version_ids: List<Text>,
+  pledge_ids: List<Text> = [],
+}
+
+const names: List<Text> = ["ann", "bo"]
+
+fn month_at(offset: Int) -> Month { Month(Int(month("2027-03")) + offset) }
+
+fn Real.new() -> Real {
+  lead = signed_in("lead")
+  basalt = lead.send(Server.editions.add("Basalt", month_at(1)))
+  chert = lead.send(Server.editions.add("Chert", month_at(6)))
+  openssl = lead.send(Server.versions.add(details_of("openssl 3.0", "2027-02", [basalt, chert])))
+  zlib = lead.send(Server.versions.add(details_of("zlib 1.3", "2027-02", [chert])))
+  Real {
+    lead,
+    people: names.map(name => invited(name)),
+    edition_ids: [basalt, chert],
+    version_ids: [openssl, zlib],
+  }
+}
+
+// A step that broke one of the store's rules would get a 500, which isn't a fair refusal.
+fn is_accepted(reply: Reply) -> Bool {
+  expect reply.status() < 500
+  reply.status() == 200
+}
+
+fn Real.apply(edit self, step: Step) -> Bool {
+  match step {
+    :pledge(person, version, first, last) => {
+      reply = @people[person].0.post_call(
+        Server.pledges.make(@version_ids[version], month_at(first), month_at(last), "")
+      )
+      if not is_accepted(reply) { return false }
+      @pledge_ids.push(reply.text_at(""))
+      true
+    }
+    :withdraw(person, index) => {
+      id: Text = if @pledge_ids.is_empty() { "none" } else { @pledge_ids[index % @pledge_ids.size] }
+      is_accepted(@people[person].0.post_call(Server.pledges.withdraw(id)))
+    }
+    :set_role(person, role) =>
+      is_accepted(@lead.post_call(Server.people.set_role(@people[person].1, role)))
+    :set_disabled(person, is_disabled) => {
+      @lead.send(Server.people.set_disabled(@people[person].1, is_disabled))
+      @sign_in_again()
+      true
+    }
+    :promise(edition, until) =>
+      is_accepted(@lead.post_call(new_promise(@lead, @edition_ids[edition], "{month_at(until)}")))
+    :relist(version, upstream_until, is_in) => {
+      id = @version_ids[version]
+      seen = @lead.send(Server.plans.version(id)).version.details()
+      edition_ids =
+        [0, 1].filter(edition => is_in[edition]).map(edition => copy @edition_ids[edition])
+      typed = VersionDetails { ..seen, upstream_until: month_at(upstream_until), edition_ids }
+      is_accepted(@lead.post_call(Server.versions.update(id, Edit.of(seen, typed))))
+    }
+    :next_month => {
+      kill()
+      wait(24h * 31)
+      start([])
+      @sign_in_again()
+      true
+    }
+  }
+}
+
+// A session ends after 30 days, or when its account is disabled.
+fn Real.sign_in_again(edit self) {
+  @lead = signed_in("lead")
+  for listed in @lead.send(Server.people.list()) {
+    if names.find(listed.name) is some(person) and not listed.is_disabled {
+      @people[person].0 = signed_in(listed.name)
+    }
+  }
+}
+
+fn Real.latest_deed(self) -> Text { @lead.send(Server.history.list(none)).entries[0].id }
+
+fn compare(steps: [Step]) {
+  var real = Real(), model = Model {}
+  for step in steps {
+    (before, deed_before) = (real.lead.send(Server.plans.current()), real.latest_deed())
+    is_allowed = model.apply(step)
+    was_accepted = real.apply(step)
+    expect was_accepted == is_allowed
+
+    after = real.lead.send(Server.plans.current())
+    expect after.this_month == month_at(model.now)
+    for version in 0..2 {
+      shown = after.versions[version]
+      expect coverage.gaps(shown, month_at(0)).flat_map(gap => gap.months())
+        == through(0, last_month).filter(at => model.is_gap(version, at)).map(month_at)
+      expect shown.pledges.flat_map(it => it.span.months()).sorted()
+        == model.pledges
+          .filter(it => it.version == version)
+          .flat_map(it => it.months.map(month_at))
+          .sorted()
+    }
+
+    has_changed = after.editions != before.editions or after.versions != before.versions
+    expect (real.latest_deed() != deed_before) == has_changed
+  }
+}
+
+test "the server agrees with a plain model, and its history has each change" (steps: [Step; 40])
+    with scenarios {
+  set_time_limit(2m)
+
+  // Most random pledges are refused, so these give the other steps something to act on.
+  opening: List<Step> = [
+    :pledge(0, 0, 0, 3), :pledge(1, 0, 2, 4), :pledge(1, 1, 0, 0), :pledge(0, 1, 1, 5),
+  ]
+  play(() => compare(opening + steps))
+}
+
+test "it agrees when a maintainer leaves, comes back, withdraws and leaves again" with scenarios {
+  play(() => compare([
+    :pledge(0, 0, 0, 6),
+    :pledge(0, 1, 0, 6),
+    :pledge(1, 0, 2, 3),
+    :next_month,
+    :set_role(0, :observer),
+    :withdraw(0, 0),
+    :next_month,
+    :set_role(0, :maintainer),
+    :withdraw(0, 0),
+    :withdraw(0, 0),
+    :promise(0, 7),  // This edition has ended by now.
+    :pledge(0, 0, 1, 7),
+    :pledge(0, 0, 2, 7),
+    :next_month,
+    :set_disabled(0, true),
+  ]))
+}
