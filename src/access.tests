@@ -10,6 +10,8 @@ import ./pledges { pledge }
 import ./versions { details_of, set_up }
 import ./editions
 import ./pasted_lists
+import ./plans
+import ./history
 
 // This finds each export by itself, and fails if a user can see or change what's another's, or use
 // what's only for leads. What the whole group shares is listed here.
@@ -26,7 +28,21 @@ test "each route keeps users apart" with scenarios {
   ])
 }
 
-// The test above lets a `:shared` route send anything. This one plays a scene twice, changing only
+test "a stranger sees nothing, and nor does someone who has been disabled" with scenarios {
+  play(() => {
+    group = set_up()
+    group.lead.send(Server.people.set_disabled(group.ann_id, true))
+    for stranger in [anonymous(), copy group.ann] {
+      expect stranger.send(Server.plans.current()) fails e and e.kind is :signed_out
+      expect stranger.send(Server.plans.version(group.python)) fails e and e.kind is :signed_out
+      expect stranger.send(Server.plans.edition(group.basalt)) fails e and e.kind is :signed_out
+      expect stranger.send(Server.history.list(none)) fails e and e.kind is :signed_out
+      expect stranger.send(Server.people.list()) fails e and e.kind is :signed_out
+    }
+  })
+}
+
+// The first test lets a `:shared` route send anything. This one plays a scene twice, changing only
 // a secret, and fails if any route then sends an outsider something different.
 test "only a lead can tell what a member's email address is" with scenarios {
   set_time_limit(5m)

@@ -1,12 +1,14 @@
 import calls { Edit, Seen }
 import test_tabs { css }
 import server/scenarios
+import ../share/months { month }
 import ./editions { new_promise }
 import ./main { play }
 import ./pasted_lists
 import ./people
 import ./pledges { pledge }
 import ./versions { details_of, set_up }
+import ./plans
 
 test "the history says who made each change, and leaves out what was refused"
     with scenarios, test_tabs {
@@ -37,6 +39,33 @@ test "the history says who made each change, and leaves out what was refused"
       "Ann pledged python 3.10 for Mar 2027 – Aug 2027",
       "Ann listed nginx 1.26, with upstream fixes through Mar 2029",
     ]
+  })
+}
+
+test "the history follows an edition from its start to its removal" with scenarios {
+  play(() => {
+    lead = account.signed_in("lead")
+    id = lead.send(Server.editions.add("Basalt", month("2028-06")))
+    _ = lead.send(Server.editions.rename(id, Edit.of("Basalt", "Basalt")))
+    _ = lead.send(Server.editions.rename(id, Edit.of("Basalt", "Chert")))
+    lead.send(new_promise(lead, id, "2028-01"))
+    lead.send(Server.editions.remove(Seen.of(lead.send(Server.plans.edition(id)).edition)))
+    expect lead.send(Server.history.list(none)).entries.map(it => it.deed) == [
+      "removed Chert",
+      "shortened Chert from Jun 2028 to Jan 2028",
+      "renamed Basalt to Chert",
+      "added Basalt, promised through Jun 2028",
+    ]
+  })
+}
+
+test "earlier changes and pledges are shown under someone's new name" with scenarios {
+  play(() => {
+    group = set_up()
+    _ = group.ann.send(pledge(group.openssl, "2028-01", "2028-01"))
+    _ = group.ann.send(Server.account.rename(Edit.of("Ann", "Anna")))
+    expect group.lead.send(Server.history.list(none)).entries[0].author == "Anna"
+    expect group.version(group.openssl).pledges[0].maintainer == "Anna"
   })
 }
 

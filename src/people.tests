@@ -62,3 +62,13 @@ test "a lead can disable another, even the first, but not themselves" with scena
     expect ann.send(Server.people.set_disabled(ann_id, true)) fails e and e.kind is :forbidden
   })
 }
+
+test "an invitation can be withdrawn, but not to remove someone who has joined" with scenarios {
+  play(() => {
+    (lead, (_, ann_id)) = (signed_in("lead"), invited("ann"))
+    lead.send(Server.people.invite("bo", "bo@example.com", each(Role.observer, Role.maintainer)))
+    lead.send(Server.people.withdraw(id_of(lead, "bo")))
+    expect lead.post_call(Server.people.withdraw(ann_id)).status() == 409
+    expect lead.send(Server.people.list()).map(it => it.name) == ["Release lead", "ann"]
+  })
+}

@@ -86,6 +86,13 @@ test "only a maintainer or a release lead can change a package version" (role: R
     == (role != :observer)
 }
 
+test "a version is listed once, and no two editions have the same name" {
+  sample = sample_state()
+  expect sample.versions.has_conflict("new", Version { ..openssl([]), package: " OpenSSL" })
+  expect not sample.versions.has_conflict("new", Version { ..openssl([]), number: "3.1" })
+  expect sample.editions.has_conflict("new", Edition { ..basalt("2031-06"), name: "BASALT " })
+}
+
 test "a version's editions exist" {
   expect not is_allowed("ann", :lead, db => db.versions.put("openssl", openssl(["chert"])))
   expect not is_allowed("ann", :lead, db => db.editions.remove("basalt"))
