@@ -122,6 +122,11 @@ pub fn Plan.versions_in(self, edition_id: Str) -> List<Version> {
 
 // From this year through the last in which anything is promised.
 pub fn Plan.years_ahead(self) -> Span {
+  // A chart draws only these months, so it mustn't cut off any that are left to carry.
+  claim result.first.year() == @this_month.year() and result.first.number_in_year() == 1
+  claim result.has(@this_month)
+    and every edition in @editions { edition.promised_until <= result.last }
+
   last_promised = @editions.map(edition => edition.promised_until).max() else @this_month
   Span { first: @this_month, last: max(@this_month, last_promised) }.whole_years()
 }

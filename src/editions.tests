@@ -1,7 +1,7 @@
 import calls { ExportCall }
 import tasks
 import test_tabs { css }
-import server/scenarios { anonymous, becomes_true, kill, start }
+import server/scenarios { anonymous, becomes_true, kill, start, wait }
 import ../share/coverage
 import ../share/months { month }
 import ../share/spans { span }
@@ -220,5 +220,45 @@ test "a maintainer can preview any month that hasn't passed, but can't go ahead"
     expect tab.texts(css(".version-lane .lane-figure")) == ["-3", "-6", "-9"]
     tab.type("Promise it through", "2027-02")
     expect tab.has_text(css(".empty"), "Choose a month from 2027-03 on")
+  })
+}
+
+test "a lead shortens an edition, and is left with the gaps that they were told"
+    with scenarios, test_tabs {
+  play(() => {
+    group = set_up()
+    tab = group.lead.open_tab("/editions/{group.basalt}/preview?until=2027-12")
+
+    // Chert still needs openssl, so only python's months close.
+    expect tab.texts(css(".figure")) == ["6", "1", "25"]
+    expect tab.texts(css(".version-lane .care-closed")) == ["Jan 2028 – Jun 2028"]
+    tab.click("Shorten to Dec 2027")
+    expect tab.is_visible("This takes back support that has been promised.")
+    tab.click("Shorten it")
+    tab.click("Timeline")
+    expect tab.texts(css(".figure")) == ["25", "0", "25", "Now"]
+  })
+}
+
+test "the preview says how far an edition could run, even once it has ended"
+    with scenarios, test_tabs {
+  play(() => {
+    (upstream_until, headroom) = each(
+      ("2027-05", "Any extension opens a gap."),
+      ("2027-06", "It could run through Jun 2027 with no new gap."),
+      ("2099-12", "No extension would open a gap."),
+    )
+
+    lead = signed_in("lead")
+    id = lead.send(Server.editions.add("Agate", month("2027-03")))
+    _ = lead.send(Server.versions.add(versions.details_of("zlib 1.3", upstream_until, [id])))
+    kill()
+    wait(24h * 100)  // It's now June.
+    start([])
+
+    tab = signed_in("lead").open_tab("/editions")
+    expect tab.is_visible("Ended after Mar 2027")
+    tab.click("Preview an extension of Agate")
+    expect tab.is_visible("It's promised through Mar 2027. {headroom}")
   })
 }

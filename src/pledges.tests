@@ -299,3 +299,24 @@ test "the list of pledges begins with your own, and shows how many each person c
       ]
   })
 }
+
+test "a pledge that's over, lapsed or no longer needed adds nothing to a workload"
+    with scenarios, test_tabs {
+  play(() => {
+    (group, bo) = (set_up(), joined("Bo"))
+    _ = group.ann.send(pledge(group.python, "2027-03", "2028-06"))
+    _ = bo.send(pledge(group.python, "2027-03", "2027-04"))
+    _ = bo.send(pledge(group.python, "2027-05", "2027-08"))
+    _ = bo.send(pledge(group.openssl, "2028-07", "2028-12"))
+    group.lead.send(editions.new_promise(group.lead, group.chert, "2028-06"))
+    group.lead.send(Server.people.set_disabled(group.ann_id, true))
+    kill()
+    wait(24h * 100)  // It's now June.
+    start([])
+
+    tab = signed_in("lead").open_tab("/pledges")
+    expect tab.texts(css(".lane-figure")) == ["3"]
+    expect tab.texts(css("tbody td")).chunks(7).map(cells => cells[4..6].join(" | "))
+      == ["0 | Lapsed in Mar 2027", "0 | Over", "3 | ", "0 | No longer needed"]
+  })
+}
