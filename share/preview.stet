@@ -101,7 +101,11 @@ pub fn effect_on(version: Version, edition_id: Str, until: Month, start: Month) 
 
 // The version as it would be. Its pledges stay as they were made.
 pub fn with_promise(version: Version, edition_id: Str, until: Month) -> Version {
-  claim result.pledges == version.pledges
+  claim result.pledges == version.pledges and result.upstream_until == version.upstream_until
+  claim result.editions.size == version.editions.size and every i, was in version.editions {
+    result.editions[i].promised_until
+      == if was.id == edition_id { until } else { was.promised_until }
+  }
 
   editions = version.editions.map(edition => if edition.id == edition_id {
     Edition { ..edition, promised_until: until }
