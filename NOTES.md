@@ -2,7 +2,7 @@
 
 ## Open questions
 - **May a release lead pledge?** The brief says that only a maintainer can, so a lead can't. Someone who does both jobs needs an account for each.
-- **What happens to the pledges of someone who has left?** Nobody else may withdraw them, but counting them would hide real gaps. So they stay on record, marked as lapsed, and cover nothing from the month in which their maker was disabled or given another role. They count again if that person comes back as a maintainer.
+- **What happens to the pledges of someone who has left?** Nobody else may withdraw them, but counting them would hide real gaps. So they stay on record, marked as lapsed, and cover nothing from the month in which their maker was disabled or given another role. They count again if that person comes back as a maintainer, even for the past months in which they were away.
 - **Does an edition have a first month?** The brief gives it only a last one. So a version is carried alone from the month after upstream stops, even if that's before the edition came out.
 
 ## Rules that must always hold
@@ -21,7 +21,11 @@
 - Nobody else can change or withdraw my pledge, not even by removing its version or an edition.
 - My pledge never gets longer, and never moves to another version. Extending an edition doesn't touch it.
 - I can pledge only months that we carry alone, and that haven't passed.
+- I can't pledge a month of a version twice, though someone else may pledge it too.
+- Withdrawing my pledge keeps exactly its months that have passed.
+- A pledge has lapsed exactly when its maker isn't a working maintainer, from the month in which they stopped being one.
 - Only a release lead can change an edition, and a preview changes nothing.
+- A preview has every gap that the change would open or close, and no others.
 - The history is never edited.
 
 ## Other rules that a user would notice
@@ -31,8 +35,7 @@
 - An edition can't be given a last month that has passed, though one that has ended can be extended.
 - A promise isn't changed if the gaps that it would open or close differ from those that the lead was shown.
 - Names that differ only in capitals or extra spaces are the same name, for editions and for package versions.
-- Two maintainers may pledge the same month, but nobody may pledge a month of a version twice.
-- Withdrawing a pledge that has begun keeps the months that have passed. One that's over can't be withdrawn.
+- A pledge that's over can't be withdrawn.
 - If upstream carries on for longer, or an edition is shortened or removed, pledges stay as they were made. Their spare months cover nothing until they're needed again.
 - A version that has any pledge on record can't be removed, but it can be taken out of every edition.
 - Removing an edition keeps its package versions.

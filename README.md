@@ -13,26 +13,51 @@ To check a change, run `stet prove --thorough` and `stet test --thorough --scrip
 For every change that the server can make (src/state.stet):
 - Only a maintainer can make, change or withdraw a pledge, and only their own.
 - Only a release lead can change an edition. So extending one never touches a pledge.
+- A new pledge is for months that are left to carry, and that its maker hasn't already pledged for that version.
 - A pledge never gets longer or moves to another version, and its version can't be removed.
+- A pledge that's shortened or removed keeps exactly its months that have passed.
+- A lapse is dated the month in which it's saved, and is never given another date.
 - Only a maintainer or a lead can change a package version.
+- The history is never edited.
 
-For any one version, given its editions and pledges (share/):
-- It's carried alone from the month after upstream stops through the last promised month, and those months are counted once, however many editions share it.
-- Its gaps are exactly those of them that no standing pledge covers, with none listed twice. So every promised month to come has upstream, a pledge or a listed gap.
-- The gaps that a preview opens in it are exactly the months to come that would be newly carried alone, and that nobody has pledged.
-- The check on a new pledge passes exactly when all of its months are left to carry, and its maker hasn't already pledged any of them.
+For particular calls, once they've reached their functions (src/):
+- The plan that's read has each saved edition and version once, and no others. Each version has just its own editions and pledges, as they're saved, and each pledge has its maker's lapse. So the gaps in it are those in the saved rows.
+- A pledge that the rules allow is accepted, as it was asked for. Its maker can withdraw it until it's over, while they're a maintainer.
+- A promise is changed only if the lead's preview is that of the plan as it's saved now, and then nothing else in the plan changes.
+
+For the figures, given a plan (share/):
+- A version is carried alone from the month after upstream stops through the last promised month. Its gaps are exactly those of them that no standing pledge covers. So every promised month to come has upstream, a pledge or a listed gap.
+- Its months alone, pledged and in gaps are each counted once, however many editions share it or people pledge it. So are the totals across versions, and each month's load. The percentage pledged is 100 only if there's no gap.
+- An edition's own figures count just its own versions, through its own last month.
+- The next gap is the soonest. A version's status and its calendar say "gap" exactly when there is one, and the timeline's years reach every promise that's still running.
+- Given a maintainer's stretches, each bar of their workload has the right count, and no month is left out.
+
+For a preview (share/preview.stet):
+- It has each version whose gaps would change, once, with exactly the months that would open and close.
+- The months in gaps now, plus those that it opens, less those that it closes, are the months in gaps afterward.
+- Extending closes no gap, and shortening opens none.
+- Its first new gap is the first month in which any extension would open one. If it has none, no extension would.
+
+The proofs take the word of Stet's store and sign-in. They say nothing of a call that panics, as one does if the clock is outside 1990 to 2099. The rules for changes don't cover rows that an earlier release saved.
+
+## What's checked at every save
+These aren't proved. A change that breaks one is refused, and nothing is saved.
+- A pledge has lapsed exactly when its maker isn't a working maintainer. It's proved that `update_departure` leaves one account right, and this check catches a change that doesn't call it.
+- Only a lead can record a lapse, or set someone else's name.
+- A version is listed once, its editions exist, and no two editions have the same name.
 
 ## What's only tested
-- Reading a version's editions and pledges from the store, totals across versions, and all that the screens draw.
-- That what's allowed is then saved, once, through lost replies, races and crashes.
+- All that the screens draw, including which versions and months they pass to the proved sums, and the sentence on how far an edition could run.
+- The order of lists, a pledge's remark, and gathering each maintainer's stretches.
+- That fair changes to editions, versions and accounts are accepted, and reading a pasted list.
+- That what's accepted is saved once, through lost replies, races and crashes, and is written to the history.
 - That a stranger sees nothing, and that only leads see email addresses. Everyone with an account may read the whole plan, so no table is private.
-- Lapsed pledges, what a withdrawal keeps, the gaps that shortening closes, and the refusal of a preview that's out of date.
 
-The store also checks, at every save, that a new pledge is for months that are left to carry, that a version is listed once, and that its editions exist. It's proved that the history is never edited, but only tested that changes are written to it.
+src/as_saved.tests also compares the whole server with a plain model, over random changes as the months pass.
 
 ## Reading the code
-- share/ has months, spans, and the sums on them. The server and the page both use it. Start at coverage.stet.
-- src/ is the server. state.stet has the data and its rules, and access.stet says who may do what.
+- share/ has months, spans, and the sums on them. The server and the page both use it. Start at coverage.stet. Its lemmas are in share/proofs/.
+- src/ is the server. state.stet has the data and its rules, and access.stet says who may do what. as_saved.stet says what reading the plan has to give.
 - site/src/ is the page, with a file for each screen.
 
 The page fetches the whole plan and works out its own charts, which suits up to a few thousand package versions.
