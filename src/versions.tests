@@ -58,6 +58,23 @@ test "a version is listed once, however it's spelled" with scenarios {
   })
 }
 
+test "a version that reads just like one that's listed isn't listed again" with scenarios {
+  play(() => {
+    group = set_up()
+    java = VersionDetails { package: "Temurin JDK", number: "8", upstream_until: month("2027-12") }
+    _ = group.ann.send(Server.versions.add(java))
+
+    // Text that's copied from a web page often has a no-break space, or one of no width.
+    again = each(
+      VersionDetails { ..java, package: "Temurin\u{a0}JDK" },
+      VersionDetails { ..java, package: "Temurin JDK\u{200b}" },
+      VersionDetails { ..java, package: "Temurin", number: "JDK 8" },
+    )
+    expect group.ann.send(Server.versions.add(again)) fails e
+      and e.message.starts_with("Temurin JDK 8 is already listed.")
+  })
+}
+
 test "when three maintainers list the same version at once, one succeeds" with scenarios {
   play(() => {
     maintainers = ["ann", "bo", "cy"].map(name => joined(name))
