@@ -93,6 +93,47 @@ test "a version is listed once, and no two editions have the same name" {
   expect sample.editions.has_conflict("new", Edition { ..basalt("2031-06"), name: "BASALT " })
 }
 
+type Word = apache | httpd | jdk | lts
+type Space = plain | doubled | tab | no_break | narrow | wide
+type Invisible = nothing | zero_width | soft_hyphen | direction_mark | byte_order_mark
+
+// One word of a name, as someone might type or copy it.
+data Spelling { is_in_capitals: Bool, space: Space, invisible: Invisible }
+
+fn Spelling.of(self, word: Word) -> Text {
+  letters = if @is_in_capitals { word.name.upper_ascii() } else { Text(word.name) }
+  invisible = ["", "\u{200b}", "\u{ad}", "\u{200e}", "\u{feff}"][Int(@invisible)]
+  space = [" ", "  ", "\t", "\u{a0}", "\u{202f}", "\u{3000}"][Int(@space)]
+  "{letters[..2]}{invisible}{letters[2..]}{space}{invisible}"
+}
+
+fn spelled(words: [Word], spellings: [Spelling]) -> List<Text> {
+  List.filled_by(words.size, i => spellings[i].of(words[i]))
+}
+
+// The first `split` words are the package, and the rest are its number.
+fn version_called(words: [Text], split: Size) -> Version {
+  Version { ..openssl([]), package: words[..split].join(""), number: words[split..].join("") }
+}
+
+test "two names are the same exactly when they have the same words, however they're written" (
+  words: [Word; 3],
+  first: [Spelling; 3],
+  second: [Spelling; 3],
+  other_word: Word,
+) {
+  var other_words = copy words
+  other_words[each(0..3)] = other_word
+  (listed, typed) = (spelled(words, first), spelled(other_words, second))
+
+  var db = State {}
+  db.versions.insert("listed", version_called(listed, each(1, 2)))
+  db.editions.insert("listed", Edition { ..basalt("2029-06"), name: listed.join("") })
+  expect db.versions.has_conflict("new", version_called(typed, 2)) == (other_words == words)
+  expect db.editions.has_conflict("new", Edition { ..basalt("2029-06"), name: typed.join("") })
+    == (other_words == words)
+}
+
 test "a version's editions exist" {
   expect not is_allowed("ann", :lead, db => db.versions.put("openssl", openssl(["chert"])))
   expect not is_allowed("ann", :lead, db => db.editions.remove("basalt"))
