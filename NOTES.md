@@ -34,7 +34,7 @@
 - An edition's own figures stop at its last month, even for a version that a later edition needs for longer.
 - An edition can't be given a last month that has passed, though one that has ended can be extended.
 - A promise isn't changed if the gaps that it would open or close differ from those that the lead was shown.
-- Names that differ only in capitals or extra spaces are the same name, for editions and for package versions.
+- Names that differ only in capitals, spacing or invisible characters are the same name, for editions and for package versions. A version's name is its package and its number together, so "Java", "8 LTS" is the same as "Java 8", "LTS".
 - A pledge that's over can't be withdrawn.
 - If upstream carries on for longer, or an edition is shortened or removed, pledges stay as they were made. Their spare months cover nothing until they're needed again.
 - A version that has any pledge on record can't be removed, but it can be taken out of every edition.

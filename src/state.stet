@@ -13,8 +13,11 @@ import ./roles { Role }
 pub type UserName = Text
   where not it.is_blank() and it.char_count() <= 100, "Enter a name of up to 100 characters."
 
-// Names that differ only in capitals or spacing have the same key.
-pub fn name_key(name: Str) -> Text { unicode.name_key(name.words().list().join(" ")) }
+// Names that differ only in capitals, spacing or invisible characters have the same key.
+pub fn name_key(name: Str) -> Text {
+  visible = unicode.split_where(name, unicode.is_default_ignorable).join("")
+  unicode.name_key(unicode.words(visible).join(" "))
+}
 
 pub data Edition { name: EditionName, promised_until: Month }
 
@@ -33,11 +36,14 @@ pub data Version {
   edition_ids: List<Text>,
 }
 
-pub data VersionIndexes { title: store.Index<(Text, Text)>, edition: store.Index<Text> }
+// People know a version by its whole title, and can't see where its package ends.
+pub fn Version.title_key(self) -> Text { name_key("{@package} {@number}") }
+
+pub data VersionIndexes { title: store.Index<Text>, edition: store.Index<Text> }
 
 pub VersionIndexes is store.Indexes<Text, Version> {
   fn add_keys(edit self, _id: Text, version: Version) {
-    @title.add_unique((name_key(version.package), name_key(version.number)))
+    @title.add_unique(version.title_key())
     for edition_id in version.edition_ids { @edition.add(edition_id) }
   }
 }

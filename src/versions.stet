@@ -6,7 +6,7 @@ import ../share/plan { VersionDetails }
 import ./access
 import ./history
 import ./plans
-import ./state { name_key, State, Version }
+import ./state { State, Version }
 
 export mutation add(user: User, edit db: State, edit tx: Tx, details: VersionDetails) -> Text {
   access.permit(user, :list_versions)
@@ -56,12 +56,20 @@ export mutation remove(
   history.record(edit db, edit tx, "removed {version.title()}")
 }
 
-pub fn find(db: State, package: Str, number: Str) -> (Text, Version)? {
-  db.versions.find(it => it.title, (name_key(package), name_key(number)))
+pub fn listed_as(db: State, version: Version) -> (Text, Version)? {
+  db.versions.find(it => it.title, version.title_key())
 }
 
 fn checked_row(db: State, id: Str, details: VersionDetails) -> Version {
-  if find(db, details.package, details.number) is some((other_id, other)) and other_id != id {
+  row = Version {
+    package: unicode.trim(details.package),
+    number: unicode.trim(details.number),
+    upstream_until: details.upstream_until,
+    note: details.note,
+    edition_ids: db.editions.all().keys().filter(edition_id => details.edition_ids.has(edition_id)),
+  }
+
+  if listed_as(db, row) is some((other_id, other)) and other_id != id {
     fail calls.invalid(
       "{other.package} {other.number} is already listed. To put it in another edition, edit it."
     )
@@ -71,13 +79,7 @@ fn checked_row(db: State, id: Str, details: VersionDetails) -> Version {
     fail calls.invalid("One of those editions has been removed. Close this form and begin again.")
   }
 
-  Version {
-    package: unicode.trim(details.package),
-    number: unicode.trim(details.number),
-    upstream_until: details.upstream_until,
-    note: details.note,
-    edition_ids: db.editions.all().keys().filter(edition_id => details.edition_ids.has(edition_id)),
-  }
+  row
 }
 
 fn describe_edit(was: plan.Version, edited: plan.Version) -> Text {
