@@ -78,6 +78,33 @@ test "a pledge can't be undone by removing its version" with scenarios {
   })
 }
 
+test "a pledge can't be moved to other software by renaming its version" with scenarios {
+  play(() => {
+    (group, bo) = (set_up(), joined("Bo"))
+    seen = group.version(group.python).details()
+    pledge_id = group.ann.send(pledge(group.python, "2027-03", "2028-06"))
+    other =
+      each(VersionDetails { ..seen, number: "3.12" }, VersionDetails { ..seen, package: "ruby" })
+    renaming = Server.versions.update(group.python, Edit.of(seen, other))
+    for editor in [copy bo, copy group.lead] {
+      expect editor.send(renaming) fails e and e.message.starts_with("python 3.10 has pledges")
+    }
+
+    group.ann.send(Server.pledges.withdraw(pledge_id))
+    expect bo.send(renaming) == other
+  })
+}
+
+test "a version that has a pledge can still be given other capitals" with scenarios {
+  play(() => {
+    group = set_up()
+    _ = group.ann.send(pledge(group.openssl, "2028-01", "2028-06"))
+    seen = group.version(group.openssl).details()
+    tidied = VersionDetails { ..seen, package: "OpenSSL" }
+    expect group.lead.send(Server.versions.update(group.openssl, Edit.of(seen, tidied))) == tidied
+  })
+}
+
 test "a new upstream date leaves a pledge as it was made" with scenarios {
   play(() => {
     group = set_up()
