@@ -160,6 +160,15 @@ pub State is saved_state.Stored {
     kept_length = tx.keeps_rule("a pledge never gets longer, or moves", none_grows)
     proved require kept_length
 
+    // A pledge has only its version's id, so a new title would move it just as well.
+    titles_are_kept = versions.all_changes(before.versions, (id, old_version, new_version) => {
+      (some(was), some(now)) = (old_version, new_version) else return true
+      now.title_key() == was.title_key() or pledges.count_by(it => it.version, id) == 0
+    })
+
+    kept_titles = tx.keeps_rule("a version that has a pledge keeps its name", titles_are_kept)
+    proved require kept_titles
+
     past_is_kept = pledges.all_changes(before.pledges, (_, old_pledge, new_pledge) => {
       was = old_pledge else return true
       new_pledge?.span == was.span or is_past_of(was.span, new_pledge?.span, months.at(tx.now))

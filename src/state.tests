@@ -165,6 +165,18 @@ test "a pledge never gets longer, or moves" {
     == "a pledge never gets longer, or moves"
 }
 
+// Ann's pledge is for openssl, and zlib has none.
+test "a version that has a pledge keeps its name" {
+  (role, listed) = (each(Role.maintainer, Role.lead), openssl(["basalt"]))
+  other = each(Version { ..listed, package: "libressl" }, Version { ..listed, number: "3.1" })
+  expect broken_rule(each("ann", "bo"), role, "2027-03-01", db => db.versions.put("openssl", other))
+    == "a version that has a pledge keeps its name"
+  expect is_allowed("bo", role, db => db.versions.put("zlib", other))
+
+  same = Version { ..openssl([]), package: "OpenSSL", upstream_until: month("2030-01") }
+  expect is_allowed("bo", role, db => db.versions.put("openssl", same))
+}
+
 // Ann's pledge is for January through June 2028.
 test "a withdrawal keeps exactly the months that have passed" {
   (today, passed) = each(
