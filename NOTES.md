@@ -18,7 +18,7 @@
 - A package version is listed only once.
 - A gap is a month that we carry alone and that nobody has pledged.
 - Only a maintainer can make a pledge, and only in their own name.
-- Nobody else can change or withdraw my pledge, not even by removing its version or an edition.
+- Nobody else can change or withdraw my pledge, not even by removing an edition, or by removing or renaming its version.
 - My pledge never gets longer, and never moves to another version. Extending an edition doesn't touch it.
 - I can pledge only months that we carry alone, and that haven't passed.
 - I can't pledge a month of a version twice, though someone else may pledge it too.
@@ -37,7 +37,7 @@
 - Names that differ only in capitals, spacing or invisible characters are the same name, for editions and for package versions. A version's name is its package and its number together, so "Java", "8 LTS" is the same as "Java 8", "LTS".
 - A pledge that's over can't be withdrawn.
 - If upstream carries on for longer, or an edition is shortened or removed, pledges stay as they were made. Their spare months cover nothing until they're needed again.
-- A version that has any pledge on record can't be removed, but it can be taken out of every edition.
+- A version that has any pledge on record can't be removed or renamed, but it can be taken out of every edition.
 - Removing an edition keeps its package versions.
 - A pasted list is added whole or not at all. It never changes the upstream date of a version that's already listed.
 - Anyone can change their own name, and their pledges and changes are then shown under the new one.

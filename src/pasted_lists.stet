@@ -17,7 +17,12 @@ export mutation add(user: User, edit db: State, edit tx: Tx, edition_id: Text, l
     if line.is_blank() or line.trim().starts_with("#") { continue }
     pasted = parse(line)
       else fail refusal(index, "Write a package, a version and a month, as in openssl 3.0 2026-09.")
-    (id, listed) = versions.listed_as(db, pasted) else (tx.new_id(), pasted)
+    (id, listed) = versions.listed_as(db, pasted) else {
+      db.versions.insert(tx.new_id(), Version { ..pasted, edition_ids: [edition_id] })
+      gained += 1
+      continue
+    }
+
     if listed.upstream_until != pasted.upstream_until {
       fail refusal(
         index,

@@ -30,7 +30,15 @@ export mutation update(
 ) -> VersionDetails {
   access.permit(user, :list_versions)
   was = plans.read_version(db, user, id)
-  db.versions.put(id, checked_row(db, id, change.over(was.details())))
+  row = checked_row(db, id, change.over(was.details()))
+  is_renamed = row.title_key() != access.version(db, user, id).title_key()
+  if is_renamed and db.pledges.count_by(it => it.version, id) > 0 {
+    fail calls.invalid(
+      "{was.title()} has pledges, so it keeps its name. List the other as a new version instead."
+    )
+  }
+
+  db.versions.put(id, row)
   edited = plans.read_version(db, user, id)
   if edited != was { history.record(edit db, edit tx, describe_edit(was, edited)) }
   edited.details()
