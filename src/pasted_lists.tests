@@ -16,6 +16,22 @@ test "a line needs all three parts" {
   expect parse(each(",", "2030-01", "zlib 2030-01", "zlib 1.3", "zlib 1.3 2030-13")) is none
 }
 
+test "a spreadsheet's columns are kept as they are, or else the list is refused" with scenarios {
+  play(() => {
+    group = set_up()
+    for line in ["openssl\t3.0\t2021-09\t2027-09", "Apache httpd\t\t2027-12"] {
+      expect group.ann.send(Server.pasted_lists.add(group.chert, line)) fails e
+        and e.message.starts_with("Line 1: Write a package, a version and a month")
+    }
+
+    list = "Java\t8 LTS\t2027-12\nvim\t9.0,1\t2028-01\n\"python\",\"3.10\",2026-10"
+    expect group.ann.send(Server.pasted_lists.add(group.chert, list)) == 3
+    in_chert = group.ann.send(Server.plans.current()).versions_in(group.chert)
+    expect in_chert.map(it => "{it.package}|{it.number}")
+      == ["Java|8 LTS", "openssl|3.0", "python|3.10", "vim|9.0,1"]
+  })
+}
+
 test "a pasted list shares the versions that are already listed, and is added whole or not at all"
     with scenarios, test_tabs {
   play(() => {
