@@ -1,3 +1,4 @@
+import csv
 import test_tabs { css }
 import server/scenarios
 import ./main { play }
@@ -14,6 +15,39 @@ test "a line may use spaces, commas or tabs" {
 
 test "a line needs all three parts" {
   expect parse(each(",", "2030-01", "zlib 2030-01", "zlib 1.3", "zlib 1.3 2030-13")) is none
+}
+
+// What can come between the words of one cell.
+type Joint = nothing | space | comma | quote
+
+fn cell(first: Str, joint: Joint, second: Str) -> Text {
+  "{first}{["", " ", ",", "\""][Int(joint)]}{second}"
+}
+
+fn exported(cells: [Text], separator: csv.Separator) -> Text {
+  var writer = csv.Writer.for_programs(separator)
+  writer.write_row(cells)
+  Text(writer.take_text().lines()[0])
+}
+
+test "a row of three cells reads back as it was written, and any other is refused" (
+  in_package: Joint,
+  in_number: Joint,
+  last: Month,
+  released: Month,
+) {
+  separator = each<csv.Separator>(',', '\t')
+  (package, number) = (cell("Temurin", in_package, "JDK"), cell("8", in_number, "1"))
+  parsed = parse(exported([package, number, "{last}"], separator))
+  expect parsed == Version { package, number, upstream_until: last, note: "", edition_ids: [] }
+
+  misfit = each<List<Text>>(
+    [package, "", "{last}"],
+    ["", number, "{last}"],
+    [package, number, "{released}", "{last}"],
+    ["base", package, number, "{last}"],
+  )
+  expect parse(exported(misfit, separator)) is none
 }
 
 test "a spreadsheet's columns are kept as they are, or else the list is refused" with scenarios {
