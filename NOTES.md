@@ -40,4 +40,5 @@
 - A version that has any pledge on record can't be removed or renamed, but it can be taken out of every edition.
 - Removing an edition keeps its package versions.
 - A pasted list is added whole or not at all. It never changes the upstream date of a version that's already listed.
+- A pasted line that has tabs or commas needs exactly three columns that aren't empty, which may be in quotes. In any other line, the last word is the month, the one before it is the version, and the rest are the package.
 - Anyone can change their own name, and their pledges and changes are then shown under the new one.

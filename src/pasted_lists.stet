@@ -1,5 +1,7 @@
 // Puts many package versions in an edition at once, from a list that a maintainer has pasted.
 import calls { CallError }
+import csv
+import unicode
 import server/backend { Tx, User }
 import ../share/months { Month }
 import ../share/plan { PackageName, VersionNumber }
@@ -15,8 +17,10 @@ export mutation add(user: User, edit db: State, edit tx: Tx, edition_id: Text, l
   var gained = 0
   for index, line in list.lines() {
     if line.is_blank() or line.trim().starts_with("#") { continue }
-    pasted = parse(line)
-      else fail refusal(index, "Write a package, a version and a month, as in openssl 3.0 2026-09.")
+    pasted = parse(line) else fail refusal(
+      index,
+      "Write a package, a version and a month, as in openssl 3.0 2026-09. If it has tabs or commas, it needs just those three columns.",
+    )
     (id, listed) = versions.listed_as(db, pasted) else {
       db.versions.insert(tx.new_id(), Version { ..pasted, edition_ids: [edition_id] })
       gained += 1
@@ -47,12 +51,35 @@ fn refusal(index: Size, reason: Str) -> CallError {
   calls.invalid("Line {index + 1}: {reason}", field: "list")
 }
 
-// The parts may be separated by spaces, commas or a spreadsheet's tabs.
 fn parse(line: Str) -> Version? {
-  spaced = line.replace(",", " ")
-  var words = spaced.words().list()
-  upstream_until = try Month.read(try words.pop())
-  number = try VersionNumber.of(try words.pop())
-  package = try PackageName.of(words.join(" "))
-  Version { package, number, upstream_until, note: "", edition_ids: [] }
+  trimmed = unicode.trim(line)
+  if trimmed.has(',') or trimmed.has('\t') {
+    // A comma may be followed by a tab that lines up the columns, so commas are tried first.
+    return parse_columns(trimmed, ',') else try parse_columns(trimmed, '\t')
+  }
+
+  // Only the package can have several words here, since nothing shows where it ends.
+  var words = unicode.words(trimmed)
+  (month, number) = (try words.pop(), try words.pop())
+  version_of(words.join(" "), number, month)
+}
+
+// Empty cells are left out, since several tabs may be there just to line up the columns.
+fn parse_columns(line: Str, separator: csv.Separator) -> Version? {
+  leniency = csv.Leniency { quotes: :allow_bare, trim_around_quotes: true }
+  rows = csv.rows(csv.repair(line, separator, leniency), separator) catch _ { return none }
+  [row] = rows else return none
+  cells = row.map(cell => Text(unicode.trim(cell))).filter(cell => not cell.is_empty())
+  [package, number, month] = cells else return none
+  version_of(package, number, month)
+}
+
+fn version_of(package: Str, number: Str, month: Str) -> Version? {
+  Version {
+    package: try PackageName.of(package),
+    number: try VersionNumber.of(number),
+    upstream_until: try Month.read(month),
+    note: "",
+    edition_ids: [],
+  }
 }

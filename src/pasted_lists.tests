@@ -7,8 +7,15 @@ import ./plans
 import ./versions { set_up }
 
 test "a line may use spaces, commas or tabs" {
-  line =
-    each("Apache httpd 2.4 2030-01", " Apache httpd, 2.4,2030-01\r", "Apache httpd\t2.4\t2030-01")
+  line = each(
+    "Apache httpd 2.4 2030-01",
+    " Apache httpd, 2.4,2030-01\r",
+    "Apache httpd\t2.4\t2030-01",
+    "\tApache httpd 2.4\u{a0}2030-01",
+    "Apache httpd\t\t2.4\t2030-01\t",
+    "Apache httpd,\t2.4,\t2030-01,",
+    "\"Apache httpd\", \"2.4\", \"2030-01\"",
+  )
   parsed = parse(line) else never
   expect "{parsed.package}|{parsed.number}|{parsed.upstream_until}" == "Apache httpd|2.4|2030-01"
 }
