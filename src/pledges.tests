@@ -347,3 +347,16 @@ test "a pledge that's over, lapsed or no longer needed adds nothing to a workloa
       == ["0 | Lapsed in Mar 2027", "0 | Over", "3 | ", "0 | No longer needed"]
   })
 }
+
+test "the search for a pledge finds its first and last months as they're shown"
+    with scenarios, test_tabs {
+  play(() => {
+    group = set_up()
+    _ = group.ann.send(pledge(group.python, "2027-03", "2027-08"))
+    _ = group.ann.send(pledge(group.openssl, "2028-01", "2028-06"))
+    tab = group.ann.open_tab("/pledges")
+    tab.type("Search", each("Jan 2028", "Jun 2028"))
+    wait(2s)
+    expect tab.texts(css("tbody a")) == ["openssl 3.0"]
+  })
+}

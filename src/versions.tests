@@ -1,6 +1,6 @@
 import tasks
 import test_tabs { css }
-import server/scenarios { TestClient }
+import server/scenarios { TestClient, wait }
 import ../share/months { month }
 import ./account { joined, signed_in }
 import ./editions
@@ -168,5 +168,14 @@ test "a maintainer edits a version, and then removes it" with scenarios, test_ta
     tab.click("Remove")
     tab.click("Remove it")
     expect tab.texts(css(".row-link")) == ["nginx 1.26", "python 3.10"]
+  })
+}
+
+test "the table's search finds a month as it's shown" with scenarios, test_tabs {
+  play(() => {
+    tab = set_up().ann.open_tab("/packages")
+    tab.type("Search", each("Sep 2027", "2027-09"))
+    wait(2s)
+    expect tab.texts(css(".row-link")) == ["openssl 3.0"]
   })
 }
