@@ -15,6 +15,8 @@ data PledgeRow {
   pledge: Pledge,
   version_id: Text,
   title: Text,
+  first_label: Text,
+  last_label: Text,
   covering: Span?,
   months_left: Int,
   remark: Text,
@@ -31,6 +33,8 @@ fn rows_of(current: Plan) -> List<PledgeRow> {
         pledge,
         version_id: version.id,
         title: version.title(),
+        first_label: pledge.span.first.label(),
+        last_label: pledge.span.last.label(),
         covering,
         months_left: covering?.length() else 0,
         remark: remark(pledge, version, current.this_month) else "",
@@ -104,8 +108,8 @@ view PledgesTable(rows: List<PledgeRow>, current: Plan, me: Me) {
   live columns = [
     data_table.column("title", "Package version"),
     data_table.column("pledge.maintainer", "Maintainer", filter: true),
-    data_table.column("pledge.span.first", "From"),
-    data_table.column("pledge.span.last", "Through"),
+    data_table.column("pledge.span.first", "From", also_shows: ["first_label"]),
+    data_table.column("pledge.span.last", "Through", also_shows: ["last_label"]),
     data_table.column("months_left", "Months to cover"),
     data_table.column("remark", "Remark"),
     data_table.actions_column("Withdraw", width: 110),
@@ -116,8 +120,8 @@ view PledgesTable(rows: List<PledgeRow>, current: Plan, me: Me) {
     view cell(row, field) {
       match field {
         "title" => <a href="/packages/{row.version_id}">{row.title}</a>
-        "pledge.span.first" => "{row.pledge.span.first.label()}"
-        "pledge.span.last" => "{row.pledge.span.last.label()}"
+        "pledge.span.first" => "{row.first_label}"
+        "pledge.span.last" => "{row.last_label}"
         "actions" => <WithdrawButton
           pledge={row.pledge}
           title={row.title}

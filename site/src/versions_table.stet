@@ -17,6 +17,7 @@ data VersionRow {
   title: Text,
   editions: Text,
   upstream_until: Month,
+  upstream_label: Text,
   load: Load,
   status: Status,
 }
@@ -41,6 +42,7 @@ fn row_for(version: Version, this_month: Month) -> VersionRow {
     title: version.title(),
     editions: version.edition_names(),
     upstream_until: version.upstream_until,
+    upstream_label: version.upstream_until.label(),
     load: coverage.load(version, this_month),
     status: status_of(version, this_month),
   }
@@ -51,7 +53,7 @@ pub view VersionsTable(versions: [Version], this_month: Month) {
   live columns = [
     data_table.column("title", "Package version"),
     data_table.column("editions", "In editions", cell_class: "wrap"),
-    data_table.column("upstream_until", "Upstream through"),
+    data_table.column("upstream_until", "Upstream through", also_shows: ["upstream_label"]),
     data_table.column("load.alone", "Months to carry"),
     data_table.column("load.unpledged", "In gaps"),
     data_table.column("status", "Status", options: @statuses),
@@ -63,7 +65,7 @@ pub view VersionsTable(versions: [Version], this_month: Month) {
     view cell(row, field) {
       match field {
         "title" => <a class="row-link" href="/packages/{row.id}">{row.title}</a>
-        "upstream_until" => "{row.upstream_until.label()}"
+        "upstream_until" => "{row.upstream_label}"
         "status" => <span class="status {row.status.tone}">{row.status.label}</span>
         else => "{@table.cell_text(row, field)}"
       }
