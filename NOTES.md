@@ -2,8 +2,12 @@
 
 ## Open questions
 - **May a release lead pledge?** The brief says that only a maintainer can, so a lead can't. Someone who does both jobs needs an account for each.
-- **What happens to the pledges of someone who has left?** Nobody else may withdraw them, but counting them would hide real gaps. So they stay on record, marked as lapsed, and cover nothing from the month in which their maker was disabled or given another role. They count again if that person comes back as a maintainer, even for the past months in which they were away.
+- **What happens to the pledges of someone who has left?** Nobody else may withdraw them, but counting them would hide real gaps. So they stay on record, marked as lapsed, and cover nothing from the month in which their maker was disabled or given another role. They count again if that person comes back as a maintainer.
+- **Should the months in which someone was away stay gaps once they're back?** They don't. If Ann is disabled in March and enabled in June, March to May then show as pledged by her, though nobody covered them. The totals aren't affected, but the calendar is no record of who really covered a month. The alternative is to save each absence.
 - **Does an edition have a first month?** The brief gives it only a last one. So a version is carried alone from the month after upstream stops, even if that's before the edition came out.
+- **Should an extension bring back a pledge's spare months?** It does. If an edition is shortened, Ann is told that the rest of her pledge is no longer needed. If it's then extended again, those months count as hers without her being asked, and the preview shows no gap. It never goes beyond what she first pledged. The alternative is to have her confirm them.
+- **How should a typo be mended in the name of a version that has pledges?** Renaming it would move them, so that's refused. The right name has to be listed and pledged afresh, and the wrong one taken out of its editions. The alternative is to trust a lead to rename it.
+- **May two people have the same name?** They may, so Bo can call himself Ann, and his pledges and changes then read as hers. Only a lead can see that there are two accounts. The alternative is to refuse a name that's taken.
 
 ## Rules that must always hold
 | Who | May see | May do |
@@ -25,14 +29,14 @@
 - Withdrawing my pledge keeps exactly its months that have passed.
 - A pledge has lapsed exactly when its maker isn't a working maintainer, from the month in which they stopped being one.
 - Only a release lead can change an edition, and a preview changes nothing.
-- A preview has every gap that the change would open or close, and no others.
+- A preview has every gap that the change would open or close from the present month on, and no others.
 - The history is never edited.
 
 ## Other rules that a user would notice
 - Months are those of UTC, from January 1990 to December 2099. The present month hasn't passed.
 - Totals and lists of gaps count from the present month on. The timeline begins with this year's January, and charts only versions with months left to carry. A version's own page shows its past months too.
 - An edition's own figures stop at its last month, even for a version that a later edition needs for longer.
-- An edition can't be given a last month that has passed, though one that has ended can be extended.
+- An edition can't be given a last month that has passed, though one that has ended can be extended. The months since it ended are then promised too, and the preview doesn't count their gaps.
 - A promise isn't changed if the gaps that it would open or close differ from those that the lead was shown.
 - Names that differ only in capitals, spacing or invisible characters are the same name, for editions and for package versions. A version's name is its package and its number together, so "Java", "8 LTS" is the same as "Java 8", "LTS".
 - A pledge that's over can't be withdrawn.

@@ -14,11 +14,11 @@ For every change that the server can make (src/state.stet):
 - Only a maintainer can make, change or withdraw a pledge, and only their own.
 - Only a release lead can change an edition. So extending one never touches a pledge.
 - A new pledge is for months that are left to carry, and that its maker hasn't already pledged for that version.
-- A pledge never gets longer or moves to another version, and its version can't be removed.
+- A pledge never gets longer or moves to another version, and its version can't be removed or given a different name.
 - A pledge that's shortened or removed keeps exactly its months that have passed.
-- A lapse is dated the month in which it's saved, and is never given another date.
+- A lapse is dated the month in which it's saved, and keeps that date until it's ended. No record of it is kept after that.
 - Only a maintainer or a lead can change a package version.
-- The history is never edited.
+- The history is never edited, though it shows its authors under their present names.
 
 For particular calls, once they've reached their functions (src/):
 - The plan that's read has each saved edition and version once, and no others. Each version has just its own editions and pledges, as they're saved, and each pledge has its maker's lapse. So the gaps in it are those in the saved rows.
@@ -32,7 +32,7 @@ For the figures, given a plan (share/):
 - The next gap is the soonest. A version's status and its calendar say "gap" exactly when there is one, and the timeline's years reach every promise that's still running.
 - Given a maintainer's stretches, each bar of their workload has the right count, and no month is left out.
 
-For a preview (share/preview.stet):
+For a preview, which counts from the present month on (share/preview.stet):
 - It has each version whose gaps would change, once, with exactly the months that would open and close.
 - The months in gaps now, plus those that it opens, less those that it closes, are the months in gaps afterward.
 - Extending closes no gap, and shortening opens none.
@@ -44,11 +44,12 @@ The proofs take the word of Stet's store and sign-in. They say nothing of a call
 These aren't proved. A change that breaks one is refused, and nothing is saved.
 - A pledge has lapsed exactly when its maker isn't a working maintainer. It's proved that `update_departure` leaves one account right, and this check catches a change that doesn't call it.
 - Only a lead can record a lapse, or set someone else's name.
-- A version is listed once, its editions exist, and no two editions have the same name.
+- A version is listed once, its editions exist, and no two editions have the same name. The proofs that a version counts once rest on this.
 
 ## What's only tested
 - All that the screens draw, including which versions and months they pass to the proved sums, and the sentence on how far an edition could run.
 - The order of lists, a pledge's remark, and gathering each maintainer's stretches.
+- Which spellings are the same name. A version that's listed under two different names, such as httpd and apache2, counts twice.
 - That fair changes to editions, versions and accounts are accepted, and reading a pasted list.
 - That what's accepted is saved once, through lost replies, races and crashes, and is written to the history.
 - That a stranger sees nothing, and that only leads see email addresses. Everyone with an account may read the whole plan, so no table is private.
@@ -60,7 +61,7 @@ src/as_saved.tests also compares the whole server with a plain model, over rando
 - src/ is the server. state.stet has the data and its rules, and access.stet says who may do what. as_saved.stet says what reading the plan has to give.
 - site/src/ is the page, with a file for each screen.
 
-The page fetches the whole plan and works out its own charts, which suits up to a few thousand package versions.
+The page fetches the whole plan and works out its own charts, which suits up to a few thousand package versions. A promise can't be changed if that would affect more than about 18,000 of them, since its preview is then too large to send.
 
 Its tables, dialogs, menus, toasts and tooltips are Stet's. The timeline and the calendar are drawn by hand, since Stet has no chart, and extra/data_table is for rows of records. A version's editions are checkboxes and not a combobox's MultiSelect, since there are few enough to show them all. A pledge's months are picked in the calendar and not with widgets/range_slider, so that the gaps show as they're picked.
 
