@@ -1,12 +1,8 @@
 # Notes
 
 ## Open questions
-- **May a release lead pledge?** The brief says that only a maintainer can, so a lead can't. Someone who does both jobs needs an account for each.
-- **What happens to the pledges of someone who has left?** Nobody else may withdraw them, but counting them would hide real gaps. So they stay on record, marked as lapsed, and cover nothing from the month in which their maker was disabled or given another role. They count again if that person comes back as a maintainer.
 - **Should the months in which someone was away stay gaps once they're back?** They don't. If Ann is disabled in March and enabled in June, March to May then show as pledged by her, though nobody covered them. The totals aren't affected, but the calendar is no record of who really covered a month. The alternative is to save each absence.
-- **Does an edition have a first month?** The brief gives it only a last one. So a version is carried alone from the month after upstream stops, even if that's before the edition came out.
 - **Should an extension bring back a pledge's spare months?** It does. If an edition is shortened, Ann is told that the rest of her pledge is no longer needed. If it's then extended again, those months count as hers without her being asked, and the preview shows no gap. It never goes beyond what she first pledged. The alternative is to have her confirm them.
-- **How should a typo be mended in the name of a version that has pledges?** Renaming it would move them, so that's refused. The right name has to be listed and pledged afresh, and the wrong one taken out of its editions. The alternative is to trust a lead to rename it.
 - **May two people have the same name?** They may, so Bo can call himself Ann, and his pledges and changes then read as hers. Only a lead can see that there are two accounts. The alternative is to refuse a name that's taken.
 
 ## Rules that must always hold
@@ -17,17 +13,18 @@
 | A maintainer | The same | List, edit and remove package versions. Make and withdraw their own pledges |
 | A release lead | The same, and people's email addresses | List, edit and remove package versions. Add, rename, extend, shorten and remove editions. Invite people, give roles and disable accounts |
 
-- We carry a version alone from the month after upstream stops through the last month promised for any edition that has it.
+- We carry a version alone from the month after upstream stops through the last month promised for any edition that has it. An edition has no first month, so that may be before it came out.
 - A version counts once a month, however many editions share it, and however many people pledge it.
 - A package version is listed only once.
 - A gap is a month that we carry alone and that nobody has pledged.
-- Only a maintainer can make a pledge, and only in their own name.
+- Only a maintainer can make a pledge, and only in their own name. A lead can't, so someone who does both jobs needs an account for each.
 - Nobody else can change or withdraw my pledge, not even by removing an edition, or by removing or renaming its version.
+- Nobody, not even a lead, can rename a version that has a pledge. To mend a typo, the right name is listed and pledged afresh.
 - My pledge never gets longer, and never moves to another version. Extending an edition doesn't touch it.
 - I can pledge only months that we carry alone, and that haven't passed.
 - I can't pledge a month of a version twice, though someone else may pledge it too.
 - Withdrawing my pledge keeps exactly its months that have passed.
-- A pledge has lapsed exactly when its maker isn't a working maintainer, from the month in which they stopped being one.
+- A pledge has lapsed exactly when its maker isn't a working maintainer, from the month in which they stopped being one. It stays on record, and counts again if they come back.
 - Only a release lead can change an edition, and a preview changes nothing.
 - A preview has every gap that the change would open or close from the present month on, and no others.
 - The history is never edited.
@@ -41,7 +38,7 @@
 - Names that differ only in capitals, spacing or invisible characters are the same name, for editions and for package versions. A version's name is its package and its number together, so "Java", "8 LTS" is the same as "Java 8", "LTS".
 - A pledge that's over can't be withdrawn.
 - If upstream carries on for longer, or an edition is shortened or removed, pledges stay as they were made. Their spare months cover nothing until they're needed again.
-- A version that has any pledge on record can't be removed or renamed, but it can be taken out of every edition.
+- A version that has any pledge on record can't be removed, but it can be taken out of every edition.
 - Removing an edition keeps its package versions.
 - A pasted list is added whole or not at all. It never changes the upstream date of a version that's already listed.
 - A pasted line that has tabs or commas needs exactly three columns that aren't empty, which may be in quotes. In any other line, the last word is the month, the one before it is the version, and the rest are the package.
