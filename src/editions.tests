@@ -1,6 +1,6 @@
 import calls { ExportCall }
 import tasks
-import test_tabs { css }
+import test_tabs { BrowserTab, css }
 import server/scenarios { anonymous, becomes_true, kill, start, wait }
 import ../share/coverage
 import ../share/months { month }
@@ -9,6 +9,7 @@ import ./account { joined, signed_in }
 import ./main { play }
 import ./pledges { pledge }
 import ./versions { Group, set_up }
+import ./people
 
 test "a lead adds editions, which are listed in the order that they end" with scenarios, test_tabs {
   play(() => {
@@ -260,5 +261,91 @@ test "the preview says how far an edition could run, even once it has ended"
     expect tab.is_visible("Ended after Mar 2027")
     tab.click("Preview an extension of Agate")
     expect tab.is_visible("It's promised through Mar 2027. {headroom}")
+  })
+}
+
+// ## Spare months
+
+// Ann pledges openssl through December 2028, and then nothing needs it after June.
+fn with_spare_months() -> Group {
+  group = set_up()
+  _ = group.ann.send(pledge(group.openssl, "2027-10", "2028-12"))
+  group.lead.send(new_promise(group.lead, group.chert, "2028-06"))
+  group
+}
+
+fn pledges_called_on(tab: BrowserTab) -> List<Text> {
+  tab.texts(css("tbody td")).chunks(3).map(cells => cells.join(" | "))
+}
+
+test "a maintainer is told that their spare months are still pledged" with scenarios, test_tabs {
+  play(() => {
+    group = with_spare_months()
+    tab = group.ann.open_tab(each("/packages/{group.openssl}", "/pledges"))
+    expect tab.is_visible("6 spare months: still pledged, and will count if needed again")
+  })
+}
+
+test "a lead is shown the spare months that an extension would call on" with scenarios, test_tabs {
+  play(() => {
+    group = with_spare_months()
+    tab = group.lead.open_tab("/editions/{group.chert}/preview?until=2028-09")
+    expect tab.texts(css(".figure")) == ["0", "0", "16"]
+    expect pledges_called_on(tab) == ["Ann | openssl 3.0 | Jul 2028 – Sep 2028"]
+    tab.click("Extend to Sep 2028")
+    expect tab.is_visible("This opens no new gaps. It calls on 1 pledge for months that are spare.")
+    tab.click("Cancel")
+
+    tab.type("Promise it through", "2029-03")
+    expect tab.texts(css(".figure")) == ["3", "1", "19"]
+    expect pledges_called_on(tab) == ["Ann | openssl 3.0 | Jul 2028 – Dec 2028"]
+    tab.click("Extend to Mar 2029")
+    expect tab.is_visible(
+      "This opens 3 months of gaps in 1 version. It calls on 1 pledge for months that are spare."
+    )
+    tab.click("Extend it")
+    expect tab.is_visible("Through Mar 2029 · 25 months left")
+  })
+}
+
+test "an extension doesn't call on a pledge that has lapsed" with scenarios, test_tabs {
+  play(() => {
+    group = with_spare_months()
+    group.lead.send(Server.people.set_disabled(group.ann_id, true))
+    tab = group.lead.open_tab("/editions/{group.chert}/preview?until=2029-03")
+    expect tab.texts(css(".figure")) == ["9", "1", "34"] and pledges_called_on(tab).is_empty()
+    tab.click("Extend to Mar 2029")
+    expect tab.is_visible("This opens 9 months of gaps in 1 version.")
+  })
+}
+
+test "an extension doesn't call on months that another edition already needs"
+    with scenarios, test_tabs {
+  play(() => {
+    group = set_up()
+    _ = group.ann.send(pledge(group.openssl, "2027-10", "2028-12"))
+    tab = group.lead.open_tab("/editions/{group.basalt}/preview?until=2028-12")
+    expect tab.texts(css(".figure")) == ["6", "1", "22"] and pledges_called_on(tab).is_empty()
+    expect tab.texts(css(".version-lane:has(.care-opened) > a")) == ["python 3.10"]
+  })
+}
+
+test "an extension is refused if the pledges that it calls on aren't those that the lead was shown"
+    with scenarios {
+  play(() => {
+    (group, bo) = (set_up(), joined("Bo"))
+    anns = group.ann.send(pledge(group.openssl, "2028-07", "2028-12"))
+    _ = bo.send(pledge(group.openssl, "2028-07", "2028-12"))
+    group.lead.send(new_promise(group.lead, group.chert, "2028-06"))
+
+    // No gap opens either way, but Bo would now be on his own.
+    extending = new_promise(group.lead, group.chert, "2028-12")
+    group.ann.send(Server.pledges.withdraw(anns))
+    expect group.lead.send(extending) fails e and e.message.starts_with("The plan has changed")
+
+    // It's the same pledge under a new name.
+    again = new_promise(group.lead, group.chert, "2028-12")
+    _ = bo.send(Server.account.rename(Edit.of("Bo", "Bodil")))
+    group.lead.send(again)
   })
 }
