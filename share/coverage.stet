@@ -16,7 +16,7 @@ pub spec fn is_pledged(version: Version, month: Month) -> Bool {
   any pledge in version.pledges { stands_for(pledge, month) }
 }
 
-spec fn stands_for(pledge: Pledge, month: Month) -> Bool {
+pub spec fn stands_for(pledge: Pledge, month: Month) -> Bool {
   pledge.span.first <= month <= pledge.span.last
     and not (pledge.lapses is some(lapse) and lapse <= month)
 }

@@ -1,7 +1,7 @@
 // What would happen if an edition were promised through another month.
-import ./coverage { is_alone, is_gap, is_pledged, months_in_gaps }
+import ./coverage { is_alone, is_gap, is_pledged, months_in_gaps, stands_for }
 import ./months { Month }
-import ./plan { Edition, Plan, Version }
+import ./plan { Edition, Plan, Pledge, Version }
 import ./spans { Span, cover }
 
 part proofs/preview
@@ -11,17 +11,25 @@ pub data Effect { version_id: Text, opened: List<Span>, closed: List<Span> }
 
 fn Effect.is_empty(self) -> Bool { @opened.is_empty() and @closed.is_empty() }
 
+// The spare months of one pledge that the change would call on. The id is enough, since a pledge
+// never gets another maker or version.
+pub data CallUp { pledge_id: Text, months: List<Span> }
+
 // `edition` is as it's promised now. A version whose gaps would stay the same has no Effect.
-pub data Preview { edition: Edition, until: Month, effects: List<Effect> }
+pub data Preview { edition: Edition, until: Month, effects: List<Effect>, call_ups: List<CallUp> }
 
 // ## The rules, as the claims state them
 
-// A gap opens just where neither upstream, a promise that we've already made nor a pledge reaches.
-spec fn opens(version: Version, edition_id: Str, until: Month, month: Month) -> Bool {
+// A month is added just where neither upstream nor a promise that we've already made reaches.
+spec fn adds(version: Version, edition_id: Str, until: Month, month: Month) -> Bool {
   (any edition in version.editions { edition.id == edition_id })
     and version.upstream_until < month <= until
     and not is_alone(version, month)
-    and not is_pledged(version, month)
+}
+
+// It's a new gap unless a pledge reaches it.
+spec fn opens(version: Version, edition_id: Str, until: Month, month: Month) -> Bool {
+  adds(version, edition_id, until, month) and not is_pledged(version, month)
 }
 
 // A gap closes just where neither the new promise nor any other edition's reaches.
@@ -54,6 +62,57 @@ spec fn Effect.is_exact(
     }
 }
 
+spec fn is_called_on(
+  pledge: Pledge,
+  version: Version,
+  edition_id: Str,
+  until: Month,
+  start: Month,
+) -> Bool {
+  any month: Month {
+    month >= start and adds(version, edition_id, until, month) and stands_for(pledge, month)
+  }
+}
+
+spec fn CallUp.is_exact(
+  self,
+  pledge: Pledge,
+  version: Version,
+  edition_id: Str,
+  until: Month,
+  start: Month,
+) -> Bool {
+  @pledge_id == pledge.id and spans.are_in_order_and_apart(@months) and every month: Month {
+    cover(@months, month)
+      == (month >= start and adds(version, edition_id, until, month) and stands_for(pledge, month))
+  }
+}
+
+// There's one for each pledge that's called on, with exactly its months, and no others.
+spec fn are_all_call_ups(
+  listed: [CallUp],
+  versions: [Version],
+  edition_id: Str,
+  until: Month,
+  start: Month,
+) -> Bool {
+  listed.size == versions.sum(
+    version => version.pledges.count(it => is_called_on(it, version, edition_id, until, start))
+  )
+    and (every version in versions {
+      every pledge in version.pledges {
+        if is_called_on(pledge, version, edition_id, until, start) {
+          any it in listed { it.is_exact(pledge, version, edition_id, until, start) }
+        }
+      }
+    })
+    and every it in listed {
+      not it.months.is_empty() and any version in versions {
+        any pledge in version.pledges { it.is_exact(pledge, version, edition_id, until, start) }
+      }
+    }
+}
+
 // ## The same as spans
 
 pub fn Preview.new(current: Plan, edition: Edition, until: Month) -> Preview {
@@ -64,6 +123,8 @@ pub fn Preview.new(current: Plan, edition: Edition, until: Month) -> Preview {
   // No version is left out, and none is there twice or for nothing.
   claim result.effects.size == affected.size
     and every i, effect in result.effects { effect.is_exact(affected[i], edition.id, until, start) }
+
+  claim are_all_call_ups(result.call_ups, current.versions, edition.id, until, start)
 
   var effects = List<Effect>()
   for at, version in current.versions {
@@ -77,7 +138,7 @@ pub fn Preview.new(current: Plan, edition: Edition, until: Month) -> Preview {
     if not effect.is_empty() { effects.push(effect) }
   }
 
-  Preview { edition, until, effects }
+  Preview { edition, until, effects, call_ups: [] }
 }
 
 pub fn Preview.is_shortening(self) -> Bool { @until < @edition.promised_until }
@@ -186,6 +247,28 @@ pub proof fn extending_only_opens_and_shortening_only_closes(
       }
     } by {
       goes_one_way(effect, affected[i], edition, until, current.this_month)
+    }
+  }
+}
+
+// The harm to rule out is that a lead promises a month on someone's word without knowing it.
+pub proof fn nobody_is_counted_on_unawares(
+  current: Plan,
+  edition: Edition,
+  until: Month,
+  month: Month,
+) {
+  require month >= current.this_month
+  claim if Preview(current, edition, until) returns shown {
+    every version in current.versions {
+      if is_alone(with_promise(version, edition.id, until), month)
+          and not is_alone(version, month) {
+        every pledge in version.pledges {
+          if stands_for(pledge, month) {
+            any it in shown.call_ups { it.pledge_id == pledge.id and cover(it.months, month) }
+          }
+        }
+      }
     }
   }
 }
