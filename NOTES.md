@@ -2,7 +2,6 @@
 
 ## Open questions
 - **Should the months in which someone was away stay gaps once they're back?** They don't. If Ann is disabled in March and enabled in June, March to May then show as pledged by her, though nobody covered them. The totals aren't affected, but the calendar is no record of who really covered a month. The alternative is to save each absence.
-- **Should an extension bring back a pledge's spare months?** It does. If an edition is shortened, Ann is told that the rest of her pledge is no longer needed. If it's then extended again, those months count as hers without her being asked, and the preview shows no gap. It never goes beyond what she first pledged. The alternative is to have her confirm them.
 - **May two people have the same name?** They may, so Bo can call himself Ann, and his pledges and changes then read as hers. Only a lead can see that there are two accounts. The alternative is to refuse a name that's taken.
 
 ## Rules that must always hold
@@ -27,6 +26,7 @@
 - A pledge has lapsed exactly when its maker isn't a working maintainer, from the month in which they stopped being one. It stays on record, and counts again if they come back.
 - Only a release lead can change an edition, and a preview changes nothing.
 - A preview has every gap that the change would open or close from the present month on, and no others.
+- Before extending, the lead is shown every spare month that the extension would call on, and no others. Those are the months of a pledge that hasn't lapsed, from the present one on, that we don't carry alone now and would afterward.
 - The history is never edited.
 
 ## Other rules that a user would notice
@@ -34,10 +34,11 @@
 - Totals and lists of gaps count from the present month on. The timeline begins with this year's January, and charts only versions with months left to carry. A version's own page shows its past months too.
 - An edition's own figures stop at its last month, even for a version that a later edition needs for longer.
 - An edition can't be given a last month that has passed, though one that has ended can be extended. The months since it ended are then promised too, and the preview doesn't count their gaps.
-- A promise isn't changed if the gaps that it would open or close differ from those that the lead was shown.
+- A promise isn't changed if the gaps that it would open or close, or the spare months that it would call on, differ from those that the lead was shown.
 - Names that differ only in capitals, spacing or invisible characters are the same name, for editions and for package versions. A version's name is its package and its number together, so "Java", "8 LTS" is the same as "Java 8", "LTS".
 - A pledge that's over can't be withdrawn.
-- If upstream carries on for longer, or an edition is shortened or removed, pledges stay as they were made. Their spare months cover nothing until they're needed again.
+- If upstream carries on for longer, or an edition is shortened or removed, pledges stay as they were made. A pledge's remark says how many of its months are spare, and that they're still pledged and will count if they're needed again.
+- The question before extending says how many pledges it calls on, if there are any.
 - A version that has any pledge on record can't be removed, but it can be taken out of every edition.
 - Removing an edition keeps its package versions.
 - A pasted list is added whole or not at all. It never changes the upstream date of a version that's already listed.

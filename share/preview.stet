@@ -138,7 +138,12 @@ pub fn Preview.new(current: Plan, edition: Edition, until: Month) -> Preview {
     if not effect.is_empty() { effects.push(effect) }
   }
 
-  Preview { edition, until, effects, call_ups: [] }
+  Preview {
+    edition,
+    until,
+    effects,
+    call_ups: call_ups(current.versions, edition.id, until, current.this_month),
+  }
 }
 
 pub fn Preview.is_shortening(self) -> Bool { @until < @edition.promised_until }
@@ -186,6 +191,33 @@ fn gaps_only_in(version: Version, other: Version, start: Month) -> List<Span> {
 
   needed = coverage.alone_since(version, start) else return []
   needed.without(coverage.pledged(version) + coverage.gaps(other, start))
+}
+
+fn call_ups(versions: [Version], edition_id: Str, until: Month, start: Month) -> List<CallUp> {
+  claim are_all_call_ups(result, versions, edition_id, until, start)
+
+  versions.flat_map(version => call_ups_in(version, edition_id, until, start))
+}
+
+fn call_ups_in(version: Version, edition_id: Str, until: Month, start: Month) -> List<CallUp> {
+  added = months_added(version, edition_id, until, start) else return []
+  version.pledges.filter_map(pledge => call_up(pledge, added))
+}
+
+fn call_up(pledge: Pledge, added: Span) -> CallUp? {
+  CallUp { pledge_id: pledge.id, months: [try coverage.standing(pledge)?.overlap(added)] }
+}
+
+// The months that we don't carry it alone now, and would afterward.
+fn months_added(version: Version, edition_id: Str, until: Month, start: Month) -> Span? {
+  claim every month: Month {
+    (result is some(span) and span.has(month))
+      == (month >= start and adds(version, edition_id, until, month))
+  }
+
+  if not version.is_in(edition_id) { return none }
+  last_settled = Month(max(version.upstream_until, try coverage.last_promised(version)))
+  spans.between(try last_settled.plus(1), until)?.since(start)
 }
 
 // The first month in which extending the edition would open a gap, or none if it never would.

@@ -49,6 +49,26 @@ test "a preview has each version that's affected, and the first new gap is the s
   expect first_new_gap(current, current.editions[0]) == month("2028-09")
 }
 
+test "each pledge is called on for just its own part of the months that are added" {
+  pledges = [
+    span("2027-10", "2028-06"),
+    span("2028-05", "2028-07"),
+    span("2028-07", "2029-06"),
+    span("2028-12", "2028-12"),
+    span("2029-01", "2029-06"),
+  ]
+  version = version_with("2027-09", ["2028-03", "2028-06"], pledges)
+  expect preview_of(version, "2028-12").call_ups.map(it => it.months)
+    == [[span("2028-07", "2028-07")], [span("2028-07", "2028-12")], [span("2028-12", "2028-12")]]
+  expect preview_of(version, each("2027-12", "2028-03", "2028-06")).call_ups.is_empty()
+}
+
+test "nobody is called on for a month that has passed, or that upstream still fixes" {
+  (upstream_until, first) = each(("2025-01", "2027-03"), ("2027-05", "2027-06"))
+  ended = version_with(upstream_until, ["2026-06"], [span("2026-01", "2027-12")])
+  expect preview_of(ended, "2027-08").call_ups.map(it => it.months) == [[span(first, "2027-08")]]
+}
+
 test "no extension opens a gap if upstream lasts to the calendar's end" {
   (lasting, nearly) = (version_with("2099-12", ["2028-06"]), version_with("2099-11", ["2028-06"]))
   expect first_new_gap(plan_with(lasting), lasting.editions[0]) is none

@@ -280,7 +280,10 @@ test "a pledge that's overtaken by a new upstream date is refused, with the reas
     seen = group.version(group.openssl).details()
     later = VersionDetails { ..seen, upstream_until: month("2027-11") }
     _ = group.lead.send(Server.versions.update(group.openssl, Edit.of(seen, later)))
-    expect becomes_true(20s, () => tab.is_visible("2 months no longer needed"))
+    expect becomes_true(
+      20s,
+      () => tab.is_visible("2 spare months: still pledged, and will count if needed again"),
+    )
     expect tab.texts(css(".form-error"))
       == ["We only carry openssl 3.0 alone in Dec 2027 – Dec 2028."]
     expect tab.value("From") == "2027-10"
@@ -322,13 +325,12 @@ test "the list of pledges begins with your own, and shows how many each person c
       == [
         "python 3.10 | Bo | Jul 2027 | Dec 2027 | 6 | Withdraw",
         "openssl 3.0 | Bo | Oct 2027 | Mar 2028 | 6 | Withdraw",
-        "openssl 3.0 | Ann | Jul 2028 | Dec 2028 | 4 | 2 months no longer needed",
+        "openssl 3.0 | Ann | Jul 2028 | Dec 2028 | 4 | 2 spare months: still pledged, and will count if needed again",
       ]
   })
 }
 
-test "a pledge that's over, lapsed or no longer needed adds nothing to a workload"
-    with scenarios, test_tabs {
+test "a pledge that's over, lapsed or spare adds nothing to a workload" with scenarios, test_tabs {
   play(() => {
     (group, bo) = (set_up(), joined("Bo"))
     _ = group.ann.send(pledge(group.python, "2027-03", "2028-06"))
@@ -343,8 +345,12 @@ test "a pledge that's over, lapsed or no longer needed adds nothing to a workloa
 
     tab = signed_in("lead").open_tab("/pledges")
     expect tab.texts(css(".lane-figure")) == ["3"]
-    expect tab.texts(css("tbody td")).chunks(7).map(cells => cells[4..6].join(" | "))
-      == ["0 | Lapsed in Mar 2027", "0 | Over", "3 | ", "0 | No longer needed"]
+    expect tab.texts(css("tbody td")).chunks(7).map(cells => cells[4..6].join(" | ")) == [
+      "0 | Lapsed in Mar 2027",
+      "0 | Over",
+      "3 | ",
+      "0 | 6 spare months: still pledged, and will count if needed again",
+    ]
   })
 }
 

@@ -35,9 +35,9 @@ pub fn remark(pledge: Pledge, version: Version, this_month: Month) -> Text? {
   }
 
   left = pledge.span.since(this_month) else return "Over"
-  needed = coverage.alone(version)?.overlap(left) else return "No longer needed"
-  if needed == left { return none }
-  "{month_count(left.length() - needed.length())} no longer needed"
+  spare = left.length() - (coverage.alone(version)?.overlap(left)?.length() else 0)
+  if spare == 0 { return none }
+  "{spare.with_noun("spare month", "spare months")}: still pledged, and will count if needed again"
 }
 
 // This draws nothing unless they can withdraw it.

@@ -111,7 +111,7 @@ view PledgesTable(rows: List<PledgeRow>, current: Plan, me: Me) {
     data_table.column("pledge.span.first", "From", also_shows: ["first_label"]),
     data_table.column("pledge.span.last", "Through", also_shows: ["last_label"]),
     data_table.column("months_left", "Months to cover"),
-    data_table.column("remark", "Remark"),
+    data_table.column("remark", "Remark", cell_class: "wrap"),
     data_table.actions_column("Withdraw", width: 110),
   ]
   live table = data_table.table(rows, row => row.pledge.id, @columns)

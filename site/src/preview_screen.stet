@@ -10,6 +10,7 @@ import ../../share/preview { Preview }
 import ../../src/account
 import ../../src/editions
 import ../../src/plans
+import ./call_ups { CallUps }
 import ./figures { Figure, month_count, version_count }
 import ./forms { MonthField }
 import ./layout { Shell }
@@ -46,6 +47,7 @@ view PreviewScreen(id: Text, edit until: Text = "") at "/editions/{id}/preview" 
   <MonthChooser until={edit @until} edition={@edition} this_month={@current.this_month}/>
   if @proposal is some(proposal) {
     <Summary proposal={proposal} current={@current}/>
+    if not proposal.call_ups.is_empty() { <CallUps proposal={proposal} current={@current}/> }
     <PreviewChart proposal={proposal} current={@current} me={@me}/>
   } else {
     <p class="empty">
@@ -163,6 +165,12 @@ view PromiseButton(proposal: Preview) {
 
 fn consequence(proposal: Preview) -> Text {
   if proposal.is_shortening() { return "This takes back support that has been promised." }
+  if proposal.call_ups.is_empty() { return describe_gaps(proposal) }
+  pledges = proposal.call_ups.size.with_noun("pledge", "pledges")
+  "{describe_gaps(proposal)} It calls on {pledges} for months that are spare."
+}
+
+fn describe_gaps(proposal: Preview) -> Text {
   if proposal.effects.is_empty() { return "This opens no new gaps." }
   "This opens {month_count(proposal.months_opened())} of gaps in {version_count(proposal.effects.size)}."
 }
