@@ -1,7 +1,10 @@
 import calls { Edit, ExportCall, Seen }
 import tasks
-import test_tabs { css }
-import server/scenarios { anonymous, becomes_true, kill, start, wait }
+import test_tabs { BrowserTab, css }
+import time
+import server/scenarios {
+  TestClient, anonymous, becomes_true, checkpoint, kill, move_clock, start, wait,
+}
 import ../share/coverage
 import ../share/months { month }
 import ../share/plan { VersionDetails }
@@ -364,5 +367,89 @@ test "the search for a pledge finds its first and last months as they're shown"
     tab.type("Search", each("Jan 2028", "Jun 2028"))
     wait(2s)
     expect tab.texts(css("tbody a")) == ["openssl 3.0"]
+  })
+}
+
+// ## Absences
+
+// Moves to the middle of that month. Sessions end meanwhile, so this signs the lead in again.
+fn lead_in(year_and_month: Str) -> TestClient {
+  middle = time.parse("{year_and_month}-15T12:00:00Z") else never
+  move_clock(middle - (Moment.checked_from_ms(checkpoint().at) else never))
+  signed_in("lead")
+}
+
+fn has_label(tab: BrowserTab, label: Str) -> Bool { tab.count(css("[aria-label='{label}']")) == 1 }
+
+// The calendar's months that are drawn as `care`, from January 2026 on.
+fn months_drawn(tab: BrowserTab, care: Str) -> Text {
+  tab.texts(css(".month.care-{care}")).join(" ")
+}
+
+test "the months in which a maintainer was away stay gaps once they're back"
+    with scenarios, test_tabs {
+  play(() => {
+    group = set_up()
+    _ = group.ann.send(pledge(group.python, "2027-03", "2028-06"))
+    group.lead.send(Server.people.set_role(group.ann_id, :observer))
+    lead_in("2027-06").send(Server.people.set_role(group.ann_id, :maintainer))
+    lead_in("2027-09").send(Server.people.set_disabled(group.ann_id, true))
+    lead_in("2027-11").send(Server.people.set_disabled(group.ann_id, false))
+    _ = lead_in("2027-12")
+    if each(false, true) {
+      kill()
+      start([])
+    }
+
+    // She pledged from March, so November to February were gaps anyway.
+    tab = signed_in("ann").open_tab("/packages/{group.python}")
+    expect months_drawn(tab, "gap") == "Nov Dec Jan Feb Mar Apr May Sep Oct"
+    expect months_drawn(tab, "mine") == "Jun Jul Aug Nov Dec Jan Feb Mar Apr May Jun"
+    expect tab.texts(css(".figure")) == ["Oct 2026", "7", "7", "0"]
+
+    for chart in ["/", "/editions/{group.basalt}/preview?until=2028-09"] {
+      tab.visit("{chart}")
+      expect tab.count(css(".bar.care-mine")) == 2
+      expect has_label(tab, "Ann: Jun 2027 – Aug 2027")
+        and has_label(tab, "Ann: Nov 2027 – Jun 2028")
+      expect has_label(tab, "Gap: Nov 2026 – May 2027")
+        and has_label(tab, "Gap: Sep 2027 – Oct 2027")
+    }
+
+    tab.click("Timeline")
+    expect has_label(tab, "May 2027: 1 alone, 1 in gaps")
+      and has_label(tab, "Jun 2027: 1 alone, 0 in gaps")
+    tab.click("Pledges")
+    expect has_label(tab, "Ann: 1 version in Dec 2027 – Jun 2028")
+      and tab.texts(css(".lane-figure")) == ["7"]
+
+    tab.visit("/packages/{group.python}")
+    tab.click("Withdraw python 3.10, Mar 2027 – Jun 2028")
+    tab.click("Withdraw it")
+    expect months_drawn(tab, "mine") == "Jun Jul Aug Nov"
+  })
+}
+
+test "a month goes by who was working at its end, and someone else's pledge still covers it"
+    with scenarios, test_tabs {
+  play(() => {
+    group = set_up()
+    _ = group.ann.send(pledge(group.python, "2027-03", "2028-06"))
+    _ = joined("Bo").send(pledge(group.python, "2027-05", "2027-05"))
+    group.lead.send(Server.people.set_disabled(group.ann_id, true))
+    lead_in("2027-03").send(Server.people.set_disabled(group.ann_id, false))
+    lead_in("2027-04").send(Server.people.set_disabled(group.ann_id, true))
+    lead = lead_in("2027-06")
+    lead.send(Server.people.set_disabled(group.ann_id, false))
+
+    tab = lead.open_tab("/packages/{group.python}")
+    for label in [
+      "Mar 2027: Pledged by Ann",
+      "Apr 2027: Gap",
+      "May 2027: Pledged by Bo",
+      "Jun 2027: Pledged by Ann",
+    ] {
+      expect has_label(tab, label)
+    }
   })
 }
