@@ -30,7 +30,8 @@ type Step =
   | relist(version: Which, upstream_until: Offset, is_in: [Bool; 2])
   | next_month
 
-data ModelPerson { role: Role = :maintainer, is_disabled: Bool = false, left_in: Int? = none }
+// `worked` says, for each month that has passed, whether they were working at its end.
+data ModelPerson { role: Role = :maintainer, is_disabled: Bool = false, worked: List<Bool> = [] }
 data ModelVersion { upstream_until: Int = -1, is_in: [Bool; 2] }
 data ModelPledge { person: Which, version: Which, months: List<Int> }
 
@@ -45,6 +46,8 @@ data Model {
   pledges: List<ModelPledge> = [],
 }
 
+fn ModelPerson.is_working(self) -> Bool { @role is :maintainer and not @is_disabled }
+
 fn Model.is_alone(self, version: Which, at: Int) -> Bool {
   listed = @versions[version]
   at > listed.upstream_until
@@ -52,11 +55,12 @@ fn Model.is_alone(self, version: Which, at: Int) -> Bool {
 }
 
 fn Model.is_gap(self, version: Which, at: Int) -> Bool {
-  @is_alone(version, at) and not @pledges.any(it => {
-    it.version == version
-      and it.months.has(at)
-      and not (@people[it.person].left_in is some(left) and left <= at)
-  })
+  @is_alone(version, at) and not @pledges.any(it => it.version == version and @stands(it, at))
+}
+
+fn Model.stands(self, made: ModelPledge, at: Int) -> Bool {
+  maker = @people[made.person]
+  made.months.has(at) and if at < @now { maker.worked[at] } else { maker.is_working() }
 }
 
 fn through(first: Int, last: Int) -> List<Int> {
@@ -69,7 +73,7 @@ fn Model.apply(edit self, step: Step) -> Bool {
   match step {
     :pledge(person, version, first, last) => {
       asked = through(first, last)
-      if @people[person].left_in is not none or asked.is_empty() { return false }
+      if not @people[person].is_working() or asked.is_empty() { return false }
       for at in asked {
         is_repeat =
           @pledges.any(it => it.person == person and it.version == version and it.months.has(at))
@@ -79,7 +83,7 @@ fn Model.apply(edit self, step: Step) -> Bool {
       @pledges.push(ModelPledge { person, version, months: asked })
     }
     :withdraw(person, index) => {
-      if @pledges.is_empty() or @people[person].left_in is not none { return false }
+      if @pledges.is_empty() or not @people[person].is_working() { return false }
       edit made = @pledges[index % @pledges.size]
       if made.person != person or made.months.all(at => at < now) { return false }
       made.months.retain(at => at < now)
@@ -94,12 +98,10 @@ fn Model.apply(edit self, step: Step) -> Bool {
       upstream_until,
       is_in,
     }
-    :next_month => @now += 1
-  }
-
-  for edit person in @people {
-    is_working = person.role is :maintainer and not person.is_disabled
-    person.left_in = if is_working { none } else { person.left_in else now }
+    :next_month => {
+      for edit person in @people { person.worked.push(person.is_working()) }
+      @now += 1
+    }
   }
 
   true

@@ -61,6 +61,9 @@ pub PledgeIndexes is store.Indexes<Text, Pledge> {
 
 pub data Event { at: Moment, author_id: Text, deed: Text }
 
+// The months that passed during each earlier lapse of someone's pledges.
+pub data Absences { spans: List<Span> }
+
 // Everyone who has an account may see all of these rows, so none of them is private.
 pub type State {
   // By user id. Show these to others, and not email addresses.
@@ -72,9 +75,12 @@ pub type State {
 
   // By user id, the month since which an account hasn't been a working maintainer's.
   pub departures: store.Table<Text, Month> = store.Table(),
+  pub absences: store.Table<Text, Absences> = store.Table(),  // by user id
 }
 
 pub State is store.Tables
+
+pub fn State.absences_of(self, user_id: Str) -> List<Span> { @absences.get(user_id)?.spans else [] }
 
 pub const database = saved_state.Database<State>.new()
 
@@ -96,7 +102,7 @@ pub State is saved_state.Stored {
   // This runs after every change, whichever mutation, job or sign-up made it. If a rule is broken,
   // nothing is saved. state.tests breaks each one on purpose.
   fn rules(before: State, after: State, edit tx: saved_state.Tx) {
-    State { names, editions, versions, pledges, history, departures } = after
+    State { names, editions, versions, pledges, history, departures, absences } = after
     is_lead = tx.role == Role.lead.rank()
     is_maintainer = tx.role == Role.maintainer.rank()
 
@@ -113,6 +119,17 @@ pub State is saved_state.Stored {
 
     kept_dates = tx.keeps_rule("a lapse begins in the present month, and never moves", are_dated)
     proved require kept_dates
+
+    are_recorded = departures.all_changes(before.departures, (id, _, _) => {
+      records_absence(before, after, id, months.at(tx.now))
+    })
+      and absences.all_changes(before.absences, (id, _, _) => {
+        records_absence(before, after, id, months.at(tx.now))
+      })
+
+    kept_absences =
+      tx.keeps_rule("exactly the months that passed during a lapse stay on record", are_recorded)
+    proved require kept_absences
 
     // A rule isn't shown the accounts as they were before. So this has to look at all of them, and
     // a proof would have nothing to start from.
@@ -250,6 +267,20 @@ fn State.repeats_another(self, id: Str, made: Pledge) -> Bool {
 fn is_past_of(whole: Span, kept: Span?, this_month: Month) -> Bool {
   part = kept else return whole.first >= this_month
   part.first == whole.first and Int(part.last) == min(Int(whole.last), Int(this_month) - 1)
+}
+
+// Whether their absences are as they were, apart from the months of a lapse that has just ended.
+fn records_absence(before: State, after: State, id: Str, this_month: Month) -> Bool {
+  // Nobody can pledge a month that has passed, so it doesn't matter what came before a first
+  // pledge.
+  if after.pledges.count_by(it => it.maintainer, id) == 0 { return true }
+
+  (was, now) = (before.absences_of(id), after.absences_of(id))
+  since = before.departures.get(id) else return now == was
+  if after.departures.has(id) or since >= this_month { return now == was }
+
+  added = now.last() else return false
+  now[..now.size - 1] == was and added.first == since and Int(added.last) + 1 == Int(this_month)
 }
 
 // This takes a few lookups for each account, however many pledges there are.

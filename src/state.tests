@@ -282,6 +282,42 @@ test "a lapse begins in the present month, and never moves" {
     == "a lapse begins in the present month, and never moves"
 }
 
+// Ann was away in 2026, and has been again `since`. In March 2027, a lead saves these absences.
+fn may_save(since: Month?, has_returned: Bool, absences: List<Span>) -> Bool {
+  var tx = sample_tx(:lead, time.parse("2027-03-01T00:00:00Z") else never)
+  var before = sample_state()
+  before.absences.put(id_of("ann"), Absences { spans: [span("2026-04", "2026-06")] })
+  if since is some(first) { before.departures.put(id_of("ann"), first) }
+
+  var after = copy before
+  after.absences.put(id_of("ann"), Absences { spans: absences })
+  if has_returned {
+    after.departures.remove(id_of("ann"))
+  } else {
+    set_role(edit tx, id_of("ann"), :observer)
+  }
+
+  saved_state.run_rules(before, after, edit tx)
+  tx.broken_rule is none
+}
+
+test "exactly the months that passed during a lapse stay on record" {
+  (earlier, january) = (span("2026-04", "2026-06"), month("2027-01"))
+  absences = each<List<Span>>(
+    [],
+    [earlier],
+    [span("2027-01", "2027-02")],
+    [earlier, span("2027-01", "2027-02")],
+    [earlier, span("2027-01", "2027-01")],
+    [earlier, span("2027-01", "2027-03")],
+    [earlier, span("2027-02", "2027-02")],
+    [earlier, span("2027-03", "2027-03")],
+  )
+  expect may_save(january, true, absences) == (absences == [earlier, span("2027-01", "2027-02")])
+  expect may_save(january, false, absences) == (absences == [earlier])
+  expect may_save(each(none, some(month("2027-03"))), true, absences) == (absences == [earlier])
+}
+
 test "the history is never edited" (role: Role) {
   expect not is_allowed("ann", role, db => db.history.remove("first"))
 }
