@@ -1,7 +1,6 @@
 # Notes
 
 ## Open questions
-- **Should the months in which someone was away stay gaps once they're back?** They don't. If Ann is disabled in March and enabled in June, March to May then show as pledged by her, though nobody covered them. The totals aren't affected, but the calendar is no record of who really covered a month. The alternative is to save each absence.
 - **May two people have the same name?** They may, so Bo can call himself Ann, and his pledges and changes then read as hers. Only a lead can see that there are two accounts. The alternative is to refuse a name that's taken.
 
 ## Rules that must always hold
@@ -24,6 +23,7 @@
 - I can't pledge a month of a version twice, though someone else may pledge it too.
 - Withdrawing my pledge keeps exactly its months that have passed.
 - A pledge has lapsed exactly when its maker isn't a working maintainer, from the month in which they stopped being one. It stays on record, and counts again if they come back.
+- A month that passed while I was away never shows as covered by me. My pledge covers a month that has passed only if I was a working maintainer at its end, and the present month and later ones only if I'm one now.
 - Only a release lead can change an edition, and a preview changes nothing.
 - A preview has every gap that the change would open or close from the present month on, and no others.
 - Before extending, the lead is shown every spare month that the extension would call on, and no others. Those are the months of a pledge that hasn't lapsed, from the present one on, that we don't carry alone now and would afterward.
@@ -36,6 +36,7 @@
 - An edition can't be given a last month that has passed, though one that has ended can be extended. The months since it ended are then promised too, and the preview doesn't count their gaps.
 - A promise isn't changed if the gaps that it would open or close, or the spare months that it would call on, differ from those that the lead was shown.
 - Names that differ only in capitals, spacing or invisible characters are the same name, for editions and for package versions. A version's name is its package and its number together, so "Java", "8 LTS" is the same as "Java 8", "LTS".
+- A list of pledges gives each one's months as they were pledged. The calendar and the charts show which of them it covered.
 - A pledge that's over can't be withdrawn.
 - If upstream carries on for longer, or an edition is shortened or removed, pledges stay as they were made. A pledge's remark says how many of its months are spare, and that they're still pledged and will count if they're needed again.
 - The question before extending says how many pledges it calls on, if there are any.

@@ -19,6 +19,7 @@ pub spec fn is_pledged(version: Version, month: Month) -> Bool {
 pub spec fn stands_for(pledge: Pledge, month: Month) -> Bool {
   pledge.span.first <= month <= pledge.span.last
     and not (pledge.lapses is some(lapse) and lapse <= month)
+    and every away in pledge.absences { month < away.first or away.last < month }
 }
 
 pub spec fn is_gap(version: Version, month: Month) -> Bool {
@@ -55,30 +56,33 @@ pub fn alone(version: Version) -> Span? {
 
 pub fn alone_since(version: Version, start: Month) -> Span? { (try alone(version)).since(start) }
 
-// The months of a pledge that can be counted on.
-pub fn standing(pledge: Pledge) -> Span? {
+// The months of `period` in which a pledge can be counted on.
+pub fn standing(pledge: Pledge, period: Span) -> List<Span> {
   claim every month: Month {
-    (result is some(span) and span.has(month)) == stands_for(pledge, month)
+    cover(result, month) == (period.has(month) and stands_for(pledge, month))
   }
 
-  lapse = pledge.lapses else return pledge.span
-  pledge.span.before(lapse)
+  claim spans.are_in_order_and_apart(result)
+
+  held = if pledge.lapses is some(lapse) { pledge.span.before(lapse) } else { some(pledge.span) }
+  part = held?.overlap(period) else return []
+  if pledge.absences.is_empty() { [part] } else { part.without(pledge.absences) }
 }
 
-// The months of those that we need.
-pub fn covered_by(pledge: Pledge, version: Version) -> Span? {
+// The months from `start` on in which it can be counted on, and we need it.
+pub fn covered_by(pledge: Pledge, version: Version, start: Month) -> List<Span> {
   claim every month: Month {
-    (result is some(span) and span.has(month))
-      == (stands_for(pledge, month) and is_alone(version, month))
+    cover(result, month)
+      == (month >= start and stands_for(pledge, month) and is_alone(version, month))
   }
 
-  standing(pledge)?.overlap(try alone(version))
+  standing(pledge, alone_since(version, start) else return [])
 }
 
 pub fn pledged(version: Version) -> List<Span> {
   claim every month: Month { cover(result, month) == is_pledged(version, month) }
 
-  version.pledges.filter_map(standing)
+  version.pledges.flat_map(pledge => standing(pledge, pledge.span))
 }
 
 pub fn gaps(version: Version, start: Month) -> List<Span> {

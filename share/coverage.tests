@@ -50,6 +50,18 @@ test "a pledge covers nothing from the month that it lapses" {
   expect gaps(version, month("2027-03")) == [span("2028-02", "2028-06")]
 }
 
+test "a pledge doesn't cover its maker's absences, wherever they fall" {
+  var version = version_with("2027-02", ["2028-06"], [span("2027-03", "2028-06")])
+  version.pledges[0].absences = [
+    span("2027-09", "2027-09"), span("2026-01", "2026-05"), span("2027-01", "2027-04"),
+  ]
+  version.pledges[0].lapses = month("2028-02")
+  expect covered_by(version.pledges[0], version, month("2027-01"))
+    == [span("2027-05", "2027-08"), span("2027-10", "2028-01")]
+  expect gaps(version, month("2027-01"))
+    == [span("2027-03", "2027-04"), span("2027-09", "2027-09"), span("2028-02", "2028-06")]
+}
+
 test "each month's load counts each version once" {
   versions = [
     version_with("2027-01", ["2027-03", "2027-04"], [span("2027-03", "2027-03")]),

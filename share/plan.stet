@@ -21,7 +21,8 @@ pub type Note = Text where it.char_count() <= 300, "Keep the note to 300 charact
 
 pub data Edition { key id: Text, name: EditionName, promised_until: Month }
 
-// `lapses` is the month in which its maker stopped being a maintainer, if they have.
+// `lapses` is the month in which its maker stopped being a maintainer, if they have. `absences` are
+// the months that passed while they were away before.
 pub data Pledge {
   key id: Text,
   maintainer_id: Text,
@@ -29,6 +30,7 @@ pub data Pledge {
   span: Span,
   note: Note = "",
   lapses: Month? = none,
+  absences: List<Span> = [],
 }
 
 // `upstream_until` is the last month in which upstream still issues fixes.

@@ -201,11 +201,9 @@ fn call_ups(versions: [Version], edition_id: Str, until: Month, start: Month) ->
 
 fn call_ups_in(version: Version, edition_id: Str, until: Month, start: Month) -> List<CallUp> {
   added = months_added(version, edition_id, until, start) else return []
-  version.pledges.filter_map(pledge => call_up(pledge, added))
-}
-
-fn call_up(pledge: Pledge, added: Span) -> CallUp? {
-  CallUp { pledge_id: pledge.id, months: [try coverage.standing(pledge)?.overlap(added)] }
+  version.pledges
+    .map(pledge => CallUp { pledge_id: pledge.id, months: coverage.standing(pledge, added) })
+    .filter(it => not it.months.is_empty())
 }
 
 // The months that we don't carry it alone now, and would afterward.

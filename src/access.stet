@@ -4,6 +4,7 @@ import calls
 import server/backend { User }
 import server/store
 import ../share/months { Month }
+import ../share/spans { Span }
 import ./roles { Role }
 import ./state { Edition, Event, Pledge, State, Version }
 
@@ -53,6 +54,7 @@ pub fn own_pledge(db: State, user: User, id: Str) -> Pledge {
 }
 
 pub fn departure(db: State, _reader: User, user_id: Str) -> Month? { db.departures.get(user_id) }
+pub fn absences(db: State, _reader: User, user_id: Str) -> List<Span> { db.absences_of(user_id) }
 
 pub fn history(db: State, _reader: User) -> read store.Table<Text, Event> {
   from db

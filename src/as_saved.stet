@@ -69,6 +69,7 @@ spec fn is_pledge_of(db: State, version_id: Str, shown: Pledge) -> Bool {
     and shown.span == saved.span
     and shown.note == saved.note
     and shown.lapses == db.departures.row(saved.maintainer_id)
+    and shown.absences == (db.absences.row(saved.maintainer_id)?.spans else [])
     and if db.names.row(saved.maintainer_id) is some(name) { shown.maintainer == name }
 }
 
@@ -82,12 +83,18 @@ pub spec fn is_alone(db: State, version_id: Str, month: Month) -> Bool {
     }
 }
 
+pub spec fn is_away(db: State, user_id: Str, month: Month) -> Bool {
+  (db.departures.row(user_id) is some(lapse) and lapse <= month)
+    or (db.absences.row(user_id) is some(earlier)
+      and any span in earlier.spans { span.first <= month <= span.last })
+}
+
 spec fn is_pledged(db: State, version_id: Str, month: Month) -> Bool {
   any id: Text {
     db.pledges.row(id) is some(saved)
       and saved.version_id == version_id
       and saved.span.first <= month <= saved.span.last
-      and not (db.departures.row(saved.maintainer_id) is some(lapse) and lapse <= month)
+      and not is_away(db, saved.maintainer_id, month)
   }
 }
 

@@ -6,13 +6,15 @@
 import server/backend { After, Staff, Tx }
 import server/members
 import server/password_reset
-import ../share/months
+import ../share/months { Month }
+import ../share/spans
 import ./account
 import ./account { UserName }
 import ./account_mail
+import ./as_saved
 import ./history
 import ./roles { Role }
-import ./state { database, State }
+import ./state { database, Absences, State }
 
 // If the role went to whoever joined first, a stranger could take over a new server. If no lead
 // can sign in, a new ADMIN_EMAIL adds another, who can then disable the old ones.
@@ -70,6 +72,7 @@ Invitation is backend.Change {
 // Removes someone who hasn't accepted, which ends their link and frees their address.
 export mutation withdraw(staff: Staff, edit db: State, edit tx: Tx, id: Text) {
   members.withdraw_invitation(edit tx, id, members.as_staff(staff), database)
+  if db.pledges.count_by(it => it.maintainer, id) > 0 { panic("they pledged without signing in") }
   db.names.remove(id)
   db.departures.remove(id)
 }
@@ -97,19 +100,33 @@ export mutation set_disabled(
 }
 
 // Nobody may withdraw the pledges of a maintainer who has left, but they mustn't hide a gap either.
-// So they lapse from the month that's saved here.
+// So they lapse from the month that's saved here, and the months that they miss stay on record.
 fn update_departure(edit db: State, edit tx: Tx, id: Str) {
   claim db.departures.differs_only_at((old db).departures, id)
   claim (old tx).members.get(id) is some(found)
     and (db.departures.row(id) is none)
       == (found.role == Role.maintainer.rank() and not found.disabled)
 
+  // The harm to rule out is that leaving or coming back changes who covered a month that has
+  // passed.
+  claim every month: Month {
+    if month < months.at(old tx.now) and db.pledges.count_by(it => it.maintainer, id) > 0 {
+      as_saved.is_away(db, id, month) == as_saved.is_away(old db, id, month)
+    }
+  }
+
   member = tx.members.get(id) else panic("this account has just been changed")
   has_left = member.role != Role.maintainer.rank() or member.disabled
-  if has_left == db.departures.has(id) { return }
-  if has_left { db.departures.insert(id, months.at(tx.now)) } else { db.departures.remove(id) }
+  (left_in, this_month) = (db.departures.get(id), months.at(tx.now))
+  if has_left == (left_in is not none) { return }
+  if has_left { db.departures.insert(id, this_month) } else { db.departures.remove(id) }
 
   if db.pledges.count_by(it => it.maintainer, id) == 0 { return }
+  if left_in is some(first)
+      and spans.between(first, this_month)?.before(this_month) is some(missed) {
+    db.absences.put(id, Absences { spans: db.absences_of(id) + [missed] })
+  }
+
   name = account.name_of(db, id)
   deed = if has_left {
     "ended {name}'s time as a maintainer, so their pledges have lapsed"

@@ -105,6 +105,7 @@ fn pledges(db: State, user: User, version_id: Str) -> List<Pledge> {
     span: saved.span,
     note: saved.note,
     lapses: access.departure(db, user, saved.maintainer_id),
+    absences: access.absences(db, user, saved.maintainer_id),
   })
 
   found.sorted_by(pledge => Int(pledge.span.first))

@@ -39,12 +39,19 @@ pub view Calendar(
 }
 
 fn pledges_in(version: Version, month: Month) -> List<Pledge> {
-  version.pledges.filter(pledge => coverage.standing(pledge)?.has(month) == true)
+  claim result == version.pledges.filter(pledge => coverage.stands_for(pledge, month))
+
+  only = Span { first: month, last: month }
+  version.pledges.filter(pledge => spans.cover(coverage.standing(pledge, only), month))
 }
 
 fn care_in(version: Version, month: Month, my_id: Str) -> Care {
   claim (result is :gap) == coverage.is_gap(version, month)
   claim (result is :gap | :pledged | :mine) == coverage.is_alone(version, month)
+  claim (result is :mine)
+    == (coverage.is_alone(version, month) and any pledge in version.pledges {
+      pledge.maintainer_id == my_id and coverage.stands_for(pledge, month)
+    })
 
   if month <= version.upstream_until { return :upstream }
   if coverage.alone(version)?.has(month) != true { return :unpromised }

@@ -133,10 +133,11 @@ fn stretches_of(version: Version, period: Span, my_id: Str) -> List<Stretch> {
   }
 
   for pledge in version.pledges {
-    span = coverage.covered_by(pledge, version) else continue
     care: Care = if pledge.maintainer_id == my_id { :mine } else { :pledged }
-    label = "{pledge.maintainer}: {span.label()}"
-    found.push(Stretch { span, care, label, caption: pledge.maintainer })
+    for span in coverage.covered_by(pledge, version, version.upstream_until) {
+      label = "{pledge.maintainer}: {span.label()}"
+      found.push(Stretch { span, care, label, caption: pledge.maintainer })
+    }
   }
 
   found

@@ -17,7 +17,7 @@ data PledgeRow {
   title: Text,
   first_label: Text,
   last_label: Text,
-  covering: Span?,
+  covering: List<Span>,
   months_left: Int,
   remark: Text,
 }
@@ -28,7 +28,7 @@ fn rows_of(current: Plan) -> List<PledgeRow> {
   var rows = List<PledgeRow>()
   for version in current.versions {
     for pledge in version.pledges {
-      covering = coverage.covered_by(pledge, version)?.since(current.this_month)
+      covering = coverage.covered_by(pledge, version, current.this_month)
       rows.push(PledgeRow {
         pledge,
         version_id: version.id,
@@ -36,7 +36,7 @@ fn rows_of(current: Plan) -> List<PledgeRow> {
         first_label: pledge.span.first.label(),
         last_label: pledge.span.last.label(),
         covering,
-        months_left: covering?.length() else 0,
+        months_left: spans.total_length(covering),
         remark: remark(pledge, version, current.this_month) else "",
       })
     }
@@ -79,10 +79,10 @@ data Workload { name: Text, stretches: List<Span> = [] }
 fn workloads_of(rows: [PledgeRow]) -> Map<Text, Workload> {
   var workloads = Map<Text, Workload>()
   for row in rows {
-    covering = row.covering else continue
+    if row.covering.is_empty() { continue }
     edit workload =
       workloads.get_or_insert(row.pledge.maintainer_id, Workload { name: row.pledge.maintainer })
-    workload.stretches.push(covering)
+    workload.stretches.extend(row.covering)
   }
 
   workloads
