@@ -196,14 +196,34 @@ fn gaps_only_in(version: Version, other: Version, start: Month) -> List<Span> {
 fn call_ups(versions: [Version], edition_id: Str, until: Month, start: Month) -> List<CallUp> {
   claim are_all_call_ups(result, versions, edition_id, until, start)
 
-  versions.flat_map(version => call_ups_in(version, edition_id, until, start))
+  var found = List<CallUp>()
+  for at, version in versions {
+    invariant are_all_call_ups(found, versions[..at], edition_id, until, start)
+
+    found.extend(call_ups_in(version, edition_id, until, start))
+  }
+
+  found
 }
 
 fn call_ups_in(version: Version, edition_id: Str, until: Month, start: Month) -> List<CallUp> {
+  claim are_all_call_ups(result, [version], edition_id, until, start)
+
   added = months_added(version, edition_id, until, start) else return []
-  version.pledges
-    .map(pledge => CallUp { pledge_id: pledge.id, months: coverage.standing(pledge, added) })
-    .filter(it => not it.months.is_empty())
+  var found = List<CallUp>()
+  for at, pledge in version.pledges {
+    spec called = version.pledges[..at].filter(it => is_called_on(it, version, edition_id, until, start))
+
+    invariant found.size == called.size and every i, it in found {
+      not it.months.is_empty() and it.is_exact(called[i], version, edition_id, until, start)
+    }
+
+    needed = coverage.standing(pledge, added)
+    prove every span in needed { cover(needed, span.first) }
+    if not needed.is_empty() { found.push(CallUp { pledge_id: pledge.id, months: needed }) }
+  }
+
+  found
 }
 
 // The months that we don't carry it alone now, and would afterward.
