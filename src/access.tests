@@ -57,6 +57,8 @@ test "only a lead can tell what a member's email address is" with scenarios {
     )
     _ = bo.send(pledge(group.openssl, "2028-01", "2028-06"))
     _ = anonymous().post_call(pledge(group.openssl, "2028-01", "2028-06"))
+    extending = editions.new_promise(bo, group.chert, "2029-06")
+    for outsider in [copy bo, anonymous()] { _ = outsider.post_call(extending) }
   })
 }
 

@@ -4,6 +4,7 @@ import calls { Edit }
 import server/scenarios { Reply, TestClient, kill, start, wait }
 import ../share/months { month }
 import ../share/plan { VersionDetails }
+import ../share/preview { Preview }
 import ./account { signed_in }
 import ./editions { new_promise }
 import ./history
@@ -61,6 +62,14 @@ fn Model.is_gap(self, version: Which, at: Int) -> Bool {
 fn Model.stands(self, made: ModelPledge, at: Int) -> Bool {
   maker = @people[made.person]
   made.months.has(at) and if at < @now { maker.worked[at] } else { maker.is_working() }
+}
+
+// The months of a pledge that were spare in the `earlier` model, and count in this one.
+fn Model.called_on(self, made: ModelPledge, earlier: Model) -> List<Int> {
+  if not @people[made.person].is_working() { return [] }
+  made.months.filter(
+    at => at >= @now and @is_alone(made.version, at) and not earlier.is_alone(made.version, at)
+  )
 }
 
 fn through(first: Int, last: Int) -> List<Int> {
@@ -198,9 +207,20 @@ fn compare(steps: [Step]) {
   var real = Real(), model = Model {}
   for step in steps {
     (before, deed_before) = (real.lead.send(Server.plans.current()), real.latest_deed())
+    earlier = copy model
     is_allowed = model.apply(step)
     was_accepted = real.apply(step)
     expect was_accepted == is_allowed
+
+    if step is :promise(edition, until) and is_allowed {
+      previewed = before.edition(real.edition_ids[edition]) else never
+      call_ups = Preview(before, previewed, month_at(until)).call_ups
+      for i, made in model.pledges {
+        listed = call_ups.filter(it => it.pledge_id == real.pledge_ids[i]).flat_map(it => it.months)
+        expect listed.flat_map(span => span.months())
+          == model.called_on(made, earlier).map(month_at)
+      }
+    }
 
     after = real.lead.send(Server.plans.current())
     expect after.this_month == month_at(model.now)
@@ -248,5 +268,22 @@ test "it agrees when a maintainer leaves, comes back, withdraws and leaves again
     :pledge(0, 0, 2, 7),
     :next_month,
     :set_disabled(0, true),
+  ]))
+}
+
+test "it agrees when months are spare, and are called on while their maker comes and goes"
+    with scenarios {
+  play(() => compare([
+    :pledge(0, 1, 0, 6),
+    :pledge(1, 1, 3, 4),
+    :promise(1, 0),
+    :set_disabled(0, true),
+    :next_month,
+    :promise(1, 3),
+    :promise(1, 1),
+    :next_month,
+    :set_disabled(0, false),
+    :next_month,
+    :promise(1, 7),  // This edition has ended by now.
   ]))
 }
