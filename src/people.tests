@@ -1,5 +1,7 @@
-import test_tabs { open_tab }
-import server/scenarios { TestClient, anonymous, checkpoint }
+import calls { Edit, ExportCall }
+import tasks
+import test_tabs { css }
+import server/scenarios { TestClient, anonymous, checkpoint, start, wait }
 import ./account { mailed_code, signed_in }
 import ./main { play }
 import ./people
@@ -70,5 +72,97 @@ test "an invitation can be withdrawn, but not to remove someone who has joined" 
     lead.send(Server.people.withdraw(id_of(lead, "bo")))
     expect lead.post_call(Server.people.withdraw(ann_id)).status() == 409
     expect lead.send(Server.people.list()).map(it => it.name) == ["Release lead", "ann"]
+  })
+}
+
+// ## Names
+
+pub fn renaming(was: UserName, name: UserName) -> ExportCall<UserName> {
+  Server.account.rename(Edit.of(was, name))
+}
+
+fn names_seen_by(lead: TestClient) -> List<Text> {
+  lead.send(Server.people.list()).map(it => it.name).sorted()
+}
+
+test "a name that another account has is refused, and nothing is changed or mailed" with scenarios {
+  play(() => {
+    (lead, (_, ann_id), (bo, _)) = (signed_in("lead"), invited("Ann"), invited("Bo"))
+    if each(false, true) { lead.send(Server.people.set_disabled(ann_id, true)) }
+    first = checkpoint()
+    lead.send(Server.people.invite("Cy", "cy@example.com", :maintainer))
+    code = mailed_code("cy", first)
+
+    (before, since) = (lead.send(Server.people.list()), checkpoint())
+    for name in [" ann ", "ANN", "A\u{200b}nn\u{a0}", "release  lead"] {
+      expect bo.send(renaming("Bo", name)) fails e and e.message == "That name is taken."
+      for email in ["new@example.com", "cy@example.com"] {
+        expect lead.send(Server.people.invite(name, email, :observer)) fails e
+          and e.message == "That name is taken."
+      }
+    }
+
+    expect bo.send(renaming("Bo", "cy")) fails e and e.message == "That name is taken."
+    wait(1m)
+    expect since.outgoing_calls("MAIL").is_empty() and lead.send(Server.people.list()) == before
+    anonymous().send(Server.reset.set_password(code, "a-password"))
+  })
+}
+
+test "someone's own name isn't taken, and nor is one that has been given up" with scenarios {
+  play(() => {
+    (lead, (ann, _), (bo, _)) = (signed_in("lead"), invited("Ann"), invited("Bo"))
+    expect ann.send(renaming("Ann", "ANN")) == "ANN"
+    lead.send(Server.people.invite("Cy", "cy@example.com", :maintainer))
+    lead.send(Server.people.invite("Cy", "cy@example.com", :maintainer))
+    expect names_seen_by(lead) == ["ANN", "Bo", "Cy", "Release lead"]
+
+    lead.send(Server.people.withdraw(id_of(lead, "cy")))
+    _ = ann.send(renaming("ANN", "Cy"))
+    _ = bo.send(renaming("Bo", "Ann"))
+    expect names_seen_by(lead) == ["Ann", "Cy", "Release lead"]
+  })
+}
+
+test "when three people ask for the same name at once, one gets it" with scenarios {
+  play(() => {
+    (lead, (ann, _), (bo, _)) = (signed_in("lead"), invited("Ann"), invited("Bo"))
+    simulate(only: [], () => {
+      replies = tasks.map_index(3, i => match i {
+        0 => ann.post_call(renaming("Ann", "Cy"))
+        1 => bo.post_call(renaming("Bo", "Cy"))
+        else => lead.post_call(Server.people.invite("Cy", "cy@example.com", :maintainer))
+      })
+
+      expect replies.count(reply => reply.status() == 200) == 1
+      expect replies.count(reply => reply.contains("That name is taken.")) == 2
+      expect names_seen_by(lead).count(name => name == "Cy") == 1
+    })
+  })
+}
+
+test "each lead who's added by ADMIN_EMAIL gets a name that's free" with scenarios {
+  play(() => {
+    _ = invited("Ann").0.send(renaming("Ann", "RELEASE LEAD 2"))
+    start(["ADMIN_EMAIL=second@example.com"])
+    start(["ADMIN_EMAIL=third@example.com"])
+    expect names_seen_by(signed_in("third"))
+      == ["RELEASE LEAD 2", "Release lead", "Release lead 3", "Release lead 4"]
+  })
+}
+
+test "both forms say that a name is taken, and keep what was typed" with scenarios, test_tabs {
+  play(() => {
+    (_, tab) = (invited("Ann"), signed_in("lead").open_tab("/account"))
+    tab.type("Your name", " ann ")
+    tab.click("Change name")
+    expect tab.is_visible("That name is taken.") and tab.value("Your name") == " ann "
+
+    tab.click("People")
+    tab.click("Invite someone")
+    tab.type("Their name", "ANN")
+    tab.type("Their email", "new@example.com")
+    tab.click("Invite")
+    expect tab.has_text(css("dialog"), "That name is taken.") and tab.value("Their name") == "ANN"
   })
 }
