@@ -19,6 +19,13 @@ pub fn name_key(name: Str) -> Text {
   unicode.name_key(unicode.words(visible).join(" "))
 }
 
+// This isn't unique, since an earlier release let two people have the same name.
+pub data NameIndexes { name: store.Index<Text> }
+
+pub NameIndexes is store.Indexes<Text, UserName> {
+  fn add_keys(edit self, _id: Text, name: UserName) { @name.add(name_key(name)) }
+}
+
 pub data Edition { name: EditionName, promised_until: Month }
 
 pub data EditionIndexes { name: store.Index<Text> }
@@ -67,7 +74,7 @@ pub data Absences { spans: List<Span> }
 // Everyone who has an account may see all of these rows, so none of them is private.
 pub type State {
   // By user id. Show these to others, and not email addresses.
-  pub names: store.Table<Text, UserName> = store.Table(),
+  pub names: store.Table<Text, UserName, store.InMemory, NameIndexes> = store.Table(),
   pub editions: store.Table<Text, Edition, store.InMemory, EditionIndexes> = store.Table(),
   pub versions: store.Table<Text, Version, store.InMemory, VersionIndexes> = store.Table(),
   pub pledges: store.Table<Text, Pledge, store.InMemory, PledgeIndexes> = store.Table(),
@@ -108,6 +115,15 @@ pub State is saved_state.Stored {
 
     only_own_name = names.all_changes(before.names, (member_id, _, _) => member_id == tx.user_id)
     tx.guard_rule("only a release lead can set someone else's name", only_own_name or is_lead)
+
+    were_free = names.all_changes(before.names, (_, old_name, new_name) => {
+      name = new_name else return true
+      (old_name is some(was) and name_key(was) == name_key(name))
+        or names.count_by(it => it.name, name_key(name)) == 1
+    })
+
+    kept_names = tx.keeps_rule("nobody takes a name that someone else has", were_free)
+    proved require kept_names
 
     departures_are_same = departures.all_changes(before.departures, (_, _, _) => false)
     tx.guard_rule("only a release lead can say who has left", is_lead or departures_are_same)

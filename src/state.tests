@@ -134,6 +134,30 @@ test "two names are the same exactly when they have the same words, however they
     == (other_words == words)
 }
 
+// Returns whether a lead may give this account this name, when the others have `names`.
+fn may_name(id: Str, name: UserName, names: [(Text, UserName)]) -> Bool {
+  var before = State {}, tx = sample_tx(:lead, Moment.epoch())
+  for (other_id, other) in names { before.names.insert(other_id, other) }
+  var after = copy before
+  after.names.put(id, name)
+  saved_state.run_rules(before, after, edit tx)
+  tx.broken_rule is none
+}
+
+test "nobody takes a name that someone else has" (
+  word: Word,
+  asked: Word,
+  spellings: [Spelling; 2],
+) {
+  (anns, typed) = (spellings[0].of(word), spellings[1].of(asked))
+  names: List<(Text, UserName)> = [("ann", anns), ("bo", "Bo")]
+  expect may_name(each("bo", "new"), typed, names) == (asked != word)
+  expect may_name("ann", typed, names)
+
+  // Someone who already shares a name isn't taking it.
+  expect may_name("bo", typed, [("ann", anns), ("bo", anns)])
+}
+
 test "a version's editions exist" {
   expect not is_allowed("ann", :lead, db => db.versions.put("openssl", openssl(["chert"])))
   expect not is_allowed("ann", :lead, db => db.editions.remove("basalt"))
