@@ -1,7 +1,7 @@
 # Notes
 
 ## Open questions
-- **May two people have the same name?** They may, so Bo can call himself Ann, and his pledges and changes then read as hers. Only a lead can see that there are two accounts. The alternative is to refuse a name that's taken.
+There are none.
 
 ## Rules that must always hold
 | Who | May see | May do |
@@ -27,6 +27,7 @@
 - Only a release lead can change an edition, and a preview changes nothing.
 - A preview has every gap that the change would open or close from the present month on, and no others.
 - Before extending, the lead is shown every spare month that the extension would call on, and no others. Those are the months of a pledge that hasn't lapsed, from the present one on, that we don't carry alone now and would afterward.
+- Nobody can take a name that someone else has, even someone who's only invited or is disabled. A refusal changes and mails nothing.
 - The history is never edited.
 
 ## Other rules that a user would notice
@@ -35,7 +36,7 @@
 - An edition's own figures stop at its last month, even for a version that a later edition needs for longer.
 - An edition can't be given a last month that has passed, though one that has ended can be extended. The months since it ended are then promised too, and the preview doesn't count their gaps.
 - A promise isn't changed if the gaps that it would open or close, or the spare months that it would call on, differ from those that the lead was shown.
-- Names that differ only in capitals, spacing or invisible characters are the same name, for editions and for package versions. A version's name is its package and its number together, so "Java", "8 LTS" is the same as "Java 8", "LTS".
+- Names that differ only in capitals, spacing or invisible characters are the same name, for people, editions and package versions. A version's name is its package and its number together, so "Java", "8 LTS" is the same as "Java 8", "LTS".
 - A list of pledges gives each one's months as they were pledged. The calendar and the charts show which of them it covered.
 - A pledge that's over can't be withdrawn.
 - If upstream carries on for longer, or an edition is shortened or removed, pledges stay as they were made. A pledge's remark says how many of its months are spare, and that they're still pledged and will count if they're needed again.
@@ -45,3 +46,6 @@
 - A pasted list is added whole or not at all. It never changes the upstream date of a version that's already listed.
 - A pasted line that has tabs or commas needs exactly three columns that aren't empty, which may be in quotes. In any other line, the last word is the month, the one before it is the version, and the rest are the package.
 - Anyone can change their own name, and their pledges and changes are then shown under the new one.
+- A name is free as soon as its owner takes another, or their invitation is withdrawn.
+- Two people who already had one name may both keep it, and change its capitals or spacing. Once one of them takes another, they can't go back while the other has it.
+- A lead who's added by ADMIN_EMAIL is called "Release lead", or if that's taken, the first of "Release lead 2", "Release lead 3" and so on that's free.

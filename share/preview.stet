@@ -212,7 +212,8 @@ fn call_ups_in(version: Version, edition_id: Str, until: Month, start: Month) ->
   added = months_added(version, edition_id, until, start) else return []
   var found = List<CallUp>()
   for at, pledge in version.pledges {
-    spec called = version.pledges[..at].filter(it => is_called_on(it, version, edition_id, until, start))
+    spec called =
+      version.pledges[..at].filter(it => is_called_on(it, version, edition_id, until, start))
 
     invariant found.size == called.size and every i, it in found {
       not it.months.is_empty() and it.is_exact(called[i], version, edition_id, until, start)

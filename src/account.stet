@@ -1,15 +1,49 @@
 // Joining, signing in, and a user's own account.
 import calls { Edit }
+import error
 import server/backend { Password, Session, User }
 import ../share/joining { anyone_may_join }
 import ./access
 import ./account_mail
 import ./roles { Role }
-import ./state { database, State }
+import ./state { database, name_key, State }
 
 pub type UserName = state.UserName
 
 pub fn name_of(db: State, user_id: Str) -> UserName { db.names.get(user_id) else "Someone" }
+
+pub fn is_taken(db: State, name: Str) -> Bool {
+  claim result == any id: Text {
+    db.names.row(id) is some(it) and name_key(it) == name_key(name)
+  }
+
+  prove every id in db.names.rows_with(it => it.name, name_key(name)).keys() {
+    db.names.row(id) is some(it) and name_key(it) == name_key(name)
+  }
+
+  db.names.count_by(it => it.name, name_key(name)) > 0
+}
+
+// This doesn't use `calls.invalid`, since a sign-up can only fail with an `error.Error`.
+pub fn set_name(edit db: State, user_id: Str, name: UserName) {
+  spec had_it = (old db).names.row(user_id) is some(own) and name_key(own) == name_key(name)
+
+  // The store's rule would be kept by a server that refused every name.
+  claim succeeds
+    == (had_it or every id: Text {
+      if (old db).names.row(id) is some(other) { name_key(other) != name_key(name) }
+    })
+
+  claim if succeeds {
+    db.names.row(user_id) == name
+      and db.names.differs_only_at((old db).names, user_id)
+      and (had_it or db.names.count_by(it => it.name, name_key(name)) == 1)
+  }
+
+  is_own = db.names.get(user_id) is some(own) and name_key(own) == name_key(name)
+  if not is_own and is_taken(db, name) { fail error.bad_request("That name is taken.") }
+  db.names.put(user_id, name)
+}
 
 pub data Me { id: Text, name: UserName, role: Role, allowed: List<access.Action> }
 
@@ -24,7 +58,7 @@ export query me(user: User, db: State) -> Me {
 
 export mutation rename(user: User, edit db: State, change: Edit<UserName>) -> UserName {
   name = change.over(name_of(db, user.id))
-  db.names.put(user.id, name)
+  set_name(edit db, user.id, name)
   name
 }
 
@@ -44,7 +78,7 @@ export mutation join(
   if not anyone_may_join { fail calls.forbidden("You need an invitation to join.") }
   account_mail.check_can_send()
   backend.sign_up_with_code(edit session, email, password, code, database, (draft, user) => {
-    draft.state.names.insert(user.id, name)
+    set_name(edit draft.state, user.id, name)
   })
 }
 

@@ -24,8 +24,22 @@ pub fn add_first_lead() {
     "ADMIN_PASSWORD",
     database,
     Role.lead.rank(),
-    (draft, lead) => { draft.state.names.insert(lead.id, "Release lead") },
+    (draft, lead) => {
+      draft.state.names.insert(lead.id, free_lead_name(draft.state))
+    },
   )
+}
+
+fn free_lead_name(db: State) -> UserName {
+  claim not account.is_taken(db, result)
+
+  var name: UserName = "Release lead", number = 1
+  while account.is_taken(db, name) {
+    number += 1
+    name = "Release lead {number}"
+  }
+
+  name
 }
 
 pub data Person {
@@ -64,7 +78,7 @@ Invitation is backend.Change {
   fn save(self, staff: Staff, edit db: State, edit tx: Tx) {
     member = password_reset.invite(edit tx, @email, members.as_staff(staff), database)
     members.set_role(edit tx, member.id, @role.rank(), members.as_staff(staff), database)
-    db.names.put(member.id, @name)
+    account.set_name(edit db, member.id, @name)
     update_departure(edit db, edit tx, member.id)
   }
 }
