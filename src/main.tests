@@ -1,9 +1,16 @@
 // Scenes run the real main on a simulated network, disk and clock.
 import test_tabs { css }
-import server/scenarios
-import ./account { signed_in }
+import server/members
+import server/scenarios { run_command, start }
+import server/store
+import ../share/months { month }
+import ./account { UserName, signed_in }
+import ./people { renaming }
+import ./roles { Role }
 import ./versions
 import ./pledges
+import ./editions
+import ./plans
 
 // Starts the server and runs a scene.
 pub fn play(scene: fn()) {
@@ -37,5 +44,63 @@ test "no screen breaks under random presses" with scenarios, test_tabs {
     _ = group.ann.send(pledges.pledge(group.openssl, "2028-01", "2028-06"))
     group.ann.open_tab(each("/", "/packages/{group.openssl}", "/editions/{group.basalt}/preview"))
       .run_random_steps(30)
+  })
+}
+
+// ## A store that an earlier release saved
+
+// Its names had no index and no rule.
+type EarlierState { names: store.Table<Text, UserName> = store.Table() }
+
+EarlierState is store.Tables
+
+EarlierState is saved_state.Stored {
+  keeps_members = true
+  keeps_jobs = true
+
+  fn rules(_before: EarlierState, _after: EarlierState, edit _tx: saved_state.Tx) {}
+}
+
+// Adds a maintainer called Ann, whose address is in ADMIN_EMAIL.
+fn add_an_ann() {
+  earlier = saved_state.Database<EarlierState>.new()
+  with saved_state.Store = earlier.open(state.store_options) {
+    members.add_admin_from_env_with(
+      "ADMIN_EMAIL",
+      "ADMIN_PASSWORD",
+      earlier,
+      Role.maintainer.rank(),
+      (draft, added) => { draft.state.names.insert(added.id, "Ann") },
+    )
+  }
+}
+
+fn earlier_release(_program: Str) -> u8 {
+  add_an_ann() catch e { panic("{e}") }
+  0
+}
+
+test "a store with two people of one name starts, and both can work and take a free name"
+    with scenarios {
+  scenarios.run(main, autostart: false, other_programs: earlier_release, () => {
+    for name in ["ann", "anna"] {
+      settings = "ADMIN_EMAIL={name}@example.com ADMIN_PASSWORD=a-password"
+      expect run_command(settings, program: "earlier").exit_code == 0
+    }
+
+    start(["ADMIN_EMAIL=lead@example.com", "ADMIN_PASSWORD=a-password"])
+    lead = signed_in("lead")
+    basalt = lead.send(Server.editions.add("Basalt", month("2028-06")))
+    python = lead.send(Server.versions.add(versions.details_of("python 3.10", "2026-10", [basalt])))
+    for ann in [signed_in("ann"), signed_in("anna")] {
+      _ = ann.send(pledges.pledge(python, "2027-03", "2028-06"))
+      expect ann.send(renaming("Ann", "Ann")) == "Ann"
+    }
+
+    expect lead.send(Server.plans.version(python)).version.pledges.map(it => it.maintainer)
+      == ["Ann", "Ann"]
+    either = signed_in(each("ann", "anna"))
+    expect either.send(renaming("Ann", "Ann B")) == "Ann B"
+    expect either.send(renaming("Ann B", "Ann")) fails e and e.message == "That name is taken."
   })
 }
