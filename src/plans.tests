@@ -1,7 +1,9 @@
 // These read the timeline back, and compare it with answers that were worked out by hand.
+import calls { Seen }
 import test_tabs { BrowserTab, css }
 import server/scenarios { becomes_true }
 import ./account { joined, signed_in }
+import ./editions
 import ./main { play }
 import ./pledges { pledge }
 import ./versions { set_up }
@@ -85,4 +87,27 @@ test "an open timeline shows someone else's pledge" with scenarios, test_tabs {
     _ = group.ann.send(pledge(group.python, "2027-03", "2027-05"))
     expect becomes_true(15s, () => tab.texts(css(".figure")) == ["31", "3", "28", "Jun 2027"])
   })
+}
+
+const no_such_edition = "That edition no longer exists, so this is the timeline for all editions."
+
+test "a link to the timeline of a removed edition says so, and shows all editions"
+    with scenarios, test_tabs {
+  play(() => {
+    group = set_up()
+    tab = group.ann.open_tab("/?edition={group.chert}")
+    expect tab.texts(css(".figure"))[0] == "15" and not tab.is_visible(no_such_edition)
+    group.lead.send(Server.editions.remove(Seen.of(group.version(group.openssl).editions[1])))
+    if each(true, false) { tab.reload() }
+
+    expect becomes_true(15s, () => tab.texts(css(".figure"))[0] == "25")
+    expect tab.is_visible(no_such_edition) and chosen(tab, "Edition") == ["All editions"]
+    tab.type("Edition", "Basalt")
+    expect chosen(tab, "Edition") == ["Basalt"] and not tab.is_visible(no_such_edition)
+  })
+}
+
+// What a filter shows, which is nothing if it's blank.
+fn chosen(tab: BrowserTab, filter: Str) -> List<Text> {
+  tab.texts(css("select[aria-label='{filter}'] option:checked"))
 }
