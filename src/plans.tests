@@ -107,6 +107,37 @@ test "a link to the timeline of a removed edition says so, and shows all edition
   })
 }
 
+test "whoever opens a link to the timeline, each filter names what the figures are for"
+    with scenarios, test_tabs {
+  play(() => {
+    group = set_up()
+    _ = group.ann.send(pledge(group.python, "2027-03", "2028-06"))
+
+    is_ann = each(false, true)
+    tab = if is_ann { group.ann.open_tab("/") } else { group.lead.open_tab("/") }
+
+    // These are the months to carry alone in all, in versions with gaps, and in those that Ann has
+    // pledged.
+    for (id, edition, all, with_gaps, anns) in [
+      ("", "All editions", 31, 15, 16),
+      (group.basalt[..], "Basalt", 25, 9, 16),
+      (group.chert[..], "Chert", 15, 15, 0),
+      ("removed", "All editions", 31, 15, 16),
+    ] {
+      for (show, showing, figure) in [
+        ("everything", "Any coverage", all),
+        ("gaps", "With gaps", with_gaps),
+        ("mine", "Pledged by you", if is_ann { anns } else { 0 }),
+      ] {
+        tab.visit("/?edition={id}&show={show}")
+        expect chosen(tab, "Edition") == [edition] and chosen(tab, "Show") == [showing]
+        expect tab.texts(css(".figure"))[0] == "{figure}"
+        expect tab.is_visible(no_such_edition) == (id == "removed")
+      }
+    }
+  })
+}
+
 // What a filter shows, which is nothing if it's blank.
 fn chosen(tab: BrowserTab, filter: Str) -> List<Text> {
   tab.texts(css("select[aria-label='{filter}'] option:checked"))
