@@ -33,6 +33,7 @@ There are none.
 ## Other rules that a user would notice
 - Months are those of UTC, from January 1990 to December 2099. The present month hasn't passed.
 - Totals and lists of gaps count from the present month on. The timeline begins with this year's January, and charts only versions with months left to carry. A version's own page shows its past months too.
+- A link to the timeline of an edition that has been removed shows all editions, and says why. One with "Pledged by you" shows the reader's own pledges, even if they aren't a maintainer.
 - An edition's own figures stop at its last month, even for a version that a later edition needs for longer.
 - An edition can't be given a last month that has passed, though one that has ended can be extended. The months since it ended are then promised too, and the preview doesn't count their gaps.
 - A promise isn't changed if the gaps that it would open or close, or the spare months that it would call on, differ from those that the lead was shown.

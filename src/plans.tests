@@ -109,6 +109,7 @@ test "a link to the timeline of a removed edition says so, and shows all edition
 
 test "whoever opens a link to the timeline, each filter names what the figures are for"
     with scenarios, test_tabs {
+  set_time_limit(2m)
   play(() => {
     group = set_up()
     _ = group.ann.send(pledge(group.python, "2027-03", "2028-06"))

@@ -24,7 +24,8 @@ view TimelineScreen(
 ) at "/" in Shell {
   live me = await Server.account.me()
   live current = await Server.plans.current()
-  live scope = @current.edition(@edition).map(chosen => @current.for_edition(chosen)) else @current
+  live chosen = @current.edition(@edition)
+  live scope = @chosen.map(it => @current.for_edition(it)) else @current
   live shown = @scope.versions.filter(
     version => text_search.contains(version.title(), @search)
       and is_shown(version, @show, @me.id, @current.this_month)
@@ -37,6 +38,11 @@ view TimelineScreen(
       <p>"The months between upstream's last fix and the end of our promise."</p>
     </hgroup>
   </header>
+  if @chosen is none and not @edition.is_empty() {
+    <p class="alert warning" role="status">
+      "That edition no longer exists, so this is the timeline for all editions."
+    </p>
+  }
   if @current.editions.is_empty() or @current.versions.is_empty() {
     <FirstSteps/>
   } else {
@@ -48,12 +54,12 @@ view TimelineScreen(
         placeholder="Find a package"
         value={edit @search}
       />
-      <select aria-label="Edition" value={edit @edition}>
+      <select aria-label="Edition" value={@chosen?.id else ""} on.change={@edition = value}>
         <option value="">"All editions"</option>
         for choice in @current.editions { <option value={choice.id}>{choice.name}</option> }
       </select>
       <select aria-label="Show" value={edit @show}>
-        for choice in Showing.all if choice != :mine or @me.allowed.has(:pledge) {
+        for choice in Showing.all if choice != :mine or choice == @show or @me.allowed.has(:pledge) {
           <option value={choice}>{choice.label}</option>
         }
       </select>
