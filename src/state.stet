@@ -287,11 +287,11 @@ fn is_past_of(whole: Span, kept: Span?, this_month: Month) -> Bool {
 
 // Whether their absences are as they were, apart from the months of a lapse that has just ended.
 fn records_absence(before: State, after: State, id: Str, this_month: Month) -> Bool {
-  // Nobody can pledge a month that has passed, so it doesn't matter what came before a first
-  // pledge.
-  if after.pledges.count_by(it => it.maintainer, id) == 0 { return true }
-
   (was, now) = (before.absences_of(id), after.absences_of(id))
+
+  // Nobody can pledge a month that has passed, so a lapse before their first pledge isn't kept.
+  if after.pledges.count_by(it => it.maintainer, id) == 0 { return now == was }
+
   since = before.departures.get(id) else return now == was
   if after.departures.has(id) or since >= this_month { return now == was }
 

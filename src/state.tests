@@ -342,6 +342,12 @@ test "exactly the months that passed during a lapse stay on record" {
   expect may_save(each(none, some(month("2027-03"))), true, absences) == (absences == [earlier])
 }
 
+test "nobody is given an absence before they've pledged" {
+  away = Absences { spans: [span("2027-01", "2027-06")] }
+  expect broken_rule("ann", :lead, "2027-03-01", db => db.absences.put(id_of("bo"), away))
+    == "exactly the months that passed during a lapse stay on record"
+}
+
 test "the history is never edited" (role: Role) {
   expect not is_allowed("ann", role, db => db.history.remove("first"))
 }
