@@ -128,8 +128,6 @@ pub proof fn no_promised_month_goes_unnoticed(version: Version, start: Month, mo
         or (any gap in gaps(version, start) { gap.first <= month <= gap.last })
     }
   }
-
-  prove cover(gaps(version, start), month) == (month >= start and is_gap(version, month))
 }
 
 // ## Totals

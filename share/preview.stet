@@ -152,10 +152,7 @@ pub fn Preview.months_closed(self) -> Int { @effects.sum(it => spans.total_lengt
 
 pub fn effect_on(version: Version, edition_id: Str, until: Month, start: Month) -> Effect {
   claim result.is_exact(version, edition_id, until, start)
-  claim result.is_empty() == not is_affected(version, edition_id, until, start) by {
-    prove every span in result.opened { cover(result.opened, span.first) }
-    prove every span in result.closed { cover(result.closed, span.first) }
-  }
+  claim result.is_empty() == not is_affected(version, edition_id, until, start)
 
   changed = with_promise(version, edition_id, until)
   Effect {
@@ -196,14 +193,7 @@ fn gaps_only_in(version: Version, other: Version, start: Month) -> List<Span> {
 fn call_ups(versions: [Version], edition_id: Str, until: Month, start: Month) -> List<CallUp> {
   claim are_all_call_ups(result, versions, edition_id, until, start)
 
-  var found = List<CallUp>()
-  for at, version in versions {
-    invariant are_all_call_ups(found, versions[..at], edition_id, until, start)
-
-    found.extend(call_ups_in(version, edition_id, until, start))
-  }
-
-  found
+  versions.flat_map(version => call_ups_in(version, edition_id, until, start))
 }
 
 fn call_ups_in(version: Version, edition_id: Str, until: Month, start: Month) -> List<CallUp> {

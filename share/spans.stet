@@ -60,10 +60,6 @@ pub fn first_month(spans: [Span]) -> Month? {
     }
   }
 
-  prove if are_in_order_and_apart(spans) {
-    every i in 0..spans.size { spans[0].first <= spans[i].first }
-  }
-
   spans.first()?.first
 }
 
@@ -143,8 +139,7 @@ pub fn Span.without(self, others: [Span]) -> List<Span> {
 
   var left = List<Span>()
   for number in Int(@first)..=Int(@last) {
-    invariant every span in left { Int(span.last) < number }
-    invariant are_in_order_and_apart(left)
+    // So far, it has just the earlier months that none of the others has.
     invariant every done: Month {
       cover(left, done) == (@first <= done and Int(done) < number and not cover(others, done))
     }

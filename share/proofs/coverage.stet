@@ -4,12 +4,7 @@ part of coverage
 pub proof fn alone_months_are_counted(version: Version, start: Month) {
   claim (alone_since(version, start)?.length() else 0) == months_alone(version, start)
 
-  if alone_since(version, start) is some(span) {
-    spans.length_counts_months(span)
-    prove every month: Month {
-      span.has(month) == (month >= start and is_alone(version, month))
-    }
-  }
+  if alone_since(version, start) is some(span) { spans.length_counts_months(span) }
 }
 
 proof fn each_is_carried_once(versions: [Version], month: Month) {

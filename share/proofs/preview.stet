@@ -62,6 +62,7 @@ proof fn goes_one_way(
     effect.closed.is_empty()
   }
 
+  // A list that isn't empty covers some month, which the change would have to open or close.
   prove if effect.opened.first() is some(span) { cover(effect.opened, span.first) }
   prove if effect.closed.first() is some(span) { cover(effect.closed, span.first) }
 }

@@ -37,6 +37,5 @@ pub proof fn only_one_has(spans: [Span], month: Month) {
   if spans.last() is some(latest) {
     earlier = spans[..spans.size - 1]
     only_one_has(earlier, month)
-    prove every span in earlier { span.last < latest.first }
   }
 }

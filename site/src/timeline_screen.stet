@@ -59,7 +59,8 @@ view TimelineScreen(
         for choice in @current.editions { <option value={choice.id}>{choice.name}</option> }
       </select>
       <select aria-label="Show" value={edit @show}>
-        for choice in Showing.all if choice != :mine or choice == @show or @me.allowed.has(:pledge) {
+        for choice in Showing.all
+            if choice != :mine or choice == @show or @me.allowed.has(:pledge) {
           <option value={choice}>{choice.label}</option>
         }
       </select>
