@@ -1,7 +1,8 @@
 # Notes
 
 ## Open questions
-There are none.
+- **Should anyone be warned when something other than an extension calls on spare months?** Nobody is. Giving a version an earlier upstream date, or putting it in an edition that runs for longer, makes them count again with no preview. Only the pledge's remark says that this may happen.
+- **Should a spare month that has passed show as covered, if it's promised afterward?** It does. When an edition that has ended is extended, the months since then show as Ann's if her pledge has them and she was working, though they were spare at the time. The alternative is to save which months were needed as each one passed.
 
 ## Rules that must always hold
 | Who | May see | May do |
@@ -14,7 +15,7 @@ There are none.
 - We carry a version alone from the month after upstream stops through the last month promised for any edition that has it. An edition has no first month, so that may be before it came out.
 - A version counts once a month, however many editions share it, and however many people pledge it.
 - A package version is listed only once.
-- A gap is a month that we carry alone and that nobody has pledged.
+- A gap is a month that we carry alone and that no pledge covers.
 - Only a maintainer can make a pledge, and only in their own name. A lead can't, so someone who does both jobs needs an account for each.
 - Nobody else can change or withdraw my pledge, not even by removing an edition, or by removing or renaming its version.
 - Nobody, not even a lead, can rename a version that has a pledge. To mend a typo, the right name is listed and pledged afresh.
