@@ -1,24 +1,23 @@
 # Notes
 
 ## Open questions
-- **Should anyone be warned when something other than an extension calls on spare months?** Nobody is. Giving a version an earlier upstream date, or putting it in an edition that runs for longer, makes them count again with no preview. Only the pledge's remark says that this may happen.
-- **Should a spare month that has passed show as covered, if it's promised afterward?** It does. When an edition that has ended is extended, the months since then show as Ann's if her pledge has them and she was working, though they were spare at the time. The alternative is to save which months were needed as each one passed.
+There are none.
 
 ## Rules that must always hold
 | Who | May see | May do |
 |-|-|-|
 | A stranger | Nothing | Nothing. People join by a lead's invitation |
-| An observer | The whole plan, its history, and previews | Change nothing in the plan |
-| A maintainer | The same | List, edit and remove package versions. Make and withdraw their own pledges |
-| A release lead | The same, and people's email addresses | List, edit and remove package versions. Add, rename, extend, shorten and remove editions. Invite people, give roles and disable accounts |
+| An observer | The whole plan, its history, previews, proposals and offers | Change nothing in the plan |
+| A maintainer | The same | List, edit and remove package versions. Make and withdraw their own pledges and offers |
+| A release lead | The same, and people's email addresses | List, edit and remove package versions. Add, rename, extend, shorten and remove editions. Make, move and drop proposals. Invite people, give roles and disable accounts |
 
 - We carry a version alone from the month after upstream stops through the last month promised for any edition that has it. An edition has no first month, so that may be before it came out.
 - A version counts once a month, however many editions share it, and however many people pledge it.
 - A package version is listed only once.
 - A gap is a month that we carry alone and that no pledge covers.
-- Only a maintainer can make a pledge, and only in their own name. A lead can't, so someone who does both jobs needs an account for each.
+- Only a maintainer can make a pledge or an offer, and only in their own name. A lead can't, so someone who does both jobs needs an account for each. An offer is a pledge given in advance, and taking it up is the only way in which a lead's act starts a pledge.
 - Nobody else can change or withdraw my pledge, not even by removing an edition, or by removing or renaming its version.
-- Nobody, not even a lead, can rename a version that has a pledge. To mend a typo, the right name is listed and pledged afresh.
+- Nobody, not even a lead, can rename a version that has a pledge or an offer. To mend a typo, the right name is listed and pledged afresh.
 - My pledge never gets longer, and never moves to another version. Extending an edition doesn't touch it.
 - I can pledge only months that we carry alone, and that haven't passed.
 - I can't pledge a month of a version twice, though someone else may pledge it too.
@@ -28,6 +27,15 @@
 - Only a release lead can change an edition, and a preview changes nothing.
 - A preview has every gap that the change would open or close from the present month on, and no others.
 - Before extending, the lead is shown every spare month that the extension would call on, and no others. Those are the months of a pledge that hasn't lapsed, from the present one on, that we don't carry alone now and would afterward.
+- An edition has one proposal at most. It's made or moved only to a month that's later than the promise and hasn't passed, and moving it changes no offer.
+- A proposal adds the months, from the present one on, that we don't carry alone now and would afterward. Each counts once, as already pledged, or else as offered, or else as open.
+- I can offer only months that the proposal adds, and that I haven't pledged, or offered for the same proposal. Someone else may have.
+- Only I can withdraw my offer, and its version can't be removed. It counts only while I'm a working maintainer.
+- My offer holds me to nothing until its own edition is extended, and then only to months that I offered.
+- Until then, proposals and offers change no pledge, gap or figure of the plan.
+- Any extension ends its edition's proposal, and takes up the offers that count. It takes the months that haven't passed, that come after upstream stops and within the new promise, and that their maker hasn't pledged, if the version is still in that edition. Each unbroken stretch of an offer is a new pledge, with the offer's note. The rest binds nobody.
+- After an extension, the gaps and new pledges are exactly those that its preview showed.
+- Dropping a proposal, or shortening or removing its edition, ends it and all its offers for good.
 - Nobody can take a name that someone else has, even someone who's only invited or is disabled. A refusal changes and mails nothing.
 - The history is never edited.
 
@@ -36,13 +44,20 @@
 - Totals and lists of gaps count from the present month on. The timeline begins with this year's January, and charts only versions with months left to carry. A version's own page shows its past months too.
 - A link to the timeline of an edition that has been removed shows all editions, and says why. One with "Pledged by you" shows the reader's own pledges, even if they aren't a maintainer.
 - An edition's own figures stop at its last month, even for a version that a later edition needs for longer.
-- An edition can't be given a last month that has passed, though one that has ended can be extended. The months since it ended are then promised too, and the preview doesn't count their gaps.
-- A promise isn't changed if the gaps that it would open or close, or the spare months that it would call on, differ from those that the lead was shown.
+- An edition can't be given a last month that has passed, though one that has ended can be extended. The months since it ended are then promised too, and the preview doesn't count their gaps. They show as covered by a pledge that has them, if its maker was working, though they were spare at the time.
+- A promise isn't changed if the gaps that it would open or close, the spare months that it would call on, or the offered months that it would take up, differ from those that the lead was shown.
 - Names that differ only in capitals, spacing or invisible characters are the same name, for people, editions and package versions. A version's name is its package and its number together, so "Java", "8 LTS" is the same as "Java 8", "LTS".
 - A list of pledges gives each one's months as they were pledged. The calendar and the charts show which of them it covered.
 - A pledge that's over can't be withdrawn.
 - If upstream carries on for longer, or an edition is shortened or removed, pledges stay as they were made. A pledge's remark says how many of its months are spare, and that they're still pledged and will count if they're needed again.
-- The question before extending says how many pledges it calls on, if there are any.
+- Only an extension warns that it calls on spare months. An earlier upstream date, or putting a version in an edition that runs for longer, makes them count again with no preview.
+- The question before extending says how many pledges it calls on and how many offers it takes up, if there are any.
+- An extension closes a gap if it takes up an offer of a month that another edition has since made one. The preview says so.
+- The question before dropping a proposal, or shortening or removing its edition, counts all its offers, even those that don't count. If that number changes before the lead answers, they're refused and have to look again.
+- A proposal whose month has passed adds nothing, and stays until it's moved or ended.
+- One stretch can be offered for several versions, which makes an offer for each. If any is refused, none is made, and the refusal names the version.
+- An offer is withdrawn whole, even if some of its months have passed. As with a pledge, its maker has to be a maintainer to do that.
+- The history records proposals, offers, and each offer that's taken up. Nothing about them is mailed.
 - A version that has any pledge on record can't be removed, but it can be taken out of every edition.
 - Removing an edition keeps its package versions.
 - A pasted list is added whole or not at all. It never changes the upstream date of a version that's already listed.
