@@ -76,8 +76,20 @@ pub fn Version.details(self) -> VersionDetails {
   }
 }
 
+// A later last month that a lead has in mind for an edition. It promises nothing.
+pub data Proposal { key edition_id: Text, until: Month }
+
 // The editions are in the order that they end, and the versions in the order of their titles.
-pub data Plan { this_month: Month, editions: List<Edition>, versions: List<Version> }
+pub data Plan {
+  this_month: Month,
+  editions: List<Edition>,
+  versions: List<Version>,
+  proposals: List<Proposal> = [],
+}
+
+pub fn Plan.proposal_for(self, edition_id: Str) -> Proposal? {
+  @proposals.first_where(proposal => proposal.edition_id == edition_id)
+}
 
 pub fn Plan.edition(self, id: Str) -> Edition? {
   @editions.first_where(edition => edition.id == id)

@@ -6,15 +6,17 @@ import server/store
 import ../share/months { Month }
 import ../share/spans { Span }
 import ./roles { Role }
-import ./state { Edition, Event, Pledge, State, Version }
+import ./state { Edition, Event, Pledge, Proposal, State, Version }
 
-pub type Action = change_editions | list_versions | pledge | manage_people
+pub type Action = change_editions | propose | list_versions | pledge | manage_people
 
 // Returns why someone with this role may not do that, or none if they may. The page is sent the
 // same answers, so it offers only what the server would allow.
 table refusal(role: Role, action: Action) -> Str? {
   :lead                | :change_editions => none
   _                    | :change_editions => "Only a release lead can change an edition."
+  :lead                | :propose         => none
+  _                    | :propose         => "Only a release lead can make, move or drop a proposal."
   :maintainer or :lead | :list_versions   => none
   _                    | :list_versions   => "An observer can't change the package versions."
   :maintainer          | :pledge          => none
@@ -51,6 +53,14 @@ pub fn own_pledge(db: State, user: User, id: Str) -> Pledge {
   pledge = db.pledges.get(id) else fail calls.not_found("That pledge has been withdrawn.")
   if pledge.maintainer_id != user.id { fail calls.forbidden("That isn't your pledge.") }
   pledge
+}
+
+pub fn proposals(db: State, _reader: User) -> List<(Text, Proposal)> {
+  db.proposals.all().to_list()
+}
+
+pub fn proposal(db: State, _reader: User, edition_id: Str) -> Proposal {
+  db.proposals.get(edition_id) else fail calls.not_found("That proposal has ended.")
 }
 
 pub fn departure(db: State, _reader: User, user_id: Str) -> Month? { db.departures.get(user_id) }

@@ -7,6 +7,7 @@ import ./account { joined, signed_in }
 import ./main { play }
 import ./people { invited }
 import ./pledges { pledge }
+import ./proposals { dropping, propose }
 import ./versions { details_of, set_up }
 import ./editions
 import ./pasted_lists
@@ -73,11 +74,12 @@ fn set_up_users(name: Str) -> Customer {
   Customer {
     people: [user],
     staff: [copy lead],  // They may see every user's data.
-    staff_only: ["/_calls/people/*", "/_calls/editions/*"],
+    staff_only: ["/_calls/people/*", "/_calls/editions/*", "/_calls/proposals/*"],
     refused: [
       (signed_out, "/_calls/account/me"),
       (copy observer, "/_calls/editions/*"),
       (copy observer, "/_calls/pledges/*"),
+      (copy observer, "/_calls/proposals/*"),
       (observer, "/_calls/versions/*"),
     ],
     leavers: [(leaver, lead.new_call(Server.people.set_disabled(leaver_id, true)))],
@@ -96,4 +98,8 @@ fn use_the_plan(name: Str, lead: TestClient, maintainer: TestClient) {
   withdrawn = maintainer.send(pledge(version_id, "2028-01", "2028-06"))
   maintainer.send(Server.pledges.withdraw(withdrawn))
   _ = maintainer.send(pledge(version_id, "2029-01", "2029-06"))
+
+  lead.send(propose(edition_id, "2030-06"))
+  lead.send(dropping(lead, edition_id))
+  lead.send(propose(edition_id, "2030-06"))
 }

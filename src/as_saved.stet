@@ -2,7 +2,7 @@
 // plans.stet say that it is, and those in share/ go on from there.
 import ../share/coverage
 import ../share/months { Month }
-import ../share/plan { Edition, Plan, Pledge, Version }
+import ../share/plan { Edition, Plan, Pledge, Proposal, Version }
 import ./state { State }
 
 // Each list has all the rows that it should, once each, and no others.
@@ -10,6 +10,7 @@ pub spec fn is_plan(db: State, now: Moment, shown: Plan) -> Bool {
   shown.this_month == months.at(now)
     and are_all_editions(db, shown.editions)
     and are_all_versions(db, shown.versions)
+    and are_all_proposals(db, shown.proposals)
 }
 
 pub spec fn are_all_editions(db: State, shown: [Edition]) -> Bool {
@@ -24,6 +25,14 @@ pub spec fn is_edition(db: State, shown: Edition) -> Bool {
   db.editions.row(shown.id) is some(saved)
     and shown.name == saved.name
     and shown.promised_until == saved.promised_until
+}
+
+pub spec fn are_all_proposals(db: State, shown: [Proposal]) -> Bool {
+  shown.all_distinct(it => it.edition_id)
+    and (every proposal in shown { db.proposals.row(proposal.edition_id)?.until == proposal.until })
+    and every id: Text {
+      db.proposals.row(id) is none or any it in shown { it.edition_id == id }
+    }
 }
 
 pub spec fn are_all_versions(db: State, shown: [Version]) -> Bool {

@@ -8,6 +8,7 @@ import ./access
 import ./as_saved
 import ./history
 import ./plans
+import ./proposals
 import ./state { Edition, State }
 
 export mutation add(
@@ -61,7 +62,7 @@ export mutation change_promise(user: User, edit db: State, edit tx: Tx, seen: Se
     db.editions.row(shown.edition.id)
         == Edition { name: shown.edition.name, promised_until: shown.until }
       and db.editions.differs_only_at((old db).editions, shown.edition.id)
-      and identical(db, State { ..old db, editions: db.editions, history: db.history })
+      and identical(db, State { ..old db, editions: db.editions, proposals: db.proposals, history: db.history })
   }
 
   access.permit(user, :change_editions)
@@ -76,7 +77,8 @@ export mutation change_promise(user: User, edit db: State, edit tx: Tx, seen: Se
   db.editions.put(edition.id, Edition { name: edition.name, promised_until: until })
   verb = if until < edition.promised_until { "shortened" } else { "extended" }
   deed = "{verb} {edition.name} from {edition.promised_until.label()} to {until.label()}"
-  history.record(edit db, edit tx, deed)
+  history.record(edit db, edit tx, deed + proposals.describe_end(db, edition.id))
+  proposals.end(edit db, edition.id)
 }
 
 // Its versions stay listed, and so do their pledges.
@@ -92,7 +94,8 @@ export mutation remove(user: User, edit db: State, edit tx: Tx, seen: Seen<plan.
   }
 
   db.editions.remove(edition.id)
-  history.record(edit db, edit tx, "removed {edition.name}")
+  history.record(edit db, edit tx, "removed {edition.name}{proposals.describe_end(db, edition.id)}")
+  proposals.end(edit db, edition.id)
 }
 
 fn check_name_is_free(db: State, id: Str, name: Str) {

@@ -2,7 +2,7 @@
 import extra/text_order
 import server/backend { Now, User }
 import ../share/months { Month }
-import ../share/plan { Edition, Plan, Pledge, Version }
+import ../share/plan { Edition, Plan, Pledge, Proposal, Version }
 import ./access
 import ./account
 import ./as_saved
@@ -55,7 +55,7 @@ pub fn read(db: State, user: User, now: Moment) -> Plan {
 
   // A proof knows that this sort loses nothing, which it doesn't of `text_order.sort_by`.
   versions.sort_by(it => text_order.sort_key(it.title()))
-  Plan { this_month: months.at(now), editions: all_editions, versions }
+  Plan { this_month: months.at(now), editions: all_editions, versions, proposals: proposals(db, user) }
 }
 
 pub fn read_version(db: State, user: User, id: Str) -> Version {
@@ -76,6 +76,12 @@ fn editions(db: State, user: User) -> List<Edition> {
   access.editions(db, user)
     .map(((id, saved)) => Edition { id, name: saved.name, promised_until: saved.promised_until })
     .sorted_by(edition => (Int(edition.promised_until), edition.name[..]))
+}
+
+fn proposals(db: State, user: User) -> List<Proposal> {
+  claim as_saved.are_all_proposals(db, result)
+
+  access.proposals(db, user).map(((edition_id, saved)) => Proposal { edition_id, until: saved.until })
 }
 
 fn shown(db: State, user: User, id: Str, saved: state.Version, all_editions: [Edition]) -> Version {

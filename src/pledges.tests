@@ -373,7 +373,7 @@ test "the search for a pledge finds its first and last months as they're shown"
 // ## Absences
 
 // Moves to the middle of that month. Sessions end meanwhile, so this signs the lead in again.
-fn lead_in(year_and_month: Str) -> TestClient {
+pub fn lead_in(year_and_month: Str) -> TestClient {
   middle = time.parse("{year_and_month}-15T12:00:00Z") else never
   move_clock(middle - (Moment.checked_from_ms(checkpoint().at) else never))
   signed_in("lead")

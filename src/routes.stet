@@ -9,6 +9,7 @@ import ./pasted_lists
 import ./people
 import ./plans
 import ./pledges
+import ./proposals
 import ./reset
 import ./state { database }
 import ./versions
@@ -29,6 +30,7 @@ pub fn add(edit router: backend.Router) {
   people.add_routes(edit router)
   plans.add_routes(edit router)
   pledges.add_routes(edit router)
+  proposals.add_routes(edit router)
   reset.add_routes(edit router)
   versions.add_routes(edit router)
   backend.add_sign_out(edit router, database)

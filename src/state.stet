@@ -66,6 +66,8 @@ pub PledgeIndexes is store.Indexes<Text, Pledge> {
   }
 }
 
+pub data Proposal { until: Month }
+
 pub data Event { at: Moment, author_id: Text, deed: Text }
 
 // The months that passed during each earlier lapse of someone's pledges.
@@ -82,7 +84,8 @@ pub type State {
 
   // By user id, the month since which an account hasn't been a working maintainer's.
   pub departures: store.Table<Text, Month> = store.Table(),
-  pub absences: store.Table<Text, Absences> = store.Table(),  // by user id
+  pub absences: store.Table<Text, Absences> = store.Table(),   // by user id
+  pub proposals: store.Table<Text, Proposal> = store.Table(),  // by edition id
 }
 
 pub State is store.Tables
@@ -109,7 +112,7 @@ pub State is saved_state.Stored {
   // This runs after every change, whichever mutation, job or sign-up made it. If a rule is broken,
   // nothing is saved. state.tests breaks each one on purpose.
   fn rules(before: State, after: State, edit tx: saved_state.Tx) {
-    State { names, editions, versions, pledges, history, departures, absences } = after
+    State { names, editions, versions, pledges, history, departures, absences, proposals } = after
     is_lead = tx.role == Role.lead.rank()
     is_maintainer = tx.role == Role.maintainer.rank()
 
@@ -227,6 +230,32 @@ pub State is saved_state.Stored {
 
     kept_apart = tx.keeps_rule("nobody pledges a month of a version twice", none_repeats)
     proved require kept_apart
+
+    proposals_are_same = proposals.all_changes(before.proposals, (_, _, _) => false)
+    kept_proposals = tx.keeps_rule(
+      "only a release lead can make, move or end a proposal",
+      is_lead or proposals_are_same,
+    )
+    proved require kept_proposals
+
+    are_extensions = proposals.all_changes(before.proposals, (id, _, new_proposal) => {
+      until = new_proposal?.until else return true
+      until >= months.at(tx.now) and editions.get(id) is some(it) and until > it.promised_until
+    })
+
+    kept_later = tx.keeps_rule(
+      "a proposal is for a month that's later than the promise, and hasn't passed",
+      are_extensions,
+    )
+    proved require kept_later
+
+    are_ended = editions.all_changes(before.editions, (id, old_edition, new_edition) => {
+      was = old_edition else return true
+      new_edition?.promised_until == was.promised_until or not proposals.has(id)
+    })
+
+    kept_ended = tx.keeps_rule("changing or removing a promise ends its proposal", are_ended)
+    proved require kept_ended
 
     history_is_fixed = history.all_old_rows(before.history, _ => false)
     kept_history = tx.keeps_rule("the history is never edited", history_is_fixed)

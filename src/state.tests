@@ -5,6 +5,7 @@ import ../share/months { month }
 import ../share/spans { span }
 
 fn basalt(until: Str) -> Edition { Edition { name: "Basalt", promised_until: month(until) } }
+fn chert(until: Str) -> Edition { Edition { name: "Chert", promised_until: month(until) } }
 
 fn openssl(edition_ids: List<Text>) -> Version {
   Version {
@@ -44,6 +45,8 @@ fn pledge_by(name: Str, first: Str, last: Str) -> Pledge {
 fn sample_state() -> State {
   var sample = State {}
   sample.editions.insert("basalt", basalt("2029-06"))
+  sample.editions.insert("chert", chert("2029-06"))
+  sample.proposals.insert("chert", proposal("2030-06"))
   sample.versions.insert("openssl", openssl(["basalt"]))
   sample.versions.insert("zlib", Version { ..openssl([]), package: "zlib" })
   sample.pledges.insert("anns", pledge_by("ann", "2028-01", "2028-06"))
@@ -159,7 +162,7 @@ test "nobody takes a name that someone else has" (
 }
 
 test "a version's editions exist" {
-  expect not is_allowed("ann", :lead, db => db.versions.put("openssl", openssl(["chert"])))
+  expect not is_allowed("ann", :lead, db => db.versions.put("openssl", openssl(["flint"])))
   expect not is_allowed("ann", :lead, db => db.editions.remove("basalt"))
 }
 
@@ -346,6 +349,39 @@ test "nobody is given an absence before they've pledged" {
   away = Absences { spans: [span("2027-01", "2027-06")] }
   expect broken_rule("ann", :lead, "2027-03-01", db => db.absences.put(id_of("bo"), away))
     == "exactly the months that passed during a lapse stay on record"
+}
+
+// ## Proposals
+
+fn proposal(until: Str) -> Proposal { Proposal { until: month(until) } }
+
+test "only a release lead can make, move or end a proposal" (role: Role) {
+  is_lead = role is :lead
+  expect is_allowed("ann", role, db => db.proposals.put("chert", proposal("2031-06"))) == is_lead
+  expect is_allowed("ann", role, db => db.proposals.put("basalt", proposal("2031-06"))) == is_lead
+}
+
+test "a proposal is for a month that's later than the promise, and hasn't passed" {
+  (today, id, until, may) = each(
+    ("2027-03-01", "basalt", "2029-06", false),
+    ("2027-03-01", "basalt", "2029-07", true),
+    ("2029-07-31", "basalt", "2029-07", true),
+    ("2029-08-01", "basalt", "2029-07", false),
+    ("2027-03-01", "removed", "2029-07", false),
+  )
+  expect is_allowed("ann", :lead, today: today, db => db.proposals.put(id, proposal(until))) == may
+}
+
+test "changing or removing a promise ends its proposal" {
+  (changed, is_ended) =
+    (each(none, some(chert("2029-05")), some(chert("2029-07"))), each(false, true))
+  expect is_allowed("ann", :lead, db => {
+    if changed is some(it) { db.editions.put("chert", it) } else { db.editions.remove("chert") }
+    if is_ended { db.proposals.remove("chert") }
+  }) == is_ended
+
+  renamed = Edition { ..chert("2029-06"), name: "Flint" }
+  expect is_allowed("ann", :lead, db => db.editions.put("chert", renamed))
 }
 
 test "the history is never edited" (role: Role) {

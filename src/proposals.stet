@@ -1,0 +1,66 @@
+// Proposing an extension, so that cover can be lined up before it's promised.
+import calls { Edit, Seen }
+import server/backend { Tx, User }
+import ../share/months { Month }
+import ../share/plan
+import ./access
+import ./history
+import ./state { Edition, Proposal, State }
+
+export mutation make(user: User, edit db: State, edit tx: Tx, edition_id: Text, until: Month) {
+  access.permit(user, :propose)
+  edition = access.edition(db, user, edition_id)
+  if db.proposals.has(edition_id) { fail calls.invalid("{edition.name} already has a proposal.") }
+  check_extends(edition, until, tx.now)
+  db.proposals.insert(edition_id, Proposal { until })
+  history.record(edit db, edit tx, "proposed extending {edition.name} to {until.label()}")
+}
+
+export mutation move(
+  user: User,
+  edit db: State,
+  edit tx: Tx,
+  edition_id: Text,
+  change: Edit<Month>,
+) -> Month {
+  access.permit(user, :propose)
+  (edition, was) = (access.edition(db, user, edition_id), access.proposal(db, user, edition_id))
+  until = change.over(was.until)
+  if until == was.until { return until }
+
+  check_extends(edition, until, tx.now)
+  db.proposals.put(edition_id, Proposal { until })
+  deed = "moved the proposal for {edition.name} from {was.until.label()} to {until.label()}"
+  history.record(edit db, edit tx, deed)
+  until
+}
+
+export mutation drop(user: User, edit db: State, edit tx: Tx, seen: Seen<plan.Proposal>) {
+  access.permit(user, :propose)
+  edition_id = seen.value.edition_id
+  (edition, saved) = (access.edition(db, user, edition_id), access.proposal(db, user, edition_id))
+  seen.check_unchanged(plan.Proposal { edition_id, until: saved.until })
+  end(edit db, edition_id)
+  history.record(
+    edit db,
+    edit tx,
+    "dropped the proposal to extend {edition.name} to {saved.until.label()}",
+  )
+}
+
+// Ends the edition's proposal, if it has one.
+pub fn end(edit db: State, edition_id: Str) { db.proposals.remove(edition_id) }
+
+// What the history adds to a deed that's about to end the edition's proposal.
+pub fn describe_end(db: State, edition_id: Str) -> Text {
+  if db.proposals.has(edition_id) { ", which ended its proposal" } else { "" }
+}
+
+fn check_extends(edition: Edition, until: Month, now: Moment) {
+  if until < months.at(now) { fail calls.invalid("{until.label()} has already passed.") }
+  if until <= edition.promised_until {
+    fail calls.invalid(
+      "{edition.name} is already promised through {edition.promised_until.label()}. Propose a later month."
+    )
+  }
+}

@@ -1,0 +1,132 @@
+import calls { ExportCall }
+import tasks
+import server/scenarios { TestClient, kill, start }
+import ../share/months { month }
+import ./editions { new_promise }
+import ./main { play }
+import ./people { invited }
+import ./plans
+import ./pledges { lead_in }
+import ./versions { set_up }
+
+pub fn propose(edition_id: Str, until: Str) -> ExportCall<()> {
+  Server.proposals.make(edition_id, month(until))
+}
+
+pub fn moving(edition_id: Str, from: Str, to: Str) -> ExportCall<Month> {
+  Server.proposals.move(edition_id, Edit.of(month(from), month(to)))
+}
+
+// The call that a lead's page would make, from the plan as it is now.
+pub fn dropping(lead: TestClient, edition_id: Str) -> ExportCall<()> {
+  seen = lead.send(Server.plans.current()).proposal_for(edition_id) else never
+  Server.proposals.drop(Seen.of(seen))
+}
+
+pub fn proposed(reader: TestClient) -> List<Text> {
+  reader.send(Server.plans.current()).proposals.map(it => it.until.label())
+}
+
+pub fn deeds(reader: TestClient) -> List<Text> {
+  reader.send(Server.history.list(none)).entries.map(it => "{it.author} {it.deed}")
+}
+
+test "a lead makes, moves and drops a proposal, and nothing else in the plan changes"
+    with scenarios {
+  play(() => {
+    group = set_up()
+    before = group.ann.send(Server.plans.current())
+    group.lead.send(propose(group.basalt, "2029-06"))
+    _ = group.lead.send(moving(group.basalt, "2029-06", "2028-07"))
+    _ = group.lead.send(moving(group.basalt, "2028-07", "2028-07"))
+    kill()
+    start([])
+    proposal = plan.Proposal { edition_id: group.basalt, until: month("2028-07") }
+    expect group.ann.send(Server.plans.current()) == plan.Plan { ..before, proposals: [proposal] }
+
+    group.lead.send(dropping(group.lead, group.basalt))
+    expect group.ann.send(Server.plans.current()) == before
+    expect deeds(group.ann)[..3] == [
+      "Release lead dropped the proposal to extend Basalt to Jul 2028",
+      "Release lead moved the proposal for Basalt from Jun 2029 to Jul 2028",
+      "Release lead proposed extending Basalt to Jun 2029",
+    ]
+  })
+}
+
+test "a proposal needs a month that's later than the promise, and hasn't passed" with scenarios {
+  play(() => {
+    group = set_up()
+    group.lead.send(propose(group.basalt, "2029-06"))
+    expect group.lead.send(propose(group.chert, "2028-12")) fails e
+      and e.message == "Chert is already promised through Dec 2028. Propose a later month."
+    expect group.lead.send(moving(group.basalt, "2029-06", "2028-06")) fails e
+      and e.message.starts_with("Basalt is already promised through Jun 2028.")
+
+    lead = lead_in("2029-09")
+    for call in [
+      lead.post_call(propose(group.chert, "2029-08")),
+      lead.post_call(moving(group.basalt, "2029-06", "2029-08")),
+    ] {
+      expect call.status() == 400 and call.body.contains("Aug 2029 has already passed.")
+    }
+
+    expect proposed(lead) == ["Jun 2029"]
+    _ = lead.send(moving(group.basalt, "2029-06", "2029-09"))
+  })
+}
+
+test "an edition has one proposal at most, even if two are made at once" with scenarios {
+  play(() => {
+    group = set_up()
+    making = ["2029-06", "2030-06"].map(until => propose(group.basalt, until))
+    simulate(only: [], () => {
+      replies = tasks.map_index(2, i => group.lead.post_call(making[i]))
+      expect replies.count(reply => reply.status() == 200) == 1
+      expect group.lead.send(propose(group.basalt, "2031-06")) fails e
+        and e.message == "Basalt already has a proposal."
+    })
+  })
+}
+
+test "only a lead can make, move or drop a proposal" with scenarios {
+  play(() => {
+    (group, (observer, _)) = (set_up(), invited("olga", :observer))
+    group.lead.send(propose(group.basalt, "2029-06"))
+    for other in [copy group.ann, observer] {
+      expect other.send(propose(group.chert, "2029-06")) fails e and e.kind is :forbidden
+      expect other.send(moving(group.basalt, "2029-06", "2029-12")) fails e and e.kind is :forbidden
+      expect other.send(dropping(other, group.basalt)) fails e and e.kind is :forbidden
+      expect proposed(other) == ["Jun 2029"]
+    }
+  })
+}
+
+test "a screen that's out of date can't move or drop a proposal" with scenarios {
+  play(() => {
+    group = set_up()
+    group.lead.send(propose(group.basalt, "2029-06"))
+    (late_move, late_drop) =
+      (moving(group.basalt, "2029-06", "2030-06"), dropping(group.lead, group.basalt))
+    _ = group.lead.send(moving(group.basalt, "2029-06", "2029-12"))
+    expect group.lead.send(late_move) fails e and e.code == "changed_elsewhere"
+    expect group.lead.send(late_drop) fails e and e.code == "changed_elsewhere"
+    group.lead.send(dropping(group.lead, group.basalt))
+    expect group.lead.send(late_move) fails e and e.message == "That proposal has ended."
+  })
+}
+
+test "a new promise ends its own edition's proposal, and no other" with scenarios {
+  play(() => {
+    group = set_up()
+    group.lead.send(propose(group.basalt, "2029-06"))
+    group.lead.send(propose(group.chert, "2029-12"))
+    group.lead.send(new_promise(group.lead, group.basalt, "2028-06"))
+    _ = group.lead.send(Server.editions.rename(group.basalt, Edit.of("Basalt", "Agate")))
+    expect proposed(group.lead) == ["Jun 2029", "Dec 2029"]
+
+    group.lead.send(new_promise(group.lead, group.basalt, each("2028-05", "2028-07", "2031-01")))
+    expect proposed(group.lead) == ["Dec 2029"]
+    expect deeds(group.lead)[0].ends_with(", which ended its proposal")
+  })
+}
