@@ -33,6 +33,18 @@ pub data Pledge {
   absences: List<Span> = [],
 }
 
+// A pledge that's given in advance, for the proposal to extend an edition. It `counts` while its
+// maker is a working maintainer.
+pub data Offer {
+  key id: Text,
+  edition_id: Text,
+  maintainer_id: Text,
+  maintainer: Text,
+  span: Span,
+  note: Note = "",
+  counts: Bool = true,
+}
+
 // `upstream_until` is the last month in which upstream still issues fixes.
 pub data Version {
   key id: Text,
@@ -42,6 +54,7 @@ pub data Version {
   note: Note = "",
   editions: List<Edition>,
   pledges: List<Pledge> = [],
+  offers: List<Offer> = [],
 }
 
 pub fn Version.title(self) -> Text { "{@package} {@number}" }

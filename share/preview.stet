@@ -21,7 +21,7 @@ pub data Preview { edition: Edition, until: Month, effects: List<Effect>, call_u
 // ## The rules, as the claims state them
 
 // A month is added just where neither upstream nor a promise that we've already made reaches.
-spec fn adds(version: Version, edition_id: Str, until: Month, month: Month) -> Bool {
+pub spec fn adds(version: Version, edition_id: Str, until: Month, month: Month) -> Bool {
   (any edition in version.editions { edition.id == edition_id })
     and version.upstream_until < month <= until
     and not is_alone(version, month)
@@ -218,7 +218,7 @@ fn call_ups_in(version: Version, edition_id: Str, until: Month, start: Month) ->
 }
 
 // The months that we don't carry it alone now, and would afterward.
-fn months_added(version: Version, edition_id: Str, until: Month, start: Month) -> Span? {
+pub fn months_added(version: Version, edition_id: Str, until: Month, start: Month) -> Span? {
   claim every month: Month {
     (result is some(span) and span.has(month))
       == (month >= start and adds(version, edition_id, until, month))

@@ -6,9 +6,9 @@ import server/store
 import ../share/months { Month }
 import ../share/spans { Span }
 import ./roles { Role }
-import ./state { Edition, Event, Pledge, Proposal, State, Version }
+import ./state { Edition, Event, Offer, Pledge, Proposal, State, Version }
 
-pub type Action = change_editions | propose | list_versions | pledge | manage_people
+pub type Action = change_editions | propose | list_versions | pledge | offer | manage_people
 
 // Returns why someone with this role may not do that, or none if they may. The page is sent the
 // same answers, so it offers only what the server would allow.
@@ -21,6 +21,8 @@ table refusal(role: Role, action: Action) -> Str? {
   _                    | :list_versions   => "An observer can't change the package versions."
   :maintainer          | :pledge          => none
   _                    | :pledge          => "Only a maintainer can make or withdraw a pledge."
+  :maintainer          | :offer           => none
+  _                    | :offer           => "Only a maintainer can make or withdraw an offer."
   :lead                | :manage_people   => none
   _                    | :manage_people   => "Only a release lead can manage people."
 }
@@ -61,6 +63,18 @@ pub fn proposals(db: State, _reader: User) -> List<(Text, Proposal)> {
 
 pub fn proposal(db: State, _reader: User, edition_id: Str) -> Proposal {
   db.proposals.get(edition_id) else fail calls.not_found("That proposal has ended.")
+}
+
+pub fn offers(db: State, _reader: User, version_id: Str) -> List<(Text, Offer)> {
+  db.offers.all_with_key(it => it.version, version_id).to_list()
+}
+
+pub fn own_offer(db: State, user: User, id: Str) -> Offer {
+  permit(user, :offer)
+  offer = db.offers.get(id)
+    else fail calls.not_found("That offer has been withdrawn, or its proposal has ended.")
+  if offer.maintainer_id != user.id { fail calls.forbidden("That isn't your offer.") }
+  offer
 }
 
 pub fn departure(db: State, _reader: User, user_id: Str) -> Month? { db.departures.get(user_id) }

@@ -5,6 +5,7 @@ import server/two_worlds
 import ../share/months { month }
 import ./account { joined, signed_in }
 import ./main { play }
+import ./offers { offer }
 import ./people { invited }
 import ./pledges { pledge }
 import ./proposals { dropping, propose }
@@ -26,6 +27,7 @@ test "each route keeps users apart" with scenarios {
     :shared("/_calls/versions/*"),
     :shared("/_calls/pasted_lists/add"),
     :shared("/_calls/pledges/make"),
+    :shared("/_calls/offers/make"),
   ])
 }
 
@@ -78,6 +80,7 @@ fn set_up_users(name: Str) -> Customer {
     refused: [
       (signed_out, "/_calls/account/me"),
       (copy observer, "/_calls/editions/*"),
+      (copy observer, "/_calls/offers/*"),
       (copy observer, "/_calls/pledges/*"),
       (copy observer, "/_calls/proposals/*"),
       (observer, "/_calls/versions/*"),
@@ -102,4 +105,10 @@ fn use_the_plan(name: Str, lead: TestClient, maintainer: TestClient) {
   lead.send(propose(edition_id, "2030-06"))
   lead.send(dropping(lead, edition_id))
   lead.send(propose(edition_id, "2030-06"))
+  other_id = maintainer.send(Server.versions.add(details_of("{name} 3.0", "2027-09", [edition_id])))
+  for id in maintainer.send(offer(edition_id, [version_id, other_id], "2029-07", "2029-12")) {
+    maintainer.send(Server.offers.withdraw(id))
+  }
+
+  _ = maintainer.send(offer(edition_id, [version_id], "2030-01", "2030-06"))
 }

@@ -2,7 +2,7 @@
 // plans.stet say that it is, and those in share/ go on from there.
 import ../share/coverage
 import ../share/months { Month }
-import ../share/plan { Edition, Plan, Pledge, Proposal, Version }
+import ../share/plan { Edition, Offer, Plan, Pledge, Proposal, Version }
 import ./state { State }
 
 // Each list has all the rows that it should, once each, and no others.
@@ -51,6 +51,7 @@ pub spec fn is_version(db: State, shown: Version) -> Bool {
     and shown.note == saved.note
     and are_editions_with(db, saved.edition_ids, shown.editions)
     and are_pledges_of(db, shown.id, shown.pledges)
+    and are_offers_of(db, shown.id, shown.offers)
 }
 
 spec fn are_editions_with(db: State, ids: [Text], shown: [Edition]) -> Bool {
@@ -79,6 +80,27 @@ spec fn is_pledge_of(db: State, version_id: Str, shown: Pledge) -> Bool {
     and shown.note == saved.note
     and shown.lapses == db.departures.row(saved.maintainer_id)
     and shown.absences == (db.absences.row(saved.maintainer_id)?.spans else [])
+    and if db.names.row(saved.maintainer_id) is some(name) { shown.maintainer == name }
+}
+
+pub spec fn are_offers_of(db: State, version_id: Str, shown: [Offer]) -> Bool {
+  shown.all_distinct(it => it.id)
+    and (every offer in shown { is_offer_of(db, version_id, offer) })
+    and every id: Text {
+      if db.offers.row(id) is some(saved) and saved.version_id == version_id {
+        any it in shown { it.id == id }
+      }
+    }
+}
+
+spec fn is_offer_of(db: State, version_id: Str, shown: Offer) -> Bool {
+  db.offers.row(shown.id) is some(saved)
+    and saved.version_id == version_id
+    and shown.edition_id == saved.edition_id
+    and shown.maintainer_id == saved.maintainer_id
+    and shown.span == saved.span
+    and shown.note == saved.note
+    and shown.counts == (db.departures.row(saved.maintainer_id) is none)
     and if db.names.row(saved.maintainer_id) is some(name) { shown.maintainer == name }
 }
 

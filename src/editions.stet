@@ -62,7 +62,7 @@ export mutation change_promise(user: User, edit db: State, edit tx: Tx, seen: Se
     db.editions.row(shown.edition.id)
         == Edition { name: shown.edition.name, promised_until: shown.until }
       and db.editions.differs_only_at((old db).editions, shown.edition.id)
-      and identical(db, State { ..old db, editions: db.editions, proposals: db.proposals, history: db.history })
+      and identical(db, State { ..old db, editions: db.editions, proposals: db.proposals, offers: db.offers, history: db.history })
   }
 
   access.permit(user, :change_editions)

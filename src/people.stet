@@ -135,17 +135,26 @@ fn update_departure(edit db: State, edit tx: Tx, id: Str) {
   if has_left == (left_in is not none) { return }
   if has_left { db.departures.insert(id, this_month) } else { db.departures.remove(id) }
 
-  if db.pledges.count_by(it => it.maintainer, id) == 0 { return }
-  if left_in is some(first)
+  has_pledges = db.pledges.count_by(it => it.maintainer, id) > 0
+  has_offers = db.offers.count_by(it => it.maintainer, id) > 0
+  if has_pledges
+      and left_in is some(first)
       and spans.between(first, this_month)?.before(this_month) is some(missed) {
     db.absences.put(id, Absences { spans: db.absences_of(id) + [missed] })
   }
 
+  made = match (has_pledges, has_offers) {
+    (true, true) => "pledges and offers"
+    (true, false) => "pledges"
+    (false, true) => "offers"
+    (false, false) => return
+  }
+
   name = account.name_of(db, id)
   deed = if has_left {
-    "ended {name}'s time as a maintainer, so their pledges have lapsed"
+    "ended {name}'s time as a maintainer, so their {made} have lapsed"
   } else {
-    "made {name} a maintainer again, so their pledges count"
+    "made {name} a maintainer again, so their {made} count"
   }
 
   history.record(edit db, edit tx, deed)

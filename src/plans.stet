@@ -2,7 +2,7 @@
 import extra/text_order
 import server/backend { Now, User }
 import ../share/months { Month }
-import ../share/plan { Edition, Plan, Pledge, Proposal, Version }
+import ../share/plan { Edition, Offer, Plan, Pledge, Proposal, Version }
 import ./access
 import ./account
 import ./as_saved
@@ -98,6 +98,7 @@ fn shown(db: State, user: User, id: Str, saved: state.Version, all_editions: [Ed
     note: saved.note,
     editions: all_editions.filter(edition => saved.edition_ids.has(edition.id)),
     pledges: pledges(db, user, id),
+    offers: offers(db, user, id),
   }
 }
 
@@ -115,4 +116,20 @@ fn pledges(db: State, user: User, version_id: Str) -> List<Pledge> {
   })
 
   found.sorted_by(pledge => Int(pledge.span.first))
+}
+
+fn offers(db: State, user: User, version_id: Str) -> List<Offer> {
+  claim as_saved.are_offers_of(db, version_id, result)
+
+  found = access.offers(db, user, version_id).map(((id, saved)) => Offer {
+    id,
+    edition_id: saved.edition_id,
+    maintainer_id: saved.maintainer_id,
+    maintainer: account.name_of(db, saved.maintainer_id),
+    span: saved.span,
+    note: saved.note,
+    counts: access.departure(db, user, saved.maintainer_id) is none,
+  })
+
+  found.sorted_by(offer => Int(offer.span.first))
 }

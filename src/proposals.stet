@@ -40,20 +40,26 @@ export mutation drop(user: User, edit db: State, edit tx: Tx, seen: Seen<plan.Pr
   edition_id = seen.value.edition_id
   (edition, saved) = (access.edition(db, user, edition_id), access.proposal(db, user, edition_id))
   seen.check_unchanged(plan.Proposal { edition_id, until: saved.until })
+  deed = "dropped the proposal to extend {edition.name} to {saved.until.label()}"
+  history.record(edit db, edit tx, "{deed}{describe_offers(db, edition_id)}")
   end(edit db, edition_id)
-  history.record(
-    edit db,
-    edit tx,
-    "dropped the proposal to extend {edition.name} to {saved.until.label()}",
-  )
 }
 
-// Ends the edition's proposal, if it has one.
-pub fn end(edit db: State, edition_id: Str) { db.proposals.remove(edition_id) }
+// Ends the edition's proposal, if it has one, and all its offers.
+pub fn end(edit db: State, edition_id: Str) {
+  for id in db.offers.all_with_key(it => it.edition, edition_id).keys() { db.offers.remove(id) }
+  db.proposals.remove(edition_id)
+}
 
 // What the history adds to a deed that's about to end the edition's proposal.
 pub fn describe_end(db: State, edition_id: Str) -> Text {
-  if db.proposals.has(edition_id) { ", which ended its proposal" } else { "" }
+  if not db.proposals.has(edition_id) { return "" }
+  ", which ended its proposal{describe_offers(db, edition_id)}"
+}
+
+fn describe_offers(db: State, edition_id: Str) -> Text {
+  count = db.offers.count_by(it => it.edition, edition_id)
+  if count == 0 { "" } else { ", with {count.with_noun("offer", "offers")}" }
 }
 
 fn check_extends(edition: Edition, until: Month, now: Moment) {

@@ -5,6 +5,7 @@ import ./account
 import ./account_mail
 import ./editions
 import ./history
+import ./offers
 import ./pasted_lists
 import ./people
 import ./plans
@@ -26,6 +27,7 @@ pub fn add(edit router: backend.Router) {
   account.add_routes(edit router)
   editions.add_routes(edit router)
   history.add_routes(edit router)
+  offers.add_routes(edit router)
   pasted_lists.add_routes(edit router)
   people.add_routes(edit router)
   plans.add_routes(edit router)

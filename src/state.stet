@@ -68,6 +68,22 @@ pub PledgeIndexes is store.Indexes<Text, Pledge> {
 
 pub data Proposal { until: Month }
 
+pub data Offer { edition_id: Text, version_id: Text, maintainer_id: Text, span: Span, note: Note }
+
+pub data OfferIndexes {
+  edition: store.Index<Text>,
+  version: store.Index<Text>,
+  maintainer: store.Index<Text>,
+}
+
+pub OfferIndexes is store.Indexes<Text, Offer> {
+  fn add_keys(edit self, _id: Text, offer: Offer) {
+    @edition.add(offer.edition_id)
+    @version.add(offer.version_id)
+    @maintainer.add(offer.maintainer_id)
+  }
+}
+
 pub data Event { at: Moment, author_id: Text, deed: Text }
 
 // The months that passed during each earlier lapse of someone's pledges.
@@ -86,6 +102,7 @@ pub type State {
   pub departures: store.Table<Text, Month> = store.Table(),
   pub absences: store.Table<Text, Absences> = store.Table(),   // by user id
   pub proposals: store.Table<Text, Proposal> = store.Table(),  // by edition id
+  pub offers: store.Table<Text, Offer, store.InMemory, OfferIndexes> = store.Table(),
 }
 
 pub State is store.Tables
@@ -112,7 +129,8 @@ pub State is saved_state.Stored {
   // This runs after every change, whichever mutation, job or sign-up made it. If a rule is broken,
   // nothing is saved. state.tests breaks each one on purpose.
   fn rules(before: State, after: State, edit tx: saved_state.Tx) {
-    State { names, editions, versions, pledges, history, departures, absences, proposals } = after
+    State { names, editions, versions, pledges, history, departures, absences, proposals, offers } =
+      after
     is_lead = tx.role == Role.lead.rank()
     is_maintainer = tx.role == Role.maintainer.rank()
 
@@ -154,7 +172,16 @@ pub State is saved_state.Stored {
     // a proof would have nothing to start from.
     tx.guard_rule(
       "a pledge has lapsed exactly when its maker isn't a working maintainer",
-      after.lapses_match(tx.members),
+      after.lapses_match(
+        tx.members,
+        pledges.size(),
+        id => pledges.count_by(it => it.maintainer, id),
+      ),
+    )
+
+    tx.guard_rule(
+      "an offer counts exactly when its maker is a working maintainer",
+      after.lapses_match(tx.members, offers.size(), id => offers.count_by(it => it.maintainer, id)),
     )
 
     editions_are_same = editions.all_changes(before.editions, (_, _, _) => false)
@@ -196,13 +223,16 @@ pub State is saved_state.Stored {
     kept_length = tx.keeps_rule("a pledge never gets longer, or moves", none_grows)
     proved require kept_length
 
-    // A pledge has only its version's id, so a new title would move it just as well.
+    // A pledge or an offer has only its version's id, so a new title would move it just as well.
     titles_are_kept = versions.all_changes(before.versions, (id, old_version, new_version) => {
       (some(was), some(now)) = (old_version, new_version) else return true
-      now.title_key() == was.title_key() or pledges.count_by(it => it.version, id) == 0
+      now.title_key() == was.title_key()
+        or (pledges.count_by(it => it.version, id) == 0
+          and offers.count_by(it => it.version, id) == 0)
     })
 
-    kept_titles = tx.keeps_rule("a version that has a pledge keeps its name", titles_are_kept)
+    kept_titles =
+      tx.keeps_rule("a version that has a pledge or an offer keeps its name", titles_are_kept)
     proved require kept_titles
 
     past_is_kept = pledges.all_changes(before.pledges, (_, old_pledge, new_pledge) => {
@@ -257,13 +287,42 @@ pub State is saved_state.Stored {
     kept_ended = tx.keeps_rule("changing or removing a promise ends its proposal", are_ended)
     proved require kept_ended
 
+    only_own_offers = offers.all_changes(before.offers, (_, old_offer, new_offer) => {
+      match (old_offer, new_offer) {
+        (none, some(made)) => is_maintainer and made.maintainer_id == tx.user_id
+        (some(was), none) =>
+          (is_maintainer and was.maintainer_id == tx.user_id) or not proposals.has(was.edition_id)
+        else => false
+      }
+    })
+
+    kept_offers = tx.keeps_rule(
+      "an offer is made by its maintainer, and stays as it is until they withdraw it or its proposal ends",
+      only_own_offers,
+    )
+    proved require kept_offers
+
+    are_added = offers.all_changes(before.offers, (id, _, new_offer) => {
+      made = new_offer else return true
+      made.span.first >= months.at(tx.now)
+        and after.would_add(made)
+        and not after.repeats_a_pledge(made)
+        and not after.repeats_another_offer(id, made)
+    })
+
+    kept_added = tx.keeps_rule(
+      "an offer is for months that its proposal adds, and that its maker hasn't pledged or offered",
+      are_added,
+    )
+    proved require kept_added
+
     history_is_fixed = history.all_old_rows(before.history, _ => false)
     kept_history = tx.keeps_rule("the history is never edited", history_is_fixed)
     proved require kept_history
   }
 
   fn invariants(before: State, after: State, edit checks: saved_state.Checks) {
-    State { editions, versions, pledges, .. } = after
+    State { editions, versions, pledges, proposals, offers, .. } = after
     editions_exist = versions.all_new_values(
       before.versions,
       version => version.edition_ids,
@@ -286,6 +345,21 @@ pub State is saved_state.Stored {
       )
     kept_pledged_versions = checks.keeps_rule("a pledge's version exists", versions_exist)
     proved require kept_pledged_versions
+
+    offers_belong = offers.all_changes(before.offers, (_, _, new_offer) => {
+      offer = new_offer else return true
+      versions.has(offer.version_id) and proposals.has(offer.edition_id)
+    })
+      and versions.all_changes(
+        before.versions,
+        (id, _, _) => versions.has(id) or offers.count_by(it => it.version, id) == 0,
+      )
+      and proposals.all_changes(
+        before.proposals,
+        (id, _, _) => proposals.has(id) or offers.count_by(it => it.edition, id) == 0,
+      )
+    kept_offered = checks.keeps_rule("an offer's version and proposal exist", offers_belong)
+    proved require kept_offered
   }
 }
 
@@ -302,6 +376,37 @@ fn State.repeats_another(self, id: Str, made: Pledge) -> Bool {
   @pledges.all_with_key(it => it.version, made.version_id).to_list().any(((other_id, other)) => {
     other_id != id
       and other.maintainer_id == made.maintainer_id
+      and other.span.first <= made.span.last
+      and made.span.first <= other.span.last
+  })
+}
+
+// Whether the offer's proposal adds all its months. This too reads the saved rows, and not share/.
+fn State.would_add(self, offer: Offer) -> Bool {
+  version = @versions.get(offer.version_id) else return false
+  proposal = @proposals.get(offer.edition_id) else return false
+  version.edition_ids.has(offer.edition_id)
+    and @editions.has(offer.edition_id)
+    and offer.span.first > version.upstream_until
+    and offer.span.last <= proposal.until
+    and not version.edition_ids.any(
+      id => @editions.get(id) is some(edition) and offer.span.first <= edition.promised_until
+    )
+}
+
+fn State.repeats_a_pledge(self, made: Offer) -> Bool {
+  @pledges.all_with_key(it => it.version, made.version_id).to_list().any(((_, other)) => {
+    other.maintainer_id == made.maintainer_id
+      and other.span.first <= made.span.last
+      and made.span.first <= other.span.last
+  })
+}
+
+fn State.repeats_another_offer(self, id: Str, made: Offer) -> Bool {
+  @offers.all_with_key(it => it.version, made.version_id).to_list().any(((other_id, other)) => {
+    other_id != id
+      and other.maintainer_id == made.maintainer_id
+      and other.edition_id == made.edition_id
       and other.span.first <= made.span.last
       and made.span.first <= other.span.last
   })
@@ -328,17 +433,22 @@ fn records_absence(before: State, after: State, id: Str, this_month: Month) -> B
   now[..now.size - 1] == was and added.first == since and Int(added.last) + 1 == Int(this_month)
 }
 
-// This takes a few lookups for each account, however many pledges there are.
-fn State.lapses_match(self, accounts: members.Members) -> Bool {
+// This takes a few lookups for each account, however many pledges or offers there are.
+fn State.lapses_match(
+  self,
+  accounts: members.Members,
+  total: Int,
+  made_by: fn(Text) -> Int,
+) -> Bool {
   var standing = 0
   for account in accounts.list().items {
     if account.role != Role.maintainer.rank() or account.disabled { continue }
-    made = @pledges.count_by(it => it.maintainer, account.id)
+    made = made_by(account.id)
     if made > 0 and @departures.has(account.id) { return false }
     standing += made
   }
 
   // All the others have to have lapsed, including any whose maker's account is gone.
-  lapsed = @departures.all().keys().sum(id => @pledges.count_by(it => it.maintainer, id))
-  standing + lapsed == @pledges.size()
+  lapsed = @departures.all().keys().sum(id => made_by(id))
+  standing + lapsed == total
 }

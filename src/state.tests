@@ -42,6 +42,16 @@ fn pledge_by(name: Str, first: Str, last: Str) -> Pledge {
   Pledge { version_id: "openssl", maintainer_id: id_of(name), span: span(first, last), note: "" }
 }
 
+fn offer_by(name: Str, first: Str, last: Str) -> Offer {
+  Offer {
+    edition_id: "chert",
+    version_id: "xz",
+    maintainer_id: id_of(name),
+    span: span(first, last),
+    note: "On weekdays",
+  }
+}
+
 fn sample_state() -> State {
   var sample = State {}
   sample.editions.insert("basalt", basalt("2029-06"))
@@ -50,6 +60,8 @@ fn sample_state() -> State {
   sample.versions.insert("openssl", openssl(["basalt"]))
   sample.versions.insert("zlib", Version { ..openssl([]), package: "zlib" })
   sample.pledges.insert("anns", pledge_by("ann", "2028-01", "2028-06"))
+  sample.versions.insert("xz", Version { ..openssl(["chert"]), package: "xz" })
+  sample.offers.insert("anns", offer_by("ann", "2029-09", "2029-12"))
   sample.history.insert("first", Event { at: Moment.epoch(), author_id: "ann", deed: "began" })
   sample
 }
@@ -197,7 +209,7 @@ test "a version that has a pledge keeps its name" {
   (role, listed) = (each(Role.maintainer, Role.lead), openssl(["basalt"]))
   other = each(Version { ..listed, package: "libressl" }, Version { ..listed, number: "3.1" })
   expect broken_rule(each("ann", "bo"), role, "2027-03-01", db => db.versions.put("openssl", other))
-    == "a version that has a pledge keeps its name"
+    == "a version that has a pledge or an offer keeps its name"
   expect is_allowed("bo", role, db => db.versions.put("zlib", other))
 
   same = Version { ..openssl([]), package: "OpenSSL", upstream_until: month("2030-01") }
@@ -355,10 +367,16 @@ test "nobody is given an absence before they've pledged" {
 
 fn proposal(until: Str) -> Proposal { Proposal { until: month(until) } }
 
+fn end_proposal(edit db: State) {
+  db.proposals.remove("chert")
+  db.offers.remove("anns")
+}
+
 test "only a release lead can make, move or end a proposal" (role: Role) {
   is_lead = role is :lead
   expect is_allowed("ann", role, db => db.proposals.put("chert", proposal("2031-06"))) == is_lead
   expect is_allowed("ann", role, db => db.proposals.put("basalt", proposal("2031-06"))) == is_lead
+  expect is_allowed("ann", role, db => end_proposal(edit db)) == is_lead
 }
 
 test "a proposal is for a month that's later than the promise, and hasn't passed" {
@@ -376,12 +394,93 @@ test "changing or removing a promise ends its proposal" {
   (changed, is_ended) =
     (each(none, some(chert("2029-05")), some(chert("2029-07"))), each(false, true))
   expect is_allowed("ann", :lead, db => {
+    db.versions.put("xz", Version { ..openssl([]), package: "xz" })
     if changed is some(it) { db.editions.put("chert", it) } else { db.editions.remove("chert") }
-    if is_ended { db.proposals.remove("chert") }
+    if is_ended { end_proposal(edit db) }
   }) == is_ended
 
   renamed = Edition { ..chert("2029-06"), name: "Flint" }
   expect is_allowed("ann", :lead, db => db.editions.put("chert", renamed))
+}
+
+// ## Offers
+
+// Chert is promised through June 2029, and proposed through June 2030. Ann has offered its xz for
+// September through December 2029.
+test "only its maker can make or withdraw an offer, and nobody can edit one" (role: Role) {
+  name = each("ann", "bo")
+  may = name == "ann" and role is :maintainer
+  (another, shorter) =
+    (offer_by("ann", "2030-01", "2030-06"), offer_by("ann", "2029-09", "2029-10"))
+  expect is_allowed(name, role, db => db.offers.put("another", another)) == may
+  expect is_allowed(name, role, db => db.offers.remove("anns")) == may
+  expect not is_allowed(name, role, db => db.offers.put("anns", shorter))
+}
+
+test "an offer is for months that its proposal adds" {
+  whole = offer_by("bo", "2029-07", "2030-06")
+  expect is_allowed("bo", :maintainer, today: "2029-07-31", db => db.offers.put("bos", whole))
+  expect not is_allowed("bo", :maintainer, today: "2029-08-01", db => db.offers.put("bos", whole))
+
+  outside = each(
+    offer_by("bo", "2029-06", "2029-07"),
+    offer_by("bo", "2030-06", "2030-07"),
+    Offer { ..whole, version_id: "openssl" },
+    Offer { ..whole, version_id: "openssl", edition_id: "basalt" },
+  )
+  expect not is_allowed("bo", :maintainer, db => db.offers.put("bos", outside))
+  expect not is_allowed("bo", :maintainer, db => {
+    _ = db.versions.update("xz", xz => { xz.upstream_until = month("2029-07") })
+    db.offers.put("bos", whole)
+  })
+}
+
+test "nobody offers a month that they've pledged, or offered for the same proposal" {
+  (name, first, last, may) = each(
+    ("ann", "2029-08", "2029-09", false),
+    ("ann", "2029-12", "2030-01", false),
+    ("ann", "2029-08", "2029-08", true),
+    ("ann", "2030-01", "2030-01", true),
+    ("bo", "2029-09", "2029-12", true),
+  )
+  var before = sample_state()
+  var tx = sample_tx(:maintainer, time.parse("2027-03-01T00:00:00Z") else never)
+  if each(false, true) {
+    before.offers.remove("anns")
+    before.pledges.put("spare", Pledge {
+      ..pledge_by("ann", "2029-09", "2029-12"),
+      version_id: "xz",
+    })
+  }
+
+  var after = copy before
+  after.offers.put("another", offer_by(name, first, last))
+  saved_state.act_as(edit tx, id_of(name))
+  saved_state.run_rules(before, after, edit tx)
+  expect (tx.broken_rule is none) == may
+}
+
+test "an offer's version keeps its name, and neither that nor its proposal goes without it" {
+  expect not is_allowed("bo", :lead, db => {
+    _ = db.versions.update("xz", xz => { xz.number = "5" })
+  })
+
+  expect not is_allowed("bo", :lead, db => db.versions.remove("xz"))
+  expect not is_allowed("bo", :lead, db => db.proposals.remove("chert"))
+}
+
+test "an offer counts exactly when its maker is a working maintainer" {
+  (is_disabled, has_lapsed) = (each(false, true), each(false, true))
+  var before = sample_state(), tx = sample_tx(:lead, time.parse("2027-03-01T00:00:00Z") else never)
+  before.offers.put("bos", offer_by("bo", "2029-09", "2029-12"))
+  var after = copy before
+  if is_disabled {
+    members.disable(edit tx, id_of("bo"), members.allowed_by_app(), database)
+  }
+
+  if has_lapsed { after.departures.put(id_of("bo"), month("2027-03")) }
+  saved_state.run_rules(before, after, edit tx)
+  expect (tx.broken_rule is none) == (is_disabled == has_lapsed)
 }
 
 test "the history is never edited" (role: Role) {

@@ -38,6 +38,12 @@ export mutation update(
     )
   }
 
+  if is_renamed and db.offers.count_by(it => it.version, id) > 0 {
+    fail calls.invalid(
+      "{was.title()} has offers, so it keeps its name. List the other as a new version instead."
+    )
+  }
+
   db.versions.put(id, row)
   edited = plans.read_version(db, user, id)
   if edited != was { history.record(edit db, edit tx, describe_edit(was, edited)) }
@@ -57,6 +63,12 @@ export mutation remove(
   if db.pledges.count_by(it => it.version, id) > 0 {
     fail calls.invalid(
       "{version.title()} has pledges, so it stays on record. Take it out of its editions instead."
+    )
+  }
+
+  if db.offers.count_by(it => it.version, id) > 0 {
+    fail calls.invalid(
+      "{version.title()} has offers, so it stays listed. Take it out of its editions instead."
     )
   }
 

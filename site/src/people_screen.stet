@@ -97,7 +97,7 @@ fn is_confirmed(person: Person) -> Bool {
   if person.role != :maintainer or person.is_disabled { return true }
   await dialog.confirm(
     "End {person.name}'s time as a maintainer?",
-    detail: "Their pledges stay on record, but cover nothing from this month until they come back.",
+    detail: "Their pledges stay on record, but cover nothing from this month until they come back. Nor do their offers count.",
     accept: "Go ahead",
     is_destructive: true,
   )

@@ -67,7 +67,7 @@ view VersionButtons(version: Version, editions: [Edition]) {
   var is_editing = false
 
   <button on.click={@is_editing = true}>"Edit"</button>
-  if version.pledges.is_empty() {
+  if version.pledges.is_empty() and version.offers.is_empty() {
     <button
       class="ghost"
       on.click={
