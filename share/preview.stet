@@ -1,6 +1,7 @@
 // What would happen if an edition were promised through another month.
 import ./coverage { is_alone, is_gap, is_pledged, months_in_gaps, stands_for }
 import ./months { Month }
+import ./offering { TakeUp, is_taken_up }
 import ./plan { Edition, Plan, Pledge, Version }
 import ./spans { Span, cover }
 
@@ -16,7 +17,13 @@ fn Effect.is_empty(self) -> Bool { @opened.is_empty() and @closed.is_empty() }
 pub data CallUp { pledge_id: Text, months: List<Span> }
 
 // `edition` is as it's promised now. A version whose gaps would stay the same has no Effect.
-pub data Preview { edition: Edition, until: Month, effects: List<Effect>, call_ups: List<CallUp> }
+pub data Preview {
+  edition: Edition,
+  until: Month,
+  effects: List<Effect>,
+  call_ups: List<CallUp>,
+  take_ups: List<TakeUp>,
+}
 
 // ## The rules, as the claims state them
 
@@ -27,16 +34,21 @@ pub spec fn adds(version: Version, edition_id: Str, until: Month, month: Month) 
     and not is_alone(version, month)
 }
 
-// It's a new gap unless a pledge reaches it.
+// It's a new gap unless a pledge reaches it, or an offer that's taken up.
 spec fn opens(version: Version, edition_id: Str, until: Month, month: Month) -> Bool {
-  adds(version, edition_id, until, month) and not is_pledged(version, month)
+  adds(version, edition_id, until, month)
+    and not is_pledged(version, month)
+    and not is_taken_up(version, edition_id, until, month)
 }
 
-// A gap closes just where neither the new promise nor any other edition's reaches.
+// A gap closes just where an offer is taken up, or where neither the new promise nor any other
+// edition's reaches.
 spec fn closes(version: Version, edition_id: Str, until: Month, month: Month) -> Bool {
   is_gap(version, month)
-    and month > until
-    and every other in version.editions { other.id == edition_id or other.promised_until < month }
+    and (is_taken_up(version, edition_id, until, month)
+      or (month > until and every other in version.editions {
+        other.id == edition_id or other.promised_until < month
+      }))
 }
 
 spec fn is_affected(version: Version, edition_id: Str, until: Month, start: Month) -> Bool {
@@ -125,6 +137,7 @@ pub fn Preview.new(current: Plan, edition: Edition, until: Month) -> Preview {
     and every i, effect in result.effects { effect.is_exact(affected[i], edition.id, until, start) }
 
   claim are_all_call_ups(result.call_ups, current.versions, edition.id, until, start)
+  claim offering.are_all_take_ups(result.take_ups, current.versions, edition.id, until, start)
 
   var effects = List<Effect>()
   for at, version in current.versions {
@@ -143,6 +156,7 @@ pub fn Preview.new(current: Plan, edition: Edition, until: Month) -> Preview {
     until,
     effects,
     call_ups: call_ups(current.versions, edition.id, until, current.this_month),
+    take_ups: offering.take_ups(current.versions, edition.id, until, current.this_month),
   }
 }
 
@@ -154,7 +168,7 @@ pub fn effect_on(version: Version, edition_id: Str, until: Month, start: Month) 
   claim result.is_exact(version, edition_id, until, start)
   claim result.is_empty() == not is_affected(version, edition_id, until, start)
 
-  changed = with_promise(version, edition_id, until)
+  changed = afterward(version, edition_id, until, start)
   Effect {
     version_id: version.id,
     opened: gaps_only_in(changed, version, start),
@@ -162,8 +176,23 @@ pub fn effect_on(version: Version, edition_id: Str, until: Month, start: Month) 
   }
 }
 
-// The version as it would be. Its pledges stay as they were made.
-pub fn with_promise(version: Version, edition_id: Str, until: Month) -> Version {
+// The version as it would be. Its pledges stay as they were made, beside those that its offers
+// become.
+pub fn afterward(version: Version, edition_id: Str, until: Month, start: Month) -> Version {
+  claim every month: Month {
+    if month >= start {
+      is_gap(result, month)
+        == (opens(version, edition_id, until, month)
+          or (is_gap(version, month) and not closes(version, edition_id, until, month)))
+    }
+  }
+
+  var changed = with_promise(version, edition_id, until)
+  changed.pledges.append(offering.new_pledges(version, edition_id, until, start))
+  changed
+}
+
+fn with_promise(version: Version, edition_id: Str, until: Month) -> Version {
   claim result.pledges == version.pledges and result.upstream_until == version.upstream_until
   claim result.editions.size == version.editions.size and every i, was in version.editions {
     result.editions[i].promised_until
@@ -265,8 +294,9 @@ fn first_opened(version: Version, edition_id: Str, start: Month) -> Month? {
 
 // ## What a lead relies on
 
-// The screen has a figure for just one kind of change, so there mustn't be any of the other.
-pub proof fn extending_only_opens_and_shortening_only_closes(
+// The screen has no figure for gaps that a shortening opens, and it puts any that an extension
+// closes down to offers.
+pub proof fn shortening_opens_no_gap_and_extending_closes_only_by_offers(
   current: Plan,
   edition: Edition,
   until: Month,
@@ -274,7 +304,11 @@ pub proof fn extending_only_opens_and_shortening_only_closes(
   require current.agrees_with(edition)
   claim if Preview(current, edition, until) returns shown {
     every effect in shown.effects {
-      if shown.is_shortening() { effect.opened.is_empty() } else { effect.closed.is_empty() }
+      if shown.is_shortening() {
+        effect.opened.is_empty()
+      } else {
+        effect.closed.is_empty() or not shown.take_ups.is_empty()
+      }
     }
   }
 
@@ -284,7 +318,7 @@ pub proof fn extending_only_opens_and_shortening_only_closes(
       if until < edition.promised_until {
         effect.opened.is_empty()
       } else {
-        effect.closed.is_empty()
+        effect.closed.is_empty() or not shown.take_ups.is_empty()
       }
     } by {
       goes_one_way(effect, affected[i], edition, until, current.this_month)
@@ -319,7 +353,9 @@ pub proof fn nobody_is_counted_on_unawares(
 pub proof fn its_figures_come_true(current: Plan, edition: Edition, until: Month) {
   spec start = current.this_month
   claim if Preview(current, edition, until) returns shown {
-    current.versions.sum(version => months_in_gaps(with_promise(version, edition.id, until), start))
+    current.versions.sum(
+      version => months_in_gaps(afterward(version, edition.id, until, start), start)
+    )
       == current.versions.sum(version => months_in_gaps(version, start))
         + shown.months_opened()
         - shown.months_closed()
@@ -337,7 +373,7 @@ pub proof fn its_figures_come_true(current: Plan, edition: Edition, until: Month
       is_affected(version, edition.id, until, start)
         or change_in_gaps(version, edition.id, until, start) == 0
     } by {
-      gaps_after(version, edition.id, until)
+      gaps_after(version, edition.id, until, start)
     }
 
     filter_sum(

@@ -36,6 +36,8 @@ pub fn Span.label(self) -> Text {
   if @first == @last { @first.label() } else { "{@first.label()} – {@last.label()}" }
 }
 
+pub fn label(spans: [Span]) -> Text { spans.map(span => span.label()).join(", ") }
+
 pub fn cover(spans: [Span], month: Month) -> Bool {
   // The code and the other claims both rest on this, so only this one would notice a mistake in it.
   claim result == any span in spans { span.first <= month <= span.last }

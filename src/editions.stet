@@ -7,6 +7,7 @@ import ../share/preview { Preview }
 import ./access
 import ./as_saved
 import ./history
+import ./offers
 import ./plans
 import ./proposals
 import ./state { Edition, State }
@@ -45,7 +46,8 @@ export mutation rename(
   name
 }
 
-// This takes the preview that the lead saw, so they can't open a gap that they weren't shown.
+// This takes the preview that the lead saw, so they can't open a gap or take up an offer that they
+// weren't shown.
 export mutation change_promise(user: User, edit db: State, edit tx: Tx, seen: Seen<Preview>) {
   spec shown = seen.value
 
@@ -62,7 +64,14 @@ export mutation change_promise(user: User, edit db: State, edit tx: Tx, seen: Se
     db.editions.row(shown.edition.id)
         == Edition { name: shown.edition.name, promised_until: shown.until }
       and db.editions.differs_only_at((old db).editions, shown.edition.id)
-      and identical(db, State { ..old db, editions: db.editions, proposals: db.proposals, offers: db.offers, history: db.history })
+      and identical(db, State {
+        ..old db,
+        editions: db.editions,
+        proposals: db.proposals,
+        offers: db.offers,
+        pledges: db.pledges,
+        history: db.history,
+      })
   }
 
   access.permit(user, :change_editions)
@@ -78,6 +87,7 @@ export mutation change_promise(user: User, edit db: State, edit tx: Tx, seen: Se
   verb = if until < edition.promised_until { "shortened" } else { "extended" }
   deed = "{verb} {edition.name} from {edition.promised_until.label()} to {until.label()}"
   history.record(edit db, edit tx, deed + proposals.describe_end(db, edition.id))
+  offers.take_up(edit db, edit tx, seen.value.take_ups)
   proposals.end(edit db, edition.id)
 }
 

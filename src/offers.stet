@@ -1,14 +1,15 @@
-// Making and withdrawing offers of the months that a proposal would add.
+// Making, withdrawing and taking up offers of the months that a proposal would add.
 import calls
 import server/backend { Tx, User }
 import ../share/months { Month }
-import ../share/offering
+import ../share/offering { TakeUp }
 import ../share/plan { Note, Proposal }
 import ../share/spans
 import ./access
+import ./account
 import ./history
 import ./plans
-import ./state { Offer, State }
+import ./state { Offer, Pledge, State }
 
 // Makes an offer for each version, and returns their ids. If any is refused, none is saved.
 export mutation make(
@@ -54,4 +55,26 @@ export mutation withdraw(user: User, edit db: State, edit tx: Tx, id: Text) {
   edition = access.edition(db, user, offer.edition_id)
   deed = "withdrew an offer of {title} for {offer.span.label()}, made for {edition.name}'s proposal"
   history.record(edit db, edit tx, deed)
+}
+
+// Makes a pledge of each stretch that a preview lists, in the name of whoever offered it.
+pub fn take_up(edit db: State, edit tx: Tx, take_ups: [TakeUp]) {
+  for taken in take_ups {
+    offer = db.offers.get(taken.offer_id) else panic("a preview lists only saved offers")
+    version = db.versions.get(offer.version_id) else panic("an offer's version exists")
+    db.offers.remove(taken.offer_id)
+    for span in taken.months {
+      db.pledges.insert(tx.new_id(), Pledge {
+        version_id: offer.version_id,
+        maintainer_id: offer.maintainer_id,
+        span,
+        note: offer.note,
+      })
+    }
+
+    (maker, stretches) = (account.name_of(db, offer.maintainer_id), spans.label(taken.months))
+    deed =
+      "took up {maker}'s offer, which pledges {version.package} {version.number} for {stretches}"
+    history.record(edit db, edit tx, deed)
+  }
 }

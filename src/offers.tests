@@ -1,14 +1,17 @@
 import calls { Edit, ExportCall, Seen }
 import tasks
+import test_tabs
 import server/scenarios { TestClient, anonymous, checkpoint, wait }
 import ../share/coverage
 import ../share/months { month }
 import ../share/plan { VersionDetails }
+import ../share/preview { Preview }
+import ../share/spans { span }
 import ./account { joined }
 import ./editions { new_promise }
 import ./main { play }
 import ./people { invited }
-import ./pledges { pledge }
+import ./pledges { lead_in, pledge }
 import ./proposals { deeds, dropping, moving, propose, proposed }
 import ./versions { Group, set_up }
 
@@ -201,5 +204,171 @@ test "moving a proposal changes no offer, even one that it no longer reaches" wi
     (group, _, _) = with_offers()
     _ = group.lead.send(moving(group.basalt, "2029-06", each("2028-07", "2029-12")))
     expect all_offers(group.lead) == three_offers
+  })
+}
+
+// ## Going ahead
+
+// The months that the preview opens and closes, and how many offers it takes up.
+fn previewed(reader: TestClient, edition_id: Str, until: Str) -> (Int, Int, Int) {
+  found = reader.send(Server.plans.edition(edition_id))
+  shown = Preview(found.current, found.edition, month(until))
+  (shown.months_opened(), shown.months_closed(), shown.take_ups.size)
+}
+
+test "an extension takes up the offered months that it reaches, and the rest bind nobody"
+    with scenarios {
+  play(() => {
+    (group, _, _) = with_offers()
+    expect previewed(group.lead, group.basalt, "2029-06") == (9, 0, 3)
+    expect previewed(group.lead, group.basalt, "2028-06") == (0, 0, 0)
+    _ = group.ann.send(pledge(group.python, "2028-01", "2028-06"))
+    group.lead.send(new_promise(group.lead, group.basalt, "2029-02"))
+    expect all_pledges(group.lead) == [
+      "Bo: openssl, Jan 2029 – Feb 2029",
+      "Ann: python, Jan 2028 – Jun 2028",
+      "Ann: python, Jul 2028 – Feb 2029",
+      "Bo: python, Jan 2029 – Feb 2029",
+    ]
+    expect group.version(group.python).pledges.map(it => it.note) == ["", "On weekdays", ""]
+    expect figures(group.lead) == (41, 16, 25)
+    expect proposed(group.lead).is_empty() and all_offers(group.lead).is_empty()
+    expect deeds(group.lead)[..4] == [
+      "Release lead took up Bo's offer, which pledges python 3.10 for Jan 2029 – Feb 2029",
+      "Release lead took up Ann's offer, which pledges python 3.10 for Jul 2028 – Feb 2029",
+      "Release lead took up Bo's offer, which pledges openssl 3.0 for Jan 2029 – Feb 2029",
+      "Release lead extended Basalt from Jun 2028 to Feb 2029, which ended its proposal, with 3 offers",
+    ]
+
+    found = group.lead.send(Server.plans.edition(group.basalt))
+    next = Preview(found.current, found.edition, month("2029-03"))
+    expect next.months_opened() == 2 and next.call_ups.is_empty() and next.take_ups.is_empty()
+  })
+}
+
+test "an extension is refused if an offer is withdrawn or lapses after the preview" with scenarios {
+  play(() => {
+    (group, _, anns) = with_offers()
+    extending = new_promise(group.lead, group.basalt, "2029-06")
+    if each(true, false) {
+      group.ann.send(Server.offers.withdraw(anns))
+    } else {
+      group.lead.send(Server.people.set_disabled(group.ann_id, true))
+    }
+
+    expect group.lead.send(extending) fails e and e.message.starts_with("The plan has changed")
+    expect previewed(group.lead, group.basalt, "2029-06") == (15, 0, 2)
+    group.lead.send(new_promise(group.lead, group.basalt, "2029-06"))
+    group.lead.send(Server.people.set_disabled(group.ann_id, false))
+    expect all_pledges(group.lead) == [three_offers[0], three_offers[2]]
+    expect all_offers(group.lead).is_empty()
+  })
+}
+
+test "an extension is refused if it would take up a new offer, even one that changes no gap"
+    with scenarios {
+  play(() => {
+    (group, bo, _) = with_offers()
+    extending = new_promise(group.lead, group.basalt, "2029-03")
+    _ = bo.send(offer(group.basalt, [group.python], "2028-07", "2028-07"))
+    expect group.lead.send(extending) fails e and e.message.starts_with("The plan has changed")
+
+    // Neither of these changes what it would take up.
+    again = new_promise(group.lead, group.basalt, "2029-03")
+    _ = bo.send(offer(group.basalt, [group.nginx], "2029-04", "2029-06"))
+    _ = group.lead.send(moving(group.basalt, "2029-06", "2028-07"))
+    group.lead.send(again)
+    expect all_pledges(group.lead).size == 4 and all_offers(group.lead).is_empty()
+  })
+}
+
+test "of an extension and a withdrawal that are sent at once, just one succeeds" with scenarios {
+  play(() => {
+    (group, _, anns) = with_offers()
+    extending = new_promise(group.lead, group.basalt, "2029-06")
+    simulate(only: [], () => {
+      replies = tasks.map_index(2, i => if i == 0 {
+        group.lead.post_call(extending)
+      } else {
+        group.ann.post_call(Server.offers.withdraw(anns))
+      })
+
+      is_extended = replies[0].status() == 200
+      expect (replies[1].status() == 200) == not is_extended
+      expect all_pledges(group.lead) == if is_extended { three_offers } else { [] }
+    })
+  })
+}
+
+test "offers are taken up once, even if the server crashes or its disk fails" with scenarios {
+  play(() => {
+    (group, _, _) = with_offers()
+    extending = new_promise(group.lead, group.basalt, "2029-06")
+    same_call = group.lead.with_header("idempotency-key", "extension")
+    _ = simulate(() => same_call.post_call(extending))
+    same_call.send(extending)
+    expect all_pledges(group.lead) == three_offers and all_offers(group.lead).is_empty()
+  })
+}
+
+test "an offer is taken up around its maker's pledge, and closes gaps that another edition opened"
+    with scenarios {
+  play(() => {
+    (group, bo, _) = with_offers()
+    expect previewed(group.lead, group.chert, "2029-06") == (6, 0, 0)
+    group.lead.send(new_promise(group.lead, group.chert, "2029-06"))
+    expect all_pledges(group.lead).is_empty() and figures(group.lead).2 == 37
+    expect previewed(group.lead, group.basalt, "2029-06") == (6, 3, 3)
+
+    _ = bo.send(pledge(group.openssl, "2029-02", "2029-02"))
+    group.lead.send(new_promise(group.lead, group.basalt, "2029-06"))
+    expect all_pledges(group.lead)[..3]
+      == ["Bo: openssl, Jan 2029", "Bo: openssl, Feb 2029", "Bo: openssl, Mar 2029"]
+    expect all_pledges(group.lead).size == 5 and figures(group.lead).2 == 40
+  })
+}
+
+test "an offer's months that have passed aren't taken up" with scenarios, test_tabs {
+  play(() => {
+    (group, _, _) = with_offers()
+    lead = lead_in("2028-09")
+    lead.send(new_promise(lead, group.basalt, "2029-06"))
+    expect all_pledges(lead)[1] == "Ann: python, Sep 2028 – Mar 2029"
+
+    tab = lead.open_tab("/packages/{group.python}")
+    for label in ["Jul 2028: Gap", "Aug 2028: Gap", "Sep 2028: Pledged by Ann"] {
+      expect pledges.has_label(tab, label)
+    }
+  })
+}
+
+test "nor are those that upstream now fixes, or those of a version that has left the edition"
+    with scenarios {
+  play(() => {
+    (group, _, _) = with_offers()
+    (python, openssl) =
+      (group.version(group.python).details(), group.version(group.openssl).details())
+    later = VersionDetails { ..python, upstream_until: month("2028-09") }
+    _ = group.lead.send(Server.versions.update(group.python, Edit.of(python, later)))
+    only_chert = VersionDetails { ..openssl, edition_ids: [group.chert] }
+    _ = group.lead.send(Server.versions.update(group.openssl, Edit.of(openssl, only_chert)))
+    _ = group.lead.send(moving(group.basalt, "2029-06", "2029-12"))
+    expect all_offers(group.lead) == three_offers
+
+    group.lead.send(new_promise(group.lead, group.basalt, "2029-12"))
+    expect all_pledges(group.lead)
+      == ["Ann: python, Oct 2028 – Mar 2029", "Bo: python, Jan 2029 – Mar 2029"]
+  })
+}
+
+test "nothing about proposals or offers is mailed" with scenarios {
+  play(() => {
+    (group, since) = (set_up(), checkpoint())
+    group.lead.send(propose(group.basalt, "2029-06"))
+    _ = group.ann.send(offer(group.basalt, [group.python], "2028-07", "2029-03"))
+    group.lead.send(new_promise(group.lead, group.basalt, "2029-06"))
+    wait(1h)
+    expect since.outgoing_calls("MAIL ann@example.com").is_empty()
+    expect since.outgoing_calls("MAIL lead@example.com").is_empty()
   })
 }

@@ -196,20 +196,21 @@ pub State is saved_state.Stored {
     )
     proved require kept_versions
 
-    // Nobody is both a lead and a maintainer, so no change touches both an edition and a pledge.
-    pledges_are_same = pledges.all_changes(before.pledges, (_, _, _) => false)
-    only_own_pledges = pledges.all_old_rows(
-      before.pledges,
-      pledge => pledge.maintainer_id == tx.user_id,
-    )
-      and pledges.all_new_values(
-        before.pledges,
-        pledge => pledge.maintainer_id,
-        id => id == tx.user_id,
-      )
+    // Nobody is both a lead and a maintainer, so no change touches both an edition and a pledge
+    // that was already made.
+    only_own_pledges = pledges.all_changes(before.pledges, (_, old_pledge, new_pledge) => {
+      if (old_pledge, new_pledge) is (none, some(made)) and takes_up_offer(before, after, made) {
+        return true
+      }
+
+      is_maintainer
+        and (old_pledge is none or old_pledge?.maintainer_id == tx.user_id)
+        and (new_pledge is none or new_pledge?.maintainer_id == tx.user_id)
+    })
+
     kept_pledges = tx.keeps_rule(
-      "only a maintainer can make or withdraw a pledge, and only their own",
-      pledges_are_same or (is_maintainer and only_own_pledges),
+      "only a maintainer can make or withdraw a pledge, and only their own, unless an extension takes up their offer",
+      only_own_pledges,
     )
     proved require kept_pledges
 
@@ -379,6 +380,27 @@ fn State.repeats_another(self, id: Str, made: Pledge) -> Bool {
       and other.span.first <= made.span.last
       and made.span.first <= other.span.last
   })
+}
+
+// Whether a working maintainer offered all of this pledge, for an edition that has its version and
+// that this change extends to reach it.
+fn takes_up_offer(before: State, after: State, made: Pledge) -> Bool {
+  version = before.versions.get(made.version_id) else return false
+  not before.departures.has(made.maintainer_id)
+    and before.offers
+      .all_with_key(it => it.version, made.version_id)
+      .to_list()
+      .any(((_, offer)) => {
+        offer.maintainer_id == made.maintainer_id
+          and offer.note == made.note
+          and offer.span.first <= made.span.first
+          and made.span.last <= offer.span.last
+          and version.edition_ids.has(offer.edition_id)
+          and before.editions.get(offer.edition_id) is some(was)
+          and after.editions.get(offer.edition_id) is some(now)
+          and was.promised_until < now.promised_until
+          and made.span.last <= now.promised_until
+      })
 }
 
 // Whether the offer's proposal adds all its months. This too reads the saved rows, and not share/.

@@ -240,7 +240,7 @@ test "a withdrawal keeps exactly the months that have passed" {
   }
 }
 
-test "changing an edition touches no pledge" (role: Role) {
+test "changing an edition starts no pledge that wasn't offered" (role: Role) {
   expect not is_allowed("ann", role, db => {
     db.editions.put("basalt", basalt("2031-06"))
     db.pledges.put("more", pledge_by("ann", "2029-07", "2031-06"))
@@ -467,6 +467,50 @@ test "an offer's version keeps its name, and neither that nor its proposal goes 
 
   expect not is_allowed("bo", :lead, db => db.versions.remove("xz"))
   expect not is_allowed("bo", :lead, db => db.proposals.remove("chert"))
+}
+
+// Returns whether a lead may save this pledge as they promise Chert through `until`.
+fn may_take_up(until: Str, made: Pledge, prepare: fn(edit State)) -> Bool {
+  var before = sample_state(), tx = sample_tx(:lead, time.parse("2027-03-01T00:00:00Z") else never)
+
+  // Basalt needs these months anyway, so only the rule on offers can refuse the pledge.
+  before.editions.put("basalt", basalt("2031-06"))
+  _ = before.versions.update("xz", xz => xz.edition_ids.push("basalt"))
+  prepare(edit before)
+  if before.departures.has(id_of("ann")) { set_role(edit tx, id_of("ann"), :observer) }
+
+  var after = copy before
+  after.editions.put("chert", chert(until))
+  end_proposal(edit after)
+  after.pledges.put("taken", made)
+  saved_state.run_rules(before, after, edit tx)
+  tx.broken_rule is none
+}
+
+test "a lead starts a pledge only by an extension that takes up an offer of it" {
+  made = Pledge { ..pledge_by("ann", "2029-09", "2029-12"), version_id: "xz", note: "On weekdays" }
+  expect may_take_up("2029-12", made, _ => {})
+  expect may_take_up("2029-10", Pledge { ..made, span: span("2029-10", "2029-10") }, _ => {})
+
+  for until in ["2029-05", "2029-06", "2029-11"] {
+    expect not may_take_up(until, made, _ => {})
+  }
+
+  for other in [
+    Pledge { ..made, span: span("2029-08", "2029-12") },
+    Pledge { ..made, span: span("2029-09", "2030-01") },
+    Pledge { ..made, maintainer_id: id_of("bo") },
+    Pledge { ..made, version_id: "openssl" },
+    Pledge { ..made, note: "" },
+  ] {
+    expect not may_take_up("2030-06", other, _ => {})
+  }
+
+  expect not may_take_up("2029-12", made, db => db.editions.put("chert", chert("2029-12")))
+  expect not may_take_up("2029-12", made, db => db.departures.put(id_of("ann"), month("2027-02")))
+  expect not may_take_up("2029-12", made, db => {
+    _ = db.versions.update("xz", xz => { xz.edition_ids = ["basalt"] })
+  })
 }
 
 test "an offer counts exactly when its maker is a working maintainer" {

@@ -2,15 +2,17 @@
 part of preview
 
 spec fn change_in_gaps(version: Version, edition_id: Str, until: Month, start: Month) -> Int {
-  months_in_gaps(with_promise(version, edition_id, until), start) - months_in_gaps(version, start)
+  months_in_gaps(afterward(version, edition_id, until, start), start)
+    - months_in_gaps(version, start)
 }
 
-proof fn gaps_after(version: Version, edition_id: Str, until: Month) {
+proof fn gaps_after(version: Version, edition_id: Str, until: Month, start: Month) {
   claim every month: Month {
-    Int(is_gap(with_promise(version, edition_id, until), month))
-      == Int(is_gap(version, month))
-        + Int(opens(version, edition_id, until, month))
-        - Int(closes(version, edition_id, until, month))
+    month < start
+      or Int(is_gap(afterward(version, edition_id, until, start), month))
+        == Int(is_gap(version, month))
+          + Int(opens(version, edition_id, until, month))
+          - Int(closes(version, edition_id, until, month))
   }
 }
 
@@ -25,7 +27,7 @@ proof fn effect_adds_up(
   claim spans.total_length(effect.opened) - spans.total_length(effect.closed)
     == change_in_gaps(version, edition_id, until, start)
 
-  gaps_after(version, edition_id, until)
+  gaps_after(version, edition_id, until, start)
 }
 
 proof fn effects_add_up(
@@ -59,7 +61,9 @@ proof fn goes_one_way(
   claim if until < edition.promised_until {
     effect.opened.is_empty()
   } else {
-    effect.closed.is_empty()
+    effect.closed.is_empty() or any month: Month {
+      month >= start and is_taken_up(version, edition.id, until, month)
+    }
   }
 
   // A list that isn't empty covers some month, which the change would have to open or close.

@@ -3,6 +3,7 @@ import fields
 import extra/data_table
 import ../../share/plan { Plan }
 import ../../share/preview { Preview }
+import ../../share/spans
 
 data CallUpRow { pledge_id: Text, maintainer: Text, version_id: Text, title: Text, months: Text }
 
@@ -19,7 +20,7 @@ fn rows_of(proposal: Preview, current: Plan) -> List<CallUpRow> {
         maintainer: pledge.maintainer,
         version_id: version.id,
         title: version.title(),
-        months: months.map(span => span.label()).join(", "),
+        months: spans.label(months),
       })
     }
   }

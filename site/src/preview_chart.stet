@@ -12,7 +12,7 @@ pub view PreviewChart(proposal: Preview, current: Plan, me: Me) {
   live period = Span { first: @ahead.first, last: max(@ahead.last, proposal.until) }.whole_years()
   live effects = Map.of(proposal.effects, effect => (effect.version_id, effect))
   live versions = current.versions_in(proposal.edition.id)
-    .map(version => preview.with_promise(version, proposal.edition.id, proposal.until))
+    .map(version => preview.afterward(version, proposal.edition.id, proposal.until, current.this_month))
   live affected = @versions.filter(version => @effects.has(version.id))
   live others = @versions.filter(version => not @effects.has(version.id))
 
