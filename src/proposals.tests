@@ -1,13 +1,16 @@
 import calls { ExportCall }
 import tasks
+import test_tabs { BrowserTab, css }
 import server/scenarios { TestClient, kill, start }
 import ../share/months { month }
 import ./editions { new_promise }
 import ./main { play }
+import ./offers { offer, with_offers }
 import ./people { invited }
 import ./plans
-import ./pledges { lead_in }
+import ./pledges { lead_in, pledge }
 import ./versions { set_up }
+import ./account
 
 pub fn propose(edition_id: Str, until: Str) -> ExportCall<()> {
   Server.proposals.make(edition_id, month(until))
@@ -128,5 +131,109 @@ test "a new promise ends its own edition's proposal, and no other" with scenario
     group.lead.send(new_promise(group.lead, group.basalt, each("2028-05", "2028-07", "2031-01")))
     expect proposed(group.lead) == ["Dec 2029"]
     expect deeds(group.lead)[0].ends_with(", which ended its proposal")
+  })
+}
+
+// ## Through the page
+
+// For each version, the months that would be added, and those that are pledged, offered and open.
+pub fn additions(tab: BrowserTab) -> List<Text> {
+  (titles, counts) = (tab.texts(css(".additions td a")), tab.texts(css(".share b")))
+  List.filled_by(titles.size, i => "{titles[i]}: {counts[i * 4..i * 4 + 4].join(" ")}")
+}
+
+test "a lead proposes an extension and moves it" with scenarios, test_tabs {
+  play(() => {
+    group = set_up()
+    tab = group.lead.open_tab("/editions/{group.basalt}/proposal")
+    expect tab.is_visible("Basalt has no proposal")
+    tab.click("Go to Basalt")
+    tab.click("Propose an extension")
+    tab.type("Proposed last month", "2028-06")
+    tab.click("Propose it")
+    expect tab.has_text(css("dialog"), "Basalt is already promised through Jun 2028.")
+    tab.type("Proposed last month", "2029-06")
+    tab.click("Propose it")
+    expect tab.texts(css("h1")) == ["Proposal: Basalt through Jun 2029"]
+    expect tab.texts(css(".figure")) == ["21", "0", "0", "21"]
+    expect additions(tab)
+      == ["nginx 1.26: 3 0 0 3", "openssl 3.0: 6 0 0 6", "python 3.10: 12 0 0 12"]
+
+    tab.click("Move")
+    tab.type("Proposed last month", "2028-12")
+    tab.click("Move it")
+    expect additions(tab) == ["python 3.10: 6 0 0 6"]
+    tab.click("Preview the extension")
+    expect tab.is_visible("Extend to Dec 2028")
+  })
+}
+
+test "anyone reaches a proposal from the timeline or its edition, and sees who has offered what"
+    with scenarios, test_tabs {
+  play(() => {
+    ((group, _, _), (observer, _)) = (with_offers(), invited("olga", :observer))
+    if each(false, true) {
+      kill()
+      start([])
+    }
+
+    tab = observer.open_tab("/")
+    expect tab.texts(css(".figure")) == ["31", "0", "31", "Now"]
+    tab.click("Proposal: Basalt through Jun 2029")
+    expect tab.texts(css(".figure")) == ["21", "0", "12", "9"]
+    expect additions(tab)
+      == ["nginx 1.26: 3 0 0 3", "openssl 3.0: 6 0 3 3", "python 3.10: 12 0 9 3"]
+    expect tab.texts(css(".additions tr:last-child small")) == [
+      "Jul 2028 – Jun 2029",
+      "Ann: Jul 2028 – Mar 2029",
+      "Bo: Jan 2029 – Mar 2029",
+      "Apr 2029 – Jun 2029",
+    ]
+    expect not tab.is_visible("Move")
+
+    tab.visit("/editions/{group.basalt}")
+    expect not tab.is_visible("Propose an extension")
+    tab.click("Proposal: Basalt through Jun 2029")
+    expect tab.address() == "/editions/{group.basalt}/proposal"
+  })
+}
+
+test "a month counts as pledged before offered, and as offered only by an offer that counts for this proposal"
+    with scenarios, test_tabs {
+  play(() => {
+    (group, bo) = (set_up(), account.joined("Bo"))
+    _ = bo.send(pledge(group.openssl, "2028-11", "2028-12"))
+    group.lead.send(new_promise(group.lead, group.chert, "2028-06"))
+    group.lead.send(propose(group.basalt, "2029-06"))
+    group.lead.send(propose(group.chert, "2029-06"))
+    _ = group.ann.send(offer(group.chert, [group.openssl], "2028-10", "2029-01"))
+    _ = bo.send(offer(group.basalt, [group.openssl], "2029-01", "2029-06"))
+
+    tab = bo.open_tab("/editions/{group.chert}/proposal")
+    expect tab.texts(css(".figure")) == ["12", "2", "2", "8"]
+    expect tab.texts(css(".share small")) == [
+      "Jul 2028 – Jun 2029",
+      "Nov 2028 – Dec 2028",
+      "Ann: Oct 2028, Jan 2029",
+      "Jul 2028 – Sep 2028, Feb 2029 – Jun 2029",
+    ]
+
+    group.lead.send(Server.people.set_disabled(group.ann_id, true))
+    tab.reload()
+    expect additions(tab) == ["openssl 3.0: 12 2 0 10"]
+  })
+}
+
+test "a proposal adds no month that has passed" with scenarios, test_tabs {
+  play(() => {
+    (group, _, _) = with_offers()
+    tab = lead_in("2029-03").open_tab("/editions/{group.basalt}/proposal")
+    expect tab.texts(css(".figure")) == ["11", "0", "2", "9"]
+    tab.close()
+
+    later = lead_in("2029-07").open_tab("/")
+    later.click("Proposal: Basalt through Jun 2029")
+    expect later.texts(css(".figure")) == ["0", "0", "0", "0"]
+    expect later.has_text(css(".alert"), "Jun 2029 has passed")
   })
 }

@@ -11,6 +11,7 @@ import ./packages_screen
 import ./people_screen
 import ./pledges_screen
 import ./preview_screen
+import ./proposal_screen
 import ./reset_screens
 import ./sign_in { SignInForm }
 import ./timeline_screen

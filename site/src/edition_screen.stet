@@ -15,6 +15,7 @@ import ./figures { LoadFigures }
 import ./forms { Field, FormButtons, FormDialog }
 import ./layout { Shell }
 import ./preview_screen { PreviewLink }
+import ./proposal_screen { ProposalNotice, ProposeButton }
 import ./version_form { PasteDialog }
 import ./versions_table { VersionsTable }
 
@@ -29,9 +30,13 @@ view EditionScreen(id: Text) at "/editions/{id}" in Shell {
   <header>
     <hgroup><h1>{@edition.name}</h1><p>{describe_promise(@edition, @scope.this_month)}</p></hgroup>
     <a class="button ghost" href="/?edition={id}">"See its timeline"</a>
+    if @me.allowed.has(:propose) and @found.current.proposal_for(id) is none {
+      <ProposeButton edition={@edition}/>
+    }
     <PreviewLink edition={@edition} this_month={@scope.this_month} class="primary"/>
     if @me.allowed.has(:change_editions) { <EditionMenu edition={@edition}/> }
   </header>
+  <ProposalNotice edition={@edition} current={@found.current}/>
   <dl class="stats">
     <LoadFigures load={coverage.total_load(@scope.versions, @scope.this_month)}/>
   </dl>

@@ -9,6 +9,7 @@ import ./care { Legend }
 import ./chart { Chart, EditionLane, LaneHeading, LoadLane, VersionLane }
 import ./figures { Figure, LoadFigures }
 import ./layout { Shell }
+import ./proposal_screen { ProposalNotice }
 
 table Showing | label: Str {
   everything  | "Any coverage"
@@ -43,6 +44,7 @@ view TimelineScreen(
       "That edition no longer exists, so this is the timeline for all editions."
     </p>
   }
+  for listed in @current.editions { <ProposalNotice edition={listed} current={@current}/> }
   if @current.editions.is_empty() or @current.versions.is_empty() {
     <FirstSteps/>
   } else {

@@ -1,0 +1,122 @@
+// An edition's proposal, with the months that it would add and who has offered them.
+import editing { Draft }
+import router
+import ../../share/plan { Edition, Plan, Proposal }
+import ../../share/proposing
+import ../../src/account
+import ../../src/plans
+import ../../src/proposals
+import ./additions_table { AdditionsTable }
+import ./figures { Figure }
+import ./forms { FormButtons, FormDialog, MonthField }
+import ./layout { Shell }
+
+view ProposalScreen(id: Text) at "/editions/{id}/proposal" in Shell {
+  live me = await Server.account.me()
+  live found = await Server.plans.edition(id)
+  live current = @found.current
+  live edition = @found.edition
+
+  <title>"Proposal for {@edition.name}"</title>
+  if @current.proposal_for(id) is some(proposal) {
+    until: Text = "{proposal.until}"
+    <header>
+      <hgroup>
+        <h1>"Proposal: {@edition.name} through {proposal.until.label()}"</h1>
+        <p>
+          <a href="/editions/{id}">{@edition.name}</a>
+          " is promised through {@edition.promised_until.label()}. An offer becomes a pledge only if it's extended."
+        </p>
+      </hgroup>
+      if @me.allowed.has(:propose) { <ProposalButtons proposal={proposal}/> }
+      <a class="button" href="/editions/{id}/preview?until={until}">"Preview the extension"</a>
+    </header>
+    if proposal.until < @current.this_month {
+      <p class="alert warning">"{proposal.until.label()} has passed, so this adds nothing until a release lead moves it."</p>
+    }
+    <Summary proposal={proposal} current={@current}/>
+    <section>
+      <h2>"The months that it would add"</h2>
+      <AdditionsTable proposal={proposal} current={@current}/>
+    </section>
+  } else {
+    <header><h1>"{@edition.name} has no proposal"</h1></header>
+    <p class="empty">
+      "A proposal ends when it's dropped, or when the promise is changed. "
+      <a href="/editions/{id}">"Go to {@edition.name}"</a>
+    </p>
+  }
+}
+
+view Summary(proposal: Proposal, current: Plan) {
+  live tally = proposing.total_tally(current.versions, proposal, current.this_month)
+
+  <dl class="stats">
+    <Figure label="Months it would add" value={@tally.added().with_commas()} detail="That we don't carry alone now"/>
+    <Figure label="Already pledged" value={@tally.pledged.with_commas()} detail="These are spare for now"/>
+    <Figure label="Offered" value={@tally.offered.with_commas()} detail="By working maintainers"/>
+    <Figure
+      label="Open"
+      value={@tally.open.with_commas()}
+      detail={if @tally.open == 0 { "Nothing is left open" } else { "These would be gaps" }}
+      is_bad={@tally.open > 0}
+    />
+  </dl>
+}
+
+view ProposalButtons(proposal: Proposal) {
+  var is_moving = false
+
+  <button class="ghost" on.click={@is_moving = true}>"Move"</button>
+  if @is_moving { <MoveDialog proposal={proposal} on.close={@is_moving = false}/> }
+}
+
+view MoveDialog(proposal: Proposal, on.close) {
+  var draft = Draft.of(proposal.until)
+
+  <FormDialog title="Move the proposal" on.close={on.close()}>
+    <form
+      edits={edit @draft}
+      key={proposal.edition_id}
+      on.submit={
+        await Server.proposals.move(proposal.edition_id, form)
+        on.close()
+      }
+    >
+      <MonthField label="Proposed last month" value={edit @draft} autofocus/>
+      <p class="muted">"Its offers stay as they were made."</p>
+      <FormButtons submit="Move it" on.cancel={on.close()}/>
+    </form>
+  </FormDialog>
+}
+
+pub view ProposeButton(edition: Edition) {
+  var is_proposing = false
+
+  <button on.click={@is_proposing = true}>"Propose an extension"</button>
+  if @is_proposing {
+    <FormDialog title="Propose an extension of {edition.name}" on.close={@is_proposing = false}>
+      <form
+        on.submit={
+          await Server.proposals.make(edition.id, form)
+          router.push("/editions/{edition.id}/proposal")
+        }
+      >
+        <MonthField label="Proposed last month" name="until" autofocus/>
+        <p class="muted">
+          "It stays promised through {edition.promised_until.label()}, while maintainers offer the months that this would add."
+        </p>
+        <FormButtons submit="Propose it" on.cancel={@is_proposing = false}/>
+      </form>
+    </FormDialog>
+  }
+}
+
+// This draws nothing unless the edition has a proposal.
+pub view ProposalNotice(edition: Edition, current: Plan) {
+  if current.proposal_for(edition.id) is some(proposal) {
+    <p class="alert proposal-notice">
+      <a href="/editions/{edition.id}/proposal">"Proposal: {edition.name} through {proposal.until.label()}"</a>
+    </p>
+  }
+}
