@@ -55,7 +55,7 @@ There are none.
 - An extension closes a gap if it takes up an offer of a month that another edition has since made one. The preview says so.
 - The question before dropping a proposal, or shortening or removing its edition, counts all its offers, even those that don't count. If that number changes before the lead answers, they're refused and have to look again.
 - A proposal whose month has passed adds nothing, and stays until it's moved or ended.
-- One stretch can be offered for several versions, which makes an offer for each. If any is refused, none is made, and the refusal names the version.
+- One stretch can be offered for several versions, which makes an offer for each. If any is refused, none is made, and the refusal names the version. A version stays ticked across the table's pages, but not if a search hides it.
 - An offer is withdrawn whole, even if some of its months have passed. As with a pledge, its maker has to be a maintainer to do that.
 - The history records proposals, offers, and each offer that's taken up. Nothing about them is mailed.
 - A version that has any pledge on record can't be removed, but it can be taken out of every edition.

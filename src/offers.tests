@@ -1,6 +1,6 @@
 import calls { Edit, ExportCall, Seen }
 import tasks
-import test_tabs
+import test_tabs { BrowserTab, css }
 import server/scenarios { TestClient, anonymous, checkpoint, wait }
 import ../share/coverage
 import ../share/months { month }
@@ -12,7 +12,7 @@ import ./editions { new_promise }
 import ./main { play }
 import ./people { invited }
 import ./pledges { lead_in, pledge }
-import ./proposals { deeds, dropping, moving, propose, proposed }
+import ./proposals { additions, deeds, dropping, moving, propose, proposed }
 import ./versions { Group, set_up }
 
 pub fn offer(
@@ -370,5 +370,93 @@ test "nothing about proposals or offers is mailed" with scenarios {
     wait(1h)
     expect since.outgoing_calls("MAIL ann@example.com").is_empty()
     expect since.outgoing_calls("MAIL lead@example.com").is_empty()
+  })
+}
+
+// ## Through the page
+
+fn tick(tab: BrowserTab, title: Str) { tab.click("Select {title}") }
+
+fn offers_shown(tab: BrowserTab) -> List<Text> {
+  tab.texts(css(".offers tbody td")).chunks(6).map(cells => cells.join(" | "))
+}
+
+test "a maintainer ticks several versions, and offers one stretch for all or for none"
+    with scenarios, test_tabs {
+  play(() => {
+    group = set_up()
+    group.lead.send(propose(group.basalt, "2029-06"))
+    tab = group.ann.open_tab("/editions/{group.basalt}/proposal")
+    tab.type("From", "2029-01")
+    tab.type("Through", "2029-03")
+    tab.type("Your note", "On weekdays")
+    tab.click("Offer these months")
+    expect tab.texts(css(".form-error")) == ["Tick the versions that you're offering."]
+
+    for title in ["python 3.10", "openssl 3.0", "nginx 1.26"] { tick(tab, title) }
+    tab.click("Offer these months")
+    expect tab.texts(css(".form-error"))
+      == ["The proposal only adds nginx 1.26 in Apr 2029 – Jun 2029."]
+    expect all_offers(group.lead).is_empty()
+
+    tick(tab, "nginx 1.26")
+    expect tab.texts(css(".ticked")) == ["You're offering python 3.10, openssl 3.0."]
+    tab.set_network(each(:ok, :lost_reply(1)))
+    tab.click("Offer these months")
+    wait(45s)
+    expect additions(tab)
+      == ["nginx 1.26: 3 0 0 3", "openssl 3.0: 6 0 3 3", "python 3.10: 12 0 3 9"]
+    expect offers_shown(tab) == [
+      "openssl 3.0 | Ann | Basalt | Jan 2029 – Mar 2029 | On weekdays | Withdraw",
+      "python 3.10 | Ann | Basalt | Jan 2029 – Mar 2029 | On weekdays | Withdraw",
+    ]
+    expect tab.value("From") == "" and tab.has_text(css(".ticked"), "Tick one or more")
+  })
+}
+
+test "a search unticks the versions that it hides, and the form says which are left"
+    with scenarios, test_tabs {
+  play(() => {
+    group = set_up()
+    group.lead.send(propose(group.basalt, "2029-06"))
+    tab = group.ann.open_tab("/editions/{group.basalt}/proposal")
+    for title in ["python 3.10", "nginx 1.26"] {
+      tab.type(css("section:has(.additions) [type=search]"), title)
+      wait(2s)
+      tick(tab, title)
+    }
+
+    expect tab.texts(css(".ticked")) == ["You're offering nginx 1.26."]
+  })
+}
+
+test "your own offers are on the Pledges page, apart from pledges, and you can withdraw one"
+    with scenarios, test_tabs {
+  play(() => {
+    (group, _, _) = with_offers()
+    expect not group.lead.open_tab("/pledges").is_visible("Your offers")
+    tab = group.ann.open_tab("/pledges")
+    expect tab.has_text(css(".empty"), "Nobody has pledged yet.")
+    expect offers_shown(tab)
+      == ["python 3.10 | Ann | Basalt | Jul 2028 – Mar 2029 | On weekdays | Withdraw"]
+
+    tab.click("Basalt")
+    expect offers_shown(tab).size == 3 and tab.count(css(".offers tbody button")) == 1
+    tab.click("Withdraw your offer for Basalt of python 3.10, Jul 2028 – Mar 2029")
+    tab.click("Withdraw it")
+    expect tab.texts(css(".figure")) == ["21", "0", "6", "15"]
+    tab.visit("/packages/{group.python}")
+    expect tab.is_visible("Edit") and not tab.is_visible("Remove")
+  })
+}
+
+test "someone who is no longer a maintainer is told that their offer doesn't count, and has no form"
+    with scenarios, test_tabs {
+  play(() => {
+    (group, _, _) = with_offers()
+    group.lead.send(Server.people.set_role(group.ann_id, :observer))
+    tab = account.signed_in("ann").open_tab("/editions/{group.basalt}/proposal")
+    expect tab.is_visible("Doesn't count: not a working maintainer")
+    expect tab.count(css("main form, tbody button, tbody input")) == 0
   })
 }

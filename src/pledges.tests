@@ -379,7 +379,9 @@ pub fn lead_in(year_and_month: Str) -> TestClient {
   signed_in("lead")
 }
 
-pub fn has_label(tab: BrowserTab, label: Str) -> Bool { tab.count(css("[aria-label='{label}']")) == 1 }
+pub fn has_label(tab: BrowserTab, label: Str) -> Bool {
+  tab.count(css("[aria-label='{label}']")) == 1
+}
 
 // The calendar's months that are drawn as `care`, from January 2026 on.
 fn months_drawn(tab: BrowserTab, care: Str) -> Text {

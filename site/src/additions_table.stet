@@ -1,11 +1,15 @@
-// The months that a proposal would add to each version.
+// The months that a proposal would add to each version, and the form that offers some of them.
 import fields
 import extra/data_table { DataTable }
+import widgets/toasts
 import ../../share/months { Month }
 import ../../share/plan { Plan, Proposal, Version }
 import ../../share/preview
 import ../../share/proposing
 import ../../share/spans
+import ../../src/offers
+import ./figures { version_count }
+import ./forms { Field, MonthField }
 
 // A number of months, and which they are.
 data Share { count: Int, months: Text }
@@ -32,7 +36,7 @@ fn row_for(version: Version, proposal: Proposal, this_month: Month) -> AdditionR
   }
 }
 
-pub view AdditionsTable(proposal: Proposal, current: Plan) {
+pub view AdditionsTable(proposal: Proposal, current: Plan, may_offer: Bool) {
   live columns = [
     data_table.column("title", "Package version"),
     data_table.column("added.count", "Would add", also_shows: ["added.months"]),
@@ -41,7 +45,7 @@ pub view AdditionsTable(proposal: Proposal, current: Plan) {
     data_table.column("open.count", "Open", also_shows: ["open.months"]),
   ]
   live rows = current.versions.filter_map(version => row_for(version, proposal, current.this_month))
-  live table = data_table.table(@rows, row => row.id, @columns)
+  live table = data_table.table(@rows, row => row.id, @columns, selectable: may_offer)
 
   <DataTable table={@table} label="Months that it would add" empty="It adds no month of any version." class="additions">
     view cell(row, field) {
@@ -54,6 +58,38 @@ pub view AdditionsTable(proposal: Proposal, current: Plan) {
       }
     }
   </DataTable>
+  if may_offer and not @rows.is_empty() {
+    <OfferForm edition_id={proposal.edition_id} ticked={@table.rows_when_selected()} on.save={@table.clear_selection()}/>
+  }
+}
+
+view OfferForm(edition_id: Str, ticked: [AdditionRow], on.save) {
+  <form
+    class="card short-form"
+    aria-label="Make an offer"
+    on.submit={
+      made = await Server.offers.make(edition_id, ticked.map(row => row.id), form)
+      form.reset()
+      toasts.show("You've made {made.size.with_noun("offer", "offers")}. Thank you.", kind: :success)
+      await on.save()
+    }
+  >
+    <p class="ticked" role="status">{describe_ticked(ticked)}</p>
+    <div class="field-pair">
+      <MonthField label="From" name="first"/>
+      <MonthField label="Through" name="last"/>
+    </div>
+    <Field label="Your note" name="note" placeholder="Optional" autocomplete="off"/>
+    <p class="muted">"These months become your pledge if a release lead extends the edition to reach them. You can withdraw until then."</p>
+    <button class="primary">"Offer these months"</button>
+  </form>
+}
+
+// A version stays ticked on another page of the table, so the form says which they are.
+fn describe_ticked(ticked: [AdditionRow]) -> Text {
+  if ticked.is_empty() { return "Tick one or more versions, and offer the same months for each." }
+  if ticked.size > 5 { return "You're offering {version_count(ticked.size)}." }
+  "You're offering {ticked.map(row => row.title).join(", ")}."
 }
 
 view ShareCell(share: Share) {

@@ -8,6 +8,7 @@ import ../../src/account { Me }
 import ../../src/plans
 import ./chart { Chart, LaneHeading, WorkloadLane }
 import ./layout { Shell }
+import ./offers_table { offer_rows, OffersTable }
 import ./pledge_list { remark, WithdrawButton }
 
 // `covering` is the part of the pledge that's still to come, and that we need and can count on.
@@ -55,6 +56,7 @@ view PledgesScreen() at "/pledges" in Shell {
       Int(row.pledge.span.first),
     )
   )
+  live my_offers = offer_rows(@current, offer => offer.maintainer_id == @me.id)
 
   <title>"Pledges"</title>
   <header>
@@ -69,6 +71,15 @@ view PledgesScreen() at "/pledges" in Shell {
     <section>
       <h2>"Every pledge"</h2>
       <PledgesTable rows={@rows} current={@current} me={@me}/>
+    </section>
+  }
+  if not @my_offers.is_empty() {
+    <section>
+      <hgroup>
+        <h2>"Your offers"</h2>
+        <p>"These aren't pledges. An offer holds you to nothing until its edition is extended."</p>
+      </hgroup>
+      <OffersTable rows={@my_offers} me={@me}/>
     </section>
   }
 }

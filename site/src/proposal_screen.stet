@@ -10,12 +10,14 @@ import ./additions_table { AdditionsTable }
 import ./figures { Figure }
 import ./forms { FormButtons, FormDialog, MonthField }
 import ./layout { Shell }
+import ./offers_table { offer_rows, OffersTable }
 
 view ProposalScreen(id: Text) at "/editions/{id}/proposal" in Shell {
   live me = await Server.account.me()
   live found = await Server.plans.edition(id)
   live current = @found.current
   live edition = @found.edition
+  live offered = offer_rows(@current, offer => offer.edition_id == id)
 
   <title>"Proposal for {@edition.name}"</title>
   if @current.proposal_for(id) is some(proposal) {
@@ -37,7 +39,11 @@ view ProposalScreen(id: Text) at "/editions/{id}/proposal" in Shell {
     <Summary proposal={proposal} current={@current}/>
     <section>
       <h2>"The months that it would add"</h2>
-      <AdditionsTable proposal={proposal} current={@current}/>
+      <AdditionsTable proposal={proposal} current={@current} may_offer={@me.allowed.has(:offer)}/>
+    </section>
+    <section>
+      <h2>"Offers"</h2>
+      <OffersTable rows={@offered} me={@me}/>
     </section>
   } else {
     <header><h1>"{@edition.name} has no proposal"</h1></header>
