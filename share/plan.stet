@@ -104,6 +104,11 @@ pub fn Plan.proposal_for(self, edition_id: Str) -> Proposal? {
   @proposals.first_where(proposal => proposal.edition_id == edition_id)
 }
 
+// How many offers the edition's proposal has, whether or not they count.
+pub fn Plan.offer_count(self, edition_id: Str) -> Int {
+  @versions.sum(version => version.offers.count(offer => offer.edition_id == edition_id))
+}
+
 pub fn Plan.edition(self, id: Str) -> Edition? {
   @editions.first_where(edition => edition.id == id)
 }

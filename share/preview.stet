@@ -17,12 +17,14 @@ fn Effect.is_empty(self) -> Bool { @opened.is_empty() and @closed.is_empty() }
 pub data CallUp { pledge_id: Text, months: List<Span> }
 
 // `edition` is as it's promised now. A version whose gaps would stay the same has no Effect.
+// `offers_lost` is how many offers a shortening would end.
 pub data Preview {
   edition: Edition,
   until: Month,
   effects: List<Effect>,
   call_ups: List<CallUp>,
   take_ups: List<TakeUp>,
+  offers_lost: Int,
 }
 
 // ## The rules, as the claims state them
@@ -157,6 +159,7 @@ pub fn Preview.new(current: Plan, edition: Edition, until: Month) -> Preview {
     effects,
     call_ups: call_ups(current.versions, edition.id, until, current.this_month),
     take_ups: offering.take_ups(current.versions, edition.id, until, current.this_month),
+    offers_lost: if until < edition.promised_until { current.offer_count(edition.id) } else { 0 },
   }
 }
 

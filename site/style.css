@@ -21,6 +21,7 @@ fieldset[name=code] { display: contents }
 .editions { display: grid; gap: 1rem; grid-template-columns: repeat(auto-fill, minmax(min(19rem, 100%), 1fr)) }
 .list > li { align-items: center }
 .pledges .badge { max-width: 100%; white-space: normal }
+.proposal-notice { display: block; max-width: none }
 .share { display: grid }
 .pasted { min-height: 9rem; max-height: 50vh; font-family: ui-monospace, monospace }
 .meter { display: flex; height: .75rem; border-radius: 3px; overflow: hidden }

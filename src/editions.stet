@@ -92,10 +92,17 @@ export mutation change_promise(user: User, edit db: State, edit tx: Tx, seen: Se
 }
 
 // Its versions stay listed, and so do their pledges.
-export mutation remove(user: User, edit db: State, edit tx: Tx, seen: Seen<plan.Edition>) {
+export mutation remove(
+  user: User,
+  edit db: State,
+  edit tx: Tx,
+  seen: Seen<plan.Edition>,
+  offer_count: Int = 0,
+) {
   access.permit(user, :change_editions)
   edition = plans.read_edition(db, user, seen.value.id)
   seen.check_unchanged(edition)
+  proposals.check_offer_count(db, edition.id, offer_count)
   for version_id in db.versions.all_with_key(it => it.edition, edition.id).keys() {
     _ = db.versions.update(
       version_id,

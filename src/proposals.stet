@@ -35,11 +35,18 @@ export mutation move(
   until
 }
 
-export mutation drop(user: User, edit db: State, edit tx: Tx, seen: Seen<plan.Proposal>) {
+export mutation drop(
+  user: User,
+  edit db: State,
+  edit tx: Tx,
+  seen: Seen<plan.Proposal>,
+  offer_count: Int,
+) {
   access.permit(user, :propose)
   edition_id = seen.value.edition_id
   (edition, saved) = (access.edition(db, user, edition_id), access.proposal(db, user, edition_id))
   seen.check_unchanged(plan.Proposal { edition_id, until: saved.until })
+  check_offer_count(db, edition_id, offer_count)
   deed = "dropped the proposal to extend {edition.name} to {saved.until.label()}"
   history.record(edit db, edit tx, "{deed}{describe_offers(db, edition_id)}")
   end(edit db, edition_id)
@@ -49,6 +56,15 @@ export mutation drop(user: User, edit db: State, edit tx: Tx, seen: Seen<plan.Pr
 pub fn end(edit db: State, edition_id: Str) {
   for id in db.offers.all_with_key(it => it.edition, edition_id).keys() { db.offers.remove(id) }
   db.proposals.remove(edition_id)
+}
+
+// Offers end for good, so a lead can't end more of them than they were told.
+pub fn check_offer_count(db: State, edition_id: Str, told: Int) {
+  if db.offers.count_by(it => it.edition, edition_id) != told {
+    fail calls.invalid(
+      "The offers have changed since you were asked. Look at them again before you decide."
+    )
+  }
 }
 
 // What the history adds to a deed that's about to end the edition's proposal.

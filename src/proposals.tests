@@ -1,11 +1,11 @@
 import calls { ExportCall }
 import tasks
 import test_tabs { BrowserTab, css }
-import server/scenarios { TestClient, kill, start }
+import server/scenarios { TestClient, kill, wait, start }
 import ../share/months { month }
 import ./editions { new_promise }
 import ./main { play }
-import ./offers { offer, with_offers }
+import ./offers { all_offers, all_pledges, offer, with_offers }
 import ./people { invited }
 import ./plans
 import ./pledges { lead_in, pledge }
@@ -22,8 +22,9 @@ pub fn moving(edition_id: Str, from: Str, to: Str) -> ExportCall<Month> {
 
 // The call that a lead's page would make, from the plan as it is now.
 pub fn dropping(lead: TestClient, edition_id: Str) -> ExportCall<()> {
-  seen = lead.send(Server.plans.current()).proposal_for(edition_id) else never
-  Server.proposals.drop(Seen.of(seen))
+  current = lead.send(Server.plans.current())
+  seen = current.proposal_for(edition_id) else never
+  Server.proposals.drop(Seen.of(seen), current.offer_count(edition_id))
 }
 
 pub fn proposed(reader: TestClient) -> List<Text> {
@@ -235,5 +236,81 @@ test "a proposal adds no month that has passed" with scenarios, test_tabs {
     later.click("Proposal: Basalt through Jun 2029")
     expect later.texts(css(".figure")) == ["0", "0", "0", "0"]
     expect later.has_text(css(".alert"), "Jun 2029 has passed")
+  })
+}
+
+// ## Ending otherwise
+
+type Ending = drop | shorten | remove
+
+// Has the lead get as far as the question, and returns the button that answers yes.
+fn ask(tab: BrowserTab, edition_id: Str, ending: Ending) -> Text {
+  match ending {
+    :drop => {
+      tab.visit("/editions/{edition_id}/proposal")
+      tab.click("Drop")
+      "Drop it"
+    }
+    :shorten => {
+      tab.visit("/editions/{edition_id}/preview?until=2028-03")
+      tab.click("Shorten to Mar 2028")
+      "Shorten it"
+    }
+    :remove => {
+      tab.visit("/editions/{edition_id}")
+      tab.click("More")
+      tab.click("Remove")
+      "Remove it"
+    }
+  }
+}
+
+test "dropping, shortening or removing says how many offers it ends, and gives nobody a pledge"
+    with scenarios, test_tabs {
+  set_time_limit(2m)
+  play(() => {
+    (group, bo, _) = with_offers()
+    group.lead.send(propose(group.chert, "2029-01"))
+    _ = bo.send(offer(group.chert, [group.openssl], "2029-01", "2029-01"))
+    group.lead.send(Server.people.set_disabled(group.ann_id, true))
+    (ending, deed) = each(
+      (Ending.drop, "dropped the proposal to extend Basalt to Jun 2029"),
+      (Ending.shorten, "shortened Basalt from Jun 2028 to Mar 2028, which ended its proposal"),
+      (Ending.remove, "removed Basalt, which ended its proposal"),
+    )
+
+    tab = group.lead.open_tab("/")
+    yes = ask(tab, group.basalt, ending)
+    expect tab.has_text(css("dialog"), "The proposal and its 3 offers will end for good.")
+    tab.click(yes)
+    expect proposed(bo) == ["Jan 2029"] and all_offers(bo) == ["Bo: openssl, Jan 2029"]
+    expect all_pledges(bo).is_empty() and deeds(bo)[0] == "Release lead {deed}, with 3 offers"
+  })
+}
+
+test "a lead can't end an offer that came while they were being asked" with scenarios, test_tabs {
+  set_time_limit(2m)
+  play(() => {
+    group = set_up()
+    group.lead.send(propose(group.basalt, "2029-06"))
+    tab = group.lead.open_tab("/")
+    yes = ask(tab, group.basalt, each(Ending.all))
+    expect tab.has_text(css("dialog"), "The proposal will end. It has no offers.")
+    _ = group.ann.send(offer(group.basalt, [group.python], "2028-07", "2029-03"))
+    wait(15s)
+    tab.click(yes)
+    expect tab.has_text(css("body"), "again before you decide.") and all_offers(group.ann).size == 1
+  })
+}
+
+test "offers don't come back if the same month is proposed again" with scenarios, test_tabs {
+  play(() => {
+    (group, _, _) = with_offers()
+    group.lead.send(dropping(group.lead, group.basalt))
+    group.lead.send(propose(group.basalt, "2029-06"))
+    tab = group.lead.open_tab("/editions/{group.basalt}/proposal")
+    expect tab.texts(css(".figure")) == ["21", "0", "0", "21"]
+    group.lead.send(new_promise(group.lead, group.basalt, "2029-06"))
+    expect all_pledges(group.lead).is_empty()
   })
 }

@@ -8,7 +8,7 @@ import ../../share/preview
 import ../../share/proposing
 import ../../share/spans
 import ../../src/offers
-import ./figures { version_count }
+import ./figures { offer_count, version_count }
 import ./forms { Field, MonthField }
 
 // A number of months, and which they are.
@@ -70,7 +70,7 @@ view OfferForm(edition_id: Str, ticked: [AdditionRow], on.save) {
     on.submit={
       made = await Server.offers.make(edition_id, ticked.map(row => row.id), form)
       form.reset()
-      toasts.show("You've made {made.size.with_noun("offer", "offers")}. Thank you.", kind: :success)
+      toasts.show("You've made {offer_count(made.size)}. Thank you.", kind: :success)
       await on.save()
     }
   >

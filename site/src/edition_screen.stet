@@ -6,12 +6,12 @@ import router
 import widgets/dialog
 import widgets/menus
 import ../../share/coverage
-import ../../share/plan { Edition }
+import ../../share/plan { Edition, Plan }
 import ../../src/account
 import ../../src/editions
 import ../../src/plans
 import ./editions_screen { describe_promise }
-import ./figures { LoadFigures }
+import ./figures { describe_ending, LoadFigures }
 import ./forms { Field, FormButtons, FormDialog }
 import ./layout { Shell }
 import ./preview_screen { PreviewLink }
@@ -34,7 +34,7 @@ view EditionScreen(id: Text) at "/editions/{id}" in Shell {
       <ProposeButton edition={@edition}/>
     }
     <PreviewLink edition={@edition} this_month={@scope.this_month} class="primary"/>
-    if @me.allowed.has(:change_editions) { <EditionMenu edition={@edition}/> }
+    if @me.allowed.has(:change_editions) { <EditionMenu edition={@edition} current={@found.current}/> }
   </header>
   <ProposalNotice edition={@edition} current={@found.current}/>
   <dl class="stats">
@@ -54,21 +54,23 @@ view EditionScreen(id: Text) at "/editions/{id}" in Shell {
   }
 }
 
-view EditionMenu(edition: Edition) {
+view EditionMenu(edition: Edition, current: Plan) {
   live decision = calls.deciding_on(edition)
   var is_renaming = false
 
   action remove() {
     skip if running
 
-    detail = "Its package versions and their pledges stay listed."
+    offers = current.offer_count(edition.id)
+    var detail: Text = "Its package versions and their pledges stay listed."
+    if current.proposal_for(edition.id) is not none { detail.add(" {describe_ending(offers)}") }
     if await dialog.confirm(
       "Remove {edition.name}?",
       detail: detail,
       accept: "Remove it",
       is_destructive: true,
     ) {
-      await Server.editions.remove(@decision.seen)
+      await Server.editions.remove(@decision.seen, offers)
       router.replace("/editions")
     }
   }

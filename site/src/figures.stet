@@ -3,6 +3,13 @@ import ../../share/coverage { Load }
 
 pub fn month_count(count: Int) -> Text { count.with_noun("month", "months") }
 pub fn version_count(count: Int) -> Text { count.with_noun("version", "versions") }
+pub fn offer_count(count: Int) -> Text { count.with_noun("offer", "offers") }
+
+// For the question before a change that ends a proposal, and takes up none of its offers.
+pub fn describe_ending(offers: Int) -> Text {
+  if offers == 0 { return "The proposal will end. It has no offers." }
+  "The proposal and its {offer_count(offers)} will end for good."
+}
 
 // One figure in a `<dl class="stats">`.
 pub view Figure(label: Str, value: Str, detail: Str, is_bad: Bool = false) {

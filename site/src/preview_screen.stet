@@ -11,7 +11,7 @@ import ../../src/account
 import ../../src/editions
 import ../../src/plans
 import ./call_ups { CallUps }
-import ./figures { Figure, month_count, version_count }
+import ./figures { describe_ending, Figure, month_count, version_count }
 import ./forms { MonthField }
 import ./layout { Shell }
 import ./preview_chart { PreviewChart }
@@ -41,7 +41,7 @@ view PreviewScreen(id: Text, edit until: Text = "") at "/editions/{id}/preview" 
     if not @me.allowed.has(:change_editions) {
       <span class="muted">"Only a release lead can go ahead."</span>
     } else if @proposal is some(proposal) and proposal.until != @edition.promised_until {
-      <PromiseButton proposal={proposal}/>
+      <PromiseButton proposal={proposal} ends_proposal={@current.proposal_for(id) is not none}/>
     }
   </header>
   <MonthChooser until={edit @until} edition={@edition} this_month={@current.this_month}/>
@@ -139,7 +139,7 @@ view Summary(proposal: Preview, current: Plan) {
   </dl>
 }
 
-view PromiseButton(proposal: Preview) {
+view PromiseButton(proposal: Preview, ends_proposal: Bool) {
   live verb = if proposal.is_shortening() { "Shorten" } else { "Extend" }
 
   // The server is sent the preview that the question was about, even if a newer one has been drawn.
@@ -147,7 +147,7 @@ view PromiseButton(proposal: Preview) {
     skip if running
 
     question = "{@verb} {asked.edition.name} to {asked.until.label()}?"
-    if await dialog.confirm(question, detail: consequence(asked), accept: "{@verb} it") {
+    if await dialog.confirm(question, detail: consequence(asked, ends_proposal), accept: "{@verb} it") {
       // allow(unchecked-edit): The preview follows the slider, and the question has restated it.
       await Server.editions.change_promise(calls.Seen.of(asked))
       toasts.show(
@@ -163,8 +163,12 @@ view PromiseButton(proposal: Preview) {
   </button>
 }
 
-fn consequence(proposal: Preview) -> Text {
-  if proposal.is_shortening() { return "This takes back support that has been promised." }
+fn consequence(proposal: Preview, ends_proposal: Bool) -> Text {
+  if proposal.is_shortening() {
+    warning = "This takes back support that has been promised."
+    return if ends_proposal { "{warning} {describe_ending(proposal.offers_lost)}" } else { warning }
+  }
+
   if proposal.call_ups.is_empty() { return describe_gaps(proposal) }
   pledges = proposal.call_ups.size.with_noun("pledge", "pledges")
   "{describe_gaps(proposal)} It calls on {pledges} for months that are spare."

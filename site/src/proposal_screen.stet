@@ -1,13 +1,15 @@
 // An edition's proposal, with the months that it would add and who has offered them.
+import calls
 import editing { Draft }
 import router
+import widgets/dialog
 import ../../share/plan { Edition, Plan, Proposal }
 import ../../share/proposing
 import ../../src/account
 import ../../src/plans
 import ../../src/proposals
 import ./additions_table { AdditionsTable }
-import ./figures { Figure }
+import ./figures { describe_ending, Figure }
 import ./forms { FormButtons, FormDialog, MonthField }
 import ./layout { Shell }
 import ./offers_table { offer_rows, OffersTable }
@@ -30,7 +32,7 @@ view ProposalScreen(id: Text) at "/editions/{id}/proposal" in Shell {
           " is promised through {@edition.promised_until.label()}. An offer becomes a pledge only if it's extended."
         </p>
       </hgroup>
-      if @me.allowed.has(:propose) { <ProposalButtons proposal={proposal}/> }
+      if @me.allowed.has(:propose) { <ProposalButtons proposal={proposal} offers={@offered.size}/> }
       <a class="button" href="/editions/{id}/preview?until={until}">"Preview the extension"</a>
     </header>
     if proposal.until < @current.this_month {
@@ -70,10 +72,22 @@ view Summary(proposal: Proposal, current: Plan) {
   </dl>
 }
 
-view ProposalButtons(proposal: Proposal) {
+view ProposalButtons(proposal: Proposal, offers: Int) {
+  live decision = calls.deciding_on(proposal)
   var is_moving = false
 
+  // The server is sent the number that the question gave, even if more offers have come since.
+  action drop(told: Int) {
+    skip if running
+
+    if await dialog.confirm("Drop the proposal?", detail: describe_ending(told), accept: "Drop it", is_destructive: true) {
+      await Server.proposals.drop(@decision.seen, told)
+      router.replace("/editions/{proposal.edition_id}")
+    }
+  }
+
   <button class="ghost" on.click={@is_moving = true}>"Move"</button>
+  <button class="ghost" on.click={drop(offers)}>"Drop"</button>
   if @is_moving { <MoveDialog proposal={proposal} on.close={@is_moving = false}/> }
 }
 
