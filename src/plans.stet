@@ -55,7 +55,12 @@ pub fn read(db: State, user: User, now: Moment) -> Plan {
 
   // A proof knows that this sort loses nothing, which it doesn't of `text_order.sort_by`.
   versions.sort_by(it => text_order.sort_key(it.title()))
-  Plan { this_month: months.at(now), editions: all_editions, versions, proposals: proposals(db, user) }
+  Plan {
+    this_month: months.at(now),
+    editions: all_editions,
+    versions,
+    proposals: proposals(db, user),
+  }
 }
 
 pub fn read_version(db: State, user: User, id: Str) -> Version {
@@ -81,7 +86,8 @@ fn editions(db: State, user: User) -> List<Edition> {
 fn proposals(db: State, user: User) -> List<Proposal> {
   claim as_saved.are_all_proposals(db, result)
 
-  access.proposals(db, user).map(((edition_id, saved)) => Proposal { edition_id, until: saved.until })
+  access.proposals(db, user)
+    .map(((edition_id, saved)) => Proposal { edition_id, until: saved.until })
 }
 
 fn shown(db: State, user: User, id: Str, saved: state.Version, all_editions: [Edition]) -> Version {

@@ -63,6 +63,25 @@ test "the timeline draws each stretch in its place, and counts a shared version 
   })
 }
 
+test "pledges that overlap are drawn one below another, so that each one's end shows"
+    with scenarios, test_tabs {
+  play(() => {
+    (group, bo) = (set_up(), joined("Bo"))
+    _ = bo.send(pledge(group.openssl, "2028-01", "2028-06"))
+    _ = group.ann.send(pledge(group.openssl, "2028-05", "2028-09"))
+    _ = joined("Cy").send(pledge(group.openssl, "2028-06", "2028-06"))
+    _ = bo.send(pledge(group.openssl, "2028-07", "2028-07"))
+    tab = group.lead.open_tab("/?search=openssl")
+    expect tab.texts(css(".tier:nth-child(1) .care-pledged")) == ["Bo", "Bo"]
+    expect tab.texts(css(".tier:nth-child(2) .bar")) == ["Ann"]
+    expect tab.texts(css(".tier:nth-child(3) .bar")) == ["Cy"] and tab.count(css(".tier")) == 3
+    expect place_of(tab, "Bo: Jan 2028 – Jun 2028") == "left:50%;width:25%"
+
+    bars = tab.bounding_boxes(css(".version-lane .care-pledged"))
+    for i, bar in bars { expect not bars[..i].any(other => other.overlaps(bar)) }
+  })
+}
+
 test "the figures follow the filters, and an edition's stop at its own promise"
     with scenarios, test_tabs {
   play(() => {

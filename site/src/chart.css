@@ -29,6 +29,10 @@
   background: linear-gradient(to right, var(--border) 1px, transparent 0) 0 0 / calc(100% / var(--years));
 }
 
+/* Pledges that overlap are drawn one below another, and their lane grows to fit. */
+.version-lane .track { height: auto; min-height: 2rem; padding-bottom: .5rem }
+.tier { position: relative; height: 1.5rem }
+
 /* This fades the months that have passed, and its edge marks the present one. */
 .track::after {
   content: "";

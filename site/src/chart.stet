@@ -104,14 +104,18 @@ pub view VersionLane(version: Version, period: Span, my_id: Str, figure: Int, ch
   <div class="lane version-lane">
     <a href="/packages/{version.id}" data-tip="In {version.edition_names()}">{version.title()}</a>
     <div class="track">
-      for i, stretch in stretches_of(version, period, my_id) key i {
-        <Bar
-          span={stretch.span}
-          period={period}
-          class="care-{stretch.care.name}"
-          label={stretch.label}
-          caption={stretch.caption}
-        />
+      for number, tier in in_tiers(stretches_of(version, period, my_id)) key number {
+        <div class="tier">
+          for i, stretch in tier key i {
+            <Bar
+              span={stretch.span}
+              period={period}
+              class="care-{stretch.care.name}"
+              label={stretch.label}
+              caption={stretch.caption}
+            />
+          }
+        </div>
       }
       children()
     </div>
@@ -121,7 +125,6 @@ pub view VersionLane(version: Version, period: Span, my_id: Str, figure: Int, ch
 
 data Stretch { span: Span, care: Care, label: Text, caption: Text = "" }
 
-// Where pledges overlap, the one that comes later in this list is on top.
 fn stretches_of(version: Version, period: Span, my_id: Str) -> List<Stretch> {
   var found = List<Stretch>()
   if spans.between(period.first, version.upstream_until) is some(span) {
@@ -140,7 +143,20 @@ fn stretches_of(version: Version, period: Span, my_id: Str) -> List<Stretch> {
     }
   }
 
-  found
+  found.filter(stretch => stretch.span.overlap(period) is not none)
+}
+
+// Puts each in the first tier that has room for it, so that no bar hides where another ends.
+fn in_tiers(stretches: [Stretch]) -> List<List<Stretch>> {
+  var tiers = List<List<Stretch>>()
+  for stretch in stretches {
+    match tiers.find_where(tier => tier.all(other => other.span.overlap(stretch.span) is none)) {
+      some(free) => tiers[free].push(stretch)
+      none => tiers.push([stretch])
+    }
+  }
+
+  tiers
 }
 
 pub view Bar(span: Span, period: Span, label: Str, caption: Str = "", ...div) {
