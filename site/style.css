@@ -59,3 +59,6 @@ fieldset[name=code] { display: contents }
 .chooser { display: flex; flex-wrap: wrap; align-items: end; gap: 1rem 1.5rem; margin-bottom: 2rem }
 .chooser label { width: 9rem }
 .chooser [type=range] { flex: 1 1 8rem; width: auto; margin-block: .5rem }
+@media (width < 26rem) {
+  .chooser .segmented { display: grid; grid-template-columns: 1fr 1fr; width: 100%; height: auto }
+}

@@ -264,6 +264,21 @@ test "the preview says how far an edition could run, even once it has ended"
   })
 }
 
+test "the buttons that choose a month fit on a narrow phone" with scenarios, test_tabs {
+  play(() => {
+    group = set_up()
+    tab = group.lead.open_tab("/editions/{group.basalt}/preview?until=2029-06")
+    for width in [320, 340, 390, 420] {
+      tab.resize(width, 700)
+      expect not tab.overflows_horizontally(css(".chooser"))
+        and not tab.overflows_horizontally(css(".segmented"))
+    }
+
+    tab.click("+5 years")
+    expect tab.value("Promise it through") == "2033-06"
+  })
+}
+
 // ## Spare months
 
 // Ann pledges openssl through December 2028, and then nothing needs it after June.
