@@ -9,8 +9,8 @@ data CallUpRow { pledge_id: Text, maintainer: Text, version_id: Text, title: Tex
 
 pub CallUpRow is fields.Fields
 
-fn rows_of(proposal: Preview, current: Plan) -> List<CallUpRow> {
-  months_by_pledge = Map.of(proposal.call_ups, it => (it.pledge_id, it.months))
+fn rows_of(change: Preview, current: Plan) -> List<CallUpRow> {
+  months_by_pledge = Map.of(change.call_ups, it => (it.pledge_id, it.months))
   var rows = List<CallUpRow>()
   for version in current.versions {
     for pledge in version.pledges {
@@ -29,13 +29,13 @@ fn rows_of(proposal: Preview, current: Plan) -> List<CallUpRow> {
 }
 
 // It has no search or filter, since one that was left on could hide a pledge from the lead.
-pub view CallUps(proposal: Preview, current: Plan) {
+pub view CallUps(change: Preview, current: Plan) {
   live columns = [
     data_table.column("maintainer", "Maintainer"),
     data_table.column("title", "Package version"),
     data_table.column("months", "Spare months", sortable: false),
   ]
-  live rows = rows_of(proposal, current)
+  live rows = rows_of(change, current)
   live table = data_table.table(@rows, row => row.pledge_id, @columns)
 
   <section>

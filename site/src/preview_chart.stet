@@ -7,12 +7,12 @@ import ../../src/account { Me }
 import ./care { Legend }
 import ./chart { Bar, Chart, EditionLane, LaneHeading, VersionLane }
 
-pub view PreviewChart(proposal: Preview, current: Plan, me: Me) {
+pub view PreviewChart(change: Preview, current: Plan, me: Me) {
   live ahead = current.years_ahead()
-  live period = Span { first: @ahead.first, last: max(@ahead.last, proposal.until) }.whole_years()
-  live effects = Map.of(proposal.effects, effect => (effect.version_id, effect))
-  live versions = current.versions_in(proposal.edition.id)
-    .map(version => preview.afterward(version, proposal.edition.id, proposal.until, current.this_month))
+  live period = Span { first: @ahead.first, last: max(@ahead.last, change.until) }.whole_years()
+  live effects = Map.of(change.effects, effect => (effect.version_id, effect))
+  live versions = current.versions_in(change.edition.id)
+    .map(version => preview.afterward(version, change.edition.id, change.until, current.this_month))
   live affected = @versions.filter(version => @effects.has(version.id))
   live others = @versions.filter(version => not @effects.has(version.id))
 
@@ -22,7 +22,7 @@ pub view PreviewChart(proposal: Preview, current: Plan, me: Me) {
       :pledged,
       :mine,
       :gap,
-      if proposal.is_shortening() { :closed } else { :opened },
+      if change.is_shortening() { :closed } else { :opened },
     ]}
     me={me}
     class="filters"
@@ -30,15 +30,15 @@ pub view PreviewChart(proposal: Preview, current: Plan, me: Me) {
   <Chart label="Preview" period={@period} this_month={current.this_month}>
     <LaneHeading title="Our promises" figure="Now through"/>
     for edition in current.editions
-        if edition.promised_until >= @period.first or edition.id == proposal.edition.id {
+        if edition.promised_until >= @period.first or edition.id == change.edition.id {
       <EditionLane edition={edition} period={@period}>
-        if edition.id == proposal.edition.id { <ProposedBar proposal={proposal} period={@period}/> }
+        if edition.id == change.edition.id { <ProposedBar change={change} period={@period}/> }
       </EditionLane>
     }
     if not @affected.is_empty() {
       <LaneHeading
         title={
-          if proposal.is_shortening() { "Gaps that this closes" } else { "Gaps that this opens" }
+          if change.is_shortening() { "Gaps that this closes" } else { "Gaps that this opens" }
         }
         figure="Months"
       />
@@ -60,12 +60,12 @@ pub view PreviewChart(proposal: Preview, current: Plan, me: Me) {
   </Chart>
 }
 
-view ProposedBar(proposal: Preview, period: Span) {
-  ends = [proposal.edition.promised_until, proposal.until].sorted()
+view ProposedBar(change: Preview, period: Span) {
+  ends = [change.edition.promised_until, change.until].sorted()
   first = ends[0].plus(1) else return
   span = spans.between(first, ends[1]) else return
 
-  if proposal.is_shortening() {
+  if change.is_shortening() {
     <Bar span={span} period={period} class="care-closed" label="Taken back: {span.label()}"/>
   } else {
     <Bar
@@ -79,9 +79,9 @@ view ProposedBar(proposal: Preview, period: Span) {
 }
 
 view AffectedLane(version: Version, effect: Effect, period: Span, my_id: Str) {
-  live change = spans.total_length(effect.opened) - spans.total_length(effect.closed)
+  live net = spans.total_length(effect.opened) - spans.total_length(effect.closed)
 
-  <VersionLane version={version} period={period} my_id={my_id} figure={@change}>
+  <VersionLane version={version} period={period} my_id={my_id} figure={@net}>
     for gap in effect.opened key Int(gap.first) {
       <Bar
         span={gap}

@@ -16,19 +16,19 @@ import ./forms { MonthField }
 import ./layout { Shell }
 import ./preview_chart { PreviewChart }
 
-// The month is kept in the address, so a lead can send maintainers a link to what's proposed.
+// The month is kept in the address, so a lead can send maintainers a link to the same preview.
 view PreviewScreen(id: Text, edit until: Text = "") at "/editions/{id}/preview" in Shell {
   live me = await Server.account.me()
   live found = await Server.plans.edition(id)
   live current = @found.current
   live edition = @found.edition
-  live proposal = if Month.read(@until) is some(month) and month >= @current.this_month {
+  live change = if Month.read(@until) is some(month) and month >= @current.this_month {
     some(Preview(@current, @edition, month))
   } else {
     none
   }
 
-  live verb = if @proposal?.is_shortening() == true { "shorten" } else { "extend" }
+  live verb = if @change?.is_shortening() == true { "shorten" } else { "extend" }
 
   <title>"Preview for {@edition.name}"</title>
   <header>
@@ -40,15 +40,15 @@ view PreviewScreen(id: Text, edit until: Text = "") at "/editions/{id}/preview" 
     </hgroup>
     if not @me.allowed.has(:change_editions) {
       <span class="muted">"Only a release lead can go ahead."</span>
-    } else if @proposal is some(proposal) and proposal.until != @edition.promised_until {
-      <PromiseButton proposal={proposal} ends_proposal={@current.proposal_for(id) is not none}/>
+    } else if @change is some(change) and change.until != @edition.promised_until {
+      <PromiseButton change={change} ends_proposal={@current.proposal_for(id) is not none}/>
     }
   </header>
   <MonthChooser until={edit @until} edition={@edition} this_month={@current.this_month}/>
-  if @proposal is some(proposal) {
-    <Summary proposal={proposal} current={@current}/>
-    if not proposal.call_ups.is_empty() { <CallUps proposal={proposal} current={@current}/> }
-    <PreviewChart proposal={proposal} current={@current} me={@me}/>
+  if @change is some(change) {
+    <Summary change={change} current={@current}/>
+    if not change.call_ups.is_empty() { <CallUps change={change} current={@current}/> }
+    <PreviewChart change={change} current={@current} me={@me}/>
   } else {
     <p class="empty">
       "Choose a month from {@current.this_month} on, to see the gaps that it would open."
@@ -106,13 +106,13 @@ view MonthChooser(edit until: Text, edition: Edition, this_month: Month) {
   </div>
 }
 
-view Summary(proposal: Preview, current: Plan) {
+view Summary(change: Preview, current: Plan) {
   live before = coverage.total_load(current.versions, current.this_month).unpledged
-  live opened = proposal.months_opened()
-  live closed = proposal.months_closed()
+  live opened = change.months_opened()
+  live closed = change.months_closed()
 
   <dl class="stats">
-    if proposal.is_shortening() {
+    if change.is_shortening() {
       <Figure
         label="Months in closed gaps"
         value={@closed.with_commas()}
@@ -128,8 +128,8 @@ view Summary(proposal: Preview, current: Plan) {
     }
     <Figure
       label="Versions affected"
-      value="{proposal.effects.size}"
-      detail="Of {current.versions_in(proposal.edition.id).size} in this edition"
+      value="{change.effects.size}"
+      detail="Of {current.versions_in(change.edition.id).size} in this edition"
     />
     <Figure
       label="Months in gaps, across all editions"
@@ -139,8 +139,8 @@ view Summary(proposal: Preview, current: Plan) {
   </dl>
 }
 
-view PromiseButton(proposal: Preview, ends_proposal: Bool) {
-  live verb = if proposal.is_shortening() { "Shorten" } else { "Extend" }
+view PromiseButton(change: Preview, ends_proposal: Bool) {
+  live verb = if change.is_shortening() { "Shorten" } else { "Extend" }
 
   // The server is sent the preview that the question was about, even if a newer one has been drawn.
   action promise(asked: Preview) {
@@ -158,23 +158,23 @@ view PromiseButton(proposal: Preview, ends_proposal: Bool) {
     }
   }
 
-  <button class="primary" on.click={promise(proposal)}>
-    "{@verb} to {proposal.until.label()}"
+  <button class="primary" on.click={promise(change)}>
+    "{@verb} to {change.until.label()}"
   </button>
 }
 
-fn consequence(proposal: Preview, ends_proposal: Bool) -> Text {
-  if proposal.is_shortening() {
+fn consequence(change: Preview, ends_proposal: Bool) -> Text {
+  if change.is_shortening() {
     warning = "This takes back support that has been promised."
-    return if ends_proposal { "{warning} {describe_ending(proposal.offers_lost)}" } else { warning }
+    return if ends_proposal { "{warning} {describe_ending(change.offers_lost)}" } else { warning }
   }
 
-  if proposal.call_ups.is_empty() { return describe_gaps(proposal) }
-  pledges = proposal.call_ups.size.with_noun("pledge", "pledges")
-  "{describe_gaps(proposal)} It calls on {pledges} for months that are spare."
+  if change.call_ups.is_empty() { return describe_gaps(change) }
+  pledges = change.call_ups.size.with_noun("pledge", "pledges")
+  "{describe_gaps(change)} It calls on {pledges} for months that are spare."
 }
 
-fn describe_gaps(proposal: Preview) -> Text {
-  if proposal.effects.is_empty() { return "This opens no new gaps." }
-  "This opens {month_count(proposal.months_opened())} of gaps in {version_count(proposal.effects.size)}."
+fn describe_gaps(change: Preview) -> Text {
+  if change.effects.is_empty() { return "This opens no new gaps." }
+  "This opens {month_count(change.months_opened())} of gaps in {version_count(change.effects.size)}."
 }
