@@ -59,12 +59,20 @@ pub fn refusal(
 pub data TakeUp { offer_id: Text, months: List<Span> }
 
 // Whether promising the edition through `until` takes up this month, if it hasn't passed.
-pub spec fn takes(offer: Offer, version: Version, edition_id: Str, until: Month, month: Month) -> Bool {
+pub spec fn takes(
+  offer: Offer,
+  version: Version,
+  edition_id: Str,
+  until: Month,
+  month: Month,
+) -> Bool {
   offer.edition_id == edition_id
     and offer.counts
     and offer.span.first <= month <= offer.span.last
     and version.upstream_until < month <= until
-    and (any edition in version.editions { edition.id == edition_id and edition.promised_until < until })
+    and (any edition in version.editions {
+      edition.id == edition_id and edition.promised_until < until
+    })
     and every own in version.pledges {
       own.maintainer_id != offer.maintainer_id or month < own.span.first or own.span.last < month
     }
@@ -74,8 +82,16 @@ pub spec fn is_taken_up(version: Version, edition_id: Str, until: Month, month: 
   any offer in version.offers { takes(offer, version, edition_id, until, month) }
 }
 
-spec fn is_used(offer: Offer, version: Version, edition_id: Str, until: Month, start: Month) -> Bool {
-  any month: Month { month >= start and takes(offer, version, edition_id, until, month) }
+spec fn is_used(
+  offer: Offer,
+  version: Version,
+  edition_id: Str,
+  until: Month,
+  start: Month,
+) -> Bool {
+  any month: Month {
+    month >= start and takes(offer, version, edition_id, until, month)
+  }
 }
 
 pub spec fn TakeUp.is_exact(
@@ -148,16 +164,24 @@ pub fn new_pledges(version: Version, edition_id: Str, until: Month, start: Month
       == (month >= start and is_taken_up(version, edition_id, until, month))
   }
 
-  version.offers.flat_map(offer => months_taken(offer, version, edition_id, until, start).map(span => Pledge {
-    id: offer.id,
-    maintainer_id: offer.maintainer_id,
-    maintainer: offer.maintainer,
-    span,
-    note: offer.note,
-  }))
+  version.offers.flat_map(
+    offer => months_taken(offer, version, edition_id, until, start).map(span => Pledge {
+      id: offer.id,
+      maintainer_id: offer.maintainer_id,
+      maintainer: offer.maintainer,
+      span,
+      note: offer.note,
+    })
+  )
 }
 
-fn months_taken(offer: Offer, version: Version, edition_id: Str, until: Month, start: Month) -> List<Span> {
+fn months_taken(
+  offer: Offer,
+  version: Version,
+  edition_id: Str,
+  until: Month,
+  start: Month,
+) -> List<Span> {
   claim spans.are_in_order_and_apart(result)
   claim every month: Month {
     cover(result, month) == (month >= start and takes(offer, version, edition_id, until, month))

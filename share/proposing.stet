@@ -9,18 +9,26 @@ import ./spans { Span, cover }
 
 type Standing = pledged | offered | open
 
-// A month has just one standing, so it can't be counted twice. It has none unless it would be added.
+// A month has just one standing, so it can't be counted twice. It has none unless it would be
+// added.
 spec fn standing(version: Version, proposal: Proposal, start: Month, month: Month) -> Standing? {
   if month < start or not adds(version, proposal.edition_id, proposal.until, month) { return none }
   if is_pledged(version, month) { return :pledged }
   is_offered = any offer in version.offers {
-    offer.edition_id == proposal.edition_id and offer.counts and offer.span.first <= month <= offer.span.last
+    offer.edition_id == proposal.edition_id
+      and offer.counts
+      and offer.span.first <= month <= offer.span.last
   }
 
   if is_offered { :offered } else { :open }
 }
 
-spec fn months_that_are(wanted: Standing, version: Version, proposal: Proposal, start: Month) -> Int {
+spec fn months_that_are(
+  wanted: Standing,
+  version: Version,
+  proposal: Proposal,
+  start: Month,
+) -> Int {
   months.calendar().count(month => standing(version, proposal, start, month) == wanted)
 }
 
@@ -41,10 +49,15 @@ pub fn addition(version: Version, proposal: Proposal, start: Month) -> Addition 
     and spans.are_in_order_and_apart(result.offered)
     and spans.are_in_order_and_apart(result.open)
 
-  added = preview.months_added(version, proposal.edition_id, proposal.until, start) else return Addition {}
+  added = preview.months_added(version, proposal.edition_id, proposal.until, start)
+    else return Addition {}
   pledged = coverage.pledged(version)
   open = added.without(pledged + offers_that_count(version, proposal).map(offer => offer.span))
-  Addition { pledged: added.without(added.without(pledged)), offered: added.without(pledged + open), open }
+  Addition {
+    pledged: added.without(added.without(pledged)),
+    offered: added.without(pledged + open),
+    open,
+  }
 }
 
 pub fn offers_that_count(version: Version, proposal: Proposal) -> List<Offer> {

@@ -32,6 +32,7 @@ fieldset[name=code] { display: contents }
 :root {
   --upstream: light-dark(#dde2ec, #333b4a);
   --pledged: light-dark(#1b7f6b, #2a8775);
+  --offered: light-dark(#d9f2ea, #173a33);
   --mine: light-dark(#3454b4, #5170d0);
   --unpledged: light-dark(#fbd5cb, #5a2a22);
   --unpledged-line: light-dark(#ee9c88, #94422f);
@@ -39,6 +40,8 @@ fieldset[name=code] { display: contents }
 .care-upstream { background: var(--upstream); color: var(--foreground) }
 .care-pledged { background: var(--pledged); color: white }
 .care-mine { background: var(--mine); color: white }
+/* An offer is hollow and dashed, since it binds nobody yet. */
+.care-offered { background: var(--offered); border: 1px dashed var(--pledged); color: var(--foreground) }
 .care-unpromised { border: 1px dashed var(--border); color: var(--muted-foreground) }
 .care-gap {
   background: repeating-linear-gradient(135deg, var(--unpledged) 0 4px, var(--unpledged-line) 4px 6px);

@@ -29,7 +29,9 @@ pub spec fn is_edition(db: State, shown: Edition) -> Bool {
 
 pub spec fn are_all_proposals(db: State, shown: [Proposal]) -> Bool {
   shown.all_distinct(it => it.edition_id)
-    and (every proposal in shown { db.proposals.row(proposal.edition_id)?.until == proposal.until })
+    and (every proposal in shown {
+      db.proposals.row(proposal.edition_id)?.until == proposal.until
+    })
     and every id: Text {
       db.proposals.row(id) is none or any it in shown { it.edition_id == id }
     }

@@ -6,7 +6,6 @@ import ../share/coverage
 import ../share/months { month }
 import ../share/plan { VersionDetails }
 import ../share/preview { Preview }
-import ../share/spans { span }
 import ./account { joined }
 import ./editions { new_promise }
 import ./main { play }
@@ -458,5 +457,84 @@ test "someone who is no longer a maintainer is told that their offer doesn't cou
     tab = account.signed_in("ann").open_tab("/editions/{group.basalt}/proposal")
     expect tab.is_visible("Doesn't count: not a working maintainer")
     expect tab.count(css("main form, tbody button, tbody input")) == 0
+  })
+}
+
+fn offers_taken_up(tab: BrowserTab) -> List<Text> {
+  tab.texts(css(".take-ups tbody td")).chunks(3).map(cells => cells.join(" | "))
+}
+
+test "a preview lists and draws the offered months that it takes up, and allows for them"
+    with scenarios, test_tabs {
+  play(() => {
+    (group, _, _) = with_offers()
+    _ = group.ann.send(pledge(group.python, "2028-01", "2028-06"))
+    tab = group.lead.open_tab("/editions/{group.basalt}/proposal")
+    tab.click("Preview the extension")
+    expect tab.has_text(css("main > header"), "It could run through Mar 2029 with no new gap.")
+    expect tab.texts(css(".figure")) == ["9", "3", "34"]
+    expect tab.texts(css(".bar.care-opened")) == List.filled(3, Text("Apr 2029 – Jun 2029"))
+    expect tab.texts(css(".bar.care-offered")) == ["Bo", "Ann", "Bo"]
+    expect tab.texts(css(".bar.care-pledged")) == ["Ann"]
+    expect tab.texts(css(".legend li"))
+      == ["Upstream fixes it", "Pledged", "Offered", "Gap", "New gap"]
+
+    tab.type("Promise it through", "2029-02")
+    expect tab.texts(css(".figure")) == ["0", "0", "25"]
+    expect offers_taken_up(tab) == [
+      "Bo | openssl 3.0 | Jan 2029 – Feb 2029",
+      "Ann | python 3.10 | Jul 2028 – Feb 2029",
+      "Bo | python 3.10 | Jan 2029 – Feb 2029",
+    ]
+    expect pledges.has_label(tab, "Offered by Ann: Jul 2028 – Feb 2029")
+    tab.click("Extend to Feb 2029")
+    expect tab.is_visible("This opens no new gaps. It takes up 3 offers, and ends the proposal.")
+    tab.click("Extend it")
+    tab.click("Timeline")
+    expect tab.texts(css(".figure")) == ["41", "16", "25", "Now"]
+    expect tab.count(css(".proposal-notice, .care-offered")) == 0
+  })
+}
+
+test "a lead is stopped if an offer is withdrawn while they're being asked"
+    with scenarios, test_tabs {
+  play(() => {
+    (group, _, anns) = with_offers()
+    tab = group.lead.open_tab("/editions/{group.basalt}/preview?until=2029-06")
+    tab.click("Extend to Jun 2029")
+    expect tab.is_visible(
+      "This opens 9 months of gaps in 3 versions. It takes up 3 offers, and ends the proposal."
+    )
+    group.ann.send(Server.offers.withdraw(anns))
+    expect scenarios.becomes_true(15s, () => offers_taken_up(tab).size == 2)
+    tab.click("Extend it")
+    expect tab.has_text(css("body"), "The plan has changed since this preview.")
+    expect tab.texts(css(".figure"))[0] == "15" and all_pledges(group.lead).is_empty()
+  })
+}
+
+test "a preview says that it closes a gap, and draws that beside the offer"
+    with scenarios, test_tabs {
+  play(() => {
+    (group, bo, _) = with_offers()
+    tab = group.lead.open_tab("/editions/{group.chert}/preview?until=2029-06")
+    expect tab.texts(css(".figure")) == ["6", "1", "37"] and offers_taken_up(tab).is_empty()
+    group.lead.send(new_promise(group.lead, group.chert, "2029-06"))
+
+    tab.visit("/editions/{group.basalt}/preview?until=2029-06")
+    expect tab.texts(css(".figure")) == ["6", "3", "3", "40"]
+      and tab.is_visible("37 as things stand")
+    expect tab.is_visible("Gaps that this opens or closes")
+    expect tab.texts(css(".version-lane .lane-figure")) == ["3", "-3", "3"]
+    expect tab.texts(css(".tier:nth-child(2) .care-closed")) == ["Jan 2029 – Mar 2029"]
+    tab.click("Extend to Jun 2029")
+    expect tab.is_visible(
+      "This opens 6 months of gaps in 2 versions. It closes 3 months of gaps. It takes up 3 offers, and ends the proposal."
+    )
+    tab.click("Cancel")
+
+    _ = bo.send(pledge(group.openssl, "2029-02", "2029-02"))
+    tab.reload()
+    expect offers_taken_up(tab)[0] == "Bo | openssl 3.0 | Jan 2029, Mar 2029"
   })
 }

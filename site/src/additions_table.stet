@@ -14,7 +14,14 @@ import ./forms { Field, MonthField }
 // A number of months, and which they are.
 data Share { count: Int, months: Text }
 
-data AdditionRow { id: Text, title: Text, added: Share, pledged: Share, offered: Share, open: Share }
+data AdditionRow {
+  id: Text,
+  title: Text,
+  added: Share,
+  pledged: Share,
+  offered: Share,
+  open: Share,
+}
 
 pub AdditionRow is fields.Fields
 
@@ -47,7 +54,12 @@ pub view AdditionsTable(proposal: Proposal, current: Plan, may_offer: Bool) {
   live rows = current.versions.filter_map(version => row_for(version, proposal, current.this_month))
   live table = data_table.table(@rows, row => row.id, @columns, selectable: may_offer)
 
-  <DataTable table={@table} label="Months that it would add" empty="It adds no month of any version." class="additions">
+  <DataTable
+    table={@table}
+    label="Months that it would add"
+    empty="It adds no month of any version."
+    class="additions"
+  >
     view cell(row, field) {
       match field {
         "added.count" => <ShareCell share={row.added}/>
@@ -59,7 +71,11 @@ pub view AdditionsTable(proposal: Proposal, current: Plan, may_offer: Bool) {
     }
   </DataTable>
   if may_offer and not @rows.is_empty() {
-    <OfferForm edition_id={proposal.edition_id} ticked={@table.rows_when_selected()} on.save={@table.clear_selection()}/>
+    <OfferForm
+      edition_id={proposal.edition_id}
+      ticked={@table.rows_when_selected()}
+      on.save={@table.clear_selection()}
+    />
   }
 }
 
@@ -80,14 +96,19 @@ view OfferForm(edition_id: Str, ticked: [AdditionRow], on.save) {
       <MonthField label="Through" name="last"/>
     </div>
     <Field label="Your note" name="note" placeholder="Optional" autocomplete="off"/>
-    <p class="muted">"These months become your pledge if a release lead extends the edition to reach them. You can withdraw until then."</p>
+    <p class="muted">
+      "These months become your pledge if a release lead extends the edition to reach them. You can withdraw until then."
+    </p>
     <button class="primary">"Offer these months"</button>
   </form>
 }
 
 // A version stays ticked on another page of the table, so the form says which they are.
 fn describe_ticked(ticked: [AdditionRow]) -> Text {
-  if ticked.is_empty() { return "Tick one or more versions, and offer the same months for each." }
+  if ticked.is_empty() {
+    return "Tick one or more versions, and offer the same months for each."
+  }
+
   if ticked.size > 5 { return "You're offering {version_count(ticked.size)}." }
   "You're offering {ticked.map(row => row.title).join(", ")}."
 }

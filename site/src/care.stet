@@ -6,6 +6,7 @@ pub table Care | label: Str {
   upstream     | "Upstream fixes it"
   pledged      | "Pledged"
   mine         | "Pledged by you"
+  offered      | "Offered"
   gap          | "Gap"
   unpromised   | "Not promised"
   opened       | "New gap"

@@ -57,6 +57,7 @@
   text-overflow: ellipsis;
   white-space: nowrap;
 }
+.bar.care-offered { line-height: 1.25rem }
 .promise { top: .75rem; height: .5rem; background: var(--muted-foreground); print-color-adjust: exact }
 
 /* The more versions someone covers at once, the darker their bar. */

@@ -99,12 +99,19 @@ pub view WorkloadLane(name: Str, stretches: [Span], period: Span, is_me: Bool) {
   </div>
 }
 
-// `children` is drawn over the version's own bars.
-pub view VersionLane(version: Version, period: Span, my_id: Str, figure: Int, children: view()) {
+// `closed` are the gaps that a preview closes, and `children` is drawn over the version's own bars.
+pub view VersionLane(
+  version: Version,
+  period: Span,
+  my_id: Str,
+  figure: Int,
+  closed: [Span] = [],
+  children: view(),
+) {
   <div class="lane version-lane">
     <a href="/packages/{version.id}" data-tip="In {version.edition_names()}">{version.title()}</a>
     <div class="track">
-      for number, tier in in_tiers(stretches_of(version, period, my_id)) key number {
+      for number, tier in in_tiers(stretches_of(version, closed, period, my_id)) key number {
         <div class="tier">
           for i, stretch in tier key i {
             <Bar
@@ -125,7 +132,7 @@ pub view VersionLane(version: Version, period: Span, my_id: Str, figure: Int, ch
 
 data Stretch { span: Span, care: Care, label: Text, caption: Text = "" }
 
-fn stretches_of(version: Version, period: Span, my_id: Str) -> List<Stretch> {
+fn stretches_of(version: Version, closed: [Span], period: Span, my_id: Str) -> List<Stretch> {
   var found = List<Stretch>()
   if spans.between(period.first, version.upstream_until) is some(span) {
     found.push(Stretch { span, care: :upstream, label: "Upstream through {span.last.label()}" })
@@ -136,11 +143,29 @@ fn stretches_of(version: Version, period: Span, my_id: Str) -> List<Stretch> {
   }
 
   for pledge in version.pledges {
-    care: Care = if pledge.maintainer_id == my_id { :mine } else { :pledged }
+    // A pledge that a preview foresees has its offer's id.
+    is_offer = version.offers.any(offer => offer.id == pledge.id)
+    care: Care = if is_offer {
+      :offered
+    } else if pledge.maintainer_id == my_id {
+      :mine
+    } else {
+      :pledged
+    }
+
     for span in coverage.covered_by(pledge, version, version.upstream_until) {
-      label = "{pledge.maintainer}: {span.label()}"
+      label = "{if is_offer { "Offered by " } else { "" }}{pledge.maintainer}: {span.label()}"
       found.push(Stretch { span, care, label, caption: pledge.maintainer })
     }
+  }
+
+  for gap in closed {
+    found.push(Stretch {
+      span: gap,
+      care: :closed,
+      label: "Closed gap: {gap.label()}",
+      caption: gap.label(),
+    })
   }
 
   found.filter(stretch => stretch.span.overlap(period) is not none)

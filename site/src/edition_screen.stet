@@ -34,7 +34,9 @@ view EditionScreen(id: Text) at "/editions/{id}" in Shell {
       <ProposeButton edition={@edition}/>
     }
     <PreviewLink edition={@edition} this_month={@scope.this_month} class="primary"/>
-    if @me.allowed.has(:change_editions) { <EditionMenu edition={@edition} current={@found.current}/> }
+    if @me.allowed.has(:change_editions) {
+      <EditionMenu edition={@edition} current={@found.current}/>
+    }
   </header>
   <ProposalNotice edition={@edition} current={@found.current}/>
   <dl class="stats">

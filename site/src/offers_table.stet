@@ -6,7 +6,14 @@ import ../../share/plan { Offer, Plan }
 import ../../src/account { Me }
 import ../../src/offers
 
-pub data OfferRow { offer: Offer, version_id: Text, title: Text, edition: Text, months: Text, remark: Text }
+pub data OfferRow {
+  offer: Offer,
+  version_id: Text,
+  title: Text,
+  edition: Text,
+  months: Text,
+  remark: Text,
+}
 
 pub OfferRow is fields.Fields
 
@@ -19,7 +26,8 @@ pub fn offer_rows(current: Plan, is_wanted: fn(Offer) -> Bool) -> List<OfferRow>
         offer,
         version_id: version.id,
         title: version.title(),
-        edition: current.edition(offer.edition_id)?.name else panic("an offer ends with its edition"),
+        edition: current.edition(offer.edition_id)?.name
+          else panic("an offer ends with its edition"),
         months: offer.span.label(),
         remark: if offer.counts { "" } else { "Doesn't count: not a working maintainer" },
       })

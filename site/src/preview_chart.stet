@@ -4,7 +4,7 @@ import ../../share/plan { Plan, Version }
 import ../../share/preview { Effect, Preview }
 import ../../share/spans { Span }
 import ../../src/account { Me }
-import ./care { Legend }
+import ./care { Care, Legend }
 import ./chart { Bar, Chart, EditionLane, LaneHeading, VersionLane }
 
 pub view PreviewChart(change: Preview, current: Plan, me: Me) {
@@ -16,17 +16,7 @@ pub view PreviewChart(change: Preview, current: Plan, me: Me) {
   live affected = @versions.filter(version => @effects.has(version.id))
   live others = @versions.filter(version => not @effects.has(version.id))
 
-  <Legend
-    cases={[
-      :upstream,
-      :pledged,
-      :mine,
-      :gap,
-      if change.is_shortening() { :closed } else { :opened },
-    ]}
-    me={me}
-    class="filters"
-  />
+  <Legend cases={legend_for(change)} me={me} class="filters"/>
   <Chart label="Preview" period={@period} this_month={current.this_month}>
     <LaneHeading title="Our promises" figure="Now through"/>
     for edition in current.editions
@@ -36,12 +26,7 @@ pub view PreviewChart(change: Preview, current: Plan, me: Me) {
       </EditionLane>
     }
     if not @affected.is_empty() {
-      <LaneHeading
-        title={
-          if change.is_shortening() { "Gaps that this closes" } else { "Gaps that this opens" }
-        }
-        figure="Months"
-      />
+      <LaneHeading title="Gaps that this {verb_for(change)}" figure="Months"/>
     }
     for version in @affected row_height 32 {
       <AffectedLane
@@ -58,6 +43,20 @@ pub view PreviewChart(change: Preview, current: Plan, me: Me) {
       <VersionLane version={version} period={@period} my_id={me.id} figure={0}/>
     }
   </Chart>
+}
+
+fn legend_for(change: Preview) -> List<Care> {
+  var cases: List<Care> = [:upstream, :pledged, :mine]
+  if not change.take_ups.is_empty() { cases.push(:offered) }
+  cases.push(:gap)
+  if not change.is_shortening() { cases.push(:opened) }
+  if change.is_shortening() or change.months_closed() > 0 { cases.push(:closed) }
+  cases
+}
+
+fn verb_for(change: Preview) -> Text {
+  if change.months_closed() == 0 { return "opens" }
+  if change.months_opened() == 0 { "closes" } else { "opens or closes" }
 }
 
 view ProposedBar(change: Preview, period: Span) {
@@ -81,22 +80,13 @@ view ProposedBar(change: Preview, period: Span) {
 view AffectedLane(version: Version, effect: Effect, period: Span, my_id: Str) {
   live net = spans.total_length(effect.opened) - spans.total_length(effect.closed)
 
-  <VersionLane version={version} period={period} my_id={my_id} figure={@net}>
+  <VersionLane version={version} period={period} my_id={my_id} figure={@net} closed={effect.closed}>
     for gap in effect.opened key Int(gap.first) {
       <Bar
         span={gap}
         period={period}
         class="care-opened"
         label="New gap: {gap.label()}"
-        caption={gap.label()}
-      />
-    }
-    for gap in effect.closed key Int(gap.first) {
-      <Bar
-        span={gap}
-        period={period}
-        class="care-closed"
-        label="Closed gap: {gap.label()}"
         caption={gap.label()}
       />
     }

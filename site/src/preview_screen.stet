@@ -10,11 +10,12 @@ import ../../share/preview { Preview }
 import ../../src/account
 import ../../src/editions
 import ../../src/plans
-import ./call_ups { CallUps }
-import ./figures { describe_ending, Figure, month_count, version_count }
+import ./call_ups { CallUps, TakeUps }
+import ./figures { describe_ending, Figure, month_count, offer_count, version_count }
 import ./forms { MonthField }
 import ./layout { Shell }
 import ./preview_chart { PreviewChart }
+import ./proposal_screen { ProposalNotice }
 
 // The month is kept in the address, so a lead can send maintainers a link to the same preview.
 view PreviewScreen(id: Text, edit until: Text = "") at "/editions/{id}/preview" in Shell {
@@ -44,10 +45,12 @@ view PreviewScreen(id: Text, edit until: Text = "") at "/editions/{id}/preview" 
       <PromiseButton change={change} ends_proposal={@current.proposal_for(id) is not none}/>
     }
   </header>
+  <ProposalNotice edition={@edition} current={@current}/>
   <MonthChooser until={edit @until} edition={@edition} this_month={@current.this_month}/>
   if @change is some(change) {
     <Summary change={change} current={@current}/>
     if not change.call_ups.is_empty() { <CallUps change={change} current={@current}/> }
+    if not change.take_ups.is_empty() { <TakeUps change={change} current={@current}/> }
     <PreviewChart change={change} current={@current} me={@me}/>
   } else {
     <p class="empty">
@@ -125,6 +128,13 @@ view Summary(change: Preview, current: Plan) {
         detail="Nobody's pledge gets longer"
         is_bad={@opened > 0}
       />
+      if @closed > 0 {
+        <Figure
+          label="Months in closed gaps"
+          value={@closed.with_commas()}
+          detail="Another edition needs these, and they're offered"
+        />
+      }
     }
     <Figure
       label="Versions affected"
@@ -147,7 +157,11 @@ view PromiseButton(change: Preview, ends_proposal: Bool) {
     skip if running
 
     question = "{@verb} {asked.edition.name} to {asked.until.label()}?"
-    if await dialog.confirm(question, detail: consequence(asked, ends_proposal), accept: "{@verb} it") {
+    if await dialog.confirm(
+      question,
+      detail: consequence(asked, ends_proposal),
+      accept: "{@verb} it",
+    ) {
       // allow(unchecked-edit): The preview follows the slider, and the question has restated it.
       await Server.editions.change_promise(calls.Seen.of(asked))
       toasts.show(
@@ -158,9 +172,7 @@ view PromiseButton(change: Preview, ends_proposal: Bool) {
     }
   }
 
-  <button class="primary" on.click={promise(change)}>
-    "{@verb} to {change.until.label()}"
-  </button>
+  <button class="primary" on.click={promise(change)}>"{@verb} to {change.until.label()}"</button>
 }
 
 fn consequence(change: Preview, ends_proposal: Bool) -> Text {
@@ -169,12 +181,25 @@ fn consequence(change: Preview, ends_proposal: Bool) -> Text {
     return if ends_proposal { "{warning} {describe_ending(change.offers_lost)}" } else { warning }
   }
 
-  if change.call_ups.is_empty() { return describe_gaps(change) }
-  pledges = change.call_ups.size.with_noun("pledge", "pledges")
-  "{describe_gaps(change)} It calls on {pledges} for months that are spare."
+  var sentences: List<Text> = [describe_opened(change)]
+  if change.months_closed() > 0 {
+    sentences.push("It closes {month_count(change.months_closed())} of gaps.")
+  }
+
+  if not change.call_ups.is_empty() {
+    pledges = change.call_ups.size.with_noun("pledge", "pledges")
+    sentences.push("It calls on {pledges} for months that are spare.")
+  }
+
+  if ends_proposal {
+    sentences.push("It takes up {offer_count(change.take_ups.size)}, and ends the proposal.")
+  }
+
+  sentences.join(" ")
 }
 
-fn describe_gaps(change: Preview) -> Text {
-  if change.effects.is_empty() { return "This opens no new gaps." }
-  "This opens {month_count(change.months_opened())} of gaps in {version_count(change.effects.size)}."
+fn describe_opened(change: Preview) -> Text {
+  versions = change.effects.count(effect => not effect.opened.is_empty())
+  if versions == 0 { return "This opens no new gaps." }
+  "This opens {month_count(change.months_opened())} of gaps in {version_count(versions)}."
 }

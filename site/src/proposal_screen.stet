@@ -32,11 +32,15 @@ view ProposalScreen(id: Text) at "/editions/{id}/proposal" in Shell {
           " is promised through {@edition.promised_until.label()}. An offer becomes a pledge only if it's extended."
         </p>
       </hgroup>
-      if @me.allowed.has(:propose) { <ProposalButtons proposal={proposal} offers={@offered.size}/> }
+      if @me.allowed.has(:propose) {
+        <ProposalButtons proposal={proposal} offers={@offered.size}/>
+      }
       <a class="button" href="/editions/{id}/preview?until={until}">"Preview the extension"</a>
     </header>
     if proposal.until < @current.this_month {
-      <p class="alert warning">"{proposal.until.label()} has passed, so this adds nothing until a release lead moves it."</p>
+      <p class="alert warning">
+        "{proposal.until.label()} has passed, so this adds nothing until a release lead moves it."
+      </p>
     }
     <Summary proposal={proposal} current={@current}/>
     <section>
@@ -60,8 +64,16 @@ view Summary(proposal: Proposal, current: Plan) {
   live tally = proposing.total_tally(current.versions, proposal, current.this_month)
 
   <dl class="stats">
-    <Figure label="Months it would add" value={@tally.added().with_commas()} detail="That we don't carry alone now"/>
-    <Figure label="Already pledged" value={@tally.pledged.with_commas()} detail="These are spare for now"/>
+    <Figure
+      label="Months it would add"
+      value={@tally.added().with_commas()}
+      detail="That we don't carry alone now"
+    />
+    <Figure
+      label="Already pledged"
+      value={@tally.pledged.with_commas()}
+      detail="These are spare for now"
+    />
     <Figure label="Offered" value={@tally.offered.with_commas()} detail="By working maintainers"/>
     <Figure
       label="Open"
@@ -80,7 +92,12 @@ view ProposalButtons(proposal: Proposal, offers: Int) {
   action drop(told: Int) {
     skip if running
 
-    if await dialog.confirm("Drop the proposal?", detail: describe_ending(told), accept: "Drop it", is_destructive: true) {
+    if await dialog.confirm(
+      "Drop the proposal?",
+      detail: describe_ending(told),
+      accept: "Drop it",
+      is_destructive: true,
+    ) {
       await Server.proposals.drop(@decision.seen, told)
       router.replace("/editions/{proposal.edition_id}")
     }
@@ -88,7 +105,9 @@ view ProposalButtons(proposal: Proposal, offers: Int) {
 
   <button class="ghost" on.click={@is_moving = true}>"Move"</button>
   <button class="ghost" on.click={drop(offers)}>"Drop"</button>
-  if @is_moving { <MoveDialog proposal={proposal} on.close={@is_moving = false}/> }
+  if @is_moving {
+    <MoveDialog proposal={proposal} on.close={@is_moving = false}/>
+  }
 }
 
 view MoveDialog(proposal: Proposal, on.close) {
@@ -136,7 +155,9 @@ pub view ProposeButton(edition: Edition) {
 pub view ProposalNotice(edition: Edition, current: Plan) {
   if current.proposal_for(edition.id) is some(proposal) {
     <p class="alert proposal-notice">
-      <a href="/editions/{edition.id}/proposal">"Proposal: {edition.name} through {proposal.until.label()}"</a>
+      <a href="/editions/{edition.id}/proposal">
+        "Proposal: {edition.name} through {proposal.until.label()}"
+      </a>
     </p>
   }
 }
