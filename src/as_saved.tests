@@ -1,17 +1,21 @@
 // Takes the real server and a plain model through the same changes, as the months go by. The model
 // is written from NOTES.md, and shares no code with the server. Its month 0 is March 2027.
-import calls { Edit }
+import calls { Edit, Seen }
 import server/scenarios { Reply, TestClient, kill, start, wait }
 import ../share/months { month }
-import ../share/plan { VersionDetails }
+import ../share/plan { Proposal, VersionDetails }
 import ../share/preview { Preview }
+import ../share/proposing { Tally }
+import ../share/spans { Span }
 import ./account { signed_in }
 import ./editions { new_promise }
 import ./history
 import ./main { play }
+import ./offers
 import ./people { invited }
 import ./plans
 import ./pledges
+import ./proposals
 import ./roles { Role }
 import ./versions { details_of }
 
@@ -22,6 +26,8 @@ type Offset = Int where 0 <= it <= last_month
 // There are two people, two editions and two versions.
 type Which = Int where 0 <= it <= 1
 
+const both: List<Which> = [0, 1]
+
 type Step =
   | pledge(person: Which, version: Which, first: Offset, last: Offset)
   | withdraw(person: Which, pledge: Offset)
@@ -29,12 +35,18 @@ type Step =
   | set_disabled(person: Which, is_disabled: Bool)
   | promise(edition: Which, until: Offset)
   | relist(version: Which, upstream_until: Offset, is_in: [Bool; 2])
+  | propose(edition: Which, until: Offset)
+  | move(edition: Which, until: Offset)
+  | drop(edition: Which)
+  | offer(person: Which, edition: Which, is_ticked: [Bool; 2], first: Offset, last: Offset)
+  | withdraw_offer(person: Which, offer: Offset)
   | next_month
 
 // `worked` says, for each month that has passed, whether they were working at its end.
 data ModelPerson { role: Role = :maintainer, is_disabled: Bool = false, worked: List<Bool> = [] }
 data ModelVersion { upstream_until: Int = -1, is_in: [Bool; 2] }
 data ModelPledge { person: Which, version: Which, months: List<Int> }
+data ModelOffer { edition: Which, promised: ModelPledge, has_ended: Bool = false }
 
 data Model {
   now: Int = 0,
@@ -45,6 +57,8 @@ data Model {
     ModelVersion { is_in: [false, true] },
   ],
   pledges: List<ModelPledge> = [],
+  proposals: List<Int?> = [none, none],
+  offers: List<ModelOffer> = [],
 }
 
 fn ModelPerson.is_working(self) -> Bool { @role is :maintainer and not @is_disabled }
@@ -72,6 +86,59 @@ fn Model.called_on(self, made: ModelPledge, earlier: Model) -> List<Int> {
   )
 }
 
+fn Model.has_pledged(self, person: Which, version: Which, at: Int) -> Bool {
+  @pledges.any(it => it.person == person and it.version == version and it.months.has(at))
+}
+
+// Whether the edition's proposal would add this month.
+fn Model.adds(self, edition: Which, version: Which, at: Int) -> Bool {
+  var extended = copy self
+  extended.promises[edition] = @proposals[edition] else return false
+  at >= @now and not @is_alone(version, at) and extended.is_alone(version, at)
+}
+
+fn Model.offers_of(self, edition: Which, version: Which, at: Int) -> List<ModelPledge> {
+  @offers
+    .filter(it => it.edition == edition and not it.has_ended)
+    .map(it => copy it.promised)
+    .filter(it => it.version == version and it.months.has(at))
+}
+
+fn Model.tally(self, edition: Which, version: Which) -> Tally {
+  var found = Tally { pledged: 0, offered: 0, open: 0 }
+  for at in through(0, last_month).filter(at => @adds(edition, version, at)) {
+    if @pledges.any(it => it.version == version and @stands(it, at)) {
+      found.pledged += 1
+    } else if @offers_of(edition, version, at).any(it => @people[it.person].is_working()) {
+      found.offered += 1
+    } else {
+      found.open += 1
+    }
+  }
+
+  found
+}
+
+// The months that promising the edition through `until` would take up of this offer.
+fn Model.taken_up(self, offer: ModelOffer, edition: Which, until: Int) -> List<Int> {
+  (made, listed) = (offer.promised, @versions[offer.promised.version])
+  if offer.has_ended or offer.edition != edition or until <= @promises[edition] { return [] }
+  if not @people[made.person].is_working() or not listed.is_in[edition] { return [] }
+  made.months.filter(
+    at => at >= @now
+      and at > listed.upstream_until
+      and at <= until
+      and not @has_pledged(made.person, made.version, at)
+  )
+}
+
+fn Model.end_proposal(edit self, edition: Which) {
+  @proposals[edition] = none
+  for edit offer in @offers {
+    if offer.edition == edition { offer.has_ended = true }
+  }
+}
+
 fn through(first: Int, last: Int) -> List<Int> {
   List.filled_by(max(0, last - first + 1), i => first + i)
 }
@@ -84,8 +151,7 @@ fn Model.apply(edit self, step: Step) -> Bool {
       asked = through(first, last)
       if not @people[person].is_working() or asked.is_empty() { return false }
       for at in asked {
-        is_repeat =
-          @pledges.any(it => it.person == person and it.version == version and it.months.has(at))
+        is_repeat = @has_pledged(person, version, at)
         if at < now or is_repeat or not @is_alone(version, at) { return false }
       }
 
@@ -101,7 +167,58 @@ fn Model.apply(edit self, step: Step) -> Bool {
     :set_disabled(person, is_disabled) => @people[person].is_disabled = is_disabled
     :promise(edition, until) => {
       if until < now { return false }
+      if until == @promises[edition] { return true }
+      earlier = copy self
+      for offer in earlier.offers {
+        taken = earlier.taken_up(offer, edition, until)
+        for at in taken {
+          if not taken.has(at - 1) { @pledges.push(ModelPledge { ..offer.promised, months: [] }) }
+          @pledges[@pledges.size - 1].months.push(at)
+        }
+      }
+
       @promises[edition] = until
+      @end_proposal(edition)
+    }
+    :propose(edition, until) => {
+      if @proposals[edition] is not none or until < now or until <= @promises[edition] {
+        return false
+      }
+
+      @proposals[edition] = until
+    }
+    :move(edition, until) => {
+      if @proposals[edition] == until { return true }
+      if @proposals[edition] is none or until < now or until <= @promises[edition] { return false }
+      @proposals[edition] = until
+    }
+    :drop(edition) => {
+      if @proposals[edition] is none { return false }
+      @end_proposal(edition)
+    }
+    :offer(person, edition, is_ticked, first, last) => {
+      (asked, ticked) = (through(first, last), both.filter(version => is_ticked[version]))
+      if not @people[person].is_working() or asked.is_empty() or ticked.is_empty() { return false }
+      for version in ticked {
+        for at in asked {
+          is_repeat = @has_pledged(person, version, at)
+            or @offers_of(edition, version, at).any(it => it.person == person)
+          if is_repeat or not @adds(edition, version, at) { return false }
+        }
+      }
+
+      for version in ticked {
+        @offers.push(ModelOffer {
+          edition,
+          promised: ModelPledge { person, version, months: asked },
+        })
+      }
+    }
+    :withdraw_offer(person, index) => {
+      if @offers.is_empty() or not @people[person].is_working() { return false }
+      edit offer = @offers[index % @offers.size]
+      if offer.promised.person != person or offer.has_ended { return false }
+      offer.has_ended = true
     }
     :relist(version, upstream_until, is_in) => @versions[version] = ModelVersion {
       upstream_until,
@@ -124,6 +241,7 @@ data Real {
   edition_ids: List<Text>,
   version_ids: List<Text>,
   pledge_ids: List<Text> = [],
+  offer_ids: List<Text> = [],
 }
 
 const names: List<Text> = ["ann", "bo"]
@@ -173,6 +291,29 @@ fn Real.apply(edit self, step: Step) -> Bool {
     }
     :promise(edition, until) =>
       is_accepted(@lead.post_call(new_promise(@lead, @edition_ids[edition], "{month_at(until)}")))
+    :propose(edition, until) =>
+      is_accepted(@lead.post_call(Server.proposals.make(@edition_ids[edition], month_at(until))))
+    :move(edition, until) => {
+      change = Edit.of(@proposal(edition).until, month_at(until))
+      is_accepted(@lead.post_call(Server.proposals.move(@edition_ids[edition], change)))
+    }
+    :drop(edition) => {
+      offers = @lead.send(Server.plans.current()).offer_count(@edition_ids[edition])
+      is_accepted(@lead.post_call(Server.proposals.drop(Seen.of(@proposal(edition)), offers)))
+    }
+    :offer(person, edition, is_ticked, first, last) => {
+      ticked = both.filter(version => is_ticked[version]).map(version => copy @version_ids[version])
+      reply = @people[person].0.post_call(
+        Server.offers.make(@edition_ids[edition], ticked, month_at(first), month_at(last), "")
+      )
+      if not is_accepted(reply) { return false }
+      for i in 0..ticked.size { @offer_ids.push(reply.text_at("{i}")) }
+      true
+    }
+    :withdraw_offer(person, index) => {
+      id: Text = if @offer_ids.is_empty() { "none" } else { @offer_ids[index % @offer_ids.size] }
+      is_accepted(@people[person].0.post_call(Server.offers.withdraw(id)))
+    }
     :relist(version, upstream_until, is_in) => {
       id = @version_ids[version]
       seen = @lead.send(Server.plans.version(id)).version.details()
@@ -201,6 +342,71 @@ fn Real.sign_in_again(edit self) {
   }
 }
 
+// If the edition has none, this makes one up, as a screen that's out of date would.
+fn Real.proposal(self, edition: Which) -> Proposal {
+  @lead.send(Server.plans.current()).proposal_for(@edition_ids[edition])
+    else Proposal { edition_id: @edition_ids[edition], until: month_at(0) }
+}
+
+fn months_in(stretches: [Span]) -> List<Month> { stretches.flat_map(span => span.months()) }
+
+// Compares the preview of a promise with what it did to the model.
+fn Real.compare_preview(self, shown: Preview, edition: Which, earlier: Model, model: Model) {
+  for i, made in earlier.pledges {
+    listed = shown.call_ups.filter(it => it.pledge_id == @pledge_ids[i]).flat_map(it => it.months)
+    expect months_in(listed) == model.called_on(made, earlier).map(month_at)
+  }
+
+  for i, offer in earlier.offers {
+    listed = shown.take_ups.filter(it => it.offer_id == @offer_ids[i]).flat_map(it => it.months)
+    expect months_in(listed)
+      == earlier.taken_up(offer, edition, model.promises[edition]).map(month_at)
+  }
+
+  ahead = through(model.now, last_month)
+  for version in both {
+    effects = shown.effects.filter(it => it.version_id == @version_ids[version])
+    expect months_in(effects.flat_map(it => it.opened))
+      == ahead
+        .filter(at => model.is_gap(version, at) and not earlier.is_gap(version, at))
+        .map(month_at)
+    expect months_in(effects.flat_map(it => it.closed))
+      == ahead
+        .filter(at => earlier.is_gap(version, at) and not model.is_gap(version, at))
+        .map(month_at)
+  }
+}
+
+// Finds the pledge that the server made for each that an extension gave the model.
+fn Real.find_new_pledges(edit self, model: Model, after: Plan) {
+  for made in model.pledges[@pledge_ids.size..] {
+    found = after.versions[made.version].pledges.filter(
+      it => it.maintainer == names[made.person] and it.span.months() == made.months.map(month_at)
+    )
+    expect found.size == 1
+    @pledge_ids.push(found[0].id)
+  }
+}
+
+fn Real.compare_proposals(self, model: Model, after: Plan) {
+  for edition in both {
+    proposal = after.proposal_for(@edition_ids[edition])
+    expect proposal?.until == model.proposals[edition].map(month_at)
+    for version in both {
+      if proposal is some(it) {
+        expect proposing.tally(after.versions[version], it, after.this_month)
+          == model.tally(edition, version)
+      }
+    }
+  }
+
+  shown = after.versions.flat_map(version => version.offers)
+  for i, offer in model.offers {
+    expect months_in(shown.filter(it => it.id == @offer_ids[i]).map(it => it.span))
+      == if offer.has_ended { [] } else { offer.promised.months.map(month_at) }
+  }
+}
+
 fn Real.latest_deed(self) -> Text { @lead.send(Server.history.list(none)).entries[0].id }
 
 fn compare(steps: [Step]) {
@@ -214,16 +420,13 @@ fn compare(steps: [Step]) {
 
     if step is :promise(edition, until) and is_allowed {
       previewed = before.edition(real.edition_ids[edition]) else never
-      call_ups = Preview(before, previewed, month_at(until)).call_ups
-      for i, made in model.pledges {
-        listed = call_ups.filter(it => it.pledge_id == real.pledge_ids[i]).flat_map(it => it.months)
-        expect listed.flat_map(span => span.months())
-          == model.called_on(made, earlier).map(month_at)
-      }
+      real.compare_preview(Preview(before, previewed, month_at(until)), edition, earlier, model)
     }
 
     after = real.lead.send(Server.plans.current())
     expect after.this_month == month_at(model.now)
+    real.find_new_pledges(model, after)
+    real.compare_proposals(model, after)
     for version in 0..2 {
       shown = after.versions[version]
       expect coverage.gaps(shown, month_at(0)).flat_map(gap => gap.months())
@@ -235,7 +438,9 @@ fn compare(steps: [Step]) {
           .sorted()
     }
 
-    has_changed = after.editions != before.editions or after.versions != before.versions
+    has_changed = after.editions != before.editions
+      or after.versions != before.versions
+      or after.proposals != before.proposals
     expect (real.latest_deed() != deed_before) == has_changed
   }
 }
@@ -249,6 +454,48 @@ test "the server agrees with a plain model, and its history has each change" (st
     :pledge(0, 0, 0, 3), :pledge(1, 0, 2, 4), :pledge(1, 1, 0, 0), :pledge(0, 1, 1, 5),
   ]
   play(() => compare(opening + steps))
+}
+
+test "it agrees on what becomes of offers, whatever happens before the extension" (
+  steps: [Step; 6],
+  edition: Which,
+  until: Offset,
+) with scenarios {
+  set_time_limit(2m)
+
+  // Most random offers are refused too, and most random promises would end these.
+  opening: List<Step> = [
+    :pledge(1, 0, 3, 3),
+    :promise(1, 2),
+    :propose(0, 6),
+    :propose(1, 7),
+    :offer(0, 0, [true, false], 3, 5),
+    :offer(1, 0, [true, false], 4, 6),
+    :offer(0, 1, [true, true], 4, 7),
+    :offer(1, 1, [false, true], 3, 4),
+  ]
+  ending: List<Step> = [:promise(edition, until), :promise(0, 7), :promise(1, 7)]
+  play(() => compare(opening + steps + ending))
+}
+
+test "it agrees when one maintainer offers the same months for two editions" with scenarios {
+  play(() => compare([
+    :promise(1, 1),
+    :propose(0, 7),
+    :propose(1, 7),
+    :offer(0, 0, [true, false], 4, 5),
+    :offer(0, 0, [true, false], 6, 6),
+    :offer(0, 1, [true, true], 2, 7),
+    :offer(1, 1, [true, true], 2, 2),
+    :withdraw_offer(1, 5),
+    :move(0, 3),
+    :promise(0, 7),
+    :next_month,
+    :withdraw(0, 1),
+    :next_month,
+    :next_month,
+    :promise(1, 7),  // This edition has ended by now.
+  ]))
 }
 
 test "it agrees when a maintainer leaves, comes back, withdraws and leaves again" with scenarios {
