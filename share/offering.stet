@@ -37,10 +37,9 @@ pub fn refusal(
     return "The proposal only adds {version.title()} in {added.label()}."
   }
 
-  pledged = version.pledges.first_where(
+  if version.pledges.first_where(
     other => other.maintainer_id == maintainer_id and other.span.overlap(span) is not none
-  )
-  if pledged is some(earlier) {
+  ) is some(earlier) {
     return "You've already pledged {version.title()} for {earlier.span.label()}."
   }
 

@@ -53,6 +53,21 @@ spec fn closes(version: Version, edition_id: Str, until: Month, month: Month) ->
       }))
 }
 
+pub spec fn would_be_gap(version: Version, edition_id: Str, until: Month, month: Month) -> Bool {
+  is_gap(with_promise(version, edition_id, until), month)
+    and not is_taken_up(version, edition_id, until, month)
+}
+
+spec fn months_in_gaps_afterward(
+  version: Version,
+  edition_id: Str,
+  until: Month,
+  start: Month,
+) -> Int {
+  months.calendar()
+    .count(month => month >= start and would_be_gap(version, edition_id, until, month))
+}
+
 spec fn is_affected(version: Version, edition_id: Str, until: Month, start: Month) -> Bool {
   any month: Month {
     month >= start
@@ -184,9 +199,7 @@ pub fn effect_on(version: Version, edition_id: Str, until: Month, start: Month) 
 pub fn afterward(version: Version, edition_id: Str, until: Month, start: Month) -> Version {
   claim every month: Month {
     if month >= start {
-      is_gap(result, month)
-        == (opens(version, edition_id, until, month)
-          or (is_gap(version, month) and not closes(version, edition_id, until, month)))
+      is_gap(result, month) == would_be_gap(version, edition_id, until, month)
     }
   }
 
@@ -195,7 +208,7 @@ pub fn afterward(version: Version, edition_id: Str, until: Month, start: Month) 
   changed
 }
 
-fn with_promise(version: Version, edition_id: Str, until: Month) -> Version {
+pub fn with_promise(version: Version, edition_id: Str, until: Month) -> Version {
   claim result.pledges == version.pledges and result.upstream_until == version.upstream_until
   claim result.editions.size == version.editions.size and every i, was in version.editions {
     result.editions[i].promised_until
@@ -310,7 +323,11 @@ pub proof fn shortening_opens_no_gap_and_extending_closes_only_by_offers(
       if shown.is_shortening() {
         effect.opened.is_empty()
       } else {
-        effect.closed.is_empty() or not shown.take_ups.is_empty()
+        every month: Month {
+          if cover(effect.closed, month) {
+            any it in shown.take_ups { cover(it.months, month) }
+          }
+        }
       }
     }
   }
@@ -321,7 +338,11 @@ pub proof fn shortening_opens_no_gap_and_extending_closes_only_by_offers(
       if until < edition.promised_until {
         effect.opened.is_empty()
       } else {
-        effect.closed.is_empty() or not shown.take_ups.is_empty()
+        every month: Month {
+          if cover(effect.closed, month) {
+            any it in shown.take_ups { cover(it.months, month) }
+          }
+        }
       }
     } by {
       goes_one_way(effect, affected[i], edition, until, current.this_month)
@@ -351,14 +372,39 @@ pub proof fn nobody_is_counted_on_unawares(
   }
 }
 
+// The harm to rule out is that a maintainer is held to a month that they didn't offer, or by
+// anything but an extension of the edition that they offered it for.
+pub proof fn nobody_is_held_to_more_than_they_offered(
+  current: Plan,
+  edition: Edition,
+  until: Month,
+) {
+  require current.agrees_with(edition)
+  claim if Preview(current, edition, until) returns shown {
+    every taken in shown.take_ups {
+      until > edition.promised_until and any version in current.versions {
+        any offer in version.offers {
+          offer.id == taken.offer_id and offer.edition_id == edition.id and every month: Month {
+            if cover(taken.months, month) {
+              offer.span.has(month) and current.this_month <= month <= until
+            }
+          }
+        }
+      }
+    }
+  }
+
+  if Preview(current, edition, until) returns shown {
+    prove every taken in shown.take_ups { cover(taken.months, taken.months[0].first) }
+  }
+}
+
 // The harm to rule out is that a lead goes ahead, and finds more months in gaps than they were
 // told.
 pub proof fn its_figures_come_true(current: Plan, edition: Edition, until: Month) {
   spec start = current.this_month
   claim if Preview(current, edition, until) returns shown {
-    current.versions.sum(
-      version => months_in_gaps(afterward(version, edition.id, until, start), start)
-    )
+    current.versions.sum(version => months_in_gaps_afterward(version, edition.id, until, start))
       == current.versions.sum(version => months_in_gaps(version, start))
         + shown.months_opened()
         - shown.months_closed()
@@ -376,7 +422,7 @@ pub proof fn its_figures_come_true(current: Plan, edition: Edition, until: Month
       is_affected(version, edition.id, until, start)
         or change_in_gaps(version, edition.id, until, start) == 0
     } by {
-      gaps_after(version, edition.id, until, start)
+      gaps_after(version, edition.id, until)
     }
 
     filter_sum(

@@ -2,6 +2,7 @@
 import calls { Edit, Seen }
 import server/backend { Tx, User }
 import ../share/months { Month }
+import ../share/offering { TakeUp }
 import ../share/plan { EditionName }
 import ../share/preview { Preview }
 import ./access
@@ -10,6 +11,7 @@ import ./history
 import ./offers
 import ./plans
 import ./proposals
+import ./roles { Role }
 import ./state { Edition, State }
 
 export mutation add(
@@ -53,9 +55,9 @@ export mutation change_promise(user: User, edit db: State, edit tx: Tx, seen: Se
 
   // What they saw is the preview of the plan as it's saved now.
   claim if succeeds {
-    as_saved.is_edition(old db, shown.edition) and any plans.read returned current {
-      as_saved.is_plan(old db, old tx.now, current)
-        and shown == Preview(current, shown.edition, shown.until)
+    as_saved.is_edition(old db, shown.edition) and any plans.read returned saved {
+      as_saved.is_plan(old db, old tx.now, saved)
+        and shown == Preview(saved, shown.edition, shown.until)
     }
   }
 
@@ -74,20 +76,101 @@ export mutation change_promise(user: User, edit db: State, edit tx: Tx, seen: Se
       })
   }
 
+  claim if fails or shown.until == shown.edition.promised_until {
+    identical(db, old db)
+  } else {
+    user.role == Role.lead.rank()
+      and as_saved.are_pledges_after(old db, shown.take_ups, db)
+      and proposals.has_ended(old db, shown.edition.id, db)
+      and history.is_kept(old db, db)
+      and if (old db).are_offers_apart() {
+        db.are_offers_apart() and as_saved.are_new_pledges_apart(old db, db)
+      }
+  }
+
+  // So the gaps that are left are those that it foresaw. An absence has only months that have
+  // passed, unless the clock has been put back.
+  claim if succeeds and shown.until != shown.edition.promised_until {
+    any plans.read returned saved {
+      as_saved.is_plan(old db, old tx.now, saved) and every version in saved.versions {
+        every month: Month {
+          if month >= saved.this_month and not as_saved.has_absence_in(old db, month) {
+            as_saved.is_gap(db, version.id, month)
+              == preview.would_be_gap(version, shown.edition.id, shown.until, month)
+          }
+        }
+      }
+    }
+  }
+
+  // The harm to rule out is that a lead holds someone to a month that they didn't offer.
+  claim every id: Text {
+    if succeeds and db.pledges.row(id) != (old db).pledges.row(id) {
+      (old db).pledges.row(id) is none
+        and db.pledges.row(id) is some(made)
+        and as_saved.was_offered(old db, made, shown.edition.id, shown.until, months.at(old tx.now))
+    }
+  }
+
   access.permit(user, :change_editions)
   (edition, until) = (plans.read_edition(db, user, seen.value.edition.id), seen.value.until)
   check_has_not_passed(until, tx.now)
+  current = plans.read(db, user, tx.now)
+  change = Preview(current, edition, until)
   seen.check_unchanged(
-    Preview(plans.read(db, user, tx.now), edition, until),
+    change,
     message: "The plan has changed since this preview. Look at it again before you decide.",
   )
   if until == edition.promised_until { return }
+
+  proof as_saved.a_preview_takes_up_saved_offers(
+    db, current.versions, change.take_ups, edition.id, until, current.this_month,
+  )
+  go_ahead(edit db, edit tx, edition, until, change.take_ups)
+  proof as_saved.the_previewed_gaps_are_saved(
+    old db,
+    current.versions,
+    change.take_ups,
+    db,
+    edition.id,
+    until,
+    current.this_month,
+  )
+  proof as_saved.new_pledges_were_offered(
+    old db,
+    change.take_ups,
+    db,
+    edition.id,
+    until,
+    current.this_month,
+  )
+}
+
+fn go_ahead(edit db: State, edit tx: Tx, edition: plan.Edition, until: Month, take_ups: [TakeUp]) {
+  proved require as_saved.are_offered(db, edition.id, take_ups)
+  claim db.editions.row(edition.id) == Edition { name: edition.name, promised_until: until }
+    and db.editions.differs_only_at((old db).editions, edition.id)
+    and identical(db, State {
+      ..old db,
+      editions: db.editions,
+      proposals: db.proposals,
+      offers: db.offers,
+      pledges: db.pledges,
+      history: db.history,
+    })
+
+  claim as_saved.are_pledges_after(old db, take_ups, db)
+  claim proposals.has_ended(old db, edition.id, db)
+  claim history.is_kept(old db, db)
+  claim if (old db).are_offers_apart() {
+    db.are_offers_apart() and as_saved.are_new_pledges_apart(old db, db)
+  }
 
   db.editions.put(edition.id, Edition { name: edition.name, promised_until: until })
   verb = if until < edition.promised_until { "shortened" } else { "extended" }
   deed = "{verb} {edition.name} from {edition.promised_until.label()} to {until.label()}"
   history.record(edit db, edit tx, deed + proposals.describe_end(db, edition.id))
-  offers.take_up(edit db, edit tx, seen.value.take_ups)
+  offers.take_up(edit db, edit tx, edition.id, take_ups)
   proposals.end(edit db, edition.id)
 }
 

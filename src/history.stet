@@ -4,6 +4,12 @@ import ./access
 import ./account
 import ./state { Event, State }
 
+pub spec fn is_kept(before: State, after: State) -> Bool {
+  every id: Text {
+    before.history.row(id) is none or after.history.row(id) == before.history.row(id)
+  }
+}
+
 // `deed` follows the author's name in a sentence, as in "removed Basalt".
 pub fn record(edit db: State, edit tx: Tx, deed: Str) {
   db.history.insert(tx.new_id(), Event { at: tx.now, author_id: tx.user_id, deed })

@@ -4,9 +4,10 @@ import server/backend { Tx, User }
 import ../share/months { Month }
 import ../share/offering { TakeUp }
 import ../share/plan { Note, Proposal }
-import ../share/spans
+import ../share/spans { Span }
 import ./access
 import ./account
+import ./as_saved
 import ./history
 import ./plans
 import ./state { Offer, Pledge, State }
@@ -22,6 +23,19 @@ export mutation make(
   last: Month,
   note: Note,
 ) -> List<Text> {
+  claim identical(db, State { ..old db, offers: db.offers, history: db.history })
+  claim if succeeds {
+    result.size == version_ids.size and every i, id in result {
+      db.offers.row(id) == Offer {
+        edition_id,
+        version_id: version_ids[i],
+        maintainer_id: user.id,
+        span: Span { first, last },
+        note,
+      }
+    }
+  }
+
   access.permit(user, :offer)
   proposal = Proposal { edition_id, until: access.proposal(db, user, edition_id).until }
   condition = "if {access.edition(db, user, edition_id).name} is extended"
@@ -32,7 +46,21 @@ export mutation make(
   span = spans.between(first, last) else fail calls.invalid("An offer can't end before it begins.")
 
   var ids = List<Text>()
-  for version_id in version_ids {
+  for done, version_id in version_ids {
+    invariant ids.size == done and every i, id in ids {
+      db.offers.row(id)
+        == Offer { edition_id, version_id: version_ids[i], maintainer_id: user.id, span, note }
+    }
+
+    invariant every id: Text {
+      db.offers.row(id) == (old db).offers.row(id)
+        or ((old db).offers.row(id) is none
+          and db.offers.row(id) is some(made)
+          and made.maintainer_id == user.id
+          and not db.has_pledged(user.id, made.version_id, made.span)
+          and not db.has_offered(id, made))
+    }
+
     version = plans.read_version(db, user, version_id)
     if offering.refusal(version, proposal, user.id, span, months.at(tx.now)) is some(reason) {
       fail calls.invalid(reason)
@@ -49,6 +77,11 @@ export mutation make(
 
 // An offer has covered nothing, so none of it stays on record.
 export mutation withdraw(user: User, edit db: State, edit tx: Tx, id: Text) {
+  claim identical(db, State { ..old db, offers: db.offers, history: db.history })
+  claim if succeeds {
+    db.offers.row(id) is none and db.offers.differs_only_at((old db).offers, id)
+  }
+
   offer = access.own_offer(db, user, id)
   db.offers.remove(id)
   title = plans.read_version(db, user, offer.version_id).title()
@@ -58,23 +91,88 @@ export mutation withdraw(user: User, edit db: State, edit tx: Tx, id: Text) {
 }
 
 // Makes a pledge of each stretch that a preview lists, in the name of whoever offered it.
-pub fn take_up(edit db: State, edit tx: Tx, take_ups: [TakeUp]) {
-  for taken in take_ups {
-    offer = db.offers.get(taken.offer_id) else panic("a preview lists only saved offers")
+pub fn take_up(edit db: State, edit tx: Tx, edition_id: Str, take_ups: [TakeUp]) {
+  proved require as_saved.are_offered(db, edition_id, take_ups)
+  claim identical(db, State {
+    ..old db,
+    offers: db.offers,
+    pledges: db.pledges,
+    history: db.history,
+  })
+
+  claim every id: Text {
+    db.offers.row(id) == (old db).offers.row(id)
+      or (db.offers.row(id) is none and (old db).offers.row(id)?.edition_id == edition_id)
+  }
+
+  claim history.is_kept(old db, db)
+  claim as_saved.are_pledges_after(old db, take_ups, db)
+  claim if (old db).are_offers_apart() { as_saved.are_new_pledges_apart(old db, db) }
+
+  for done, taken in take_ups {
+    invariant every id: Text {
+      db.offers.row(id) == (old db).offers.row(id)
+        or (db.offers.row(id) is none and (old db).offers.row(id)?.edition_id == edition_id)
+    }
+
+    invariant as_saved.are_pledges_after(old db, take_ups[..done], db)
+    invariant every earlier in take_ups[..done] { db.offers.row(earlier.offer_id) is none }
+    invariant if (old db).are_offers_apart() { as_saved.are_new_pledges_apart(old db, db) }
+
+    offer = db.offers.get(taken.offer_id) else panic("a preview lists each offer once")
     version = db.versions.get(offer.version_id) else panic("an offer's version exists")
     db.offers.remove(taken.offer_id)
-    for span in taken.months {
-      db.pledges.insert(tx.new_id(), Pledge {
-        version_id: offer.version_id,
-        maintainer_id: offer.maintainer_id,
-        span,
-        note: offer.note,
-      })
-    }
+    add_pledges(edit db, edit tx, offer, taken.months)
 
     (maker, stretches) = (account.name_of(db, offer.maintainer_id), spans.label(taken.months))
     deed =
       "took up {maker}'s offer, which pledges {version.package} {version.number} for {stretches}"
     history.record(edit db, edit tx, deed)
+  }
+}
+
+fn add_pledges(edit db: State, edit tx: Tx, offer: Offer, stretches: [Span]) {
+  proved require spans.are_in_order_and_apart(stretches)
+  claim identical(db, State { ..old db, pledges: db.pledges })
+  claim every id: Text {
+    db.pledges.row(id) == (old db).pledges.row(id)
+      or ((old db).pledges.row(id) is none
+        and db.pledges.row(id) is some(made)
+        and made == as_saved.becomes(offer, made.span)
+        and stretches.has(made.span))
+  }
+
+  claim every span in stretches {
+    any id: Text {
+      (old db).pledges.row(id) is none and db.pledges.row(id) == as_saved.becomes(offer, span)
+    }
+  }
+
+  claim as_saved.are_new_pledges_apart(old db, db)
+
+  for done, span in stretches {
+    invariant every id: Text {
+      db.pledges.row(id) == (old db).pledges.row(id)
+        or ((old db).pledges.row(id) is none
+          and db.pledges.row(id) is some(made)
+          and made == as_saved.becomes(offer, made.span)
+          and stretches[..done].has(made.span))
+    }
+
+    invariant every earlier in stretches[..done] {
+      any id: Text {
+        (old db).pledges.row(id) is none and db.pledges.row(id) == as_saved.becomes(offer, earlier)
+      }
+    }
+
+    invariant as_saved.are_new_pledges_apart(old db, db)
+
+    prove every earlier in stretches[..done] { earlier.last < span.first }
+    db.pledges.insert(tx.new_id(), Pledge {
+      version_id: offer.version_id,
+      maintainer_id: offer.maintainer_id,
+      span,
+      note: offer.note,
+    })
   }
 }

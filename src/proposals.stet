@@ -8,6 +8,8 @@ import ./history
 import ./state { Edition, Proposal, State }
 
 export mutation make(user: User, edit db: State, edit tx: Tx, edition_id: Text, until: Month) {
+  claim identical(db, State { ..old db, proposals: db.proposals, history: db.history })
+
   access.permit(user, :propose)
   edition = access.edition(db, user, edition_id)
   if db.proposals.has(edition_id) { fail calls.invalid("{edition.name} already has a proposal.") }
@@ -23,6 +25,8 @@ export mutation move(
   edition_id: Text,
   change: Edit<Month>,
 ) -> Month {
+  claim identical(db, State { ..old db, proposals: db.proposals, history: db.history })
+
   access.permit(user, :propose)
   (edition, was) = (access.edition(db, user, edition_id), access.proposal(db, user, edition_id))
   until = change.over(was.until)
@@ -42,6 +46,13 @@ export mutation drop(
   seen: Seen<plan.Proposal>,
   offer_count: Int,
 ) {
+  claim identical(db, State {
+    ..old db,
+    proposals: db.proposals,
+    offers: db.offers,
+    history: db.history,
+  })
+
   access.permit(user, :propose)
   edition_id = seen.value.edition_id
   (edition, saved) = (access.edition(db, user, edition_id), access.proposal(db, user, edition_id))
@@ -52,9 +63,39 @@ export mutation drop(
   end(edit db, edition_id)
 }
 
+// The edition's proposal and its offers are gone, and all the others are as they were.
+pub spec fn has_ended(before: State, edition_id: Str, after: State) -> Bool {
+  after.proposals.row(edition_id) is none
+    and after.proposals.differs_only_at(before.proposals, edition_id)
+    and after.offers.count_by(it => it.edition, edition_id) == 0
+    and every id: Text {
+      after.offers.row(id)
+        == if before.offers.row(id)?.edition_id == edition_id {
+          none
+        } else {
+          before.offers.row(id)
+        }
+    }
+}
+
 // Ends the edition's proposal, if it has one, and all its offers.
 pub fn end(edit db: State, edition_id: Str) {
-  for id in db.offers.all_with_key(it => it.edition, edition_id).keys() { db.offers.remove(id) }
+  claim identical(db, State { ..old db, proposals: db.proposals, offers: db.offers })
+  claim has_ended(old db, edition_id, db)
+
+  ids = db.offers.all_with_key(it => it.edition, edition_id).keys()
+  for done, ended in ids {
+    invariant every id: Text {
+      db.offers.row(id) == if ids[..done].has(id) { none } else { (old db).offers.row(id) }
+    }
+
+    db.offers.remove(ended)
+  }
+
+  prove every id in db.offers.rows_with(it => it.edition, edition_id).keys() {
+    db.offers.row(id)?.edition_id == edition_id
+  }
+
   db.proposals.remove(edition_id)
 }
 

@@ -109,6 +109,15 @@ pub State is store.Tables
 
 pub fn State.absences_of(self, user_id: Str) -> List<Span> { @absences.get(user_id)?.spans else [] }
 
+// Whether nobody has offered a month of a version twice for one proposal.
+pub spec fn State.are_offers_apart(self) -> Bool {
+  every id: Text {
+    if @offers.row(id) is some(offer) { not @has_offered(id, offer) }
+  }
+}
+
+pub proof fn a_new_store_has_no_offer_twice() { claim State {}.are_offers_apart() }
+
 pub const database = saved_state.Database<State>.new()
 
 // Users sign in with an email address that they've shown is theirs. Their session is in a cookie.
@@ -259,8 +268,11 @@ pub State is saved_state.Stored {
       not after.repeats_another(id, made)
     })
 
-    kept_apart = tx.keeps_rule("nobody pledges a month of a version twice", none_repeats)
-    proved require kept_apart
+    // Taking up two offers that overlap would break this, so its proof rests on `invariants`.
+    tx.guard_rule("nobody pledges a month of a version twice", none_repeats)
+    if not tx.skips_proof {
+      proved require if before.are_offers_apart() { none_repeats }
+    }
 
     proposals_are_same = proposals.all_changes(before.proposals, (_, _, _) => false)
     kept_proposals = tx.keeps_rule(
@@ -361,6 +373,13 @@ pub State is saved_state.Stored {
       )
     kept_offered = checks.keeps_rule("an offer's version and proposal exist", offers_belong)
     proved require kept_offered
+
+    // `rules` keeps this true, so it's only tested on a start's rows, or on the first offers.
+    are_apart = before.offers.size() > 0 or after.has_no_offer_twice()
+    checks.guard_rule("nobody has offered a month of a version twice for one proposal", are_apart)
+    proved require if before.are_offers_apart() and checks.have_passed() {
+      after.are_offers_apart()
+    }
   }
 }
 
@@ -374,6 +393,15 @@ fn State.carries_alone(self, version_id: Str, span: Span) -> Bool {
 }
 
 fn State.repeats_another(self, id: Str, made: Pledge) -> Bool {
+  claim result == any other_id: Text {
+    other_id != id
+      and @pledges.row(other_id) is some(other)
+      and other.version_id == made.version_id
+      and other.maintainer_id == made.maintainer_id
+      and other.span.first <= made.span.last
+      and made.span.first <= other.span.last
+  }
+
   @pledges.all_with_key(it => it.version, made.version_id).to_list().any(((other_id, other)) => {
     other_id != id
       and other.maintainer_id == made.maintainer_id
@@ -385,22 +413,31 @@ fn State.repeats_another(self, id: Str, made: Pledge) -> Bool {
 // Whether a working maintainer offered all of this pledge, for an edition that has its version and
 // that this change extends to reach it.
 fn takes_up_offer(before: State, after: State, made: Pledge) -> Bool {
-  version = before.versions.get(made.version_id) else return false
+  claim result
+    == (before.departures.row(made.maintainer_id) is none and any id: Text {
+      before.offers.row(id) is some(offer)
+        and offer.version_id == made.version_id
+        and is_part_taken_up(before, after, offer, made)
+    })
+
   not before.departures.has(made.maintainer_id)
     and before.offers
       .all_with_key(it => it.version, made.version_id)
       .to_list()
-      .any(((_, offer)) => {
-        offer.maintainer_id == made.maintainer_id
-          and offer.note == made.note
-          and offer.span.first <= made.span.first
-          and made.span.last <= offer.span.last
-          and version.edition_ids.has(offer.edition_id)
-          and before.editions.get(offer.edition_id) is some(was)
-          and after.editions.get(offer.edition_id) is some(now)
-          and was.promised_until < now.promised_until
-          and made.span.last <= now.promised_until
-      })
+      .any(((_, offer)) => is_part_taken_up(before, after, offer, made))
+}
+
+fn is_part_taken_up(before: State, after: State, offer: Offer, made: Pledge) -> Bool {
+  offer.maintainer_id == made.maintainer_id
+    and offer.note == made.note
+    and offer.span.first <= made.span.first
+    and made.span.last <= offer.span.last
+    and before.versions.get(offer.version_id) is some(version)
+    and version.edition_ids.has(offer.edition_id)
+    and before.editions.get(offer.edition_id) is some(was)
+    and after.editions.get(offer.edition_id) is some(now)
+    and was.promised_until < now.promised_until
+    and made.span.last <= now.promised_until
 }
 
 // Whether the offer's proposal adds all its months. This too reads the saved rows, and not share/.
@@ -416,7 +453,19 @@ fn State.would_add(self, offer: Offer) -> Bool {
     )
 }
 
+pub spec fn State.has_pledged(self, maintainer_id: Str, version_id: Str, span: Span) -> Bool {
+  any id: Text {
+    @pledges.row(id) is some(other)
+      and other.version_id == version_id
+      and other.maintainer_id == maintainer_id
+      and other.span.first <= span.last
+      and span.first <= other.span.last
+  }
+}
+
 fn State.repeats_a_pledge(self, made: Offer) -> Bool {
+  claim result == @has_pledged(made.maintainer_id, made.version_id, made.span)
+
   @pledges.all_with_key(it => it.version, made.version_id).to_list().any(((_, other)) => {
     other.maintainer_id == made.maintainer_id
       and other.span.first <= made.span.last
@@ -424,7 +473,21 @@ fn State.repeats_a_pledge(self, made: Offer) -> Bool {
   })
 }
 
+pub spec fn State.has_offered(self, id: Str, made: Offer) -> Bool {
+  any other_id: Text {
+    other_id != id
+      and @offers.row(other_id) is some(other)
+      and other.version_id == made.version_id
+      and other.maintainer_id == made.maintainer_id
+      and other.edition_id == made.edition_id
+      and other.span.first <= made.span.last
+      and made.span.first <= other.span.last
+  }
+}
+
 fn State.repeats_another_offer(self, id: Str, made: Offer) -> Bool {
+  claim result == @has_offered(id, made)
+
   @offers.all_with_key(it => it.version, made.version_id).to_list().any(((other_id, other)) => {
     other_id != id
       and other.maintainer_id == made.maintainer_id
@@ -432,6 +495,19 @@ fn State.repeats_another_offer(self, id: Str, made: Offer) -> Bool {
       and other.span.first <= made.span.last
       and made.span.first <= other.span.last
   })
+}
+
+fn State.has_no_offer_twice(self) -> Bool {
+  claim if result { @are_offers_apart() }
+
+  saved = @offers.all().to_list()
+  for done, (id, offer) in saved {
+    invariant every (earlier_id, earlier) in saved[..done] { not @has_offered(earlier_id, earlier) }
+
+    if @repeats_another_offer(id, offer) { return false }
+  }
+
+  true
 }
 
 // Whether `kept` is just the months of `whole` that have passed. Withdrawing uses `Span.before`, so

@@ -2,17 +2,15 @@
 part of preview
 
 spec fn change_in_gaps(version: Version, edition_id: Str, until: Month, start: Month) -> Int {
-  months_in_gaps(afterward(version, edition_id, until, start), start)
-    - months_in_gaps(version, start)
+  months_in_gaps_afterward(version, edition_id, until, start) - months_in_gaps(version, start)
 }
 
-proof fn gaps_after(version: Version, edition_id: Str, until: Month, start: Month) {
+proof fn gaps_after(version: Version, edition_id: Str, until: Month) {
   claim every month: Month {
-    month < start
-      or Int(is_gap(afterward(version, edition_id, until, start), month))
-        == Int(is_gap(version, month))
-          + Int(opens(version, edition_id, until, month))
-          - Int(closes(version, edition_id, until, month))
+    Int(would_be_gap(version, edition_id, until, month))
+      == Int(is_gap(version, month))
+        + Int(opens(version, edition_id, until, month))
+        - Int(closes(version, edition_id, until, month))
   }
 }
 
@@ -27,7 +25,7 @@ proof fn effect_adds_up(
   claim spans.total_length(effect.opened) - spans.total_length(effect.closed)
     == change_in_gaps(version, edition_id, until, start)
 
-  gaps_after(version, edition_id, until, start)
+  gaps_after(version, edition_id, until)
 }
 
 proof fn effects_add_up(
@@ -61,12 +59,13 @@ proof fn goes_one_way(
   claim if until < edition.promised_until {
     effect.opened.is_empty()
   } else {
-    effect.closed.is_empty() or any month: Month {
-      month >= start and is_taken_up(version, edition.id, until, month)
+    every month: Month {
+      if cover(effect.closed, month) {
+        month >= start and is_taken_up(version, edition.id, until, month)
+      }
     }
   }
 
-  // A list that isn't empty covers some month, which the change would have to open or close.
+  // A list that isn't empty covers some month, which the change would have to open.
   prove if effect.opened.first() is some(span) { cover(effect.opened, span.first) }
-  prove if effect.closed.first() is some(span) { cover(effect.closed, span.first) }
 }
