@@ -25,7 +25,10 @@ pub fn config() -> http.Config {
 // A file's add_routes serves its queries and mutations.
 pub fn add(edit router: backend.Router) {
   account.add_routes(edit router)
-  editions.add_routes(edit router)
+
+  // A new promise brings its preview, which lists every offer that it takes up. A few maintainers
+  // who tick all of a large edition would take that past the usual 2 MB.
+  router.with(http.Options { max_body: 16_000_000 }, group => editions.add_routes(edit group))
   history.add_routes(edit router)
   offers.add_routes(edit router)
   pasted_lists.add_routes(edit router)

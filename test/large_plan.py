@@ -1,15 +1,19 @@
 #!/usr/bin/env python3
-"""Gives the built server a whole distribution's worth of packages, and reads the plan back."""
+"""Gives the built server a whole distribution's worth of packages, reads the plan back, and
+extends an edition on offers of all of them."""
 import datetime
 import json
 import os
+import re
 import subprocess
+import tempfile
 import time
 import urllib.request
 import uuid
 
 VERSION_COUNT = 5_000
 EDITION_COUNT = 4
+MAINTAINER_COUNT = 4
 URL = os.environ["URL"].rstrip("/")
 LEAD = {"email": "lead@example.com", "password": "a-password"}
 
@@ -46,10 +50,63 @@ def check_large_plan():
     assert all(len(it["editions"]) == EDITION_COUNT for it in versions)
 
 
-settings = {**os.environ, "ADMIN_EMAIL": LEAD["email"], "ADMIN_PASSWORD": LEAD["password"]}
-with subprocess.Popen([os.environ["PROGRAM"]], env=settings) as server:
+def sign_in_as_new_maintainer(name, log):
+    account = {"email": f"{name}@example.com", "password": "a-password"}
+    call("account/sign_in", **LEAD)
+    log.seek(0, os.SEEK_END)
+    call("people/invite", name=name, email=account["email"], role="maintainer")
+    printed = ""
+    for _ in range(200):
+        printed += log.read()
+        if link := re.search(r"/reset#([\w.-]+)\W", printed):
+            call("reset/set_password", code=link[1], password=account["password"])
+            return call("account/sign_in", **account)
+        time.sleep(0.1)
+    raise TimeoutError("no invitation was printed")
+
+
+def check_large_extension(log):
+    plan = call("plans/current")
+    edition = plan["editions"][-1]
+    year = int(edition["promised_until"][:4])
+    until, offered = f"{year}-12", {"first": f"{year}-07", "last": f"{year}-09"}
+    call("proposals/make", edition_id=edition["id"], until=until)
+    ids = [it["id"] for it in plan["versions"]]
+    for n in range(MAINTAINER_COUNT):
+        sign_in_as_new_maintainer(f"maintainer{n}", log)
+        call("offers/make", edition_id=edition["id"], version_ids=ids, note="", **offered)
+
+    call("account/sign_in", **LEAD)
+    offers = [offer for it in call("plans/current")["versions"] for offer in it["offers"]]
+    opened = [{"first": f"{year}-10", "last": until}]
+    preview = {
+        "edition": edition,
+        "until": until,
+        "effects": [{"version_id": it, "opened": opened, "closed": []} for it in ids],
+        "call_ups": [],
+        "take_ups": [{"offer_id": it["id"], "months": [offered]} for it in offers],
+        "offers_lost": 0,
+    }
+    call("editions/change_promise", seen=preview)
+    for version in call("plans/current")["versions"]:
+        assert [it["span"] for it in version["pledges"]] == [offered] * MAINTAINER_COUNT
+        assert version["offers"] == []
+
+
+settings = {
+    **os.environ,
+    "ADMIN_EMAIL": LEAD["email"],
+    "ADMIN_PASSWORD": LEAD["password"],
+    "SMTP": "log",
+}
+with (
+    tempfile.NamedTemporaryFile("a") as output,
+    open(output.name) as log,
+    subprocess.Popen([os.environ["PROGRAM"]], env=settings, stdout=output, stderr=output) as server,
+):
     try:
         wait_for_server()
         check_large_plan()
+        check_large_extension(log)
     finally:
         server.terminate()
