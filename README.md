@@ -1,6 +1,6 @@
 # Support After Upstream Ends
 
-A planner for the long-term support of a server distribution. A release lead enters the editions, and the month through which each is promised. Maintainers list the package versions in them, and when upstream stops fixing each. The app charts the months that the group carries each version alone, maintainers pledge stretches of those, and the lead can preview the gaps that extending an edition would open, and the pledges that it would call on. NOTES.md has the rules.
+A planner for the long-term support of a server distribution. A release lead enters the editions, and the month through which each is promised. Maintainers list the package versions in them, and when upstream stops fixing each. The app charts the months that the group carries each version alone, maintainers pledge stretches of those, and the lead can preview the gaps that extending an edition would open, and the pledges that it would call on. To line up cover first, the lead proposes the extension, and maintainers offer months for it, which become their pledges if it goes ahead. NOTES.md has the rules.
 
 ## Starting it
     ADMIN_EMAIL=you@example.com ADMIN_PASSWORD=a-password stet run --watch
@@ -12,12 +12,14 @@ To check a change, run `stet prove --thorough` and `stet test --thorough --scrip
 ## Limits
 - Absences that ended before this app began to save them weren't recorded, so their months still show as pledged. One that was under way then is kept from its first month.
 - In names, letters that only look alike count as different. So "Ann" with a Cyrillic А is another name than "Ann".
-- The page fetches the whole plan and works out its own charts, which suits up to a few thousand package versions. A promise can't be changed if the versions that it affects and the pledges that it calls on come to more than about 18,000, since its preview is then too large to send.
+- The page fetches the whole plan and works out its own charts, which suits up to a few thousand package versions. A promise can't be changed if the versions that it affects, the pledges that it calls on and the offers that it takes up come to more than about 100,000, since that's too much for one request. Taking up 20,000 offers takes the server about a second.
 
 ## What's proved
 For every change that the server can make (src/state.stet):
-- Only a maintainer can make, change or withdraw a pledge, and only their own.
-- Only a release lead can change an edition. So extending one never touches a pledge.
+- Only a maintainer can make, change or withdraw a pledge, and only their own. The one exception is a new pledge that lies within an offer by its maker, who hasn't lapsed, and is saved as that offer's edition is extended to reach it.
+- Only a release lead can change an edition. So extending one never touches a pledge that was already made.
+- Only a release lead can make, move or end a proposal. It's made or moved only to a month that's later than the promise and hasn't passed, and it ends if that promise is changed or removed.
+- Only a maintainer can make an offer, in their own name, for months that its proposal adds and that they haven't pledged or offered for it. It's never edited, and goes only when they withdraw it or its proposal ends. None outlives its proposal, and its version can't be removed or given a different name.
 - A new pledge is for months that are left to carry, and that its maker hasn't already pledged for that version.
 - A pledge never gets longer or moves to another version, and its version can't be removed or given a different name.
 - A pledge that's shortened or removed keeps exactly its months that have passed.
@@ -27,11 +29,12 @@ For every change that the server can make (src/state.stet):
 - The history is never edited, though it shows its authors under their present names.
 
 For particular calls, once they've reached their functions (src/):
-- The plan that's read has each saved edition and version once, and no others. Each version has just its own editions and pledges, as they're saved, and each pledge has its maker's lapse and absences. So the gaps in it are those in the saved rows.
+- The plan that's read has each saved edition, version and proposal once, and no others. Each version has just its own editions, pledges and offers, as they're saved. Each pledge has its maker's lapse and absences, and an offer counts unless its maker has lapsed. So the gaps in it are those in the saved rows.
 - A pledge that the rules allow is accepted, as it was asked for. Its maker can withdraw it until it's over, while they're a maintainer.
 - `update_departure`, which records leaving and coming back, never changes which past months someone who has a pledge was away in.
 - `set_name` accepts a name exactly when it's free or already theirs, and the name that's picked for a new first lead is free.
-- A promise is changed only if the lead's preview is that of the plan as it's saved now, and then nothing else in the plan changes.
+- A promise is changed only if the lead's preview is that of the plan as it's saved now. The new pledges are then exactly the stretches that the preview lists, with their offers' makers and notes. The gaps from the present month on are those that it foresaw, unless the clock has been put back into someone's absence. That edition's proposal and offers are gone, and nothing else in the plan changes.
+- Making, moving or dropping a proposal, and making or withdrawing an offer, change no edition, version, pledge or lapse. Offers that are accepted are saved as they were asked for.
 
 For the figures, given a plan (share/):
 - A version is carried alone from the month after upstream stops through the last promised month. Its gaps are exactly those of them that no standing pledge covers, and a pledge doesn't stand in its maker's lapse or absences. So every promised month to come has upstream, a pledge or a listed gap.
@@ -40,36 +43,39 @@ For the figures, given a plan (share/):
 - The next gap is the soonest. A version's status and its calendar say "gap" exactly when there is one, and the timeline's years reach every promise that's still running.
 - The calendar says "pledged by you" exactly when we carry that month alone and a pledge of yours stands in it.
 - Given a maintainer's stretches, each bar of their workload has the right count, and no month is left out.
+- A proposal's months are each counted once, as already pledged, or else as offered for it by someone who counts, or else as open. So are its totals.
 
 For a preview, which counts from the present month on (share/preview.stet):
 - It has each version whose gaps would change, once, with exactly the months that would open and close.
 - It has each standing pledge whose spare months it would call on, once, with exactly those months, and no other pledge.
+- It has each offer that it would take up, once, with exactly those months, and no other offer. They're only months that were offered, and only in an extension of that offer's edition.
 - The months in gaps now, plus those that it opens, less those that it closes, are the months in gaps afterward.
-- Extending closes no gap, and shortening opens none.
-- Its first new gap is the first month in which any extension would open one. If it has none, no extension would.
+- Extending closes a gap only in a month that it takes up, and shortening opens none.
+- Its first new gap is the first month in which any extension would open one, allowing for offers. If it has none, no extension would.
 
-The proofs take the word of Stet's store and sign-in. They say nothing of a call that panics, as one does if the clock is outside 1990 to 2099. The rules for changes don't cover rows that an earlier release saved.
+The proofs take the word of Stet's store and sign-in. They say nothing of a call that panics, as one does if the clock is outside 1990 to 2099. The rules for changes don't cover rows that an earlier release saved. That an extension pledges no month twice rests on nobody's offers overlapping, which is proved of every change, and checked of the saved rows at a start.
 
 ## What's checked at every save
 These aren't proved. A change that breaks one is refused, and nothing is saved.
-- A pledge has lapsed exactly when its maker isn't a working maintainer. It's proved that `update_departure` leaves one account right, and this check catches a change that doesn't call it.
+- A pledge or an offer has lapsed exactly when its maker isn't a working maintainer. It's proved that `update_departure` leaves one account right, and this check catches a change that doesn't call it.
 - Only a lead can record a lapse, or set someone else's name.
 - A version is listed once, its editions exist, and no two editions have the same name. The proofs that a version counts once rest on this.
 
 ## What's only tested
-- All that the screens draw, including which versions and months they pass to the proved sums, the makers and versions in a preview's list of pledges, and the sentence on how far an edition could run.
+- All that the screens draw, including which versions and months they pass to the proved sums, the makers and versions in a preview's lists of pledges and offers, who has offered a proposal's months, that bars don't hide each other, and the sentence on how far an edition could run.
+- How many offers a question says will end, and that the lead is refused if that number has changed.
 - The order of lists, a pledge's remark, and gathering each maintainer's stretches.
 - Which spellings are the same name. A version that's listed under two different names, such as httpd and apache2, counts twice.
-- That fair changes to editions, versions and accounts are accepted, and reading a pasted list.
+- That fair changes to editions, versions, proposals, offers and accounts are accepted, that a refused offer names its version, and reading a pasted list.
 - That what's accepted is saved once, through lost replies, races and crashes, and is written to the history.
-- That refusing a name mails nothing, and that a store which already has two people of one name starts.
+- That proposals, offers and refusing a name mail nothing, and that a store which already has two people of one name starts.
 - That a stranger sees nothing, and that only leads see email addresses. Everyone with an account may read the whole plan, so no table is private.
 
 src/as_saved.tests also compares the whole server with a plain model, over random changes as the months pass.
 
 ## Reading the code
 - share/ has months, spans, and the sums on them. The server and the page both use it. Start at coverage.stet. Its lemmas are in share/proofs/.
-- src/ is the server. state.stet has the data and its rules, and access.stet says who may do what. as_saved.stet says what reading the plan has to give.
+- src/ is the server. state.stet has the data and its rules, and access.stet says who may do what. as_saved.stet says what reading the plan has to give, and what an extension has to save. Its lemmas are in src/proofs/.
 - site/src/ is the page, with a file for each screen.
 
 Its tables, dialogs, menus, toasts and tooltips are Stet's. The timeline and the calendar are drawn by hand, since Stet has no chart, and extra/data_table is for rows of records. A version's editions are checkboxes and not a combobox's MultiSelect, since there are few enough to show them all. A pledge's months are picked in the calendar and not with widgets/range_slider, so that the gaps show as they're picked.
@@ -80,6 +86,6 @@ Stet's pages are experimental, and `stet doc KNOWN.pages` lists their known bugs
 For a hosting service, run `stet release --verify --target x86_64-linux-gnu` and then `stet deploy docker`, which adds a Dockerfile and out/backup. Ship everything in out/, and give it these settings. `stet doc DEPLOY BACKUPS` has the rest.
 - HOST=0.0.0.0 serves other machines, and PORT is 8080 by default. HOSTS lists the names that people call it by, separated by commas, such as notes.example.com or a router's nas.lan or nas.fritz.box. The server refuses any other, apart from an address or a local name such as localhost.
 - STET_BEHIND_PROXY=https says that a proxy in front of it handles TLS. With no proxy, as on a local network, set it to `none`. Passwords and cookies then travel unencrypted.
-- DATA is the folder that it saves in, which has to be on a disk that lasts. After the first start, set DATA_THERE=1, so that it won't start empty if that disk is missing. Back it up with `out/backup --from FOLDER --to NEW_FOLDER`, and never with cp. Once an absence has been saved, a release from before absences won't start on that folder.
+- DATA is the folder that it saves in, which has to be on a disk that lasts. After the first start, set DATA_THERE=1, so that it won't start empty if that disk is missing. Back it up with `out/backup --from FOLDER --to NEW_FOLDER`, and never with cp. Once an absence, a proposal or an offer has been saved, a release from before those won't start on that folder.
 - ADMIN_EMAIL and ADMIN_PASSWORD add a release lead. Use an address that's yours, since its mail can reset the password. If no lead can sign in, a new address adds another.
 - SMTP is the mail relay's HOST:PORT, and SMTP_LOGIN is user:password@HOST if it needs a login. MAIL_FROM is the sender's address, and SITE_URL is where a mail's links lead.

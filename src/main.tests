@@ -11,6 +11,7 @@ import ./versions
 import ./pledges
 import ./editions
 import ./plans
+import ./offers
 
 // Starts the server and runs a scene.
 pub fn play(scene: fn()) {
@@ -44,6 +45,15 @@ test "no screen breaks under random presses" with scenarios, test_tabs {
     _ = group.ann.send(pledges.pledge(group.openssl, "2028-01", "2028-06"))
     group.ann.open_tab(each("/", "/packages/{group.openssl}", "/editions/{group.basalt}/preview"))
       .run_random_steps(30)
+  })
+}
+
+test "a proposal's screen doesn't break under random presses" with scenarios, test_tabs {
+  set_time_limit(2m)
+  play(() => {
+    (group, bo, _) = offers.with_offers()
+    reader = if each(true, false) { bo } else { copy group.lead }
+    reader.open_tab("/editions/{group.basalt}/proposal").run_random_steps(30)
   })
 }
 

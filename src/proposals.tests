@@ -283,6 +283,7 @@ test "dropping, shortening or removing says how many offers it ends, and gives n
     yes = ask(tab, group.basalt, ending)
     expect tab.has_text(css("dialog"), "The proposal and its 3 offers will end for good.")
     tab.click(yes)
+    expect tab.address() == if ending is :remove { "/editions" } else { "/editions/{group.basalt}" }
     expect proposed(bo) == ["Jan 2029"] and all_offers(bo) == ["Bo: openssl, Jan 2029"]
     expect all_pledges(bo).is_empty() and deeds(bo)[0] == "Release lead {deed}, with 3 offers"
   })
