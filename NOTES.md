@@ -1,7 +1,7 @@
 # Notes
 
 ## Open questions
-- **Should someone who is no longer a maintainer be able to withdraw their offer?** They can't, just as with a pledge, since an observer changes nothing in the plan. The offer doesn't count meanwhile, but it does again as soon as they're a maintainer, and a lead could then extend before they've withdrawn it.
+- **Should a removed edition's leftover go even if it has a pledge, or an offer for another edition's proposal?** The ticket on leftovers makes no exception, but removing it would take away someone's pledge or offer, which the rules below forbid. So it stays listed, in no edition, and the question says how many do. An offer for the removed edition's own proposal ends with it, and keeps nothing listed.
 
 ## Rules that must always hold
 | Who | May see | May do |
@@ -31,11 +31,14 @@
 - A proposal adds the months, from the present one on, that we don't carry alone now and would afterward. Each counts once, as already pledged, or else as offered, or else as open.
 - I can offer only months that the proposal adds, and that I haven't pledged, or offered for the same proposal. Someone else may have.
 - Only I can withdraw my offer, and its version can't be removed. It counts only while I'm a working maintainer.
+- Someone who is no longer a maintainer can't withdraw their offer. It counts again if they come back.
 - My offer holds me to nothing until its own edition is extended, and then only to months that I offered.
 - Until then, proposals and offers change no pledge, gap or figure of the plan.
 - Any extension ends its edition's proposal, and takes up the offers that count. It takes the months that haven't passed, that come after upstream stops and within the new promise, and that their maker hasn't pledged, if the version is still in that edition. Each unbroken stretch of an offer is a new pledge, with the offer's note. The rest binds nobody.
 - After an extension, the gaps and new pledges are exactly those that its preview showed.
 - Dropping a proposal, or shortening or removing its edition, ends it and all its offers for good.
+- Removing an edition never removes a version that another edition has.
+- An edition and its leftovers go together or not at all, and exactly as many versions go as the question said. Its leftovers are the versions that are in it and no other, apart from any that has a pledge, or an offer for another edition's proposal.
 - Nobody can take a name that someone else has, even someone who's only invited or is disabled. A refusal changes and mails nothing.
 - The history is never edited.
 
@@ -57,10 +60,12 @@
 - The question before dropping a proposal, or shortening or removing its edition, counts all its offers, even those that don't count. If that number changes before the lead answers, they're refused and have to look again.
 - A proposal whose month has passed adds nothing, and stays until it's moved or ended.
 - One stretch can be offered for several versions, which makes an offer for each. If any is refused, none is made, and the refusal names the version. A version stays ticked across the table's pages, but not if a search hides it.
-- An offer is withdrawn whole, even if some of its months have passed. As with a pledge, its maker has to be a maintainer to do that.
+- An offer is withdrawn whole, even if some of its months have passed.
 - The history records proposals, offers, and each offer that's taken up. Nothing about them is mailed.
 - A version that has any pledge on record can't be removed, but it can be taken out of every edition.
-- Removing an edition keeps its package versions.
+- The question before removing an edition says how many versions will go, or that none will, and how many stay only for their pledges or offers. If those that would go aren't the same ones when the lead answers, they're refused and have to look again. One that has only been edited or renamed is still the same one.
+- A version that goes with its edition can be listed afresh. The history has one entry for the removal, which says how many went.
+- A version that's in no edition stays until it's removed by hand. Shortening an edition, its running out, and taking a version out of its last edition remove nothing.
 - A pasted list is added whole or not at all. It never changes the upstream date of a version that's already listed.
 - A pasted line that has tabs or commas needs exactly three columns that aren't empty, which may be in quotes. In any other line, the last word is the month, the one before it is the version, and the rest are the package.
 - Anyone can change their own name, and their pledges and changes are then shown under the new one.
