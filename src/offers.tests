@@ -155,6 +155,21 @@ test "only a maintainer can offer, and only they can withdraw it" with scenarios
   })
 }
 
+test "someone who is no longer a maintainer can't withdraw their offer until they're back"
+    with scenarios {
+  play(() => {
+    (group, _, anns) = with_offers()
+    withdrawing = Server.offers.withdraw(anns)
+    group.lead.send(Server.people.set_role(group.ann_id, each(:observer, :lead)))
+    expect account.signed_in("ann").send(withdrawing) fails e and e.kind is :forbidden
+    expect all_offers(group.lead) == three_offers
+
+    group.lead.send(Server.people.set_role(group.ann_id, :maintainer))
+    account.signed_in("ann").send(withdrawing)
+    expect all_offers(group.lead) == [three_offers[0], three_offers[2]]
+  })
+}
+
 test "two people may offer the same month, but one can't do it twice, even at once" with scenarios {
   play(() => {
     (group, bo, _) = with_offers()
