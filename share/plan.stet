@@ -70,6 +70,10 @@ pub fn Version.is_in(self, edition_id: Str) -> Bool {
   @editions.any(edition => edition.id == edition_id)
 }
 
+pub fn Version.is_only_in(self, edition_id: Str) -> Bool {
+  @is_in(edition_id) and @editions.all(edition => edition.id == edition_id)
+}
+
 // What a maintainer enters for a version.
 pub data VersionDetails {
   package: PackageName,
@@ -107,6 +111,18 @@ pub fn Plan.proposal_for(self, edition_id: Str) -> Proposal? {
 // How many offers the edition's proposal has, whether or not they count.
 pub fn Plan.offer_count(self, edition_id: Str) -> Int {
   @versions.sum(version => version.offers.count(offer => offer.edition_id == edition_id))
+}
+
+// The versions that would go if the edition were removed. A pledge keeps its version listed, and so
+// does an offer, unless it would end with this edition's proposal.
+pub fn Plan.leftover_ids(self, edition_id: Str) -> List<Text> {
+  @versions
+    .filter(
+      version => version.is_only_in(edition_id)
+        and version.pledges.is_empty()
+        and version.offers.all(offer => offer.edition_id == edition_id)
+    )
+    .map(version => copy version.id)
 }
 
 pub fn Plan.edition(self, id: Str) -> Edition? {

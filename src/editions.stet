@@ -8,6 +8,7 @@ import ../share/preview { Preview }
 import ./access
 import ./as_saved
 import ./history
+import ./leftovers
 import ./offers
 import ./plans
 import ./proposals
@@ -174,27 +175,24 @@ fn go_ahead(edit db: State, edit tx: Tx, edition: plan.Edition, until: Month, ta
   proposals.end(edit db, edition.id)
 }
 
-// Its versions stay listed, and so do their pledges.
+// This takes the number of offers that the lead was told would end, and the versions that they were
+// told would go.
 export mutation remove(
   user: User,
   edit db: State,
   edit tx: Tx,
   seen: Seen<plan.Edition>,
   offer_count: Int = 0,
+  leftover_ids: List<Text> = [],
 ) {
   access.permit(user, :change_editions)
   edition = plans.read_edition(db, user, seen.value.id)
   seen.check_unchanged(edition)
   proposals.check_offer_count(db, edition.id, offer_count)
-  for version_id in db.versions.all_with_key(it => it.edition, edition.id).keys() {
-    _ = db.versions.update(
-      version_id,
-      version => version.edition_ids.retain(id => id != edition.id),
-    )
-  }
-
+  leftovers.clear(edit db, edition.id, leftover_ids)
   db.editions.remove(edition.id)
-  history.record(edit db, edit tx, "removed {edition.name}{proposals.describe_end(db, edition.id)}")
+  deed = "removed {edition.name}{leftovers.describe(leftover_ids.size)}"
+  history.record(edit db, edit tx, deed + proposals.describe_end(db, edition.id))
   proposals.end(edit db, edition.id)
 }
 

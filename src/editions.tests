@@ -6,6 +6,7 @@ import ../share/coverage
 import ../share/months { month }
 import ../share/spans { span }
 import ./account { joined, signed_in }
+import ./leftovers { removing }
 import ./main { play }
 import ./pledges { pledge }
 import ./versions { Group, set_up }
@@ -97,14 +98,14 @@ test "of two promises that are changed at once from the same screen, one stands"
   })
 }
 
-test "shortening or removing an edition leaves its versions and their pledges" with scenarios {
+test "shortening or removing an edition leaves its shared and pledged versions" with scenarios {
   play(() => {
     group = set_up()
     _ = group.ann.send(pledge(group.python, "2027-03", "2028-06"))
     expect group.lead.send(new_promise(group.lead, group.basalt, "2027-02")) fails e
       and e.message == "Feb 2027 has already passed."
     group.lead.send(new_promise(group.lead, group.basalt, "2027-03"))
-    group.lead.send(Server.editions.remove(Seen.of(group.version(group.python).editions[0])))
+    group.lead.send(removing(group.lead, group.basalt))
     expect group.version(group.python).pledges.map(it => it.span) == [span("2027-03", "2028-06")]
     expect group.version(group.openssl).edition_names() == "Chert"
   })

@@ -51,7 +51,7 @@ test "the history follows an edition from its start to its removal" with scenari
     lead.send(new_promise(lead, id, "2028-01"))
     lead.send(Server.editions.remove(Seen.of(lead.send(Server.plans.edition(id)).edition)))
     expect lead.send(Server.history.list(none)).entries.map(it => it.deed) == [
-      "removed Chert",
+      "removed Chert and no versions",
       "shortened Chert from Jun 2028 to Jan 2028",
       "renamed Basalt to Chert",
       "added Basalt, promised through Jun 2028",

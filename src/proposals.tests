@@ -276,7 +276,7 @@ test "dropping, shortening or removing says how many offers it ends, and gives n
     (ending, deed) = each(
       (Ending.drop, "dropped the proposal to extend Basalt to Jun 2029"),
       (Ending.shorten, "shortened Basalt from Jun 2028 to Mar 2028, which ended its proposal"),
-      (Ending.remove, "removed Basalt, which ended its proposal"),
+      (Ending.remove, "removed Basalt and 2 versions, which ended its proposal"),
     )
 
     tab = group.lead.open_tab("/")

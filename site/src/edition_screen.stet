@@ -11,7 +11,7 @@ import ../../src/account
 import ../../src/editions
 import ../../src/plans
 import ./editions_screen { describe_promise }
-import ./figures { describe_ending, LoadFigures }
+import ./figures { describe_ending, LoadFigures, version_count }
 import ./forms { Field, FormButtons, FormDialog }
 import ./layout { Shell }
 import ./preview_screen { PreviewLink }
@@ -60,11 +60,13 @@ view EditionMenu(edition: Edition, current: Plan) {
   live decision = calls.deciding_on(edition)
   var is_renaming = false
 
+  // The server is sent the offers and versions that the question counted, even if they've changed.
   action remove() {
     skip if running
 
-    offers = current.offer_count(edition.id)
-    var detail: Text = "Its package versions and their pledges stay listed."
+    (offers, leftover_ids) = (current.offer_count(edition.id), current.leftover_ids(edition.id))
+    unshared = current.versions.count(version => version.is_only_in(edition.id))
+    var detail = describe_leftovers(leftover_ids.size, unshared - leftover_ids.size)
     if current.proposal_for(edition.id) is not none { detail.add(" {describe_ending(offers)}") }
     if await dialog.confirm(
       "Remove {edition.name}?",
@@ -72,7 +74,7 @@ view EditionMenu(edition: Edition, current: Plan) {
       accept: "Remove it",
       is_destructive: true,
     ) {
-      await Server.editions.remove(@decision.seen, offers)
+      await Server.editions.remove(@decision.seen, offers, leftover_ids)
       router.replace("/editions")
     }
   }
@@ -85,6 +87,18 @@ view EditionMenu(edition: Edition, current: Plan) {
   if @is_renaming {
     <RenameDialog edition={edition} on.close={@is_renaming = false}/>
   }
+}
+
+fn describe_leftovers(going: Int, kept: Int) -> Text {
+  count: Text = match going {
+    0 => "No version will go with it."
+    1 => "1 version will go with it, since no other edition has it."
+    else => "{version_count(going)} will go with it, since no other edition has them."
+  }
+
+  if kept == 0 { return count }
+  verb = if kept == 1 { "has" } else { "have" }
+  "{count} {version_count(kept)} that {verb} pledges or offers will stay listed, in no edition."
 }
 
 view RenameDialog(edition: Edition, on.close) {
