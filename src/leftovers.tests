@@ -1,4 +1,5 @@
 import calls { Edit, ExportCall, Seen }
+import tasks
 import test_tabs { BrowserTab, css }
 import server/scenarios { TestClient, anonymous, kill, start, wait }
 import ../share/plan { VersionDetails }
@@ -266,5 +267,47 @@ test "an offer for another edition's proposal does, even one that doesn't count"
     expect remove_by_page(group.lead, group.basalt) == "{two_go} {one_stays}"
     expect listed(group.lead) == ["openssl: none"]
     expect all_offers(group.lead) == ["Ann: openssl, Jan 2029 – Mar 2029"]
+  })
+}
+
+// ## Races and crashes
+
+test "of a removal and a call that needs one of its leftovers, sent at once, just one succeeds"
+    with scenarios {
+  play(() => {
+    group = set_up()
+    (removal, is_pledge) = (removing(group.lead, group.basalt), each(false, true))
+    seen = group.version(group.python).details()
+    sharing = Edit.of(seen, VersionDetails { ..seen, edition_ids: [group.basalt, group.chert] })
+    simulate(only: [], () => {
+      replies = tasks.map_index(2, i => if i == 0 {
+        group.lead.post_call(removal)
+      } else if is_pledge {
+        group.ann.post_call(pledge(group.python, "2027-03", "2027-04"))
+      } else {
+        group.ann.post_call(Server.versions.update(group.python, sharing))
+      })
+
+      expect replies.all(reply => reply.status() < 500)
+      is_removed = replies[0].status() == 200
+      expect (replies[1].status() == 200) == not is_removed
+      expect listed(group.lead).size == if is_removed { 1 } else { 3 }
+    })
+  })
+}
+
+test "an edition and its leftovers go together, and once, even if the server crashes or its disk fails"
+    with scenarios {
+  play(() => {
+    group = set_up()
+    (removal, earlier) = (removing(group.lead, group.basalt), deeds(group.lead))
+    same_call = group.lead.with_header("idempotency-key", "removal")
+    _ = simulate(() => same_call.post_call(removal))
+    is_removed = group.lead.send(Server.plans.current()).edition(group.basalt) is none
+    expect listed(group.lead) == if is_removed { ["openssl: Chert"] } else { all_three }
+
+    same_call.send(removal)
+    expect listed(group.lead) == ["openssl: Chert"]
+    expect deeds(group.lead) == ["Release lead removed Basalt and 2 versions"] + earlier
   })
 }

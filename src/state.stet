@@ -205,6 +205,19 @@ pub State is saved_state.Stored {
     )
     proved require kept_versions
 
+    // By hand, a version can be removed whichever editions have it.
+    none_is_removed = editions.all_changes(before.editions, (_, _, now) => now is not none)
+    only_leftovers_go = versions.all_changes(before.versions, (_, old_version, new_version) => {
+      (some(was), none) = (old_version, new_version) else return true
+      not was.edition_ids.is_empty() and was.edition_ids.all(id => not editions.has(id))
+    })
+
+    kept_shared = tx.keeps_rule(
+      "removing an edition removes no version that's in another edition, or in none",
+      none_is_removed or only_leftovers_go,
+    )
+    proved require kept_shared
+
     // Nobody is both a lead and a maintainer, so no change touches both an edition and a pledge
     // that was already made.
     only_own_pledges = pledges.all_changes(before.pledges, (_, old_pledge, new_pledge) => {

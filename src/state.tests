@@ -178,6 +178,28 @@ test "a version's editions exist" {
   expect not is_allowed("ann", :lead, db => db.editions.remove("basalt"))
 }
 
+test "removing an edition removes no version that's in another edition, or in none" {
+  (edition_ids, may) = each<(List<Text>, Bool)>(
+    (["basalt"], true),
+    (["basalt", "chert"], false),
+    (["chert"], false),
+    ([], false),
+  )
+  var before = sample_state(), tx = sample_tx(:lead, Moment.epoch())
+  before.versions.put("zlib", Version { ..openssl(edition_ids), package: "zlib" })
+
+  var after = copy before
+  after.versions.remove("zlib")
+  is_by_hand = each(false, true)
+  if not is_by_hand {
+    after.versions.put("openssl", openssl([]))
+    after.editions.remove("basalt")
+  }
+
+  saved_state.run_rules(before, after, edit tx)
+  expect (tx.broken_rule is none) == (may or is_by_hand)
+}
+
 test "only a maintainer can make or withdraw a pledge, and only their own" (role: Role) {
   name = each("ann", "bo")
   may = name == "ann" and role is :maintainer
