@@ -10,6 +10,7 @@ import ../share/spans { Span }
 import ./account { signed_in }
 import ./editions { new_promise }
 import ./history
+import ./leftovers { removing }
 import ./main { play }
 import ./offers
 import ./people { invited }
@@ -34,6 +35,7 @@ type Step =
   | set_role(person: Which, role: Role)
   | set_disabled(person: Which, is_disabled: Bool)
   | promise(edition: Which, until: Offset)
+  | remove(edition: Which)  // What goes is then entered afresh, so that later steps have it.
   | relist(version: Which, upstream_until: Offset, is_in: [Bool; 2])
   | propose(edition: Which, until: Offset)
   | move(edition: Which, until: Offset)
@@ -132,6 +134,15 @@ fn Model.taken_up(self, offer: ModelOffer, edition: Which, until: Int) -> List<I
   )
 }
 
+// Whether the version goes if the edition is removed.
+fn Model.is_leftover(self, edition: Which, version: Which) -> Bool {
+  is_in = @versions[version].is_in
+  is_pledged = @pledges.any(it => it.version == version and not it.months.is_empty())
+  is_offered_elsewhere =
+    @offers.any(it => it.promised.version == version and it.edition != edition and not it.has_ended)
+  is_in[edition] and not is_in[1 - edition] and not is_pledged and not is_offered_elsewhere
+}
+
 fn Model.end_proposal(edit self, edition: Which) {
   @proposals[edition] = none
   for edit offer in @offers {
@@ -179,6 +190,10 @@ fn Model.apply(edit self, step: Step) -> Bool {
 
       @promises[edition] = until
       @end_proposal(edition)
+    }
+    :remove(edition) => {
+      @end_proposal(edition)
+      @promises[edition] = max(@promises[edition], now)
     }
     :propose(edition, until) => {
       if @proposals[edition] is not none or until < now or until <= @promises[edition] {
@@ -291,6 +306,7 @@ fn Real.apply(edit self, step: Step) -> Bool {
     }
     :promise(edition, until) =>
       is_accepted(@lead.post_call(new_promise(@lead, @edition_ids[edition], "{month_at(until)}")))
+    :remove(edition) => is_accepted(@lead.post_call(removing(@lead, @edition_ids[edition])))
     :propose(edition, until) =>
       is_accepted(@lead.post_call(Server.proposals.make(@edition_ids[edition], month_at(until))))
     :move(edition, until) => {
@@ -377,6 +393,29 @@ fn Real.compare_preview(self, shown: Preview, edition: Which, earlier: Model, mo
   }
 }
 
+// Compares what the removal of an edition took with the model, and then enters that again.
+fn Real.compare_removal(edit self, before: Plan, edition: Which, earlier: Model, model: Model) {
+  (removed_id, left) = (copy @edition_ids[edition], @lead.send(Server.plans.current()))
+  expect left.editions == before.editions.filter(it => it.id != removed_id)
+  staying = both.filter(version => not earlier.is_leftover(edition, version))
+  expect left.versions.map(it => copy it.id) == staying.map(version => copy @version_ids[version])
+
+  name = before.edition(removed_id)?.name else never
+  added_id = @lead.send(Server.editions.add(name, month_at(model.promises[edition])))
+  @edition_ids[edition] = added_id
+  for version in both {
+    was = before.versions[version].details()
+    edition_ids = was.edition_ids.map(id => if id == removed_id { copy added_id } else { copy id })
+    again = VersionDetails { ..was, edition_ids }
+    if staying.has(version) {
+      seen = VersionDetails { ..was, edition_ids: was.edition_ids.filter(id => id != removed_id) }
+      _ = @lead.send(Server.versions.update(@version_ids[version], Edit.of(seen, again)))
+    } else {
+      @version_ids[version] = @lead.send(Server.versions.add(again))
+    }
+  }
+}
+
 // Finds the pledge that the server made for each that an extension gave the model.
 fn Real.find_new_pledges(edit self, model: Model, after: Plan) {
   for made in model.pledges[@pledge_ids.size..] {
@@ -423,14 +462,17 @@ fn compare(steps: [Step]) {
       real.compare_preview(Preview(before, previewed, month_at(until)), edition, earlier, model)
     }
 
+    if step is :remove(edition) { real.compare_removal(before, edition, earlier, model) }
+
     after = real.lead.send(Server.plans.current())
+    last = max(last_month, model.now)  // An edition is entered again through this month at least.
     expect after.this_month == month_at(model.now)
     real.find_new_pledges(model, after)
     real.compare_proposals(model, after)
     for version in 0..2 {
       shown = after.versions[version]
       expect coverage.gaps(shown, month_at(0)).flat_map(gap => gap.months())
-        == through(0, last_month).filter(at => model.is_gap(version, at)).map(month_at)
+        == through(0, last).filter(at => model.is_gap(version, at)).map(month_at)
       expect shown.pledges.flat_map(it => it.span.months()).sorted()
         == model.pledges
           .filter(it => it.version == version)
@@ -475,6 +517,27 @@ test "it agrees on what becomes of offers, whatever happens before the extension
     :offer(1, 1, [false, true], 3, 4),
   ]
   ending: List<Step> = [:promise(edition, until), :promise(0, 7), :promise(1, 7)]
+  play(() => compare(opening + steps + ending))
+}
+
+test "it agrees on which versions go with an edition, whatever happens before it's removed" (
+  steps: [Step; 4],
+  is_in: [[Bool; 2]; 2],
+  edition: Which,
+) with scenarios {
+  set_time_limit(2m)
+
+  // Each version has an offer for one of the proposals, and neither has a pledge yet.
+  opening: List<Step> = [
+    :promise(1, 2),
+    :propose(0, 6),
+    :propose(1, 7),
+    :offer(0, 0, [true, false], 3, 5),
+    :offer(1, 1, [false, true], 3, 4),
+    :relist(0, 0, is_in[0]),
+    :relist(1, 0, is_in[1]),
+  ]
+  ending: List<Step> = [:remove(edition), :remove(1 - edition), :remove(edition)]
   play(() => compare(opening + steps + ending))
 }
 
