@@ -209,6 +209,19 @@ test "nobody but a lead can remove an edition and its leftovers" with scenarios 
   })
 }
 
+test "thousands of leftovers go at once" with scenarios, test_tabs {
+  set_time_limit(3m)
+  play(() => {
+    group = set_up()
+    lines = List.filled_by(5_000, n => "package{n} 1.0 2027-10")
+    _ = group.ann.send(Server.pasted_lists.add(group.basalt, lines.join("\n")))
+    expect remove_by_page(group.lead, group.basalt)
+      == "5,002 versions will go with it, since no other edition has them."
+    expect listed(group.ann) == ["openssl: Chert"]
+    expect deeds(group.ann)[0] == "Release lead removed Basalt and 5,002 versions"
+  })
+}
+
 // ## Pledges and offers
 
 const one_stays = "1 version that has pledges or offers will stay listed, in no edition."

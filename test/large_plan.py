@@ -1,6 +1,6 @@
 #!/usr/bin/env python3
-"""Gives the built server a whole distribution's worth of packages, reads the plan back, and
-extends an edition on offers of all of them."""
+"""Gives the built server a whole distribution's worth of packages, reads the plan back,
+extends an edition on offers of all of them, and removes one that has as many again of its own."""
 import datetime
 import json
 import os
@@ -93,6 +93,22 @@ def check_large_extension(log):
         assert version["offers"] == []
 
 
+def check_large_removal():
+    before = call("plans/current")
+    until = before["editions"][0]["promised_until"]
+    edition_id = call("editions/add", name="Basalt", promised_until=until)
+    shared = [f"{it['package']} 1.0 {it['upstream_until']}" for it in before["versions"]]
+    own = [f"leftover{n} 1.0 {until}" for n in range(VERSION_COUNT)]
+    call("pasted_lists/add", edition_id=edition_id, list="\n".join(shared + own))
+
+    ids = [it["id"] for it in call("plans/current")["versions"] if len(it["editions"]) == 1]
+    edition = {"id": edition_id, "name": "Basalt", "promised_until": until}
+    call("editions/remove", seen=edition, offer_count=0, leftover_ids=ids)
+    assert call("plans/current")["versions"] == before["versions"]
+    deed = call("history/list", before=None)["entries"][0]["deed"]
+    assert deed == f"removed Basalt and {VERSION_COUNT:,} versions"
+
+
 settings = {
     **os.environ,
     "ADMIN_EMAIL": LEAD["email"],
@@ -108,5 +124,6 @@ with (
         wait_for_server()
         check_large_plan()
         check_large_extension(log)
+        check_large_removal()
     finally:
         server.terminate()
