@@ -74,6 +74,14 @@ pub fn Version.is_only_in(self, edition_id: Str) -> Bool {
   @is_in(edition_id) and @editions.all(edition => edition.id == edition_id)
 }
 
+// Whether removing the edition would remove this version. A pledge keeps it listed, and so does an
+// offer, unless that would end with the edition's proposal.
+pub fn Version.goes_with(self, edition_id: Str) -> Bool {
+  @is_only_in(edition_id)
+    and @pledges.is_empty()
+    and @offers.all(offer => offer.edition_id == edition_id)
+}
+
 // What a maintainer enters for a version.
 pub data VersionDetails {
   package: PackageName,
@@ -113,16 +121,9 @@ pub fn Plan.offer_count(self, edition_id: Str) -> Int {
   @versions.sum(version => version.offers.count(offer => offer.edition_id == edition_id))
 }
 
-// The versions that would go if the edition were removed. A pledge keeps its version listed, and so
-// does an offer, unless it would end with this edition's proposal.
+// The versions that would go if the edition were removed.
 pub fn Plan.leftover_ids(self, edition_id: Str) -> List<Text> {
-  @versions
-    .filter(
-      version => version.is_only_in(edition_id)
-        and version.pledges.is_empty()
-        and version.offers.all(offer => offer.edition_id == edition_id)
-    )
-    .map(version => copy version.id)
+  @versions.filter(version => version.goes_with(edition_id)).map(version => copy version.id)
 }
 
 pub fn Plan.edition(self, id: Str) -> Edition? {

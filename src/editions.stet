@@ -185,13 +185,75 @@ export mutation remove(
   offer_count: Int = 0,
   leftover_ids: List<Text> = [],
 ) {
+  spec removed = seen.value
+
+  // A lead whose question is still true is never refused, and anyone else is.
+  claim succeeds
+    == (user.role == Role.lead.rank()
+      and as_saved.is_edition(old db, removed)
+      and (old db).offers.count_by(it => it.edition, removed.id) == offer_count
+      and as_saved.are_leftovers(old db, removed.id, leftover_ids))
+
+  // The edition and its leftovers go together or not at all, and as many go as the lead was told.
+  claim if fails {
+    identical(db, old db)
+  } else {
+    db.editions.row(removed.id) is none
+      and db.editions.differs_only_at((old db).editions, removed.id)
+      and as_saved.are_versions_after(old db, removed.id, db)
+      and db.versions.size() == (old db).versions.size() - leftover_ids.size
+      and proposals.has_ended(old db, removed.id, db)
+      and history.is_kept(old db, db)
+      and identical(db, State {
+        ..old db,
+        editions: db.editions,
+        versions: db.versions,
+        proposals: db.proposals,
+        offers: db.offers,
+        history: db.history,
+      })
+  }
+
+  // The harms to rule out are that another edition loses a version, and that one goes unannounced.
+  claim every id: Text {
+    if (old db).versions.row(id) is some(was) {
+      (db.versions.row(id) is not none or leftover_ids.has(id)) and every other in was.edition_ids {
+        other == removed.id or (db.versions.row(id) is some(now) and now.edition_ids.has(other))
+      }
+    }
+  }
+
+  // Nor is any pledge or offer left without its version.
+  claim if succeeds {
+    every id in leftover_ids { as_saved.has_no_pledge_or_offer(db, id) }
+  }
+
   access.permit(user, :change_editions)
   edition = plans.read_edition(db, user, seen.value.id)
   seen.check_unchanged(edition)
   proposals.check_offer_count(db, edition.id, offer_count)
   leftovers.clear(edit db, edition.id, leftover_ids)
+  remove_emptied(edit db, edit tx, edition, leftover_ids.size)
+  proof as_saved.nothing_refers_to_leftovers(old db, edition.id, leftover_ids, db)
+  prove every id in leftover_ids { as_saved.has_no_pledge_or_offer(db, id) }
+}
+
+fn remove_emptied(edit db: State, edit tx: Tx, edition: plan.Edition, leftover_count: Int) {
+  claim db.editions.row(edition.id) is none
+    and db.editions.differs_only_at((old db).editions, edition.id)
+    and identical(db, State {
+      ..old db,
+      editions: db.editions,
+      proposals: db.proposals,
+      offers: db.offers,
+      history: db.history,
+    })
+
+  claim proposals.has_ended(old db, edition.id, db)
+  claim history.is_kept(old db, db)
+
   db.editions.remove(edition.id)
-  deed = "removed {edition.name}{leftovers.describe(leftover_ids.size)}"
+  deed = "removed {edition.name}{leftovers.describe(leftover_count)}"
   history.record(edit db, edit tx, deed + proposals.describe_end(db, edition.id))
   proposals.end(edit db, edition.id)
 }

@@ -50,6 +50,10 @@ pub data VersionIndexes { title: store.Index<Text>, edition: store.Index<Text> }
 
 pub VersionIndexes is store.Indexes<Text, Version> {
   fn add_keys(edit self, _id: Text, version: Version) {
+    claim every id: Text {
+      @edition.has(id) == ((old @edition).has(id) or version.edition_ids.has(id))
+    }
+
     @title.add_unique(version.title_key())
     for edition_id in version.edition_ids { @edition.add(edition_id) }
   }
