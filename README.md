@@ -13,11 +13,13 @@ To check a change, run `stet prove --thorough` and `stet test --thorough --scrip
 - Absences that ended before this app began to save them weren't recorded, so their months still show as pledged. One that was under way then is kept from its first month.
 - In names, letters that only look alike count as different. So "Ann" with a Cyrillic А is another name than "Ann".
 - The page fetches the whole plan and works out its own charts, which suits up to a few thousand package versions. A promise can't be changed if the versions that it affects, the pledges that it calls on and the offers that it takes up come to more than about 100,000, since that's too much for one request. Taking up 20,000 offers takes the server about a second.
+- Removing an edition takes the server under a second for 100,000 leftovers, and about two for 300,000. With 400,000 it's refused for memory, and nothing is saved.
 
 ## What's proved
 For every change that the server can make (src/state.stet):
 - Only a maintainer can make, change or withdraw a pledge, and only their own. The one exception is a new pledge that lies within an offer by its maker, who hasn't lapsed, and is saved as that offer's edition is extended to reach it.
 - Only a release lead can change an edition. So extending one never touches a pledge that was already made.
+- Removing an edition never removes a version that another edition has, or one that was in none.
 - Only a release lead can make, move or end a proposal. It's made or moved only to a month that's later than the promise and hasn't passed, and it ends if that promise is changed or removed.
 - Only a maintainer can make an offer, in their own name, for months that its proposal adds and that they haven't pledged or offered for it. It's never edited, and goes only when they withdraw it or its proposal ends. None outlives its proposal, and its version can't be removed or given a different name.
 - A new pledge is for months that are left to carry, and that its maker hasn't already pledged for that version.
@@ -34,6 +36,8 @@ For particular calls, once they've reached their functions (src/):
 - `update_departure`, which records leaving and coming back, never changes which past months someone who has a pledge was away in.
 - `set_name` accepts a name exactly when it's free or already theirs, and the name that's picked for a new first lead is free.
 - A promise is changed only if the lead's preview is that of the plan as it's saved now. The new pledges are then exactly the stretches that the preview lists, with their offers' makers and notes. The gaps from the present month on are those that it foresaw, unless the clock has been put back into someone's absence. That edition's proposal and offers are gone, and nothing else in the plan changes.
+- Removing an edition is accepted exactly when a lead asks, and the edition, its number of offers and its leftovers are still those that they sent. Its leftovers are the versions that are in it and no other, and that have no pledge, and no offer for another proposal. Those all go, along with the edition, its proposal and its offers, and they're exactly as many as were sent. Its other versions only leave that edition, and nothing else in the plan changes. A refusal changes nothing.
+- The leftovers that are worked out from the plan that's read are those in the saved rows, given that each version's editions exist.
 - Making, moving or dropping a proposal, and making or withdrawing an offer, change no edition, version, pledge or lapse. Offers that are accepted are saved as they were asked for.
 
 For the figures, given a plan (share/):
@@ -63,7 +67,8 @@ These aren't proved. A change that breaks one is refused, and nothing is saved.
 
 ## What's only tested
 - All that the screens draw, including which versions and months they pass to the proved sums, the makers and versions in a preview's lists of pledges and offers, who has offered a proposal's months, that bars don't hide each other, and the sentence on how far an edition could run.
-- How many offers a question says will end, and that the lead is refused if that number has changed.
+- How many offers a question says will end, and that dropping or shortening is refused if that number has changed.
+- That the question before removing an edition counts the same leftovers that the page then sends, how many it says will stay, and the count in the history.
 - The order of lists, a pledge's remark, and gathering each maintainer's stretches.
 - Which spellings are the same name. A version that's listed under two different names, such as httpd and apache2, counts twice.
 - That fair changes to editions, versions, proposals, offers and accounts are accepted, that a refused offer names its version, and reading a pasted list.
@@ -75,7 +80,7 @@ src/as_saved.tests also compares the whole server with a plain model, over rando
 
 ## Reading the code
 - share/ has months, spans, and the sums on them. The server and the page both use it. Start at coverage.stet. Its lemmas are in share/proofs/.
-- src/ is the server. state.stet has the data and its rules, and access.stet says who may do what. as_saved.stet says what reading the plan has to give, and what an extension has to save. Its lemmas are in src/proofs/.
+- src/ is the server. state.stet has the data and its rules, and access.stet says who may do what. as_saved.stet says what reading the plan has to give, and what an extension or a removal has to save. Its lemmas are in src/proofs/.
 - site/src/ is the page, with a file for each screen.
 
 Its tables, dialogs, menus, toasts and tooltips are Stet's. The timeline and the calendar are drawn by hand, since Stet has no chart, and extra/data_table is for rows of records. A version's editions are checkboxes and not a combobox's MultiSelect, since there are few enough to show them all. A pledge's months are picked in the calendar and not with widgets/range_slider, so that the gaps show as they're picked.
