@@ -16,8 +16,10 @@ To check a change, run `stet prove --thorough` and `stet test --thorough --scrip
 - Removing an edition takes the server under a second for 100,000 leftovers, and about two for 300,000. With 400,000 it's refused for memory, and nothing is saved.
 
 ## What's proved
+A pledge doesn't cover the time in which its maker isn't a working maintainer. That time is a *lapse*, and once they're back, its months are saved as an *absence*. A pledge's months are *spare* if we don't carry its version alone in them.
+
 For every change that the server can make (src/state.stet):
-- Only a maintainer can make, change or withdraw a pledge, and only their own. The one exception is a new pledge that lies within an offer by its maker, who hasn't lapsed, and is saved as that offer's edition is extended to reach it.
+- Only a maintainer can make, change or withdraw a pledge, and only their own. The one exception is that extending an edition can make a pledge of months that were offered for it, if their maker hasn't lapsed.
 - Only a release lead can change an edition. So extending one never touches a pledge that was already made.
 - Removing an edition never removes a version that another edition has, or one that was in none.
 - Only a release lead can make, move or end a proposal. It's made or moved only to a month that's later than the promise and hasn't passed, and it ends if that promise is changed or removed.
@@ -30,14 +32,15 @@ For every change that the server can make (src/state.stet):
 - Only a maintainer or a lead can change a package version.
 - The history is never edited, though it shows its authors under their present names.
 
-For particular calls, once they've reached their functions (src/):
+For particular requests (src/):
 - The plan that's read has each saved edition, version and proposal once, and no others. Each version has just its own editions, pledges and offers, as they're saved. Each pledge has its maker's lapse and absences, and an offer counts unless its maker has lapsed. So the gaps in it are those in the saved rows.
 - A pledge that the rules allow is accepted, as it was asked for. Its maker can withdraw it until it's over, while they're a maintainer.
-- `update_departure`, which records leaving and coming back, never changes which past months someone who has a pledge was away in.
-- `set_name` accepts a name exactly when it's free or already theirs, and the name that's picked for a new first lead is free.
-- A promise is changed only if the lead's preview is that of the plan as it's saved now. The new pledges are then exactly the stretches that the preview lists, with their offers' makers and notes. The gaps from the present month on are those that it foresaw, unless the clock has been put back into someone's absence. That edition's proposal and offers are gone, and nothing else in the plan changes.
-- Removing an edition is accepted exactly when a lead asks, and the edition, its number of offers and its leftovers are still those that they sent. Its leftovers are the versions that are in it and no other, and that have no pledge, and no offer for another proposal. Those all go, along with the edition, its proposal and its offers, and they're exactly as many as were sent. Its other versions only leave that edition, and nothing else in the plan changes. A refusal changes nothing.
-- The leftovers that are worked out from the plan that's read are those in the saved rows, given that each version's editions exist.
+- Recording that someone with a pledge has left or come back never changes which past months they were away in.
+- A person's name is refused as taken only if it's someone else's and not already theirs. The name that's picked for a new first lead is free.
+- A promise is changed only if the preview that the lead's page sent is that of the plan as it's saved now. The new pledges are then exactly the stretches that the preview lists, with their offers' makers and notes. The gaps from the present month on are those that it foresaw, unless the clock has been put back into someone's absence. That edition's proposal and offers are gone, and nothing else in the plan changes.
+- Removing an edition removes its proposal, its offers and its leftovers. Those are the versions that are in it alone, and have no pledge, and no offer for another proposal. Its other versions only leave that edition, and nothing else in the plan changes.
+- A removal is accepted exactly when a lead asks, and the edition, its number of offers and its leftovers are still those that their page sent. So exactly as many versions go as were sent. A refusal changes nothing.
+- The page's way of finding the leftovers gives the same ones as the server's.
 - Making, moving or dropping a proposal, and making or withdrawing an offer, change no edition, version, pledge or lapse. Offers that are accepted are saved as they were asked for.
 
 For the figures, given a plan (share/):
@@ -57,13 +60,19 @@ For a preview, which counts from the present month on (share/preview.stet):
 - Extending closes a gap only in a month that it takes up, and shortening opens none.
 - Its first new gap is the first month in which any extension would open one, allowing for offers. If it has none, no extension would.
 
-The proofs take the word of Stet's store and sign-in. They say nothing of a call that panics, as one does if the clock is outside 1990 to 2099. The rules for changes don't cover rows that an earlier release saved. That an extension pledges no month twice rests on nobody's offers overlapping, which is proved of every change, and checked of the saved rows at a start.
+Where the proofs stop:
+- The rules on names are proved only for the app's own way of comparing them, which is only tested. Some invisible characters get past it, so two people can seem to have one name, and a pledged version can seem to be renamed (REVIEWS.md).
+- A pledge or an offer is saved for the version that was picked, whatever it's called by then. If someone renames it before that, it may be for another name than its maker read (REVIEWS.md).
+- A request that's proved to be accepted can still be refused for its size (see Limits), or by the checks below.
+- The proofs take the word of Stet's store and sign-in, and say nothing of a request that panics, as one does if the clock is outside 1990 to 2099.
+- The rules for changes don't cover rows that an earlier release saved.
+- That an extension pledges no month twice rests on nobody's offers overlapping. That's proved of every change, and checked of the saved rows at a start.
 
 ## What's checked at every save
 These aren't proved. A change that breaks one is refused, and nothing is saved.
-- A pledge or an offer has lapsed exactly when its maker isn't a working maintainer. It's proved that `update_departure` leaves one account right, and this check catches a change that doesn't call it.
+- A pledge or an offer has lapsed exactly when its maker isn't a working maintainer. The code that records a lapse is proved to leave one account right, and this check catches a change that skips it.
 - Only a lead can record a lapse, or set someone else's name.
-- A version is listed once, its editions exist, and no two editions have the same name. The proofs that a version counts once rest on this.
+- A version is listed once, its editions exist, and no two editions have the same name. The proofs that a version counts once, and that the page finds the right leftovers, rest on this.
 
 ## What's only tested
 - All that the screens draw, including which versions and months they pass to the proved sums, the makers and versions in a preview's lists of pledges and offers, who has offered a proposal's months, that bars don't hide each other, and the sentence on how far an edition could run.
@@ -72,8 +81,10 @@ These aren't proved. A change that breaks one is refused, and nothing is saved.
 - The order of lists, a pledge's remark, and gathering each maintainer's stretches.
 - Which spellings are the same name. A version that's listed under two different names, such as httpd and apache2, counts twice.
 - That fair changes to editions, versions, proposals, offers and accounts are accepted, that a refused offer names its version, and reading a pasted list.
+- That a new edition, version or proposal is saved as it was entered, and so is an edit of a version or a move of a proposal.
 - That what's accepted is saved once, through lost replies, races and crashes, and is written to the history.
 - That proposals, offers and refusing a name mail nothing, and that a store which already has two people of one name starts.
+- That only a lead can invite someone, give a role or disable an account.
 - That a stranger sees nothing, and that only leads see email addresses. Everyone with an account may read the whole plan, so no table is private.
 
 src/as_saved.tests also compares the whole server with a plain model, over random changes as the months pass.
