@@ -31,3 +31,43 @@ Each of these follows README.md or NOTES.md, but could hurt someone. I tried the
 - Scenes: lost, late and repeated calls, changes behind an open question or form, going Back from a question, a page left open into a new month, absences, Dec 2099, and odd pasted lists.
 - Chromium, on a random plan with pledges, offers and a lapse: 93 readings of the timeline, calendars, proposals and previews all agreed with a separate model.
 - Size, in Chromium: with 5,000 versions in four editions and 15,000 offers, each screen of the plan and the extension took about a second at most. Removing an edition with 120,000 leftovers from its page worked.
+
+## 2027-01-08, at f83978b
+A second review, of what the first didn't try. The code is the same, so its bugs and questions still stand. I found one false all-clear, one unreadable chart and two wrong messages, but no lost data, panic or way past a role. The cases begin with `set_up`, as above.
+
+### Bugs, worst first
+1. **A stray space in the timeline's search says that a version has no gaps.**
+   - Input: With python 3.10 uncovered now, enter `python 3.10 ` in "Find a package", with a space at the end, as a copied name may have. Or paste `Apache  httpd`, `2.4` and `2026-01` as three columns, with two spaces in the package, and search for `Apache httpd`, which is how it's shown.
+   - Right: The version is charted with its gaps. NOTES.md says that names which differ only in spacing are the same, and the search on Packages finds both.
+   - Seen, in Chromium: "In gaps 0, Nothing is left open", "Next gap None" and "No version that matches has any months left for us to carry alone". A space in front, or two between the words, does the same.
+2. **The chart cuts off the version of a package that has a long name.**
+   - Input: Paste `libapache2-mod-security2 2.9.5 2027-05` and `libapache2-mod-security2 2.9.7 2027-11` into Basalt, and open the timeline in a window that's 1,920 pixels wide.
+   - Right: The reader can tell which lane is which version, if only by pointing at it. SPEC.md says that the app charts each version, and names of this length are common in a distribution.
+   - Seen, in Chromium: Both lanes read "libapache2-mod-security2…". A label that's cut off has only "In Basalt" as its tooltip, so each lane has to be opened to find out.
+3. **A pasted list is refused for a version that isn't listed.**
+   - Input: Paste the two lines `c 1 2027-01` and `c 1 2027-02`.
+   - Right: It's refused because its own lines disagree.
+   - Seen, on the built server: "Line 2: It's already listed with upstream fixes through 2027-01. To change that, edit the version." There's no such version to edit.
+4. **The history can have an edit that says nothing.**
+   - Input: Edit the package "Temurin" and version "JDK 8" to "Temurin JDK" and "8".
+   - Right: The entry says what changed, or there's none.
+   - Seen, in Chromium: The entry is "edited Temurin JDK 8: ", and stops there.
+
+### For the owner to decide
+None of these breaks a rule in README.md or NOTES.md, but each could hurt someone. I tried them all.
+- **Should the question before extending count the offers that it throws away?** Ann offers nginx for Apr to Jun 2029, and the lead extends Basalt by just a month. The question says "It takes up 0 offers, and ends the proposal", and her offer ends for good. Dropping, shortening and removing all say how many end.
+- **Should a lead's invitations end when they're disabled, and should roles be in the history?** Lee invites a second address as a lead, and is then disabled. The link still works, and the new account can disable the lead who did it. The history shows none of this, and People doesn't say who invited whom.
+- **Should someone whose withdrawal comes too late be told that they're now pledged?** If the extension arrives just before Ann's withdrawal, her notice is "That offer has been withdrawn, or its proposal has ended". The pledge is listed, but the notice reads as if she's free.
+- **Should a clash over a version's editions show the other person's change?** Ann ticks a third edition for python while the lead pastes python into Chert. Her form says only "This changed while you were editing", with Chert unticked, and offers "Keep mine" or "Use theirs". Neither keeps both. A clash over the month does show the other value.
+- **Should the timeline's past months count versions that have since run out?** With openssl fully pledged, the load for Mar 2028 reads "2 alone, 1 in gaps" in June. In July, once Basalt has ended, it reads "1 alone, 0 in gaps".
+- **Should a pasted line that begins with `#` be skipped without a word?** Only a test mentions it. A spreadsheet's row whose package is `#N/A` is left out, and the rest is added.
+- **Should the history's sentences follow a new name?** Ann becomes Ann Lee, and Bo becomes Ann. The history then says that "Ann offered" Bo's months, and that the lead "took up Ann's offer" of Ann Lee's.
+- **Should README.md warn of an upgrade that won't start?** A store from 948945c that has both "Temurin JDK", "8" and "Temurin", "JDK 8" is refused, with nothing changed, and has to be mended in that release. Only the message of 38fe39f and the log say so.
+
+### What I tried
+- Accounts, on the built server and in Chromium: two leads disabling one person while a question is open, pages left open by someone who is then disabled or demoted (they get nothing new), signing out in another tab, inviting an address that's taken or invited, a disabled invitee's link, and ADMIN_EMAIL set to a disabled or invited address.
+- Screens, in Chromium: sorting Packages by each column, searches, filtering by names that have punctuation, odd addresses, abandoned edits, reloading a half-filled form or a moved slider, two people editing one version, and long names on a phone. Scrolling a timeline and a preview of 300 lanes of mixed heights showed every one, on a desktop and a phone.
+- Pasted lists with a byte order mark, a header, quoted commas, empty rows and whole dates.
+- Upgrading stores from 948945c and f9a20b7, with pledges and a lapse, and going back. The upgrades kept the plan, and both releases started again.
+- Size: 3,000 versions through 2039, with 30,000 offers that became pledges. Each screen took two seconds at most, and the extension about three. With 20 pages left open, the server used most of one core, and a pledge was saved in under half a second.
+- I didn't try backups, a real mail relay or a proxy.
