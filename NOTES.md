@@ -1,7 +1,7 @@
 # Notes
 
 ## Open questions
-- **Should a removed edition's leftover go even if it has a pledge, or an offer for another edition's proposal?** The ticket on leftovers makes no exception, but removing it would take away someone's pledge or offer, which the rules below forbid. So it stays listed, in no edition, and the question says how many do. An offer for the removed edition's own proposal ends with it, and keeps nothing listed.
+There are none.
 
 ## Rules that must always hold
 | Who | May see | May do |
@@ -38,13 +38,14 @@
 - After an extension, the gaps and new pledges are exactly those that its preview showed.
 - Dropping a proposal, or shortening or removing its edition, ends it and all its offers for good.
 - Removing an edition never removes a version that another edition has.
-- An edition and its leftovers go together or not at all, and exactly as many versions go as the question said. Its leftovers are the versions that are in it and no other, apart from any that has a pledge, or an offer for another edition's proposal.
+- An edition and its leftovers go together or not at all, and exactly as many versions go as the question said. Its leftovers are the versions that are in it and no other.
+- A leftover that has a pledge, or an offer for another edition's proposal, doesn't go. It stays listed, in no edition. An offer for the removed edition's own proposal ends with it, and keeps nothing listed.
 - Nobody can take a name that someone else has, even someone who's only invited or is disabled. A refusal changes and mails nothing.
 - The history is never edited.
 
 ## Other rules that a user would notice
 - Months are those of UTC, from January 1990 to December 2099. The present month hasn't passed.
-- Totals and lists of gaps count from the present month on. The timeline begins with this year's January, and charts only versions with months left to carry. A version's own page shows its past months too.
+- Totals and lists of gaps count from the present month on. The timeline begins with this year's January, and charts only versions with months left to carry, so its past months leave out those that have run out. A version's own page shows its past months too, unless it's in no edition.
 - A link to the timeline of an edition that has been removed shows all editions, and says why. One with "Pledged by you" shows the reader's own pledges, even if they aren't a maintainer.
 - An edition's own figures stop at its last month, even for a version that a later edition needs for longer.
 - An edition can't be given a last month that has passed, though one that has ended can be extended. The months since it ended are then promised too, and the preview doesn't count their gaps. They show as covered by a pledge that has them, if its maker was working, though they were spare at the time.
@@ -55,20 +56,21 @@
 - A pledge that's over can't be withdrawn.
 - If upstream carries on for longer, or an edition is shortened or removed, pledges stay as they were made. A pledge's remark says how many of its months are spare, and that they're still pledged and will count if they're needed again.
 - Only an extension warns that it calls on spare months. An earlier upstream date, or putting a version in an edition that runs for longer, makes them count again with no preview.
-- The question before extending says how many pledges it calls on and how many offers it takes up, if there are any.
+- The question before extending says how many pledges it calls on and how many offers it takes up, if there are any. It doesn't count those that it ends without taking up.
 - An extension closes a gap if it takes up an offer of a month that another edition has since made one. The preview says so.
-- The question before dropping a proposal, or shortening or removing its edition, counts all its offers, even those that don't count. If that number changes before the lead answers, they're refused and have to look again.
+- The question before dropping a proposal, or shortening or removing its edition, counts all its offers, even those that don't count. If that number changes before the lead answers, they're refused and have to look again, but not if one offer has only replaced another.
 - A proposal whose month has passed adds nothing, and stays until it's moved or ended.
 - One stretch can be offered for several versions, which makes an offer for each. If any is refused, none is made, and the refusal names the version. A version stays ticked across the table's pages, but not if a search hides it.
-- An offer is withdrawn whole, even if some of its months have passed.
+- An offer is withdrawn whole, even if some of its months have passed. A withdrawal that comes after the extension is told only that the proposal has ended, and the pledge stands.
 - The history records proposals, offers, and each offer that's taken up. Nothing about them is mailed.
 - A version that has any pledge on record can't be removed, but it can be taken out of every edition.
 - The question before removing an edition says how many versions will go, or that none will, and how many stay only for their pledges or offers. If those that would go aren't the same ones when the lead answers, they're refused and have to look again. One that has only been edited or renamed is still the same one.
 - A version that goes with its edition can be listed afresh. The history has one entry for the removal, which says how many went.
 - A version that's in no edition stays until it's removed by hand. Shortening an edition, its running out, and taking a version out of its last edition remove nothing.
 - A pasted list is added whole or not at all. It never changes the upstream date of a version that's already listed.
-- A pasted line that has tabs or commas needs exactly three columns that aren't empty, which may be in quotes. In any other line, the last word is the month, the one before it is the version, and the rest are the package.
-- Anyone can change their own name, and their pledges and changes are then shown under the new one.
+- A pasted line that has tabs or commas needs exactly three columns that aren't empty, which may be in quotes. In any other line, the last word is the month, the one before it is the version, and the rest are the package. A line that begins with `#` is skipped.
+- If two people change a version's editions at once, the later one keeps either their own ticks or the other's, and not both.
+- Anyone can change their own name, and their pledges and changes are then shown under the new one. A name inside one of the history's sentences stays as it was written.
 - A name is free as soon as its owner takes another, or their invitation is withdrawn.
 - Two people who already had one name may both keep it, and change its capitals or spacing. Once one of them takes another, they can't go back while the other has it.
 - A lead who's added by ADMIN_EMAIL is called "Release lead", or if that's taken, the first of "Release lead 2", "Release lead 3" and so on that's free.
