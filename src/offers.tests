@@ -428,6 +428,53 @@ test "a maintainer ticks several versions, and offers one stretch for all or for
   })
 }
 
+// Ann has ticked python and nginx on the page of Basalt's proposal, and typed April to June 2029.
+fn about_to_offer(group: Group) -> BrowserTab {
+  group.lead.send(propose(group.basalt, "2029-06"))
+  tab = group.ann.open_tab("/editions/{group.basalt}/proposal")
+  for title in ["python 3.10", "nginx 1.26"] { tick(tab, title) }
+  tab.type("From", "2029-04")
+  tab.type("Through", "2029-06")
+  tab
+}
+
+test "a version that's renamed after it's ticked stops the whole form, until it's ticked afresh"
+    with scenarios, test_tabs {
+  play(() => {
+    (group, bo) = (set_up(), joined("Bo"))
+    tab = about_to_offer(group)
+    group.rename(bo, group.nginx, "nginx", "1.28")
+    for _ in 0..2 {
+      wait(10m)
+      tab.click("Offer these months")
+      expect all_offers(group.lead).is_empty()
+      expect tab.texts(css(".form-error")) == [
+        "nginx 1.26 has been renamed to nginx 1.28. To offer that, untick it and tick it again.",
+      ]
+    }
+
+    for _ in 0..2 { tick(tab, "nginx 1.28") }
+    expect tab.texts(css(".ticked")) == ["You're offering python 3.10, nginx 1.28."]
+    tab.click("Offer these months")
+    expect all_offers(group.lead).size == 2 and tab.texts(css(".figure")) == ["21", "0", "6", "15"]
+  })
+}
+
+test "new capitals and a note don't stop an offer of a version that was ticked before them"
+    with scenarios, test_tabs {
+  play(() => {
+    (group, bo) = (set_up(), joined("Bo"))
+    tab = about_to_offer(group)
+    seen = group.version(group.nginx).details()
+    tidied = VersionDetails { ..seen, package: "NGINX", note: "From its site" }
+    _ = bo.send(Server.versions.update(group.nginx, Edit.of(seen, tidied)))
+    wait(10m)
+    tab.click("Offer these months")
+    expect all_offers(group.lead)
+      == ["Ann: NGINX, Apr 2029 – Jun 2029", "Ann: python, Apr 2029 – Jun 2029"]
+  })
+}
+
 test "a search unticks the versions that it hides, and the form says which are left"
     with scenarios, test_tabs {
   play(() => {

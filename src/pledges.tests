@@ -293,6 +293,25 @@ test "a pledge that's overtaken by a new upstream date is refused, with the reas
   })
 }
 
+test "a pledge that's overtaken by a new name for its version is refused, with both names"
+    with scenarios, test_tabs {
+  play(() => {
+    (group, bo) = (set_up(), joined("Bo"))
+    tab = group.ann.open_tab("/packages/{group.python}")
+    tab.type("From", "2027-03")
+    tab.type("Through", "2027-06")
+    tab.set_network(:late_request(2s))
+    tab.click("Pledge these months")
+    group.rename(bo, group.python, "python", "2.7")
+    wait(20s)
+    expect group.version(group.python).pledges.is_empty()
+    expect tab.texts(css(".form-error"))
+      == ["python 3.10 has been renamed to python 2.7, so your pledge wasn't saved."]
+    tab.click("Timeline")
+    expect tab.texts(css(".figure")) == ["31", "0", "31", "Now"]
+  })
+}
+
 test "someone who is no longer a maintainer sees their pledge as lapsed, and has no buttons"
     with scenarios, test_tabs {
   play(() => {

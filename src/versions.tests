@@ -2,6 +2,7 @@ import tasks
 import test_tabs { css }
 import server/scenarios { TestClient, wait }
 import ../share/months { month }
+import ../share/plan { PackageName, VersionNumber }
 import ./account { joined, signed_in }
 import ./editions
 import ./main { play }
@@ -45,6 +46,12 @@ pub fn set_up() -> Group {
 }
 
 pub fn Group.version(self, id: Str) -> plan.Version { @lead.send(Server.plans.version(id)).version }
+
+// Someone edits the version, and gives it this package and number.
+pub fn Group.rename(self, editor: TestClient, id: Str, package: PackageName, number: VersionNumber) {
+  seen = @version(id).details()
+  _ = editor.send(Server.versions.update(id, Edit.of(seen, VersionDetails { ..seen, package, number })))
+}
 
 test "a version is listed once, however it's spelled" with scenarios {
   play(() => {
