@@ -59,6 +59,11 @@ pub data Version {
 
 pub fn Version.title(self) -> Text { "{@package} {@number}" }
 
+// A version that a maintainer has picked to pledge or offer, with the title that they read.
+pub data Picked { id: Text, title: Text }
+
+pub fn Version.picked(self) -> Picked { Picked { id: @id, title: @title() } }
+
 pub fn Version.edition_names(self) -> Text {
   if @editions.is_empty() { "none" } else { @editions.map(edition => edition.name).join(", ") }
 }

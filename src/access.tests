@@ -3,6 +3,7 @@ import server/access_test { Customer }
 import server/scenarios { TestClient, anonymous }
 import server/two_worlds
 import ../share/months { month }
+import ../share/plan { Picked }
 import ./account { joined, signed_in }
 import ./main { play }
 import ./offers { offer }
@@ -58,8 +59,8 @@ test "only a lead can tell what a member's email address is" with scenarios {
       () => lead.post_call(Server.people.invite("Cy", "cy@example.com", :maintainer)),
       () => lead.post_call(Server.people.invite("Cy", "sy@example.com", :maintainer)),
     )
-    _ = bo.send(pledge(group.openssl, "2028-01", "2028-06"))
-    _ = anonymous().post_call(pledge(group.openssl, "2028-01", "2028-06"))
+    _ = bo.send(pledge(group.picked(group.openssl), "2028-01", "2028-06"))
+    _ = anonymous().post_call(pledge(group.picked(group.openssl), "2028-01", "2028-06"))
     extending = editions.new_promise(bo, group.chert, "2029-06")
     for outsider in [copy bo, anonymous()] { _ = outsider.post_call(extending) }
   })
@@ -96,19 +97,21 @@ fn use_the_plan(name: Str, lead: TestClient, maintainer: TestClient) {
   version_id = maintainer.send(Server.versions.add(details))
   _ = maintainer.send(Server.versions.update(version_id, Edit.of(details, details)))
   _ = maintainer.send(Server.pasted_lists.add(edition_id, "{name} 2.0 2028-09"))
+  picked = Picked { id: version_id, title: "{name} 1.0" }
 
   // Nobody can pledge a month twice, so the test can only repeat a pledge that has been withdrawn.
-  withdrawn = maintainer.send(pledge(version_id, "2028-01", "2028-06"))
+  withdrawn = maintainer.send(pledge(picked, "2028-01", "2028-06"))
   maintainer.send(Server.pledges.withdraw(withdrawn))
-  _ = maintainer.send(pledge(version_id, "2029-01", "2029-06"))
+  _ = maintainer.send(pledge(picked, "2029-01", "2029-06"))
 
   lead.send(propose(edition_id, "2030-06"))
   lead.send(dropping(lead, edition_id))
   lead.send(propose(edition_id, "2030-06"))
   other_id = maintainer.send(Server.versions.add(details_of("{name} 3.0", "2027-09", [edition_id])))
-  for id in maintainer.send(offer(edition_id, [version_id, other_id], "2029-07", "2029-12")) {
+  other = Picked { id: other_id, title: "{name} 3.0" }
+  for id in maintainer.send(offer(edition_id, [picked, other], "2029-07", "2029-12")) {
     maintainer.send(Server.offers.withdraw(id))
   }
 
-  _ = maintainer.send(offer(edition_id, [version_id], "2030-01", "2030-06"))
+  _ = maintainer.send(offer(edition_id, [picked], "2030-01", "2030-06"))
 }

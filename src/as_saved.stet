@@ -3,11 +3,11 @@
 import ../share/coverage
 import ../share/months { Month }
 import ../share/offering { TakeUp }
-import ../share/plan { Edition, Offer, Plan, Pledge, Proposal, Version }
+import ../share/plan { Edition, Offer, Picked, Plan, Pledge, Proposal, Version }
 import ../share/preview
 import ../share/spans { Span }
 import ./proposals
-import ./state { State }
+import ./state { name_key, State }
 
 part proofs/as_saved
 
@@ -49,6 +49,12 @@ pub spec fn are_all_versions(db: State, shown: [Version]) -> Bool {
     and every id: Text {
       db.versions.row(id) is none or any it in shown { it.id == id }
     }
+}
+
+// Whether the version has the name that its maintainer read.
+pub spec fn is_as_read(db: State, picked: Picked) -> Bool {
+  db.versions.row(picked.id) is some(saved)
+    and name_key("{saved.package} {saved.number}") == name_key(picked.title)
 }
 
 pub spec fn is_version(db: State, shown: Version) -> Bool {

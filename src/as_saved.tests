@@ -3,7 +3,7 @@
 import calls { Edit, Seen }
 import server/scenarios { Reply, TestClient, kill, start, wait }
 import ../share/months { month }
-import ../share/plan { Proposal, VersionDetails }
+import ../share/plan { Picked, Proposal, VersionDetails }
 import ../share/preview { Preview }
 import ../share/proposing { Tally }
 import ../share/spans { Span }
@@ -29,6 +29,10 @@ type Which = Int where 0 <= it <= 1
 
 const both: List<Which> = [0, 1]
 
+// A version's name is one of two packages and one of two numbers, however it's written.
+data Name { package: Which = 0, number: Which = 0 }
+type Writing = plain | in_capitals | widely_spaced
+
 type Step =
   | pledge(person: Which, version: Which, first: Offset, last: Offset)
   | withdraw(person: Which, pledge: Offset)
@@ -37,6 +41,8 @@ type Step =
   | promise(edition: Which, until: Offset)
   | remove(edition: Which)  // What goes is then entered afresh, so that later steps have it.
   | relist(version: Which, upstream_until: Offset, is_in: [Bool; 2])
+  | rename(version: Which, name: Name, writing: Writing)
+  | look(person: Which)  // They read the versions' names afresh.
   | propose(edition: Which, until: Offset)
   | move(edition: Which, until: Offset)
   | drop(edition: Which)
@@ -45,8 +51,14 @@ type Step =
   | next_month
 
 // `worked` says, for each month that has passed, whether they were working at its end.
-data ModelPerson { role: Role = :maintainer, is_disabled: Bool = false, worked: List<Bool> = [] }
-data ModelVersion { upstream_until: Int = -1, is_in: [Bool; 2] }
+data ModelPerson {
+  role: Role = :maintainer,
+  is_disabled: Bool = false,
+  worked: List<Bool> = [],
+  names_read: List<Name> = [Name {}, Name {}],
+}
+
+data ModelVersion { upstream_until: Int = -1, is_in: [Bool; 2], name: Name = Name {} }
 data ModelPledge { person: Which, version: Which, months: List<Int> }
 data ModelOffer { edition: Which, promised: ModelPledge, has_ended: Bool = false }
 
@@ -90,6 +102,10 @@ fn Model.called_on(self, made: ModelPledge, earlier: Model) -> List<Int> {
 
 fn Model.has_pledged(self, person: Which, version: Which, at: Int) -> Bool {
   @pledges.any(it => it.person == person and it.version == version and it.months.has(at))
+}
+
+fn Model.is_as_read(self, person: Which, version: Which) -> Bool {
+  @people[person].names_read[version] == @versions[version].name
 }
 
 // Whether the edition's proposal would add this month.
@@ -161,6 +177,7 @@ fn Model.apply(edit self, step: Step) -> Bool {
     :pledge(person, version, first, last) => {
       asked = through(first, last)
       if not @people[person].is_working() or asked.is_empty() { return false }
+      if not @is_as_read(person, version) { return false }
       for at in asked {
         is_repeat = @has_pledged(person, version, at)
         if at < now or is_repeat or not @is_alone(version, at) { return false }
@@ -215,6 +232,7 @@ fn Model.apply(edit self, step: Step) -> Bool {
       (asked, ticked) = (through(first, last), both.filter(version => is_ticked[version]))
       if not @people[person].is_working() or asked.is_empty() or ticked.is_empty() { return false }
       for version in ticked {
+        if not @is_as_read(person, version) { return false }
         for at in asked {
           is_repeat = @has_pledged(person, version, at)
             or @offers_of(edition, version, at).any(it => it.person == person)
@@ -236,9 +254,17 @@ fn Model.apply(edit self, step: Step) -> Bool {
       offer.has_ended = true
     }
     :relist(version, upstream_until, is_in) => @versions[version] = ModelVersion {
+      ..@versions[version],
       upstream_until,
       is_in,
     }
+    :rename(version, name, _) => {
+      is_promised = @pledges.any(it => it.version == version and not it.months.is_empty())
+        or @offers.any(it => it.promised.version == version and not it.has_ended)
+      if is_promised and name != @versions[version].name { return false }
+      @versions[version].name = name
+    }
+    :look(person) => @people[person].names_read = @versions.map(it => it.name)
     :next_month => {
       for edit person in @people { person.worked.push(person.is_working()) }
       @now += 1
@@ -255,6 +281,7 @@ data Real {
   people: List<(TestClient, Text)>,
   edition_ids: List<Text>,
   version_ids: List<Text>,
+  titles_read: List<List<Text>>,  // by person, and then by version
   pledge_ids: List<Text> = [],
   offer_ids: List<Text> = [],
 }
@@ -263,18 +290,37 @@ const names: List<Text> = ["ann", "bo"]
 
 fn month_at(offset: Int) -> Month { Month(Int(month("2027-03")) + offset) }
 
+// Returns a package and a number. Whatever the two versions are called, they stay in order.
+fn written(version: Which, name: Name, writing: Writing) -> (Text, Text) {
+  package = [["openssl", "libressl"], ["zlib", "zstd"]][version][name.package]
+  number = ["3.0 LTS", "3.1 LTS"][name.number]
+  match writing {
+    :plain => (package, number)
+    :in_capitals => (package.upper_ascii(), number)
+    :widely_spaced => (package, number.replace(" ", " \u{a0} "))
+  }
+}
+
 fn Real.new() -> Real {
   lead = signed_in("lead")
   basalt = lead.send(Server.editions.add("Basalt", month_at(1)))
   chert = lead.send(Server.editions.add("Chert", month_at(6)))
-  openssl = lead.send(Server.versions.add(details_of("openssl 3.0", "2027-02", [basalt, chert])))
-  zlib = lead.send(Server.versions.add(details_of("zlib 1.3", "2027-02", [chert])))
+  titles = both
+    .map(version => written(version, Name {}, :plain))
+    .map(((package, number)) => "{package} {number}")
+  openssl = lead.send(Server.versions.add(details_of(titles[0], "2027-02", [basalt, chert])))
+  zlib = lead.send(Server.versions.add(details_of(titles[1], "2027-02", [chert])))
   Real {
     lead,
     people: names.map(name => invited(name)),
     edition_ids: [basalt, chert],
     version_ids: [openssl, zlib],
+    titles_read: [titles, titles],
   }
+}
+
+fn Real.picked(self, person: Which, version: Which) -> Picked {
+  Picked { id: @version_ids[version], title: @titles_read[person][version] }
 }
 
 // A step that broke one of the store's rules would get a 500, which isn't a fair refusal.
@@ -287,7 +333,7 @@ fn Real.apply(edit self, step: Step) -> Bool {
   match step {
     :pledge(person, version, first, last) => {
       reply = @people[person].0.post_call(
-        Server.pledges.make(@version_ids[version], month_at(first), month_at(last), "")
+        Server.pledges.make(@picked(person, version), month_at(first), month_at(last), "")
       )
       if not is_accepted(reply) { return false }
       @pledge_ids.push(reply.text_at(""))
@@ -318,7 +364,7 @@ fn Real.apply(edit self, step: Step) -> Bool {
       is_accepted(@lead.post_call(Server.proposals.drop(Seen.of(@proposal(edition)), offers)))
     }
     :offer(person, edition, is_ticked, first, last) => {
-      ticked = both.filter(version => is_ticked[version]).map(version => copy @version_ids[version])
+      ticked = both.filter(version => is_ticked[version]).map(version => @picked(person, version))
       reply = @people[person].0.post_call(
         Server.offers.make(@edition_ids[edition], ticked, month_at(first), month_at(last), "")
       )
@@ -337,6 +383,16 @@ fn Real.apply(edit self, step: Step) -> Bool {
         [0, 1].filter(edition => is_in[edition]).map(edition => copy @edition_ids[edition])
       typed = VersionDetails { ..seen, upstream_until: month_at(upstream_until), edition_ids }
       is_accepted(@lead.post_call(Server.versions.update(id, Edit.of(seen, typed))))
+    }
+    :rename(version, name, writing) => {
+      (id, (package, number)) = (@version_ids[version], written(version, name, writing))
+      seen = @lead.send(Server.plans.version(id)).version.details()
+      typed = VersionDetails { ..seen, package, number }
+      is_accepted(@lead.post_call(Server.versions.update(id, Edit.of(seen, typed))))
+    }
+    :look(person) => {
+      @titles_read[person] = @lead.send(Server.plans.current()).versions.map(it => it.title())
+      true
     }
     :next_month => {
       kill()
@@ -539,6 +595,26 @@ test "it agrees on which versions go with an edition, whatever happens before it
   ]
   ending: List<Step> = [:remove(edition), :remove(1 - edition), :remove(edition)]
   play(() => compare(opening + steps + ending))
+}
+
+test "it agrees that a pledge or an offer is saved just if its versions have the names that were read" (
+  edits: [(Which, Name, Writing); 3],
+  is_ticked: [Bool; 2],
+) with scenarios {
+  set_time_limit(2m)
+
+  // Ann reads the names before any edit, and Bo before the last.
+  opening: List<Step> = [:promise(1, 2), :propose(1, 7)]
+  renames = edits.map(((version, name, writing)) => Step.rename(version, name, writing))
+  ending: List<Step> = [
+    :offer(0, 1, is_ticked, 3, 5),
+    :offer(1, 1, [true, true], 3, 5),
+    :pledge(0, 0, 0, 2),
+    :pledge(1, 1, 0, 2),
+    :look(0),
+    :offer(0, 1, [true, true], 6, 7),
+  ]
+  play(() => compare(opening + renames[..2] + [Step.look(1), renames[2]] + ending))
 }
 
 test "it agrees when one maintainer offers the same months for two editions" with scenarios {

@@ -61,7 +61,7 @@ test "extending an edition opens gaps and lengthens no pledge, even after a rest
     with scenarios {
   play(() => {
     group = set_up()
-    _ = group.ann.send(pledge(group.python, "2027-03", "2028-06"))
+    _ = group.ann.send(pledge(group.picked(group.python), "2027-03", "2028-06"))
     group.lead.send(new_promise(group.lead, group.basalt, "2029-06"))
     kill()
     start([])
@@ -82,7 +82,7 @@ test "an extension is refused if it would open gaps that the lead wasn't shown" 
 
     // A pledge of months that were already promised doesn't change the preview.
     again = new_promise(group.lead, group.basalt, "2029-06")
-    _ = group.ann.send(pledge(group.python, "2027-03", "2028-06"))
+    _ = group.ann.send(pledge(group.picked(group.python), "2027-03", "2028-06"))
     group.lead.send(again)
   })
 }
@@ -101,7 +101,7 @@ test "of two promises that are changed at once from the same screen, one stands"
 test "shortening or removing an edition leaves its shared and pledged versions" with scenarios {
   play(() => {
     group = set_up()
-    _ = group.ann.send(pledge(group.python, "2027-03", "2028-06"))
+    _ = group.ann.send(pledge(group.picked(group.python), "2027-03", "2028-06"))
     expect group.lead.send(new_promise(group.lead, group.basalt, "2027-02")) fails e
       and e.message == "Feb 2027 has already passed."
     group.lead.send(new_promise(group.lead, group.basalt, "2027-03"))
@@ -127,7 +127,7 @@ test "an edition counts a shared version only through its own last month"
     with scenarios, test_tabs {
   play(() => {
     group = set_up()
-    _ = group.ann.send(pledge(group.openssl, "2028-04", "2028-09"))
+    _ = group.ann.send(pledge(group.picked(group.openssl), "2028-04", "2028-09"))
     tab = group.ann.open_tab("/editions")
     expect tab.texts(css(".coverage"))
       == ["3 versions · 3 of 25 months pledged", "1 version · 6 of 15 months pledged"]
@@ -167,7 +167,7 @@ test "a lead previews extensions, and nothing changes until they go ahead"
     with scenarios, test_tabs {
   play(() => {
     group = set_up()
-    _ = group.ann.send(pledge(group.python, "2027-03", "2028-06"))
+    _ = group.ann.send(pledge(group.picked(group.python), "2027-03", "2028-06"))
     (before, tab) = (group.lead.send(Server.plans.current()), group.lead.open_tab("/editions"))
     tab.click("Preview an extension of Basalt")
     expect tab.is_visible("It's promised through Jun 2028. Any extension opens a gap.")
@@ -285,7 +285,7 @@ test "the buttons that choose a month fit on a narrow phone" with scenarios, tes
 // Ann pledges openssl through December 2028, and then nothing needs it after June.
 fn with_spare_months() -> Group {
   group = set_up()
-  _ = group.ann.send(pledge(group.openssl, "2027-10", "2028-12"))
+  _ = group.ann.send(pledge(group.picked(group.openssl), "2027-10", "2028-12"))
   group.lead.send(new_promise(group.lead, group.chert, "2028-06"))
   group
 }
@@ -339,7 +339,7 @@ test "an extension doesn't call on months that another edition already needs"
     with scenarios, test_tabs {
   play(() => {
     group = set_up()
-    _ = group.ann.send(pledge(group.openssl, "2027-10", "2028-12"))
+    _ = group.ann.send(pledge(group.picked(group.openssl), "2027-10", "2028-12"))
     tab = group.lead.open_tab("/editions/{group.basalt}/preview?until=2028-12")
     expect tab.texts(css(".figure")) == ["6", "1", "22"] and pledges_called_on(tab).is_empty()
     expect tab.texts(css(".version-lane:has(.care-opened) > a")) == ["python 3.10"]
@@ -350,8 +350,8 @@ test "an extension is refused if the pledges that it calls on aren't those that 
     with scenarios {
   play(() => {
     (group, bo) = (set_up(), joined("Bo"))
-    anns = group.ann.send(pledge(group.openssl, "2028-07", "2028-12"))
-    _ = bo.send(pledge(group.openssl, "2028-07", "2028-12"))
+    anns = group.ann.send(pledge(group.picked(group.openssl), "2028-07", "2028-12"))
+    _ = bo.send(pledge(group.picked(group.openssl), "2028-07", "2028-12"))
     group.lead.send(new_promise(group.lead, group.chert, "2028-06"))
 
     // No gap opens either way, but Bo would now be on his own.

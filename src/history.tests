@@ -15,9 +15,11 @@ test "the history says who made each change, and leaves out what was refused"
   play(() => {
     group = set_up()
     (lead, ann) = (copy group.lead, copy group.ann)
-    ann.send(Server.pledges.withdraw(ann.send(pledge(group.python, "2027-03", "2027-08"))))
-    _ = ann.send(pledge(group.openssl, "2028-01", "2028-01"))
-    _ = ann.post_call(pledge(group.python, "2026-12", "2027-08"))
+    ann.send(
+      Server.pledges.withdraw(ann.send(pledge(group.picked(group.python), "2027-03", "2027-08")))
+    )
+    _ = ann.send(pledge(group.picked(group.openssl), "2028-01", "2028-01"))
+    _ = ann.post_call(pledge(group.picked(group.python), "2026-12", "2027-08"))
     lead.send(new_promise(lead, group.basalt, "2029-06"))
     moved = details_of("nginx 1.26", "2028-03", [group.chert])
     _ = ann.send(
@@ -62,7 +64,7 @@ test "the history follows an edition from its start to its removal" with scenari
 test "earlier changes and pledges are shown under someone's new name" with scenarios {
   play(() => {
     group = set_up()
-    _ = group.ann.send(pledge(group.openssl, "2028-01", "2028-01"))
+    _ = group.ann.send(pledge(group.picked(group.openssl), "2028-01", "2028-01"))
     _ = group.ann.send(Server.account.rename(Edit.of("Ann", "Anna")))
     expect group.lead.send(Server.history.list(none)).entries[0].author == "Anna"
     expect group.version(group.openssl).pledges[0].maintainer == "Anna"

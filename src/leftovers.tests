@@ -230,7 +230,7 @@ test "a version that has a pledge stays, even if that has lapsed or is over"
     with scenarios, test_tabs {
   play(() => {
     group = set_up()
-    _ = group.ann.send(pledge(group.python, "2027-03", "2027-04"))
+    _ = group.ann.send(pledge(group.picked(group.python), "2027-03", "2027-04"))
     if each(false, true) {
       group.lead.send(Server.people.set_disabled(group.ann_id, true))
     }
@@ -247,7 +247,7 @@ test "a lead is stopped if a pledge is made or withdrawn while they're being ask
   play(() => {
     group = set_up()
     of_both = removing(group.lead, group.basalt)
-    anns = group.ann.send(pledge(group.python, "2027-03", "2027-04"))
+    anns = group.ann.send(pledge(group.picked(group.python), "2027-03", "2027-04"))
     expect group.lead.send(of_both) fails e and e.message.starts_with("The versions that would go")
 
     of_nginx = removing(group.lead, group.basalt)
@@ -271,7 +271,7 @@ test "an offer for another edition's proposal does, even one that doesn't count"
   play(() => {
     group = set_up()
     group.lead.send(propose(group.chert, "2029-06"))
-    _ = group.ann.send(offer(group.chert, [group.openssl], "2029-01", "2029-03"))
+    _ = group.ann.send(offer(group.chert, [group.picked(group.openssl)], "2029-01", "2029-03"))
     put_in(group, group.openssl, [group.basalt])
     if each(false, true) {
       group.lead.send(Server.people.set_disabled(group.ann_id, true))
@@ -296,7 +296,7 @@ test "of a removal and a call that needs one of its leftovers, sent at once, jus
       replies = tasks.map_index(2, i => if i == 0 {
         group.lead.post_call(removal)
       } else if is_pledge {
-        group.ann.post_call(pledge(group.python, "2027-03", "2027-04"))
+        group.ann.post_call(pledge(group.picked(group.python), "2027-03", "2027-04"))
       } else {
         group.ann.post_call(Server.versions.update(group.python, sharing))
       })

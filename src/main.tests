@@ -4,6 +4,7 @@ import server/members
 import server/scenarios { run_command, start }
 import server/store
 import ../share/months { month }
+import ../share/plan { Picked }
 import ./account { UserName, signed_in }
 import ./people { renaming }
 import ./roles { Role }
@@ -42,7 +43,7 @@ test "no screen breaks under random presses" with scenarios, test_tabs {
   set_time_limit(2m)
   play(() => {
     group = versions.set_up()
-    _ = group.ann.send(pledges.pledge(group.openssl, "2028-01", "2028-06"))
+    _ = group.ann.send(pledges.pledge(group.picked(group.openssl), "2028-01", "2028-06"))
     group.ann.open_tab(each("/", "/packages/{group.openssl}", "/editions/{group.basalt}/preview"))
       .run_random_steps(30)
   })
@@ -103,7 +104,9 @@ test "a store with two people of one name starts, and both can work and take a f
     basalt = lead.send(Server.editions.add("Basalt", month("2028-06")))
     python = lead.send(Server.versions.add(versions.details_of("python 3.10", "2026-10", [basalt])))
     for ann in [signed_in("ann"), signed_in("anna")] {
-      _ = ann.send(pledges.pledge(python, "2027-03", "2028-06"))
+      _ = ann.send(
+        pledges.pledge(Picked { id: python, title: "python 3.10" }, "2027-03", "2028-06")
+      )
       expect ann.send(renaming("Ann", "Ann")) == "Ann"
     }
 

@@ -3,7 +3,7 @@ import calls
 import server/backend { Tx, User }
 import ../share/months { Month }
 import ../share/offering { TakeUp }
-import ../share/plan { Note, Proposal }
+import ../share/plan { Note, Picked, Proposal }
 import ../share/spans { Span }
 import ./access
 import ./account
@@ -18,17 +18,17 @@ export mutation make(
   edit db: State,
   edit tx: Tx,
   edition_id: Text,
-  version_ids: List<Text>,
+  ticked: List<Picked>,
   first: Month,
   last: Month,
   note: Note,
 ) -> List<Text> {
   claim identical(db, State { ..old db, offers: db.offers, history: db.history })
   claim if succeeds {
-    result.size == version_ids.size and every i, id in result {
+    result.size == ticked.size and every i, id in result {
       db.offers.row(id) == Offer {
         edition_id,
-        version_id: version_ids[i],
+        version_id: ticked[i].id,
         maintainer_id: user.id,
         span: Span { first, last },
         note,
@@ -36,20 +36,25 @@ export mutation make(
     }
   }
 
+  // The harm to rule out is that someone is held to other software than they read.
+  claim if succeeds {
+    every picked in ticked { as_saved.is_as_read(db, picked) }
+  }
+
   access.permit(user, :offer)
   proposal = Proposal { edition_id, until: access.proposal(db, user, edition_id).until }
   condition = "if {access.edition(db, user, edition_id).name} is extended"
-  if version_ids.is_empty() {
+  if ticked.is_empty() {
     fail calls.invalid("Tick the versions that you're offering.")
   }
 
   span = spans.between(first, last) else fail calls.invalid("An offer can't end before it begins.")
 
   var ids = List<Text>()
-  for done, version_id in version_ids {
+  for done, picked in ticked {
     invariant ids.size == done and every i, id in ids {
       db.offers.row(id)
-        == Offer { edition_id, version_id: version_ids[i], maintainer_id: user.id, span, note }
+        == Offer { edition_id, version_id: ticked[i].id, maintainer_id: user.id, span, note }
     }
 
     invariant every id: Text {
@@ -61,13 +66,20 @@ export mutation make(
           and not db.has_offered(id, made))
     }
 
-    version = plans.read_version(db, user, version_id)
+    version = plans.read_version(db, user, picked.id)
     if offering.refusal(version, proposal, user.id, span, months.at(tx.now)) is some(reason) {
       fail calls.invalid(reason)
     }
 
     id = tx.new_id()
-    db.offers.insert(id, Offer { edition_id, version_id, maintainer_id: user.id, span, note })
+    db.offers.insert(id, Offer {
+      edition_id,
+      version_id: picked.id,
+      maintainer_id: user.id,
+      span,
+      note,
+    })
+
     history.record(edit db, edit tx, "offered {version.title()} for {span.label()}, {condition}")
     ids.push(id)
   }

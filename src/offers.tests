@@ -16,12 +16,12 @@ import ./versions { Group, set_up }
 
 pub fn offer(
   edition_id: Str,
-  version_ids: List<Text>,
+  ticked: List<Picked>,
   first: Str,
   last: Str,
   note: Note = "",
 ) -> ExportCall<List<Text>> {
-  Server.offers.make(edition_id, version_ids, month(first), month(last), note)
+  Server.offers.make(edition_id, ticked, month(first), month(last), note)
 }
 
 // Basalt is proposed through June 2029. Ann offers python for July 2028 to March 2029, and Bo
@@ -30,8 +30,17 @@ pub fn offer(
 pub fn with_offers() -> (Group, TestClient, Text) {
   (group, bo) = (set_up(), joined("Bo"))
   group.lead.send(propose(group.basalt, "2029-06"))
-  anns = group.ann.send(offer(group.basalt, [group.python], "2028-07", "2029-03", "On weekdays"))
-  _ = bo.send(offer(group.basalt, [group.python, group.openssl], "2029-01", "2029-03"))
+  anns = group.ann.send(
+    offer(group.basalt, [group.picked(group.python)], "2028-07", "2029-03", "On weekdays")
+  )
+  _ = bo.send(
+    offer(
+      group.basalt,
+      [group.picked(group.python), group.picked(group.openssl)],
+      "2029-01",
+      "2029-03",
+    )
+  )
   (group, bo, anns[0])
 }
 
@@ -80,10 +89,12 @@ test "offers are saved and recorded, and change no pledge or figure" with scenar
 test "an offer that's refused names its version, and none of the others is made" with scenarios {
   play(() => {
     (group, _, _) = with_offers()
-    (python, openssl, nginx) = (copy group.python, copy group.openssl, copy group.nginx)
-    zlib = group.ann.send(Server.versions.add(versions.details_of("zlib 1.3", "2027-01", [])))
+    (python, openssl, nginx) =
+      (group.picked(group.python), group.picked(group.openssl), group.picked(group.nginx))
+    zlib_id = group.ann.send(Server.versions.add(versions.details_of("zlib 1.3", "2027-01", [])))
+    zlib = group.version(zlib_id).picked()
     before = (group.lead.send(Server.plans.current()), deeds(group.lead))
-    refusals: List<(List<Text>, Text, Text, Text)> = [
+    refusals: List<(List<Picked>, Text, Text, Text)> = [
       (
         [openssl],
         "2028-12",
@@ -113,8 +124,9 @@ test "an offer that's refused names its version, and none of the others is made"
       ([nginx], "2029-05", "2029-04", "An offer can't end before it begins."),
       ([], "2029-04", "2029-04", "Tick the versions that you're offering."),
     ]
-    for (ids, first, last, reason) in refusals {
-      expect group.ann.send(offer(group.basalt, ids, first, last)) fails e and e.message == reason
+    for (ticked, first, last, reason) in refusals {
+      expect group.ann.send(offer(group.basalt, ticked, first, last)) fails e
+        and e.message == reason
     }
 
     expect group.ann.send(offer(group.chert, [openssl], "2029-01", "2029-01")) fails e
@@ -127,11 +139,11 @@ test "nobody offers their own spare month, though they may offer a month for two
     with scenarios {
   play(() => {
     (group, bo) = (set_up(), joined("Bo"))
-    _ = group.ann.send(pledge(group.openssl, "2028-12", "2028-12"))
+    _ = group.ann.send(pledge(group.picked(group.openssl), "2028-12", "2028-12"))
     group.lead.send(new_promise(group.lead, group.chert, "2028-06"))
     for edition_id in [copy group.basalt, copy group.chert] {
       group.lead.send(propose(edition_id, "2029-06"))
-      offering_both = offer(edition_id, [group.openssl], "2028-12", "2029-01")
+      offering_both = offer(edition_id, [group.picked(group.openssl)], "2028-12", "2029-01")
       expect group.ann.send(offering_both) fails e
         and e.message == "You've already pledged openssl 3.0 for Dec 2028."
       _ = bo.send(offering_both)
@@ -142,8 +154,10 @@ test "nobody offers their own spare month, though they may offer a month for two
 test "only a maintainer can offer, and only they can withdraw it" with scenarios {
   play(() => {
     ((group, bo, anns), (observer, _)) = (with_offers(), invited("olga", :observer))
-    (making, withdrawing) =
-      (offer(group.basalt, [group.nginx], "2029-04", "2029-06"), Server.offers.withdraw(anns))
+    (making, withdrawing) = (
+      offer(group.basalt, [group.picked(group.nginx)], "2029-04", "2029-06"),
+      Server.offers.withdraw(anns),
+    )
     for other in [copy group.lead, observer] {
       expect other.send(making) fails e and e.kind is :forbidden
       expect other.send(withdrawing) fails e and e.kind is :forbidden
@@ -174,7 +188,7 @@ test "two people may offer the same month, but one can't do it twice, even at on
   play(() => {
     (group, bo, _) = with_offers()
     senders = [copy group.ann, copy group.ann, bo]
-    making = offer(group.basalt, [group.nginx], "2029-04", "2029-06")
+    making = offer(group.basalt, [group.picked(group.nginx)], "2029-04", "2029-06")
     simulate(only: [], () => {
       _ = tasks.map_index(3, i => senders[i].post_call(making))
       expect group.version(group.nginx).offers.map(it => it.maintainer).sorted() == ["Ann", "Bo"]
@@ -236,7 +250,7 @@ test "an extension takes up the offered months that it reaches, and the rest bin
     (group, _, _) = with_offers()
     expect previewed(group.lead, group.basalt, "2029-06") == (9, 0, 3)
     expect previewed(group.lead, group.basalt, "2028-06") == (0, 0, 0)
-    _ = group.ann.send(pledge(group.python, "2028-01", "2028-06"))
+    _ = group.ann.send(pledge(group.picked(group.python), "2028-01", "2028-06"))
     group.lead.send(new_promise(group.lead, group.basalt, "2029-02"))
     expect all_pledges(group.lead) == [
       "Bo: openssl, Jan 2029 – Feb 2029",
@@ -284,12 +298,12 @@ test "an extension is refused if it would take up a new offer, even one that cha
   play(() => {
     (group, bo, _) = with_offers()
     extending = new_promise(group.lead, group.basalt, "2029-03")
-    _ = bo.send(offer(group.basalt, [group.python], "2028-07", "2028-07"))
+    _ = bo.send(offer(group.basalt, [group.picked(group.python)], "2028-07", "2028-07"))
     expect group.lead.send(extending) fails e and e.message.starts_with("The plan has changed")
 
     // Neither of these changes what it would take up.
     again = new_promise(group.lead, group.basalt, "2029-03")
-    _ = bo.send(offer(group.basalt, [group.nginx], "2029-04", "2029-06"))
+    _ = bo.send(offer(group.basalt, [group.picked(group.nginx)], "2029-04", "2029-06"))
     _ = group.lead.send(moving(group.basalt, "2029-06", "2028-07"))
     group.lead.send(again)
     expect all_pledges(group.lead).size == 4 and all_offers(group.lead).is_empty()
@@ -334,7 +348,7 @@ test "an offer is taken up around its maker's pledge, and closes gaps that anoth
     expect all_pledges(group.lead).is_empty() and figures(group.lead).2 == 37
     expect previewed(group.lead, group.basalt, "2029-06") == (6, 3, 3)
 
-    _ = bo.send(pledge(group.openssl, "2029-02", "2029-02"))
+    _ = bo.send(pledge(group.picked(group.openssl), "2029-02", "2029-02"))
     group.lead.send(new_promise(group.lead, group.basalt, "2029-06"))
     expect all_pledges(group.lead)[..3]
       == ["Bo: openssl, Jan 2029", "Bo: openssl, Feb 2029", "Bo: openssl, Mar 2029"]
@@ -379,7 +393,7 @@ test "nothing about proposals or offers is mailed" with scenarios {
   play(() => {
     (group, since) = (set_up(), checkpoint())
     group.lead.send(propose(group.basalt, "2029-06"))
-    _ = group.ann.send(offer(group.basalt, [group.python], "2028-07", "2029-03"))
+    _ = group.ann.send(offer(group.basalt, [group.picked(group.python)], "2028-07", "2029-03"))
     group.lead.send(new_promise(group.lead, group.basalt, "2029-06"))
     wait(1h)
     expect since.outgoing_calls("MAIL ann@example.com").is_empty()
@@ -530,7 +544,7 @@ test "a preview lists and draws the offered months that it takes up, and allows 
     with scenarios, test_tabs {
   play(() => {
     (group, _, _) = with_offers()
-    _ = group.ann.send(pledge(group.python, "2028-01", "2028-06"))
+    _ = group.ann.send(pledge(group.picked(group.python), "2028-01", "2028-06"))
     tab = group.lead.open_tab("/editions/{group.basalt}/proposal")
     tab.click("Preview the extension")
     expect tab.has_text(css("main > header"), "It could run through Mar 2029 with no new gap.")
@@ -595,7 +609,7 @@ test "a preview says that it closes a gap, and draws that beside the offer"
     )
     tab.click("Cancel")
 
-    _ = bo.send(pledge(group.openssl, "2029-02", "2029-02"))
+    _ = bo.send(pledge(group.picked(group.openssl), "2029-02", "2029-02"))
     tab.reload()
     expect offers_taken_up(tab)[0] == "Bo | openssl 3.0 | Jan 2029, Mar 2029"
   })

@@ -2,7 +2,7 @@
 import calls
 import server/backend { Tx, User }
 import ../share/months { Month }
-import ../share/plan { Note }
+import ../share/plan { Note, Picked }
 import ../share/pledging
 import ../share/spans { Span }
 import ./access
@@ -17,7 +17,7 @@ export mutation make(
   user: User,
   edit db: State,
   edit tx: Tx,
-  version_id: Text,
+  picked: Picked,
   first: Month,
   last: Month,
   note: Note,
@@ -25,13 +25,14 @@ export mutation make(
   // The store's rules would all be kept by a server that refused every pledge.
   claim succeeds
     == (user.role == Role.maintainer.rank()
+      and as_saved.is_as_read(old db, picked)
       and first <= last
-      and as_saved.is_alone(old db, version_id, first)
-      and as_saved.is_alone(old db, version_id, last)
+      and as_saved.is_alone(old db, picked.id, first)
+      and as_saved.is_alone(old db, picked.id, last)
       and first >= months.at(old tx.now)
       and every other_id: Text {
         if (old db).pledges.row(other_id) is some(other)
-            and other.version_id == version_id
+            and other.version_id == picked.id
             and other.maintainer_id == user.id {
           other.span.last < first or last < other.span.first
         }
@@ -40,19 +41,26 @@ export mutation make(
   claim if succeeds {
     db.pledges.differs_only_at((old db).pledges, result)
       and (old db).pledges.row(result) is none
-      and db.pledges.row(result)
-        == Pledge { version_id, maintainer_id: user.id, span: Span { first, last }, note }
+      and db.pledges.row(result) == Pledge {
+        version_id: picked.id,
+        maintainer_id: user.id,
+        span: Span { first, last },
+        note,
+      }
   }
 
+  // The harm to rule out is that someone is held to other software than they read.
+  claim if succeeds { as_saved.is_as_read(db, picked) }
+
   access.permit(user, :pledge)
-  version = plans.read_version(db, user, version_id)
+  version = plans.read_version(db, user, picked.id)
   span = spans.between(first, last) else fail calls.invalid("A pledge can't end before it begins.")
   if pledging.refusal(version, user.id, span, months.at(tx.now)) is some(reason) {
     fail calls.invalid(reason)
   }
 
   id = tx.new_id()
-  db.pledges.insert(id, Pledge { version_id, maintainer_id: user.id, span, note })
+  db.pledges.insert(id, Pledge { version_id: picked.id, maintainer_id: user.id, span, note })
   history.record(edit db, edit tx, "pledged {version.title()} for {span.label()}")
   id
 }

@@ -15,27 +15,27 @@ import ./main { play }
 import ./people { invited }
 import ./versions { set_up }
 
-pub fn pledge(version_id: Str, first: Str, last: Str) -> ExportCall<Text> {
-  Server.pledges.make(version_id, month(first), month(last), "")
+pub fn pledge(picked: Picked, first: Str, last: Str) -> ExportCall<Text> {
+  Server.pledges.make(picked, month(first), month(last), "")
 }
 
 test "a pledge has to lie within the months that are left to carry" with scenarios {
   play(() => {
     group = set_up()
     outside = "We only carry openssl 3.0 alone in Oct 2027 – Dec 2028."
-    expect group.ann.send(pledge(group.openssl, "2027-09", "2027-12")) fails e
+    expect group.ann.send(pledge(group.picked(group.openssl), "2027-09", "2027-12")) fails e
       and e.message == outside
-    expect group.ann.send(pledge(group.openssl, "2028-01", "2029-01")) fails e
+    expect group.ann.send(pledge(group.picked(group.openssl), "2028-01", "2029-01")) fails e
       and e.message == outside
-    expect group.ann.send(pledge(group.openssl, "2028-02", "2028-01")) fails e
+    expect group.ann.send(pledge(group.picked(group.openssl), "2028-02", "2028-01")) fails e
       and e.message == "A pledge can't end before it begins."
-    expect group.ann.send(pledge(group.python, "2027-02", "2027-06")) fails e
+    expect group.ann.send(pledge(group.picked(group.python), "2027-02", "2027-06")) fails e
       and e.message == "Feb 2027 has already passed."
-    expect group.ann.send(pledge(group.nginx, "2029-04", "2029-04")) fails e
+    expect group.ann.send(pledge(group.picked(group.nginx), "2029-04", "2029-04")) fails e
       and e.message == "We don't carry nginx 1.26 alone in any month."
 
-    _ = group.ann.send(pledge(group.openssl, "2027-10", "2028-12"))
-    _ = group.ann.send(pledge(group.python, "2027-03", "2027-03"))
+    _ = group.ann.send(pledge(group.picked(group.openssl), "2027-10", "2028-12"))
+    _ = group.ann.send(pledge(group.picked(group.python), "2027-03", "2027-03"))
   })
 }
 
@@ -45,7 +45,10 @@ test "two people may pledge the same month, but one can't do it twice, even at o
     group = set_up()
     senders = [copy group.ann, copy group.ann, joined("Bo")]
     simulate(only: [], () => {
-      _ = tasks.map_index(3, i => senders[i].post_call(pledge(group.openssl, "2028-01", "2028-06")))
+      _ = tasks.map_index(
+        3,
+        i => senders[i].post_call(pledge(group.picked(group.openssl), "2028-01", "2028-06")),
+      )
       version = group.version(group.openssl)
       expect version.pledges.map(it => it.maintainer).sorted() == ["Ann", "Bo"]
       expect coverage.load(version, month("2027-03")).pledged() == 6
@@ -56,7 +59,7 @@ test "two people may pledge the same month, but one can't do it twice, even at o
 test "only a maintainer can pledge, and only they can withdraw it" with scenarios {
   play(() => {
     (group, (observer, _)) = (set_up(), invited("olga", :observer))
-    making = pledge(group.openssl, "2028-01", "2028-06")
+    making = pledge(group.picked(group.openssl), "2028-01", "2028-06")
     withdrawing = Server.pledges.withdraw(group.ann.send(making))
     for other in [copy group.lead, observer] {
       expect other.send(making) fails e and e.kind is :forbidden
@@ -75,7 +78,7 @@ test "a pledge can't be undone by removing its version" with scenarios {
   play(() => {
     group = set_up()
     seen = Seen.of(group.version(group.openssl).details())
-    _ = group.ann.send(pledge(group.openssl, "2028-01", "2028-06"))
+    _ = group.ann.send(pledge(group.picked(group.openssl), "2028-01", "2028-06"))
     expect group.lead.send(Server.versions.remove(group.openssl, seen)) fails e
       and e.message.starts_with("openssl 3.0 has pledges")
   })
@@ -85,7 +88,7 @@ test "a pledge can't be moved to other software by renaming its version" with sc
   play(() => {
     (group, bo) = (set_up(), joined("Bo"))
     seen = group.version(group.python).details()
-    pledge_id = group.ann.send(pledge(group.python, "2027-03", "2028-06"))
+    pledge_id = group.ann.send(pledge(group.picked(group.python), "2027-03", "2028-06"))
     other =
       each(VersionDetails { ..seen, number: "3.12" }, VersionDetails { ..seen, package: "ruby" })
     renaming = Server.versions.update(group.python, Edit.of(seen, other))
@@ -101,7 +104,7 @@ test "a pledge can't be moved to other software by renaming its version" with sc
 test "a version that has a pledge can still be given other capitals" with scenarios {
   play(() => {
     group = set_up()
-    _ = group.ann.send(pledge(group.openssl, "2028-01", "2028-06"))
+    _ = group.ann.send(pledge(group.picked(group.openssl), "2028-01", "2028-06"))
     seen = group.version(group.openssl).details()
     tidied = VersionDetails { ..seen, package: "OpenSSL" }
     expect group.lead.send(Server.versions.update(group.openssl, Edit.of(seen, tidied))) == tidied
@@ -111,7 +114,7 @@ test "a version that has a pledge can still be given other capitals" with scenar
 test "a new upstream date leaves a pledge as it was made" with scenarios {
   play(() => {
     group = set_up()
-    _ = group.ann.send(pledge(group.openssl, "2027-10", "2028-12"))
+    _ = group.ann.send(pledge(group.picked(group.openssl), "2027-10", "2028-12"))
     seen = group.version(group.openssl).details()
     sooner = VersionDetails { ..seen, upstream_until: month("2027-06") }
     _ = group.lead.send(Server.versions.update(group.openssl, Edit.of(seen, sooner)))
@@ -123,8 +126,8 @@ test "a new upstream date leaves a pledge as it was made" with scenarios {
 test "withdrawing keeps the months that have passed" with scenarios {
   play(() => {
     group = set_up()
-    over = group.ann.send(pledge(group.python, "2027-03", "2027-03"))
-    begun = group.ann.send(pledge(group.python, "2027-04", "2027-12"))
+    over = group.ann.send(pledge(group.picked(group.python), "2027-03", "2027-03"))
+    begun = group.ann.send(pledge(group.picked(group.python), "2027-04", "2027-12"))
     kill()
     wait(24h * 100)  // It's now June.
     start([])
@@ -142,8 +145,10 @@ test "a pledge is saved once, even if the server crashes or its disk fails" with
   play(() => {
     group = set_up()
     same_call = group.ann.with_header("idempotency-key", "first-pledge")
-    _ = simulate(() => same_call.post_call(pledge(group.openssl, "2028-01", "2028-06")))
-    _ = same_call.send(pledge(group.openssl, "2028-01", "2028-06"))
+    _ = simulate(
+      () => same_call.post_call(pledge(group.picked(group.openssl), "2028-01", "2028-06"))
+    )
+    _ = same_call.send(pledge(group.picked(group.openssl), "2028-01", "2028-06"))
     expect group.version(group.openssl).pledges.size == 1
   })
 }
@@ -151,7 +156,7 @@ test "a pledge is saved once, even if the server crashes or its disk fails" with
 test "the pledges of a maintainer who has left cover nothing until they're back" with scenarios {
   play(() => {
     (group, whole) = (set_up(), span("2027-03", "2028-06"))
-    _ = group.ann.send(pledge(group.python, "2027-03", "2028-06"))
+    _ = group.ann.send(pledge(group.picked(group.python), "2027-03", "2028-06"))
     (leaving, returning) = each(
       (
         Server.people.set_disabled(group.ann_id, true),
@@ -175,7 +180,7 @@ test "a lapse keeps the months that were served, and lasts until both of its cau
     with scenarios {
   play(() => {
     (group, march) = (set_up(), month("2027-03"))
-    _ = group.ann.send(pledge(group.python, "2027-03", "2028-06"))
+    _ = group.ann.send(pledge(group.picked(group.python), "2027-03", "2028-06"))
     for change in [
       Server.people.set_disabled(group.ann_id, true),
       Server.people.set_role(group.ann_id, :lead),
@@ -199,7 +204,7 @@ test "the pledges of someone who was first invited in another role count" with s
     group.lead.send(Server.people.invite("bo", "bo@example.com", :maintainer))
     group.lead.send(Server.people.set_role(people.id_of(group.lead, "bo"), :observer))
     wait(1h)
-    _ = joined("bo").send(pledge(group.python, "2027-03", "2028-06"))
+    _ = joined("bo").send(pledge(group.picked(group.python), "2027-03", "2028-06"))
     expect coverage.gaps(group.version(group.python), month("2027-03")).is_empty()
   })
 }
@@ -213,7 +218,7 @@ test "a pledge that's made just as its maker leaves hides no gap" with scenarios
     )
     simulate(only: [], () => {
       replies = tasks.map_index(2, i => if i == 0 {
-        group.ann.post_call(pledge(group.python, "2027-03", "2028-06"))
+        group.ann.post_call(pledge(group.picked(group.python), "2027-03", "2028-06"))
       } else {
         group.lead.post_call(leaving)
       })
@@ -231,7 +236,7 @@ test "a maintainer picks months in the calendar, pledges them, and withdraws"
     with scenarios, test_tabs {
   play(() => {
     group = set_up()
-    _ = joined("Bo").send(pledge(group.openssl, "2028-03", "2028-08"))
+    _ = joined("Bo").send(pledge(group.picked(group.openssl), "2028-03", "2028-08"))
     tab = group.ann.open_tab("/packages/{group.openssl}")
     tab.click("Apr 2028: Pledged by Bo")
     tab.click("Dec 2027: Gap")
@@ -273,7 +278,7 @@ test "a pledge that's overtaken by a new upstream date is refused, with the reas
     with scenarios, test_tabs {
   play(() => {
     group = set_up()
-    _ = joined("Bo").send(pledge(group.openssl, "2027-10", "2028-03"))
+    _ = joined("Bo").send(pledge(group.picked(group.openssl), "2027-10", "2028-03"))
     tab = group.ann.open_tab("/packages/{group.openssl}")
     tab.type("From", "2027-10")
     tab.type("Through", "2028-12")
@@ -316,7 +321,7 @@ test "someone who is no longer a maintainer sees their pledge as lapsed, and has
     with scenarios, test_tabs {
   play(() => {
     group = set_up()
-    _ = group.ann.send(pledge(group.openssl, "2028-03", "2028-08"))
+    _ = group.ann.send(pledge(group.picked(group.openssl), "2028-03", "2028-08"))
     group.lead.send(Server.people.set_role(group.ann_id, :observer))
     tab = signed_in("ann").open_tab("/packages/{group.openssl}")
     expect tab.is_visible("Lapsed in Mar 2027")
@@ -330,9 +335,9 @@ test "the list of pledges begins with your own, and shows how many each person c
   play(() => {
     (group, bo) = (set_up(), joined("Bo"))
     expect bo.open_tab("/pledges").has_text(css(".empty"), "Nobody has pledged yet.")
-    _ = group.ann.send(pledge(group.openssl, "2028-07", "2028-12"))
-    _ = bo.send(pledge(group.openssl, "2027-10", "2028-03"))
-    _ = bo.send(pledge(group.python, "2027-07", "2027-12"))
+    _ = group.ann.send(pledge(group.picked(group.openssl), "2028-07", "2028-12"))
+    _ = bo.send(pledge(group.picked(group.openssl), "2027-10", "2028-03"))
+    _ = bo.send(pledge(group.picked(group.python), "2027-07", "2027-12"))
     group.lead.send(editions.new_promise(group.lead, group.chert, "2028-10"))
 
     tab = bo.open_tab("/pledges")
@@ -355,10 +360,10 @@ test "the list of pledges begins with your own, and shows how many each person c
 test "a pledge that's over, lapsed or spare adds nothing to a workload" with scenarios, test_tabs {
   play(() => {
     (group, bo) = (set_up(), joined("Bo"))
-    _ = group.ann.send(pledge(group.python, "2027-03", "2028-06"))
-    _ = bo.send(pledge(group.python, "2027-03", "2027-04"))
-    _ = bo.send(pledge(group.python, "2027-05", "2027-08"))
-    _ = bo.send(pledge(group.openssl, "2028-07", "2028-12"))
+    _ = group.ann.send(pledge(group.picked(group.python), "2027-03", "2028-06"))
+    _ = bo.send(pledge(group.picked(group.python), "2027-03", "2027-04"))
+    _ = bo.send(pledge(group.picked(group.python), "2027-05", "2027-08"))
+    _ = bo.send(pledge(group.picked(group.openssl), "2028-07", "2028-12"))
     group.lead.send(editions.new_promise(group.lead, group.chert, "2028-06"))
     group.lead.send(Server.people.set_disabled(group.ann_id, true))
     kill()
@@ -380,8 +385,8 @@ test "the search for a pledge finds its first and last months as they're shown"
     with scenarios, test_tabs {
   play(() => {
     group = set_up()
-    _ = group.ann.send(pledge(group.python, "2027-03", "2027-08"))
-    _ = group.ann.send(pledge(group.openssl, "2028-01", "2028-06"))
+    _ = group.ann.send(pledge(group.picked(group.python), "2027-03", "2027-08"))
+    _ = group.ann.send(pledge(group.picked(group.openssl), "2028-01", "2028-06"))
     tab = group.ann.open_tab("/pledges")
     tab.type("Search", each("Jan 2028", "Jun 2028"))
     wait(2s)
@@ -411,7 +416,7 @@ test "the months in which a maintainer was away stay gaps once they're back"
     with scenarios, test_tabs {
   play(() => {
     group = set_up()
-    _ = group.ann.send(pledge(group.python, "2027-03", "2028-06"))
+    _ = group.ann.send(pledge(group.picked(group.python), "2027-03", "2028-06"))
     group.lead.send(Server.people.set_role(group.ann_id, :observer))
     lead_in("2027-06").send(Server.people.set_role(group.ann_id, :maintainer))
     lead_in("2027-09").send(Server.people.set_disabled(group.ann_id, true))
@@ -455,8 +460,8 @@ test "a month goes by who was working at its end, and someone else's pledge stil
     with scenarios, test_tabs {
   play(() => {
     group = set_up()
-    _ = group.ann.send(pledge(group.python, "2027-03", "2028-06"))
-    _ = joined("Bo").send(pledge(group.python, "2027-05", "2027-05"))
+    _ = group.ann.send(pledge(group.picked(group.python), "2027-03", "2028-06"))
+    _ = joined("Bo").send(pledge(group.picked(group.python), "2027-05", "2027-05"))
     group.lead.send(Server.people.set_disabled(group.ann_id, true))
     lead_in("2027-03").send(Server.people.set_disabled(group.ann_id, false))
     lead_in("2027-04").send(Server.people.set_disabled(group.ann_id, true))

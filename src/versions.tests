@@ -2,7 +2,7 @@ import tasks
 import test_tabs { css }
 import server/scenarios { TestClient, wait }
 import ../share/months { month }
-import ../share/plan { PackageName, VersionNumber }
+import ../share/plan { PackageName, Picked, VersionNumber }
 import ./account { joined, signed_in }
 import ./editions
 import ./main { play }
@@ -47,10 +47,26 @@ pub fn set_up() -> Group {
 
 pub fn Group.version(self, id: Str) -> plan.Version { @lead.send(Server.plans.version(id)).version }
 
+// One of those three versions, under the name that it was listed with.
+pub fn Group.picked(self, id: Str) -> Picked {
+  position = [@openssl[..], @python[..], @nginx[..]].find(id) else panic("set_up didn't list it")
+  Picked { id, title: ["openssl 3.0", "python 3.10", "nginx 1.26"][position] }
+}
+
 // Someone edits the version, and gives it this package and number.
-pub fn Group.rename(self, editor: TestClient, id: Str, package: PackageName, number: VersionNumber) {
+pub fn Group.rename(
+  self,
+  editor: TestClient,
+  id: Str,
+  package: PackageName,
+  number: VersionNumber,
+) {
   seen = @version(id).details()
-  _ = editor.send(Server.versions.update(id, Edit.of(seen, VersionDetails { ..seen, package, number })))
+  _ = editor.send(Server.versions.update(id, Edit.of(seen, VersionDetails {
+    ..seen,
+    package,
+    number,
+  })))
 }
 
 test "a version is listed once, however it's spelled" with scenarios {

@@ -72,9 +72,10 @@ def check_large_extension(log):
     until, offered = f"{year}-12", {"first": f"{year}-07", "last": f"{year}-09"}
     call("proposals/make", edition_id=edition["id"], until=until)
     ids = [it["id"] for it in plan["versions"]]
+    ticked = [{"id": it["id"], "title": f"{it['package']} 1.0"} for it in plan["versions"]]
     for n in range(MAINTAINER_COUNT):
         sign_in_as_new_maintainer(f"maintainer{n}", log)
-        call("offers/make", edition_id=edition["id"], version_ids=ids, note="", **offered)
+        call("offers/make", edition_id=edition["id"], ticked=ticked, note="", **offered)
 
     call("account/sign_in", **LEAD)
     offers = [offer for it in call("plans/current")["versions"] for offer in it["offers"]]

@@ -3,7 +3,7 @@ import fields
 import extra/data_table { DataTable }
 import widgets/toasts
 import ../../share/months { Month }
-import ../../share/plan { Plan, Proposal, Version }
+import ../../share/plan { Picked, Plan, Proposal, Version }
 import ../../share/preview
 import ../../share/proposing
 import ../../share/spans
@@ -79,12 +79,18 @@ pub view AdditionsTable(proposal: Proposal, current: Plan, may_offer: Bool) {
   }
 }
 
+// `ticked` has each row as it was when it was ticked, so the server is sent the title that was
+// read.
 view OfferForm(edition_id: Str, ticked: [AdditionRow], on.save) {
   <form
     class="card short-form"
     aria-label="Make an offer"
     on.submit={
-      made = await Server.offers.make(edition_id, ticked.map(row => row.id), form)
+      made = await Server.offers.make(
+        edition_id,
+        ticked.map(row => Picked { id: row.id, title: row.title }),
+        form,
+      )
       form.reset()
       toasts.show("You've made {offer_count(made.size)}. Thank you.", kind: :success)
       await on.save()

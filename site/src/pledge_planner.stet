@@ -49,7 +49,7 @@ pub view PledgePlanner(version: Version, alone: Span, this_month: Month, me: Me)
           class="card"
           aria-label="Make a pledge"
           on.submit={
-            _ = await Server.pledges.make(version.id, form)
+            _ = await Server.pledges.make(version.picked(), form)
             form.reset()
             (@first, @last) = ("", "")
             toasts.show("Your pledge has been saved. Thank you.", kind: :success)
