@@ -18,6 +18,7 @@ There are none.
 - Only a maintainer can make a pledge or an offer, and only in their own name. A lead can't, so someone who does both jobs needs an account for each. An offer is a pledge given in advance, and taking it up is the only way in which a lead's act starts a pledge.
 - Nobody else can change or withdraw my pledge, not even by removing an edition, or by removing or renaming its version.
 - Nobody, not even a lead, can rename a version that has a pledge or an offer. To mend a typo, the right name is listed and pledged afresh.
+- My pledge or offer is saved only for the version whose name I read.
 - My pledge never gets longer, and never moves to another version. Extending an edition doesn't touch it.
 - I can pledge only months that we carry alone, and that haven't passed.
 - I can't pledge a month of a version twice, though someone else may pledge it too.
@@ -60,7 +61,8 @@ There are none.
 - An extension closes a gap if it takes up an offer of a month that another edition has since made one. The preview says so.
 - The question before dropping a proposal, or shortening or removing its edition, counts all its offers, even those that don't count. If that number changes before the lead answers, they're refused and have to look again, but not if one offer has only replaced another.
 - A proposal whose month has passed adds nothing, and stays until it's moved or ended.
-- One stretch can be offered for several versions, which makes an offer for each. If any is refused, none is made, and the refusal names the version. A version stays ticked across the table's pages, but not if a search hides it.
+- One stretch can be offered for several versions, which makes an offer for each. If any is refused, none is made, and the refusal names the version. A version stays ticked across the table's pages, but not if a search hides it, as it may once the version is renamed.
+- If a ticked version has been renamed since it was ticked, the whole form is refused, with both names, until it's ticked afresh. A pledge is refused if its version's name isn't the one on its maker's page. New capitals or spacing, or a change to another field, refuse neither.
 - An offer is withdrawn whole, even if some of its months have passed. A withdrawal that comes after the extension is told only that the proposal has ended, and the pledge stands.
 - The history records proposals, offers, and each offer that's taken up. Nothing about them is mailed.
 - A version that has any pledge on record can't be removed, but it can be taken out of every edition.

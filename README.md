@@ -34,7 +34,8 @@ For every change that the server can make (src/state.stet):
 
 For particular requests (src/):
 - The plan that's read has each saved edition, version and proposal once, and no others. Each version has just its own editions, pledges and offers, as they're saved. Each pledge has its maker's lapse and absences, and an offer counts unless its maker has lapsed. So the gaps in it are those in the saved rows.
-- A pledge that the rules allow is accepted, as it was asked for. Its maker can withdraw it until it's over, while they're a maintainer.
+- A pledge or an offer is saved only if its version still has the name that its maker's page sent.
+- Any other pledge that the rules allow is accepted, as it was asked for. Its maker can withdraw it until it's over, while they're a maintainer.
 - Recording that someone with a pledge has left or come back never changes which past months they were away in.
 - A person's name is refused as taken only if it's someone else's and not already theirs. The name that's picked for a new first lead is free.
 - A promise is changed only if the preview that the lead's page sent is that of the plan as it's saved now. The new pledges are then exactly the stretches that the preview lists, with their offers' makers and notes. The gaps from the present month on are those that it foresaw, unless the clock has been put back into someone's absence. That edition's proposal and offers are gone, and nothing else in the plan changes.
@@ -62,7 +63,6 @@ For a preview, which counts from the present month on (share/preview.stet):
 
 Where the proofs stop:
 - The rules on names are proved only for the app's own way of comparing them, which is only tested. Some invisible characters get past it, so two people can seem to have one name, and a pledged version can seem to be renamed (REVIEWS.md).
-- A pledge or an offer is saved for the version that was picked, whatever it's called by then. If someone renames it before that, it may be for another name than its maker read (REVIEWS.md).
 - A request that's proved to be accepted can still be refused for its size (see Limits), or by the checks below.
 - The proofs take the word of Stet's store and sign-in, and say nothing of a request that panics, as one does if the clock is outside 1990 to 2099.
 - The rules for changes don't cover rows that an earlier release saved.
@@ -76,6 +76,7 @@ These aren't proved. A change that breaks one is refused, and nothing is saved.
 
 ## What's only tested
 - All that the screens draw, including which versions and months they pass to the proved sums, the makers and versions in a preview's lists of pledges and offers, who has offered a proposal's months, that bars don't hide each other, and the sentence on how far an edition could run.
+- That the name which a page sends with a pledge or an offer is the one that its maker read.
 - How many offers a question says will end, and that dropping or shortening is refused if that number has changed.
 - That the question before removing an edition counts the same leftovers that the page then sends, how many it says will stay, and the count in the history.
 - The order of lists, a pledge's remark, and gathering each maintainer's stretches.

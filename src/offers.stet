@@ -11,6 +11,7 @@ import ./as_saved
 import ./history
 import ./plans
 import ./state { Offer, Pledge, State }
+import ./versions
 
 // Makes an offer for each version, and returns their ids. If any is refused, none is saved.
 export mutation make(
@@ -67,6 +68,12 @@ export mutation make(
     }
 
     version = plans.read_version(db, user, picked.id)
+    if versions.is_renamed_since(version, picked) {
+      fail calls.invalid(
+        "{picked.title} has been renamed to {version.title()}. To offer that, untick it and tick it again."
+      )
+    }
+
     if offering.refusal(version, proposal, user.id, span, months.at(tx.now)) is some(reason) {
       fail calls.invalid(reason)
     }

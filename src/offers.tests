@@ -474,6 +474,38 @@ test "a version that's renamed after it's ticked stops the whole form, until it'
   })
 }
 
+test "ticking another version, or sorting the table, doesn't pass for reading a new name"
+    with scenarios, test_tabs {
+  play(() => {
+    group = set_up()
+    tab = about_to_offer(group)
+    group.rename(group.lead, group.nginx, "tengine", "1.26")
+    wait(1m)
+    tab.click(
+      each(Text("Select openssl 3.0"), css(".additions th button", text: "Package version"))
+    )
+    tab.click("Offer these months")
+    expect tab.has_text(css(".form-error"), "nginx 1.26 has been renamed to tengine 1.26.")
+    expect all_offers(group.lead).is_empty()
+  })
+}
+
+test "a version whose new name a search hides is unticked, and isn't offered"
+    with scenarios, test_tabs {
+  play(() => {
+    group = set_up()
+    tab = about_to_offer(group)
+    tab.type(css("section:has(.additions) [type=search]"), "3.")
+    wait(2s)
+    for title in ["python 3.10", "openssl 3.0"] { tick(tab, title) }
+    group.rename(group.lead, group.python, "python", "2.7")
+    wait(1m)
+    expect tab.texts(css(".ticked")) == ["You're offering openssl 3.0."]
+    tab.click("Offer these months")
+    expect all_offers(group.lead) == ["Ann: openssl, Apr 2029 – Jun 2029"]
+  })
+}
+
 test "new capitals and a note don't stop an offer of a version that was ticked before them"
     with scenarios, test_tabs {
   play(() => {

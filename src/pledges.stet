@@ -11,6 +11,7 @@ import ./history
 import ./plans
 import ./roles { Role }
 import ./state { Pledge, State }
+import ./versions
 
 // A pledge is saved as its two months, and never as "to the end", so nothing else can stretch it.
 export mutation make(
@@ -54,6 +55,12 @@ export mutation make(
 
   access.permit(user, :pledge)
   version = plans.read_version(db, user, picked.id)
+  if versions.is_renamed_since(version, picked) {
+    fail calls.invalid(
+      "{picked.title} has been renamed to {version.title()}, so your pledge wasn't saved."
+    )
+  }
+
   span = spans.between(first, last) else fail calls.invalid("A pledge can't end before it begins.")
   if pledging.refusal(version, user.id, span, months.at(tx.now)) is some(reason) {
     fail calls.invalid(reason)

@@ -101,6 +101,27 @@ test "a pledge can't be moved to other software by renaming its version" with sc
   })
 }
 
+test "of a pledge and a new name for its version that are sent at once, just one succeeds"
+    with scenarios {
+  play(() => {
+    (group, bo) = (set_up(), joined("Bo"))
+    seen = group.version(group.python).details()
+    renaming =
+      Server.versions.update(group.python, Edit.of(seen, VersionDetails { ..seen, number: "2.7" }))
+    simulate(only: [], () => {
+      replies = tasks.map_index(2, i => if i == 0 {
+        group.ann.post_call(pledge(group.picked(group.python), "2027-03", "2027-06"))
+      } else {
+        bo.post_call(renaming)
+      })
+
+      expect replies.count(reply => reply.status() == 200) == 1
+      python = group.version(group.python)
+      expect python.pledges.is_empty() == (python.number == "2.7")
+    })
+  })
+}
+
 test "a version that has a pledge can still be given other capitals" with scenarios {
   play(() => {
     group = set_up()

@@ -2,11 +2,11 @@
 import calls { Edit, Seen }
 import unicode
 import server/backend { Tx, User }
-import ../share/plan { VersionDetails }
+import ../share/plan { Picked, VersionDetails }
 import ./access
 import ./history
 import ./plans
-import ./state { State, Version }
+import ./state { name_key, State, Version }
 
 export mutation add(user: User, edit db: State, edit tx: Tx, details: VersionDetails) -> Text {
   access.permit(user, :list_versions)
@@ -78,6 +78,11 @@ export mutation remove(
 
 pub fn listed_as(db: State, version: Version) -> (Text, Version)? {
   db.versions.find(it => it.title, version.title_key())
+}
+
+// New capitals or spacing don't make it another name.
+pub fn is_renamed_since(version: plan.Version, picked: Picked) -> Bool {
+  name_key(version.title()) != name_key(picked.title)
 }
 
 fn checked_row(db: State, id: Str, details: VersionDetails) -> Version {
