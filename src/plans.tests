@@ -5,6 +5,7 @@ import server/scenarios { becomes_true }
 import ./account { joined, signed_in }
 import ./editions
 import ./main { play }
+import ./pasted_lists
 import ./pledges { pledge }
 import ./versions { set_up }
 
@@ -96,6 +97,43 @@ test "the figures follow the filters, and an edition's stop at its own promise"
     expect tab.texts(css(".figure")) == ["16", "16", "0", "None"]
     tab.type("Find a package", "ssl")
     expect tab.is_visible("No version that matches has any months left for us to carry alone.")
+  })
+}
+
+test "stray spaces, in the search or in a name, don't hide a version's gaps"
+    with scenarios, test_tabs {
+  play(() => {
+    group = set_up()
+    _ = group.ann.send(Server.pasted_lists.add(group.basalt, "Apache  httpd\t2.4\t2026-01"))
+    tab = group.ann.open_tab("/")
+    for (search, found) in [
+      ("python 3.10 ", "python 3.10"),
+      (" python", "python 3.10"),
+      ("python  3.10", "python 3.10"),
+      ("Apache httpd", "Apache httpd 2.4"),
+    ] {
+      tab.type("Find a package", search)
+      expect tab.texts(css(".version-lane > a")) == [found]
+      expect tab.texts(css(".figure")) == ["16", "0", "16", "Now"]
+    }
+  })
+}
+
+const no_match = "No version matches the search"
+
+test "a search that matches no version says so, and gives no all-clear" with scenarios, test_tabs {
+  play(() => {
+    tab = set_up().ann.open_tab("/")
+    tab.type("Find a package", "pyhton")
+    expect not tab.is_visible("Nothing is left open") and tab.texts(css(".detail"))[2] == no_match
+    expect tab.texts(css(".empty")) == ["{no_match}."]
+
+    // These do match. One has nothing to carry, and the other isn't in Chert.
+    for (search, edition) in [("nginx", "All editions"), ("python", "Chert")] {
+      tab.type("Find a package", search)
+      tab.type("Edition", edition)
+      expect tab.is_visible("Nothing is left open") and not tab.has_text(css("main"), no_match)
+    }
   })
 }
 
