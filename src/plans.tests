@@ -1,6 +1,7 @@
 // These read the timeline back, and compare it with answers that were worked out by hand.
 import calls { Seen }
 import test_tabs { BrowserTab, css }
+import unicode
 import server/scenarios { becomes_true }
 import ./account { joined, signed_in }
 import ./editions
@@ -133,6 +134,58 @@ test "a search that matches no version says so, and gives no all-clear" with sce
       tab.type("Find a package", search)
       tab.type("Edition", edition)
       expect tab.is_visible("Nothing is left open") and not tab.has_text(css("main"), no_match)
+    }
+  })
+}
+
+type Space = plain | doubled | no_break | mixed
+
+fn Space.written(self) -> Str { [" ", "  ", "\u{a0}", " \u{3000} "][Int(self)] }
+
+type Word = apache | httpd | lts | python
+
+// A search's words, each with the spaces before it, and then any at its end.
+data Search {
+  words: [(Space, Word); 3],
+  count: Int where 0 <= it <= 3,
+  has_first_space: Bool,
+  last_space: Space?,
+}
+
+fn Search.typed(self) -> Text {
+  spaced = @words[..@count].map(((space, word)) => "{space.written()}{word.name}").join("")
+  start = if @has_first_space { spaced[..] } else { unicode.trim(spaced) }
+  "{start}{@last_space?.written() else ""}"
+}
+
+test "a search charts just the versions that have its words in a row, however either is spaced" (
+  in_name: Space,
+  searches: [Search; 12],
+) with scenarios, test_tabs {
+  set_time_limit(2m)
+  play(() => {
+    group = set_up()
+    line = "Apache{in_name.written()}httpd\tLTS\t2027-12"
+    _ = group.ann.send(Server.pasted_lists.add(group.basalt, line))
+    tab = group.ann.open_tab("/")
+    for search in searches {
+      (lanes, in_gaps) = match search.words[..search.count].map(it => it.1) {
+        [] => (3, 37)
+        [:python] => (1, 16)
+        [:apache]
+          | [:httpd]
+          | [:lts]
+          | [:apache, :httpd]
+          | [:httpd, :lts]
+          | [:apache, :httpd, :lts] => (1, 6)
+        else => (0, 0)
+      }
+
+      tab.type("Find a package", search.typed())
+      expect tab.count(css(".version-lane")) == lanes
+      expect tab.texts(css(".figure"))[2] == "{in_gaps}"
+      expect tab.texts(css(".detail"))[2]
+        == if lanes == 0 { no_match } else { "Nobody has pledged these" }
     }
   })
 }
