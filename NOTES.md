@@ -25,6 +25,7 @@ There are none.
 - Withdrawing my pledge keeps exactly its months that have passed.
 - A pledge has lapsed exactly when its maker isn't a working maintainer, from the month in which they stopped being one. It stays on record, and counts again if they come back.
 - A month that passed while I was away never shows as covered by me. My pledge covers a month that has passed only if I was a working maintainer at its end, and the present month and later ones only if I'm one now.
+- Two searches that differ only in spaces at their ends, or in the length of a run of spaces, give the same timeline.
 - Only a release lead can change an edition, and a preview changes nothing.
 - A preview has every gap that the change would open or close from the present month on, and no others.
 - Before extending, the lead is shown every spare month that the extension would call on, and no others. Those are the months of a pledge that hasn't lapsed, from the present one on, that we don't carry alone now and would afterward.
@@ -47,6 +48,7 @@ There are none.
 ## Other rules that a user would notice
 - Months are those of UTC, from January 1990 to December 2099. The present month hasn't passed.
 - Totals and lists of gaps count from the present month on. The timeline begins with this year's January, and charts only versions with months left to carry, so its past months leave out those that have run out. A version's own page shows its past months too, unless it's in no edition.
+- The timeline's search counts a run of spaces in a name as one too. If no listed version matches it, the timeline says so in place of "Nothing is left open". One that another filter hides, or that has nothing to carry, still counts as a match.
 - A link to the timeline of an edition that has been removed shows all editions, and says why. One with "Pledged by you" shows the reader's own pledges, even if they aren't a maintainer.
 - An edition's own figures stop at its last month, even for a version that a later edition needs for longer.
 - An edition can't be given a last month that has passed, though one that has ended can be extended. The months since it ended are then promised too, and the preview doesn't count their gaps. They show as covered by a pledge that has them, if its maker was working, though they were spare at the time.

@@ -79,7 +79,7 @@ These aren't proved. A change that breaks one is refused, and nothing is saved.
 - That the name which a page sends with a pledge or an offer is the one that its maker read.
 - How many offers a question says will end, and that dropping or shortening is refused if that number has changed.
 - That the question before removing an edition counts the same leftovers that the page then sends, how many it says will stay, and the count in the history.
-- The order of lists, a pledge's remark, and gathering each maintainer's stretches.
+- The timeline's search, the order of lists, a pledge's remark, and gathering each maintainer's stretches.
 - Which spellings are the same name. A version that's listed under two different names, such as httpd and apache2, counts twice.
 - That fair changes to editions, versions, proposals, offers and accounts are accepted, that a refused offer names its version, and reading a pasted list.
 - That a new edition, version or proposal is saved as it was entered, and so is an edit of a version or a move of a proposal.

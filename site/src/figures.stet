@@ -20,8 +20,10 @@ pub view Figure(label: Str, value: Str, detail: Str, is_bad: Bool = false) {
   </div>
 }
 
+pub const all_clear = "Nothing is left open"
+
 // The three figures for a load that's counted from the present month on.
-pub view LoadFigures(load: Load) {
+pub view LoadFigures(load: Load, when_no_gaps: Str = all_clear) {
   <Figure
     label="Months to carry alone"
     value={load.alone.with_commas()}
@@ -37,7 +39,7 @@ pub view LoadFigures(load: Load) {
   <Figure
     label="In gaps"
     value={load.unpledged.with_commas()}
-    detail={if load.unpledged == 0 { "Nothing is left open" } else { "Nobody has pledged these" }}
+    detail={if load.unpledged == 0 { when_no_gaps } else { "Nobody has pledged these" }}
     is_bad={load.unpledged > 0}
   />
 }

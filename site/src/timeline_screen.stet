@@ -1,5 +1,6 @@
 // The first screen, which charts the months that the group carries each version alone.
 import text_search
+import unicode
 import ../../share/coverage { next_gap }
 import ../../share/months { Month }
 import ../../share/plan { Plan, Version }
@@ -7,7 +8,7 @@ import ../../src/account
 import ../../src/plans
 import ./care { Legend }
 import ./chart { Chart, EditionLane, LaneHeading, LoadLane, VersionLane }
-import ./figures { Figure, LoadFigures }
+import ./figures { all_clear, Figure, LoadFigures }
 import ./layout { Shell }
 import ./proposal_screen { ProposalNotice }
 
@@ -27,9 +28,10 @@ view TimelineScreen(
   live current = await Server.plans.current()
   live chosen = @current.edition(@edition)
   live scope = @chosen.map(it => @current.for_edition(it)) else @current
+  live wanted = single_spaced(@search)
+  live has_match = @current.versions.any(version => matches(version, @wanted))
   live shown = @scope.versions.filter(
-    version => text_search.contains(version.title(), @search)
-      and is_shown(version, @show, @me.id, @current.this_month)
+    version => matches(version, @wanted) and is_shown(version, @show, @me.id, @current.this_month)
   )
 
   <title>"Timeline"</title>
@@ -48,7 +50,7 @@ view TimelineScreen(
   if @current.editions.is_empty() or @current.versions.is_empty() {
     <FirstSteps/>
   } else {
-    <Summary versions={@shown} this_month={@current.this_month}/>
+    <Summary versions={@shown} has_match={@has_match} this_month={@current.this_month}/>
     <div class="row filters">
       <input
         type="search"
@@ -68,13 +70,22 @@ view TimelineScreen(
       </select>
       <Legend cases={[:upstream, :pledged, :mine, :gap]} me={@me} class="end"/>
     </div>
-    <Timeline scope={@scope} versions={@shown} my_id={@me.id}/>
+    <Timeline scope={@scope} versions={@shown} has_match={@has_match} my_id={@me.id}/>
     <p class="muted">
       "Only versions with months left to carry are charted. "
       <a href="/packages">"See every version."</a>
     </p>
   }
 }
+
+// A page shows a run of spaces as one, and none at the ends, so nobody can see that they differ.
+fn single_spaced(text: Str) -> Text { unicode.words(text).join(" ") }
+
+fn matches(version: Version, wanted: Str) -> Bool {
+  text_search.contains(single_spaced(version.title()), wanted)
+}
+
+const no_match = "No version matches the search"
 
 fn is_shown(version: Version, show: Showing, my_id: Str, this_month: Month) -> Bool {
   if coverage.alone_since(version, this_month) is none { return false }
@@ -85,11 +96,14 @@ fn is_shown(version: Version, show: Showing, my_id: Str, this_month: Month) -> B
   }
 }
 
-view Summary(versions: [Version], this_month: Month) {
+view Summary(versions: [Version], has_match: Bool, this_month: Month) {
   live soonest = coverage.soonest_gap(versions, this_month)
 
   <dl class="stats">
-    <LoadFigures load={coverage.total_load(versions, this_month)}/>
+    <LoadFigures
+      load={coverage.total_load(versions, this_month)}
+      when_no_gaps={if has_match { all_clear } else { no_match }}
+    />
     if @soonest is some(month) {
       titles = versions
         .filter(version => next_gap(version, this_month) == month)
@@ -112,7 +126,7 @@ view Summary(versions: [Version], this_month: Month) {
   </dl>
 }
 
-view Timeline(scope: Plan, versions: [Version], my_id: Str) {
+view Timeline(scope: Plan, versions: [Version], has_match: Bool, my_id: Str) {
   live period = scope.years_ahead()
   live most_urgent_first = versions.sorted_by(
     version => next_gap(version, scope.this_month).map(month => Int(month)) else Int.max_value()
@@ -123,7 +137,9 @@ view Timeline(scope: Plan, versions: [Version], my_id: Str) {
     for edition in scope.editions if edition.promised_until >= @period.first {
       <EditionLane edition={edition} period={@period}/>
     }
-    if versions.is_empty() {
+    if not has_match {
+      <p class="empty">"{no_match}."</p>
+    } else if versions.is_empty() {
       <p class="empty">"No version that matches has any months left for us to carry alone."</p>
     } else {
       <LaneHeading title="Our load" figure="At its peak"/>
