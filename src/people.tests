@@ -1,10 +1,11 @@
 import calls { Edit, ExportCall }
 import tasks
 import test_tabs { css }
-import server/scenarios { TestClient, anonymous, checkpoint, start, wait }
+import server/scenarios { TestClient, anonymous, checkpoint, kill, start, wait }
 import ./account { mailed_code, signed_in }
 import ./main { play }
 import ./people
+import ./proposals { deeds }
 import ./reset
 import ./roles { Role }
 
@@ -72,6 +73,52 @@ test "an invitation can be withdrawn, but not to remove someone who has joined" 
     lead.send(Server.people.withdraw(id_of(lead, "bo")))
     expect lead.post_call(Server.people.withdraw(ann_id)).status() == 409
     expect lead.send(Server.people.list()).map(it => it.name) == ["Release lead", "ann"]
+  })
+}
+
+// ## A former lead's invitations
+
+// Returns the code in the link that's mailed.
+fn send_invitation(sender: TestClient, name: Str, role: Role) -> Text {
+  since = checkpoint()
+  sender.send(Server.people.invite(name, "{name.lower_ascii()}@example.com", role))
+  mailed_code(name, since)
+}
+
+fn accepts(code: Str) -> Bool {
+  reply = anonymous().post_call(Server.reset.set_password(code, "a-password"))
+  expect reply.status() == 200 or reply.contains("bad_code")
+  reply.status() == 200
+}
+
+test "disabling a lead withdraws the invitations that are still theirs, for good" with scenarios {
+  play(() => {
+    (lead, (lee, lee_id)) = (signed_in("lead"), invited("Lee", :lead))
+    sams = send_invitation(lee, "Sam", :lead)
+    expect accepts(send_invitation(lee, "Dee", :maintainer))
+    _ = send_invitation(lee, "Eve", :maintainer)
+    eves = send_invitation(lead, "Eve", :maintainer)
+    lead.send(Server.people.set_disabled(lee_id, true))
+
+    expect not accepts(sams)
+    expect names_seen_by(lead) == ["Dee", "Eve", "Lee", "Release lead"]
+    expect deeds(lead)
+      == ["Release lead ended Lee's time as a release lead, so 1 invitation was withdrawn"]
+    expect signed_in("Dee").send(Server.account.me()).name == "Dee" and accepts(eves)
+
+    lead.send(Server.people.set_disabled(lee_id, false))
+    expect not accepts(sams) and accepts(send_invitation(lead, "Sam", :lead))
+  })
+}
+
+test "so does giving them another role, even after a restart" with scenarios {
+  play(() => {
+    (lee, lee_id) = invited("Lee", :lead)
+    sams = send_invitation(lee, "Sam", :lead)
+    kill()
+    start([])
+    signed_in("lead").send(Server.people.set_role(lee_id, each(:observer, :maintainer)))
+    expect not accepts(sams)
   })
 }
 
