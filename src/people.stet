@@ -79,6 +79,7 @@ Invitation is backend.Change {
     member = password_reset.invite(edit tx, @email, members.as_staff(staff), database)
     members.set_role(edit tx, member.id, @role.rank(), members.as_staff(staff), database)
     account.set_name(edit db, member.id, @name)
+    db.inviters.put(member.id, staff.id)
     update_departure(edit db, edit tx, member.id)
   }
 }
@@ -89,6 +90,7 @@ export mutation withdraw(staff: Staff, edit db: State, edit tx: Tx, id: Text) {
   if db.pledges.count_by(it => it.maintainer, id) > 0 { panic("they pledged without signing in") }
   db.names.remove(id)
   db.departures.remove(id)
+  db.inviters.remove(id)
 }
 
 export mutation set_role(staff: Staff, edit db: State, edit tx: Tx, id: Text, role: Role) {

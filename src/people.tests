@@ -87,7 +87,7 @@ fn send_invitation(sender: TestClient, name: Str, role: Role) -> Text {
 
 fn accepts(code: Str) -> Bool {
   reply = anonymous().post_call(Server.reset.set_password(code, "a-password"))
-  expect reply.status() == 200 or reply.contains("bad_code")
+  expect reply.status() == 200 or reply.contains("This link has been used or has expired.")
   reply.status() == 200
 }
 
@@ -119,6 +119,95 @@ test "so does giving them another role, even after a restart" with scenarios {
     start([])
     signed_in("lead").send(Server.people.set_role(lee_id, each(:observer, :maintainer)))
     expect not accepts(sams)
+  })
+}
+
+// The first lead is sender 0, and makes every change to the other two.
+const senders: List<Text> = ["lead", "Lee", "Max"]
+const guests: List<Text> = ["Dee", "Eve", "Sam"]
+
+type Which = Int where 0 <= it <= 2
+type OtherLead = Int where 1 <= it <= 2
+
+type Step =
+  | invite(sender: Which, guest: Which, role: Role)
+  | accept(guest: Which)
+  | withdraw(guest: Which)
+  | set_role(sender: OtherLead, role: Role)
+  | set_disabled(sender: OtherLead, is_disabled: Bool)
+
+type Standing = unknown | invited(sender: Which) | joined
+
+// A plain model of who may get in, written from NOTES.md.
+data Model {
+  roles: List<Role> = [:lead, :lead, :lead],
+  are_disabled: List<Bool> = [false, false, false],
+  standings: List<Standing> = [:unknown, :unknown, :unknown],
+  withdrawals: List<Text> = [],  // what the history says, newest first
+}
+
+fn Model.is_working(self, sender: Which) -> Bool {
+  @roles[sender] is :lead and not @are_disabled[sender]
+}
+
+fn Model.withdraw_unless_working(edit self, sender: Which) {
+  count = @standings.count(it => it == :invited(sender))
+  if @is_working(sender) or count == 0 { return }
+  @standings = @standings.map(it => if it == :invited(sender) { Standing.unknown } else { it })
+  withdrawn = ["1 invitation was", "2 invitations were", "3 invitations were"][count - 1]
+  @withdrawals.insert(
+    0,
+    "Release lead ended {senders[sender]}'s time as a release lead, so {withdrawn} withdrawn",
+  )
+}
+
+test "a link works just while the lead who sent it last has been a working lead ever since" (
+  steps: [Step; 12],
+) with scenarios {
+  set_time_limit(2m)
+  opening: List<Step> = [:invite(1, 0, :lead), :invite(1, 1, :maintainer), :invite(2, 2, :observer)]
+  ending: List<Step> = [:accept(0), :accept(1), :accept(2)]
+  play(() => {
+    lead = signed_in("lead")
+    ids = [id_of(lead, "lead"), invited("Lee", :lead).1, invited("Max", :lead).1]
+    var model = Model {}, codes = List.filled(3, Text("none"))
+    for step in opening + steps + ending {
+      match step {
+        :invite(sender, guest, role) => {
+          if not model.is_working(sender) or model.standings[guest] is :joined { continue }
+          earlier = replace(
+            edit codes[guest],
+            send_invitation(signed_in(senders[sender]), guests[guest], role),
+          )
+          expect not accepts(earlier)
+          model.standings[guest] = :invited(sender)
+        }
+        :accept(guest) => {
+          is_invited = model.standings[guest] is :invited(_)
+          expect accepts(codes[guest]) == is_invited
+          if is_invited { model.standings[guest] = :joined }
+        }
+        :withdraw(guest) => {
+          if model.standings[guest] is not :invited(_) { continue }
+          lead.send(Server.people.withdraw(id_of(lead, guests[guest])))
+          model.standings[guest] = :unknown
+        }
+        :set_role(sender, role) => {
+          lead.send(Server.people.set_role(ids[sender], role))
+          model.roles[sender] = role
+          model.withdraw_unless_working(sender)
+        }
+        :set_disabled(sender, is_disabled) => {
+          lead.send(Server.people.set_disabled(ids[sender], is_disabled))
+          model.are_disabled[sender] = is_disabled
+          model.withdraw_unless_working(sender)
+        }
+      }
+
+      listed = names_seen_by(lead)
+      expect guests.map(name => listed.has(name)) == model.standings.map(it => it != :unknown)
+      expect deeds(lead) == model.withdrawals
+    }
   })
 }
 

@@ -107,6 +107,9 @@ pub type State {
   pub absences: store.Table<Text, Absences> = store.Table(),   // by user id
   pub proposals: store.Table<Text, Proposal> = store.Table(),  // by edition id
   pub offers: store.Table<Text, Offer, store.InMemory, OfferIndexes> = store.Table(),
+
+  // By user id, the lead who last sent them an invitation. An earlier release didn't record that.
+  pub inviters: store.Table<Text, Text> = store.Table(),
 }
 
 pub State is store.Tables
@@ -142,8 +145,19 @@ pub State is saved_state.Stored {
   // This runs after every change, whichever mutation, job or sign-up made it. If a rule is broken,
   // nothing is saved. state.tests breaks each one on purpose.
   fn rules(before: State, after: State, edit tx: saved_state.Tx) {
-    State { names, editions, versions, pledges, history, departures, absences, proposals, offers } =
-      after
+    State {
+      names,
+      editions,
+      versions,
+      pledges,
+      history,
+      departures,
+      absences,
+      proposals,
+      offers,
+      inviters,
+    } = after
+
     is_lead = tx.role == Role.lead.rank()
     is_maintainer = tx.role == Role.maintainer.rank()
 
@@ -196,6 +210,17 @@ pub State is saved_state.Stored {
       "an offer counts exactly when its maker is a working maintainer",
       after.lapses_match(tx.members, offers.size(), id => offers.count_by(it => it.maintainer, id)),
     )
+
+    // This has to look at every account too.
+    are_from_leads = tx.members.list().items.all(account => {
+      if not account.invited { return true }
+      sender_id = inviters.get(account.id) else return true
+      tx.members.get(sender_id) is some(sender)
+        and sender.role == Role.lead.rank()
+        and not sender.disabled
+    })
+
+    tx.guard_rule("an invitation that hasn't been accepted is a working lead's", are_from_leads)
 
     editions_are_same = editions.all_changes(before.editions, (_, _, _) => false)
     kept_editions =

@@ -1,6 +1,7 @@
 // These tests break each rule in `State.rules` on purpose. The mutations never do, so nothing else
 // would notice if a rule were weakened or removed.
 import time
+import server/password_reset
 import ../share/months { month }
 import ../share/spans { span }
 
@@ -301,17 +302,22 @@ test "only a release lead can say who has left" (role: Role) {
 
 type Fate = stays | is_disabled | is_demoted | is_promoted | is_removed
 
-// In March 2027, a lead does this to an account, and changes its lapse from `was` to `lapse`.
-fn broken_by_lead(name: Str, fate: Fate, was: Month?, lapse: Month?) -> Text? {
-  var tx = sample_tx(:lead, time.parse("2027-03-31T23:59:59Z") else never)
-  (id, permission) = (id_of(name), members.allowed_by_app())
-  match fate {
+fn Fate.befall(self, edit tx: saved_state.Tx, id: Str) {
+  permission = members.allowed_by_app()
+  match self {
     :stays => {}
     :is_disabled => members.disable(edit tx, id, permission, database)
     :is_demoted => set_role(edit tx, id, :observer)
     :is_promoted => set_role(edit tx, id, :lead)
     :is_removed => members.remove_account(edit tx, id, permission, database)
   }
+}
+
+// In March 2027, a lead does this to an account, and changes its lapse from `was` to `lapse`.
+fn broken_by_lead(name: Str, fate: Fate, was: Month?, lapse: Month?) -> Text? {
+  var tx = sample_tx(:lead, time.parse("2027-03-31T23:59:59Z") else never)
+  id = id_of(name)
+  fate.befall(edit tx, id)
 
   var before = sample_state()
   if was is some(since) { before.departures.put(id, since) }
@@ -332,6 +338,19 @@ test "a pledge has lapsed exactly when its maker isn't a working maintainer" (fa
 
   // Bo has no pledge. Nor has the first lead, who is added with no departure on record.
   expect broken_by_lead("bo", fate, was, lapse) is none
+}
+
+test "an invitation that hasn't been accepted is a working lead's" (fate: Fate) {
+  var db = State {}, tx = sample_tx(:lead, Moment.epoch())
+  sam = password_reset.invite(edit tx, "sam@example.com", members.allowed_by_app(), database)
+  set_role(edit tx, id_of("ann"), :lead)
+  fate.befall(edit tx, id_of("ann"))
+
+  // An earlier release's invitation has no sender.
+  has_sender = each(true, false)
+  if has_sender { db.inviters.put(sam.id, id_of("ann")) }
+  saved_state.run_rules(db, db, edit tx)
+  expect (tx.broken_rule is none) == (not has_sender or fate is :stays | :is_promoted)
 }
 
 test "a lapse begins in the present month, and never moves" {
