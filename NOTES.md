@@ -43,6 +43,7 @@ There are none.
 - An edition and its leftovers go together or not at all, and exactly as many versions go as the question said. Its leftovers are the versions that are in it and no other.
 - A leftover that has a pledge, or an offer for another edition's proposal, doesn't go. It stays listed, in no edition. An offer for the removed edition's own proposal ends with it, and keeps nothing listed.
 - Nobody can take a name that someone else has, even someone who's only invited or is disabled. A refusal changes and mails nothing.
+- Once someone is no longer a working lead, no invitation of theirs lets anyone in, unless it's from before senders were recorded.
 - The history is never edited.
 
 ## Other rules that a user would notice
@@ -77,4 +78,6 @@ There are none.
 - Anyone can change their own name, and their pledges and changes are then shown under the new one. A name inside one of the history's sentences stays as it was written.
 - A name is free as soon as its owner takes another, or their invitation is withdrawn.
 - Two people who already had one name may both keep it, and change its capitals or spacing. Once one of them takes another, they can't go back while the other has it.
+- When a lead is disabled or given another role, each invitation of theirs that hasn't been accepted is withdrawn, as if by hand. Coming back restores none. The history says how many, if there were any, and has nothing else about invitations.
+- An invitation is that of the lead who sent it last. Changing the invited person's role, or their asking for the link again, doesn't make it anyone else's.
 - A lead who's added by ADMIN_EMAIL is called "Release lead", or if that's taken, the first of "Release lead 2", "Release lead 3" and so on that's free.

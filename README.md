@@ -11,6 +11,7 @@ To check a change, run `stet prove --thorough` and `stet test --thorough --scrip
 
 ## Limits
 - Absences that ended before this app began to save them weren't recorded, so their months still show as pledged. One that was under way then is kept from its first month.
+- An invitation that was sent before this app began to save its sender belongs to no lead, so it stays when that lead is disabled or given another role. Withdraw it on People, or send it again to make it yours. Its link lasts a week in any case.
 - In names, letters that only look alike count as different. So "Ann" with a Cyrillic А is another name than "Ann".
 - The page fetches the whole plan and works out its own charts, which suits up to a few thousand package versions. A promise can't be changed if the versions that it affects, the pledges that it calls on and the offers that it takes up come to more than about 100,000, since that's too much for one request. Taking up 20,000 offers takes the server about a second.
 - Removing an edition takes the server under a second for 100,000 leftovers, and about two for 300,000. With 400,000 it's refused for memory, and nothing is saved.
@@ -71,6 +72,7 @@ Where the proofs stop:
 ## What's checked at every save
 These aren't proved. A change that breaks one is refused, and nothing is saved.
 - A pledge or an offer has lapsed exactly when its maker isn't a working maintainer. The code that records a lapse is proved to leave one account right, and this check catches a change that skips it.
+- An invitation that hasn't been accepted is a working lead's, if its sender was saved.
 - Only a lead can record a lapse, or set someone else's name.
 - A version is listed once, its editions exist, and no two editions have the same name. The proofs that a version counts once, and that the page finds the right leftovers, rest on this.
 
@@ -85,7 +87,7 @@ These aren't proved. A change that breaks one is refused, and nothing is saved.
 - That a new edition, version or proposal is saved as it was entered, and so is an edit of a version or a move of a proposal.
 - That what's accepted is saved once, through lost replies, races and crashes, and is written to the history.
 - That proposals, offers and refusing a name mail nothing, and that a store which already has two people of one name starts.
-- That only a lead can invite someone, give a role or disable an account.
+- That only a lead can invite someone, give a role or disable an account. That each invitation's sender is saved, that just a former lead's are withdrawn, and the count in the history.
 - That a stranger sees nothing, and that only leads see email addresses. Everyone with an account may read the whole plan, so no table is private.
 
 src/as_saved.tests also compares the whole server with a plain model, over random changes as the months pass.
@@ -103,6 +105,6 @@ Stet's pages are experimental, and `stet doc KNOWN.pages` lists their known bugs
 For a hosting service, run `stet release --verify --target x86_64-linux-gnu` and then `stet deploy docker`, which adds a Dockerfile and out/backup. Ship everything in out/, and give it these settings. `stet doc DEPLOY BACKUPS` has the rest.
 - HOST=0.0.0.0 serves other machines, and PORT is 8080 by default. HOSTS lists the names that people call it by, separated by commas, such as notes.example.com or a router's nas.lan or nas.fritz.box. The server refuses any other, apart from an address or a local name such as localhost.
 - STET_BEHIND_PROXY=https says that a proxy in front of it handles TLS. With no proxy, as on a local network, set it to `none`. Passwords and cookies then travel unencrypted.
-- DATA is the folder that it saves in, which has to be on a disk that lasts. After the first start, set DATA_THERE=1, so that it won't start empty if that disk is missing. Back it up with `out/backup --from FOLDER --to NEW_FOLDER`, and never with cp. Once an absence, a proposal or an offer has been saved, a release from before those won't start on that folder.
+- DATA is the folder that it saves in, which has to be on a disk that lasts. After the first start, set DATA_THERE=1, so that it won't start empty if that disk is missing. Back it up with `out/backup --from FOLDER --to NEW_FOLDER`, and never with cp. Once an absence, a proposal, an offer or an invitation's sender has been saved, a release from before those won't start on that folder.
 - ADMIN_EMAIL and ADMIN_PASSWORD add a release lead. Use an address that's yours, since its mail can reset the password. If no lead can sign in, a new address adds another.
 - SMTP is the mail relay's HOST:PORT, and SMTP_LOGIN is user:password@HOST if it needs a login. MAIL_FROM is the sender's address, and SITE_URL is where a mail's links lead.

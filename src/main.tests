@@ -1,11 +1,12 @@
 // Scenes run the real main on a simulated network, disk and clock.
 import test_tabs { css }
 import server/members
-import server/scenarios { run_command, start }
+import server/password_reset
+import server/scenarios { checkpoint, run_command, start }
 import server/store
 import ../share/months { month }
 import ../share/plan { Picked }
-import ./account { UserName, signed_in }
+import ./account { UserName, mailed_code, signed_in }
 import ./people { renaming }
 import ./roles { Role }
 import ./versions
@@ -13,19 +14,20 @@ import ./pledges
 import ./editions
 import ./plans
 import ./offers
+import ./proposals
 
-// Starts the server and runs a scene.
-pub fn play(scene: fn()) {
-  settings: [Str] = [
+fn usual_settings() -> List<Text> {
+  [
     "ADMIN_EMAIL=lead@example.com",
     "ADMIN_PASSWORD=a-password",
     "SMTP={scenarios.mail_relay_address("smtp")}",
     "MAIL_FROM=app@example.com",
     "SITE_URL=https://app.example",
   ]
-
-  scenarios.run(main, settings: settings, scene)
 }
+
+// Starts the server and runs a scene.
+pub fn play(scene: fn()) { scenarios.run(main, settings: usual_settings(), scene) }
 
 test "each link in the header opens its screen, even with nothing in the plan"
     with scenarios, test_tabs {
@@ -115,5 +117,44 @@ test "a store with two people of one name starts, and both can work and take a f
     either = signed_in(each("ann", "anna"))
     expect either.send(renaming("Ann", "Ann B")) == "Ann B"
     expect either.send(renaming("Ann B", "Ann")) fails e and e.message == "That name is taken."
+  })
+}
+
+// Adds Lee as a lead, who invites Sam.
+fn release_without_inviters(_program: Str) -> u8 {
+  earlier = saved_state.Database<EarlierState>.new()
+  {
+    with saved_state.Store = earlier.open(state.store_options) {
+      members.add_admin_from_env_with(
+        "ADMIN_EMAIL",
+        "ADMIN_PASSWORD",
+        earlier,
+        Role.lead.rank(),
+        (draft, _) => {
+          _ = password_reset.invite(
+            edit draft.tx,
+            "sam@example.com",
+            members.allowed_by_app(),
+            earlier,
+          )
+        },
+      )
+    }
+  } catch e {
+    panic("{e}")
+  }
+
+  0
+}
+
+test "an invitation from before senders were saved outlasts its sender" with scenarios {
+  scenarios.run(main, autostart: false, other_programs: release_without_inviters, () => {
+    settings = "ADMIN_EMAIL=lee@example.com ADMIN_PASSWORD=a-password"
+    expect run_command(settings, program: "earlier").exit_code == 0
+    since = checkpoint()
+    start(usual_settings())
+    (lead, sams) = (signed_in("lead"), mailed_code("sam", since))
+    lead.send(Server.people.set_disabled(people.id_of(lead, "lee"), true))
+    expect people.accepts(sams) and proposals.deeds(lead).is_empty()
   })
 }

@@ -86,6 +86,10 @@ Invitation is backend.Change {
 
 // Removes someone who hasn't accepted, which ends their link and frees their address.
 export mutation withdraw(staff: Staff, edit db: State, edit tx: Tx, id: Text) {
+  withdraw_invitation(staff, edit db, edit tx, id)
+}
+
+fn withdraw_invitation(staff: Staff, edit db: State, edit tx: Tx, id: Str) {
   members.withdraw_invitation(edit tx, id, members.as_staff(staff), database)
   if db.pledges.count_by(it => it.maintainer, id) > 0 { panic("they pledged without signing in") }
   db.names.remove(id)
@@ -96,6 +100,7 @@ export mutation withdraw(staff: Staff, edit db: State, edit tx: Tx, id: Text) {
 export mutation set_role(staff: Staff, edit db: State, edit tx: Tx, id: Text, role: Role) {
   members.set_role(edit tx, id, role.rank(), members.as_staff(staff), database)
   update_departure(edit db, edit tx, id)
+  withdraw_if_former_lead(staff, edit db, edit tx, id)
 }
 
 // For someone who has left. They're signed out and can't sign in, and their rows stay.
@@ -113,6 +118,22 @@ export mutation set_disabled(
   }
 
   update_departure(edit db, edit tx, id)
+  withdraw_if_former_lead(staff, edit db, edit tx, id)
+}
+
+// A lead who has been removed could otherwise get back in, by inviting an address of their own
+// first.
+fn withdraw_if_former_lead(staff: Staff, edit db: State, edit tx: Tx, id: Str) {
+  member = tx.members.get(id) else panic("this account has just been changed")
+  if member.role == Role.lead.rank() and not member.disabled { return }
+
+  invitees = tx.members.list().items.filter(it => it.invited and db.inviters.get(it.id) == id)
+  if invitees.is_empty() { return }
+  for invitee in invitees { withdraw_invitation(staff, edit db, edit tx, invitee.id) }
+
+  withdrawn = invitees.size.with_noun("invitation was", "invitations were")
+  deed = "ended {account.name_of(db, id)}'s time as a release lead, so {withdrawn} withdrawn"
+  history.record(edit db, edit tx, deed)
 }
 
 // Nobody may withdraw the pledges of a maintainer who has left, but they mustn't hide a gap either.

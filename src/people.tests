@@ -85,7 +85,7 @@ fn send_invitation(sender: TestClient, name: Str, role: Role) -> Text {
   mailed_code(name, since)
 }
 
-fn accepts(code: Str) -> Bool {
+pub fn accepts(code: Str) -> Bool {
   reply = anonymous().post_call(Server.reset.set_password(code, "a-password"))
   expect reply.status() == 200 or reply.contains("This link has been used or has expired.")
   reply.status() == 200
@@ -119,6 +119,42 @@ test "so does giving them another role, even after a restart" with scenarios {
     start([])
     signed_in("lead").send(Server.people.set_role(lee_id, each(:observer, :maintainer)))
     expect not accepts(sams)
+  })
+}
+
+test "an invitation stays its sender's if its account is changed, or its link is asked for again"
+    with scenarios {
+  play(() => {
+    (lead, (lee, lee_id)) = (signed_in("lead"), invited("Lee", :lead))
+    _ = send_invitation(lee, "Sam", :observer)
+    wait(1h)
+    since = checkpoint()
+    anonymous().send(Server.reset.send_link("sam@example.com"))
+    (sams, sam_id) = (mailed_code("Sam", since), id_of(lead, "Sam"))
+    lead.send(each(Server.people.set_role(sam_id, :lead), Server.people.set_disabled(sam_id, true)))
+    lead.send(Server.people.set_disabled(lee_id, true))
+    expect not accepts(sams) and names_seen_by(lead) == ["Lee", "Release lead"]
+  })
+}
+
+test "no invitation outlasts a lead who's removed while they invite someone, or it's accepted"
+    with scenarios {
+  play(() => {
+    (lead, (lee, lee_id)) = (signed_in("lead"), invited("Lee", :lead))
+    dees = send_invitation(lee, "Dee", :lead)
+    removing =
+      each(Server.people.set_disabled(lee_id, true), Server.people.set_role(lee_id, :observer))
+    simulate(only: [], () => {
+      replies = tasks.map_index(3, i => match i {
+        0 => lee.post_call(Server.people.invite("Sam", "sam@example.com", :lead))
+        1 => anonymous().post_call(Server.reset.set_password(dees, "a-password"))
+        else => lead.post_call(removing)
+      })
+
+      expect replies.all(reply => reply.status() < 500) and replies[2].status() == 200
+      expect not lead.send(Server.people.list()).any(it => it.is_invited)
+      expect names_seen_by(lead).has("Dee") == (replies[1].status() == 200)
+    })
   })
 }
 
