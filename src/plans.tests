@@ -253,3 +253,51 @@ test "whoever opens a link to the timeline, each filter names what the figures a
 fn chosen(tab: BrowserTab, filter: Str) -> List<Text> {
   tab.texts(css("select[aria-label='{filter}'] option:checked"))
 }
+
+// ## The lanes' labels
+
+// The version numbers that can be read whole, from top to bottom. One that's cut off is "".
+fn numbers_shown(tab: BrowserTab) -> List<Text> {
+  (labels, target) = (tab.bounding_boxes(css(".version-lane > a")), css(".version-number"))
+  (numbers, boxes) = (tab.texts(target), tab.bounding_boxes(target))
+  List.filled_by(numbers.size, i => {
+    is_inside = boxes[i].x + boxes[i].width <= labels[i].x + labels[i].width + 0.5
+    is_whole = not tab.overflows_horizontally(css(".version-number", text: numbers[i]))
+    if is_inside and is_whole { copy numbers[i] } else { "" }
+  })
+}
+
+fn is_named_when_pointed_at(tab: BrowserTab, label: Str, name: Str) -> Bool {
+  tab.hover(label)
+  becomes_true(3s, () => tab.texts(css("[role=tooltip]")).any(tip => tip.starts_with(name)))
+}
+
+test "two versions of a package with a long name can be told apart" with scenarios, test_tabs {
+  set_time_limit(2m)
+  play(() => {
+    (group, package) = (set_up(), "libapache2-mod-security2")
+    list = "{package} 2.9.5 2027-05\n{package} 2.9.7 2027-11"
+    _ = group.ann.send(Server.pasted_lists.add(group.basalt, list))
+    tab = group.ann.open_tab("/")
+    charts: List<(Text, List<Text>, List<Text>)> = [
+      ("/", ["3.10", "2.9.5", "3.0", "2.9.7"], ["16", "13", "15", "7"]),
+      (
+        "/editions/{group.basalt}/preview?until=2028-12",
+        ["2.9.5", "2.9.7", "3.10", "1.26", "3.0"],
+        ["6", "6", "6", "0", "0"],
+      ),
+    ]
+    for (address, numbers, figures) in charts {
+      tab.visit(address)
+      for title in ["{package} 2.9.5", "{package} 2.9.7"] {
+        expect is_named_when_pointed_at(tab, title, title)
+      }
+
+      for width in [1920, 800, 390] {
+        tab.resize(width, 1200)
+        expect numbers_shown(tab) == numbers
+        expect tab.texts(css(".version-lane .lane-figure")) == figures
+      }
+    }
+  })
+}
