@@ -7,8 +7,9 @@ import ./account { joined, signed_in }
 import ./editions
 import ./main { play }
 import ./pasted_lists
+import ./people
 import ./pledges { pledge }
-import ./versions { set_up }
+import ./versions { details_of, set_up }
 
 // Returns where a bar is drawn, as in "left:25%;width:50%".
 pub fn place_of(tab: BrowserTab, label: Str) -> Text {
@@ -270,6 +271,7 @@ fn numbers_shown(tab: BrowserTab) -> List<Text> {
 fn is_named_when_pointed_at(tab: BrowserTab, label: Str, name: Str) -> Bool {
   tab.hover(label)
   becomes_true(3s, () => tab.texts(css("[role=tooltip]")).any(tip => tip.starts_with(name)))
+    and not tab.overflows_horizontally(css("[role=tooltip]"))
 }
 
 test "two versions of a package with a long name can be told apart" with scenarios, test_tabs {
@@ -299,5 +301,43 @@ test "two versions of a package with a long name can be told apart" with scenari
         expect tab.texts(css(".version-lane .lane-figure")) == figures
       }
     }
+  })
+}
+
+type Letter = narrow | digit | wide | chinese
+
+data Run { letter: Letter, length: Int where 1 <= it <= 80 }
+
+fn Run.written(self, at_most: Int) -> Text {
+  ["i", "8", "W", "李"][Int(@letter)].repeat(min(@length, at_most))
+}
+
+test "whatever the names, a short version number shows, and pointing at a label gives all of it" (
+  drawn: [Run; 4],
+) with scenarios, test_tabs {
+  set_time_limit(2m)
+  runs = if each(true, false) { drawn } else { [Run { letter: :wide, length: 80 }; 4] }
+  (package, number) = (runs[0].written(80), runs[1].written(12))
+  (edition, person) = (runs[2].written(60), runs[3].written(80))
+  play(() => {
+    (lead, ann) = (signed_in("lead"), joined("Ann"))
+    _ = ann.send(people.renaming("Ann", person))
+    edition_id = lead.send(Server.editions.add(edition, months.month("2028-06")))
+    id = ann.send(Server.versions.add(details_of("{package} {number}", "2026-10", [edition_id])))
+    _ = ann.send(pledge(plan.Picked { id, title: "{package} {number}" }, "2027-03", "2027-06"))
+
+    tab = ann.open_tab("/")
+    for address in [Text("/"), "/editions/{edition_id}/preview?until=2028-12"] {
+      tab.visit(address)
+      expect is_named_when_pointed_at(tab, css(".edition-lane > a"), edition)
+      expect is_named_when_pointed_at(tab, css(".version-lane > a"), "{package} {number}")
+      for width in [390, 800, 1920] {
+        tab.resize(width, 1200)
+        expect numbers_shown(tab) == [number] and not tab.overflows_horizontally(css(".chart"))
+      }
+    }
+
+    tab.visit("/pledges")
+    expect is_named_when_pointed_at(tab, css(".workload-lane > b"), person)
   })
 }
