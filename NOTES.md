@@ -56,6 +56,7 @@ There are none.
 - A promise isn't changed if the gaps that it would open or close, the spare months that it would call on, or the offered months that it would take up, differ from those that the lead was shown.
 - Names that differ only in capitals, spacing or invisible characters are the same name, for people, editions and package versions. A version's name is its package and its number together, so "Java", "8 LTS" is the same as "Java 8", "LTS".
 - A list of pledges gives each one's months as they were pledged. The calendar and the charts show which of them it covered.
+- In the timeline and a preview, a version number of up to 12 characters always shows, and its package is cut short instead. With a longer one, the label is cut at its end. Pointing at any lane's label gives its whole name.
 - In a chart, pledges and offers that overlap are drawn one below another, so that each one's end shows.
 - A pledge that's over can't be withdrawn.
 - If upstream carries on for longer, or an edition is shortened or removed, pledges stay as they were made. A pledge's remark says how many of its months are spare, and that they're still pledged and will count if they're needed again.

@@ -77,7 +77,7 @@ These aren't proved. A change that breaks one is refused, and nothing is saved.
 - A version is listed once, its editions exist, and no two editions have the same name. The proofs that a version counts once, and that the page finds the right leftovers, rest on this.
 
 ## What's only tested
-- All that the screens draw, including which versions and months they pass to the proved sums, the makers and versions in a preview's lists of pledges and offers, who has offered a proposal's months, that bars don't hide each other, and the sentence on how far an edition could run.
+- All that the screens draw, including which versions and months they pass to the proved sums, the makers and versions in a preview's lists of pledges and offers, who has offered a proposal's months, that bars don't hide each other, that a lane's label can be read, and the sentence on how far an edition could run.
 - That the name which a page sends with a pledge or an offer is the one that its maker read.
 - How many offers a question says will end, and that dropping or shortening is refused if that number has changed.
 - That the question before removing an edition counts the same leftovers that the page then sends, how many it says will stay, and the count in the history.

@@ -17,6 +17,7 @@ dialog:has(> form) { width: 32rem }
 .sign-in-again::backdrop { background: var(--background) }
 fieldset[name=code] { display: contents }
 
+[role=tooltip] { overflow-wrap: anywhere }
 .account-link { text-decoration: none }
 .editions { display: grid; gap: 1rem; grid-template-columns: repeat(auto-fill, minmax(min(19rem, 100%), 1fr)) }
 .list > li { align-items: center }

@@ -4,6 +4,10 @@
 .lane > :is(a, b) { overflow: hidden; text-overflow: ellipsis; white-space: nowrap; color: inherit; font-weight: 500; text-decoration: none }
 .lane:has(> a):hover { background: var(--muted) }
 .lane > a:hover { text-decoration: underline }
+.keeps-number { display: flex; column-gap: .3em; align-items: baseline }
+.keeps-number .version-package { overflow: hidden; text-overflow: ellipsis }
+/* A number in very wide letters wraps, so that some of the package still shows. */
+.keeps-number .version-number { flex: none; max-width: 75%; white-space: normal; overflow-wrap: anywhere }
 .lane-figure { text-align: end; font-variant-numeric: tabular-nums; white-space: nowrap }
 
 .lane-heading { display: flex; justify-content: space-between; align-items: baseline; padding-block: 1rem .375rem; border-bottom: 1px solid var(--border) }

@@ -9,6 +9,9 @@ import ./figures { version_count }
 // More than this wouldn't fit across a phone.
 const max_year_labels = 9
 
+// A label's package is cut short to make room for a version number of up to this many characters.
+const max_kept_number = 12
+
 // The period has to be whole years.
 pub view Chart(label: Str, period: Span, this_month: Month, children: view()) {
   live years = period.length() / 12
@@ -38,7 +41,7 @@ pub view LaneHeading(title: Str, figure: Str) {
 
 pub view EditionLane(edition: Edition, period: Span, children: view()) {
   <div class="lane edition-lane">
-    <a href="/editions/{edition.id}">{edition.name}</a>
+    <a href="/editions/{edition.id}" data-tip={edition.name}>{edition.name}</a>
     <div class="track">
       if spans.between(period.first, edition.promised_until) is some(promised) {
         <Bar
@@ -82,7 +85,7 @@ view LoadColumn(month: Month, load: Load, peak: Int) {
 // One maintainer's lane, with a bar for each stretch in which their number of versions is steady.
 pub view WorkloadLane(name: Str, stretches: [Span], period: Span, is_me: Bool) {
   <div class="lane workload-lane">
-    <b>{name}</b>
+    <b data-tip={name}>{name}</b>
     <div class="track">
       for (span, count) in spans.layers(stretches, period) key Int(span.first) {
         <Bar
@@ -109,7 +112,15 @@ pub view VersionLane(
   children: view(),
 ) {
   <div class="lane version-lane">
-    <a href="/packages/{version.id}" data-tip="In {version.edition_names()}">{version.title()}</a>
+    <a
+      href="/packages/{version.id}"
+      class.keeps-number={version.number.char_count() <= max_kept_number}
+      data-tip="{version.title()} · In {version.edition_names()}"
+    >
+      <span class="version-package">{version.package}</span>
+      " "
+      <span class="version-number">{version.number}</span>
+    </a>
     <div class="track">
       for number, tier in in_tiers(stretches_of(version, closed, period, my_id)) key number {
         <div class="tier">
