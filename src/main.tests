@@ -1,11 +1,12 @@
 // Scenes run the real main on a simulated network, disk and clock.
+import calls { Edit, Seen }
 import test_tabs { css }
 import server/members
 import server/password_reset
 import server/scenarios { checkpoint, run_command, start }
 import server/store
 import ../share/months { month }
-import ../share/plan { Picked }
+import ../share/plan { Picked, VersionDetails }
 import ./account { UserName, mailed_code, signed_in }
 import ./people { renaming }
 import ./roles { Role }
@@ -14,6 +15,7 @@ import ./pledges
 import ./editions
 import ./plans
 import ./offers
+import ./pasted_lists
 import ./proposals
 
 fn usual_settings() -> List<Text> {
@@ -156,5 +158,95 @@ test "an invitation from before senders were saved outlasts its sender" with sce
     (lead, sams) = (signed_in("lead"), mailed_code("sam", since))
     lead.send(Server.people.set_disabled(people.id_of(lead, "lee"), true))
     expect people.accepts(sams) and proposals.deeds(lead).is_empty()
+  })
+}
+
+// Its names could have any characters.
+type UncheckedState {
+  names: store.Table<Text, UserName> = store.Table(),
+  editions: store.Table<Text, state.Edition> = store.Table(),
+  versions: store.Table<Text, state.Version> = store.Table(),
+}
+
+UncheckedState is store.Tables
+
+UncheckedState is saved_state.Stored {
+  keeps_members = true
+  keeps_jobs = true
+
+  fn rules(_before: UncheckedState, _after: UncheckedState, edit _tx: saved_state.Tx) {}
+}
+
+// Adds a maintainer called Ann, and python 3.10. The second time, each ends in a blank Braille
+// cell.
+fn add_look_alikes() {
+  earlier = saved_state.Database<UncheckedState>.new()
+  with saved_state.Store = earlier.open(state.store_options) {
+    members.add_admin_from_env_with(
+      "ADMIN_EMAIL",
+      "ADMIN_PASSWORD",
+      earlier,
+      Role.maintainer.rank(),
+      (draft, added) => {
+        (id, ending) = if draft.state.names.size() == 0 {
+          ("first", "")
+        } else {
+          ("second", "\u{2800}")
+        }
+
+        draft.state.names.insert(added.id, "Ann{ending}")
+        draft.state.editions.insert(id, state.Edition {
+          name: "Basalt{ending}",
+          promised_until: month("2028-06"),
+        })
+
+        draft.state.versions.insert(id, state.Version {
+          package: "python",
+          number: "3.10{ending}",
+          upstream_until: month("2026-10"),
+          note: "",
+          edition_ids: [id],
+        })
+      },
+    )
+  }
+}
+
+fn release_without_checks(_program: Str) -> u8 {
+  add_look_alikes() catch e { panic("{e}") }
+  0
+}
+
+test "names that were saved with hidden characters stay, and stop nothing but a new one like them"
+    with scenarios {
+  scenarios.run(main, autostart: false, other_programs: release_without_checks, () => {
+    for name in ["ann", "anna"] {
+      settings = "ADMIN_EMAIL={name}@example.com ADMIN_PASSWORD=a-password"
+      expect run_command(settings, program: "earlier").exit_code == 0
+    }
+
+    start(usual_settings())
+    (lead, anna) = (signed_in("lead"), signed_in("anna"))
+    expect lead.send(Server.people.list()).map(it => it.name)
+      == ["Ann", "Ann\u{2800}", "Release lead"]
+    expect lead.send(Server.plans.current()).versions.map(it => it.title())
+      == ["python 3.10", "python 3.10\u{2800}"]
+
+    expect anna.send(renaming("Ann\u{2800}", "Ann\u{2800}")) == "Ann\u{2800}"
+    expect anna.send(renaming("Ann\u{2800}", "ANN\u{2800}")) fails e and e.kind is :invalid
+    expect anna.send(renaming("Ann\u{2800}", "Cy")) == "Cy"
+    lead.send(editions.new_promise(lead, "second", "2028-12"))
+    expect anna.send(Server.pasted_lists.add("first", "python 3.10\u{2800} 2026-10")) == 1
+
+    seen = lead.send(Server.plans.version("second")).version.details()
+    expect anna.send(Server.versions.update("second", Edit.of(seen, VersionDetails {
+      ..seen,
+      package: "ruby",
+    }))) fails e and e.kind is :invalid
+
+    later = VersionDetails { ..seen, upstream_until: month("2027-10") }
+    expect anna.send(Server.versions.update("second", Edit.of(seen, later))) == later
+    anna.send(Server.versions.remove("second", Seen.of(later)))
+    expect lead.send(Server.plans.current()).versions.map(it => it.title()) == ["python 3.10"]
   })
 }

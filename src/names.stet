@@ -1,0 +1,1 @@
+// Which names may be given to a person, an edition, a package or a version.
