@@ -1,23 +1,52 @@
 import calls { Edit }
-import test_tabs { css }
 import server/scenarios { TestClient }
 import ../share/months { month }
 import ../share/plan { VersionDetails }
 import ./account { joined }
 import ./editions
-import ./history
 import ./main { play }
 import ./pasted_lists
 import ./people { renaming }
 import ./plans
 import ./pledges { pledge }
 import ./proposals { deeds }
-import ./versions { set_up }
+import ./versions { Group, set_up }
 
 const has_control = "A name can't have a control character, such as a tab or a line break."
 const has_direction = "A name can't have a hidden character that sets the direction of text."
 const has_braille = "A name can't have a blank Braille cell, which looks like a space."
 const is_invisible = "A name needs something visible in it."
+
+fn has_property(name: Str) -> Set<Int> {
+  var codes = Set<Int>()
+  for range in (unicode.property_ranges(name) else never).chunks(2) {
+    for code in range[0]..=range[1] { codes.add(code) }
+  }
+
+  codes
+}
+
+test "of all Unicode's characters, just the controls, the direction marks and one more are refused" {
+  (controls, directions) = (has_property("Cc"), has_property("Bidi_Control"))
+  unseen = ["White_Space", "Default_Ignorable_Code_Point", "Cf"].map(name => has_property(name))
+  for code in 0..=0x10ffff {
+    c = Char.of(code) else continue
+    expected: Flaw? = if controls.has(code) {
+      :control
+    } else if directions.has(code) {
+      :direction
+    } else if code == 0x2800 {
+      :braille
+    } else {
+      none
+    }
+
+    is_unseen = unseen.any(codes => codes.has(code))
+    expect flaw("A{c}n") == expected
+    expect flaw("{c}")
+      == if expected is none and is_unseen { some(Flaw.invisible) } else { expected }
+  }
+}
 
 fn all_that_is_saved(lead: TestClient) -> (plan.Plan, List<people.Person>, List<Text>) {
   (lead.send(Server.plans.current()), lead.send(Server.people.list()), deeds(lead))
@@ -45,5 +74,65 @@ test "a name that hidden characters would make read as another is refused, with 
     for (was, name) in [("Bo", "Zoë"), ("Zoë", "李明"), ("李明", "דנה")] {
       expect bo.send(renaming(was, name)) == name
     }
+  })
+}
+
+type Way =
+  | invitation
+  | own_name
+  | new_edition
+  | edition_name
+  | new_package
+  | new_number
+  | edited_package
+  | edited_number
+  | pasted_package
+  | pasted_number
+
+fn Way.give(self, group: Group, name: Str) {
+  (lead, seen) = (group.lead, group.version(group.nginx).details())
+  match self {
+    :invitation => lead.send(Server.people.invite(name, "cy@example.com", :observer))
+    :own_name => _ = group.ann.send(renaming("Ann", name))
+    :new_edition => _ = lead.send(Server.editions.add(name, month("2029-06")))
+    :edition_name => _ = lead.send(Server.editions.rename(group.chert, Edit.of("Chert", name)))
+    :new_package => _ = lead.send(Server.versions.add(VersionDetails { ..seen, package: name }))
+    :new_number => _ = lead.send(Server.versions.add(VersionDetails { ..seen, number: name }))
+    :edited_package => _ = lead.send(
+      Server.versions.update(group.nginx, Edit.of(seen, VersionDetails { ..seen, package: name }))
+    )
+    :edited_number => _ = lead.send(
+      Server.versions.update(group.nginx, Edit.of(seen, VersionDetails { ..seen, number: name }))
+    )
+    :pasted_package =>
+      _ = lead.send(Server.pasted_lists.add(group.chert, "zlib\t1.3\t2028-01\n{name}\t1\t2028-01"))
+    :pasted_number =>
+      _ = lead.send(Server.pasted_lists.add(group.chert, "zlib 1.3 2028-01\nxz {name} 2028-01"))
+  }
+}
+
+test "every way of giving a name refuses those that have a flaw, says why, and saves nothing"
+    with scenarios {
+  play(() => {
+    (group, way) = (set_up(), Way.all[each(0..Way.all.size)])
+    before = all_that_is_saved(group.lead)
+    for (name, reason) in [
+      ("a\u{0}b", has_control),
+      ("ab\u{9f}", has_control),
+      ("\u{2067}ab", has_direction),
+      ("ab\u{200f}", has_direction),
+      ("a\u{2800}b", has_braille),
+      ("\u{2800}", has_braille),
+      ("\u{200b}", is_invisible),
+      ("\u{ad}\u{3164}", is_invisible),
+    ] {
+      expect way.give(group, name) fails e and e.message.ends_with(reason)
+    }
+
+    expect all_that_is_saved(group.lead) == before
+
+    // Persian is written with a non-joiner, which is hidden but harmless.
+    way.give(group, "علی\u{200c}رضا")
+    expect all_that_is_saved(group.lead) != before
   })
 }

@@ -7,6 +7,7 @@ import server/store
 import ../share/months { Month }
 import ../share/plan { EditionName, Note, PackageName, VersionNumber }
 import ../share/spans { Span }
+import ./names { flaw }
 import ./roles { Role }
 
 // A form shows the message that follows each `where`.
@@ -172,6 +173,20 @@ pub State is saved_state.Stored {
 
     kept_names = tx.keeps_rule("nobody takes a name that someone else has", were_free)
     proved require kept_names
+
+    read_true = names.all_new_values(before.names, name => name, name => flaw(name) is none)
+      and editions.all_new_values(before.editions, it => it.name, name => flaw(name) is none)
+      and versions.all_new_values(
+        before.versions,
+        it => (it.package, it.number),
+        ((package, number)) => flaw(package) is none and flaw(number) is none,
+      )
+
+    kept_true = tx.keeps_rule(
+      "a new or changed name is visible, and has no character that disguises it",
+      read_true,
+    )
+    proved require kept_true
 
     departures_are_same = departures.all_changes(before.departures, (_, _, _) => false)
     tx.guard_rule("only a release lead can say who has left", is_lead or departures_are_same)

@@ -150,14 +150,46 @@ test "two names are the same exactly when they have the same words, however they
     == (other_words == words)
 }
 
-// Returns whether a lead may give this account this name, when the others have `names`.
+// Returns whether this name is free for this account, when the others have `names`. It may still be
+// refused for its characters, by a rule that comes later.
 fn may_name(id: Str, name: UserName, names: [(Text, UserName)]) -> Bool {
   var before = State {}, tx = sample_tx(:lead, Moment.epoch())
   for (other_id, other) in names { before.names.insert(other_id, other) }
   var after = copy before
   after.names.put(id, name)
   saved_state.run_rules(before, after, edit tx)
-  tx.broken_rule is none
+  broken = tx.broken_rule.map(rule => Text(rule.text()))
+  broken is none or (broken == rule_on_characters and flaw(name) is not none)
+}
+
+const rule_on_characters =
+  "a new or changed name is visible, and has no character that disguises it"
+
+test "a new or changed name is visible, and has no character that disguises it" {
+  (name, may) = each(
+    ("Zoë", true),
+    ("Ann\u{2800}", false),
+    ("\u{202e}nnA", false),
+    ("A\tB", false),
+    ("\u{ad}", false),
+  )
+  (id, listed) = (each("zlib", "new"), openssl([]))
+  broken = [
+    broken_rule("ann", :lead, "2027-03-01", db => db.names.put(id, name)),
+    broken_rule("ann", :lead, "2027-03-01", db => db.editions.put("basalt", Edition {
+      ..basalt("2029-06"),
+      name,
+    })),
+    broken_rule("ann", :lead, "2027-03-01", db => db.versions.put(id, Version {
+      ..listed,
+      package: name,
+    })),
+    broken_rule("ann", :lead, "2027-03-01", db => db.versions.put(id, Version {
+      ..listed,
+      number: name,
+    })),
+  ]
+  expect broken.all(rule => if may { rule is none } else { rule == rule_on_characters })
 }
 
 test "nobody takes a name that someone else has" (
