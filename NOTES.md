@@ -43,6 +43,7 @@ There are none.
 - An edition and its leftovers go together or not at all, and exactly as many versions go as the question said. Its leftovers are the versions that are in it and no other.
 - A leftover that has a pledge, or an offer for another edition's proposal, doesn't go. It stays listed, in no edition. An offer for the removed edition's own proposal ends with it, and keeps nothing listed.
 - Nobody can take a name that someone else has, even someone who's only invited or is disabled. A refusal changes and mails nothing.
+- A new or changed name of a person, edition, package or version has something visible in it. It has no control character, no character that only sets the direction of text, and no blank Braille cell. The refusal says why. A name that's already saved stays, and never stops the server from starting.
 - Once someone is no longer a working lead, no invitation of theirs lets anyone in, unless it's from before senders were recorded.
 - The history is never edited.
 
@@ -54,7 +55,9 @@ There are none.
 - An edition's own figures stop at its last month, even for a version that a later edition needs for longer.
 - An edition can't be given a last month that has passed, though one that has ended can be extended. The months since it ended are then promised too, and the preview doesn't count their gaps. They show as covered by a pledge that has them, if its maker was working, though they were spare at the time.
 - A promise isn't changed if the gaps that it would open or close, the spare months that it would call on, or the offered months that it would take up, differ from those that the lead was shown.
-- Names that differ only in capitals, spacing or invisible characters are the same name, for people, editions and package versions. A version's name is its package and its number together, so "Java", "8 LTS" is the same as "Java 8", "LTS".
+- Names that differ only in capitals, spacing or invisible characters are the same name, for people, editions and package versions. A version's name is its package and its number together, so "Java", "8 LTS" is the same as "Java 8", "LTS". A blank Braille cell in a name that was saved earlier makes it another name.
+- If either a version's package or its number is changed, both have to be free of the characters that a new name can't have. Spaces and tabs at their ends are dropped first.
+- A pasted line with such a character is refused even if it would share a listed version, unless its package and number are exactly those that are listed.
 - A list of pledges gives each one's months as they were pledged. The calendar and the charts show which of them it covered.
 - In the timeline and a preview, a version number of up to 12 characters always shows, and its package is cut short instead. With a longer one, the label is cut at its end. Pointing at any lane's label gives its whole name.
 - In a chart, pledges and offers that overlap are drawn one below another, so that each one's end shows.

@@ -12,7 +12,8 @@ To check a change, run `stet prove --thorough` and `stet test --thorough --scrip
 ## Limits
 - Absences that ended before this app began to save them weren't recorded, so their months still show as pledged. One that was under way then is kept from its first month.
 - An invitation that was sent before this app began to save its sender belongs to no lead, so it stays when that lead is disabled or given another role. Withdraw it on People, or send it again to make it yours. Its link lasts a week in any case.
-- In names, letters that only look alike count as different. So "Ann" with a Cyrillic А is another name than "Ann".
+- In names, letters that only look alike count as different. So "Ann" with a Cyrillic А is another name than "Ann". A new name is refused only for a control character, a character that sets the direction of text, a blank Braille cell, or having nothing visible. So other look-alikes get through, such as a mark that's too small to see, a symbol that a font draws as blank, or a right-to-left letter that reorders the numbers beside it.
+- Names that were saved before those were refused stay as they are, so they can still read as another until someone changes them.
 - The page fetches the whole plan and works out its own charts, which suits up to a few thousand package versions. A promise can't be changed if the versions that it affects, the pledges that it calls on and the offers that it takes up come to more than about 100,000, since that's too much for one request. Taking up 20,000 offers takes the server about a second.
 - Removing an edition takes the server under a second for 100,000 leftovers, and about two for 300,000. With 400,000 it's refused for memory, and nothing is saved.
 
@@ -30,6 +31,7 @@ For every change that the server can make (src/state.stet):
 - A pledge that's shortened or removed keeps exactly its months that have passed.
 - A lapse is dated the month in which it's saved, and keeps that date until it's ended. If that person has a pledge, exactly the months that passed meanwhile are then saved as an absence, and nothing else changes an absence.
 - Nobody is given a name that someone else has.
+- No person, edition, package or version is given a name that the app's check for hidden characters refuses.
 - Only a maintainer or a lead can change a package version.
 - The history is never edited, though it shows its authors under their present names.
 
@@ -38,7 +40,7 @@ For particular requests (src/):
 - A pledge or an offer is saved only if its version still has the name that its maker's page sent.
 - Any other pledge that the rules allow is accepted, as it was asked for. Its maker can withdraw it until it's over, while they're a maintainer.
 - Recording that someone with a pledge has left or come back never changes which past months they were away in.
-- A person's name is refused as taken only if it's someone else's and not already theirs. The name that's picked for a new first lead is free.
+- A person's name is refused only if it's someone else's and not already theirs, or if it's changed and fails the check for hidden characters. The name that's picked for a new first lead is free.
 - A promise is changed only if the preview that the lead's page sent is that of the plan as it's saved now. The new pledges are then exactly the stretches that the preview lists, with their offers' makers and notes. The gaps from the present month on are those that it foresaw, unless the clock has been put back into someone's absence. That edition's proposal and offers are gone, and nothing else in the plan changes.
 - Removing an edition removes its proposal, its offers and its leftovers. Those are the versions that are in it alone, and have no pledge, and no offer for another proposal. Its other versions only leave that edition, and nothing else in the plan changes.
 - A removal is accepted exactly when a lead asks, and the edition, its number of offers and its leftovers are still those that their page sent. So exactly as many versions go as were sent. A refusal changes nothing.
@@ -63,7 +65,7 @@ For a preview, which counts from the present month on (share/preview.stet):
 - Its first new gap is the first month in which any extension would open one, allowing for offers. If it has none, no extension would.
 
 Where the proofs stop:
-- The rules on names are proved only for the app's own way of comparing them, which is only tested. Some invisible characters get past it, so two people can seem to have one name, and a pledged version can seem to be renamed (REVIEWS.md).
+- The rules on names are proved only for the app's own ways of comparing them and of finding hidden characters, which are only tested. Neither catches other look-alikes (see Limits).
 - A request that's proved to be accepted can still be refused for its size (see Limits), or by the checks below.
 - The proofs take the word of Stet's store and sign-in, and say nothing of a request that panics, as one does if the clock is outside 1990 to 2099.
 - The rules for changes don't cover rows that an earlier release saved.
@@ -82,11 +84,12 @@ These aren't proved. A change that breaks one is refused, and nothing is saved.
 - How many offers a question says will end, and that dropping or shortening is refused if that number has changed.
 - That the question before removing an edition counts the same leftovers that the page then sends, how many it says will stay, and the count in the history.
 - The timeline's search, the order of lists, a pledge's remark, and gathering each maintainer's stretches.
+- Which characters a new name can't have, which is tried on all of Unicode, and that a refusal says why.
 - Which spellings are the same name. A version that's listed under two different names, such as httpd and apache2, counts twice.
 - That fair changes to editions, versions, proposals, offers and accounts are accepted, that a refused offer names its version, and reading a pasted list.
 - That a new edition, version or proposal is saved as it was entered, and so is an edit of a version or a move of a proposal.
 - That what's accepted is saved once, through lost replies, races and crashes, and is written to the history.
-- That proposals, offers and refusing a name mail nothing, and that a store which already has two people of one name starts.
+- That proposals, offers and refusing a name mail nothing, and that a store which already has two people of one name, or names with hidden characters, starts.
 - That only a lead can invite someone, give a role or disable an account. That each invitation's sender is saved, that just a former lead's are withdrawn, and the count in the history.
 - That a stranger sees nothing, and that only leads see email addresses. Everyone with an account may read the whole plan, so no table is private.
 

@@ -5,17 +5,15 @@ import ./months { Month }
 import ./spans { Span }
 
 // A form shows the message that follows each `where`.
-pub type EditionName = Text
-  where not unicode.trim(it).is_empty() and it.char_count() <= 60,
-    "Enter a name of up to 60 characters."
+pub type Filled = Text
+  where not unicode.trim(it).is_empty(), "A name needs something visible in it."
 
-pub type PackageName = Text
-  where not unicode.trim(it).is_empty() and it.char_count() <= 80,
-    "Enter a package of up to 80 characters."
+pub type EditionName = Filled where it.char_count() <= 60, "Enter a name of up to 60 characters."
 
-pub type VersionNumber = Text
-  where not unicode.trim(it).is_empty() and it.char_count() <= 40,
-    "Enter a version of up to 40 characters."
+pub type PackageName = Filled where it.char_count() <= 80, "Enter a package of up to 80 characters."
+
+pub type VersionNumber = Filled
+  where it.char_count() <= 40, "Enter a version of up to 40 characters."
 
 pub type Note = Text where it.char_count() <= 300, "Keep the note to 300 characters."
 

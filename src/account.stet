@@ -5,6 +5,7 @@ import server/backend { Password, Session, User }
 import ../share/joining { anyone_may_join }
 import ./access
 import ./account_mail
+import ./names { flaw }
 import ./roles { Role }
 import ./state { database, name_key, State }
 
@@ -30,14 +31,19 @@ pub fn set_name(edit db: State, user_id: Str, name: UserName) {
 
   // The store's rule would be kept by a server that refused every name.
   claim succeeds
-    == (had_it or every id: Text {
-      if (old db).names.row(id) is some(other) { name_key(other) != name_key(name) }
-    })
+    == (((old db).names.row(user_id) == name or flaw(name) is none)
+      and (had_it or every id: Text {
+        if (old db).names.row(id) is some(other) { name_key(other) != name_key(name) }
+      }))
 
   claim if succeeds {
     db.names.row(user_id) == name
       and db.names.differs_only_at((old db).names, user_id)
       and (had_it or db.names.count_by(it => it.name, name_key(name)) == 1)
+  }
+
+  if db.names.get(user_id) != name and flaw(name) is some(found) {
+    fail error.bad_request("{found.reason}")
   }
 
   is_own = db.names.get(user_id) is some(own) and name_key(own) == name_key(name)

@@ -9,6 +9,7 @@ import ./access
 import ./as_saved
 import ./history
 import ./leftovers
+import ./names
 import ./offers
 import ./plans
 import ./proposals
@@ -24,7 +25,7 @@ export mutation add(
 ) -> Text {
   access.permit(user, :change_editions)
   id = tx.new_id()
-  check_name_is_free(db, id, name)
+  check_new_name(db, id, name)
   check_has_not_passed(promised_until, tx.now)
   db.editions.insert(id, Edition { name, promised_until })
   history.record(edit db, edit tx, "added {name}, promised through {promised_until.label()}")
@@ -43,7 +44,7 @@ export mutation rename(
   name = change.over(saved.name)
   if name == saved.name { return name }
 
-  check_name_is_free(db, id, name)
+  check_new_name(db, id, name)
   db.editions.put(id, Edition { ..saved, name })
   history.record(edit db, edit tx, "renamed {saved.name} to {name}")
   name
@@ -258,7 +259,8 @@ fn remove_emptied(edit db: State, edit tx: Tx, edition: plan.Edition, leftover_c
   proposals.end(edit db, edition.id)
 }
 
-fn check_name_is_free(db: State, id: Str, name: Str) {
+fn check_new_name(db: State, id: Str, name: Str) {
+  if names.flaw(name) is some(flaw) { fail calls.invalid(flaw.reason) }
   (other_id, other) = db.editions.find(it => it.name, state.name_key(name)) else return
   if other_id != id {
     fail calls.invalid("There's already an edition called {other.name}.")

@@ -1,4 +1,5 @@
 import calls { Edit }
+import test_tabs
 import server/scenarios { TestClient }
 import ../share/months { month }
 import ../share/plan { VersionDetails }
@@ -123,7 +124,7 @@ test "every way of giving a name refuses those that have a flaw, says why, and s
       ("ab\u{200f}", has_direction),
       ("a\u{2800}b", has_braille),
       ("\u{2800}", has_braille),
-      ("\u{200b}", is_invisible),
+      ("\u{2063}", is_invisible),
       ("\u{ad}\u{3164}", is_invisible),
     ] {
       expect way.give(group, name) fails e and e.message.ends_with(reason)
@@ -134,5 +135,33 @@ test "every way of giving a name refuses those that have a flaw, says why, and s
     // Persian is written with a non-joiner, which is hidden but harmless.
     way.give(group, "علی\u{200c}رضا")
     expect all_that_is_saved(group.lead) != before
+  })
+}
+
+test "a pasted line is refused for a hidden character, even if it would share a listed version"
+    with scenarios {
+  play(() => {
+    group = set_up()
+    expect group.ann.send(
+      Server.pasted_lists.add(group.chert, "python 3.\u{202e}10 2026-10")
+    ) fails e and e.message == "Line 1: {has_direction}"
+  })
+}
+
+test "a form says why a name is refused, and keeps what was typed" with scenarios, test_tabs {
+  play(() => {
+    (name, reason) =
+      each(("Ann\u{2800}", has_braille), ("\u{200b}", is_invisible), ("\u{feff}", is_invisible))
+    tab = account.signed_in("lead").open_tab("/account")
+    tab.type("Your name", name)
+    tab.click("Change name")
+    expect tab.is_visible(reason) and tab.value("Your name") == name
+
+    tab.click("Editions")
+    tab.click("Add an edition")
+    tab.type("Name", name)
+    tab.type("Promised through", "2029-06")
+    tab.click("Add")
+    expect tab.is_visible(reason) and tab.value("Name") == name
   })
 }

@@ -21,7 +21,10 @@ export mutation add(user: User, edit db: State, edit tx: Tx, edition_id: Text, l
       index,
       "Write a package, a version and a month, as in openssl 3.0 2026-09. If it has tabs or commas, it needs just those three columns.",
     )
-    (id, listed) = versions.listed_as(db, pasted) else {
+    found = versions.listed_as(db, pasted)
+    if versions.new_flaw(pasted, found?.1) is some(flaw) { fail refusal(index, flaw.reason) }
+
+    (id, listed) = found else {
       db.versions.insert(tx.new_id(), Version { ..pasted, edition_ids: [edition_id] })
       gained += 1
       continue

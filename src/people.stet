@@ -25,7 +25,7 @@ pub fn add_first_lead() {
     database,
     Role.lead.rank(),
     (draft, lead) => {
-      draft.state.names.insert(lead.id, free_lead_name(draft.state))
+      account.set_name(edit draft.state, lead.id, free_lead_name(draft.state))
     },
   )
 }

@@ -11,8 +11,8 @@ import ./names { flaw }
 import ./roles { Role }
 
 // A form shows the message that follows each `where`.
-pub type UserName = Text
-  where not it.is_blank() and it.char_count() <= 100, "Enter a name of up to 100 characters."
+pub type NotBlank = Text where not it.is_blank(), "A name needs something visible in it."
+pub type UserName = NotBlank where it.char_count() <= 100, "Enter a name of up to 100 characters."
 
 // Names that differ only in capitals, spacing or invisible characters have the same key.
 pub fn name_key(name: Str) -> Text {

@@ -5,6 +5,7 @@ import server/backend { Tx, User }
 import ../share/plan { Picked, VersionDetails }
 import ./access
 import ./history
+import ./names { flaw, Flaw }
 import ./plans
 import ./state { name_key, State, Version }
 
@@ -80,6 +81,12 @@ pub fn listed_as(db: State, version: Version) -> (Text, Version)? {
   db.versions.find(it => it.title, version.title_key())
 }
 
+// A name that's saved may stay as it is. If either half changes, the whole is a new name.
+pub fn new_flaw(version: Version, saved: Version?) -> Flaw? {
+  if saved?.package == version.package and saved?.number == version.number { return none }
+  flaw(version.package) else try flaw(version.number)
+}
+
 // New capitals or spacing don't make it another name.
 pub fn is_renamed_since(version: plan.Version, picked: Picked) -> Bool {
   name_key(version.title()) != name_key(picked.title)
@@ -93,6 +100,8 @@ fn checked_row(db: State, id: Str, details: VersionDetails) -> Version {
     note: details.note,
     edition_ids: db.editions.all().keys().filter(edition_id => details.edition_ids.has(edition_id)),
   }
+
+  if new_flaw(row, db.versions.get(id)) is some(found) { fail calls.invalid(found.reason) }
 
   if listed_as(db, row) is some((other_id, other)) and other_id != id {
     fail calls.invalid(
