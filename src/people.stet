@@ -124,16 +124,42 @@ export mutation set_disabled(
 // A lead who has been removed could otherwise get back in, by inviting an address of their own
 // first.
 fn withdraw_if_former_lead(staff: Staff, edit db: State, edit tx: Tx, id: Str) {
+  claim identical(db, State {
+    ..old db,
+    names: db.names,
+    departures: db.departures,
+    inviters: db.inviters,
+    history: db.history,
+  })
+
+  claim history.is_kept(old db, db)
+  claim only_forgets_newcomers(old db, db)
+
   member = tx.members.get(id) else panic("this account has just been changed")
   if member.role == Role.lead.rank() and not member.disabled { return }
 
   invitees = tx.members.list().items.filter(it => it.invited and db.inviters.get(it.id) == id)
   if invitees.is_empty() { return }
-  for invitee in invitees { withdraw_invitation(staff, edit db, edit tx, invitee.id) }
+  for invitee in invitees {
+    invariant only_forgets_newcomers(old db, db)
+
+    withdraw_invitation(staff, edit db, edit tx, invitee.id)
+  }
 
   withdrawn = invitees.size.with_noun("invitation was", "invitations were")
   deed = "ended {account.name_of(db, id)}'s time as a release lead, so {withdrawn} withdrawn"
   history.record(edit db, edit tx, deed)
+}
+
+// Whether each person's rows are as they were, or else are gone and they had no pledge.
+spec fn only_forgets_newcomers(before: State, after: State) -> Bool {
+  every id: Text {
+    (after.names.row(id) == before.names.row(id)
+        and after.departures.row(id) == before.departures.row(id))
+      or (after.names.row(id) is none
+        and after.departures.row(id) is none
+        and before.pledges.count_by(it => it.maintainer, id) == 0)
+  }
 }
 
 // Nobody may withdraw the pledges of a maintainer who has left, but they mustn't hide a gap either.
