@@ -27,10 +27,14 @@ pub fn add(edit router: backend.Router) {
   account.add_routes(edit router)
 
   // A new promise brings its preview, which lists every offer that it takes up. A few maintainers
-  // who tick all of a large edition would take that past the usual 2 MB.
-  router.with(http.Options { max_body: 16_000_000 }, group => editions.add_routes(edit group))
+  // who tick all of a large edition would take that past the usual 2 MB. So could the titles that
+  // one of them sends with an offer.
+  router.with(http.Options { max_body: 16_000_000 }, group => {
+    editions.add_routes(edit group)
+    offers.add_routes(edit group)
+  })
+
   history.add_routes(edit router)
-  offers.add_routes(edit router)
   pasted_lists.add_routes(edit router)
   people.add_routes(edit router)
   plans.add_routes(edit router)

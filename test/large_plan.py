@@ -1,6 +1,7 @@
 #!/usr/bin/env python3
 """Gives the built server a whole distribution's worth of packages, reads the plan back,
-extends an edition on offers of all of them, and removes one that has as many again of its own."""
+extends an edition on offers of all of them, and removes one that has as many again of its own.
+Last, it offers that many versions with the longest names."""
 import datetime
 import json
 import os
@@ -24,7 +25,8 @@ client = urllib.request.build_opener(
 
 def call(export, **arguments):
     headers = {"content-type": "application/json", "idempotency-key": str(uuid.uuid4())}
-    request = urllib.request.Request(f"{URL}/_calls/{export}", json.dumps(arguments).encode(), headers)
+    body = json.dumps(arguments, ensure_ascii=False).encode()
+    request = urllib.request.Request(f"{URL}/_calls/{export}", body, headers)
     return json.load(client.open(request, timeout=30))
 
 
@@ -110,6 +112,23 @@ def check_large_removal():
     assert deed == f"removed Basalt and {VERSION_COUNT:,} versions"
 
 
+def check_longest_names(log):
+    year = datetime.date.today().year
+    edition_id = call("editions/add", name="Chert", promised_until=f"{year + 1}-06")
+    letter = "\U00020000"  # This takes four bytes.
+    lines = [f"{n:{letter}>80} {letter * 40} {year}-01" for n in range(VERSION_COUNT)]
+    for half in (lines[::2], lines[1::2]):
+        call("pasted_lists/add", edition_id=edition_id, list="\n".join(half))
+    call("proposals/make", edition_id=edition_id, until=f"{year + 1}-12")
+
+    sign_in_as_new_maintainer("newcomer", log)
+    versions = [it for it in call("plans/current")["versions"] if letter in it["number"]]
+    ticked = [{"id": it["id"], "title": f"{it['package']} {it['number']}"} for it in versions]
+    months = {"first": f"{year + 1}-07", "last": f"{year + 1}-12"}
+    made = call("offers/make", edition_id=edition_id, ticked=ticked, note="", **months)
+    assert len(made) == VERSION_COUNT
+
+
 settings = {
     **os.environ,
     "ADMIN_EMAIL": LEAD["email"],
@@ -126,5 +145,6 @@ with (
         check_large_plan()
         check_large_extension(log)
         check_large_removal()
+        check_longest_names(log)
     finally:
         server.terminate()
