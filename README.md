@@ -37,8 +37,7 @@ For every change that the server can make (src/state.stet):
 
 For particular requests (src/):
 - The plan that's read has each saved edition, version and proposal once, and no others. Each version has just its own editions, pledges and offers, as they're saved. Each pledge has its maker's lapse and absences, and an offer counts unless its maker has lapsed. So the gaps in it are those in the saved rows.
-- A pledge or an offer is saved only if its version still has the name that its maker's page sent.
-- Any other pledge that the rules allow is accepted, as it was asked for. Its maker can withdraw it until it's over, while they're a maintainer.
+- A pledge or an offer is saved only if its version still has the name that its maker's page sent. If it has, a pledge that the rules allow is accepted, as it was asked for. Its maker can withdraw it until it's over, while they're a maintainer.
 - Recording that someone with a pledge has left or come back never changes which past months they were away in.
 - A person's name is refused only if it's someone else's and not already theirs, or if it's changed and fails the check for hidden characters. The name that's picked for a new first lead is free.
 - A promise is changed only if the preview that the lead's page sent is that of the plan as it's saved now. The new pledges are then exactly the stretches that the preview lists, with their offers' makers and notes. The gaps from the present month on are those that it foresaw, unless the clock has been put back into someone's absence. That edition's proposal and offers are gone, and nothing else in the plan changes.

@@ -1,4 +1,5 @@
 # Reviews
+Two of the bugs below are still open: the last review's third and fourth, on a pasted list whose own lines disagree and on an edit whose history says nothing. The other five are fixed, a former lead's invitations now end, and the other questions are settled as NOTES.md has them.
 
 ## 2027-01-08, at 1c77a45
 I found three bugs, all about names. I found no wrong figure, lost data or panic, and no way past a role. The cases begin with `set_up` in src/versions.tests, and Bo is a second maintainer.
