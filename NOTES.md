@@ -40,8 +40,8 @@ There are none.
 - After an extension, the gaps and new pledges are exactly those that its preview showed.
 - Dropping a proposal, or shortening or removing its edition, ends it and all its offers for good.
 - Removing an edition never removes a version that another edition has.
-- An edition and its leftovers go together or not at all, and exactly as many versions go as the question said. Its leftovers are the versions that are in it and no other.
-- A leftover that has a pledge, or an offer for another edition's proposal, doesn't go. It stays listed, in no edition. An offer for the removed edition's own proposal ends with it, and keeps nothing listed.
+- An edition and its leftovers go together or not at all, and exactly as many versions go as the question said. Its leftovers are the versions that are in it and no other, apart from those that the next rule keeps.
+- A version that only a removed edition had stays listed, in no edition, if it has a pledge, or an offer for another edition's proposal. An offer for the removed edition's own proposal ends with it, and keeps nothing listed.
 - Nobody can take a name that someone else has, even someone who's only invited or is disabled. A refusal changes and mails nothing.
 - A new or changed name of a person, edition, package or version has something visible in it. It has no control character, no character that only sets the direction of text, and no blank Braille cell. The refusal says why. A name that's already saved stays, and never stops the server from starting.
 - Once someone is no longer a working lead, no invitation of theirs lets anyone in, unless it's from before senders were recorded.
