@@ -114,6 +114,18 @@ export mutation change_promise(user: User, edit db: State, edit tx: Tx, seen: Se
     }
   }
 
+  // These follow from the claims above, but the proofs of the store's rules are unsteady without
+  // them.
+  claim every id: Text {
+    if (old db).pledges.row(id) is none and db.pledges.row(id) is some(made) {
+      made.span.first >= months.at(old tx.now) and db.carries_alone(made.version_id, made.span)
+    }
+  }
+
+  claim every id: Text {
+    db.proposals.row(id) is none or db.proposals.row(id) == (old db).proposals.row(id)
+  }
+
   access.permit(user, :change_editions)
   (edition, until) = (plans.read_edition(db, user, seen.value.edition.id), seen.value.until)
   check_has_not_passed(until, tx.now)

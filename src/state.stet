@@ -441,7 +441,7 @@ pub State is saved_state.Stored {
 }
 
 // This reads the saved rows, and not share/coverage.stet, so that it would catch a mistake there.
-fn State.carries_alone(self, version_id: Str, span: Span) -> Bool {
+pub fn State.carries_alone(self, version_id: Str, span: Span) -> Bool {
   version = @versions.get(version_id) else return false
   span.first > version.upstream_until
     and version.edition_ids.any(
