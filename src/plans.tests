@@ -268,6 +268,9 @@ fn numbers_shown(tab: BrowserTab) -> List<Text> {
   })
 }
 
+// A scroll closes a tooltip, so the window has to be tall enough to reach each label without one.
+const tall = 1600
+
 fn is_named_when_pointed_at(tab: BrowserTab, label: Str, name: Str) -> Bool {
   tab.hover(label)
   becomes_true(3s, () => tab.texts(css("[role=tooltip]")).any(tip => tip.starts_with(name)))
@@ -291,12 +294,12 @@ test "two versions of a package with a long name can be told apart" with scenari
     ]
     for (address, numbers, figures) in charts {
       tab.visit(address)
-      for title in ["{package} 2.9.5", "{package} 2.9.7"] {
-        expect is_named_when_pointed_at(tab, title, title)
-      }
-
       for width in [1920, 800, 390] {
-        tab.resize(width, 1200)
+        tab.resize(width, tall)
+        for title in ["{package} 2.9.5", "{package} 2.9.7"] {
+          expect is_named_when_pointed_at(tab, title, title)
+        }
+
         expect numbers_shown(tab) == numbers
         expect tab.texts(css(".version-lane .lane-figure")) == figures
       }
@@ -327,12 +330,13 @@ test "whatever the names, a short version number shows, and pointing at a label 
     _ = ann.send(pledge(plan.Picked { id, title: "{package} {number}" }, "2027-03", "2027-06"))
 
     tab = ann.open_tab("/")
+    tab.resize(1920, tall)
     for address in [Text("/"), "/editions/{edition_id}/preview?until=2028-12"] {
       tab.visit(address)
       expect is_named_when_pointed_at(tab, css(".edition-lane > a"), edition)
       expect is_named_when_pointed_at(tab, css(".version-lane > a"), "{package} {number}")
       for width in [390, 800, 1920] {
-        tab.resize(width, 1200)
+        tab.resize(width, tall)
         expect numbers_shown(tab) == [number] and not tab.overflows_horizontally(css(".chart"))
       }
     }
