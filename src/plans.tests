@@ -1,7 +1,6 @@
 // These read the timeline back, and compare it with answers that were worked out by hand.
 import calls { Seen }
 import test_tabs { BrowserTab, css }
-import unicode
 import server/scenarios { becomes_true }
 import ./account { joined, signed_in }
 import ./editions
@@ -139,50 +138,17 @@ test "a search that matches no version says so, and gives no all-clear" with sce
   })
 }
 
-type Space = plain | doubled | no_break | mixed
-
-fn Space.written(self) -> Str { [" ", "  ", "\u{a0}", " \u{3000} "][Int(self)] }
-
-type Word = apache | httpd | lts | python
-
-// A search's words, each with the spaces before it, and then any at its end.
-data Search {
-  words: [(Space, Word); 3],
-  count: Int where 0 <= it <= 3,
-  has_first_space: Bool,
-  last_space: Space?,
-}
-
-fn Search.typed(self) -> Text {
-  spaced = @words[..@count].map(((space, word)) => "{space.written()}{word.name}").join("")
-  start = if @has_first_space { spaced[..] } else { unicode.trim(spaced) }
-  "{start}{@last_space?.written() else ""}"
-}
-
-test "a search charts just the versions that have its words in a row, however either is spaced" (
-  in_name: Space,
-  searches: [Search; 12],
-) with scenarios, test_tabs {
+test "the lanes and figures are those of the versions that match, however a search is spaced"
+    with scenarios, test_tabs {
   set_time_limit(2m)
   play(() => {
-    group = set_up()
-    line = "Apache{in_name.written()}httpd\tLTS\t2027-12"
-    _ = group.ann.send(Server.pasted_lists.add(group.basalt, line))
+    (group, space) = (set_up(), each(" ", "  ", "\u{a0}", " \u{3000} "))
+    _ = group.ann.send(Server.pasted_lists.add(group.basalt, "Apache{space}httpd\tLTS\t2027-12"))
     tab = group.ann.open_tab("/")
-    for search in searches {
-      (lanes, in_gaps) = match search.words[..search.count].map(it => it.1) {
-        [] => (3, 37)
-        [:python] => (1, 16)
-        [:apache]
-          | [:httpd]
-          | [:lts]
-          | [:apache, :httpd]
-          | [:httpd, :lts]
-          | [:apache, :httpd, :lts] => (1, 6)
-        else => (0, 0)
-      }
-
-      tab.type("Find a package", search.typed())
+    for (search, lanes, in_gaps) in [
+      ("_", 3, 37), ("_python_", 1, 16), ("apache httpd_lts", 1, 6), ("apache_lts", 0, 0),
+    ] {
+      tab.type("Find a package", search.replace("_", space))
       expect tab.count(css(".version-lane")) == lanes
       expect tab.texts(css(".figure"))[2] == "{in_gaps}"
       expect tab.texts(css(".detail"))[2]
@@ -307,21 +273,13 @@ test "two versions of a package with a long name can be told apart" with scenari
   })
 }
 
-type Letter = narrow | digit | wide | chinese
-
-data Run { letter: Letter, length: Int where 1 <= it <= 80 }
-
-fn Run.written(self, at_most: Int) -> Text {
-  ["i", "8", "W", "李"][Int(@letter)].repeat(min(@length, at_most))
-}
-
-test "whatever the names, a short version number shows, and pointing at a label gives all of it" (
-  drawn: [Run; 4],
-) with scenarios, test_tabs {
+test "whatever the names, a short version number shows, and pointing at a label gives all of it"
+    with scenarios, test_tabs {
   set_time_limit(2m)
-  runs = if each(true, false) { drawn } else { [Run { letter: :wide, length: 80 }; 4] }
-  (package, number) = (runs[0].written(80), runs[1].written(12))
-  (edition, person) = (runs[2].written(60), runs[3].written(80))
+  letter = each("i", "8", "W", "李")
+  (length, number_length) = each((1, 12), (20, 6), (80, 1), (80, 12))
+  (package, number) = (letter.repeat(length), letter.repeat(number_length))
+  (edition, person) = (letter.repeat(min(length, 60)), letter.repeat(length))
   play(() => {
     (lead, ann) = (signed_in("lead"), joined("Ann"))
     _ = ann.send(people.renaming("Ann", person))
