@@ -187,11 +187,12 @@ pub fn effect_on(version: Version, edition_id: Str, until: Month, start: Month) 
   claim result.is_empty() == not is_affected(version, edition_id, until, start)
 
   changed = afterward(version, edition_id, until, start)
-  Effect {
-    version_id: version.id,
-    opened: gaps_only_in(changed, version, start),
-    closed: gaps_only_in(version, changed, start),
-  }
+  (opened, closed) = (gaps_only_in(changed, version, start), gaps_only_in(version, changed, start))
+
+  // A span's first month shows that the version is affected.
+  prove opened.is_empty() or cover(opened, opened[0].first)
+  prove closed.is_empty() or cover(closed, closed[0].first)
+  Effect { version_id: version.id, opened, closed }
 }
 
 // The version as it would be. Its pledges stay as they were made, beside those that its offers
