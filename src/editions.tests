@@ -29,6 +29,15 @@ test "a lead adds editions, which are listed in the order that they end" with sc
   })
 }
 
+test "editions that end in the same month are listed by name" with scenarios, test_tabs {
+  play(() => {
+    group = set_up()
+    _ = group.lead.send(Server.editions.add("Agate", month("2028-06")))
+    expect group.lead.open_tab("/editions").texts(css(".edition h2"))
+      == ["Agate", "Basalt", "Chert"]
+  })
+}
+
 test "an edition needs a name of its own, and a month that hasn't passed" with scenarios {
   play(() => {
     lead = signed_in("lead")

@@ -243,6 +243,25 @@ test "a version that has a pledge stays, even if that has lapsed or is over"
   })
 }
 
+test "a pledged version that's left in no edition has no calendar, and its months are spare"
+    with scenarios, test_tabs {
+  play(() => {
+    group = set_up()
+    zlib = group.ann.send(Server.versions.add(details_of("zlib 1.3", "2026-01", [group.basalt])))
+    for id in [copy zlib, copy group.python] {
+      _ = group.ann.send(pledge(group.version(id).picked(), "2027-03", "2027-06"))
+    }
+
+    expect remove_by_page(group.lead, group.basalt)
+      == "{one_goes} 2 versions that have pledges or offers will stay listed, in no edition."
+    tab = group.ann.open_tab("/packages/{zlib}")
+    expect tab.is_visible("It isn't in any edition, so we don't carry it.")
+    expect tab.count(css(".calendar")) == 0
+    expect tab.texts(css(".pledge")) == ["Ann · Mar 2027 – Jun 2027"]
+    expect tab.is_visible("4 spare months: still pledged, and will count if needed again")
+  })
+}
+
 test "a lead is stopped if a pledge is made or withdrawn while they're being asked" with scenarios {
   play(() => {
     group = set_up()

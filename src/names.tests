@@ -1,5 +1,5 @@
 import calls { Edit }
-import test_tabs
+import test_tabs { BrowserTab }
 import server/scenarios { TestClient }
 import ../share/months { month }
 import ../share/plan { VersionDetails }
@@ -163,5 +163,63 @@ test "a form says why a name is refused, and keeps what was typed" with scenario
     tab.type("Promised through", "2029-06")
     tab.click("Add")
     expect tab.is_visible(reason) and tab.value("Name") == name
+  })
+}
+
+// ## Lengths
+
+table Field | label: Str  | limit: Size | refusal: Str {
+  person    | "Your name" | 100         | "Enter a name of up to 100 characters."
+  edition   | "Name"      | 60          | "Enter a name of up to 60 characters."
+  package   | "Package"   | 80          | "Enter a package of up to 80 characters."
+  number    | "Version"   | 40          | "Enter a version of up to 40 characters."
+  note      | "Your note" | 300         | "Keep the note to 300 characters."
+}
+
+// Opens the field's form, with any others filled in. This also returns the button that sends it.
+fn Field.open_form(self, group: Group) -> (BrowserTab, Text) {
+  match self {
+    :person => (group.ann.open_tab("/account"), "Change name")
+    :edition => {
+      tab = group.lead.open_tab("/editions")
+      tab.click("Add an edition")
+      tab.type("Promised through", "2029-06")
+      (tab, "Add")
+    }
+    :package | :number => {
+      tab = group.ann.open_tab("/packages/{group.nginx}")
+      tab.click("Edit")
+      (tab, "Save")
+    }
+    :note => {
+      tab = group.ann.open_tab("/packages/{group.python}")
+      tab.click("Pick Mar 2027 – Jun 2028")
+      (tab, "Pledge these months")
+    }
+  }
+}
+
+fn Field.saved(self, group: Group) -> Text {
+  match self {
+    :person => group.ann.send(Server.account.me()).name
+    :edition => copy group.ann.send(Server.plans.current()).editions[2].name
+    :package => group.version(group.nginx).package
+    :number => group.version(group.nginx).number
+    :note => copy group.version(group.python).pledges[0].note
+  }
+}
+
+test "a form takes as many letters as its limit, however many bytes they are, and refuses one more"
+    with scenarios, test_tabs {
+  play(() => {
+    (group, field) = (set_up(), each(Field.all))
+    (before, (tab, button)) = (all_that_is_saved(group.lead), field.open_form(group))
+    tab.type(field.label, "é".repeat(field.limit + 1))
+    tab.click(button)
+    expect tab.is_visible(field.refusal) and all_that_is_saved(group.lead) == before
+
+    tab.type(field.label, "é".repeat(field.limit))
+    tab.click(button)
+    expect field.saved(group) == "é".repeat(field.limit)
   })
 }

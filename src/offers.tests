@@ -13,6 +13,7 @@ import ./people { invited }
 import ./pledges { lead_in, pledge }
 import ./proposals { additions, deeds, dropping, moving, propose, proposed }
 import ./versions { Group, set_up }
+import ./pasted_lists
 
 pub fn offer(
   edition_id: Str,
@@ -223,6 +224,23 @@ test "an offer counts only while its maker is a working maintainer" with scenari
     expect deeds(group.lead)[..2] == [
       "Release lead made Ann a maintainer again, so their offers count",
       "Release lead ended Ann's time as a maintainer, so their offers have lapsed",
+    ]
+  })
+}
+
+test "someone's pledges and offers lapse together, and count again together" with scenarios {
+  play(() => {
+    group = set_up()
+    group.lead.send(propose(group.basalt, "2029-06"))
+    _ = group.ann.send(pledge(group.picked(group.python), "2027-03", "2027-06"))
+    _ = group.ann.send(offer(group.basalt, [group.picked(group.nginx)], "2029-04", "2029-06"))
+    group.lead.send(Server.people.set_disabled(group.ann_id, true))
+    expect figures(group.lead) == (31, 0, 31)
+    group.lead.send(Server.people.set_disabled(group.ann_id, false))
+    expect figures(group.lead) == (31, 4, 27)
+    expect deeds(group.lead)[..2] == [
+      "Release lead made Ann a maintainer again, so their pledges and offers count",
+      "Release lead ended Ann's time as a maintainer, so their pledges and offers have lapsed",
     ]
   })
 }
@@ -442,6 +460,25 @@ test "a maintainer ticks several versions, and offers one stretch for all or for
   })
 }
 
+test "the form names up to five ticked versions, and counts any more" with scenarios, test_tabs {
+  play(() => {
+    (group, list) = (set_up(), "zlib 1.3 2026-01\nxz 5.6 2026-01\nvim 9.1 2026-01")
+    _ = group.ann.send(Server.pasted_lists.add(group.basalt, list))
+    group.lead.send(propose(group.basalt, "2029-06"))
+    tab = group.ann.open_tab("/editions/{group.basalt}/proposal")
+    five = ["nginx 1.26", "openssl 3.0", "python 3.10", "vim 9.1", "xz 5.6"]
+    for title in five { tick(tab, title) }
+    expect tab.texts(css(".ticked")) == ["You're offering {five.join(", ")}."]
+    tick(tab, "zlib 1.3")
+    expect tab.texts(css(".ticked")) == ["You're offering 6 versions."]
+
+    tab.type("From", "2029-04")
+    tab.type("Through", "2029-06")
+    tab.click("Offer these months")
+    expect tab.texts(css(".figure")) == ["57", "0", "18", "39"]
+  })
+}
+
 // Ann has ticked python and nginx on the page of Basalt's proposal, and typed April to June 2029.
 fn about_to_offer(group: Group) -> BrowserTab {
   group.lead.send(propose(group.basalt, "2029-06"))
@@ -601,6 +638,24 @@ test "a preview lists and draws the offered months that it takes up, and allows 
     tab.click("Timeline")
     expect tab.texts(css(".figure")) == ["41", "16", "25", "Now"]
     expect tab.count(css(".proposal-notice, .care-offered")) == 0
+  })
+}
+
+test "an extension that reaches no offer still ends the proposal, and its offers with it"
+    with scenarios, test_tabs {
+  play(() => {
+    group = set_up()
+    group.lead.send(propose(group.basalt, "2029-06"))
+    _ = group.ann.send(offer(group.basalt, [group.picked(group.nginx)], "2029-04", "2029-06"))
+    tab = group.lead.open_tab("/editions/{group.basalt}/preview?until=2028-07")
+    tab.click("Extend to Jul 2028")
+    expect tab.is_visible(
+      "This opens 1 month of gaps in 1 version. It takes up 0 offers, and ends the proposal."
+    )
+    tab.click("Extend it")
+    expect all_offers(group.ann).is_empty() and all_pledges(group.ann).is_empty()
+    expect deeds(group.ann)[0]
+      == "Release lead extended Basalt from Jun 2028 to Jul 2028, which ended its proposal, with 1 offer"
   })
 }
 

@@ -65,6 +65,17 @@ test "the timeline draws each stretch in its place, and counts a shared version 
   })
 }
 
+test "when the next gap is in more than two versions, the timeline names one and counts the rest"
+    with scenarios, test_tabs {
+  play(() => {
+    group = set_up()
+    _ = group.ann.send(Server.pasted_lists.add(group.basalt, "zlib 1.3 2026-01\nxz 5.6 2026-01"))
+    tab = group.ann.open_tab("/")
+    expect tab.texts(css(".figure")) == ["63", "0", "63", "Now"]
+    expect tab.texts(css(".detail"))[3] == "python 3.10 and 2 more"
+  })
+}
+
 test "pledges that overlap are drawn one below another, so that each one's end shows"
     with scenarios, test_tabs {
   play(() => {

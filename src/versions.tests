@@ -194,6 +194,24 @@ test "a maintainer edits a version, and then removes it" with scenarios, test_ta
   })
 }
 
+test "an edit of a version's number and its note is one entry in the history"
+    with scenarios, test_tabs {
+  play(() => {
+    group = set_up()
+    tab = group.ann.open_tab("/packages/{group.nginx}")
+    expect tab.is_visible("Upstream fixes it for as long as we've promised it.")
+    tab.click("Edit")
+    tab.type("Version", "1.28")
+    tab.type("Note", "From its site")
+    tab.click("Save")
+    tab.click("History")
+    expect tab.texts(css(".deed"))[..2] == [
+      "Ann edited nginx 1.26: now called nginx 1.28; a new note",
+      "Ann listed nginx 1.26, with upstream fixes through Mar 2029",
+    ]
+  })
+}
+
 test "the table's search finds a month as it's shown" with scenarios, test_tabs {
   play(() => {
     tab = set_up().ann.open_tab("/packages")
