@@ -15,7 +15,6 @@ dialog:has(> form) { width: 32rem }
 .sign-in-again[open] { display: grid; gap: 1rem }
 .sign-in-again > .row { order: -1 }
 .sign-in-again::backdrop { background: var(--background) }
-fieldset[name=code] { display: contents }
 
 [role=tooltip] { overflow-wrap: anywhere }
 .account-link { text-decoration: none }

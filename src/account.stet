@@ -1,10 +1,8 @@
-// Joining, signing in, and a user's own account.
+// Signing in, and a user's own account.
 import calls { Edit }
 import error
 import server/backend { Password, Session, User }
-import ../share/joining { anyone_may_join }
 import ./access
-import ./account_mail
 import ./names { flaw }
 import ./roles { Role }
 import ./state { database, name_key, State }
@@ -25,7 +23,8 @@ pub fn is_taken(db: State, name: Str) -> Bool {
   db.names.count_by(it => it.name, name_key(name)) > 0
 }
 
-// This doesn't use `calls.invalid`, since a sign-up can only fail with an `error.Error`.
+// This doesn't use `calls.invalid`, since adding the first lead can only fail with an
+// `error.Error`.
 pub fn set_name(edit db: State, user_id: Str, name: UserName) {
   spec had_it = (old db).names.row(user_id) is some(own) and name_key(own) == name_key(name)
 
@@ -68,12 +67,10 @@ export mutation rename(user: User, edit db: State, change: Edit<UserName>) -> Us
   name
 }
 
-// The page calls this twice: the first call mails a code, and the second brings it. Without that, a
-// stranger could take someone's address, and be given their records by staff who go by it. The
-// function that's passed last runs in the transaction that adds the user. It can refuse them or
-// save rows.
+// The plan shows which software will go without security fixes, so the only way in is a release
+// lead's invitation. The page never calls this. It's here to tell a stranger who does.
 export mutation join(
-  edit session: Session,
+  edit _session: Session,
   name: UserName,
   email: Text,
   password: Password,
@@ -81,11 +78,8 @@ export mutation join(
 ) by anyone {
   safe to repeat
 
-  if not anyone_may_join { fail calls.forbidden("You need an invitation to join.") }
-  account_mail.check_can_send()
-  backend.sign_up_with_code(edit session, email, password, code, database, (draft, user) => {
-    set_name(edit draft.state, user.id, name)
-  })
+  _ = (name, email, password, code)  // Without these parameters, they'd be told of unknown fields.
+  fail calls.forbidden("You need an invitation to join.")
 }
 
 export mutation sign_in(edit session: Session, email: Text, password: Password) by anyone {
