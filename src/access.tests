@@ -4,17 +4,18 @@ import server/scenarios { TestClient, anonymous }
 import server/two_worlds
 import ../share/months { month }
 import ../share/plan { Picked }
-import ./account { joined, signed_in }
-import ./main { play }
-import ./offers { offer }
-import ./people { invited }
-import ./pledges { pledge }
-import ./proposals { dropping, propose }
-import ./versions { details_of, set_up }
 import ./editions
-import ./pasted_lists
-import ./plans
 import ./history
+import ./main { play }
+import ./offers
+import ./pasted_lists
+import ./people
+import ./plans
+import ./pledges
+import ./scenes {
+  details_of, dropping, invited, joined, new_promise, offer, pledge, propose, set_up, signed_in,
+}
+import ./versions
 
 // This finds each export by itself, and fails if a user can see or change what's another's, or use
 // what's only for leads. What the whole group shares is listed here.
@@ -61,7 +62,7 @@ test "only a lead can tell what a member's email address is" with scenarios {
     )
     _ = bo.send(pledge(group.picked(group.openssl), "2028-01", "2028-06"))
     _ = anonymous().post_call(pledge(group.picked(group.openssl), "2028-01", "2028-06"))
-    extending = editions.new_promise(bo, group.chert, "2029-06")
+    extending = new_promise(bo, group.chert, "2029-06")
     for outsider in [copy bo, anonymous()] { _ = outsider.post_call(extending) }
   })
 }
@@ -92,7 +93,7 @@ fn set_up_users(name: Str) -> Customer {
 
 fn use_the_plan(name: Str, lead: TestClient, maintainer: TestClient) {
   edition_id = lead.send(Server.editions.add("Edition of {name}", month("2029-06")))
-  lead.send(editions.new_promise(lead, edition_id, "2029-06"))
+  lead.send(new_promise(lead, edition_id, "2029-06"))
   details = details_of("{name} 1.0", "2027-09", [edition_id])
   version_id = maintainer.send(Server.versions.add(details))
   _ = maintainer.send(Server.versions.update(version_id, Edit.of(details, details)))

@@ -7,18 +7,17 @@ import ../share/plan { Picked, Proposal, VersionDetails }
 import ../share/preview { Preview }
 import ../share/proposing { Tally }
 import ../share/spans { Span }
-import ./account { signed_in }
-import ./editions { new_promise }
+import ./editions
 import ./history
-import ./leftovers { removing }
 import ./main { play }
 import ./offers
-import ./people { invited }
+import ./people
 import ./plans
 import ./pledges
 import ./proposals
 import ./roles { Role }
-import ./versions { details_of }
+import ./scenes { details_of, invited, new_promise, removing, signed_in }
+import ./versions
 
 const last_month = 7
 

@@ -5,12 +5,14 @@ import server/scenarios { anonymous, becomes_true, kill, start, wait }
 import ../share/coverage
 import ../share/months { month }
 import ../share/spans { span }
-import ./account { joined, signed_in }
-import ./leftovers { removing }
+import ./account
 import ./main { play }
-import ./pledges { pledge }
-import ./versions { Group, set_up }
 import ./people
+import ./pledges
+import ./scenes {
+  Group, details_of, joined, new_promise, place_of, pledge, removing, set_up, signed_in,
+}
+import ./versions
 
 test "a lead adds editions, which are listed in the order that they end" with scenarios, test_tabs {
   play(() => {
@@ -59,13 +61,6 @@ test "only a lead can add an edition, and a stranger sees none" with scenarios, 
   })
 }
 
-// The call that a lead's page would make, from the plan as it is now.
-pub fn new_promise(lead: scenarios.TestClient, edition_id: Str, until: Str) -> ExportCall<()> {
-  current = lead.send(Server.plans.current())
-  edition = current.edition(edition_id) else never
-  Server.editions.change_promise(Seen.of(Preview(current, edition, month(until))))
-}
-
 test "extending an edition opens gaps and lengthens no pledge, even after a restart"
     with scenarios {
   play(() => {
@@ -84,9 +79,7 @@ test "an extension is refused if it would open gaps that the lead wasn't shown" 
   play(() => {
     group = set_up()
     extending = new_promise(group.lead, group.basalt, "2029-06")
-    _ = group.ann.send(Server.versions.add(versions.details_of("zlib 1.3", "2029-01", [
-      group.basalt,
-    ])))
+    _ = group.ann.send(Server.versions.add(details_of("zlib 1.3", "2029-01", [group.basalt])))
     expect group.lead.send(extending) fails e and e.message.starts_with("The plan has changed")
 
     // A pledge of months that were already promised doesn't change the preview.
@@ -188,7 +181,7 @@ test "a lead previews extensions, and nothing changes until they go ahead"
 
     tab.click("+6 months")
     expect tab.texts(css(".figure")) == ["6", "1", "21"]
-    expect plans.place_of(tab, "New gap: Jul 2028 – Dec 2028") == "left:75%;width:25%"
+    expect place_of(tab, "New gap: Jul 2028 – Dec 2028") == "left:75%;width:25%"
     tab.type("Last month", "{Int(month("2029-01"))}")
     expect tab.texts(css(".figure")) == ["8", "2", "23"]
     expect group.lead.send(Server.plans.current()) == before
@@ -206,9 +199,7 @@ test "a lead is stopped if the gaps change while they're being asked" with scena
     group = set_up()
     tab = group.lead.open_tab("/editions/{group.basalt}/preview?until=2028-12")
     tab.click("Extend to Dec 2028")
-    _ = group.ann.send(Server.versions.add(versions.details_of("zlib 1.3", "2028-10", [
-      group.basalt,
-    ])))
+    _ = group.ann.send(Server.versions.add(details_of("zlib 1.3", "2028-10", [group.basalt])))
     expect becomes_true(15s, () => tab.count(css(".bar.care-opened")) == 2)
     tab.click("Extend it")
     expect tab.has_text(css("body"), "The plan has changed since this preview.")
@@ -262,7 +253,7 @@ test "the preview says how far an edition could run, even once it has ended"
 
     lead = signed_in("lead")
     id = lead.send(Server.editions.add("Agate", month("2027-03")))
-    _ = lead.send(Server.versions.add(versions.details_of("zlib 1.3", upstream_until, [id])))
+    _ = lead.send(Server.versions.add(details_of("zlib 1.3", upstream_until, [id])))
     kill()
     wait(24h * 100)  // It's now June.
     start([])

@@ -2,13 +2,14 @@ import calls { Edit, Seen }
 import test_tabs { css }
 import server/scenarios
 import ../share/months { month }
-import ./editions { new_promise }
+import ./editions
 import ./main { play }
 import ./pasted_lists
 import ./people
-import ./pledges { pledge }
-import ./versions { details_of, set_up }
 import ./plans
+import ./pledges
+import ./scenes { details_of, joined, new_promise, pledge, set_up, signed_in }
+import ./versions
 
 test "the history says who made each change, and leaves out what was refused"
     with scenarios, test_tabs {
@@ -46,7 +47,7 @@ test "the history says who made each change, and leaves out what was refused"
 
 test "the history follows an edition from its start to its removal" with scenarios {
   play(() => {
-    lead = account.signed_in("lead")
+    lead = signed_in("lead")
     id = lead.send(Server.editions.add("Basalt", month("2028-06")))
     _ = lead.send(Server.editions.rename(id, Edit.of("Basalt", "Basalt")))
     _ = lead.send(Server.editions.rename(id, Edit.of("Basalt", "Chert")))
@@ -73,7 +74,7 @@ test "earlier changes and pledges are shown under someone's new name" with scena
 
 test "the second page starts where the first one ends" with scenarios, test_tabs {
   play(() => {
-    ann = account.joined("Ann")
+    ann = joined("Ann")
     for number in 1..=51 {
       _ = ann.send(Server.versions.add(details_of("gcc {number}", "2030-01", [])))
     }

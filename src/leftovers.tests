@@ -3,25 +3,17 @@ import tasks
 import test_tabs { BrowserTab, css }
 import server/scenarios { TestClient, anonymous, kill, start, wait }
 import ../share/plan { VersionDetails }
-import ./editions { new_promise }
+import ./editions
 import ./main { play }
-import ./offers { all_offers, all_pledges, figures, offer, with_offers }
-import ./people { invited }
-import ./pledges { lead_in, pledge }
-import ./proposals { deeds, propose, proposed }
-import ./versions { Group, details_of, set_up }
 import ./pasted_lists
+import ./people
 import ./plans
-
-// The call that a lead's page would make, from the plan as it is now.
-pub fn removing(lead: TestClient, edition_id: Str) -> ExportCall<()> {
-  current = lead.send(Server.plans.current())
-  Server.editions.remove(
-    Seen.of(current.edition(edition_id) else never),
-    current.offer_count(edition_id),
-    current.leftover_ids(edition_id),
-  )
+import ./pledges
+import ./scenes {
+  Group, all_offers, all_pledges, deeds, details_of, figures, invited, lead_in, new_promise, offer,
+  pledge, propose, proposed, removing, set_up, with_offers,
 }
+import ./versions
 
 fn listed(reader: TestClient) -> List<Text> {
   reader.send(Server.plans.current()).versions.map(it => "{it.package}: {it.edition_names()}")

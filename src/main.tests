@@ -7,16 +7,17 @@ import server/scenarios { checkpoint, run_command, start }
 import server/store
 import ../share/months { month }
 import ../share/plan { Picked, VersionDetails }
-import ./account { UserName, mailed_code, signed_in }
-import ./people { renaming }
-import ./roles { Role }
-import ./versions
-import ./pledges
+import ./account { UserName }
 import ./editions
-import ./plans
-import ./offers
 import ./pasted_lists
-import ./proposals
+import ./people
+import ./plans
+import ./roles { Role }
+import ./scenes {
+  accepts, deeds, details_of, id_of, mailed_code, new_promise, pledge, renaming, set_up, signed_in,
+  with_offers,
+}
+import ./versions
 
 fn usual_settings() -> List<Text> {
   [
@@ -46,8 +47,8 @@ test "each link in the header opens its screen, even with nothing in the plan"
 test "no screen breaks under random presses" with scenarios, test_tabs {
   set_time_limit(2m)
   play(() => {
-    group = versions.set_up()
-    _ = group.ann.send(pledges.pledge(group.picked(group.openssl), "2028-01", "2028-06"))
+    group = set_up()
+    _ = group.ann.send(pledge(group.picked(group.openssl), "2028-01", "2028-06"))
     group.ann.open_tab(each("/", "/packages/{group.openssl}", "/editions/{group.basalt}/preview"))
       .run_random_steps(30)
   })
@@ -56,7 +57,7 @@ test "no screen breaks under random presses" with scenarios, test_tabs {
 test "a proposal's screen doesn't break under random presses" with scenarios, test_tabs {
   set_time_limit(2m)
   play(() => {
-    (group, bo, _) = offers.with_offers()
+    (group, bo, _) = with_offers()
     reader = if each(true, false) { bo } else { copy group.lead }
     reader.open_tab("/editions/{group.basalt}/proposal").run_random_steps(30)
   })
@@ -106,11 +107,9 @@ test "a store with two people of one name starts, and both can work and take a f
     start(["ADMIN_EMAIL=lead@example.com", "ADMIN_PASSWORD=a-password"])
     lead = signed_in("lead")
     basalt = lead.send(Server.editions.add("Basalt", month("2028-06")))
-    python = lead.send(Server.versions.add(versions.details_of("python 3.10", "2026-10", [basalt])))
+    python = lead.send(Server.versions.add(details_of("python 3.10", "2026-10", [basalt])))
     for ann in [signed_in("ann"), signed_in("anna")] {
-      _ = ann.send(
-        pledges.pledge(Picked { id: python, title: "python 3.10" }, "2027-03", "2028-06")
-      )
+      _ = ann.send(pledge(Picked { id: python, title: "python 3.10" }, "2027-03", "2028-06"))
       expect ann.send(renaming("Ann", "Ann")) == "Ann"
     }
 
@@ -156,8 +155,8 @@ test "an invitation from before senders were saved outlasts its sender" with sce
     since = checkpoint()
     start(usual_settings())
     (lead, sams) = (signed_in("lead"), mailed_code("sam", since))
-    lead.send(Server.people.set_disabled(people.id_of(lead, "lee"), true))
-    expect people.accepts(sams) and proposals.deeds(lead).is_empty()
+    lead.send(Server.people.set_disabled(id_of(lead, "lee"), true))
+    expect accepts(sams) and deeds(lead).is_empty()
   })
 }
 
@@ -235,7 +234,7 @@ test "names that were saved with hidden characters stay, and stop nothing but a 
     expect anna.send(renaming("Ann\u{2800}", "Ann\u{2800}")) == "Ann\u{2800}"
     expect anna.send(renaming("Ann\u{2800}", "ANN\u{2800}")) fails e and e.kind is :invalid
     expect anna.send(renaming("Ann\u{2800}", "Cy")) == "Cy"
-    lead.send(editions.new_promise(lead, "second", "2028-12"))
+    lead.send(new_promise(lead, "second", "2028-12"))
     expect anna.send(Server.pasted_lists.add("first", "python 3.10\u{2800} 2026-10")) == 1
 
     seen = lead.send(Server.plans.version("second")).version.details()

@@ -3,15 +3,14 @@ import test_tabs { BrowserTab }
 import server/scenarios { TestClient }
 import ../share/months { month }
 import ../share/plan { VersionDetails }
-import ./account { joined }
+import ./account
 import ./editions
 import ./main { play }
 import ./pasted_lists
-import ./people { renaming }
+import ./people
 import ./plans
-import ./pledges { pledge }
-import ./proposals { deeds }
-import ./versions { Group, set_up }
+import ./scenes { Group, deeds, joined, pledge, renaming, set_up, signed_in }
+import ./versions
 
 const has_control = "A name can't have a control character, such as a tab or a line break."
 const has_direction = "A name can't have a hidden character that sets the direction of text."
@@ -152,7 +151,7 @@ test "a form says why a name is refused, and keeps what was typed" with scenario
   play(() => {
     (name, reason) =
       each(("Ann\u{2800}", has_braille), ("\u{200b}", is_invisible), ("\u{feff}", is_invisible))
-    tab = account.signed_in("lead").open_tab("/account")
+    tab = signed_in("lead").open_tab("/account")
     tab.type("Your name", name)
     tab.click("Change name")
     expect tab.is_visible(reason) and tab.value("Your name") == name

@@ -2,73 +2,18 @@ import calls { Edit, ExportCall, Seen }
 import tasks
 import test_tabs { BrowserTab, css }
 import server/scenarios { TestClient, anonymous, checkpoint, wait }
-import ../share/coverage
 import ../share/months { month }
 import ../share/plan { VersionDetails }
 import ../share/preview { Preview }
-import ./account { joined }
-import ./editions { new_promise }
 import ./main { play }
-import ./people { invited }
-import ./pledges { lead_in, pledge }
-import ./proposals { additions, deeds, dropping, moving, propose, proposed }
-import ./versions { Group, set_up }
 import ./pasted_lists
-
-pub fn offer(
-  edition_id: Str,
-  ticked: List<Picked>,
-  first: Str,
-  last: Str,
-  note: Note = "",
-) -> ExportCall<List<Text>> {
-  Server.offers.make(edition_id, ticked, month(first), month(last), note)
+import ./people
+import ./scenes {
+  Group, additions, all_offers, all_pledges, deeds, details_of, dropping, figures, has_label,
+  invited, joined, lead_in, moving, new_promise, offer, pledge, propose, proposed, set_up,
+  signed_in, three_offers, with_offers,
 }
-
-// Basalt is proposed through June 2029. Ann offers python for July 2028 to March 2029, and Bo
-// offers python and openssl for January to March 2029. This also returns Bo, and the id of Ann's
-// offer.
-pub fn with_offers() -> (Group, TestClient, Text) {
-  (group, bo) = (set_up(), joined("Bo"))
-  group.lead.send(propose(group.basalt, "2029-06"))
-  anns = group.ann.send(
-    offer(group.basalt, [group.picked(group.python)], "2028-07", "2029-03", "On weekdays")
-  )
-  _ = bo.send(
-    offer(
-      group.basalt,
-      [group.picked(group.python), group.picked(group.openssl)],
-      "2029-01",
-      "2029-03",
-    )
-  )
-  (group, bo, anns[0])
-}
-
-pub fn all_offers(reader: TestClient) -> List<Text> {
-  reader.send(Server.plans.current()).versions.flat_map(
-    version => version.offers.map(it => "{it.maintainer}: {version.package}, {it.span.label()}")
-  )
-}
-
-pub fn all_pledges(reader: TestClient) -> List<Text> {
-  reader.send(Server.plans.current()).versions.flat_map(
-    version => version.pledges.map(it => "{it.maintainer}: {version.package}, {it.span.label()}")
-  )
-}
-
-// The months to carry alone, those that are pledged, and those in gaps.
-pub fn figures(reader: TestClient) -> (Int, Int, Int) {
-  current = reader.send(Server.plans.current())
-  load = coverage.total_load(current.versions, current.this_month)
-  (load.alone, load.pledged(), load.unpledged)
-}
-
-pub const three_offers: List<Text> = [
-  "Bo: openssl, Jan 2029 – Mar 2029",
-  "Ann: python, Jul 2028 – Mar 2029",
-  "Bo: python, Jan 2029 – Mar 2029",
-]
+import ./versions
 
 test "offers are saved and recorded, and change no pledge or figure" with scenarios {
   play(() => {
@@ -92,7 +37,7 @@ test "an offer that's refused names its version, and none of the others is made"
     (group, _, _) = with_offers()
     (python, openssl, nginx) =
       (group.picked(group.python), group.picked(group.openssl), group.picked(group.nginx))
-    zlib_id = group.ann.send(Server.versions.add(versions.details_of("zlib 1.3", "2027-01", [])))
+    zlib_id = group.ann.send(Server.versions.add(details_of("zlib 1.3", "2027-01", [])))
     zlib = group.version(zlib_id).picked()
     before = (group.lead.send(Server.plans.current()), deeds(group.lead))
     refusals: List<(List<Picked>, Text, Text, Text)> = [
@@ -176,11 +121,11 @@ test "someone who is no longer a maintainer can't withdraw their offer until the
     (group, _, anns) = with_offers()
     withdrawing = Server.offers.withdraw(anns)
     group.lead.send(Server.people.set_role(group.ann_id, each(:observer, :lead)))
-    expect account.signed_in("ann").send(withdrawing) fails e and e.kind is :forbidden
+    expect signed_in("ann").send(withdrawing) fails e and e.kind is :forbidden
     expect all_offers(group.lead) == three_offers
 
     group.lead.send(Server.people.set_role(group.ann_id, :maintainer))
-    account.signed_in("ann").send(withdrawing)
+    signed_in("ann").send(withdrawing)
     expect all_offers(group.lead) == [three_offers[0], three_offers[2]]
   })
 }
@@ -383,7 +328,7 @@ test "an offer's months that have passed aren't taken up" with scenarios, test_t
 
     tab = lead.open_tab("/packages/{group.python}")
     for label in ["Jul 2028: Gap", "Aug 2028: Gap", "Sep 2028: Pledged by Ann"] {
-      expect pledges.has_label(tab, label)
+      expect has_label(tab, label)
     }
   })
 }
@@ -599,7 +544,7 @@ test "someone who is no longer a maintainer is told that their offer doesn't cou
   play(() => {
     (group, _, _) = with_offers()
     group.lead.send(Server.people.set_role(group.ann_id, :observer))
-    tab = account.signed_in("ann").open_tab("/editions/{group.basalt}/proposal")
+    tab = signed_in("ann").open_tab("/editions/{group.basalt}/proposal")
     expect tab.is_visible("Doesn't count: not a working maintainer")
     expect tab.count(css("main form, tbody button, tbody input")) == 0
   })
@@ -631,7 +576,7 @@ test "a preview lists and draws the offered months that it takes up, and allows 
       "Ann | python 3.10 | Jul 2028 – Feb 2029",
       "Bo | python 3.10 | Jan 2029 – Feb 2029",
     ]
-    expect pledges.has_label(tab, "Offered by Ann: Jul 2028 – Feb 2029")
+    expect has_label(tab, "Offered by Ann: Jul 2028 – Feb 2029")
     tab.click("Extend to Feb 2029")
     expect tab.is_visible("This opens no new gaps. It takes up 3 offers, and ends the proposal.")
     tab.click("Extend it")

@@ -2,9 +2,8 @@ import csv
 import test_tabs { css }
 import server/scenarios
 import ./main { play }
-import ./people { invited }
 import ./plans
-import ./versions { set_up }
+import ./scenes { invited, set_up }
 
 test "a line may use spaces, commas or tabs" {
   line = each(

@@ -2,26 +2,12 @@ import calls { Edit, ExportCall }
 import tasks
 import test_tabs { css }
 import server/scenarios { TestClient, anonymous, checkpoint, kill, start, wait }
-import ./account { mailed_code, signed_in }
+import ./account
 import ./main { play }
 import ./people
-import ./proposals { deeds }
 import ./reset
 import ./roles { Role }
-
-// Returns someone whom the lead has invited, and their account's id.
-pub fn invited(name: Str, role: Role = :maintainer) -> (TestClient, Text) {
-  (lead, since) = (signed_in("lead"), checkpoint())
-  lead.send(Server.people.invite(name, "{name.lower_ascii()}@example.com", role))
-  anonymous().send(Server.reset.set_password(mailed_code(name, since), "a-password"))
-  (signed_in(name), id_of(lead, name))
-}
-
-pub fn id_of(staff: TestClient, name: Str) -> Text {
-  everyone = staff.send(Server.people.list())
-  copy (everyone.first_where(it => it.email.equals_no_case_ascii("{name}@example.com"))
-    else panic("not listed")).id
-}
+import ./scenes { accepts, deeds, id_of, invited, mailed_code, renaming, signed_in }
 
 test "a lead invites a maintainer, gives them another role, and disables them"
     with scenarios, test_tabs {
@@ -83,12 +69,6 @@ fn send_invitation(sender: TestClient, name: Str, role: Role) -> Text {
   since = checkpoint()
   sender.send(Server.people.invite(name, "{name.lower_ascii()}@example.com", role))
   mailed_code(name, since)
-}
-
-pub fn accepts(code: Str) -> Bool {
-  reply = anonymous().post_call(Server.reset.set_password(code, "a-password"))
-  expect reply.status() == 200 or reply.contains("This link has been used or has expired.")
-  reply.status() == 200
 }
 
 test "disabling a lead withdraws the invitations that are still theirs, for good" with scenarios {
@@ -248,10 +228,6 @@ test "a link works just while the lead who sent it last has been a working lead 
 }
 
 // ## Names
-
-pub fn renaming(was: UserName, name: UserName) -> ExportCall<UserName> {
-  Server.account.rename(Edit.of(was, name))
-}
 
 fn names_seen_by(lead: TestClient) -> List<Text> {
   lead.send(Server.people.list()).map(it => it.name).sorted()

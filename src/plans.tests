@@ -2,19 +2,11 @@
 import calls { Seen }
 import test_tabs { BrowserTab, css }
 import server/scenarios { becomes_true }
-import ./account { joined, signed_in }
 import ./editions
 import ./main { play }
 import ./pasted_lists
-import ./people
-import ./pledges { pledge }
-import ./versions { details_of, set_up }
-
-// Returns where a bar is drawn, as in "left:25%;width:50%".
-pub fn place_of(tab: BrowserTab, label: Str) -> Text {
-  style = tab.attribute(css("[aria-label='{label}']"), "style") else ""
-  style.replace(" ", "").split(';').list().filter(part => not part.is_empty()).join(";")
-}
+import ./scenes { details_of, joined, place_of, pledge, renaming, set_up, signed_in }
+import ./versions
 
 test "an empty plan says how to begin" with scenarios, test_tabs {
   play(() => {
@@ -293,7 +285,7 @@ test "whatever the names, a short version number shows, and pointing at a label 
   (edition, person) = (letter.repeat(min(length, 60)), letter.repeat(length))
   play(() => {
     (lead, ann) = (signed_in("lead"), joined("Ann"))
-    _ = ann.send(people.renaming("Ann", person))
+    _ = ann.send(renaming("Ann", person))
     edition_id = lead.send(Server.editions.add(edition, months.month("2028-06")))
     id = ann.send(Server.versions.add(details_of("{package} {number}", "2026-10", [edition_id])))
     _ = ann.send(pledge(plan.Picked { id, title: "{package} {number}" }, "2027-03", "2027-06"))

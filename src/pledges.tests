@@ -1,7 +1,6 @@
 import calls { Edit, ExportCall, Seen }
 import tasks
 import test_tabs { BrowserTab, css }
-import time
 import server/scenarios {
   TestClient, anonymous, becomes_true, checkpoint, kill, move_clock, start, wait,
 }
@@ -9,15 +8,12 @@ import ../share/coverage
 import ../share/months { month }
 import ../share/plan { VersionDetails }
 import ../share/spans { span }
-import ./account { joined, signed_in }
-import ./editions
 import ./main { play }
-import ./people { invited }
-import ./versions { set_up }
-
-pub fn pledge(picked: Picked, first: Str, last: Str) -> ExportCall<Text> {
-  Server.pledges.make(picked, month(first), month(last), "")
+import ./people
+import ./scenes {
+  has_label, id_of, invited, joined, lead_in, new_promise, place_of, pledge, set_up, signed_in,
 }
+import ./versions
 
 test "a pledge has to lie within the months that are left to carry" with scenarios {
   play(() => {
@@ -223,7 +219,7 @@ test "the pledges of someone who was first invited in another role count" with s
   play(() => {
     group = set_up()
     group.lead.send(Server.people.invite("bo", "bo@example.com", :maintainer))
-    group.lead.send(Server.people.set_role(people.id_of(group.lead, "bo"), :observer))
+    group.lead.send(Server.people.set_role(id_of(group.lead, "bo"), :observer))
     wait(1h)
     _ = joined("bo").send(pledge(group.picked(group.python), "2027-03", "2028-06"))
     expect coverage.gaps(group.version(group.python), month("2027-03")).is_empty()
@@ -359,12 +355,11 @@ test "the list of pledges begins with your own, and shows how many each person c
     _ = group.ann.send(pledge(group.picked(group.openssl), "2028-07", "2028-12"))
     _ = bo.send(pledge(group.picked(group.openssl), "2027-10", "2028-03"))
     _ = bo.send(pledge(group.picked(group.python), "2027-07", "2027-12"))
-    group.lead.send(editions.new_promise(group.lead, group.chert, "2028-10"))
+    group.lead.send(new_promise(group.lead, group.chert, "2028-10"))
 
     tab = bo.open_tab("/pledges")
     expect tab.texts(css(".workload-lane .bar")) == ["1", "2", "1", "1"]
-    expect plans.place_of(tab, "Bo: 2 versions in Oct 2027 – Dec 2027")
-      .contains("left:37.5%;width:12.5%")
+    expect place_of(tab, "Bo: 2 versions in Oct 2027 – Dec 2027").contains("left:37.5%;width:12.5%")
     expect tab.texts(css(".lane-figure")) == ["12", "4"]
     expect tab.texts(css("tbody td"))
         .filter(cell => not cell.is_empty())
@@ -385,7 +380,7 @@ test "a pledge that's over, lapsed or spare adds nothing to a workload" with sce
     _ = bo.send(pledge(group.picked(group.python), "2027-03", "2027-04"))
     _ = bo.send(pledge(group.picked(group.python), "2027-05", "2027-08"))
     _ = bo.send(pledge(group.picked(group.openssl), "2028-07", "2028-12"))
-    group.lead.send(editions.new_promise(group.lead, group.chert, "2028-06"))
+    group.lead.send(new_promise(group.lead, group.chert, "2028-06"))
     group.lead.send(Server.people.set_disabled(group.ann_id, true))
     kill()
     wait(24h * 100)  // It's now June.
@@ -416,17 +411,6 @@ test "the search for a pledge finds its first and last months as they're shown"
 }
 
 // ## Absences
-
-// Moves to the middle of that month. Sessions end meanwhile, so this signs the lead in again.
-pub fn lead_in(year_and_month: Str) -> TestClient {
-  middle = time.parse("{year_and_month}-15T12:00:00Z") else never
-  move_clock(middle - (Moment.checked_from_ms(checkpoint().at) else never))
-  signed_in("lead")
-}
-
-pub fn has_label(tab: BrowserTab, label: Str) -> Bool {
-  tab.count(css("[aria-label='{label}']")) == 1
-}
 
 // The calendar's months that are drawn as `care`, from January 2026 on.
 fn months_drawn(tab: BrowserTab, care: Str) -> Text {

@@ -3,36 +3,13 @@ import tasks
 import test_tabs { BrowserTab, css }
 import server/scenarios { TestClient, kill, wait, start }
 import ../share/months { month }
-import ./editions { new_promise }
+import ./editions
 import ./main { play }
-import ./offers { all_offers, all_pledges, offer, with_offers }
-import ./people { invited }
+import ./people
 import ./plans
-import ./pledges { lead_in, pledge }
-import ./versions { set_up }
-import ./account
-
-pub fn propose(edition_id: Str, until: Str) -> ExportCall<()> {
-  Server.proposals.make(edition_id, month(until))
-}
-
-pub fn moving(edition_id: Str, from: Str, to: Str) -> ExportCall<Month> {
-  Server.proposals.move(edition_id, Edit.of(month(from), month(to)))
-}
-
-// The call that a lead's page would make, from the plan as it is now.
-pub fn dropping(lead: TestClient, edition_id: Str) -> ExportCall<()> {
-  current = lead.send(Server.plans.current())
-  seen = current.proposal_for(edition_id) else never
-  Server.proposals.drop(Seen.of(seen), current.offer_count(edition_id))
-}
-
-pub fn proposed(reader: TestClient) -> List<Text> {
-  reader.send(Server.plans.current()).proposals.map(it => it.until.label())
-}
-
-pub fn deeds(reader: TestClient) -> List<Text> {
-  reader.send(Server.history.list(none)).entries.map(it => "{it.author} {it.deed}")
+import ./scenes {
+  additions, all_offers, all_pledges, deeds, dropping, invited, joined, lead_in, moving,
+  new_promise, offer, pledge, propose, proposed, set_up, with_offers,
 }
 
 test "a lead makes, moves and drops a proposal, and nothing else in the plan changes"
@@ -137,12 +114,6 @@ test "a new promise ends its own edition's proposal, and no other" with scenario
 
 // ## Through the page
 
-// For each version, the months that would be added, and those that are pledged, offered and open.
-pub fn additions(tab: BrowserTab) -> List<Text> {
-  (titles, counts) = (tab.texts(css(".additions td a")), tab.texts(css(".share b")))
-  List.filled_by(titles.size, i => "{titles[i]}: {counts[i * 4..i * 4 + 4].join(" ")}")
-}
-
 test "a lead proposes an extension and moves it" with scenarios, test_tabs {
   play(() => {
     group = set_up()
@@ -202,7 +173,7 @@ test "anyone reaches a proposal from the timeline or its edition, and sees who h
 test "a month counts as pledged before offered, and as offered only by an offer that counts for this proposal"
     with scenarios, test_tabs {
   play(() => {
-    (group, bo) = (set_up(), account.joined("Bo"))
+    (group, bo) = (set_up(), joined("Bo"))
     _ = bo.send(pledge(group.picked(group.openssl), "2028-11", "2028-12"))
     group.lead.send(new_promise(group.lead, group.chert, "2028-06"))
     group.lead.send(propose(group.basalt, "2029-06"))

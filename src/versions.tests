@@ -3,71 +3,8 @@ import test_tabs { css }
 import server/scenarios { TestClient, wait }
 import ../share/months { month }
 import ../share/plan { PackageName, Picked, VersionNumber }
-import ./account { joined, signed_in }
-import ./editions
 import ./main { play }
-import ./people { invited }
-
-// The title is a package and a number, such as "openssl 3.0".
-pub fn details_of(title: Str, upstream_until: Str, edition_ids: List<Text>) -> VersionDetails {
-  (package, number) = title.cut(' ')
-  VersionDetails {
-    package,
-    number: number else never,
-    upstream_until: month(upstream_until),
-    edition_ids,
-  }
-}
-
-// The people and ids in the plan that most scenes begin with. It's March 2027.
-pub type Group {
-  pub lead: TestClient,
-  pub ann: TestClient,
-  pub ann_id: Text,
-  pub basalt: Text,
-  pub chert: Text,
-  pub openssl: Text,
-  pub python: Text,
-  pub nginx: Text,
-}
-
-// Basalt is promised through June 2028, and Chert through December 2028.
-// - openssl is in both, and is carried alone from October 2027, which is 15 months.
-// - python is in Basalt. It has been carried alone since November 2026, and has 16 months left.
-// - nginx is in Basalt, which its upstream outlasts by 9 months.
-pub fn set_up() -> Group {
-  (lead, (ann, ann_id)) = (signed_in("lead"), invited("Ann"))
-  basalt = lead.send(Server.editions.add("Basalt", month("2028-06")))
-  chert = lead.send(Server.editions.add("Chert", month("2028-12")))
-  python = ann.send(Server.versions.add(details_of("python 3.10", "2026-10", [basalt])))
-  openssl = ann.send(Server.versions.add(details_of("openssl 3.0", "2027-09", [basalt, chert])))
-  nginx = ann.send(Server.versions.add(details_of("nginx 1.26", "2029-03", [basalt])))
-  Group { lead, ann, ann_id, basalt, chert, openssl, python, nginx }
-}
-
-pub fn Group.version(self, id: Str) -> plan.Version { @lead.send(Server.plans.version(id)).version }
-
-// One of those three versions, under the name that it was listed with.
-pub fn Group.picked(self, id: Str) -> Picked {
-  position = [@openssl[..], @python[..], @nginx[..]].find(id) else panic("set_up didn't list it")
-  Picked { id, title: ["openssl 3.0", "python 3.10", "nginx 1.26"][position] }
-}
-
-// Someone edits the version, and gives it this package and number.
-pub fn Group.rename(
-  self,
-  editor: TestClient,
-  id: Str,
-  package: PackageName,
-  number: VersionNumber,
-) {
-  seen = @version(id).details()
-  _ = editor.send(Server.versions.update(id, Edit.of(seen, VersionDetails {
-    ..seen,
-    package,
-    number,
-  })))
-}
+import ./scenes { details_of, invited, joined, set_up }
 
 test "a version is listed once, however it's spelled" with scenarios {
   play(() => {
