@@ -13,7 +13,8 @@ import ./people
 import ./plans
 import ./pledges
 import ./scenes {
-  details_of, dropping, invited, joined, new_promise, offer, pledge, propose, set_up, signed_in,
+  details_of, dropping, invited, joined, list_version, new_promise, offer, pledge, propose, set_up,
+  signed_in,
 }
 import ./versions
 
@@ -39,7 +40,7 @@ test "a stranger sees nothing, and nor does someone who has been disabled" with 
     group.lead.send(Server.people.set_disabled(group.ann_id, true))
     for stranger in [anonymous(), copy group.ann] {
       expect stranger.send(Server.plans.current()) fails e and e.kind is :signed_out
-      expect stranger.send(Server.plans.version(group.python)) fails e and e.kind is :signed_out
+      expect stranger.send(Server.plans.version(group.python.id)) fails e and e.kind is :signed_out
       expect stranger.send(Server.plans.edition(group.basalt)) fails e and e.kind is :signed_out
       expect stranger.send(Server.history.list(none)) fails e and e.kind is :signed_out
       expect stranger.send(Server.people.list()) fails e and e.kind is :signed_out
@@ -60,8 +61,8 @@ test "only a lead can tell what a member's email address is" with scenarios {
       () => lead.post_call(Server.people.invite("Cy", "cy@example.com", :maintainer)),
       () => lead.post_call(Server.people.invite("Cy", "sy@example.com", :maintainer)),
     )
-    _ = bo.send(pledge(group.picked(group.openssl), "2028-01", "2028-06"))
-    _ = anonymous().post_call(pledge(group.picked(group.openssl), "2028-01", "2028-06"))
+    _ = bo.send(pledge(group.openssl, "2028-01", "2028-06"))
+    _ = anonymous().post_call(pledge(group.openssl, "2028-01", "2028-06"))
     extending = new_promise(bo, group.chert, "2029-06")
     for outsider in [copy bo, anonymous()] { _ = outsider.post_call(extending) }
   })
@@ -108,8 +109,7 @@ fn use_the_plan(name: Str, lead: TestClient, maintainer: TestClient) {
   lead.send(propose(edition_id, "2030-06"))
   lead.send(dropping(lead, edition_id))
   lead.send(propose(edition_id, "2030-06"))
-  other_id = maintainer.send(Server.versions.add(details_of("{name} 3.0", "2027-09", [edition_id])))
-  other = Picked { id: other_id, title: "{name} 3.0" }
+  other = list_version(maintainer, "{name} 3.0", "2027-09", [edition_id])
   for id in maintainer.send(offer(edition_id, [picked, other], "2029-07", "2029-12")) {
     maintainer.send(Server.offers.withdraw(id))
   }

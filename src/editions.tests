@@ -10,9 +10,8 @@ import ./main { play }
 import ./people
 import ./pledges
 import ./scenes {
-  Group, details_of, joined, new_promise, place_of, pledge, removing, set_up, signed_in,
+  Group, joined, list_version, new_promise, place_of, pledge, removing, set_up, signed_in,
 }
-import ./versions
 
 test "a lead adds editions, which are listed in the order that they end" with scenarios, test_tabs {
   play(() => {
@@ -65,7 +64,7 @@ test "extending an edition opens gaps and lengthens no pledge, even after a rest
     with scenarios {
   play(() => {
     group = set_up()
-    _ = group.ann.send(pledge(group.picked(group.python), "2027-03", "2028-06"))
+    _ = group.ann.send(pledge(group.python, "2027-03", "2028-06"))
     group.lead.send(new_promise(group.lead, group.basalt, "2029-06"))
     kill()
     start([])
@@ -79,12 +78,12 @@ test "an extension is refused if it would open gaps that the lead wasn't shown" 
   play(() => {
     group = set_up()
     extending = new_promise(group.lead, group.basalt, "2029-06")
-    _ = group.ann.send(Server.versions.add(details_of("zlib 1.3", "2029-01", [group.basalt])))
+    _ = list_version(group.ann, "zlib 1.3", "2029-01", [group.basalt])
     expect group.lead.send(extending) fails e and e.message.starts_with("The plan has changed")
 
     // A pledge of months that were already promised doesn't change the preview.
     again = new_promise(group.lead, group.basalt, "2029-06")
-    _ = group.ann.send(pledge(group.picked(group.python), "2027-03", "2028-06"))
+    _ = group.ann.send(pledge(group.python, "2027-03", "2028-06"))
     group.lead.send(again)
   })
 }
@@ -103,7 +102,7 @@ test "of two promises that are changed at once from the same screen, one stands"
 test "shortening or removing an edition leaves its shared and pledged versions" with scenarios {
   play(() => {
     group = set_up()
-    _ = group.ann.send(pledge(group.picked(group.python), "2027-03", "2028-06"))
+    _ = group.ann.send(pledge(group.python, "2027-03", "2028-06"))
     expect group.lead.send(new_promise(group.lead, group.basalt, "2027-02")) fails e
       and e.message == "Feb 2027 has already passed."
     group.lead.send(new_promise(group.lead, group.basalt, "2027-03"))
@@ -129,7 +128,7 @@ test "an edition counts a shared version only through its own last month"
     with scenarios, test_tabs {
   play(() => {
     group = set_up()
-    _ = group.ann.send(pledge(group.picked(group.openssl), "2028-04", "2028-09"))
+    _ = group.ann.send(pledge(group.openssl, "2028-04", "2028-09"))
     tab = group.ann.open_tab("/editions")
     expect tab.texts(css(".coverage"))
       == ["3 versions · 3 of 25 months pledged", "1 version · 6 of 15 months pledged"]
@@ -169,7 +168,7 @@ test "a lead previews extensions, and nothing changes until they go ahead"
     with scenarios, test_tabs {
   play(() => {
     group = set_up()
-    _ = group.ann.send(pledge(group.picked(group.python), "2027-03", "2028-06"))
+    _ = group.ann.send(pledge(group.python, "2027-03", "2028-06"))
     (before, tab) = (group.lead.send(Server.plans.current()), group.lead.open_tab("/editions"))
     tab.click("Preview an extension of Basalt")
     expect tab.is_visible("It's promised through Jun 2028. Any extension opens a gap.")
@@ -199,7 +198,7 @@ test "a lead is stopped if the gaps change while they're being asked" with scena
     group = set_up()
     tab = group.lead.open_tab("/editions/{group.basalt}/preview?until=2028-12")
     tab.click("Extend to Dec 2028")
-    _ = group.ann.send(Server.versions.add(details_of("zlib 1.3", "2028-10", [group.basalt])))
+    _ = list_version(group.ann, "zlib 1.3", "2028-10", [group.basalt])
     expect becomes_true(15s, () => tab.count(css(".bar.care-opened")) == 2)
     tab.click("Extend it")
     expect tab.has_text(css("body"), "The plan has changed since this preview.")
@@ -253,7 +252,7 @@ test "the preview says how far an edition could run, even once it has ended"
 
     lead = signed_in("lead")
     id = lead.send(Server.editions.add("Agate", month("2027-03")))
-    _ = lead.send(Server.versions.add(details_of("zlib 1.3", upstream_until, [id])))
+    _ = list_version(lead, "zlib 1.3", upstream_until, [id])
     kill()
     wait(24h * 100)  // It's now June.
     start([])
@@ -285,7 +284,7 @@ test "the buttons that choose a month fit on a narrow phone" with scenarios, tes
 // Ann pledges openssl through December 2028, and then nothing needs it after June.
 fn with_spare_months() -> Group {
   group = set_up()
-  _ = group.ann.send(pledge(group.picked(group.openssl), "2027-10", "2028-12"))
+  _ = group.ann.send(pledge(group.openssl, "2027-10", "2028-12"))
   group.lead.send(new_promise(group.lead, group.chert, "2028-06"))
   group
 }
@@ -297,7 +296,7 @@ fn pledges_called_on(tab: BrowserTab) -> List<Text> {
 test "a maintainer is told that their spare months are still pledged" with scenarios, test_tabs {
   play(() => {
     group = with_spare_months()
-    tab = group.ann.open_tab(each("/packages/{group.openssl}", "/pledges"))
+    tab = group.ann.open_tab(each("/packages/{group.openssl.id}", "/pledges"))
     expect tab.is_visible("6 spare months: still pledged, and will count if needed again")
   })
 }
@@ -339,7 +338,7 @@ test "an extension doesn't call on months that another edition already needs"
     with scenarios, test_tabs {
   play(() => {
     group = set_up()
-    _ = group.ann.send(pledge(group.picked(group.openssl), "2027-10", "2028-12"))
+    _ = group.ann.send(pledge(group.openssl, "2027-10", "2028-12"))
     tab = group.lead.open_tab("/editions/{group.basalt}/preview?until=2028-12")
     expect tab.texts(css(".figure")) == ["6", "1", "22"] and pledges_called_on(tab).is_empty()
     expect tab.texts(css(".version-lane:has(.care-opened) > a")) == ["python 3.10"]
@@ -350,8 +349,8 @@ test "an extension is refused if the pledges that it calls on aren't those that 
     with scenarios {
   play(() => {
     (group, bo) = (set_up(), joined("Bo"))
-    anns = group.ann.send(pledge(group.picked(group.openssl), "2028-07", "2028-12"))
-    _ = bo.send(pledge(group.picked(group.openssl), "2028-07", "2028-12"))
+    anns = group.ann.send(pledge(group.openssl, "2028-07", "2028-12"))
+    _ = bo.send(pledge(group.openssl, "2028-07", "2028-12"))
     group.lead.send(new_promise(group.lead, group.chert, "2028-06"))
 
     // No gap opens either way, but Bo would now be on his own.

@@ -8,7 +8,7 @@ import ./pasted_lists
 import ./people
 import ./plans
 import ./pledges
-import ./scenes { details_of, joined, new_promise, pledge, set_up, signed_in }
+import ./scenes { details_of, joined, list_version, new_promise, pledge, set_up, signed_in }
 import ./versions
 
 test "the history says who made each change, and leaves out what was refused"
@@ -16,18 +16,16 @@ test "the history says who made each change, and leaves out what was refused"
   play(() => {
     group = set_up()
     (lead, ann) = (copy group.lead, copy group.ann)
-    ann.send(
-      Server.pledges.withdraw(ann.send(pledge(group.picked(group.python), "2027-03", "2027-08")))
-    )
-    _ = ann.send(pledge(group.picked(group.openssl), "2028-01", "2028-01"))
-    _ = ann.post_call(pledge(group.picked(group.python), "2026-12", "2027-08"))
+    ann.send(Server.pledges.withdraw(ann.send(pledge(group.python, "2027-03", "2027-08"))))
+    _ = ann.send(pledge(group.openssl, "2028-01", "2028-01"))
+    _ = ann.post_call(pledge(group.python, "2026-12", "2027-08"))
     lead.send(new_promise(lead, group.basalt, "2029-06"))
     moved = details_of("nginx 1.26", "2028-03", [group.chert])
     _ = ann.send(
-      Server.versions.update(group.nginx, Edit.of(group.version(group.nginx).details(), moved))
+      Server.versions.update(group.nginx.id, Edit.of(group.version(group.nginx).details(), moved))
     )
-    _ = ann.send(Server.versions.update(group.nginx, Edit.of(moved, moved)))
-    ann.send(Server.versions.remove(group.nginx, Seen.of(moved)))
+    _ = ann.send(Server.versions.update(group.nginx.id, Edit.of(moved, moved)))
+    ann.send(Server.versions.remove(group.nginx.id, Seen.of(moved)))
     _ = ann.send(Server.pasted_lists.add(group.chert, "zlib 1.3 2028-06\nxz 5.6 2028-06"))
     lead.send(Server.people.set_disabled(group.ann_id, true))
 
@@ -65,7 +63,7 @@ test "the history follows an edition from its start to its removal" with scenari
 test "earlier changes and pledges are shown under someone's new name" with scenarios {
   play(() => {
     group = set_up()
-    _ = group.ann.send(pledge(group.picked(group.openssl), "2028-01", "2028-01"))
+    _ = group.ann.send(pledge(group.openssl, "2028-01", "2028-01"))
     _ = group.ann.send(Server.account.rename(Edit.of("Ann", "Anna")))
     expect group.lead.send(Server.history.list(none)).entries[0].author == "Anna"
     expect group.version(group.openssl).pledges[0].maintainer == "Anna"
@@ -75,9 +73,7 @@ test "earlier changes and pledges are shown under someone's new name" with scena
 test "the second page starts where the first one ends" with scenarios, test_tabs {
   play(() => {
     ann = joined("Ann")
-    for number in 1..=51 {
-      _ = ann.send(Server.versions.add(details_of("gcc {number}", "2030-01", [])))
-    }
+    for number in 1..=51 { _ = list_version(ann, "gcc {number}", "2030-01", []) }
 
     tab = ann.open_tab("/history")
     expect tab.count(css(".deed")) == 50

@@ -10,8 +10,8 @@ import ./people
 import ./plans
 import ./pledges
 import ./scenes {
-  Group, all_offers, all_pledges, deeds, details_of, figures, invited, lead_in, new_promise, offer,
-  pledge, propose, proposed, removing, set_up, with_offers,
+  Group, all_offers, all_pledges, deeds, details_of, figures, invited, lead_in, list_version,
+  new_promise, offer, pledge, propose, proposed, removing, set_up, with_offers,
 }
 import ./versions
 
@@ -21,10 +21,10 @@ fn listed(reader: TestClient) -> List<Text> {
 
 const all_three: List<Text> = ["nginx: Basalt", "openssl: Basalt, Chert", "python: Basalt"]
 
-fn put_in(group: Group, version_id: Str, edition_ids: List<Text>) {
-  seen = group.version(version_id).details()
+fn put_in(group: Group, picked: plan.Picked, edition_ids: List<Text>) {
+  seen = group.version(picked).details()
   change = Edit.of(seen, VersionDetails { ..seen, edition_ids })
-  _ = group.ann.send(Server.versions.update(version_id, change))
+  _ = group.ann.send(Server.versions.update(picked.id, change))
 }
 
 // Has the lead get as far as the question, from the edition's page, and returns what it says.
@@ -65,7 +65,7 @@ test "an edition's leftovers go with it, and stay gone after a restart" with sce
     expect tab.texts(css(".figure"))[..3] == ["15", "0", "15"]
     tab.click("History")
     expect tab.texts(css(".deed")) == ["Release lead removed Basalt and 2 versions"] + earlier
-    tab.visit("/packages/{group.python}")
+    tab.visit("/packages/{group.python.id}")
     expect tab.is_visible("That package version has been removed.")
   })
 }
@@ -97,7 +97,7 @@ test "a version that was already in no edition stays, and shortening removes not
     with scenarios, test_tabs {
   play(() => {
     group = set_up()
-    _ = group.ann.send(Server.versions.add(details_of("zlib 1.3", "2029-01", [])))
+    _ = list_version(group.ann, "zlib 1.3", "2029-01", [])
     put_in(group, group.nginx, [])
     group.lead.send(new_promise(group.lead, group.basalt, "2028-03"))
     expect listed(group.ann)
@@ -150,7 +150,7 @@ test "a version that's only edited or renamed is still the same one" with scenar
       group.version(group.nginx).details(),
       details_of("tengine 3.1", "2027-01", [group.basalt]),
     )
-    _ = group.ann.send(Server.versions.update(group.nginx, change))
+    _ = group.ann.send(Server.versions.update(group.nginx.id, change))
     group.lead.send(removal)
     expect listed(group.ann) == ["openssl: Chert"]
   })
@@ -159,14 +159,14 @@ test "a version that's only edited or renamed is still the same one" with scenar
 test "a removal has to name just the versions that would go, once each" with scenarios {
   play(() => {
     group = set_up()
-    (python, nginx) = (group.python, group.nginx)
-    basalt = Seen.of(group.version(python).editions[0])
+    (python, nginx) = (group.python.id, group.nginx.id)
+    basalt = Seen.of(group.version(group.python).editions[0])
     wrong: List<List<Text>> = [
       [],
       [python],
       [python, python],
       [python, nginx, nginx],
-      [python, nginx, group.openssl],
+      [python, nginx, group.openssl.id],
     ]
     for told in wrong {
       expect group.lead.send(Server.editions.remove(basalt, 0, told)) fails e
@@ -222,7 +222,7 @@ test "a version that has a pledge stays, even if that has lapsed or is over"
     with scenarios, test_tabs {
   play(() => {
     group = set_up()
-    _ = group.ann.send(pledge(group.picked(group.python), "2027-03", "2027-04"))
+    _ = group.ann.send(pledge(group.python, "2027-03", "2027-04"))
     if each(false, true) {
       group.lead.send(Server.people.set_disabled(group.ann_id, true))
     }
@@ -239,14 +239,14 @@ test "a pledged version that's left in no edition has no calendar, and its month
     with scenarios, test_tabs {
   play(() => {
     group = set_up()
-    zlib = group.ann.send(Server.versions.add(details_of("zlib 1.3", "2026-01", [group.basalt])))
-    for id in [copy zlib, copy group.python] {
-      _ = group.ann.send(pledge(group.version(id).picked(), "2027-03", "2027-06"))
+    zlib = list_version(group.ann, "zlib 1.3", "2026-01", [group.basalt])
+    for picked in [copy zlib, copy group.python] {
+      _ = group.ann.send(pledge(picked, "2027-03", "2027-06"))
     }
 
     expect remove_by_page(group.lead, group.basalt)
       == "{one_goes} 2 versions that have pledges or offers will stay listed, in no edition."
-    tab = group.ann.open_tab("/packages/{zlib}")
+    tab = group.ann.open_tab("/packages/{zlib.id}")
     expect tab.is_visible("It isn't in any edition, so we don't carry it.")
     expect tab.count(css(".calendar")) == 0
     expect tab.texts(css(".pledge")) == ["Ann · Mar 2027 – Jun 2027"]
@@ -258,7 +258,7 @@ test "a lead is stopped if a pledge is made or withdrawn while they're being ask
   play(() => {
     group = set_up()
     of_both = removing(group.lead, group.basalt)
-    anns = group.ann.send(pledge(group.picked(group.python), "2027-03", "2027-04"))
+    anns = group.ann.send(pledge(group.python, "2027-03", "2027-04"))
     expect group.lead.send(of_both) fails e and e.message.starts_with("The versions that would go")
 
     of_nginx = removing(group.lead, group.basalt)
@@ -282,7 +282,7 @@ test "an offer for another edition's proposal does, even one that doesn't count"
   play(() => {
     group = set_up()
     group.lead.send(propose(group.chert, "2029-06"))
-    _ = group.ann.send(offer(group.chert, [group.picked(group.openssl)], "2029-01", "2029-03"))
+    _ = group.ann.send(offer(group.chert, [group.openssl], "2029-01", "2029-03"))
     put_in(group, group.openssl, [group.basalt])
     if each(false, true) {
       group.lead.send(Server.people.set_disabled(group.ann_id, true))
@@ -307,9 +307,9 @@ test "of a removal and a call that needs one of its leftovers, sent at once, jus
       replies = tasks.map_index(2, i => if i == 0 {
         group.lead.post_call(removal)
       } else if is_pledge {
-        group.ann.post_call(pledge(group.picked(group.python), "2027-03", "2027-04"))
+        group.ann.post_call(pledge(group.python, "2027-03", "2027-04"))
       } else {
-        group.ann.post_call(Server.versions.update(group.python, sharing))
+        group.ann.post_call(Server.versions.update(group.python.id, sharing))
       })
 
       expect replies.all(reply => reply.status() < 500)

@@ -14,8 +14,8 @@ import ./people
 import ./plans
 import ./roles { Role }
 import ./scenes {
-  accepts, deeds, details_of, id_of, mailed_code, new_promise, pledge, renaming, set_up, signed_in,
-  with_offers,
+  accepts, deeds, id_of, list_version, mailed_code, new_promise, pledge, renaming, set_up,
+  signed_in, with_offers,
 }
 import ./versions
 
@@ -48,9 +48,10 @@ test "no screen breaks under random presses" with scenarios, test_tabs {
   set_time_limit(2m)
   play(() => {
     group = set_up()
-    _ = group.ann.send(pledge(group.picked(group.openssl), "2028-01", "2028-06"))
-    group.ann.open_tab(each("/", "/packages/{group.openssl}", "/editions/{group.basalt}/preview"))
-      .run_random_steps(30)
+    _ = group.ann.send(pledge(group.openssl, "2028-01", "2028-06"))
+    group.ann.open_tab(
+      each("/", "/packages/{group.openssl.id}", "/editions/{group.basalt}/preview")
+    ).run_random_steps(30)
   })
 }
 
@@ -107,13 +108,13 @@ test "a store with two people of one name starts, and both can work and take a f
     start(["ADMIN_EMAIL=lead@example.com", "ADMIN_PASSWORD=a-password"])
     lead = signed_in("lead")
     basalt = lead.send(Server.editions.add("Basalt", month("2028-06")))
-    python = lead.send(Server.versions.add(details_of("python 3.10", "2026-10", [basalt])))
+    python = list_version(lead, "python 3.10", "2026-10", [basalt])
     for ann in [signed_in("ann"), signed_in("anna")] {
-      _ = ann.send(pledge(Picked { id: python, title: "python 3.10" }, "2027-03", "2028-06"))
+      _ = ann.send(pledge(python, "2027-03", "2028-06"))
       expect ann.send(renaming("Ann", "Ann")) == "Ann"
     }
 
-    expect lead.send(Server.plans.version(python)).version.pledges.map(it => it.maintainer)
+    expect lead.send(Server.plans.version(python.id)).version.pledges.map(it => it.maintainer)
       == ["Ann", "Ann"]
     either = signed_in(each("ann", "anna"))
     expect either.send(renaming("Ann", "Ann B")) == "Ann B"

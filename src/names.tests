@@ -56,14 +56,14 @@ test "a name that hidden characters would make read as another is refused, with 
     with scenarios {
   play(() => {
     (group, bo) = (set_up(), joined("Bo"))
-    _ = group.ann.send(pledge(group.picked(group.python), "2027-03", "2027-06"))
+    _ = group.ann.send(pledge(group.python, "2027-03", "2027-06"))
     before = all_that_is_saved(group.lead)
 
     expect bo.send(renaming("Bo", "Ann\u{2800}")) fails e and e.message == has_braille
     expect bo.send(renaming("Bo", "\u{202e}nnA")) fails e and e.message == has_direction
     seen = group.version(group.python).details()
     reversing = Edit.of(seen, VersionDetails { ..seen, number: "3.\u{202e}10" })
-    expect bo.send(Server.versions.update(group.python, reversing)) fails e
+    expect bo.send(Server.versions.update(group.python.id, reversing)) fails e
       and e.message == has_direction
     expect bo.send(Server.pasted_lists.add(group.basalt, "python 3.10\u{2800} 2026-10")) fails e
       and e.message == "Line 1: {has_braille}"
@@ -99,10 +99,13 @@ fn Way.give(self, group: Group, name: Str) {
     :new_package => _ = lead.send(Server.versions.add(VersionDetails { ..seen, package: name }))
     :new_number => _ = lead.send(Server.versions.add(VersionDetails { ..seen, number: name }))
     :edited_package => _ = lead.send(
-      Server.versions.update(group.nginx, Edit.of(seen, VersionDetails { ..seen, package: name }))
+      Server.versions.update(group.nginx.id, Edit.of(seen, VersionDetails {
+        ..seen,
+        package: name,
+      }))
     )
     :edited_number => _ = lead.send(
-      Server.versions.update(group.nginx, Edit.of(seen, VersionDetails { ..seen, number: name }))
+      Server.versions.update(group.nginx.id, Edit.of(seen, VersionDetails { ..seen, number: name }))
     )
     :pasted_package =>
       _ = lead.send(Server.pasted_lists.add(group.chert, "zlib\t1.3\t2028-01\n{name}\t1\t2028-01"))
@@ -186,12 +189,12 @@ fn Field.open_form(self, group: Group) -> (BrowserTab, Text) {
       (tab, "Add")
     }
     :package | :number => {
-      tab = group.ann.open_tab("/packages/{group.nginx}")
+      tab = group.ann.open_tab("/packages/{group.nginx.id}")
       tab.click("Edit")
       (tab, "Save")
     }
     :note => {
-      tab = group.ann.open_tab("/packages/{group.python}")
+      tab = group.ann.open_tab("/packages/{group.python.id}")
       tab.click("Pick Mar 2027 – Jun 2028")
       (tab, "Pledge these months")
     }

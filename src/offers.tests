@@ -9,9 +9,9 @@ import ./main { play }
 import ./pasted_lists
 import ./people
 import ./scenes {
-  Group, additions, all_offers, all_pledges, deeds, details_of, dropping, figures, has_label,
-  invited, joined, lead_in, moving, new_promise, offer, pledge, propose, proposed, set_up,
-  signed_in, three_offers, with_offers,
+  Group, additions, all_offers, all_pledges, deeds, dropping, figures, has_label, invited, joined,
+  lead_in, list_version, moving, new_promise, offer, pledge, propose, proposed, set_up, signed_in,
+  three_offers, with_offers,
 }
 import ./versions
 
@@ -35,10 +35,8 @@ test "offers are saved and recorded, and change no pledge or figure" with scenar
 test "an offer that's refused names its version, and none of the others is made" with scenarios {
   play(() => {
     (group, _, _) = with_offers()
-    (python, openssl, nginx) =
-      (group.picked(group.python), group.picked(group.openssl), group.picked(group.nginx))
-    zlib_id = group.ann.send(Server.versions.add(details_of("zlib 1.3", "2027-01", [])))
-    zlib = group.version(zlib_id).picked()
+    (python, openssl, nginx) = (group.python, group.openssl, group.nginx)
+    zlib = list_version(group.ann, "zlib 1.3", "2027-01", [])
     before = (group.lead.send(Server.plans.current()), deeds(group.lead))
     refusals: List<(List<Picked>, Text, Text, Text)> = [
       (
@@ -85,11 +83,11 @@ test "nobody offers their own spare month, though they may offer a month for two
     with scenarios {
   play(() => {
     (group, bo) = (set_up(), joined("Bo"))
-    _ = group.ann.send(pledge(group.picked(group.openssl), "2028-12", "2028-12"))
+    _ = group.ann.send(pledge(group.openssl, "2028-12", "2028-12"))
     group.lead.send(new_promise(group.lead, group.chert, "2028-06"))
     for edition_id in [copy group.basalt, copy group.chert] {
       group.lead.send(propose(edition_id, "2029-06"))
-      offering_both = offer(edition_id, [group.picked(group.openssl)], "2028-12", "2029-01")
+      offering_both = offer(edition_id, [group.openssl], "2028-12", "2029-01")
       expect group.ann.send(offering_both) fails e
         and e.message == "You've already pledged openssl 3.0 for Dec 2028."
       _ = bo.send(offering_both)
@@ -100,10 +98,8 @@ test "nobody offers their own spare month, though they may offer a month for two
 test "only a maintainer can offer, and only they can withdraw it" with scenarios {
   play(() => {
     ((group, bo, anns), (observer, _)) = (with_offers(), invited("olga", :observer))
-    (making, withdrawing) = (
-      offer(group.basalt, [group.picked(group.nginx)], "2029-04", "2029-06"),
-      Server.offers.withdraw(anns),
-    )
+    (making, withdrawing) =
+      (offer(group.basalt, [group.nginx], "2029-04", "2029-06"), Server.offers.withdraw(anns))
     for other in [copy group.lead, observer] {
       expect other.send(making) fails e and e.kind is :forbidden
       expect other.send(withdrawing) fails e and e.kind is :forbidden
@@ -134,7 +130,7 @@ test "two people may offer the same month, but one can't do it twice, even at on
   play(() => {
     (group, bo, _) = with_offers()
     senders = [copy group.ann, copy group.ann, bo]
-    making = offer(group.basalt, [group.picked(group.nginx)], "2029-04", "2029-06")
+    making = offer(group.basalt, [group.nginx], "2029-04", "2029-06")
     simulate(only: [], () => {
       _ = tasks.map_index(3, i => senders[i].post_call(making))
       expect group.version(group.nginx).offers.map(it => it.maintainer).sorted() == ["Ann", "Bo"]
@@ -146,9 +142,12 @@ test "a version that has an offer can't be renamed or removed" with scenarios {
   play(() => {
     (group, bo, _) = with_offers()
     seen = group.version(group.python).details()
-    renaming =
-      Server.versions.update(group.python, Edit.of(seen, VersionDetails { ..seen, number: "3.12" }))
-    removing = Server.versions.remove(group.python, Seen.of(seen))
+    renaming = Server.versions.update(group.python.id, Edit.of(seen, VersionDetails {
+      ..seen,
+      number: "3.12",
+    }))
+
+    removing = Server.versions.remove(group.python.id, Seen.of(seen))
     for editor in [copy group.ann, bo, copy group.lead] {
       expect editor.send(renaming) fails e and e.message.starts_with("python 3.10 has offers")
       expect editor.send(removing) fails e and e.message.starts_with("python 3.10 has offers")
@@ -177,8 +176,8 @@ test "someone's pledges and offers lapse together, and count again together" wit
   play(() => {
     group = set_up()
     group.lead.send(propose(group.basalt, "2029-06"))
-    _ = group.ann.send(pledge(group.picked(group.python), "2027-03", "2027-06"))
-    _ = group.ann.send(offer(group.basalt, [group.picked(group.nginx)], "2029-04", "2029-06"))
+    _ = group.ann.send(pledge(group.python, "2027-03", "2027-06"))
+    _ = group.ann.send(offer(group.basalt, [group.nginx], "2029-04", "2029-06"))
     group.lead.send(Server.people.set_disabled(group.ann_id, true))
     expect figures(group.lead) == (31, 0, 31)
     group.lead.send(Server.people.set_disabled(group.ann_id, false))
@@ -213,7 +212,7 @@ test "an extension takes up the offered months that it reaches, and the rest bin
     (group, _, _) = with_offers()
     expect previewed(group.lead, group.basalt, "2029-06") == (9, 0, 3)
     expect previewed(group.lead, group.basalt, "2028-06") == (0, 0, 0)
-    _ = group.ann.send(pledge(group.picked(group.python), "2028-01", "2028-06"))
+    _ = group.ann.send(pledge(group.python, "2028-01", "2028-06"))
     group.lead.send(new_promise(group.lead, group.basalt, "2029-02"))
     expect all_pledges(group.lead) == [
       "Bo: openssl, Jan 2029 – Feb 2029",
@@ -261,12 +260,12 @@ test "an extension is refused if it would take up a new offer, even one that cha
   play(() => {
     (group, bo, _) = with_offers()
     extending = new_promise(group.lead, group.basalt, "2029-03")
-    _ = bo.send(offer(group.basalt, [group.picked(group.python)], "2028-07", "2028-07"))
+    _ = bo.send(offer(group.basalt, [group.python], "2028-07", "2028-07"))
     expect group.lead.send(extending) fails e and e.message.starts_with("The plan has changed")
 
     // Neither of these changes what it would take up.
     again = new_promise(group.lead, group.basalt, "2029-03")
-    _ = bo.send(offer(group.basalt, [group.picked(group.nginx)], "2029-04", "2029-06"))
+    _ = bo.send(offer(group.basalt, [group.nginx], "2029-04", "2029-06"))
     _ = group.lead.send(moving(group.basalt, "2029-06", "2028-07"))
     group.lead.send(again)
     expect all_pledges(group.lead).size == 4 and all_offers(group.lead).is_empty()
@@ -311,7 +310,7 @@ test "an offer is taken up around its maker's pledge, and closes gaps that anoth
     expect all_pledges(group.lead).is_empty() and figures(group.lead).2 == 37
     expect previewed(group.lead, group.basalt, "2029-06") == (6, 3, 3)
 
-    _ = bo.send(pledge(group.picked(group.openssl), "2029-02", "2029-02"))
+    _ = bo.send(pledge(group.openssl, "2029-02", "2029-02"))
     group.lead.send(new_promise(group.lead, group.basalt, "2029-06"))
     expect all_pledges(group.lead)[..3]
       == ["Bo: openssl, Jan 2029", "Bo: openssl, Feb 2029", "Bo: openssl, Mar 2029"]
@@ -326,7 +325,7 @@ test "an offer's months that have passed aren't taken up" with scenarios, test_t
     lead.send(new_promise(lead, group.basalt, "2029-06"))
     expect all_pledges(lead)[1] == "Ann: python, Sep 2028 – Mar 2029"
 
-    tab = lead.open_tab("/packages/{group.python}")
+    tab = lead.open_tab("/packages/{group.python.id}")
     for label in ["Jul 2028: Gap", "Aug 2028: Gap", "Sep 2028: Pledged by Ann"] {
       expect has_label(tab, label)
     }
@@ -340,9 +339,9 @@ test "nor are those that upstream now fixes, or those of a version that has left
     (python, openssl) =
       (group.version(group.python).details(), group.version(group.openssl).details())
     later = VersionDetails { ..python, upstream_until: month("2028-09") }
-    _ = group.lead.send(Server.versions.update(group.python, Edit.of(python, later)))
+    _ = group.lead.send(Server.versions.update(group.python.id, Edit.of(python, later)))
     only_chert = VersionDetails { ..openssl, edition_ids: [group.chert] }
-    _ = group.lead.send(Server.versions.update(group.openssl, Edit.of(openssl, only_chert)))
+    _ = group.lead.send(Server.versions.update(group.openssl.id, Edit.of(openssl, only_chert)))
     _ = group.lead.send(moving(group.basalt, "2029-06", "2029-12"))
     expect all_offers(group.lead) == three_offers
 
@@ -356,7 +355,7 @@ test "nothing about proposals or offers is mailed" with scenarios {
   play(() => {
     (group, since) = (set_up(), checkpoint())
     group.lead.send(propose(group.basalt, "2029-06"))
-    _ = group.ann.send(offer(group.basalt, [group.picked(group.python)], "2028-07", "2029-03"))
+    _ = group.ann.send(offer(group.basalt, [group.python], "2028-07", "2029-03"))
     group.lead.send(new_promise(group.lead, group.basalt, "2029-06"))
     wait(1h)
     expect since.outgoing_calls("MAIL ann@example.com").is_empty()
@@ -495,7 +494,7 @@ test "new capitals and a note don't stop an offer of a version that was ticked b
     tab = about_to_offer(group)
     seen = group.version(group.nginx).details()
     tidied = VersionDetails { ..seen, package: "NGINX", note: "From its site" }
-    _ = bo.send(Server.versions.update(group.nginx, Edit.of(seen, tidied)))
+    _ = bo.send(Server.versions.update(group.nginx.id, Edit.of(seen, tidied)))
     wait(10m)
     tab.click("Offer these months")
     expect all_offers(group.lead)
@@ -534,7 +533,7 @@ test "your own offers are on the Pledges page, apart from pledges, and you can w
     tab.click("Withdraw your offer for Basalt of python 3.10, Jul 2028 – Mar 2029")
     tab.click("Withdraw it")
     expect tab.texts(css(".figure")) == ["21", "0", "6", "15"]
-    tab.visit("/packages/{group.python}")
+    tab.visit("/packages/{group.python.id}")
     expect tab.is_visible("Edit") and not tab.is_visible("Remove")
   })
 }
@@ -558,7 +557,7 @@ test "a preview lists and draws the offered months that it takes up, and allows 
     with scenarios, test_tabs {
   play(() => {
     (group, _, _) = with_offers()
-    _ = group.ann.send(pledge(group.picked(group.python), "2028-01", "2028-06"))
+    _ = group.ann.send(pledge(group.python, "2028-01", "2028-06"))
     tab = group.lead.open_tab("/editions/{group.basalt}/proposal")
     tab.click("Preview the extension")
     expect tab.has_text(css("main > header"), "It could run through Mar 2029 with no new gap.")
@@ -591,7 +590,7 @@ test "an extension that reaches no offer still ends the proposal, and its offers
   play(() => {
     group = set_up()
     group.lead.send(propose(group.basalt, "2029-06"))
-    _ = group.ann.send(offer(group.basalt, [group.picked(group.nginx)], "2029-04", "2029-06"))
+    _ = group.ann.send(offer(group.basalt, [group.nginx], "2029-04", "2029-06"))
     tab = group.lead.open_tab("/editions/{group.basalt}/preview?until=2028-07")
     tab.click("Extend to Jul 2028")
     expect tab.is_visible(
@@ -641,7 +640,7 @@ test "a preview says that it closes a gap, and draws that beside the offer"
     )
     tab.click("Cancel")
 
-    _ = bo.send(pledge(group.picked(group.openssl), "2029-02", "2029-02"))
+    _ = bo.send(pledge(group.openssl, "2029-02", "2029-02"))
     tab.reload()
     expect offers_taken_up(tab)[0] == "Bo | openssl 3.0 | Jan 2029, Mar 2029"
   })

@@ -5,8 +5,7 @@ import server/scenarios { becomes_true }
 import ./editions
 import ./main { play }
 import ./pasted_lists
-import ./scenes { details_of, joined, place_of, pledge, renaming, set_up, signed_in }
-import ./versions
+import ./scenes { joined, list_version, place_of, pledge, renaming, set_up, signed_in }
 
 test "an empty plan says how to begin" with scenarios, test_tabs {
   play(() => {
@@ -20,8 +19,8 @@ test "the timeline draws each stretch in its place, and counts a shared version 
     with scenarios, test_tabs {
   play(() => {
     group = set_up()
-    _ = group.ann.send(pledge(group.picked(group.openssl), "2028-01", "2028-06"))
-    _ = joined("Bo").send(pledge(group.picked(group.openssl), "2028-04", "2028-09"))
+    _ = group.ann.send(pledge(group.openssl, "2028-01", "2028-06"))
+    _ = joined("Bo").send(pledge(group.openssl, "2028-04", "2028-09"))
     tab = group.ann.open_tab("/")
     expect tab.texts(css(".figure")) == ["31", "9", "22", "Now"]
     expect tab.texts(css(".detail"))[3] == "python 3.10"
@@ -72,10 +71,10 @@ test "pledges that overlap are drawn one below another, so that each one's end s
     with scenarios, test_tabs {
   play(() => {
     (group, bo) = (set_up(), joined("Bo"))
-    _ = bo.send(pledge(group.picked(group.openssl), "2028-01", "2028-06"))
-    _ = group.ann.send(pledge(group.picked(group.openssl), "2028-05", "2028-09"))
-    _ = joined("Cy").send(pledge(group.picked(group.openssl), "2028-06", "2028-06"))
-    _ = bo.send(pledge(group.picked(group.openssl), "2028-07", "2028-07"))
+    _ = bo.send(pledge(group.openssl, "2028-01", "2028-06"))
+    _ = group.ann.send(pledge(group.openssl, "2028-05", "2028-09"))
+    _ = joined("Cy").send(pledge(group.openssl, "2028-06", "2028-06"))
+    _ = bo.send(pledge(group.openssl, "2028-07", "2028-07"))
     tab = group.lead.open_tab("/?search=openssl")
     expect tab.texts(css(".tier:nth-child(1) .care-pledged")) == ["Bo", "Bo"]
     expect tab.texts(css(".tier:nth-child(2) .bar")) == ["Ann"]
@@ -91,7 +90,7 @@ test "the figures follow the filters, and an edition's stop at its own promise"
     with scenarios, test_tabs {
   play(() => {
     group = set_up()
-    _ = group.ann.send(pledge(group.picked(group.python), "2027-03", "2028-06"))
+    _ = group.ann.send(pledge(group.python, "2027-03", "2028-06"))
     tab = group.ann.open_tab("/")
     tab.type("Edition", "Basalt")
     expect tab.texts(css(".figure")) == ["25", "16", "9", "Oct 2027"]
@@ -164,7 +163,7 @@ test "an open timeline shows someone else's pledge" with scenarios, test_tabs {
   play(() => {
     group = set_up()
     tab = group.lead.open_tab("/")
-    _ = group.ann.send(pledge(group.picked(group.python), "2027-03", "2027-05"))
+    _ = group.ann.send(pledge(group.python, "2027-03", "2027-05"))
     expect becomes_true(15s, () => tab.texts(css(".figure")) == ["31", "3", "28", "Jun 2027"])
   })
 }
@@ -192,7 +191,7 @@ test "whoever opens a link to the timeline, each filter names what the figures a
   set_time_limit(2m)
   play(() => {
     group = set_up()
-    _ = group.ann.send(pledge(group.picked(group.python), "2027-03", "2028-06"))
+    _ = group.ann.send(pledge(group.python, "2027-03", "2028-06"))
 
     is_ann = each(false, true)
     tab = if is_ann { group.ann.open_tab("/") } else { group.lead.open_tab("/") }
@@ -287,8 +286,8 @@ test "whatever the names, a short version number shows, and pointing at a label 
     (lead, ann) = (signed_in("lead"), joined("Ann"))
     _ = ann.send(renaming("Ann", person))
     edition_id = lead.send(Server.editions.add(edition, months.month("2028-06")))
-    id = ann.send(Server.versions.add(details_of("{package} {number}", "2026-10", [edition_id])))
-    _ = ann.send(pledge(plan.Picked { id, title: "{package} {number}" }, "2027-03", "2027-06"))
+    version = list_version(ann, "{package} {number}", "2026-10", [edition_id])
+    _ = ann.send(pledge(version, "2027-03", "2027-06"))
 
     tab = ann.open_tab("/")
     tab.resize(1920, tall)

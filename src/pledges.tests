@@ -19,19 +19,19 @@ test "a pledge has to lie within the months that are left to carry" with scenari
   play(() => {
     group = set_up()
     outside = "We only carry openssl 3.0 alone in Oct 2027 – Dec 2028."
-    expect group.ann.send(pledge(group.picked(group.openssl), "2027-09", "2027-12")) fails e
+    expect group.ann.send(pledge(group.openssl, "2027-09", "2027-12")) fails e
       and e.message == outside
-    expect group.ann.send(pledge(group.picked(group.openssl), "2028-01", "2029-01")) fails e
+    expect group.ann.send(pledge(group.openssl, "2028-01", "2029-01")) fails e
       and e.message == outside
-    expect group.ann.send(pledge(group.picked(group.openssl), "2028-02", "2028-01")) fails e
+    expect group.ann.send(pledge(group.openssl, "2028-02", "2028-01")) fails e
       and e.message == "A pledge can't end before it begins."
-    expect group.ann.send(pledge(group.picked(group.python), "2027-02", "2027-06")) fails e
+    expect group.ann.send(pledge(group.python, "2027-02", "2027-06")) fails e
       and e.message == "Feb 2027 has already passed."
-    expect group.ann.send(pledge(group.picked(group.nginx), "2029-04", "2029-04")) fails e
+    expect group.ann.send(pledge(group.nginx, "2029-04", "2029-04")) fails e
       and e.message == "We don't carry nginx 1.26 alone in any month."
 
-    _ = group.ann.send(pledge(group.picked(group.openssl), "2027-10", "2028-12"))
-    _ = group.ann.send(pledge(group.picked(group.python), "2027-03", "2027-03"))
+    _ = group.ann.send(pledge(group.openssl, "2027-10", "2028-12"))
+    _ = group.ann.send(pledge(group.python, "2027-03", "2027-03"))
   })
 }
 
@@ -41,10 +41,7 @@ test "two people may pledge the same month, but one can't do it twice, even at o
     group = set_up()
     senders = [copy group.ann, copy group.ann, joined("Bo")]
     simulate(only: [], () => {
-      _ = tasks.map_index(
-        3,
-        i => senders[i].post_call(pledge(group.picked(group.openssl), "2028-01", "2028-06")),
-      )
+      _ = tasks.map_index(3, i => senders[i].post_call(pledge(group.openssl, "2028-01", "2028-06")))
       version = group.version(group.openssl)
       expect version.pledges.map(it => it.maintainer).sorted() == ["Ann", "Bo"]
       expect coverage.load(version, month("2027-03")).pledged() == 6
@@ -55,7 +52,7 @@ test "two people may pledge the same month, but one can't do it twice, even at o
 test "only a maintainer can pledge, and only they can withdraw it" with scenarios {
   play(() => {
     (group, (observer, _)) = (set_up(), invited("olga", :observer))
-    making = pledge(group.picked(group.openssl), "2028-01", "2028-06")
+    making = pledge(group.openssl, "2028-01", "2028-06")
     withdrawing = Server.pledges.withdraw(group.ann.send(making))
     for other in [copy group.lead, observer] {
       expect other.send(making) fails e and e.kind is :forbidden
@@ -74,8 +71,8 @@ test "a pledge can't be undone by removing its version" with scenarios {
   play(() => {
     group = set_up()
     seen = Seen.of(group.version(group.openssl).details())
-    _ = group.ann.send(pledge(group.picked(group.openssl), "2028-01", "2028-06"))
-    expect group.lead.send(Server.versions.remove(group.openssl, seen)) fails e
+    _ = group.ann.send(pledge(group.openssl, "2028-01", "2028-06"))
+    expect group.lead.send(Server.versions.remove(group.openssl.id, seen)) fails e
       and e.message.starts_with("openssl 3.0 has pledges")
   })
 }
@@ -84,10 +81,10 @@ test "a pledge can't be moved to other software by renaming its version" with sc
   play(() => {
     (group, bo) = (set_up(), joined("Bo"))
     seen = group.version(group.python).details()
-    pledge_id = group.ann.send(pledge(group.picked(group.python), "2027-03", "2028-06"))
+    pledge_id = group.ann.send(pledge(group.python, "2027-03", "2028-06"))
     other =
       each(VersionDetails { ..seen, number: "3.12" }, VersionDetails { ..seen, package: "ruby" })
-    renaming = Server.versions.update(group.python, Edit.of(seen, other))
+    renaming = Server.versions.update(group.python.id, Edit.of(seen, other))
     for editor in [copy bo, copy group.lead] {
       expect editor.send(renaming) fails e and e.message.starts_with("python 3.10 has pledges")
     }
@@ -102,11 +99,14 @@ test "of a pledge and a new name for its version that are sent at once, just one
   play(() => {
     (group, bo) = (set_up(), joined("Bo"))
     seen = group.version(group.python).details()
-    renaming =
-      Server.versions.update(group.python, Edit.of(seen, VersionDetails { ..seen, number: "2.7" }))
+    renaming = Server.versions.update(group.python.id, Edit.of(seen, VersionDetails {
+      ..seen,
+      number: "2.7",
+    }))
+
     simulate(only: [], () => {
       replies = tasks.map_index(2, i => if i == 0 {
-        group.ann.post_call(pledge(group.picked(group.python), "2027-03", "2027-06"))
+        group.ann.post_call(pledge(group.python, "2027-03", "2027-06"))
       } else {
         bo.post_call(renaming)
       })
@@ -121,20 +121,21 @@ test "of a pledge and a new name for its version that are sent at once, just one
 test "a version that has a pledge can still be given other capitals" with scenarios {
   play(() => {
     group = set_up()
-    _ = group.ann.send(pledge(group.picked(group.openssl), "2028-01", "2028-06"))
+    _ = group.ann.send(pledge(group.openssl, "2028-01", "2028-06"))
     seen = group.version(group.openssl).details()
     tidied = VersionDetails { ..seen, package: "OpenSSL" }
-    expect group.lead.send(Server.versions.update(group.openssl, Edit.of(seen, tidied))) == tidied
+    expect group.lead.send(Server.versions.update(group.openssl.id, Edit.of(seen, tidied)))
+      == tidied
   })
 }
 
 test "a new upstream date leaves a pledge as it was made" with scenarios {
   play(() => {
     group = set_up()
-    _ = group.ann.send(pledge(group.picked(group.openssl), "2027-10", "2028-12"))
+    _ = group.ann.send(pledge(group.openssl, "2027-10", "2028-12"))
     seen = group.version(group.openssl).details()
     sooner = VersionDetails { ..seen, upstream_until: month("2027-06") }
-    _ = group.lead.send(Server.versions.update(group.openssl, Edit.of(seen, sooner)))
+    _ = group.lead.send(Server.versions.update(group.openssl.id, Edit.of(seen, sooner)))
     expect coverage.gaps(group.version(group.openssl), month("2027-03"))
       == [span("2027-07", "2027-09")]
   })
@@ -143,8 +144,8 @@ test "a new upstream date leaves a pledge as it was made" with scenarios {
 test "withdrawing keeps the months that have passed" with scenarios {
   play(() => {
     group = set_up()
-    over = group.ann.send(pledge(group.picked(group.python), "2027-03", "2027-03"))
-    begun = group.ann.send(pledge(group.picked(group.python), "2027-04", "2027-12"))
+    over = group.ann.send(pledge(group.python, "2027-03", "2027-03"))
+    begun = group.ann.send(pledge(group.python, "2027-04", "2027-12"))
     kill()
     wait(24h * 100)  // It's now June.
     start([])
@@ -153,7 +154,7 @@ test "withdrawing keeps the months that have passed" with scenarios {
     expect ann.send(Server.pledges.withdraw(over)) fails e
       and e.message == "That pledge is already over."
     ann.send(Server.pledges.withdraw(begun))
-    expect ann.send(Server.plans.version(group.python)).version.pledges.map(it => it.span)
+    expect ann.send(Server.plans.version(group.python.id)).version.pledges.map(it => it.span)
       == [span("2027-03", "2027-03"), span("2027-04", "2027-05")]
   })
 }
@@ -162,10 +163,8 @@ test "a pledge is saved once, even if the server crashes or its disk fails" with
   play(() => {
     group = set_up()
     same_call = group.ann.with_header("idempotency-key", "first-pledge")
-    _ = simulate(
-      () => same_call.post_call(pledge(group.picked(group.openssl), "2028-01", "2028-06"))
-    )
-    _ = same_call.send(pledge(group.picked(group.openssl), "2028-01", "2028-06"))
+    _ = simulate(() => same_call.post_call(pledge(group.openssl, "2028-01", "2028-06")))
+    _ = same_call.send(pledge(group.openssl, "2028-01", "2028-06"))
     expect group.version(group.openssl).pledges.size == 1
   })
 }
@@ -173,7 +172,7 @@ test "a pledge is saved once, even if the server crashes or its disk fails" with
 test "the pledges of a maintainer who has left cover nothing until they're back" with scenarios {
   play(() => {
     (group, whole) = (set_up(), span("2027-03", "2028-06"))
-    _ = group.ann.send(pledge(group.picked(group.python), "2027-03", "2028-06"))
+    _ = group.ann.send(pledge(group.python, "2027-03", "2028-06"))
     (leaving, returning) = each(
       (
         Server.people.set_disabled(group.ann_id, true),
@@ -197,7 +196,7 @@ test "a lapse keeps the months that were served, and lasts until both of its cau
     with scenarios {
   play(() => {
     (group, march) = (set_up(), month("2027-03"))
-    _ = group.ann.send(pledge(group.picked(group.python), "2027-03", "2028-06"))
+    _ = group.ann.send(pledge(group.python, "2027-03", "2028-06"))
     for change in [
       Server.people.set_disabled(group.ann_id, true),
       Server.people.set_role(group.ann_id, :lead),
@@ -209,7 +208,7 @@ test "a lapse keeps the months that were served, and lasts until both of its cau
 
       lead = signed_in("lead")
       lead.send(change)
-      python = lead.send(Server.plans.version(group.python)).version
+      python = lead.send(Server.plans.version(group.python.id)).version
       expect coverage.gaps(python, march) == [span("2027-06", "2028-06")]
     }
   })
@@ -221,7 +220,7 @@ test "the pledges of someone who was first invited in another role count" with s
     group.lead.send(Server.people.invite("bo", "bo@example.com", :maintainer))
     group.lead.send(Server.people.set_role(id_of(group.lead, "bo"), :observer))
     wait(1h)
-    _ = joined("bo").send(pledge(group.picked(group.python), "2027-03", "2028-06"))
+    _ = joined("bo").send(pledge(group.python, "2027-03", "2028-06"))
     expect coverage.gaps(group.version(group.python), month("2027-03")).is_empty()
   })
 }
@@ -235,7 +234,7 @@ test "a pledge that's made just as its maker leaves hides no gap" with scenarios
     )
     simulate(only: [], () => {
       replies = tasks.map_index(2, i => if i == 0 {
-        group.ann.post_call(pledge(group.picked(group.python), "2027-03", "2028-06"))
+        group.ann.post_call(pledge(group.python, "2027-03", "2028-06"))
       } else {
         group.lead.post_call(leaving)
       })
@@ -253,8 +252,8 @@ test "a maintainer picks months in the calendar, pledges them, and withdraws"
     with scenarios, test_tabs {
   play(() => {
     group = set_up()
-    _ = joined("Bo").send(pledge(group.picked(group.openssl), "2028-03", "2028-08"))
-    tab = group.ann.open_tab("/packages/{group.openssl}")
+    _ = joined("Bo").send(pledge(group.openssl, "2028-03", "2028-08"))
+    tab = group.ann.open_tab("/packages/{group.openssl.id}")
     tab.click("Apr 2028: Pledged by Bo")
     tab.click("Dec 2027: Gap")
     expect tab.is_visible("You'd cover 5 months: 3 in gaps, and 2 beside someone else.")
@@ -278,7 +277,7 @@ test "a maintainer picks months in the calendar, pledges them, and withdraws"
 test "a gap is pledged once, whatever the network does" with scenarios, test_tabs {
   play(() => {
     group = set_up()
-    tab = group.ann.open_tab("/packages/{group.python}")
+    tab = group.ann.open_tab("/packages/{group.python.id}")
     expect tab.is_disabled("Feb 2027: Gap") and tab.is_disabled("Jul 2028: Not promised")
     tab.click("Pick Mar 2027 – Jun 2028")
     tab.set_network(each(:lost_request(1), :lost_reply(1), :repeat(5s)))
@@ -295,8 +294,8 @@ test "a pledge that's overtaken by a new upstream date is refused, with the reas
     with scenarios, test_tabs {
   play(() => {
     group = set_up()
-    _ = joined("Bo").send(pledge(group.picked(group.openssl), "2027-10", "2028-03"))
-    tab = group.ann.open_tab("/packages/{group.openssl}")
+    _ = joined("Bo").send(pledge(group.openssl, "2027-10", "2028-03"))
+    tab = group.ann.open_tab("/packages/{group.openssl.id}")
     tab.type("From", "2027-10")
     tab.type("Through", "2028-12")
     tab.set_network(:late_request(2s))
@@ -304,7 +303,7 @@ test "a pledge that's overtaken by a new upstream date is refused, with the reas
 
     seen = group.version(group.openssl).details()
     later = VersionDetails { ..seen, upstream_until: month("2027-11") }
-    _ = group.lead.send(Server.versions.update(group.openssl, Edit.of(seen, later)))
+    _ = group.lead.send(Server.versions.update(group.openssl.id, Edit.of(seen, later)))
     expect becomes_true(
       20s,
       () => tab.is_visible("2 spare months: still pledged, and will count if needed again"),
@@ -319,7 +318,7 @@ test "a pledge that's overtaken by a new name for its version is refused, with b
     with scenarios, test_tabs {
   play(() => {
     (group, bo) = (set_up(), joined("Bo"))
-    tab = group.ann.open_tab("/packages/{group.python}")
+    tab = group.ann.open_tab("/packages/{group.python.id}")
     tab.type("From", "2027-03")
     tab.type("Through", "2027-06")
     tab.set_network(:late_request(2s))
@@ -338,9 +337,9 @@ test "someone who is no longer a maintainer sees their pledge as lapsed, and has
     with scenarios, test_tabs {
   play(() => {
     group = set_up()
-    _ = group.ann.send(pledge(group.picked(group.openssl), "2028-03", "2028-08"))
+    _ = group.ann.send(pledge(group.openssl, "2028-03", "2028-08"))
     group.lead.send(Server.people.set_role(group.ann_id, :observer))
-    tab = signed_in("ann").open_tab("/packages/{group.openssl}")
+    tab = signed_in("ann").open_tab("/packages/{group.openssl.id}")
     expect tab.is_visible("Lapsed in Mar 2027")
     expect tab.texts(css(".figure")) == ["Sep 2027", "15", "0", "15"]
     expect tab.count(css("main button:not([disabled])")) == 0
@@ -352,9 +351,9 @@ test "the list of pledges begins with your own, and shows how many each person c
   play(() => {
     (group, bo) = (set_up(), joined("Bo"))
     expect bo.open_tab("/pledges").has_text(css(".empty"), "Nobody has pledged yet.")
-    _ = group.ann.send(pledge(group.picked(group.openssl), "2028-07", "2028-12"))
-    _ = bo.send(pledge(group.picked(group.openssl), "2027-10", "2028-03"))
-    _ = bo.send(pledge(group.picked(group.python), "2027-07", "2027-12"))
+    _ = group.ann.send(pledge(group.openssl, "2028-07", "2028-12"))
+    _ = bo.send(pledge(group.openssl, "2027-10", "2028-03"))
+    _ = bo.send(pledge(group.python, "2027-07", "2027-12"))
     group.lead.send(new_promise(group.lead, group.chert, "2028-10"))
 
     tab = bo.open_tab("/pledges")
@@ -376,10 +375,10 @@ test "the list of pledges begins with your own, and shows how many each person c
 test "a pledge that's over, lapsed or spare adds nothing to a workload" with scenarios, test_tabs {
   play(() => {
     (group, bo) = (set_up(), joined("Bo"))
-    _ = group.ann.send(pledge(group.picked(group.python), "2027-03", "2028-06"))
-    _ = bo.send(pledge(group.picked(group.python), "2027-03", "2027-04"))
-    _ = bo.send(pledge(group.picked(group.python), "2027-05", "2027-08"))
-    _ = bo.send(pledge(group.picked(group.openssl), "2028-07", "2028-12"))
+    _ = group.ann.send(pledge(group.python, "2027-03", "2028-06"))
+    _ = bo.send(pledge(group.python, "2027-03", "2027-04"))
+    _ = bo.send(pledge(group.python, "2027-05", "2027-08"))
+    _ = bo.send(pledge(group.openssl, "2028-07", "2028-12"))
     group.lead.send(new_promise(group.lead, group.chert, "2028-06"))
     group.lead.send(Server.people.set_disabled(group.ann_id, true))
     kill()
@@ -401,8 +400,8 @@ test "the search for a pledge finds its first and last months as they're shown"
     with scenarios, test_tabs {
   play(() => {
     group = set_up()
-    _ = group.ann.send(pledge(group.picked(group.python), "2027-03", "2027-08"))
-    _ = group.ann.send(pledge(group.picked(group.openssl), "2028-01", "2028-06"))
+    _ = group.ann.send(pledge(group.python, "2027-03", "2027-08"))
+    _ = group.ann.send(pledge(group.openssl, "2028-01", "2028-06"))
     tab = group.ann.open_tab("/pledges")
     tab.type("Search", each("Jan 2028", "Jun 2028"))
     wait(2s)
@@ -421,7 +420,7 @@ test "the months in which a maintainer was away stay gaps once they're back"
     with scenarios, test_tabs {
   play(() => {
     group = set_up()
-    _ = group.ann.send(pledge(group.picked(group.python), "2027-03", "2028-06"))
+    _ = group.ann.send(pledge(group.python, "2027-03", "2028-06"))
     group.lead.send(Server.people.set_role(group.ann_id, :observer))
     lead_in("2027-06").send(Server.people.set_role(group.ann_id, :maintainer))
     lead_in("2027-09").send(Server.people.set_disabled(group.ann_id, true))
@@ -433,7 +432,7 @@ test "the months in which a maintainer was away stay gaps once they're back"
     }
 
     // She pledged from March, so November to February were gaps anyway.
-    tab = signed_in("ann").open_tab("/packages/{group.python}")
+    tab = signed_in("ann").open_tab("/packages/{group.python.id}")
     expect months_drawn(tab, "gap") == "Nov Dec Jan Feb Mar Apr May Sep Oct"
     expect months_drawn(tab, "mine") == "Jun Jul Aug Nov Dec Jan Feb Mar Apr May Jun"
     expect tab.texts(css(".figure")) == ["Oct 2026", "7", "7", "0"]
@@ -454,7 +453,7 @@ test "the months in which a maintainer was away stay gaps once they're back"
     expect has_label(tab, "Ann: 1 version in Dec 2027 – Jun 2028")
       and tab.texts(css(".lane-figure")) == ["7"]
 
-    tab.visit("/packages/{group.python}")
+    tab.visit("/packages/{group.python.id}")
     tab.click("Withdraw python 3.10, Mar 2027 – Jun 2028")
     tab.click("Withdraw it")
     expect months_drawn(tab, "mine") == "Jun Jul Aug Nov"
@@ -465,15 +464,15 @@ test "a month goes by who was working at its end, and someone else's pledge stil
     with scenarios, test_tabs {
   play(() => {
     group = set_up()
-    _ = group.ann.send(pledge(group.picked(group.python), "2027-03", "2028-06"))
-    _ = joined("Bo").send(pledge(group.picked(group.python), "2027-05", "2027-05"))
+    _ = group.ann.send(pledge(group.python, "2027-03", "2028-06"))
+    _ = joined("Bo").send(pledge(group.python, "2027-05", "2027-05"))
     group.lead.send(Server.people.set_disabled(group.ann_id, true))
     lead_in("2027-03").send(Server.people.set_disabled(group.ann_id, false))
     lead_in("2027-04").send(Server.people.set_disabled(group.ann_id, true))
     lead = lead_in("2027-06")
     lead.send(Server.people.set_disabled(group.ann_id, false))
 
-    tab = lead.open_tab("/packages/{group.python}")
+    tab = lead.open_tab("/packages/{group.python.id}")
     for label in [
       "Mar 2027: Pledged by Ann",
       "Apr 2027: Gap",

@@ -174,12 +174,12 @@ test "a month counts as pledged before offered, and as offered only by an offer 
     with scenarios, test_tabs {
   play(() => {
     (group, bo) = (set_up(), joined("Bo"))
-    _ = bo.send(pledge(group.picked(group.openssl), "2028-11", "2028-12"))
+    _ = bo.send(pledge(group.openssl, "2028-11", "2028-12"))
     group.lead.send(new_promise(group.lead, group.chert, "2028-06"))
     group.lead.send(propose(group.basalt, "2029-06"))
     group.lead.send(propose(group.chert, "2029-06"))
-    _ = group.ann.send(offer(group.chert, [group.picked(group.openssl)], "2028-10", "2029-01"))
-    _ = bo.send(offer(group.basalt, [group.picked(group.openssl)], "2029-01", "2029-06"))
+    _ = group.ann.send(offer(group.chert, [group.openssl], "2028-10", "2029-01"))
+    _ = bo.send(offer(group.basalt, [group.openssl], "2029-01", "2029-06"))
 
     tab = bo.open_tab("/editions/{group.chert}/proposal")
     expect tab.texts(css(".figure")) == ["12", "2", "2", "8"]
@@ -242,7 +242,7 @@ test "dropping, shortening or removing says how many offers it ends, and gives n
   play(() => {
     (group, bo, _) = with_offers()
     group.lead.send(propose(group.chert, "2029-01"))
-    _ = bo.send(offer(group.chert, [group.picked(group.openssl)], "2029-01", "2029-01"))
+    _ = bo.send(offer(group.chert, [group.openssl], "2029-01", "2029-01"))
     group.lead.send(Server.people.set_disabled(group.ann_id, true))
     (ending, deed) = each(
       (Ending.drop, "dropped the proposal to extend Basalt to Jun 2029"),
@@ -268,7 +268,7 @@ test "a lead can't end an offer that came while they were being asked" with scen
     tab = group.lead.open_tab("/")
     yes = ask(tab, group.basalt, each(Ending.all))
     expect tab.has_text(css("dialog"), "The proposal will end. It has no offers.")
-    _ = group.ann.send(offer(group.basalt, [group.picked(group.python)], "2028-07", "2029-03"))
+    _ = group.ann.send(offer(group.basalt, [group.python], "2028-07", "2029-03"))
     wait(15s)
     tab.click(yes)
     expect tab.has_text(css("body"), "again before you decide.") and all_offers(group.ann).size == 1

@@ -73,16 +73,16 @@ pub fn lead_in(year_and_month: Str) -> TestClient {
 
 // ## Plans to begin with
 
-// The people and ids in the plan that most scenes begin with. It's March 2027.
+// The people, editions and versions in the plan that most scenes begin with. It's March 2027.
 pub type Group {
   pub lead: TestClient,
   pub ann: TestClient,
   pub ann_id: Text,
   pub basalt: Text,
   pub chert: Text,
-  pub openssl: Text,
-  pub python: Text,
-  pub nginx: Text,
+  pub openssl: Picked,
+  pub python: Picked,
+  pub nginx: Picked,
 }
 
 // Basalt is promised through June 2028, and Chert through December 2028.
@@ -93,30 +93,38 @@ pub fn set_up() -> Group {
   (lead, (ann, ann_id)) = (signed_in("lead"), invited("Ann"))
   basalt = lead.send(Server.editions.add("Basalt", month("2028-06")))
   chert = lead.send(Server.editions.add("Chert", month("2028-12")))
-  python = ann.send(Server.versions.add(details_of("python 3.10", "2026-10", [basalt])))
-  openssl = ann.send(Server.versions.add(details_of("openssl 3.0", "2027-09", [basalt, chert])))
-  nginx = ann.send(Server.versions.add(details_of("nginx 1.26", "2029-03", [basalt])))
+  python = list_version(ann, "python 3.10", "2026-10", [basalt])
+  openssl = list_version(ann, "openssl 3.0", "2027-09", [basalt, chert])
+  nginx = list_version(ann, "nginx 1.26", "2029-03", [basalt])
   Group { lead, ann, ann_id, basalt, chert, openssl, python, nginx }
 }
 
-pub fn Group.version(self, id: Str) -> plan.Version { @lead.send(Server.plans.version(id)).version }
+// Returns the version under the name that it was listed with, which a pledge or an offer takes.
+pub fn list_version(
+  sender: TestClient,
+  title: Str,
+  upstream_until: Str,
+  edition_ids: List<Text>,
+) -> Picked {
+  details = details_of(title, upstream_until, edition_ids)
+  Picked { id: sender.send(Server.versions.add(details)), title }
+}
 
-// One of those three versions, under the name that it was listed with.
-pub fn Group.picked(self, id: Str) -> Picked {
-  position = [@openssl[..], @python[..], @nginx[..]].find(id) else panic("set_up didn't list it")
-  Picked { id, title: ["openssl 3.0", "python 3.10", "nginx 1.26"][position] }
+// The version as it's saved now.
+pub fn Group.version(self, picked: Picked) -> plan.Version {
+  @lead.send(Server.plans.version(picked.id)).version
 }
 
 // Someone edits the version, and gives it this package and number.
 pub fn Group.rename(
   self,
   editor: TestClient,
-  id: Str,
+  picked: Picked,
   package: PackageName,
   number: VersionNumber,
 ) {
-  seen = @version(id).details()
-  _ = editor.send(Server.versions.update(id, Edit.of(seen, VersionDetails {
+  seen = @version(picked).details()
+  _ = editor.send(Server.versions.update(picked.id, Edit.of(seen, VersionDetails {
     ..seen,
     package,
     number,
@@ -129,17 +137,8 @@ pub fn Group.rename(
 pub fn with_offers() -> (Group, TestClient, Text) {
   (group, bo) = (set_up(), joined("Bo"))
   group.lead.send(propose(group.basalt, "2029-06"))
-  anns = group.ann.send(
-    offer(group.basalt, [group.picked(group.python)], "2028-07", "2029-03", "On weekdays")
-  )
-  _ = bo.send(
-    offer(
-      group.basalt,
-      [group.picked(group.python), group.picked(group.openssl)],
-      "2029-01",
-      "2029-03",
-    )
-  )
+  anns = group.ann.send(offer(group.basalt, [group.python], "2028-07", "2029-03", "On weekdays"))
+  _ = bo.send(offer(group.basalt, [group.python, group.openssl], "2029-01", "2029-03"))
   (group, bo, anns[0])
 }
 

@@ -4,7 +4,7 @@ import server/scenarios { TestClient, wait }
 import ../share/months { month }
 import ../share/plan { PackageName, Picked, VersionNumber }
 import ./main { play }
-import ./scenes { details_of, invited, joined, set_up }
+import ./scenes { details_of, invited, joined, list_version, set_up }
 
 test "a version is listed once, however it's spelled" with scenarios {
   play(() => {
@@ -13,7 +13,7 @@ test "a version is listed once, however it's spelled" with scenarios {
     expect group.ann.send(Server.versions.add(again)) fails e
       and e.message.starts_with("openssl 3.0 is already listed.")
     renaming = Edit.of(group.version(group.nginx).details(), again)
-    expect group.ann.send(Server.versions.update(group.nginx, renaming)) fails e
+    expect group.ann.send(Server.versions.update(group.nginx.id, renaming)) fails e
       and e.message.starts_with("openssl 3.0 is already listed.")
   })
 }
@@ -51,8 +51,7 @@ test "a version's editions have to exist, and each is kept once" with scenarios 
     group = set_up()
     expect group.ann.send(Server.versions.add(details_of("zlib 1.3", "2029-01", ["gone"]))) fails e
       and e.message.starts_with("One of those editions has been removed.")
-    twice = details_of("zlib 1.3", "2029-01", [group.chert, group.chert])
-    zlib = group.ann.send(Server.versions.add(twice))
+    zlib = list_version(group.ann, "zlib 1.3", "2029-01", [group.chert, group.chert])
     expect group.version(zlib).editions.map(it => it.name) == ["Chert"]
   })
 }
@@ -62,12 +61,12 @@ test "a screen that's out of date can't edit or remove a version" with scenarios
     group = set_up()
     seen = group.version(group.nginx).details()
     corrected = VersionDetails { ..seen, upstream_until: month("2027-12") }
-    _ = group.ann.send(Server.versions.update(group.nginx, Edit.of(seen, corrected)))
+    _ = group.ann.send(Server.versions.update(group.nginx.id, Edit.of(seen, corrected)))
 
     late = Edit.of(seen, VersionDetails { ..seen, upstream_until: month("2031-01") })
-    expect group.lead.send(Server.versions.update(group.nginx, late)) fails e
+    expect group.lead.send(Server.versions.update(group.nginx.id, late)) fails e
       and e.code == "changed_elsewhere"
-    expect group.lead.send(Server.versions.remove(group.nginx, Seen.of(seen))) fails e
+    expect group.lead.send(Server.versions.remove(group.nginx.id, Seen.of(seen))) fails e
       and e.code == "changed_elsewhere"
     expect group.version(group.nginx).details() == corrected
   })
@@ -81,9 +80,9 @@ test "an observer sees the versions, but can't add, edit or remove one" with sce
 
     (seen, zlib) = (group.version(group.nginx).details(), details_of("zlib 1.3", "2029-01", []))
     expect observer.send(Server.versions.add(zlib)) fails e and e.kind is :forbidden
-    expect observer.send(Server.versions.update(group.nginx, Edit.of(seen, zlib))) fails e
+    expect observer.send(Server.versions.update(group.nginx.id, Edit.of(seen, zlib))) fails e
       and e.kind is :forbidden
-    expect observer.send(Server.versions.remove(group.nginx, Seen.of(seen))) fails e
+    expect observer.send(Server.versions.remove(group.nginx.id, Seen.of(seen))) fails e
       and e.kind is :forbidden
   })
 }
@@ -135,7 +134,7 @@ test "an edit of a version's number and its note is one entry in the history"
     with scenarios, test_tabs {
   play(() => {
     group = set_up()
-    tab = group.ann.open_tab("/packages/{group.nginx}")
+    tab = group.ann.open_tab("/packages/{group.nginx.id}")
     expect tab.is_visible("Upstream fixes it for as long as we've promised it.")
     tab.click("Edit")
     tab.type("Version", "1.28")
