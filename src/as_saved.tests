@@ -16,7 +16,7 @@ import ./plans
 import ./pledges
 import ./proposals
 import ./roles { Role }
-import ./scenes { details_of, invited, new_promise, removing, signed_in }
+import ./scenes { details_of, editing, invited, new_promise, removing, signed_in }
 import ./versions
 
 const last_month = 7
@@ -376,18 +376,16 @@ fn Real.apply(edit self, step: Step) -> Bool {
       is_accepted(@people[person].0.post_call(Server.offers.withdraw(id)))
     }
     :relist(version, upstream_until, is_in) => {
-      id = @version_ids[version]
-      seen = @lead.send(Server.plans.version(id)).version.details()
       edition_ids =
         [0, 1].filter(edition => is_in[edition]).map(edition => copy @edition_ids[edition])
-      typed = VersionDetails { ..seen, upstream_until: month_at(upstream_until), edition_ids }
-      is_accepted(@lead.post_call(Server.versions.update(id, Edit.of(seen, typed))))
+      is_accepted(@lead.post_call(editing(@lead, @version_ids[version], it => {
+        (it.upstream_until, it.edition_ids) = (month_at(upstream_until), edition_ids)
+      })))
     }
     :rename(version, name, writing) => {
-      (id, (package, number)) = (@version_ids[version], written(version, name, writing))
-      seen = @lead.send(Server.plans.version(id)).version.details()
-      typed = VersionDetails { ..seen, package, number }
-      is_accepted(@lead.post_call(Server.versions.update(id, Edit.of(seen, typed))))
+      is_accepted(@lead.post_call(editing(@lead, @version_ids[version], it => {
+        (it.package, it.number) = written(version, name, writing)
+      })))
     }
     :look(person) => {
       @titles_read[person] = @lead.send(Server.plans.current()).versions.map(it => it.title())

@@ -21,10 +21,12 @@ test "the history says who made each change, and leaves out what was refused"
     _ = ann.post_call(pledge(group.python, "2026-12", "2027-08"))
     lead.send(new_promise(lead, group.basalt, "2029-06"))
     moved = details_of("nginx 1.26", "2028-03", [group.chert])
-    _ = ann.send(
-      Server.versions.update(group.nginx.id, Edit.of(group.version(group.nginx).details(), moved))
-    )
-    _ = ann.send(Server.versions.update(group.nginx.id, Edit.of(moved, moved)))
+
+    // The second of these edits changes nothing.
+    for _ in 0..2 {
+      _ = ann.send(group.editing(group.nginx, it => { it = moved }))
+    }
+
     ann.send(Server.versions.remove(group.nginx.id, Seen.of(moved)))
     _ = ann.send(Server.pasted_lists.add(group.chert, "zlib 1.3 2028-06\nxz 5.6 2028-06"))
     lead.send(Server.people.set_disabled(group.ann_id, true))

@@ -2,7 +2,6 @@ import calls { Edit, ExportCall, Seen }
 import tasks
 import test_tabs { BrowserTab, css }
 import server/scenarios { TestClient, anonymous, kill, start, wait }
-import ../share/plan { VersionDetails }
 import ./editions
 import ./main { play }
 import ./pasted_lists
@@ -10,22 +9,15 @@ import ./people
 import ./plans
 import ./pledges
 import ./scenes {
-  Group, all_offers, all_pledges, deeds, details_of, figures, invited, lead_in, list_version,
-  new_promise, offer, pledge, propose, proposed, removing, set_up, with_offers,
+  all_offers, all_pledges, deeds, details_of, figures, invited, lead_in, list_version, new_promise,
+  offer, pledge, propose, proposed, removing, set_up, with_offers,
 }
-import ./versions
 
 fn listed(reader: TestClient) -> List<Text> {
   reader.send(Server.plans.current()).versions.map(it => "{it.package}: {it.edition_names()}")
 }
 
 const all_three: List<Text> = ["nginx: Basalt", "openssl: Basalt, Chert", "python: Basalt"]
-
-fn put_in(group: Group, picked: plan.Picked, edition_ids: List<Text>) {
-  seen = group.version(picked).details()
-  change = Edit.of(seen, VersionDetails { ..seen, edition_ids })
-  _ = group.ann.send(Server.versions.update(picked.id, change))
-}
 
 // Has the lead get as far as the question, from the edition's page, and returns what it says.
 fn ask(tab: BrowserTab) -> Text {
@@ -98,7 +90,7 @@ test "a version that was already in no edition stays, and shortening removes not
   play(() => {
     group = set_up()
     _ = list_version(group.ann, "zlib 1.3", "2029-01", [])
-    put_in(group, group.nginx, [])
+    _ = group.ann.send(group.editing(group.nginx, it => { it.edition_ids = [] }))
     group.lead.send(new_promise(group.lead, group.basalt, "2028-03"))
     expect listed(group.ann)
       == ["nginx: none", "openssl: Basalt, Chert", "python: Basalt", "zlib: none"]
@@ -125,8 +117,14 @@ test "a lead is stopped if other versions would go than when they were asked, ev
     (group, is_swapped) = (set_up(), each(false, true))
     tab = group.lead.open_tab("/editions/{group.basalt}")
     expect ask(tab) == two_go
-    put_in(group, group.nginx, [group.basalt, group.chert])
-    if is_swapped { put_in(group, group.openssl, [group.basalt]) }
+    _ = group.ann.send(group.editing(group.nginx, it => {
+      it.edition_ids = [group.basalt, group.chert]
+    }))
+
+    if is_swapped {
+      _ = group.ann.send(group.editing(group.openssl, it => { it.edition_ids = [group.basalt] }))
+    }
+
     before = (group.lead.send(Server.plans.current()), deeds(group.lead))
 
     // The page behind the question may or may not have heard of the change.
@@ -146,11 +144,8 @@ test "a version that's only edited or renamed is still the same one" with scenar
   play(() => {
     group = set_up()
     removal = removing(group.lead, group.basalt)
-    change = Edit.of(
-      group.version(group.nginx).details(),
-      details_of("tengine 3.1", "2027-01", [group.basalt]),
-    )
-    _ = group.ann.send(Server.versions.update(group.nginx.id, change))
+    tengine = details_of("tengine 3.1", "2027-01", [group.basalt])
+    _ = group.ann.send(group.editing(group.nginx, it => { it = tengine }))
     group.lead.send(removal)
     expect listed(group.ann) == ["openssl: Chert"]
   })
@@ -283,7 +278,7 @@ test "an offer for another edition's proposal does, even one that doesn't count"
     group = set_up()
     group.lead.send(propose(group.chert, "2029-06"))
     _ = group.ann.send(offer(group.chert, [group.openssl], "2029-01", "2029-03"))
-    put_in(group, group.openssl, [group.basalt])
+    _ = group.ann.send(group.editing(group.openssl, it => { it.edition_ids = [group.basalt] }))
     if each(false, true) {
       group.lead.send(Server.people.set_disabled(group.ann_id, true))
     }
@@ -301,15 +296,14 @@ test "of a removal and a call that needs one of its leftovers, sent at once, jus
   play(() => {
     group = set_up()
     (removal, is_pledge) = (removing(group.lead, group.basalt), each(false, true))
-    seen = group.version(group.python).details()
-    sharing = Edit.of(seen, VersionDetails { ..seen, edition_ids: [group.basalt, group.chert] })
+    sharing = group.editing(group.python, it => it.edition_ids.push(group.chert))
     simulate(only: [], () => {
       replies = tasks.map_index(2, i => if i == 0 {
         group.lead.post_call(removal)
       } else if is_pledge {
         group.ann.post_call(pledge(group.python, "2027-03", "2027-04"))
       } else {
-        group.ann.post_call(Server.versions.update(group.python.id, sharing))
+        group.ann.post_call(sharing)
       })
 
       expect replies.all(reply => reply.status() < 500)

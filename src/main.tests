@@ -14,7 +14,7 @@ import ./people
 import ./plans
 import ./roles { Role }
 import ./scenes {
-  accepts, deeds, id_of, list_version, mailed_code, new_promise, pledge, renaming, set_up,
+  accepts, deeds, editing, id_of, list_version, mailed_code, new_promise, pledge, renaming, set_up,
   signed_in, with_offers,
 }
 import ./versions
@@ -239,13 +239,11 @@ test "names that were saved with hidden characters stay, and stop nothing but a 
     expect anna.send(Server.pasted_lists.add("first", "python 3.10\u{2800} 2026-10")) == 1
 
     seen = lead.send(Server.plans.version("second")).version.details()
-    expect anna.send(Server.versions.update("second", Edit.of(seen, VersionDetails {
-      ..seen,
-      package: "ruby",
-    }))) fails e and e.kind is :invalid
+    expect anna.send(editing(anna, "second", it => { it.package = "ruby" })) fails e
+      and e.kind is :invalid
 
     later = VersionDetails { ..seen, upstream_until: month("2027-10") }
-    expect anna.send(Server.versions.update("second", Edit.of(seen, later))) == later
+    expect anna.send(editing(anna, "second", it => { it = later })) == later
     anna.send(Server.versions.remove("second", Seen.of(later)))
     expect lead.send(Server.plans.current()).versions.map(it => it.title()) == ["python 3.10"]
   })

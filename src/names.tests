@@ -61,10 +61,8 @@ test "a name that hidden characters would make read as another is refused, with 
 
     expect bo.send(renaming("Bo", "Ann\u{2800}")) fails e and e.message == has_braille
     expect bo.send(renaming("Bo", "\u{202e}nnA")) fails e and e.message == has_direction
-    seen = group.version(group.python).details()
-    reversing = Edit.of(seen, VersionDetails { ..seen, number: "3.\u{202e}10" })
-    expect bo.send(Server.versions.update(group.python.id, reversing)) fails e
-      and e.message == has_direction
+    reversing = group.editing(group.python, it => { it.number = "3.\u{202e}10" })
+    expect bo.send(reversing) fails e and e.message == has_direction
     expect bo.send(Server.pasted_lists.add(group.basalt, "python 3.10\u{2800} 2026-10")) fails e
       and e.message == "Line 1: {has_braille}"
     expect group.lead.send(Server.editions.add("\u{200b}", month("2029-06"))) fails e
@@ -98,15 +96,8 @@ fn Way.give(self, group: Group, name: Str) {
     :edition_name => _ = lead.send(Server.editions.rename(group.chert, Edit.of("Chert", name)))
     :new_package => _ = lead.send(Server.versions.add(VersionDetails { ..seen, package: name }))
     :new_number => _ = lead.send(Server.versions.add(VersionDetails { ..seen, number: name }))
-    :edited_package => _ = lead.send(
-      Server.versions.update(group.nginx.id, Edit.of(seen, VersionDetails {
-        ..seen,
-        package: name,
-      }))
-    )
-    :edited_number => _ = lead.send(
-      Server.versions.update(group.nginx.id, Edit.of(seen, VersionDetails { ..seen, number: name }))
-    )
+    :edited_package => _ = lead.send(group.editing(group.nginx, it => { it.package = name }))
+    :edited_number => _ = lead.send(group.editing(group.nginx, it => { it.number = name }))
     :pasted_package =>
       _ = lead.send(Server.pasted_lists.add(group.chert, "zlib\t1.3\t2028-01\n{name}\t1\t2028-01"))
     :pasted_number =>

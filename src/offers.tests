@@ -141,13 +141,9 @@ test "two people may offer the same month, but one can't do it twice, even at on
 test "a version that has an offer can't be renamed or removed" with scenarios {
   play(() => {
     (group, bo, _) = with_offers()
-    seen = group.version(group.python).details()
-    renaming = Server.versions.update(group.python.id, Edit.of(seen, VersionDetails {
-      ..seen,
-      number: "3.12",
-    }))
-
-    removing = Server.versions.remove(group.python.id, Seen.of(seen))
+    renaming = group.editing(group.python, it => { it.number = "3.12" })
+    removing =
+      Server.versions.remove(group.python.id, Seen.of(group.version(group.python).details()))
     for editor in [copy group.ann, bo, copy group.lead] {
       expect editor.send(renaming) fails e and e.message.starts_with("python 3.10 has offers")
       expect editor.send(removing) fails e and e.message.starts_with("python 3.10 has offers")
@@ -336,12 +332,8 @@ test "nor are those that upstream now fixes, or those of a version that has left
     with scenarios {
   play(() => {
     (group, _, _) = with_offers()
-    (python, openssl) =
-      (group.version(group.python).details(), group.version(group.openssl).details())
-    later = VersionDetails { ..python, upstream_until: month("2028-09") }
-    _ = group.lead.send(Server.versions.update(group.python.id, Edit.of(python, later)))
-    only_chert = VersionDetails { ..openssl, edition_ids: [group.chert] }
-    _ = group.lead.send(Server.versions.update(group.openssl.id, Edit.of(openssl, only_chert)))
+    _ = group.lead.send(group.editing(group.python, it => { it.upstream_until = month("2028-09") }))
+    _ = group.lead.send(group.editing(group.openssl, it => { it.edition_ids = [group.chert] }))
     _ = group.lead.send(moving(group.basalt, "2029-06", "2029-12"))
     expect all_offers(group.lead) == three_offers
 
@@ -438,7 +430,7 @@ test "a version that's renamed after it's ticked stops the whole form, until it'
   play(() => {
     (group, bo) = (set_up(), joined("Bo"))
     tab = about_to_offer(group)
-    group.rename(bo, group.nginx, "nginx", "1.28")
+    _ = bo.send(group.editing(group.nginx, it => { it.number = "1.28" }))
     for _ in 0..2 {
       wait(10m)
       tab.click("Offer these months")
@@ -460,7 +452,7 @@ test "ticking another version, or sorting the table, doesn't pass for reading a 
   play(() => {
     group = set_up()
     tab = about_to_offer(group)
-    group.rename(group.lead, group.nginx, "tengine", "1.26")
+    _ = group.lead.send(group.editing(group.nginx, it => { it.package = "tengine" }))
     wait(1m)
     tab.click(
       each(Text("Select openssl 3.0"), css(".additions th button", text: "Package version"))
@@ -479,7 +471,7 @@ test "a version whose new name a search hides is unticked, and isn't offered"
     tab.type(css("section:has(.additions) [type=search]"), "3.")
     wait(2s)
     for title in ["python 3.10", "openssl 3.0"] { tick(tab, title) }
-    group.rename(group.lead, group.python, "python", "2.7")
+    _ = group.lead.send(group.editing(group.python, it => { it.number = "2.7" }))
     wait(1m)
     expect tab.texts(css(".ticked")) == ["You're offering openssl 3.0."]
     tab.click("Offer these months")
@@ -492,9 +484,10 @@ test "new capitals and a note don't stop an offer of a version that was ticked b
   play(() => {
     (group, bo) = (set_up(), joined("Bo"))
     tab = about_to_offer(group)
-    seen = group.version(group.nginx).details()
-    tidied = VersionDetails { ..seen, package: "NGINX", note: "From its site" }
-    _ = bo.send(Server.versions.update(group.nginx.id, Edit.of(seen, tidied)))
+    _ = bo.send(group.editing(group.nginx, it => {
+      (it.package, it.note) = ("NGINX", "From its site")
+    }))
+
     wait(10m)
     tab.click("Offer these months")
     expect all_offers(group.lead)

@@ -84,7 +84,7 @@ test "a pledge can't be moved to other software by renaming its version" with sc
     pledge_id = group.ann.send(pledge(group.python, "2027-03", "2028-06"))
     other =
       each(VersionDetails { ..seen, number: "3.12" }, VersionDetails { ..seen, package: "ruby" })
-    renaming = Server.versions.update(group.python.id, Edit.of(seen, other))
+    renaming = group.editing(group.python, it => { it = other })
     for editor in [copy bo, copy group.lead] {
       expect editor.send(renaming) fails e and e.message.starts_with("python 3.10 has pledges")
     }
@@ -98,12 +98,7 @@ test "of a pledge and a new name for its version that are sent at once, just one
     with scenarios {
   play(() => {
     (group, bo) = (set_up(), joined("Bo"))
-    seen = group.version(group.python).details()
-    renaming = Server.versions.update(group.python.id, Edit.of(seen, VersionDetails {
-      ..seen,
-      number: "2.7",
-    }))
-
+    renaming = group.editing(group.python, it => { it.number = "2.7" })
     simulate(only: [], () => {
       replies = tasks.map_index(2, i => if i == 0 {
         group.ann.post_call(pledge(group.python, "2027-03", "2027-06"))
@@ -122,10 +117,8 @@ test "a version that has a pledge can still be given other capitals" with scenar
   play(() => {
     group = set_up()
     _ = group.ann.send(pledge(group.openssl, "2028-01", "2028-06"))
-    seen = group.version(group.openssl).details()
-    tidied = VersionDetails { ..seen, package: "OpenSSL" }
-    expect group.lead.send(Server.versions.update(group.openssl.id, Edit.of(seen, tidied)))
-      == tidied
+    tidied = VersionDetails { ..group.version(group.openssl).details(), package: "OpenSSL" }
+    expect group.lead.send(group.editing(group.openssl, it => { it = tidied })) == tidied
   })
 }
 
@@ -133,9 +126,10 @@ test "a new upstream date leaves a pledge as it was made" with scenarios {
   play(() => {
     group = set_up()
     _ = group.ann.send(pledge(group.openssl, "2027-10", "2028-12"))
-    seen = group.version(group.openssl).details()
-    sooner = VersionDetails { ..seen, upstream_until: month("2027-06") }
-    _ = group.lead.send(Server.versions.update(group.openssl.id, Edit.of(seen, sooner)))
+    _ = group.lead.send(group.editing(group.openssl, it => {
+      it.upstream_until = month("2027-06")
+    }))
+
     expect coverage.gaps(group.version(group.openssl), month("2027-03"))
       == [span("2027-07", "2027-09")]
   })
@@ -301,9 +295,10 @@ test "a pledge that's overtaken by a new upstream date is refused, with the reas
     tab.set_network(:late_request(2s))
     tab.click("Pledge these months")
 
-    seen = group.version(group.openssl).details()
-    later = VersionDetails { ..seen, upstream_until: month("2027-11") }
-    _ = group.lead.send(Server.versions.update(group.openssl.id, Edit.of(seen, later)))
+    _ = group.lead.send(group.editing(group.openssl, it => {
+      it.upstream_until = month("2027-11")
+    }))
+
     expect becomes_true(
       20s,
       () => tab.is_visible("2 spare months: still pledged, and will count if needed again"),
@@ -323,7 +318,7 @@ test "a pledge that's overtaken by a new name for its version is refused, with b
     tab.type("Through", "2027-06")
     tab.set_network(:late_request(2s))
     tab.click("Pledge these months")
-    group.rename(bo, group.python, "python", "2.7")
+    _ = bo.send(group.editing(group.python, it => { it.number = "2.7" }))
     wait(20s)
     expect group.version(group.python).pledges.is_empty()
     expect tab.texts(css(".form-error"))

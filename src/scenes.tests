@@ -115,20 +115,12 @@ pub fn Group.version(self, picked: Picked) -> plan.Version {
   @lead.send(Server.plans.version(picked.id)).version
 }
 
-// Someone edits the version, and gives it this package and number.
-pub fn Group.rename(
+pub fn Group.editing(
   self,
-  editor: TestClient,
   picked: Picked,
-  package: PackageName,
-  number: VersionNumber,
-) {
-  seen = @version(picked).details()
-  _ = editor.send(Server.versions.update(picked.id, Edit.of(seen, VersionDetails {
-    ..seen,
-    package,
-    number,
-  })))
+  change: fn(edit VersionDetails),
+) -> ExportCall<VersionDetails> {
+  editing(@lead, picked.id, change)
 }
 
 // Basalt is proposed through June 2029. Ann offers python for July 2028 to March 2029, and Bo
@@ -164,6 +156,18 @@ pub fn details_of(title: Str, upstream_until: Str, edition_ids: List<Text>) -> V
     upstream_until: month(upstream_until),
     edition_ids,
   }
+}
+
+// The call that a version's form would make, if it were opened now and given this change.
+pub fn editing(
+  reader: TestClient,
+  id: Str,
+  change: fn(edit VersionDetails),
+) -> ExportCall<VersionDetails> {
+  seen = reader.send(Server.plans.version(id)).version.details()
+  var typed = copy seen
+  change(edit typed)
+  Server.versions.update(id, Edit.of(seen, typed))
 }
 
 // The call that a lead's page would make, from the plan as it is now.

@@ -12,8 +12,7 @@ test "a version is listed once, however it's spelled" with scenarios {
     again = VersionDetails { package: " OpenSSL", number: "3.0 ", upstream_until: month("2030-01") }
     expect group.ann.send(Server.versions.add(again)) fails e
       and e.message.starts_with("openssl 3.0 is already listed.")
-    renaming = Edit.of(group.version(group.nginx).details(), again)
-    expect group.ann.send(Server.versions.update(group.nginx.id, renaming)) fails e
+    expect group.ann.send(group.editing(group.nginx, it => { it = again })) fails e
       and e.message.starts_with("openssl 3.0 is already listed.")
   })
 }
@@ -60,12 +59,11 @@ test "a screen that's out of date can't edit or remove a version" with scenarios
   play(() => {
     group = set_up()
     seen = group.version(group.nginx).details()
+    late = group.editing(group.nginx, it => { it.upstream_until = month("2031-01") })
     corrected = VersionDetails { ..seen, upstream_until: month("2027-12") }
-    _ = group.ann.send(Server.versions.update(group.nginx.id, Edit.of(seen, corrected)))
+    _ = group.ann.send(group.editing(group.nginx, it => { it = corrected }))
 
-    late = Edit.of(seen, VersionDetails { ..seen, upstream_until: month("2031-01") })
-    expect group.lead.send(Server.versions.update(group.nginx.id, late)) fails e
-      and e.code == "changed_elsewhere"
+    expect group.lead.send(late) fails e and e.code == "changed_elsewhere"
     expect group.lead.send(Server.versions.remove(group.nginx.id, Seen.of(seen))) fails e
       and e.code == "changed_elsewhere"
     expect group.version(group.nginx).details() == corrected
@@ -80,7 +78,7 @@ test "an observer sees the versions, but can't add, edit or remove one" with sce
 
     (seen, zlib) = (group.version(group.nginx).details(), details_of("zlib 1.3", "2029-01", []))
     expect observer.send(Server.versions.add(zlib)) fails e and e.kind is :forbidden
-    expect observer.send(Server.versions.update(group.nginx.id, Edit.of(seen, zlib))) fails e
+    expect observer.send(group.editing(group.nginx, it => { it = zlib })) fails e
       and e.kind is :forbidden
     expect observer.send(Server.versions.remove(group.nginx.id, Seen.of(seen))) fails e
       and e.kind is :forbidden
