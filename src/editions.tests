@@ -10,7 +10,7 @@ import ./main { play }
 import ./people
 import ./pledges
 import ./scenes {
-  Group, joined, list_version, new_promise, place_of, pledge, removing, set_up, signed_in,
+  Group, joined, list_version, new_promise, place_of, pledge, removing, rows_of, set_up, signed_in,
 }
 
 test "a lead adds editions, which are listed in the order that they end" with scenarios, test_tabs {
@@ -135,8 +135,7 @@ test "an edition counts a shared version only through its own last month"
     expect tab.attribute(css(".edition:last-child .care-pledged"), "style")?.contains("40%") == true
     tab.click("Basalt")
     expect tab.texts(css(".figure")) == ["25", "3", "22"] and not tab.is_visible("More")
-    expect tab.texts(css("tbody td"))[6..12].join(" | ")
-      == "openssl 3.0 | Basalt, Chert | Sep 2027 | 9 | 6 | Gap ahead"
+    expect rows_of(tab)[1] == "openssl 3.0 | Basalt, Chert | Sep 2027 | 9 | 6 | Gap ahead"
   })
 }
 
@@ -289,10 +288,6 @@ fn with_spare_months() -> Group {
   group
 }
 
-fn pledges_called_on(tab: BrowserTab) -> List<Text> {
-  tab.texts(css("tbody td")).chunks(3).map(cells => cells.join(" | "))
-}
-
 test "a maintainer is told that their spare months are still pledged" with scenarios, test_tabs {
   play(() => {
     group = with_spare_months()
@@ -306,14 +301,14 @@ test "a lead is shown the spare months that an extension would call on" with sce
     group = with_spare_months()
     tab = group.lead.open_tab("/editions/{group.chert}/preview?until=2028-09")
     expect tab.texts(css(".figure")) == ["0", "0", "16"]
-    expect pledges_called_on(tab) == ["Ann | openssl 3.0 | Jul 2028 – Sep 2028"]
+    expect rows_of(tab) == ["Ann | openssl 3.0 | Jul 2028 – Sep 2028"]
     tab.click("Extend to Sep 2028")
     expect tab.is_visible("This opens no new gaps. It calls on 1 pledge for months that are spare.")
     tab.click("Cancel")
 
     tab.type("Promise it through", "2029-03")
     expect tab.texts(css(".figure")) == ["3", "1", "19"]
-    expect pledges_called_on(tab) == ["Ann | openssl 3.0 | Jul 2028 – Dec 2028"]
+    expect rows_of(tab) == ["Ann | openssl 3.0 | Jul 2028 – Dec 2028"]
     tab.click("Extend to Mar 2029")
     expect tab.is_visible(
       "This opens 3 months of gaps in 1 version. It calls on 1 pledge for months that are spare."
@@ -328,7 +323,7 @@ test "an extension doesn't call on a pledge that has lapsed" with scenarios, tes
     group = with_spare_months()
     group.lead.send(Server.people.set_disabled(group.ann_id, true))
     tab = group.lead.open_tab("/editions/{group.chert}/preview?until=2029-03")
-    expect tab.texts(css(".figure")) == ["9", "1", "34"] and pledges_called_on(tab).is_empty()
+    expect tab.texts(css(".figure")) == ["9", "1", "34"] and rows_of(tab).is_empty()
     tab.click("Extend to Mar 2029")
     expect tab.is_visible("This opens 9 months of gaps in 1 version.")
   })
@@ -340,7 +335,7 @@ test "an extension doesn't call on months that another edition already needs"
     group = set_up()
     _ = group.ann.send(pledge(group.openssl, "2027-10", "2028-12"))
     tab = group.lead.open_tab("/editions/{group.basalt}/preview?until=2028-12")
-    expect tab.texts(css(".figure")) == ["6", "1", "22"] and pledges_called_on(tab).is_empty()
+    expect tab.texts(css(".figure")) == ["6", "1", "22"] and rows_of(tab).is_empty()
     expect tab.texts(css(".version-lane:has(.care-opened) > a")) == ["python 3.10"]
   })
 }

@@ -10,7 +10,7 @@ import ./plans
 import ./pledges
 import ./scenes {
   all_offers, all_pledges, deeds, details_of, figures, invited, lead_in, list_version, new_promise,
-  offer, pledge, propose, proposed, removing, set_up, with_offers,
+  offer, pledge, propose, proposed, removing, rows_of, set_up, with_offers,
 }
 
 fn listed(reader: TestClient) -> List<Text> {
@@ -51,8 +51,7 @@ test "an edition's leftovers go with it, and stay gone after a restart" with sce
     }
 
     tab = group.ann.open_tab("/packages")
-    expect tab.texts(css("tbody td")).join(" | ")
-      == "openssl 3.0 | Chert | Sep 2027 | 15 | 15 | Gap ahead"
+    expect rows_of(tab) == ["openssl 3.0 | Chert | Sep 2027 | 15 | 15 | Gap ahead"]
     tab.click("Timeline")
     expect tab.texts(css(".figure"))[..3] == ["15", "0", "15"]
     tab.click("History")

@@ -10,8 +10,8 @@ import ./pasted_lists
 import ./people
 import ./scenes {
   Group, additions, all_offers, all_pledges, deeds, dropping, figures, has_label, invited, joined,
-  lead_in, list_version, moving, new_promise, offer, pledge, propose, proposed, set_up, signed_in,
-  three_offers, with_offers,
+  lead_in, list_version, moving, new_promise, offer, pledge, propose, proposed, rows_of, set_up,
+  signed_in, three_offers, with_offers,
 }
 import ./versions
 
@@ -359,10 +359,6 @@ test "nothing about proposals or offers is mailed" with scenarios {
 
 fn tick(tab: BrowserTab, title: Str) { tab.click("Select {title}") }
 
-fn offers_shown(tab: BrowserTab) -> List<Text> {
-  tab.texts(css(".offers tbody td")).chunks(6).map(cells => cells.join(" | "))
-}
-
 test "a maintainer ticks several versions, and offers one stretch for all or for none"
     with scenarios, test_tabs {
   play(() => {
@@ -388,7 +384,7 @@ test "a maintainer ticks several versions, and offers one stretch for all or for
     wait(45s)
     expect additions(tab)
       == ["nginx 1.26: 3 0 0 3", "openssl 3.0: 6 0 3 3", "python 3.10: 12 0 3 9"]
-    expect offers_shown(tab) == [
+    expect rows_of(tab, ".offers") == [
       "openssl 3.0 | Ann | Basalt | Jan 2029 – Mar 2029 | On weekdays | Withdraw",
       "python 3.10 | Ann | Basalt | Jan 2029 – Mar 2029 | On weekdays | Withdraw",
     ]
@@ -518,11 +514,11 @@ test "your own offers are on the Pledges page, apart from pledges, and you can w
     expect not group.lead.open_tab("/pledges").is_visible("Your offers")
     tab = group.ann.open_tab("/pledges")
     expect tab.has_text(css(".empty"), "Nobody has pledged yet.")
-    expect offers_shown(tab)
+    expect rows_of(tab, ".offers")
       == ["python 3.10 | Ann | Basalt | Jul 2028 – Mar 2029 | On weekdays | Withdraw"]
 
     tab.click("Basalt")
-    expect offers_shown(tab).size == 3 and tab.count(css(".offers tbody button")) == 1
+    expect rows_of(tab, ".offers").size == 3 and tab.count(css(".offers tbody button")) == 1
     tab.click("Withdraw your offer for Basalt of python 3.10, Jul 2028 – Mar 2029")
     tab.click("Withdraw it")
     expect tab.texts(css(".figure")) == ["21", "0", "6", "15"]
@@ -542,10 +538,6 @@ test "someone who is no longer a maintainer is told that their offer doesn't cou
   })
 }
 
-fn offers_taken_up(tab: BrowserTab) -> List<Text> {
-  tab.texts(css(".take-ups tbody td")).chunks(3).map(cells => cells.join(" | "))
-}
-
 test "a preview lists and draws the offered months that it takes up, and allows for them"
     with scenarios, test_tabs {
   play(() => {
@@ -563,7 +555,7 @@ test "a preview lists and draws the offered months that it takes up, and allows 
 
     tab.type("Promise it through", "2029-02")
     expect tab.texts(css(".figure")) == ["0", "0", "25"]
-    expect offers_taken_up(tab) == [
+    expect rows_of(tab, ".take-ups") == [
       "Bo | openssl 3.0 | Jan 2029 – Feb 2029",
       "Ann | python 3.10 | Jul 2028 – Feb 2029",
       "Bo | python 3.10 | Jan 2029 – Feb 2029",
@@ -606,7 +598,7 @@ test "a lead is stopped if an offer is withdrawn while they're being asked"
       "This opens 9 months of gaps in 3 versions. It takes up 3 offers, and ends the proposal."
     )
     group.ann.send(Server.offers.withdraw(anns))
-    expect scenarios.becomes_true(15s, () => offers_taken_up(tab).size == 2)
+    expect scenarios.becomes_true(15s, () => rows_of(tab, ".take-ups").size == 2)
     tab.click("Extend it")
     expect tab.has_text(css("body"), "The plan has changed since this preview.")
     expect tab.texts(css(".figure"))[0] == "15" and all_pledges(group.lead).is_empty()
@@ -618,7 +610,7 @@ test "a preview says that it closes a gap, and draws that beside the offer"
   play(() => {
     (group, bo, _) = with_offers()
     tab = group.lead.open_tab("/editions/{group.chert}/preview?until=2029-06")
-    expect tab.texts(css(".figure")) == ["6", "1", "37"] and offers_taken_up(tab).is_empty()
+    expect tab.texts(css(".figure")) == ["6", "1", "37"] and rows_of(tab, ".take-ups").is_empty()
     group.lead.send(new_promise(group.lead, group.chert, "2029-06"))
 
     tab.visit("/editions/{group.basalt}/preview?until=2029-06")
@@ -635,6 +627,6 @@ test "a preview says that it closes a gap, and draws that beside the offer"
 
     _ = bo.send(pledge(group.openssl, "2029-02", "2029-02"))
     tab.reload()
-    expect offers_taken_up(tab)[0] == "Bo | openssl 3.0 | Jan 2029, Mar 2029"
+    expect rows_of(tab, ".take-ups")[0] == "Bo | openssl 3.0 | Jan 2029, Mar 2029"
   })
 }

@@ -11,7 +11,8 @@ import ../share/spans { span }
 import ./main { play }
 import ./people
 import ./scenes {
-  has_label, id_of, invited, joined, lead_in, new_promise, place_of, pledge, set_up, signed_in,
+  has_label, id_of, invited, joined, lead_in, new_promise, place_of, pledge, rows_of, set_up,
+  signed_in,
 }
 import ./versions
 
@@ -355,15 +356,11 @@ test "the list of pledges begins with your own, and shows how many each person c
     expect tab.texts(css(".workload-lane .bar")) == ["1", "2", "1", "1"]
     expect place_of(tab, "Bo: 2 versions in Oct 2027 – Dec 2027").contains("left:37.5%;width:12.5%")
     expect tab.texts(css(".lane-figure")) == ["12", "4"]
-    expect tab.texts(css("tbody td"))
-        .filter(cell => not cell.is_empty())
-        .chunks(6)
-        .map(cells => cells.join(" | "))
-      == [
-        "python 3.10 | Bo | Jul 2027 | Dec 2027 | 6 | Withdraw",
-        "openssl 3.0 | Bo | Oct 2027 | Mar 2028 | 6 | Withdraw",
-        "openssl 3.0 | Ann | Jul 2028 | Dec 2028 | 4 | 2 spare months: still pledged, and will count if needed again",
-      ]
+    expect rows_of(tab) == [
+      "python 3.10 | Bo | Jul 2027 | Dec 2027 | 6 |  | Withdraw",
+      "openssl 3.0 | Bo | Oct 2027 | Mar 2028 | 6 |  | Withdraw",
+      "openssl 3.0 | Ann | Jul 2028 | Dec 2028 | 4 | 2 spare months: still pledged, and will count if needed again | ",
+    ]
   })
 }
 
@@ -382,11 +379,11 @@ test "a pledge that's over, lapsed or spare adds nothing to a workload" with sce
 
     tab = signed_in("lead").open_tab("/pledges")
     expect tab.texts(css(".lane-figure")) == ["3"]
-    expect tab.texts(css("tbody td")).chunks(7).map(cells => cells[4..6].join(" | ")) == [
-      "0 | Lapsed in Mar 2027",
-      "0 | Over",
-      "3 | ",
-      "0 | 6 spare months: still pledged, and will count if needed again",
+    expect rows_of(tab) == [
+      "python 3.10 | Ann | Mar 2027 | Jun 2028 | 0 | Lapsed in Mar 2027 | ",
+      "python 3.10 | Bo | Mar 2027 | Apr 2027 | 0 | Over | ",
+      "python 3.10 | Bo | May 2027 | Aug 2027 | 3 |  | ",
+      "openssl 3.0 | Bo | Jul 2028 | Dec 2028 | 0 | 6 spare months: still pledged, and will count if needed again | ",
     ]
   })
 }

@@ -255,6 +255,15 @@ pub fn sign_in_by_form(tab: BrowserTab, name: Str, password: Str) {
   tab.click("Sign in")
 }
 
+// Each row of the table that's inside `within`, with " | " between its cells.
+pub fn rows_of(tab: BrowserTab, within: Str = "main") -> List<Text> {
+  rows = "{within} tbody tr"
+  List.filled_by(
+    tab.count(css(rows)),
+    i => tab.texts(css("{rows}:nth-child({i + 1}) td")).join(" | "),
+  )
+}
+
 pub fn has_label(tab: BrowserTab, label: Str) -> Bool {
   tab.count(css("[aria-label='{label}']")) == 1
 }

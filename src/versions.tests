@@ -4,7 +4,7 @@ import server/scenarios { TestClient, wait }
 import ../share/months { month }
 import ../share/plan { PackageName, Picked, VersionNumber }
 import ./main { play }
-import ./scenes { details_of, invited, joined, list_version, set_up }
+import ./scenes { details_of, invited, joined, list_version, rows_of, set_up }
 
 test "a version is listed once, however it's spelled" with scenarios {
   play(() => {
@@ -101,7 +101,7 @@ test "a maintainer lists a version, and the table shows what each has left to ca
     tab.type("Last month of upstream fixes", "2028-06")
     tab.click("List it")
 
-    expect tab.texts(css("tbody td")).chunks(6).map(cells => cells.join(" | ")) == [
+    expect rows_of(tab) == [
       "nginx 1.26 | Basalt | Mar 2029 | 0 | 0 | Nothing to carry",
       "openssl 3.0 | Basalt, Chert | Sep 2027 | 15 | 15 | Gap ahead",
       "python 3.10 | Basalt | Oct 2026 | 16 | 16 | Uncovered now",
