@@ -7,7 +7,9 @@ import ./main { play }
 import ./people
 import ./reset
 import ./roles { Role }
-import ./scenes { accepts, deeds, id_of, invited, mailed_code, renaming, signed_in }
+import ./scenes {
+  accepts, deeds, id_of, invited, mailed_code, renaming, send_invitation, signed_in,
+}
 
 test "a lead invites a maintainer, gives them another role, and disables them"
     with scenarios, test_tabs {
@@ -18,7 +20,7 @@ test "a lead invites a maintainer, gives them another role, and disables them"
     tab.type("Their name", "ann")
     tab.type("Their email", "ann@example.com")
     tab.click("Invite")
-    anonymous().send(Server.reset.set_password(mailed_code("ann", since), "a-password"))
+    expect accepts(mailed_code("ann", since))
 
     ann = signed_in("ann")
     expect ann.send(Server.account.me()).role is :maintainer
@@ -63,13 +65,6 @@ test "an invitation can be withdrawn, but not to remove someone who has joined" 
 }
 
 // ## A former lead's invitations
-
-// Returns the code in the link that's mailed.
-fn send_invitation(sender: TestClient, name: Str, role: Role) -> Text {
-  since = checkpoint()
-  sender.send(Server.people.invite(name, "{name.lower_ascii()}@example.com", role))
-  mailed_code(name, since)
-}
 
 test "disabling a lead withdraws the invitations that are still theirs, for good" with scenarios {
   play(() => {
@@ -237,9 +232,7 @@ test "a name that another account has is refused, and nothing is changed or mail
   play(() => {
     (lead, (_, ann_id), (bo, _)) = (signed_in("lead"), invited("Ann"), invited("Bo"))
     if each(false, true) { lead.send(Server.people.set_disabled(ann_id, true)) }
-    first = checkpoint()
-    lead.send(Server.people.invite("Cy", "cy@example.com", :maintainer))
-    code = mailed_code("cy", first)
+    code = send_invitation(lead, "Cy", :maintainer)
 
     (before, since) = (lead.send(Server.people.list()), checkpoint())
     for name in [" ann ", "ANN", "A\u{200b}nn\u{a0}", "release  lead"] {
@@ -253,7 +246,7 @@ test "a name that another account has is refused, and nothing is changed or mail
     expect bo.send(renaming("Bo", "cy")) fails e and e.message == "That name is taken."
     wait(1m)
     expect since.outgoing_calls("MAIL").is_empty() and lead.send(Server.people.list()) == before
-    anonymous().send(Server.reset.set_password(code, "a-password"))
+    expect accepts(code)
   })
 }
 

@@ -34,14 +34,20 @@ pub fn signed_in(name: Str) -> TestClient {
 
 // Returns someone whom the lead has invited, and their account's id.
 pub fn invited(name: Str, role: Role = :maintainer) -> (TestClient, Text) {
-  (lead, since) = (signed_in("lead"), checkpoint())
-  lead.send(Server.people.invite(name, "{name.lower_ascii()}@example.com", role))
-  anonymous().send(Server.reset.set_password(mailed_code(name, since), "a-password"))
+  lead = signed_in("lead")
+  expect accepts(send_invitation(lead, name, role))
   (signed_in(name), id_of(lead, name))
 }
 
 // Returns a maintainer whom the lead has invited.
 pub fn joined(name: Str) -> TestClient { invited(name).0 }
+
+// Returns the code in the link that's mailed.
+pub fn send_invitation(sender: TestClient, name: Str, role: Role) -> Text {
+  since = checkpoint()
+  sender.send(Server.people.invite(name, "{name.lower_ascii()}@example.com", role))
+  mailed_code(name, since)
+}
 
 // Returns the code at the end of the link in the newest mail to them.
 pub fn mailed_code(name: Str, since: Checkpoint) -> Text {
