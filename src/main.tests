@@ -66,8 +66,12 @@ test "a proposal's screen doesn't break under random presses" with scenarios, te
 
 // ## A store that an earlier release saved
 
-// Its names had no index and no rule.
-type EarlierState { names: store.Table<Text, UserName> = store.Table() }
+// It had no indexes and no rules, and didn't save who sent an invitation.
+type EarlierState {
+  names: store.Table<Text, UserName> = store.Table(),
+  editions: store.Table<Text, state.Edition> = store.Table(),
+  versions: store.Table<Text, state.Version> = store.Table(),
+}
 
 EarlierState is store.Tables
 
@@ -78,33 +82,73 @@ EarlierState is saved_state.Stored {
   fn rules(_before: EarlierState, _after: EarlierState, edit _tx: saved_state.Tx) {}
 }
 
-// Adds a maintainer called Ann, whose address is in ADMIN_EMAIL.
-fn add_an_ann() {
-  earlier = saved_state.Database<EarlierState>.new()
+const earlier = saved_state.Database<EarlierState>.new()
+
+// What each run of it saves, with the account whose address is in ADMIN_EMAIL.
+table Legacy           | role: Role {
+  an_ann               | :maintainer
+  an_invitation_to_sam | :lead
+  look_alikes          | :maintainer
+}
+
+fn Legacy.save(self) {
   with saved_state.Store = earlier.open(state.store_options) {
     members.add_admin_from_env_with(
       "ADMIN_EMAIL",
       "ADMIN_PASSWORD",
       earlier,
-      Role.maintainer.rank(),
-      (draft, added) => { draft.state.names.insert(added.id, "Ann") },
+      @role.rank(),
+      (draft, added) => {
+        match self {
+          :an_ann => draft.state.names.insert(added.id, "Ann")
+          :an_invitation_to_sam => _ = password_reset.invite(
+            edit draft.tx,
+            "sam@example.com",
+            members.allowed_by_app(),
+            earlier,
+          )
+          :look_alikes => draft.state.add_look_alikes(added.id)
+        }
+      },
     )
   }
 }
 
-fn earlier_release(_program: Str) -> u8 {
-  add_an_ann() catch e { panic("{e}") }
+// Adds Ann, Basalt and python 3.10. The second time, each ends in a blank Braille cell.
+fn EarlierState.add_look_alikes(edit self, user_id: Str) {
+  (id, ending) = if @names.size() == 0 { ("first", "") } else { ("second", "\u{2800}") }
+  @names.insert(user_id, "Ann{ending}")
+  @editions.insert(id, state.Edition { name: "Basalt{ending}", promised_until: month("2028-06") })
+  @versions.insert(id, state.Version {
+    package: "python",
+    number: "3.10{ending}",
+    upstream_until: month("2026-10"),
+    note: "",
+    edition_ids: [id],
+  })
+}
+
+fn earlier_release(program: Str) -> u8 {
+  (Legacy.from_name(program) else never).save() catch e { panic("{e}") }
   0
+}
+
+// Runs the earlier release once for each account, and then the scene, which has to start the
+// server.
+fn play_after(legacy: Legacy, accounts: List<Text>, scene: fn()) {
+  scenarios.run(main, autostart: false, other_programs: earlier_release, () => {
+    for name in accounts {
+      settings = "ADMIN_EMAIL={name}@example.com ADMIN_PASSWORD=a-password"
+      expect run_command(settings, program: legacy.name).exit_code == 0
+    }
+
+    scene()
+  })
 }
 
 test "a store with two people of one name starts, and both can work and take a free name"
     with scenarios {
-  scenarios.run(main, autostart: false, other_programs: earlier_release, () => {
-    for name in ["ann", "anna"] {
-      settings = "ADMIN_EMAIL={name}@example.com ADMIN_PASSWORD=a-password"
-      expect run_command(settings, program: "earlier").exit_code == 0
-    }
-
+  play_after(:an_ann, ["ann", "anna"], () => {
     start(["ADMIN_EMAIL=lead@example.com", "ADMIN_PASSWORD=a-password"])
     lead = signed_in("lead")
     basalt = lead.send(Server.editions.add("Basalt", month("2028-06")))
@@ -122,37 +166,8 @@ test "a store with two people of one name starts, and both can work and take a f
   })
 }
 
-// Adds Lee as a lead, who invites Sam.
-fn release_without_inviters(_program: Str) -> u8 {
-  earlier = saved_state.Database<EarlierState>.new()
-  {
-    with saved_state.Store = earlier.open(state.store_options) {
-      members.add_admin_from_env_with(
-        "ADMIN_EMAIL",
-        "ADMIN_PASSWORD",
-        earlier,
-        Role.lead.rank(),
-        (draft, _) => {
-          _ = password_reset.invite(
-            edit draft.tx,
-            "sam@example.com",
-            members.allowed_by_app(),
-            earlier,
-          )
-        },
-      )
-    }
-  } catch e {
-    panic("{e}")
-  }
-
-  0
-}
-
 test "an invitation from before senders were saved outlasts its sender" with scenarios {
-  scenarios.run(main, autostart: false, other_programs: release_without_inviters, () => {
-    settings = "ADMIN_EMAIL=lee@example.com ADMIN_PASSWORD=a-password"
-    expect run_command(settings, program: "earlier").exit_code == 0
+  play_after(:an_invitation_to_sam, ["lee"], () => {
     since = checkpoint()
     start(usual_settings())
     (lead, sams) = (signed_in("lead"), mailed_code("sam", since))
@@ -161,70 +176,9 @@ test "an invitation from before senders were saved outlasts its sender" with sce
   })
 }
 
-// Its names could have any characters.
-type UncheckedState {
-  names: store.Table<Text, UserName> = store.Table(),
-  editions: store.Table<Text, state.Edition> = store.Table(),
-  versions: store.Table<Text, state.Version> = store.Table(),
-}
-
-UncheckedState is store.Tables
-
-UncheckedState is saved_state.Stored {
-  keeps_members = true
-  keeps_jobs = true
-
-  fn rules(_before: UncheckedState, _after: UncheckedState, edit _tx: saved_state.Tx) {}
-}
-
-// Adds a maintainer called Ann, and python 3.10. The second time, each ends in a blank Braille
-// cell.
-fn add_look_alikes() {
-  earlier = saved_state.Database<UncheckedState>.new()
-  with saved_state.Store = earlier.open(state.store_options) {
-    members.add_admin_from_env_with(
-      "ADMIN_EMAIL",
-      "ADMIN_PASSWORD",
-      earlier,
-      Role.maintainer.rank(),
-      (draft, added) => {
-        (id, ending) = if draft.state.names.size() == 0 {
-          ("first", "")
-        } else {
-          ("second", "\u{2800}")
-        }
-
-        draft.state.names.insert(added.id, "Ann{ending}")
-        draft.state.editions.insert(id, state.Edition {
-          name: "Basalt{ending}",
-          promised_until: month("2028-06"),
-        })
-
-        draft.state.versions.insert(id, state.Version {
-          package: "python",
-          number: "3.10{ending}",
-          upstream_until: month("2026-10"),
-          note: "",
-          edition_ids: [id],
-        })
-      },
-    )
-  }
-}
-
-fn release_without_checks(_program: Str) -> u8 {
-  add_look_alikes() catch e { panic("{e}") }
-  0
-}
-
 test "names that were saved with hidden characters stay, and stop nothing but a new one like them"
     with scenarios {
-  scenarios.run(main, autostart: false, other_programs: release_without_checks, () => {
-    for name in ["ann", "anna"] {
-      settings = "ADMIN_EMAIL={name}@example.com ADMIN_PASSWORD=a-password"
-      expect run_command(settings, program: "earlier").exit_code == 0
-    }
-
+  play_after(:look_alikes, ["ann", "anna"], () => {
     start(usual_settings())
     (lead, anna) = (signed_in("lead"), signed_in("anna"))
     expect lead.send(Server.people.list()).map(it => it.name)
