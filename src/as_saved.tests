@@ -551,7 +551,7 @@ test "the server agrees with a plain model, and its history has each change" (st
   play(() => compare(opening + steps))
 }
 
-test "it agrees on what becomes of offers, whatever happens before the extension" (
+test "the server and the model agree on what becomes of offers, whatever happens before the extension" (
   steps: [Step; 6],
   edition: Which,
   until: Offset,
@@ -573,7 +573,7 @@ test "it agrees on what becomes of offers, whatever happens before the extension
   play(() => compare(opening + steps + ending))
 }
 
-test "it agrees on which versions go with an edition, whatever happens before it's removed" (
+test "the server and the model agree on which versions go with an edition, whatever happens before it's removed" (
   steps: [Step; 4],
   is_in: [[Bool; 2]; 2],
   edition: Which,
@@ -594,7 +594,7 @@ test "it agrees on which versions go with an edition, whatever happens before it
   play(() => compare(opening + steps + ending))
 }
 
-test "it agrees that a pledge or an offer is saved just if its versions have the names that were read" (
+test "the server and the model agree that a pledge or an offer is saved just if its versions have the names that were read" (
   edits: [(Which, Name, Writing); 3],
   is_ticked: [Bool; 2],
 ) with scenarios {
@@ -614,7 +614,8 @@ test "it agrees that a pledge or an offer is saved just if its versions have the
   play(() => compare(opening + renames[..2] + [Step.look(1), renames[2]] + ending))
 }
 
-test "it agrees when one maintainer offers the same months for two editions" with scenarios {
+test "the server and the model agree when one maintainer offers the same months for two editions"
+    with scenarios {
   play(() => compare([
     :promise(1, 1),
     :propose(0, 7),
@@ -634,7 +635,8 @@ test "it agrees when one maintainer offers the same months for two editions" wit
   ]))
 }
 
-test "it agrees when a maintainer leaves, comes back, withdraws and leaves again" with scenarios {
+test "the server and the model agree when a maintainer leaves, comes back, withdraws and leaves again"
+    with scenarios {
   play(() => compare([
     :pledge(0, 0, 0, 6),
     :pledge(0, 1, 0, 6),
@@ -654,7 +656,7 @@ test "it agrees when a maintainer leaves, comes back, withdraws and leaves again
   ]))
 }
 
-test "it agrees when months are spare, and are called on while their maker comes and goes"
+test "the server and the model agree when months are spare, and are called on while their maker comes and goes"
     with scenarios {
   play(() => compare([
     :pledge(0, 1, 0, 6),

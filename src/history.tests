@@ -72,7 +72,7 @@ test "earlier changes and pledges are shown under someone's new name" with scena
   })
 }
 
-test "the second page starts where the first one ends" with scenarios, test_tabs {
+test "the history's second page starts where the first one ends" with scenarios, test_tabs {
   play(() => {
     ann = joined("Ann")
     for number in 1..=51 { _ = list_version(ann, "gcc {number}", "2030-01", []) }

@@ -139,7 +139,7 @@ test "a lead is stopped if other versions would go than when they were asked, ev
   })
 }
 
-test "a version that's only edited or renamed is still the same one" with scenarios {
+test "editing or renaming a leftover doesn't stop its edition's removal" with scenarios {
   play(() => {
     group = set_up()
     removal = removing(group.lead, group.basalt)
@@ -172,7 +172,7 @@ test "a removal has to name just the versions that would go, once each" with sce
   })
 }
 
-test "the question says that the proposal will end too, and it does" with scenarios, test_tabs {
+test "removing an edition ends its proposal, as the question says" with scenarios, test_tabs {
   play(() => {
     group = set_up()
     group.lead.send(propose(group.basalt, "2029-06"))
@@ -271,7 +271,7 @@ test "an offer that ends with the edition doesn't keep its version" with scenari
   })
 }
 
-test "an offer for another edition's proposal does, even one that doesn't count"
+test "an offer for another edition's proposal keeps its version, even if it doesn't count"
     with scenarios, test_tabs {
   play(() => {
     group = set_up()

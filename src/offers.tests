@@ -328,7 +328,7 @@ test "an offer's months that have passed aren't taken up" with scenarios, test_t
   })
 }
 
-test "nor are those that upstream now fixes, or those of a version that has left the edition"
+test "offered months aren't taken up if upstream now fixes them, or their version has left the edition"
     with scenarios {
   play(() => {
     (group, _, _) = with_offers()
@@ -392,7 +392,8 @@ test "a maintainer ticks several versions, and offers one stretch for all or for
   })
 }
 
-test "the form names up to five ticked versions, and counts any more" with scenarios, test_tabs {
+test "the offer form names up to five ticked versions, and counts any more"
+    with scenarios, test_tabs {
   play(() => {
     (group, list) = (set_up(), "zlib 1.3 2026-01\nxz 5.6 2026-01\nvim 9.1 2026-01")
     _ = group.ann.send(Server.pasted_lists.add(group.basalt, list))

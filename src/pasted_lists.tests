@@ -5,7 +5,7 @@ import ./main { play }
 import ./plans
 import ./scenes { invited, set_up }
 
-test "a line may use spaces, commas or tabs" {
+test "a pasted line may use spaces, commas or tabs" {
   line = each(
     "Apache httpd 2.4 2030-01",
     " Apache httpd, 2.4,2030-01\r",
@@ -19,7 +19,7 @@ test "a line may use spaces, commas or tabs" {
   expect "{parsed.package}|{parsed.number}|{parsed.upstream_until}" == "Apache httpd|2.4|2030-01"
 }
 
-test "a line needs all three parts" {
+test "a pasted line needs all three parts" {
   expect parse(each(",", "2030-01", "zlib 2030-01", "zlib 1.3", "zlib 1.3 2030-13")) is none
 }
 

@@ -86,7 +86,7 @@ test "disabling a lead withdraws the invitations that are still theirs, for good
   })
 }
 
-test "so does giving them another role, even after a restart" with scenarios {
+test "giving a lead another role withdraws their invitations, even after a restart" with scenarios {
   play(() => {
     (lee, lee_id) = invited("Lee", :lead)
     sams = send_invitation(lee, "Sam", :lead)
@@ -292,7 +292,8 @@ test "each lead who's added by ADMIN_EMAIL gets a name that's free" with scenari
   })
 }
 
-test "both forms say that a name is taken, and keep what was typed" with scenarios, test_tabs {
+test "the account and invitation forms say that a name is taken, and keep what was typed"
+    with scenarios, test_tabs {
   play(() => {
     (_, tab) = (invited("Ann"), signed_in("lead").open_tab("/account"))
     tab.type("Your name", " ann ")

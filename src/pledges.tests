@@ -136,7 +136,7 @@ test "a new upstream date leaves a pledge as it was made" with scenarios {
   })
 }
 
-test "withdrawing keeps the months that have passed" with scenarios {
+test "withdrawing a pledge keeps the months that have passed" with scenarios {
   play(() => {
     group = set_up()
     over = group.ann.send(pledge(group.python, "2027-03", "2027-03"))

@@ -236,7 +236,7 @@ fn ask(tab: BrowserTab, edition_id: Str, ending: Ending) -> Text {
   }
 }
 
-test "dropping, shortening or removing says how many offers it ends, and gives nobody a pledge"
+test "dropping a proposal, or shortening or removing its edition, says how many offers end, and gives nobody a pledge"
     with scenarios, test_tabs {
   set_time_limit(2m)
   play(() => {

@@ -146,7 +146,7 @@ test "an edit of a version's number and its note is one entry in the history"
   })
 }
 
-test "the table's search finds a month as it's shown" with scenarios, test_tabs {
+test "the search on Packages finds a month as it's shown" with scenarios, test_tabs {
   play(() => {
     tab = set_up().ann.open_tab("/packages")
     tab.type("Search", each("Sep 2027", "2027-09"))
