@@ -67,20 +67,38 @@ fn sample_state() -> State {
   sample
 }
 
-// Returns whether the rules let this person make this edit to the sample.
-fn is_allowed(name: Str, role: Role, today: Str = "2027-03-01", make_edit: fn(edit State)) -> Bool {
-  broken_rule(name, role, today, make_edit) is none
+// A change that's about to be made to the sample. A test may first adjust the rows or the accounts.
+data Trial { before: State, tx: saved_state.Tx }
+
+fn Trial.new(role: Role, today: Str = "2027-03-01", time_of_day: Str = "00:00:00") -> Trial {
+  now = time.parse("{today}T{time_of_day}Z") else never
+  Trial { before: sample_state(), tx: sample_tx(role, now) }
 }
 
-// This tells rules apart, where an edit would break more than one.
-fn broken_rule(name: Str, role: Role, today: Str, make_edit: fn(edit State)) -> Text? {
-  before = sample_state()
-  now = time.Date.parse(today)?.start_of_day() else never
-  var after = copy before, tx = sample_tx(role, now)
-  saved_state.act_as(edit tx, id_of(name))
+// Returns the first rule that the edit breaks, which tells rules apart where it breaks several.
+fn Trial.broken_by(edit self, make_edit: fn(edit State)) -> Text? {
+  var after = copy @before
   make_edit(edit after)
-  saved_state.run_rules(before, after, edit tx)
-  tx.broken_rule.map(rule => Text(rule.text()))
+  saved_state.run_rules(@before, after, edit @tx)
+  @tx.broken_rule.map(rule => Text(rule.text()))
+}
+
+fn Trial.allows(edit self, make_edit: fn(edit State)) -> Bool { @broken_by(make_edit) is none }
+
+// Returns the first rule that this person breaks by making this edit to the sample.
+fn broken_rule(
+  name: Str,
+  role: Role,
+  today: Str = "2027-03-01",
+  make_edit: fn(edit State),
+) -> Text? {
+  var trial = Trial(role, today)
+  saved_state.act_as(edit trial.tx, id_of(name))
+  trial.broken_by(make_edit)
+}
+
+fn is_allowed(name: Str, role: Role, today: Str = "2027-03-01", make_edit: fn(edit State)) -> Bool {
+  broken_rule(name, role, today, make_edit) is none
 }
 
 test "only a release lead can set someone else's name" (role: Role) {
@@ -153,12 +171,9 @@ test "two names are the same exactly when they have the same words, however they
 // Returns whether this name is free for this account, when the others have `names`. It may still be
 // refused for its characters, by a rule that comes later.
 fn may_name(id: Str, name: UserName, names: [(Text, UserName)]) -> Bool {
-  var before = State {}, tx = sample_tx(:lead, Moment.epoch())
-  for (other_id, other) in names { before.names.insert(other_id, other) }
-  var after = copy before
-  after.names.put(id, name)
-  saved_state.run_rules(before, after, edit tx)
-  broken = tx.broken_rule.map(rule => Text(rule.text()))
+  var trial = Trial(:lead)
+  for (other_id, other) in names { trial.before.names.insert(other_id, other) }
+  broken = trial.broken_by(db => db.names.put(id, name))
   broken is none or (broken == rule_on_characters and flaw(name) is not none)
 }
 
@@ -175,19 +190,13 @@ test "a new or changed name is visible, and has no character that disguises it" 
   )
   (id, listed) = (each("zlib", "new"), openssl([]))
   broken = [
-    broken_rule("ann", :lead, "2027-03-01", db => db.names.put(id, name)),
-    broken_rule("ann", :lead, "2027-03-01", db => db.editions.put("basalt", Edition {
+    broken_rule("ann", :lead, db => db.names.put(id, name)),
+    broken_rule("ann", :lead, db => db.editions.put("basalt", Edition {
       ..basalt("2029-06"),
       name,
     })),
-    broken_rule("ann", :lead, "2027-03-01", db => db.versions.put(id, Version {
-      ..listed,
-      package: name,
-    })),
-    broken_rule("ann", :lead, "2027-03-01", db => db.versions.put(id, Version {
-      ..listed,
-      number: name,
-    })),
+    broken_rule("ann", :lead, db => db.versions.put(id, Version { ..listed, package: name })),
+    broken_rule("ann", :lead, db => db.versions.put(id, Version { ..listed, number: name })),
   ]
   expect broken.all(rule => if may { rule is none } else { rule == rule_on_characters })
 }
@@ -218,19 +227,16 @@ test "removing an edition removes no version that's in another edition, or in no
     (["chert"], false),
     ([], false),
   )
-  var before = sample_state(), tx = sample_tx(:lead, Moment.epoch())
-  before.versions.put("zlib", Version { ..openssl(edition_ids), package: "zlib" })
-
-  var after = copy before
-  after.versions.remove("zlib")
+  var trial = Trial(:lead)
+  trial.before.versions.put("zlib", Version { ..openssl(edition_ids), package: "zlib" })
   is_by_hand = each(false, true)
-  if not is_by_hand {
-    after.versions.put("openssl", openssl([]))
-    after.editions.remove("basalt")
-  }
-
-  saved_state.run_rules(before, after, edit tx)
-  expect (tx.broken_rule is none) == (may or is_by_hand)
+  expect trial.allows(db => {
+    db.versions.remove("zlib")
+    if not is_by_hand {
+      db.versions.put("openssl", openssl([]))
+      db.editions.remove("basalt")
+    }
+  }) == (may or is_by_hand)
 }
 
 test "only a maintainer can make or withdraw a pledge, and only their own" (role: Role) {
@@ -263,7 +269,7 @@ test "a pledge never gets longer, or moves" {
 test "a version that has a pledge keeps its name" {
   (role, listed) = (each(Role.maintainer, Role.lead), openssl(["basalt"]))
   other = each(Version { ..listed, package: "libressl" }, Version { ..listed, number: "3.1" })
-  expect broken_rule(each("ann", "bo"), role, "2027-03-01", db => db.versions.put("openssl", other))
+  expect broken_rule(each("ann", "bo"), role, db => db.versions.put("openssl", other))
     == "a version that has a pledge or an offer keeps its name"
   expect is_allowed("bo", role, db => db.versions.put("zlib", other))
 
@@ -314,7 +320,7 @@ test "a new pledge is for months that are left to carry" {
 test "nobody pledges a month of a version twice" {
   (first, last) = each(("2027-12", "2028-01"), ("2028-06", "2028-07"), ("2027-12", "2028-07"))
   (again, bos) = (pledge_by("ann", first, last), pledge_by("bo", first, last))
-  expect broken_rule("ann", :maintainer, "2027-03-01", db => db.pledges.put("again", again))
+  expect broken_rule("ann", :maintainer, db => db.pledges.put("again", again))
     == "nobody pledges a month of a version twice"
   expect is_allowed("bo", :maintainer, db => db.pledges.put("bos", bos))
   expect is_allowed("ann", :maintainer, db => {
@@ -347,16 +353,13 @@ fn Fate.befall(self, edit tx: saved_state.Tx, id: Str) {
 
 // In March 2027, a lead does this to an account, and changes its lapse from `was` to `lapse`.
 fn broken_by_lead(name: Str, fate: Fate, was: Month?, lapse: Month?) -> Text? {
-  var tx = sample_tx(:lead, time.parse("2027-03-31T23:59:59Z") else never)
+  var trial = Trial(:lead, "2027-03-31", "23:59:59")
   id = id_of(name)
-  fate.befall(edit tx, id)
-
-  var before = sample_state()
-  if was is some(since) { before.departures.put(id, since) }
-  var after = copy before
-  if lapse is some(since) { after.departures.put(id, since) } else { after.departures.remove(id) }
-  saved_state.run_rules(before, after, edit tx)
-  tx.broken_rule.map(rule => Text(rule.text()))
+  fate.befall(edit trial.tx, id)
+  if was is some(since) { trial.before.departures.put(id, since) }
+  trial.broken_by(db => {
+    if lapse is some(since) { db.departures.put(id, since) } else { db.departures.remove(id) }
+  })
 }
 
 test "a pledge has lapsed exactly when its maker isn't a working maintainer" (fate: Fate) {
@@ -373,16 +376,16 @@ test "a pledge has lapsed exactly when its maker isn't a working maintainer" (fa
 }
 
 test "an invitation that hasn't been accepted is a working lead's" (fate: Fate) {
-  var db = State {}, tx = sample_tx(:lead, Moment.epoch())
-  sam = password_reset.invite(edit tx, "sam@example.com", members.allowed_by_app(), database)
-  set_role(edit tx, id_of("ann"), :lead)
-  fate.befall(edit tx, id_of("ann"))
+  var trial = Trial(:lead)
+  trial.before = State {}  // so that Ann has no pledge to lapse
+  sam = password_reset.invite(edit trial.tx, "sam@example.com", members.allowed_by_app(), database)
+  set_role(edit trial.tx, id_of("ann"), :lead)
+  fate.befall(edit trial.tx, id_of("ann"))
 
   // An earlier release's invitation has no sender.
   has_sender = each(true, false)
-  if has_sender { db.inviters.put(sam.id, id_of("ann")) }
-  saved_state.run_rules(db, db, edit tx)
-  expect (tx.broken_rule is none) == (not has_sender or fate is :stays | :is_promoted)
+  if has_sender { trial.before.inviters.put(sam.id, id_of("ann")) }
+  expect trial.allows(_ => {}) == (not has_sender or fate is :stays | :is_promoted)
 }
 
 test "a lapse begins in the present month, and never moves" {
@@ -396,21 +399,15 @@ test "a lapse begins in the present month, and never moves" {
 
 // Ann was away in 2026, and has been again `since`. In March 2027, a lead saves these absences.
 fn may_save(since: Month?, has_returned: Bool, absences: List<Span>) -> Bool {
-  var tx = sample_tx(:lead, time.parse("2027-03-01T00:00:00Z") else never)
-  var before = sample_state()
-  before.absences.put(id_of("ann"), Absences { spans: [span("2026-04", "2026-06")] })
-  if since is some(first) { before.departures.put(id_of("ann"), first) }
-
-  var after = copy before
-  after.absences.put(id_of("ann"), Absences { spans: absences })
-  if has_returned {
-    after.departures.remove(id_of("ann"))
-  } else {
-    set_role(edit tx, id_of("ann"), :observer)
-  }
-
-  saved_state.run_rules(before, after, edit tx)
-  tx.broken_rule is none
+  var trial = Trial(:lead)
+  ann = id_of("ann")
+  trial.before.absences.put(ann, Absences { spans: [span("2026-04", "2026-06")] })
+  if since is some(first) { trial.before.departures.put(ann, first) }
+  if not has_returned { set_role(edit trial.tx, ann, :observer) }
+  trial.allows(db => {
+    db.absences.put(ann, Absences { spans: absences })
+    if has_returned { db.departures.remove(ann) }
+  })
 }
 
 test "exactly the months that passed during a lapse stay on record" {
@@ -432,7 +429,7 @@ test "exactly the months that passed during a lapse stay on record" {
 
 test "nobody is given an absence before they've pledged" {
   away = Absences { spans: [span("2027-01", "2027-06")] }
-  expect broken_rule("ann", :lead, "2027-03-01", db => db.absences.put(id_of("bo"), away))
+  expect broken_rule("ann", :lead, db => db.absences.put(id_of("bo"), away))
     == "exactly the months that passed during a lapse stay on record"
 }
 
@@ -516,21 +513,17 @@ test "nobody offers a month that they've pledged, or offered for the same propos
     ("ann", "2030-01", "2030-01", true),
     ("bo", "2029-09", "2029-12", true),
   )
-  var before = sample_state()
-  var tx = sample_tx(:maintainer, time.parse("2027-03-01T00:00:00Z") else never)
+  var trial = Trial(:maintainer)
   if each(false, true) {
-    before.offers.remove("anns")
-    before.pledges.put("spare", Pledge {
+    trial.before.offers.remove("anns")
+    trial.before.pledges.put("spare", Pledge {
       ..pledge_by("ann", "2029-09", "2029-12"),
       version_id: "xz",
     })
   }
 
-  var after = copy before
-  after.offers.put("another", offer_by(name, first, last))
-  saved_state.act_as(edit tx, id_of(name))
-  saved_state.run_rules(before, after, edit tx)
-  expect (tx.broken_rule is none) == may
+  saved_state.act_as(edit trial.tx, id_of(name))
+  expect trial.allows(db => db.offers.put("another", offer_by(name, first, last))) == may
 }
 
 test "an offer's version keeps its name, and neither that nor its proposal goes without it" {
@@ -544,20 +537,19 @@ test "an offer's version keeps its name, and neither that nor its proposal goes 
 
 // Returns whether a lead may save this pledge as they promise Chert through `until`.
 fn may_take_up(until: Str, made: Pledge, prepare: fn(edit State)) -> Bool {
-  var before = sample_state(), tx = sample_tx(:lead, time.parse("2027-03-01T00:00:00Z") else never)
+  var trial = Trial(:lead)
 
   // Basalt needs these months anyway, so only the rule on offers can refuse the pledge.
-  before.editions.put("basalt", basalt("2031-06"))
-  _ = before.versions.update("xz", xz => xz.edition_ids.push("basalt"))
-  prepare(edit before)
-  if before.departures.has(id_of("ann")) { set_role(edit tx, id_of("ann"), :observer) }
+  trial.before.editions.put("basalt", basalt("2031-06"))
+  _ = trial.before.versions.update("xz", xz => xz.edition_ids.push("basalt"))
+  prepare(edit trial.before)
+  if trial.before.departures.has(id_of("ann")) { set_role(edit trial.tx, id_of("ann"), :observer) }
 
-  var after = copy before
-  after.editions.put("chert", chert(until))
-  end_proposal(edit after)
-  after.pledges.put("taken", made)
-  saved_state.run_rules(before, after, edit tx)
-  tx.broken_rule is none
+  trial.allows(db => {
+    db.editions.put("chert", chert(until))
+    end_proposal(edit db)
+    db.pledges.put("taken", made)
+  })
 }
 
 test "a lead starts a pledge only by an extension that takes up an offer of it" {
@@ -588,16 +580,12 @@ test "a lead starts a pledge only by an extension that takes up an offer of it" 
 
 test "an offer counts exactly when its maker is a working maintainer" {
   (is_disabled, has_lapsed) = (each(false, true), each(false, true))
-  var before = sample_state(), tx = sample_tx(:lead, time.parse("2027-03-01T00:00:00Z") else never)
-  before.offers.put("bos", offer_by("bo", "2029-09", "2029-12"))
-  var after = copy before
-  if is_disabled {
-    members.disable(edit tx, id_of("bo"), members.allowed_by_app(), database)
-  }
-
-  if has_lapsed { after.departures.put(id_of("bo"), month("2027-03")) }
-  saved_state.run_rules(before, after, edit tx)
-  expect (tx.broken_rule is none) == (is_disabled == has_lapsed)
+  var trial = Trial(:lead)
+  trial.before.offers.put("bos", offer_by("bo", "2029-09", "2029-12"))
+  if is_disabled { Fate.is_disabled.befall(edit trial.tx, id_of("bo")) }
+  expect trial.allows(db => {
+    if has_lapsed { db.departures.put(id_of("bo"), month("2027-03")) }
+  }) == (is_disabled == has_lapsed)
 }
 
 test "the history is never edited" (role: Role) {
