@@ -8,6 +8,8 @@ import ../share/spans { span }
 fn basalt(until: Str) -> Edition { Edition { name: "Basalt", promised_until: month(until) } }
 fn chert(until: Str) -> Edition { Edition { name: "Chert", promised_until: month(until) } }
 
+fn proposal(until: Str) -> Proposal { Proposal { until: month(until) } }
+
 fn openssl(edition_ids: List<Text>) -> Version {
   Version {
     package: "openssl",
@@ -101,23 +103,11 @@ fn is_allowed(name: Str, role: Role, today: Str = "2027-03-01", make_edit: fn(ed
   broken_rule(name, role, today, make_edit) is none
 }
 
+// ## Names
+
 test "only a release lead can set someone else's name" (role: Role) {
   expect is_allowed("ann", role, db => db.names.put(id_of("ann"), "Ann"))
   expect is_allowed("bo", role, db => db.names.put(id_of("ann"), "Ann")) == (role is :lead)
-}
-
-test "only a release lead can change an edition" (role: Role) {
-  is_lead = role is :lead
-  expect is_allowed("ann", role, db => db.editions.put("basalt", basalt("2031-06"))) == is_lead
-  expect is_allowed("ann", role, db => {
-    db.versions.put("openssl", openssl([]))
-    db.editions.remove("basalt")
-  }) == is_lead
-}
-
-test "only a maintainer or a release lead can change a package version" (role: Role) {
-  expect is_allowed("ann", role, db => db.versions.put("openssl", openssl([])))
-    == (role != :observer)
 }
 
 test "a version is listed once, and no two editions have the same name" {
@@ -168,6 +158,9 @@ test "two names are the same exactly when they have the same words, however they
     == (other_words == words)
 }
 
+const rule_on_characters =
+  "a new or changed name is visible, and has no character that disguises it"
+
 // Returns whether this name is free for this account, when the others have `names`. It may still be
 // refused for its characters, by a rule that comes later.
 fn may_name(id: Str, name: UserName, names: [(Text, UserName)]) -> Bool {
@@ -177,8 +170,19 @@ fn may_name(id: Str, name: UserName, names: [(Text, UserName)]) -> Bool {
   broken is none or (broken == rule_on_characters and flaw(name) is not none)
 }
 
-const rule_on_characters =
-  "a new or changed name is visible, and has no character that disguises it"
+test "nobody takes a name that someone else has" (
+  word: Word,
+  asked: Word,
+  spellings: [Spelling; 2],
+) {
+  (anns, typed) = (spellings[0].of(word), spellings[1].of(asked))
+  names: List<(Text, UserName)> = [("ann", anns), ("bo", "Bo")]
+  expect may_name(each("bo", "new"), typed, names) == (asked != word)
+  expect may_name("ann", typed, names)
+
+  // Someone who already shares a name isn't taking it.
+  expect may_name("bo", typed, [("ann", anns), ("bo", anns)])
+}
 
 test "a new or changed name is visible, and has no character that disguises it" {
   (name, may) = each(
@@ -201,137 +205,7 @@ test "a new or changed name is visible, and has no character that disguises it" 
   expect broken.all(rule => if may { rule is none } else { rule == rule_on_characters })
 }
 
-test "nobody takes a name that someone else has" (
-  word: Word,
-  asked: Word,
-  spellings: [Spelling; 2],
-) {
-  (anns, typed) = (spellings[0].of(word), spellings[1].of(asked))
-  names: List<(Text, UserName)> = [("ann", anns), ("bo", "Bo")]
-  expect may_name(each("bo", "new"), typed, names) == (asked != word)
-  expect may_name("ann", typed, names)
-
-  // Someone who already shares a name isn't taking it.
-  expect may_name("bo", typed, [("ann", anns), ("bo", anns)])
-}
-
-test "a version's editions exist" {
-  expect not is_allowed("ann", :lead, db => db.versions.put("openssl", openssl(["flint"])))
-  expect not is_allowed("ann", :lead, db => db.editions.remove("basalt"))
-}
-
-test "removing an edition removes no version that's in another edition, or in none" {
-  (edition_ids, may) = each<(List<Text>, Bool)>(
-    (["basalt"], true),
-    (["basalt", "chert"], false),
-    (["chert"], false),
-    ([], false),
-  )
-  var trial = Trial(:lead)
-  trial.before.versions.put("zlib", Version { ..openssl(edition_ids), package: "zlib" })
-  is_by_hand = each(false, true)
-  expect trial.allows(db => {
-    db.versions.remove("zlib")
-    if not is_by_hand {
-      db.versions.put("openssl", openssl([]))
-      db.editions.remove("basalt")
-    }
-  }) == (may or is_by_hand)
-}
-
-test "only a maintainer can make or withdraw a pledge, and only their own" (role: Role) {
-  name = each("ann", "bo")
-  may = name == "ann" and role is :maintainer
-  another = pledge_by("ann", "2029-01", "2029-06")
-  expect is_allowed(name, role, db => db.pledges.put("another", another)) == may
-  expect is_allowed(name, role, db => db.pledges.remove("anns")) == may
-  expect not is_allowed(
-    name,
-    role,
-    db => db.pledges.put("anns", pledge_by("bo", "2028-01", "2028-06")),
-  )
-}
-
-test "a pledge never gets longer, or moves" {
-  shorter = pledge_by("ann", "2028-01", "2028-03")
-  expect is_allowed("ann", :maintainer, today: "2028-04-01", db => db.pledges.put("anns", shorter))
-
-  changed = each(
-    pledge_by("ann", "2028-01", "2028-07"),
-    pledge_by("ann", "2027-12", "2028-03"),
-    Pledge { ..shorter, version_id: "zlib" },
-  )
-  expect broken_rule("ann", :maintainer, "2028-04-01", db => db.pledges.put("anns", changed))
-    == "a pledge never gets longer, or moves"
-}
-
-// Ann's pledge is for openssl, and zlib has none.
-test "a version that has a pledge keeps its name" {
-  (role, listed) = (each(Role.maintainer, Role.lead), openssl(["basalt"]))
-  other = each(Version { ..listed, package: "libressl" }, Version { ..listed, number: "3.1" })
-  expect broken_rule(each("ann", "bo"), role, db => db.versions.put("openssl", other))
-    == "a version that has a pledge or an offer keeps its name"
-  expect is_allowed("bo", role, db => db.versions.put("zlib", other))
-
-  same = Version { ..openssl([]), package: "OpenSSL", upstream_until: month("2030-01") }
-  expect is_allowed("bo", role, db => db.versions.put("openssl", same))
-}
-
-// Ann's pledge is for January through June 2028.
-test "a withdrawal keeps exactly the months that have passed" {
-  (today, passed) = each(
-    ("2027-03-01", none),
-    ("2028-01-31", none),
-    ("2028-02-01", some(span("2028-01", "2028-01"))),
-    ("2028-06-30", some(span("2028-01", "2028-05"))),
-    ("2028-07-01", some(span("2028-01", "2028-06"))),
-    ("2099-12-31", some(span("2028-01", "2028-06"))),
-  )
-  expect is_allowed("ann", :maintainer, today: today, db => db.pledges.remove("anns"))
-    == (passed is none)
-
-  made = pledge_by("ann", "2028-01", "2028-06")
-  for first in made.span.months() {
-    for last in made.span.months() {
-      part = spans.between(first, last) else continue
-      cut = Pledge { ..made, span: part }
-      expect is_allowed("ann", :maintainer, today: today, db => db.pledges.put("anns", cut))
-        == (part == passed or part == made.span)
-    }
-  }
-}
-
-test "changing an edition starts no pledge that wasn't offered" (role: Role) {
-  expect not is_allowed("ann", role, db => {
-    db.editions.put("basalt", basalt("2031-06"))
-    db.pledges.put("more", pledge_by("ann", "2029-07", "2031-06"))
-  })
-}
-
-test "a new pledge is for months that are left to carry" {
-  outside = each(pledge_by("bo", "2027-09", "2027-10"), pledge_by("bo", "2029-06", "2029-07"))
-  expect not is_allowed("bo", :maintainer, db => db.pledges.put("bos", outside))
-
-  whole = pledge_by("bo", "2027-10", "2029-06")
-  expect is_allowed("bo", :maintainer, today: "2027-10-31", db => db.pledges.put("bos", whole))
-  expect not is_allowed("bo", :maintainer, today: "2027-11-01", db => db.pledges.put("bos", whole))
-}
-
-test "nobody pledges a month of a version twice" {
-  (first, last) = each(("2027-12", "2028-01"), ("2028-06", "2028-07"), ("2027-12", "2028-07"))
-  (again, bos) = (pledge_by("ann", first, last), pledge_by("bo", first, last))
-  expect broken_rule("ann", :maintainer, db => db.pledges.put("again", again))
-    == "nobody pledges a month of a version twice"
-  expect is_allowed("bo", :maintainer, db => db.pledges.put("bos", bos))
-  expect is_allowed("ann", :maintainer, db => {
-    db.pledges.put("earlier", pledge_by("ann", "2027-12", "2027-12"))
-    db.pledges.put("later", pledge_by("ann", "2028-07", "2028-07"))
-  })
-}
-
-test "a pledge's version exists" {
-  expect not is_allowed("bo", :maintainer, db => db.versions.remove("openssl"))
-}
+// ## People
 
 test "only a release lead can say who has left" (role: Role) {
   expect is_allowed("ann", role, db => db.departures.put(id_of("bo"), month("2027-03")))
@@ -360,32 +234,6 @@ fn broken_by_lead(name: Str, fate: Fate, was: Month?, lapse: Month?) -> Text? {
   trial.broken_by(db => {
     if lapse is some(since) { db.departures.put(id, since) } else { db.departures.remove(id) }
   })
-}
-
-test "a pledge has lapsed exactly when its maker isn't a working maintainer" (fate: Fate) {
-  (was, lapse) = (each(none, some(month("2027-03"))), each(none, some(month("2027-03"))))
-  broken = broken_by_lead("ann", fate, was, lapse)
-  if (lapse is none) == (fate is :stays) {
-    expect broken is none
-  } else {
-    expect broken == "a pledge has lapsed exactly when its maker isn't a working maintainer"
-  }
-
-  // Bo has no pledge. Nor has the first lead, who is added with no departure on record.
-  expect broken_by_lead("bo", fate, was, lapse) is none
-}
-
-test "an invitation that hasn't been accepted is a working lead's" (fate: Fate) {
-  var trial = Trial(:lead)
-  trial.before = State {}  // so that Ann has no pledge to lapse
-  sam = password_reset.invite(edit trial.tx, "sam@example.com", members.allowed_by_app(), database)
-  set_role(edit trial.tx, id_of("ann"), :lead)
-  fate.befall(edit trial.tx, id_of("ann"))
-
-  // An earlier release's invitation has no sender.
-  has_sender = each(true, false)
-  if has_sender { trial.before.inviters.put(sam.id, id_of("ann")) }
-  expect trial.allows(_ => {}) == (not has_sender or fate is :stays | :is_promoted)
 }
 
 test "a lapse begins in the present month, and never moves" {
@@ -433,9 +281,222 @@ test "nobody is given an absence before they've pledged" {
     == "exactly the months that passed during a lapse stay on record"
 }
 
-// ## Proposals
+test "a pledge has lapsed exactly when its maker isn't a working maintainer" (fate: Fate) {
+  (was, lapse) = (each(none, some(month("2027-03"))), each(none, some(month("2027-03"))))
+  broken = broken_by_lead("ann", fate, was, lapse)
+  if (lapse is none) == (fate is :stays) {
+    expect broken is none
+  } else {
+    expect broken == "a pledge has lapsed exactly when its maker isn't a working maintainer"
+  }
 
-fn proposal(until: Str) -> Proposal { Proposal { until: month(until) } }
+  // Bo has no pledge. Nor has the first lead, who is added with no departure on record.
+  expect broken_by_lead("bo", fate, was, lapse) is none
+}
+
+test "an offer counts exactly when its maker is a working maintainer" {
+  (is_disabled, has_lapsed) = (each(false, true), each(false, true))
+  var trial = Trial(:lead)
+  trial.before.offers.put("bos", offer_by("bo", "2029-09", "2029-12"))
+  if is_disabled { Fate.is_disabled.befall(edit trial.tx, id_of("bo")) }
+  expect trial.allows(db => {
+    if has_lapsed { db.departures.put(id_of("bo"), month("2027-03")) }
+  }) == (is_disabled == has_lapsed)
+}
+
+test "an invitation that hasn't been accepted is a working lead's" (fate: Fate) {
+  var trial = Trial(:lead)
+  trial.before = State {}  // so that Ann has no pledge to lapse
+  sam = password_reset.invite(edit trial.tx, "sam@example.com", members.allowed_by_app(), database)
+  set_role(edit trial.tx, id_of("ann"), :lead)
+  fate.befall(edit trial.tx, id_of("ann"))
+
+  // An earlier release's invitation has no sender.
+  has_sender = each(true, false)
+  if has_sender { trial.before.inviters.put(sam.id, id_of("ann")) }
+  expect trial.allows(_ => {}) == (not has_sender or fate is :stays | :is_promoted)
+}
+
+// ## Editions and versions
+
+test "only a release lead can change an edition" (role: Role) {
+  is_lead = role is :lead
+  expect is_allowed("ann", role, db => db.editions.put("basalt", basalt("2031-06"))) == is_lead
+  expect is_allowed("ann", role, db => {
+    db.versions.put("openssl", openssl([]))
+    db.editions.remove("basalt")
+  }) == is_lead
+}
+
+test "only a maintainer or a release lead can change a package version" (role: Role) {
+  expect is_allowed("ann", role, db => db.versions.put("openssl", openssl([])))
+    == (role != :observer)
+}
+
+test "a version's editions exist" {
+  expect not is_allowed("ann", :lead, db => db.versions.put("openssl", openssl(["flint"])))
+  expect not is_allowed("ann", :lead, db => db.editions.remove("basalt"))
+}
+
+test "removing an edition removes no version that's in another edition, or in none" {
+  (edition_ids, may) = each<(List<Text>, Bool)>(
+    (["basalt"], true),
+    (["basalt", "chert"], false),
+    (["chert"], false),
+    ([], false),
+  )
+  var trial = Trial(:lead)
+  trial.before.versions.put("zlib", Version { ..openssl(edition_ids), package: "zlib" })
+  is_by_hand = each(false, true)
+  expect trial.allows(db => {
+    db.versions.remove("zlib")
+    if not is_by_hand {
+      db.versions.put("openssl", openssl([]))
+      db.editions.remove("basalt")
+    }
+  }) == (may or is_by_hand)
+}
+
+// Ann's pledge is for openssl, and zlib has none.
+test "a version that has a pledge keeps its name" {
+  (role, listed) = (each(Role.maintainer, Role.lead), openssl(["basalt"]))
+  other = each(Version { ..listed, package: "libressl" }, Version { ..listed, number: "3.1" })
+  expect broken_rule(each("ann", "bo"), role, db => db.versions.put("openssl", other))
+    == "a version that has a pledge or an offer keeps its name"
+  expect is_allowed("bo", role, db => db.versions.put("zlib", other))
+
+  same = Version { ..openssl([]), package: "OpenSSL", upstream_until: month("2030-01") }
+  expect is_allowed("bo", role, db => db.versions.put("openssl", same))
+}
+
+// ## Pledges
+
+test "only a maintainer can make or withdraw a pledge, and only their own" (role: Role) {
+  name = each("ann", "bo")
+  may = name == "ann" and role is :maintainer
+  another = pledge_by("ann", "2029-01", "2029-06")
+  expect is_allowed(name, role, db => db.pledges.put("another", another)) == may
+  expect is_allowed(name, role, db => db.pledges.remove("anns")) == may
+  expect not is_allowed(
+    name,
+    role,
+    db => db.pledges.put("anns", pledge_by("bo", "2028-01", "2028-06")),
+  )
+}
+
+test "changing an edition starts no pledge that wasn't offered" (role: Role) {
+  expect not is_allowed("ann", role, db => {
+    db.editions.put("basalt", basalt("2031-06"))
+    db.pledges.put("more", pledge_by("ann", "2029-07", "2031-06"))
+  })
+}
+
+// Returns whether a lead may save this pledge as they promise Chert through `until`.
+fn may_take_up(until: Str, made: Pledge, prepare: fn(edit State)) -> Bool {
+  var trial = Trial(:lead)
+
+  // Basalt needs these months anyway, so only the rule on offers can refuse the pledge.
+  trial.before.editions.put("basalt", basalt("2031-06"))
+  _ = trial.before.versions.update("xz", xz => xz.edition_ids.push("basalt"))
+  prepare(edit trial.before)
+  if trial.before.departures.has(id_of("ann")) { set_role(edit trial.tx, id_of("ann"), :observer) }
+
+  trial.allows(db => {
+    db.editions.put("chert", chert(until))
+    end_proposal(edit db)
+    db.pledges.put("taken", made)
+  })
+}
+
+test "a lead starts a pledge only by an extension that takes up an offer of it" {
+  made = Pledge { ..pledge_by("ann", "2029-09", "2029-12"), version_id: "xz", note: "On weekdays" }
+  expect may_take_up("2029-12", made, _ => {})
+  expect may_take_up("2029-10", Pledge { ..made, span: span("2029-10", "2029-10") }, _ => {})
+
+  for until in ["2029-05", "2029-06", "2029-11"] {
+    expect not may_take_up(until, made, _ => {})
+  }
+
+  for other in [
+    Pledge { ..made, span: span("2029-08", "2029-12") },
+    Pledge { ..made, span: span("2029-09", "2030-01") },
+    Pledge { ..made, maintainer_id: id_of("bo") },
+    Pledge { ..made, version_id: "openssl" },
+    Pledge { ..made, note: "" },
+  ] {
+    expect not may_take_up("2030-06", other, _ => {})
+  }
+
+  expect not may_take_up("2029-12", made, db => db.editions.put("chert", chert("2029-12")))
+  expect not may_take_up("2029-12", made, db => db.departures.put(id_of("ann"), month("2027-02")))
+  expect not may_take_up("2029-12", made, db => {
+    _ = db.versions.update("xz", xz => { xz.edition_ids = ["basalt"] })
+  })
+}
+
+test "a pledge never gets longer, or moves" {
+  shorter = pledge_by("ann", "2028-01", "2028-03")
+  expect is_allowed("ann", :maintainer, today: "2028-04-01", db => db.pledges.put("anns", shorter))
+
+  changed = each(
+    pledge_by("ann", "2028-01", "2028-07"),
+    pledge_by("ann", "2027-12", "2028-03"),
+    Pledge { ..shorter, version_id: "zlib" },
+  )
+  expect broken_rule("ann", :maintainer, "2028-04-01", db => db.pledges.put("anns", changed))
+    == "a pledge never gets longer, or moves"
+}
+
+// Ann's pledge is for January through June 2028.
+test "a withdrawal keeps exactly the months that have passed" {
+  (today, passed) = each(
+    ("2027-03-01", none),
+    ("2028-01-31", none),
+    ("2028-02-01", some(span("2028-01", "2028-01"))),
+    ("2028-06-30", some(span("2028-01", "2028-05"))),
+    ("2028-07-01", some(span("2028-01", "2028-06"))),
+    ("2099-12-31", some(span("2028-01", "2028-06"))),
+  )
+  expect is_allowed("ann", :maintainer, today: today, db => db.pledges.remove("anns"))
+    == (passed is none)
+
+  made = pledge_by("ann", "2028-01", "2028-06")
+  for first in made.span.months() {
+    for last in made.span.months() {
+      part = spans.between(first, last) else continue
+      cut = Pledge { ..made, span: part }
+      expect is_allowed("ann", :maintainer, today: today, db => db.pledges.put("anns", cut))
+        == (part == passed or part == made.span)
+    }
+  }
+}
+
+test "a new pledge is for months that are left to carry" {
+  outside = each(pledge_by("bo", "2027-09", "2027-10"), pledge_by("bo", "2029-06", "2029-07"))
+  expect not is_allowed("bo", :maintainer, db => db.pledges.put("bos", outside))
+
+  whole = pledge_by("bo", "2027-10", "2029-06")
+  expect is_allowed("bo", :maintainer, today: "2027-10-31", db => db.pledges.put("bos", whole))
+  expect not is_allowed("bo", :maintainer, today: "2027-11-01", db => db.pledges.put("bos", whole))
+}
+
+test "nobody pledges a month of a version twice" {
+  (first, last) = each(("2027-12", "2028-01"), ("2028-06", "2028-07"), ("2027-12", "2028-07"))
+  (again, bos) = (pledge_by("ann", first, last), pledge_by("bo", first, last))
+  expect broken_rule("ann", :maintainer, db => db.pledges.put("again", again))
+    == "nobody pledges a month of a version twice"
+  expect is_allowed("bo", :maintainer, db => db.pledges.put("bos", bos))
+  expect is_allowed("ann", :maintainer, db => {
+    db.pledges.put("earlier", pledge_by("ann", "2027-12", "2027-12"))
+    db.pledges.put("later", pledge_by("ann", "2028-07", "2028-07"))
+  })
+}
+
+test "a pledge's version exists" {
+  expect not is_allowed("bo", :maintainer, db => db.versions.remove("openssl"))
+}
+
+// ## Proposals
 
 fn end_proposal(edit db: State) {
   db.proposals.remove("chert")
@@ -535,58 +596,7 @@ test "an offer's version keeps its name, and neither that nor its proposal goes 
   expect not is_allowed("bo", :lead, db => db.proposals.remove("chert"))
 }
 
-// Returns whether a lead may save this pledge as they promise Chert through `until`.
-fn may_take_up(until: Str, made: Pledge, prepare: fn(edit State)) -> Bool {
-  var trial = Trial(:lead)
-
-  // Basalt needs these months anyway, so only the rule on offers can refuse the pledge.
-  trial.before.editions.put("basalt", basalt("2031-06"))
-  _ = trial.before.versions.update("xz", xz => xz.edition_ids.push("basalt"))
-  prepare(edit trial.before)
-  if trial.before.departures.has(id_of("ann")) { set_role(edit trial.tx, id_of("ann"), :observer) }
-
-  trial.allows(db => {
-    db.editions.put("chert", chert(until))
-    end_proposal(edit db)
-    db.pledges.put("taken", made)
-  })
-}
-
-test "a lead starts a pledge only by an extension that takes up an offer of it" {
-  made = Pledge { ..pledge_by("ann", "2029-09", "2029-12"), version_id: "xz", note: "On weekdays" }
-  expect may_take_up("2029-12", made, _ => {})
-  expect may_take_up("2029-10", Pledge { ..made, span: span("2029-10", "2029-10") }, _ => {})
-
-  for until in ["2029-05", "2029-06", "2029-11"] {
-    expect not may_take_up(until, made, _ => {})
-  }
-
-  for other in [
-    Pledge { ..made, span: span("2029-08", "2029-12") },
-    Pledge { ..made, span: span("2029-09", "2030-01") },
-    Pledge { ..made, maintainer_id: id_of("bo") },
-    Pledge { ..made, version_id: "openssl" },
-    Pledge { ..made, note: "" },
-  ] {
-    expect not may_take_up("2030-06", other, _ => {})
-  }
-
-  expect not may_take_up("2029-12", made, db => db.editions.put("chert", chert("2029-12")))
-  expect not may_take_up("2029-12", made, db => db.departures.put(id_of("ann"), month("2027-02")))
-  expect not may_take_up("2029-12", made, db => {
-    _ = db.versions.update("xz", xz => { xz.edition_ids = ["basalt"] })
-  })
-}
-
-test "an offer counts exactly when its maker is a working maintainer" {
-  (is_disabled, has_lapsed) = (each(false, true), each(false, true))
-  var trial = Trial(:lead)
-  trial.before.offers.put("bos", offer_by("bo", "2029-09", "2029-12"))
-  if is_disabled { Fate.is_disabled.befall(edit trial.tx, id_of("bo")) }
-  expect trial.allows(db => {
-    if has_lapsed { db.departures.put(id_of("bo"), month("2027-03")) }
-  }) == (is_disabled == has_lapsed)
-}
+// ## The history
 
 test "the history is never edited" (role: Role) {
   expect not is_allowed("ann", role, db => db.history.remove("first"))
