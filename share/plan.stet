@@ -1,19 +1,8 @@
 // The plan, as the server sends it to the page. coverage.stet works out what follows from it.
-import unicode
 import ./coverage { is_alone }
 import ./months { Month }
+import ./names { EditionName, PackageName, VersionNumber }
 import ./spans { Span }
-
-// A form shows the message that follows each `where`.
-pub type Filled = Text
-  where not unicode.trim(it).is_empty(), "A name needs something visible in it."
-
-pub type EditionName = Filled where it.char_count() <= 60, "Enter a name of up to 60 characters."
-
-pub type PackageName = Filled where it.char_count() <= 80, "Enter a package of up to 80 characters."
-
-pub type VersionNumber = Filled
-  where it.char_count() <= 40, "Enter a version of up to 40 characters."
 
 pub type Note = Text where it.char_count() <= 300, "Keep the note to 300 characters."
 
@@ -55,7 +44,7 @@ pub data Version {
   offers: List<Offer> = [],
 }
 
-pub fn Version.title(self) -> Text { "{@package} {@number}" }
+pub fn Version.title(self) -> Text { names.title(@package, @number) }
 
 // A version that a maintainer has picked to pledge or offer, with the title that they read.
 pub data Picked { id: Text, title: Text }

@@ -2,12 +2,10 @@
 import calls { Edit }
 import error
 import server/backend { Password, Session, User }
+import ../share/names { flaw, name_key, UserName }
 import ./access
-import ./names { flaw }
 import ./roles { Role }
-import ./state { database, name_key, State }
-
-pub type UserName = state.UserName
+import ./state { database, State }
 
 pub fn name_of(db: State, user_id: Str) -> UserName { db.names.get(user_id) else "Someone" }
 

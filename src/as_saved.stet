@@ -2,12 +2,13 @@
 // plans.stet say that it is, and those in share/ go on from there.
 import ../share/coverage
 import ../share/months { Month }
+import ../share/names { name_key }
 import ../share/offering { TakeUp }
 import ../share/plan { Edition, Offer, Picked, Plan, Pledge, Proposal, Version }
 import ../share/preview
 import ../share/spans { Span }
 import ./proposals
-import ./state { name_key, State }
+import ./state { State }
 
 part proofs/as_saved
 

@@ -285,7 +285,7 @@ data Real {
   offer_ids: List<Text> = [],
 }
 
-const names: List<Text> = ["ann", "bo"]
+const first_names: List<Text> = ["ann", "bo"]
 
 fn month_at(offset: Int) -> Month { Month(Int(month("2027-03")) + offset) }
 
@@ -311,7 +311,7 @@ fn Real.new() -> Real {
   zlib = lead.send(Server.versions.add(details_of(titles[1], "2027-02", [chert])))
   Real {
     lead,
-    people: names.map(name => invited(name)),
+    people: first_names.map(name => invited(name)),
     edition_ids: [basalt, chert],
     version_ids: [openssl, zlib],
     titles_read: [titles, titles],
@@ -405,7 +405,7 @@ fn Real.apply(edit self, step: Step) -> Bool {
 fn Real.sign_in_again(edit self) {
   @lead = signed_in("lead")
   for listed in @lead.send(Server.people.list()) {
-    if names.find(listed.name) is some(person) and not listed.is_disabled {
+    if first_names.find(listed.name) is some(person) and not listed.is_disabled {
       @people[person].0 = signed_in(listed.name)
     }
   }
@@ -473,7 +473,8 @@ fn Real.compare_removal(edit self, before: Plan, edition: Which, earlier: Model,
 fn Real.find_new_pledges(edit self, model: Model, after: Plan) {
   for made in model.pledges[@pledge_ids.size..] {
     found = after.versions[made.version].pledges.filter(
-      it => it.maintainer == names[made.person] and it.span.months() == made.months.map(month_at)
+      it => it.maintainer == first_names[made.person]
+        and it.span.months() == made.months.map(month_at)
     )
     expect found.size == 1
     @pledge_ids.push(found[0].id)

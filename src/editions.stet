@@ -2,14 +2,14 @@
 import calls { Edit, Seen }
 import server/backend { Tx, User }
 import ../share/months { Month }
+import ../share/names { EditionName }
 import ../share/offering { TakeUp }
-import ../share/plan { EditionName }
+import ../share/plan
 import ../share/preview { Preview }
 import ./access
 import ./as_saved
 import ./history
 import ./leftovers
-import ./names
 import ./offers
 import ./plans
 import ./proposals
@@ -273,7 +273,7 @@ fn remove_emptied(edit db: State, edit tx: Tx, edition: plan.Edition, leftover_c
 
 fn check_new_name(db: State, id: Str, name: Str) {
   if names.flaw(name) is some(flaw) { fail calls.invalid(flaw.reason) }
-  (other_id, other) = db.editions.find(it => it.name, state.name_key(name)) else return
+  (other_id, other) = db.editions.find(it => it.name, names.name_key(name)) else return
   if other_id != id {
     fail calls.invalid("There's already an edition called {other.name}.")
   }

@@ -6,8 +6,8 @@ import server/password_reset
 import server/scenarios { checkpoint, run_command, start }
 import server/store
 import ../share/months { month }
+import ../share/names { UserName }
 import ../share/plan { Picked, VersionDetails }
-import ./account { UserName }
 import ./editions
 import ./pasted_lists
 import ./people

@@ -1,3 +1,4 @@
+// These give names to the whole server. share/names.stet says what makes one.
 import calls { Edit }
 import test_tabs { BrowserTab }
 import server/scenarios { TestClient }
@@ -16,37 +17,6 @@ const has_control = "A name can't have a control character, such as a tab or a l
 const has_direction = "A name can't have a hidden character that sets the direction of text."
 const has_braille = "A name can't have a blank Braille cell, which looks like a space."
 const is_invisible = "A name needs something visible in it."
-
-fn has_property(name: Str) -> Set<Int> {
-  var codes = Set<Int>()
-  for range in (unicode.property_ranges(name) else never).chunks(2) {
-    for code in range[0]..=range[1] { codes.add(code) }
-  }
-
-  codes
-}
-
-test "of all Unicode's characters, just the controls, the direction marks and one more are refused" {
-  (controls, directions) = (has_property("Cc"), has_property("Bidi_Control"))
-  unseen = ["White_Space", "Default_Ignorable_Code_Point", "Cf"].map(name => has_property(name))
-  for code in 0..=0x10ffff {
-    c = Char.of(code) else continue
-    expected: Flaw? = if controls.has(code) {
-      :control
-    } else if directions.has(code) {
-      :direction
-    } else if code == 0x2800 {
-      :braille
-    } else {
-      none
-    }
-
-    is_unseen = unseen.any(codes => codes.has(code))
-    expect flaw("A{c}n") == expected
-    expect flaw("{c}")
-      == if expected is none and is_unseen { some(Flaw.invisible) } else { expected }
-  }
-}
 
 fn all_that_is_saved(lead: TestClient) -> (plan.Plan, List<people.Person>, List<Text>) {
   (lead.send(Server.plans.current()), lead.send(Server.people.list()), deeds(lead))

@@ -2,6 +2,7 @@
 import calls
 import server/backend { Tx, User }
 import ../share/months { Month }
+import ../share/names
 import ../share/offering { TakeUp }
 import ../share/plan { Note, Picked, Proposal }
 import ../share/spans { Span }
@@ -11,7 +12,6 @@ import ./as_saved
 import ./history
 import ./plans
 import ./state { Offer, Pledge, State }
-import ./versions
 
 // Makes an offer for each version, and returns their ids. If any is refused, none is saved.
 export mutation make(
@@ -68,7 +68,7 @@ export mutation make(
     }
 
     version = plans.read_version(db, user, picked.id)
-    if versions.is_renamed_since(version, picked) {
+    if names.is_renamed(picked.title, version.title()) {
       fail calls.invalid(
         "{picked.title} has been renamed to {version.title()}. To offer that, untick it and tick it again."
       )
@@ -144,8 +144,7 @@ pub fn take_up(edit db: State, edit tx: Tx, edition_id: Str, take_ups: [TakeUp])
     add_pledges(edit db, edit tx, offer, taken.months)
 
     (maker, stretches) = (account.name_of(db, offer.maintainer_id), spans.label(taken.months))
-    deed =
-      "took up {maker}'s offer, which pledges {version.package} {version.number} for {stretches}"
+    deed = "took up {maker}'s offer, which pledges {version.title()} for {stretches}"
     history.record(edit db, edit tx, deed)
   }
 }

@@ -4,7 +4,7 @@ import csv
 import unicode
 import server/backend { Tx, User }
 import ../share/months { Month }
-import ../share/plan { PackageName, VersionNumber }
+import ../share/names { PackageName, VersionNumber }
 import ./access
 import ./history
 import ./state { State, Version }

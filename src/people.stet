@@ -7,9 +7,9 @@ import server/backend { After, Staff, Tx }
 import server/members
 import server/password_reset
 import ../share/months { Month }
+import ../share/names { UserName }
 import ../share/spans
 import ./account
-import ./account { UserName }
 import ./account_mail
 import ./as_saved
 import ./history

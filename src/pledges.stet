@@ -2,6 +2,7 @@
 import calls
 import server/backend { Tx, User }
 import ../share/months { Month }
+import ../share/names
 import ../share/plan { Note, Picked }
 import ../share/pledging
 import ../share/spans { Span }
@@ -11,7 +12,6 @@ import ./history
 import ./plans
 import ./roles { Role }
 import ./state { Pledge, State }
-import ./versions
 
 // A pledge is saved as its two months, and never as "to the end", so nothing else can stretch it.
 export mutation make(
@@ -55,7 +55,7 @@ export mutation make(
 
   access.permit(user, :pledge)
   version = plans.read_version(db, user, picked.id)
-  if versions.is_renamed_since(version, picked) {
+  if names.is_renamed(picked.title, version.title()) {
     fail calls.invalid(
       "{picked.title} has been renamed to {version.title()}, so your pledge wasn't saved."
     )

@@ -10,9 +10,10 @@ import server/scenarios {
 }
 import ../share/coverage
 import ../share/months { Month, month }
-import ../share/plan { Note, PackageName, Picked, VersionDetails, VersionNumber }
+import ../share/names { UserName }
+import ../share/plan { Note, Picked, VersionDetails }
 import ../share/preview { Preview }
-import ./account { UserName }
+import ./account
 import ./editions
 import ./history
 import ./offers

@@ -1,27 +1,16 @@
 // What the server saves. Rows are held in memory, and each change is synced to a log on disk before
 // the reply is sent. The rules that a change has to pass are in rules/, with a file for each
 // subject.
-import unicode
 import server/members
 import server/saved_state
 import server/store
 import ../share/months { Month }
-import ../share/plan { EditionName, Note, PackageName, VersionNumber }
+import ../share/names { EditionName, flaw, name_key, PackageName, UserName, VersionNumber }
+import ../share/plan { Note }
 import ../share/spans { Span }
-import ./names { flaw }
 import ./roles { Role }
 
 part rules/names, rules/people, rules/versions, rules/pledges, rules/proposals, rules/offers
-
-// A form shows the message that follows each `where`.
-pub type NotBlank = Text where not it.is_blank(), "A name needs something visible in it."
-pub type UserName = NotBlank where it.char_count() <= 100, "Enter a name of up to 100 characters."
-
-// Names that differ only in capitals, spacing or invisible characters have the same key.
-pub fn name_key(name: Str) -> Text {
-  visible = unicode.split_where(name, unicode.is_default_ignorable).join("")
-  unicode.name_key(unicode.words(visible).join(" "))
-}
 
 // This isn't unique, since an earlier release let two people have the same name.
 pub data NameIndexes { name: store.Index<Text> }
@@ -47,8 +36,8 @@ pub data Version {
   edition_ids: List<Text>,
 }
 
-// People know a version by its whole title, and can't see where its package ends.
-pub fn Version.title_key(self) -> Text { name_key("{@package} {@number}") }
+pub fn Version.title(self) -> Text { names.title(@package, @number) }
+pub fn Version.title_key(self) -> Text { name_key(@title()) }
 
 pub data VersionIndexes { title: store.Index<Text>, edition: store.Index<Text> }
 

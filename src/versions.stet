@@ -2,23 +2,20 @@
 import calls { Edit, Seen }
 import unicode
 import server/backend { Tx, User }
-import ../share/plan { Picked, VersionDetails }
+import ../share/names { flaw, Flaw }
+import ../share/plan { VersionDetails }
 import ./access
 import ./history
-import ./names { flaw, Flaw }
 import ./plans
-import ./state { name_key, State, Version }
+import ./state { State, Version }
 
 export mutation add(user: User, edit db: State, edit tx: Tx, details: VersionDetails) -> Text {
   access.permit(user, :list_versions)
   id = tx.new_id()
   row = checked_row(db, id, details)
   db.versions.insert(id, row)
-  history.record(
-    edit db,
-    edit tx,
-    "listed {row.package} {row.number}, with upstream fixes through {row.upstream_until.label()}",
-  )
+  deed = "listed {row.title()}, with upstream fixes through {row.upstream_until.label()}"
+  history.record(edit db, edit tx, deed)
   id
 }
 
@@ -32,7 +29,7 @@ export mutation update(
   access.permit(user, :list_versions)
   was = plans.read_version(db, user, id)
   row = checked_row(db, id, change.over(was.details()))
-  is_renamed = row.title_key() != access.version(db, user, id).title_key()
+  is_renamed = names.is_renamed(was.title(), row.title())
   if is_renamed and db.pledges.count_by(it => it.version, id) > 0 {
     fail calls.invalid(
       "{was.title()} has pledges, so it keeps its name. List the other as a new version instead."
@@ -87,11 +84,6 @@ pub fn new_flaw(version: Version, saved: Version?) -> Flaw? {
   flaw(version.package) else try flaw(version.number)
 }
 
-// New capitals or spacing don't make it another name.
-pub fn is_renamed_since(version: plan.Version, picked: Picked) -> Bool {
-  name_key(version.title()) != name_key(picked.title)
-}
-
 fn checked_row(db: State, id: Str, details: VersionDetails) -> Version {
   row = Version {
     package: unicode.trim(details.package),
@@ -104,9 +96,7 @@ fn checked_row(db: State, id: Str, details: VersionDetails) -> Version {
   if new_flaw(row, db.versions.get(id)) is some(found) { fail calls.invalid(found.reason) }
 
   if listed_as(db, row) is some((other_id, other)) and other_id != id {
-    fail calls.invalid(
-      "{other.package} {other.number} is already listed. To put it in another edition, edit it."
-    )
+    fail calls.invalid("{other.title()} is already listed. To put it in another edition, edit it.")
   }
 
   if not details.edition_ids.all(edition_id => db.editions.has(edition_id)) {

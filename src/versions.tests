@@ -2,7 +2,6 @@ import tasks
 import test_tabs { css }
 import server/scenarios { TestClient, wait }
 import ../share/months { month }
-import ../share/plan { PackageName, Picked, VersionNumber }
 import ./main { play }
 import ./scenes { details_of, invited, joined, list_version, rows_of, set_up }
 
