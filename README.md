@@ -92,7 +92,7 @@ These aren't proved. A change that breaks one is refused, and nothing is saved.
 - That only a lead can invite someone, give a role or disable an account. That each invitation's sender is saved, that just a former lead's are withdrawn, and the count in the history.
 - That a stranger sees nothing, and that only leads see email addresses. Everyone with an account may read the whole plan, so no table is private.
 
-src/as_saved.tests also compares the whole server with a plain model, over random changes as the months pass.
+src/model.tests also compares the whole server with a plain model, over random changes as the months pass.
 
 ## Reading the code
 - share/ has months, spans, and the sums on them. The server and the page both use it. Start at coverage.stet. Its lemmas are in share/proofs/.

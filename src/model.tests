@@ -2,8 +2,9 @@
 // is written from NOTES.md, and shares no code with the server. Its month 0 is March 2027.
 import calls { Edit, Seen }
 import server/scenarios { Reply, TestClient, kill, start, wait }
-import ../share/months { month }
-import ../share/plan { Picked, Proposal, VersionDetails }
+import ../share/coverage
+import ../share/months { Month, month }
+import ../share/plan { Picked, Plan, Proposal, VersionDetails }
 import ../share/preview { Preview }
 import ../share/proposing { Tally }
 import ../share/spans { Span }
@@ -285,7 +286,7 @@ data Real {
   offer_ids: List<Text> = [],
 }
 
-const first_names: List<Text> = ["ann", "bo"]
+const names: List<Text> = ["ann", "bo"]
 
 fn month_at(offset: Int) -> Month { Month(Int(month("2027-03")) + offset) }
 
@@ -311,7 +312,7 @@ fn Real.new() -> Real {
   zlib = lead.send(Server.versions.add(details_of(titles[1], "2027-02", [chert])))
   Real {
     lead,
-    people: first_names.map(name => invited(name)),
+    people: names.map(name => invited(name)),
     edition_ids: [basalt, chert],
     version_ids: [openssl, zlib],
     titles_read: [titles, titles],
@@ -405,7 +406,7 @@ fn Real.apply(edit self, step: Step) -> Bool {
 fn Real.sign_in_again(edit self) {
   @lead = signed_in("lead")
   for listed in @lead.send(Server.people.list()) {
-    if first_names.find(listed.name) is some(person) and not listed.is_disabled {
+    if names.find(listed.name) is some(person) and not listed.is_disabled {
       @people[person].0 = signed_in(listed.name)
     }
   }
@@ -473,8 +474,7 @@ fn Real.compare_removal(edit self, before: Plan, edition: Which, earlier: Model,
 fn Real.find_new_pledges(edit self, model: Model, after: Plan) {
   for made in model.pledges[@pledge_ids.size..] {
     found = after.versions[made.version].pledges.filter(
-      it => it.maintainer == first_names[made.person]
-        and it.span.months() == made.months.map(month_at)
+      it => it.maintainer == names[made.person] and it.span.months() == made.months.map(month_at)
     )
     expect found.size == 1
     @pledge_ids.push(found[0].id)
