@@ -7,13 +7,16 @@ import ../share/offering { TakeUp }
 import ../share/plan
 import ../share/preview { Preview }
 import ./access
-import ./as_saved
 import ./history
 import ./leftovers
 import ./offers
 import ./plans
 import ./proposals
 import ./roles { Role }
+import ./specs/extensions
+import ./specs/removals
+import ./specs/saved_plan
+import ./specs/saved_rows
 import ./state { Edition, State }
 
 export mutation add(
@@ -57,8 +60,8 @@ export mutation change_promise(user: User, edit db: State, edit tx: Tx, seen: Se
 
   // What they saw is the preview of the plan as it's saved now.
   claim if succeeds {
-    as_saved.is_edition(old db, shown.edition) and any plans.read returned saved {
-      as_saved.is_plan(old db, old tx.now, saved)
+    saved_plan.is_edition(old db, shown.edition) and any plans.read returned saved {
+      saved_plan.is_plan(old db, old tx.now, saved)
         and shown == Preview(saved, shown.edition, shown.until)
     }
   }
@@ -82,11 +85,11 @@ export mutation change_promise(user: User, edit db: State, edit tx: Tx, seen: Se
     identical(db, old db)
   } else {
     user.role == Role.lead.rank()
-      and as_saved.are_pledges_after(old db, shown.take_ups, db)
+      and extensions.are_pledges_after(old db, shown.take_ups, db)
       and proposals.has_ended(old db, shown.edition.id, db)
       and history.is_kept(old db, db)
       and if (old db).are_offers_apart() {
-        db.are_offers_apart() and as_saved.are_new_pledges_apart(old db, db)
+        db.are_offers_apart() and extensions.are_new_pledges_apart(old db, db)
       }
   }
 
@@ -94,10 +97,10 @@ export mutation change_promise(user: User, edit db: State, edit tx: Tx, seen: Se
   // passed, unless the clock has been put back.
   claim if succeeds and shown.until != shown.edition.promised_until {
     any plans.read returned saved {
-      as_saved.is_plan(old db, old tx.now, saved) and every version in saved.versions {
+      saved_plan.is_plan(old db, old tx.now, saved) and every version in saved.versions {
         every month: Month {
-          if month >= saved.this_month and not as_saved.has_absence_in(old db, month) {
-            as_saved.is_gap(db, version.id, month)
+          if month >= saved.this_month and not saved_rows.has_absence_in(old db, month) {
+            saved_rows.is_gap(db, version.id, month)
               == preview.would_be_gap(version, shown.edition.id, shown.until, month)
           }
         }
@@ -110,7 +113,13 @@ export mutation change_promise(user: User, edit db: State, edit tx: Tx, seen: Se
     if succeeds and db.pledges.row(id) != (old db).pledges.row(id) {
       (old db).pledges.row(id) is none
         and db.pledges.row(id) is some(made)
-        and as_saved.was_offered(old db, made, shown.edition.id, shown.until, months.at(old tx.now))
+        and extensions.was_offered(
+          old db,
+          made,
+          shown.edition.id,
+          shown.until,
+          months.at(old tx.now),
+        )
     }
   }
 
@@ -137,11 +146,11 @@ export mutation change_promise(user: User, edit db: State, edit tx: Tx, seen: Se
   )
   if until == edition.promised_until { return }
 
-  proof as_saved.a_preview_takes_up_saved_offers(
+  proof extensions.a_preview_takes_up_saved_offers(
     db, current.versions, change.take_ups, edition.id, until, current.this_month,
   )
   go_ahead(edit db, edit tx, edition, until, change.take_ups)
-  proof as_saved.the_previewed_gaps_are_saved(
+  proof extensions.the_previewed_gaps_are_saved(
     old db,
     current.versions,
     change.take_ups,
@@ -150,7 +159,7 @@ export mutation change_promise(user: User, edit db: State, edit tx: Tx, seen: Se
     until,
     current.this_month,
   )
-  proof as_saved.new_pledges_were_offered(
+  proof extensions.new_pledges_were_offered(
     old db,
     change.take_ups,
     db,
@@ -161,7 +170,7 @@ export mutation change_promise(user: User, edit db: State, edit tx: Tx, seen: Se
 }
 
 fn go_ahead(edit db: State, edit tx: Tx, edition: plan.Edition, until: Month, take_ups: [TakeUp]) {
-  proved require as_saved.are_offered(db, edition.id, take_ups)
+  proved require extensions.are_offered(db, edition.id, take_ups)
   claim db.editions.row(edition.id) == Edition { name: edition.name, promised_until: until }
     and db.editions.differs_only_at((old db).editions, edition.id)
     and identical(db, State {
@@ -173,11 +182,11 @@ fn go_ahead(edit db: State, edit tx: Tx, edition: plan.Edition, until: Month, ta
       history: db.history,
     })
 
-  claim as_saved.are_pledges_after(old db, take_ups, db)
+  claim extensions.are_pledges_after(old db, take_ups, db)
   claim proposals.has_ended(old db, edition.id, db)
   claim history.is_kept(old db, db)
   claim if (old db).are_offers_apart() {
-    db.are_offers_apart() and as_saved.are_new_pledges_apart(old db, db)
+    db.are_offers_apart() and extensions.are_new_pledges_apart(old db, db)
   }
 
   db.editions.put(edition.id, Edition { name: edition.name, promised_until: until })
@@ -203,9 +212,9 @@ export mutation remove(
   // A lead whose question is still true is never refused, and anyone else is.
   claim succeeds
     == (user.role == Role.lead.rank()
-      and as_saved.is_edition(old db, removed)
+      and saved_plan.is_edition(old db, removed)
       and (old db).offers.count_by(it => it.edition, removed.id) == offer_count
-      and as_saved.are_leftovers(old db, removed.id, leftover_ids))
+      and removals.are_leftovers(old db, removed.id, leftover_ids))
 
   // The edition and its leftovers go together or not at all, and as many go as the lead was told.
   claim if fails {
@@ -213,7 +222,7 @@ export mutation remove(
   } else {
     db.editions.row(removed.id) is none
       and db.editions.differs_only_at((old db).editions, removed.id)
-      and as_saved.are_versions_after(old db, removed.id, db)
+      and removals.are_versions_after(old db, removed.id, db)
       and db.versions.size() == (old db).versions.size() - leftover_ids.size
       and proposals.has_ended(old db, removed.id, db)
       and history.is_kept(old db, db)
@@ -238,7 +247,7 @@ export mutation remove(
 
   // Nor is any pledge or offer left without its version.
   claim if succeeds {
-    every id in leftover_ids { as_saved.has_no_pledge_or_offer(db, id) }
+    every id in leftover_ids { removals.has_no_pledge_or_offer(db, id) }
   }
 
   access.permit(user, :change_editions)
@@ -247,8 +256,8 @@ export mutation remove(
   proposals.check_offer_count(db, edition.id, offer_count)
   leftovers.clear(edit db, edition.id, leftover_ids)
   remove_emptied(edit db, edit tx, edition, leftover_ids.size)
-  proof as_saved.nothing_refers_to_leftovers(old db, edition.id, leftover_ids, db)
-  prove every id in leftover_ids { as_saved.has_no_pledge_or_offer(db, id) }
+  proof removals.nothing_refers_to_leftovers(old db, edition.id, leftover_ids, db)
+  prove every id in leftover_ids { removals.has_no_pledge_or_offer(db, id) }
 }
 
 fn remove_emptied(edit db: State, edit tx: Tx, edition: plan.Edition, leftover_count: Int) {

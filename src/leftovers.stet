@@ -1,6 +1,6 @@
 // Clearing away the package versions that go with an edition when it's removed.
 import calls
-import ./as_saved
+import ./specs/removals
 import ./state { State }
 
 part proofs/leftovers
@@ -8,12 +8,12 @@ part proofs/leftovers
 // Removes the edition's leftovers, and takes its other versions out of it. `told` has the ids of
 // the versions that the lead was told would go, in any order.
 pub fn clear(edit db: State, edition_id: Str, told: [Text]) {
-  claim succeeds == as_saved.are_leftovers(old db, edition_id, told)
+  claim succeeds == removals.are_leftovers(old db, edition_id, told)
   claim if fails {
     identical(db, old db)
   } else {
     identical(db, State { ..old db, versions: db.versions })
-      and as_saved.are_versions_after(old db, edition_id, db)
+      and removals.are_versions_after(old db, edition_id, db)
       and db.versions.size() == (old db).versions.size() - told.size
   }
 
@@ -28,7 +28,7 @@ pub fn clear(edit db: State, edition_id: Str, told: [Text]) {
 }
 
 fn find(db: State, edition_id: Str) -> List<Text> {
-  claim as_saved.are_leftovers(db, edition_id, result)
+  claim removals.are_leftovers(db, edition_id, result)
 
   db.versions
     .all_with_key(it => it.edition, edition_id)
@@ -40,7 +40,7 @@ fn find(db: State, edition_id: Str) -> List<Text> {
 // any. The exception is an offer for this edition's proposal, which ends anyway.
 fn goes_with(db: State, edition_id: Str, version_id: Str) -> Bool {
   claim if db.versions.row(version_id) is some(saved) and saved.edition_ids.has(edition_id) {
-    result == as_saved.is_leftover(db, edition_id, version_id)
+    result == removals.is_leftover(db, edition_id, version_id)
   }
 
   version = db.versions.get(version_id) else return false
@@ -84,7 +84,7 @@ fn empty_edition(edit db: State, edition_id: Str) {
   claim db.versions.size() == (old db).versions.size()
   claim every id: Text {
     if (old db).versions.row(id) is some(was) {
-      db.versions.row(id) is some(now) and as_saved.is_taken_out(was, edition_id, now)
+      db.versions.row(id) is some(now) and removals.is_taken_out(was, edition_id, now)
     } else {
       db.versions.row(id) is none
     }
@@ -95,7 +95,7 @@ fn empty_edition(edit db: State, edition_id: Str) {
     invariant db.versions.size() == (old db).versions.size()
     invariant every id: Text {
       if (old db).versions.row(id) is some(was) and ids[..done].has(id) {
-        db.versions.row(id) is some(now) and as_saved.is_taken_out(was, edition_id, now)
+        db.versions.row(id) is some(now) and removals.is_taken_out(was, edition_id, now)
       } else {
         db.versions.row(id) == (old db).versions.row(id)
       }

@@ -8,9 +8,10 @@ import ../share/plan { Note, Picked, Proposal }
 import ../share/spans { Span }
 import ./access
 import ./account
-import ./as_saved
 import ./history
 import ./plans
+import ./specs/extensions
+import ./specs/saved_rows
 import ./state { Offer, Pledge, State }
 
 // Makes an offer for each version, and returns their ids. If any is refused, none is saved.
@@ -39,7 +40,7 @@ export mutation make(
 
   // The harm to rule out is that someone is held to other software than they read.
   claim if succeeds {
-    every picked in ticked { as_saved.is_as_read(db, picked) }
+    every picked in ticked { saved_rows.is_as_read(db, picked) }
   }
 
   access.permit(user, :offer)
@@ -111,7 +112,7 @@ export mutation withdraw(user: User, edit db: State, edit tx: Tx, id: Text) {
 
 // Makes a pledge of each stretch that a preview lists, in the name of whoever offered it.
 pub fn take_up(edit db: State, edit tx: Tx, edition_id: Str, take_ups: [TakeUp]) {
-  proved require as_saved.are_offered(db, edition_id, take_ups)
+  proved require extensions.are_offered(db, edition_id, take_ups)
   claim identical(db, State {
     ..old db,
     offers: db.offers,
@@ -125,8 +126,8 @@ pub fn take_up(edit db: State, edit tx: Tx, edition_id: Str, take_ups: [TakeUp])
   }
 
   claim history.is_kept(old db, db)
-  claim as_saved.are_pledges_after(old db, take_ups, db)
-  claim if (old db).are_offers_apart() { as_saved.are_new_pledges_apart(old db, db) }
+  claim extensions.are_pledges_after(old db, take_ups, db)
+  claim if (old db).are_offers_apart() { extensions.are_new_pledges_apart(old db, db) }
 
   for done, taken in take_ups {
     invariant every id: Text {
@@ -134,9 +135,9 @@ pub fn take_up(edit db: State, edit tx: Tx, edition_id: Str, take_ups: [TakeUp])
         or (db.offers.row(id) is none and (old db).offers.row(id)?.edition_id == edition_id)
     }
 
-    invariant as_saved.are_pledges_after(old db, take_ups[..done], db)
+    invariant extensions.are_pledges_after(old db, take_ups[..done], db)
     invariant every earlier in take_ups[..done] { db.offers.row(earlier.offer_id) is none }
-    invariant if (old db).are_offers_apart() { as_saved.are_new_pledges_apart(old db, db) }
+    invariant if (old db).are_offers_apart() { extensions.are_new_pledges_apart(old db, db) }
 
     offer = db.offers.get(taken.offer_id) else panic("a preview lists each offer once")
     version = db.versions.get(offer.version_id) else panic("an offer's version exists")
@@ -156,34 +157,35 @@ fn add_pledges(edit db: State, edit tx: Tx, offer: Offer, stretches: [Span]) {
     db.pledges.row(id) == (old db).pledges.row(id)
       or ((old db).pledges.row(id) is none
         and db.pledges.row(id) is some(made)
-        and made == as_saved.becomes(offer, made.span)
+        and made == extensions.becomes(offer, made.span)
         and stretches.has(made.span))
   }
 
   claim every span in stretches {
     any id: Text {
-      (old db).pledges.row(id) is none and db.pledges.row(id) == as_saved.becomes(offer, span)
+      (old db).pledges.row(id) is none and db.pledges.row(id) == extensions.becomes(offer, span)
     }
   }
 
-  claim as_saved.are_new_pledges_apart(old db, db)
+  claim extensions.are_new_pledges_apart(old db, db)
 
   for done, span in stretches {
     invariant every id: Text {
       db.pledges.row(id) == (old db).pledges.row(id)
         or ((old db).pledges.row(id) is none
           and db.pledges.row(id) is some(made)
-          and made == as_saved.becomes(offer, made.span)
+          and made == extensions.becomes(offer, made.span)
           and stretches[..done].has(made.span))
     }
 
     invariant every earlier in stretches[..done] {
       any id: Text {
-        (old db).pledges.row(id) is none and db.pledges.row(id) == as_saved.becomes(offer, earlier)
+        (old db).pledges.row(id) is none
+          and db.pledges.row(id) == extensions.becomes(offer, earlier)
       }
     }
 
-    invariant as_saved.are_new_pledges_apart(old db, db)
+    invariant extensions.are_new_pledges_apart(old db, db)
 
     prove every earlier in stretches[..done] { earlier.last < span.first }
     db.pledges.insert(tx.new_id(), Pledge {

@@ -11,9 +11,9 @@ import ../share/names { UserName }
 import ../share/spans
 import ./account
 import ./account_mail
-import ./as_saved
 import ./history
 import ./roles { Role }
+import ./specs/saved_rows
 import ./state { database, Absences, State }
 
 // If the role went to whoever joined first, a stranger could take over a new server. If no lead
@@ -174,7 +174,7 @@ fn update_departure(edit db: State, edit tx: Tx, id: Str) {
   // passed.
   claim every month: Month {
     if month < months.at(old tx.now) and db.pledges.count_by(it => it.maintainer, id) > 0 {
-      as_saved.is_away(db, id, month) == as_saved.is_away(old db, id, month)
+      saved_rows.is_away(db, id, month) == saved_rows.is_away(old db, id, month)
     }
   }
 

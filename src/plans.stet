@@ -5,11 +5,11 @@ import ../share/months { Month }
 import ../share/plan { Edition, Offer, Plan, Pledge, Proposal, Version }
 import ./access
 import ./account
-import ./as_saved
+import ./specs/saved_plan
 import ./state { State }
 
 export query current(user: User, db: State, now: Now) -> Plan {
-  claim succeeds and as_saved.is_plan(db, now, result)
+  claim succeeds and saved_plan.is_plan(db, now, result)
 
   read(db, user, now)
 }
@@ -21,9 +21,9 @@ export query version(user: User, db: State, now: Now, id: Text) -> VersionPage {
   claim succeeds == (db.versions.row(id) is not none)
   claim if succeeds {
     result.this_month == months.at(now)
-      and as_saved.are_all_editions(db, result.editions)
+      and saved_plan.are_all_editions(db, result.editions)
       and result.version.id == id
-      and as_saved.is_version(db, result.version)
+      and saved_plan.is_version(db, result.version)
   }
 
   VersionPage {
@@ -38,16 +38,16 @@ pub data EditionPage { current: Plan, edition: Edition }
 export query edition(user: User, db: State, now: Now, id: Text) -> EditionPage {
   claim succeeds == (db.editions.row(id) is not none)
   claim if succeeds {
-    as_saved.is_plan(db, now, result.current)
+    saved_plan.is_plan(db, now, result.current)
       and result.edition.id == id
-      and as_saved.is_edition(db, result.edition)
+      and saved_plan.is_edition(db, result.edition)
   }
 
   EditionPage { current: read(db, user, now), edition: read_edition(db, user, id) }
 }
 
 pub fn read(db: State, user: User, now: Moment) -> Plan {
-  claim as_saved.is_plan(db, now, result)
+  claim saved_plan.is_plan(db, now, result)
 
   all_editions = editions(db, user)
   var versions =
@@ -65,7 +65,7 @@ pub fn read(db: State, user: User, now: Moment) -> Plan {
 
 pub fn read_version(db: State, user: User, id: Str) -> Version {
   claim succeeds == (db.versions.row(id) is not none)
-  claim if succeeds { result.id == id and as_saved.is_version(db, result) }
+  claim if succeeds { result.id == id and saved_plan.is_version(db, result) }
 
   shown(db, user, id, access.version(db, user, id), editions(db, user))
 }
@@ -76,7 +76,7 @@ pub fn read_edition(db: State, user: User, id: Str) -> Edition {
 }
 
 fn editions(db: State, user: User) -> List<Edition> {
-  claim as_saved.are_all_editions(db, result)
+  claim saved_plan.are_all_editions(db, result)
 
   access.editions(db, user)
     .map(((id, saved)) => Edition { id, name: saved.name, promised_until: saved.promised_until })
@@ -84,7 +84,7 @@ fn editions(db: State, user: User) -> List<Edition> {
 }
 
 fn proposals(db: State, user: User) -> List<Proposal> {
-  claim as_saved.are_all_proposals(db, result)
+  claim saved_plan.are_all_proposals(db, result)
 
   access.proposals(db, user)
     .map(((edition_id, saved)) => Proposal { edition_id, until: saved.until })
@@ -92,8 +92,8 @@ fn proposals(db: State, user: User) -> List<Proposal> {
 
 fn shown(db: State, user: User, id: Str, saved: state.Version, all_editions: [Edition]) -> Version {
   claim result.id == id
-  claim if db.versions.row(id) == saved and as_saved.are_all_editions(db, all_editions) {
-    as_saved.is_version(db, result)
+  claim if db.versions.row(id) == saved and saved_plan.are_all_editions(db, all_editions) {
+    saved_plan.is_version(db, result)
   }
 
   Version {
@@ -109,7 +109,7 @@ fn shown(db: State, user: User, id: Str, saved: state.Version, all_editions: [Ed
 }
 
 fn pledges(db: State, user: User, version_id: Str) -> List<Pledge> {
-  claim as_saved.are_pledges_of(db, version_id, result)
+  claim saved_plan.are_pledges_of(db, version_id, result)
 
   found = access.pledges(db, user, version_id).map(((id, saved)) => Pledge {
     id,
@@ -125,7 +125,7 @@ fn pledges(db: State, user: User, version_id: Str) -> List<Pledge> {
 }
 
 fn offers(db: State, user: User, version_id: Str) -> List<Offer> {
-  claim as_saved.are_offers_of(db, version_id, result)
+  claim saved_plan.are_offers_of(db, version_id, result)
 
   found = access.offers(db, user, version_id).map(((id, saved)) => Offer {
     id,

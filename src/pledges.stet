@@ -7,10 +7,10 @@ import ../share/plan { Note, Picked }
 import ../share/pledging
 import ../share/spans { Span }
 import ./access
-import ./as_saved
 import ./history
 import ./plans
 import ./roles { Role }
+import ./specs/saved_rows
 import ./state { Pledge, State }
 
 // A pledge is saved as its two months, and never as "to the end", so nothing else can stretch it.
@@ -26,10 +26,10 @@ export mutation make(
   // The store's rules would all be kept by a server that refused every pledge.
   claim succeeds
     == (user.role == Role.maintainer.rank()
-      and as_saved.is_as_read(old db, picked)
+      and saved_rows.is_as_read(old db, picked)
       and first <= last
-      and as_saved.is_alone(old db, picked.id, first)
-      and as_saved.is_alone(old db, picked.id, last)
+      and saved_rows.is_alone(old db, picked.id, first)
+      and saved_rows.is_alone(old db, picked.id, last)
       and first >= months.at(old tx.now)
       and every other_id: Text {
         if (old db).pledges.row(other_id) is some(other)
@@ -51,7 +51,7 @@ export mutation make(
   }
 
   // The harm to rule out is that someone is held to other software than they read.
-  claim if succeeds { as_saved.is_as_read(db, picked) }
+  claim if succeeds { saved_rows.is_as_read(db, picked) }
 
   access.permit(user, :pledge)
   version = plans.read_version(db, user, picked.id)

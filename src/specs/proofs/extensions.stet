@@ -1,6 +1,5 @@
-// Why an extension saves just the pledges, and leaves just the gaps, that its preview showed, and
-// why a removal takes just the versions that its question counted.
-part of as_saved
+// Why an extension saves just the pledges, and leaves just the gaps, that its preview showed.
+part of extensions
 
 proof fn a_stretch_was_offered(
   db: State,
@@ -226,51 +225,5 @@ pub proof fn the_previewed_gaps_are_saved(
     )
     a_pledged_month_was_foreseen(before, take_ups, after, edition_id, until, start, version, month)
     a_saved_gap_was_foreseen(before, after, edition_id, until, version, month)
-  }
-}
-
-// ## What goes with an edition
-
-proof fn a_version_goes_as_saved(db: State, shown: Version, edition_id: Str) {
-  require is_version(db, shown)
-  require db.versions.row(shown.id) is some(saved)
-    and every id in saved.edition_ids { db.editions.row(id) is not none }
-  claim shown.goes_with(edition_id) == is_leftover(db, edition_id, shown.id)
-
-  if not shown.pledges.is_empty() {
-    prove db.pledges.row(shown.pledges[0].id)?.version_id == shown.id
-  }
-}
-
-pub proof fn nothing_refers_to_leftovers(
-  before: State,
-  edition_id: Str,
-  ids: [Text],
-  after: State,
-) {
-  require are_leftovers(before, edition_id, ids)
-    and identical(after.pledges, before.pledges)
-    and proposals.has_ended(before, edition_id, after)
-  claim every id in ids { has_no_pledge_or_offer(after, id) }
-
-  prove every id in ids { has_no_pledge_or_offer(after, id) } by {
-    prove is_leftover(before, edition_id, id)
-    nothing_refers_to(after, id)
-  }
-}
-
-proof fn nothing_refers_to(db: State, version_id: Str) {
-  require every id: Text {
-    db.pledges.row(id)?.version_id != version_id and db.offers.row(id)?.version_id != version_id
-  }
-
-  claim has_no_pledge_or_offer(db, version_id)
-
-  prove every id in db.pledges.rows_with(it => it.version, version_id).keys() {
-    db.pledges.row(id)?.version_id == version_id
-  }
-
-  prove every id in db.offers.rows_with(it => it.version, version_id).keys() {
-    db.offers.row(id)?.version_id == version_id
   }
 }
