@@ -68,29 +68,14 @@ export mutation change_promise(user: User, edit db: State, edit tx: Tx, seen: Se
 
   // And the plan changes in just the way that was previewed.
   claim if succeeds {
-    db.editions.row(shown.edition.id)
-        == Edition { name: shown.edition.name, promised_until: shown.until }
-      and db.editions.differs_only_at((old db).editions, shown.edition.id)
-      and identical(db, State {
-        ..old db,
-        editions: db.editions,
-        proposals: db.proposals,
-        offers: db.offers,
-        pledges: db.pledges,
-        history: db.history,
-      })
+    extensions.has_new_promise(old db, shown.edition, shown.until, db)
   }
 
   claim if fails or shown.until == shown.edition.promised_until {
     identical(db, old db)
   } else {
     user.role == Role.lead.rank()
-      and extensions.are_pledges_after(old db, shown.take_ups, db)
-      and proposals.has_ended(old db, shown.edition.id, db)
-      and history.is_kept(old db, db)
-      and if (old db).are_offers_apart() {
-        db.are_offers_apart() and extensions.are_new_pledges_apart(old db, db)
-      }
+      and extensions.has_settled_offers(old db, shown.edition.id, shown.take_ups, db)
   }
 
   // So the gaps that are left are those that it foresaw. An absence has only months that have
@@ -149,7 +134,7 @@ export mutation change_promise(user: User, edit db: State, edit tx: Tx, seen: Se
   proof extensions.a_preview_takes_up_saved_offers(
     db, current.versions, change.take_ups, edition.id, until, current.this_month,
   )
-  go_ahead(edit db, edit tx, edition, until, change.take_ups)
+  save_new_promise(edit db, edit tx, edition, until, change.take_ups)
   proof extensions.the_previewed_gaps_are_saved(
     old db,
     current.versions,
@@ -169,25 +154,17 @@ export mutation change_promise(user: User, edit db: State, edit tx: Tx, seen: Se
   )
 }
 
-fn go_ahead(edit db: State, edit tx: Tx, edition: plan.Edition, until: Month, take_ups: [TakeUp]) {
+// This also takes up the offers that are listed, and ends the edition's proposal.
+fn save_new_promise(
+  edit db: State,
+  edit tx: Tx,
+  edition: plan.Edition,
+  until: Month,
+  take_ups: [TakeUp],
+) {
   proved require extensions.are_offered(db, edition.id, take_ups)
-  claim db.editions.row(edition.id) == Edition { name: edition.name, promised_until: until }
-    and db.editions.differs_only_at((old db).editions, edition.id)
-    and identical(db, State {
-      ..old db,
-      editions: db.editions,
-      proposals: db.proposals,
-      offers: db.offers,
-      pledges: db.pledges,
-      history: db.history,
-    })
-
-  claim extensions.are_pledges_after(old db, take_ups, db)
-  claim proposals.has_ended(old db, edition.id, db)
-  claim history.is_kept(old db, db)
-  claim if (old db).are_offers_apart() {
-    db.are_offers_apart() and extensions.are_new_pledges_apart(old db, db)
-  }
+  claim extensions.has_new_promise(old db, edition, until, db)
+  claim extensions.has_settled_offers(old db, edition.id, take_ups, db)
 
   db.editions.put(edition.id, Edition { name: edition.name, promised_until: until })
   verb = if until < edition.promised_until { "shortened" } else { "extended" }
@@ -255,12 +232,13 @@ export mutation remove(
   seen.check_unchanged(edition)
   proposals.check_offer_count(db, edition.id, offer_count)
   leftovers.clear(edit db, edition.id, leftover_ids)
-  remove_emptied(edit db, edit tx, edition, leftover_ids.size)
+  remove_with_proposal(edit db, edit tx, edition, leftover_ids.size)
   proof removals.nothing_refers_to_leftovers(old db, edition.id, leftover_ids, db)
   prove every id in leftover_ids { removals.has_no_pledge_or_offer(db, id) }
 }
 
-fn remove_emptied(edit db: State, edit tx: Tx, edition: plan.Edition, leftover_count: Int) {
+// Its versions have to be out of it already. `leftover_count` is how many went, for the history.
+fn remove_with_proposal(edit db: State, edit tx: Tx, edition: plan.Edition, leftover_count: Int) {
   claim db.editions.row(edition.id) is none
     and db.editions.differs_only_at((old db).editions, edition.id)
     and identical(db, State {

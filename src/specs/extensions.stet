@@ -3,14 +3,47 @@
 import ../../share/coverage
 import ../../share/months { Month }
 import ../../share/offering { TakeUp }
-import ../../share/plan { Offer, Version }
+import ../../share/plan { Edition, Offer, Version }
 import ../../share/preview
 import ../../share/spans { Span }
+import ../history
+import ../proposals
 import ../state { State }
 import ./saved_plan { are_all_versions, is_offer_of, is_version }
 import ./saved_rows { has_absence_in, is_alone, is_gap, is_pledged }
 
 part proofs/extensions
+
+// The edition has its new last month. No other edition has changed, and nor has any version or
+// person.
+pub spec fn has_new_promise(before: State, edition: Edition, until: Month, after: State) -> Bool {
+  after.editions.row(edition.id) == state.Edition { name: edition.name, promised_until: until }
+    and after.editions.differs_only_at(before.editions, edition.id)
+    and identical(after, State {
+      ..before,
+      editions: after.editions,
+      proposals: after.proposals,
+      offers: after.offers,
+      pledges: after.pledges,
+      history: after.history,
+    })
+}
+
+// The listed stretches have become pledges, without repeating a month. The edition's proposal has
+// ended with all its offers, and the history has only been added to.
+pub spec fn has_settled_offers(
+  before: State,
+  edition_id: Str,
+  take_ups: [TakeUp],
+  after: State,
+) -> Bool {
+  are_pledges_after(before, take_ups, after)
+    and proposals.has_ended(before, edition_id, after)
+    and history.is_kept(before, after)
+    and if before.are_offers_apart() {
+      after.are_offers_apart() and are_new_pledges_apart(before, after)
+    }
+}
 
 // Whether promising the edition through `until` takes up this month of a saved offer.
 pub spec fn takes(
