@@ -156,7 +156,7 @@ fn take_ups_in(version: Version, edition_id: Str, until: Month, start: Month) ->
   found
 }
 
-// The pledges that the version would gain. They have no ids yet, so each has its offer's.
+// The pledges that the version would gain. They aren't saved, so their ids are empty.
 pub fn new_pledges(version: Version, edition_id: Str, until: Month, start: Month) -> List<Pledge> {
   claim every month: Month {
     (any pledge in result { coverage.stands_for(pledge, month) })
@@ -165,7 +165,7 @@ pub fn new_pledges(version: Version, edition_id: Str, until: Month, start: Month
 
   version.offers.flat_map(
     offer => months_taken(offer, version, edition_id, until, start).map(span => Pledge {
-      id: offer.id,
+      id: "",
       maintainer_id: offer.maintainer_id,
       maintainer: offer.maintainer,
       span,

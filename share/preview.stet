@@ -197,7 +197,7 @@ pub fn effect_on(version: Version, edition_id: Str, until: Month, start: Month) 
 
 // The version as it would be. Its pledges stay as they were made, beside those that its offers
 // become.
-pub fn afterward(version: Version, edition_id: Str, until: Month, start: Month) -> Version {
+fn afterward(version: Version, edition_id: Str, until: Month, start: Month) -> Version {
   claim every month: Month {
     if month >= start {
       is_gap(result, month) == would_be_gap(version, edition_id, until, month)

@@ -1,7 +1,7 @@
 // The parts of a chart of months. Each lane has a label, a track that spans `period`, and a figure.
 import ../../share/coverage { Load }
 import ../../share/months { Month }
-import ../../share/plan { Edition, Version }
+import ../../share/plan { Edition, Pledge, Version }
 import ../../share/spans { Span }
 import ./care { Care }
 import ./figures { version_count }
@@ -102,12 +102,14 @@ pub view WorkloadLane(name: Str, stretches: [Span], period: Span, is_me: Bool) {
   </div>
 }
 
-// `closed` are the gaps that a preview closes, and `children` is drawn over the version's own bars.
+// In a preview, `taken_up` are the pledges that its offers would become, and `closed` are the gaps
+// that would close. `children` is drawn over the version's own bars.
 pub view VersionLane(
   version: Version,
   period: Span,
   my_id: Str,
   figure: Int,
+  taken_up: [Pledge] = [],
   closed: [Span] = [],
   children: view(),
 ) {
@@ -122,7 +124,8 @@ pub view VersionLane(
       <span class="version-number">{version.number}</span>
     </a>
     <div class="track">
-      for number, tier in in_tiers(stretches_of(version, closed, period, my_id)) key number {
+      for number, tier in in_tiers(stretches_of(version, taken_up, closed, period, my_id))
+          key number {
         <div class="tier">
           for i, stretch in tier key i {
             <Bar
@@ -143,31 +146,34 @@ pub view VersionLane(
 
 data Stretch { span: Span, care: Care, label: Text, caption: Text = "" }
 
-fn stretches_of(version: Version, closed: [Span], period: Span, my_id: Str) -> List<Stretch> {
+fn stretches_of(
+  version: Version,
+  taken_up: [Pledge],
+  closed: [Span],
+  period: Span,
+  my_id: Str,
+) -> List<Stretch> {
   var found = List<Stretch>()
   if spans.between(period.first, version.upstream_until) is some(span) {
     found.push(Stretch { span, care: :upstream, label: "Upstream through {span.last.label()}" })
   }
 
-  for gap in coverage.gaps(version, version.upstream_until) {
+  offered = taken_up.map(pledge => pledge.span)
+  for gap in coverage.gaps(version, version.upstream_until).flat_map(gap => gap.without(offered)) {
     found.push(Stretch { span: gap, care: :gap, label: "Gap: {gap.label()}" })
   }
 
   for pledge in version.pledges {
-    // A pledge that a preview foresees has its offer's id.
-    is_offer = version.offers.any(offer => offer.id == pledge.id)
-    care: Care = if is_offer {
-      :offered
-    } else if pledge.maintainer_id == my_id {
-      :mine
-    } else {
-      :pledged
-    }
-
+    care: Care = if pledge.maintainer_id == my_id { :mine } else { :pledged }
     for span in coverage.covered_by(pledge, version, version.upstream_until) {
-      label = "{if is_offer { "Offered by " } else { "" }}{pledge.maintainer}: {span.label()}"
+      label = "{pledge.maintainer}: {span.label()}"
       found.push(Stretch { span, care, label, caption: pledge.maintainer })
     }
+  }
+
+  for pledge in taken_up {
+    label = "Offered by {pledge.maintainer}: {pledge.span.label()}"
+    found.push(Stretch { span: pledge.span, care: :offered, label, caption: pledge.maintainer })
   }
 
   for gap in closed {

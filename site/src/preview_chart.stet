@@ -1,20 +1,30 @@
 // An edition's versions as they would be with a new promise, with the gaps that it opens marked.
 import ../../share/coverage
-import ../../share/plan { Plan, Version }
+import ../../share/offering
+import ../../share/plan { Plan, Pledge, Version }
 import ../../share/preview { Effect, Preview }
 import ../../share/spans { Span }
 import ../../src/account { Me }
 import ./care { Care, Legend }
 import ./chart { Bar, Chart, EditionLane, LaneHeading, VersionLane }
 
+// A version with the new promise, and the pledges that its offers would become.
+data Outlook { version: Version, taken_up: List<Pledge> }
+
+fn outlooks(change: Preview, current: Plan) -> List<Outlook> {
+  current.versions_in(change.edition.id).map(version => Outlook {
+    version: preview.with_promise(version, change.edition.id, change.until),
+    taken_up: offering.new_pledges(version, change.edition.id, change.until, current.this_month),
+  })
+}
+
 pub view PreviewChart(change: Preview, current: Plan, me: Me) {
   live ahead = current.years_ahead()
   live period = Span { first: @ahead.first, last: max(@ahead.last, change.until) }.whole_years()
   live effects = Map.of(change.effects, effect => (effect.version_id, effect))
-  live versions = current.versions_in(change.edition.id)
-    .map(version => preview.afterward(version, change.edition.id, change.until, current.this_month))
-  live affected = @versions.filter(version => @effects.has(version.id))
-  live others = @versions.filter(version => not @effects.has(version.id))
+  live lanes = outlooks(change, current)
+  live affected = @lanes.filter(lane => @effects.has(lane.version.id))
+  live others = @lanes.filter(lane => not @effects.has(lane.version.id))
 
   <Legend cases={legend_for(change)} me={me} class="filters"/>
   <Chart label="Preview" period={@period} this_month={current.this_month}>
@@ -28,10 +38,10 @@ pub view PreviewChart(change: Preview, current: Plan, me: Me) {
     if not @affected.is_empty() {
       <LaneHeading title="Gaps that this {verb_for(change)}" figure="Months"/>
     }
-    for version in @affected row_height 32 {
+    for lane in @affected key lane.version.id row_height 32 {
       <AffectedLane
-        version={version}
-        effect={@effects.get(version.id) else never}
+        lane={lane}
+        effect={@effects.get(lane.version.id) else never}
         period={@period}
         my_id={me.id}
       />
@@ -39,8 +49,14 @@ pub view PreviewChart(change: Preview, current: Plan, me: Me) {
     if not @others.is_empty() {
       <LaneHeading title="Versions whose gaps stay the same" figure=""/>
     }
-    for version in @others row_height 32 {
-      <VersionLane version={version} period={@period} my_id={me.id} figure={0}/>
+    for lane in @others key lane.version.id row_height 32 {
+      <VersionLane
+        version={lane.version}
+        period={@period}
+        my_id={me.id}
+        figure={0}
+        taken_up={lane.taken_up}
+      />
     }
   </Chart>
 }
@@ -77,10 +93,17 @@ view ProposedBar(change: Preview, period: Span) {
   }
 }
 
-view AffectedLane(version: Version, effect: Effect, period: Span, my_id: Str) {
+view AffectedLane(lane: Outlook, effect: Effect, period: Span, my_id: Str) {
   live net = spans.total_length(effect.opened) - spans.total_length(effect.closed)
 
-  <VersionLane version={version} period={period} my_id={my_id} figure={@net} closed={effect.closed}>
+  <VersionLane
+    version={lane.version}
+    period={period}
+    my_id={my_id}
+    figure={@net}
+    taken_up={lane.taken_up}
+    closed={effect.closed}
+  >
     for gap in effect.opened key Int(gap.first) {
       <Bar
         span={gap}
