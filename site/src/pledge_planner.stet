@@ -9,7 +9,7 @@ import ../../src/account { Me }
 import ../../src/pledges
 import ./calendar { Calendar }
 import ./figures { month_count }
-import ./forms { Field }
+import ./forms { Field, MonthField }
 
 pub view PledgePlanner(version: Version, alone: Span, this_month: Month, me: Me) {
   var first = ""
@@ -56,22 +56,8 @@ pub view PledgePlanner(version: Version, alone: Span, this_month: Month, me: Me)
           }
         >
           <div class="field-pair">
-            <Field
-              label="From"
-              name="first"
-              placeholder="YYYY-MM"
-              required
-              autocomplete="off"
-              value={edit @first}
-            />
-            <Field
-              label="Through"
-              name="last"
-              placeholder="YYYY-MM"
-              required
-              autocomplete="off"
-              value={edit @last}
-            />
+            <MonthField label="From" name="first" value={edit @first}/>
+            <MonthField label="Through" name="last" value={edit @last}/>
           </div>
           <Field label="Your note" name="note" placeholder="Optional" autocomplete="off"/>
           <p class="muted" role="status">{forecast(version, me.id, @chosen, this_month)}</p>

@@ -9,7 +9,7 @@ import ../../src/account
 import ../../src/plans
 import ../../src/proposals
 import ./additions_table { AdditionsTable }
-import ./figures { describe_ending, Figure }
+import ./figures { all_clear, describe_ending, Figure }
 import ./forms { FormButtons, FormDialog, MonthField }
 import ./layout { Shell }
 import ./offers_table { offer_rows, OffersTable }
@@ -78,7 +78,7 @@ view Summary(proposal: Proposal, current: Plan) {
     <Figure
       label="Open"
       value={@tally.open.with_commas()}
-      detail={if @tally.open == 0 { "Nothing is left open" } else { "These would be gaps" }}
+      detail={if @tally.open == 0 { all_clear } else { "These would be gaps" }}
       is_bad={@tally.open > 0}
     />
   </dl>
