@@ -10,12 +10,11 @@ import ../../share/plan { Edition, Plan }
 import ../../src/account
 import ../../src/editions
 import ../../src/plans
-import ./editions_screen { describe_promise }
+import ../../src/proposals
+import ./edition_parts { describe_promise, PreviewLink, ProposalNotice }
 import ./figures { describe_ending, LoadFigures, version_count }
-import ./forms { Field, FormButtons, FormDialog }
+import ./forms { Field, FormButtons, FormDialog, MonthField }
 import ./layout { Shell }
-import ./preview_screen { PreviewLink }
-import ./proposal_screen { ProposalNotice, ProposeButton }
 import ./version_form { PasteDialog }
 import ./versions_table { VersionsTable }
 
@@ -53,6 +52,28 @@ view EditionScreen(id: Text) at "/editions/{id}" in Shell {
   </section>
   if @is_pasting {
     <PasteDialog edition={@edition} on.close={@is_pasting = false}/>
+  }
+}
+
+view ProposeButton(edition: Edition) {
+  var is_proposing = false
+
+  <button on.click={@is_proposing = true}>"Propose an extension"</button>
+  if @is_proposing {
+    <FormDialog title="Propose an extension of {edition.name}" on.close={@is_proposing = false}>
+      <form
+        on.submit={
+          await Server.proposals.make(edition.id, form)
+          router.push("/editions/{edition.id}/proposal")
+        }
+      >
+        <MonthField label="Proposed last month" name="until" autofocus/>
+        <p class="muted">
+          "It stays promised through {edition.promised_until.label()}, while maintainers offer the months that this would add."
+        </p>
+        <FormButtons submit="Propose it" on.cancel={@is_proposing = false}/>
+      </form>
+    </FormDialog>
   }
 }
 

@@ -1,15 +1,14 @@
 // The list of editions, where a release lead adds one.
 import icons { Icon }
 import ../../share/coverage
-import ../../share/months { Month }
 import ../../share/plan { Edition, Plan }
 import ../../src/account
 import ../../src/editions
 import ../../src/plans
+import ./edition_parts { describe_promise, PreviewLink }
 import ./figures { month_count, version_count }
 import ./forms { Field, FormButtons, FormDialog, MonthField }
 import ./layout { Shell }
-import ./preview_screen { PreviewLink }
 
 view EditionsScreen() at "/editions" in Shell {
   live me = await Server.account.me()
@@ -59,13 +58,6 @@ view EditionCard(edition: Edition, scope: Plan) {
       aria-label="Preview an extension of {edition.name}"
     />
   </article>
-}
-
-pub fn describe_promise(edition: Edition, this_month: Month) -> Text {
-  last = edition.promised_until
-  if last < this_month { return "Ended after {last.label()}" }
-  left = Int(last) - Int(this_month) + 1
-  "Through {last.label()} · {month_count(left)} left"
 }
 
 view NewEditionDialog(on.close) {

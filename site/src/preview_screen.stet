@@ -10,12 +10,12 @@ import ../../share/preview { Preview }
 import ../../src/account
 import ../../src/editions
 import ../../src/plans
-import ./call_ups { CallUps, TakeUps }
+import ./cover_lists { CallUps, TakeUps }
+import ./edition_parts { extended, ProposalNotice }
 import ./figures { describe_ending, Figure, month_count, offer_count, version_count }
 import ./forms { MonthField }
 import ./layout { Shell }
 import ./preview_chart { PreviewChart }
-import ./proposal_screen { ProposalNotice }
 
 // The month is kept in the address, so a lead can send maintainers a link to the same preview.
 view PreviewScreen(id: Text, edit until: Text = "") at "/editions/{id}/preview" in Shell {
@@ -57,19 +57,6 @@ view PreviewScreen(id: Text, edit until: Text = "") at "/editions/{id}/preview" 
       "Choose a month from {@current.this_month} on, to see the gaps that it would open."
     </p>
   }
-}
-
-// Opens the preview at one more year.
-pub view PreviewLink(edition: Edition, this_month: Month, ...a) {
-  until = "{extended(edition, this_month, 12)}"
-  <a href="/editions/{edition.id}/preview?until={until}" class="button" ...>
-    "Preview an extension"
-  </a>
-}
-
-// An edition that has ended is extended from the present month.
-fn extended(edition: Edition, this_month: Month, count: i32) -> Month {
-  Month(max(edition.promised_until, this_month)).plus(count) else months.latest
 }
 
 fn headroom(current: Plan, edition: Edition) -> Text {

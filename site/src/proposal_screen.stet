@@ -3,7 +3,7 @@ import calls
 import editing { Draft }
 import router
 import widgets/dialog
-import ../../share/plan { Edition, Plan, Proposal }
+import ../../share/plan { Plan, Proposal }
 import ../../share/proposing
 import ../../src/account
 import ../../src/plans
@@ -127,37 +127,4 @@ view MoveDialog(proposal: Proposal, on.close) {
       <FormButtons submit="Move it" on.cancel={on.close()}/>
     </form>
   </FormDialog>
-}
-
-pub view ProposeButton(edition: Edition) {
-  var is_proposing = false
-
-  <button on.click={@is_proposing = true}>"Propose an extension"</button>
-  if @is_proposing {
-    <FormDialog title="Propose an extension of {edition.name}" on.close={@is_proposing = false}>
-      <form
-        on.submit={
-          await Server.proposals.make(edition.id, form)
-          router.push("/editions/{edition.id}/proposal")
-        }
-      >
-        <MonthField label="Proposed last month" name="until" autofocus/>
-        <p class="muted">
-          "It stays promised through {edition.promised_until.label()}, while maintainers offer the months that this would add."
-        </p>
-        <FormButtons submit="Propose it" on.cancel={@is_proposing = false}/>
-      </form>
-    </FormDialog>
-  }
-}
-
-// This draws nothing unless the edition has a proposal.
-pub view ProposalNotice(edition: Edition, current: Plan) {
-  if current.proposal_for(edition.id) is some(proposal) {
-    <p class="alert proposal-notice">
-      <a href="/editions/{edition.id}/proposal">
-        "Proposal: {edition.name} through {proposal.until.label()}"
-      </a>
-    </p>
-  }
 }

@@ -8,9 +8,9 @@ import ../../src/account
 import ../../src/plans
 import ./care { Legend }
 import ./chart { Chart, EditionLane, LaneHeading, LoadLane, VersionLane }
+import ./edition_parts { ProposalNotice }
 import ./figures { all_clear, Figure, LoadFigures }
 import ./layout { Shell }
-import ./proposal_screen { ProposalNotice }
 
 table Showing | label: Str {
   everything  | "Any coverage"
