@@ -11,77 +11,59 @@ There are none.
 | A maintainer | The same | List, edit and remove package versions. Make and withdraw their own pledges and offers |
 | A release lead | The same, and people's email addresses | List, edit and remove package versions. Add, rename, extend, shorten and remove editions. Make, move and drop proposals. Invite people, give roles and disable accounts |
 
-- We carry a version alone from the month after upstream stops through the last month promised for any edition that has it. An edition has no first month, so that may be before it came out.
-- A version counts once a month, however many editions share it, and however many people pledge it.
-- A package version is listed only once.
-- A gap is a month that we carry alone and that no pledge covers.
-- Only a maintainer can make a pledge or an offer, and only in their own name. A lead can't, so someone who does both jobs needs an account for each. An offer is a pledge given in advance, and taking it up is the only way in which a lead's act starts a pledge.
-- Nobody else can change or withdraw my pledge, not even by removing an edition, or by removing or renaming its version.
-- Nobody, not even a lead, can rename a version that has a pledge or an offer. To mend a typo, the right name is listed and pledged afresh.
-- My pledge or offer is saved only for the version whose name I read.
-- My pledge never gets longer, and never moves to another version. Extending an edition doesn't touch it.
-- I can pledge only months that we carry alone, and that haven't passed.
-- I can't pledge a month of a version twice, though someone else may pledge it too.
-- Withdrawing my pledge keeps exactly its months that have passed.
-- A pledge has lapsed exactly when its maker isn't a working maintainer, from the month in which they stopped being one. It stays on record, and counts again if they come back.
-- A month that passed while I was away never shows as covered by me. My pledge covers a month that has passed only if I was a working maintainer at its end, and the present month and later ones only if I'm one now.
-- Two searches that differ only in spaces at their ends, or in the length of a run of spaces, give the same timeline.
-- Only a release lead can change an edition, and a preview changes nothing.
-- A preview has every gap that the change would open or close from the present month on, and no others.
-- Before extending, the lead is shown every spare month that the extension would call on, and no others. Those are the months of a pledge that hasn't lapsed, from the present one on, that we don't carry alone now and would afterward.
+### Gaps and pledges
+- We carry a version alone from the month after upstream stops through the last month promised for any edition that has it, even before that edition came out. A gap is such a month that no pledge covers.
+- A version is listed once, and counts once a month, however many editions share it or people pledge it.
+- Only a maintainer can make or withdraw a pledge or an offer, and only their own. A lead can't, so someone who does both jobs needs an account for each. Taking up an offer is the only way in which a lead's act starts a pledge.
+- I can pledge only months that we carry alone, that haven't passed, and that I haven't already pledged for that version. Someone else may have.
+- My pledge never gets longer or moves, and nothing that anyone else does changes it. Withdrawing it keeps exactly its months that have passed.
+- My pledge or offer is only ever for the version whose name I read. It's refused if that has been renamed since, and once it's saved, nobody can rename or remove the version.
+- My pledges and offers lapse exactly while I'm not a working maintainer. They stay on record, I can't withdraw them, and they count again if I come back. A month that has passed is covered by my pledge only if I was working at its end.
+
+### Previews, proposals and offers
+- A preview changes nothing. From the present month on, it has exactly the gaps that would open or close, the offered months that would be taken up, and the spare months that would be needed again, of pledges that haven't lapsed.
+- A promise is changed only if the preview that the lead saw is still true, and the gaps and new pledges are then exactly those that it showed.
 - An edition has one proposal at most. It's made or moved only to a month that's later than the promise and hasn't passed, and moving it changes no offer.
 - A proposal adds the months, from the present one on, that we don't carry alone now and would afterward. Each counts once, as already pledged, or else as offered, or else as open.
 - I can offer only months that the proposal adds, and that I haven't pledged, or offered for the same proposal. Someone else may have.
-- Only I can withdraw my offer, and its version can't be removed. It counts only while I'm a working maintainer.
-- Someone who is no longer a maintainer can't withdraw their offer. It counts again if they come back.
-- My offer holds me to nothing until its own edition is extended, and then only to months that I offered.
-- Until then, proposals and offers change no pledge, gap or figure of the plan.
-- Any extension ends its edition's proposal, and takes up the offers that count. It takes the months that haven't passed, that come after upstream stops and within the new promise, and that their maker hasn't pledged, if the version is still in that edition. Each unbroken stretch of an offer is a new pledge, with the offer's note. The rest binds nobody.
-- After an extension, the gaps and new pledges are exactly those that its preview showed.
+- Proposals and offers change no pledge, gap or figure until their own edition is extended, and I'm then held only to months that I offered.
+- Any extension ends its edition's proposal, and takes up the offers that haven't lapsed. It takes the months that haven't passed, that come after upstream stops and within the new promise, and that their maker hasn't pledged, if the version is still in that edition. Each unbroken stretch is a new pledge, with the offer's note. The rest binds nobody.
 - Dropping a proposal, or shortening or removing its edition, ends it and all its offers for good.
-- Removing an edition never removes a version that another edition has.
-- An edition and its leftovers go together or not at all, and exactly as many versions go as the question said. Its leftovers are the versions that are in it and no other, apart from those that the next rule keeps.
-- A version that only a removed edition had stays listed, in no edition, if it has a pledge, or an offer for another edition's proposal. An offer for the removed edition's own proposal ends with it, and keeps nothing listed.
+
+### Everything else
+- An edition and its leftovers go together or not at all, and exactly as many versions go as the question said. Its leftovers are the versions that are in it and no other, and have no pledge, and no offer for another edition's proposal. Every other version stays listed, even in no edition.
 - Nobody can take a name that someone else has, even someone who's only invited or is disabled. A refusal changes and mails nothing.
-- A new or changed name of a person, edition, package or version has something visible in it. It has no control character, no character that only sets the direction of text, and no blank Braille cell. The refusal says why. A name that's already saved stays, and never stops the server from starting.
-- Once someone is no longer a working lead, no invitation of theirs lets anyone in, unless it's from before senders were recorded.
+- A new or changed name of a person, edition, package or version has something visible in it. It has no control character, no character that only sets the direction of text, and no blank Braille cell, and the refusal says why. A name that's already saved with one stays, and doesn't stop the server from starting.
+- Once someone is no longer a working lead, no invitation of theirs lets anyone in, even if they come back, unless it's from before senders were saved. An invitation is that of the lead who sent it last.
+- Two searches that differ only in spaces at their ends, or in the length of a run of spaces, give the same timeline.
 - The history is never edited.
 
 ## Other rules that a user would notice
+### Months and charts
 - Months are those of UTC, from January 1990 to December 2099. The present month hasn't passed.
-- Totals and lists of gaps count from the present month on. The timeline begins with this year's January, and charts only versions with months left to carry, so its past months leave out those that have run out. A version's own page shows its past months too, unless it's in no edition.
-- The timeline's search counts a run of spaces in a name as one too. If no listed version matches it, the timeline says so in place of "Nothing is left open". One that another filter hides, or that has nothing to carry, still counts as a match.
-- A link to the timeline of an edition that has been removed shows all editions, and says why. One with "Pledged by you" shows the reader's own pledges, even if they aren't a maintainer.
-- An edition's own figures stop at its last month, even for a version that a later edition needs for longer.
-- An edition can't be given a last month that has passed, though one that has ended can be extended. The months since it ended are then promised too, and the preview doesn't count their gaps. They show as covered by a pledge that has them, if its maker was working, though they were spare at the time.
-- A promise isn't changed if the gaps that it would open or close, the spare months that it would call on, or the offered months that it would take up, differ from those that the lead was shown.
-- Names that differ only in capitals, spacing or invisible characters are the same name, for people, editions and package versions. A version's name is its package and its number together, so "Java", "8 LTS" is the same as "Java 8", "LTS". A blank Braille cell in a name that was saved earlier makes it another name.
-- If either a version's package or its number is changed, both have to be free of the characters that a new name can't have. Spaces and tabs at their ends are dropped first.
-- A pasted line with such a character is refused even if it would share a listed version, unless its package and number are exactly those that are listed.
-- A list of pledges gives each one's months as they were pledged. The calendar and the charts show which of them it covered.
-- In the timeline and a preview, a version number of up to 12 characters always shows, and its package is cut short instead. With a longer one, the label is cut at its end. Pointing at any lane's label gives its whole name.
-- In a chart, pledges and offers that overlap are drawn one below another, so that each one's end shows.
-- A pledge that's over can't be withdrawn.
-- If upstream carries on for longer, or an edition is shortened or removed, pledges stay as they were made. A pledge's remark says how many of its months are spare, and that they're still pledged and will count if they're needed again.
-- Only an extension warns that it calls on spare months. An earlier upstream date, or putting a version in an edition that runs for longer, makes them count again with no preview.
-- The question before extending says how many pledges it calls on and how many offers it takes up, if there are any. It doesn't count those that it ends without taking up.
-- An extension closes a gap if it takes up an offer of a month that another edition has since made one. The preview says so.
-- The question before dropping a proposal, or shortening or removing its edition, counts all its offers, even those that don't count. If that number changes before the lead answers, they're refused and have to look again, but not if one offer has only replaced another.
+- Totals and lists of gaps count from the present month on. The timeline begins with this year's January, and charts only versions with months left to carry. A version's own page shows its past months too, unless it's in no edition.
+- The timeline's search counts a run of spaces in a name as one. If no listed version matches, it says so in place of "Nothing is left open". One that another filter hides, or that has nothing to carry, still matches.
+- A link to the timeline of a removed edition shows all editions, and says why. One with "Pledged by you" shows the reader's own pledges, even if they aren't a maintainer.
+- In a chart, a version number of up to 12 characters always shows, and its package is cut short instead. Pointing at a label gives its whole name. Pledges and offers that overlap are drawn one below another.
+
+### Editions and pledges
+- An edition can't be given a last month that has passed, though one that has ended can be extended. The months since it ended are then promised too. The preview doesn't count their gaps, and a pledge that has them covers them, though they were spare at the time.
+- A list gives a pledge's months as they were pledged, and says how many are spare. Only an extension warns that spare months will count again, though an edit of the version can have the same effect.
+- A pledge that's over can't be withdrawn. An offer is withdrawn whole, and once it has been taken up, its maker is told only that the proposal has ended.
+- The question before extending counts the pledges whose spare months it needs and the offers that it takes up, and says if it closes gaps that another edition has opened.
+- The question before dropping a proposal, or shortening or removing its edition, counts all its offers, even lapsed ones. The lead is refused if that number changes before they answer.
+- The question before removing an edition says how many versions go, and how many stay only for their pledges or offers. The lead is refused if other versions would go by the time they answer, but not if one has only been edited.
 - A proposal whose month has passed adds nothing, and stays until it's moved or ended.
-- One stretch can be offered for several versions, which makes an offer for each. If any is refused, none is made, and the refusal names the version. A version stays ticked across the table's pages, but not if a search hides it, as it may once the version is renamed.
-- If a ticked version has been renamed since it was ticked, the whole form is refused, with both names, until it's ticked afresh. A pledge is refused if its version's name isn't the one on its maker's page. New capitals or spacing, or a change to another field, refuse neither.
-- An offer is withdrawn whole, even if some of its months have passed. A withdrawal that comes after the extension is told only that the proposal has ended, and the pledge stands.
-- The history records proposals, offers, and each offer that's taken up. Nothing about them is mailed.
-- A version that has any pledge on record can't be removed, but it can be taken out of every edition.
-- The question before removing an edition says how many versions will go, or that none will, and how many stay only for their pledges or offers. If those that would go aren't the same ones when the lead answers, they're refused and have to look again. One that has only been edited or renamed is still the same one.
-- A version that goes with its edition can be listed afresh. The history has one entry for the removal, which says how many went.
-- A version that's in no edition stays until it's removed by hand. Shortening an edition, its running out, and taking a version out of its last edition remove nothing.
-- A pasted list is added whole or not at all. It never changes the upstream date of a version that's already listed.
-- A pasted line that has tabs or commas needs exactly three columns that aren't empty, which may be in quotes. In any other line, the last word is the month, the one before it is the version, and the rest are the package. A line that begins with `#` is skipped.
-- If two people change a version's editions at once, the later one keeps either their own ticks or the other's, and not both.
-- Anyone can change their own name, and their pledges and changes are then shown under the new one. A name inside one of the history's sentences stays as it was written.
-- A name is free as soon as its owner takes another, or their invitation is withdrawn.
-- Two people who already had one name may both keep it, and change its capitals or spacing. Once one of them takes another, they can't go back while the other has it.
-- When a lead is disabled or given another role, each invitation of theirs that hasn't been accepted is withdrawn, as if by hand. Coming back restores none. The history says how many, if there were any, and has nothing else about invitations.
-- An invitation is that of the lead who sent it last. Changing the invited person's role, or their asking for the link again, doesn't make it anyone else's.
-- A lead who's added by ADMIN_EMAIL is called "Release lead", or if that's taken, the first of "Release lead 2", "Release lead 3" and so on that's free.
+- One stretch can be offered for several versions, which makes an offer for each, or for none if one is refused. A version stays ticked across the table's pages, but not if a search hides it. One that's renamed has to be ticked afresh, and the refusal gives both names.
+
+### Versions and names
+- A version can always be taken out of every edition. It then stays listed until it's removed by hand.
+- A pasted list is added whole or not at all, and never changes a listed version's upstream date. A line that has tabs or commas needs exactly three columns that aren't empty, which may be in quotes. In any other, the last two words are the version and the month. A line that begins with `#` is skipped.
+- Names that differ only in capitals, spacing or invisible characters are the same name, so such a change isn't a renaming. A blank Braille cell that was saved earlier does make another name. A version's name is its package and its number together, so "Java", "8 LTS" is "Java 8", "LTS".
+- A version's package and number lose the spaces at their ends. Unless both are exactly as they're listed, both are checked for hidden characters, even in a pasted line that would share a listed version.
+
+### People and the history
+- Anyone can change their own name, and their pledges and changes are then shown under it, though not inside the history's sentences. A name is free as soon as its owner takes another, or their invitation is withdrawn.
+- Two people who already had one name may both keep it. One who takes another can't go back while the other has it.
+- A lead who's added by ADMIN_EMAIL is called "Release lead", or the first of "Release lead 2", "Release lead 3" and so on that's free.
+- The history records each change to the plan, including each offer that's taken up. It says how many versions went with an edition, and how many invitations were withdrawn with a former lead, and has nothing else about invitations.
