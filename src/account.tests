@@ -1,7 +1,5 @@
-import test_tabs { BrowserTab, open_tab }
-import server/scenarios {
-  Checkpoint, TestClient, anonymous, as_user, becomes_true, checkpoint, last_as_reply,
-}
+import test_tabs { open_tab }
+import server/scenarios { anonymous, checkpoint, wait }
 import ./main { play }
 import ./scenes { joined, sign_in_by_form, signed_in }
 
@@ -30,7 +28,7 @@ test "a stranger who asks to join is refused, and gets no mail and no account" w
       expect reply.status() == 403 and reply.text_at("message") == "You need an invitation to join."
     }
 
-    scenarios.wait(1m)
+    wait(1m)
     expect since.outgoing_calls("MAIL").is_empty()
     expect anonymous().send(Server.account.sign_in("bo@example.com", "a-password")) fails _
   })

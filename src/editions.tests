@@ -1,6 +1,5 @@
-import calls { ExportCall }
 import tasks
-import test_tabs { BrowserTab, css }
+import test_tabs { css }
 import server/scenarios { anonymous, becomes_true, kill, start, wait }
 import ../share/coverage
 import ../share/months { month }

@@ -1,4 +1,4 @@
-import calls { Edit, ExportCall, Seen }
+import calls { Seen }
 import tasks
 import test_tabs { BrowserTab, css }
 import server/scenarios { TestClient, anonymous, kill, start, wait }

@@ -1,5 +1,5 @@
 // Scenes run the real main on a simulated network, disk and clock.
-import calls { Edit, Seen }
+import calls { Seen }
 import test_tabs { css }
 import server/members
 import server/password_reset
@@ -7,7 +7,7 @@ import server/scenarios { checkpoint, run_command, start }
 import server/store
 import ../share/months { month }
 import ../share/names { UserName }
-import ../share/plan { Picked, VersionDetails }
+import ../share/plan { VersionDetails }
 import ./editions
 import ./pasted_lists
 import ./people

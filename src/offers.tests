@@ -1,9 +1,8 @@
-import calls { Edit, ExportCall, Seen }
+import calls { Edit, Seen }
 import tasks
 import test_tabs { BrowserTab, css }
 import server/scenarios { TestClient, anonymous, checkpoint, wait }
 import ../share/months { month }
-import ../share/plan { VersionDetails }
 import ../share/preview { Preview }
 import ./main { play }
 import ./pasted_lists

@@ -1,9 +1,7 @@
-import calls { Edit, ExportCall, Seen }
+import calls { Seen }
 import tasks
 import test_tabs { BrowserTab, css }
-import server/scenarios {
-  TestClient, anonymous, becomes_true, checkpoint, kill, move_clock, start, wait,
-}
+import server/scenarios { anonymous, becomes_true, kill, start, wait }
 import ../share/coverage
 import ../share/months { month }
 import ../share/plan { VersionDetails }

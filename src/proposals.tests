@@ -1,7 +1,6 @@
-import calls { ExportCall }
 import tasks
 import test_tabs { BrowserTab, css }
-import server/scenarios { TestClient, kill, wait, start }
+import server/scenarios { kill, wait, start }
 import ../share/months { month }
 import ./editions
 import ./main { play }

@@ -1,6 +1,6 @@
 import tasks
 import test_tabs { css }
-import server/scenarios { TestClient, wait }
+import server/scenarios { wait }
 import ../share/months { month }
 import ./main { play }
 import ./scenes { details_of, invited, joined, list_version, rows_of, set_up }
