@@ -49,7 +49,7 @@ There are none.
 ### Editions and pledges
 - An edition can't be given a last month that has passed, though one that has ended can be extended. The months since it ended are then promised too. The preview doesn't count their gaps, and a pledge that has them covers them, though they were spare at the time.
 - A list gives a pledge's months as they were pledged, and says how many are spare. Only an extension warns that spare months will count again, though an edit of the version can have the same effect.
-- A pledge that's over can't be withdrawn. An offer is withdrawn whole, and once it has been taken up, its maker is told only that the proposal has ended.
+- A pledge that's over can't be withdrawn. An offer is withdrawn whole. A withdrawal that comes after the extension is told only that the proposal has ended, and the pledge stands.
 - The question before extending counts the pledges whose spare months it needs and the offers that it takes up, and says if it closes gaps that another edition has opened.
 - The question before dropping a proposal, or shortening or removing its edition, counts all its offers, even lapsed ones. The lead is refused if that number changes before they answer.
 - The question before removing an edition says how many versions go, and how many stay only for their pledges or offers. The lead is refused if other versions would go by the time they answer, but not if one has only been edited.

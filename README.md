@@ -33,7 +33,7 @@ NOTES.md has the exact rules, and who may do what.
 - The page fetches the whole plan and works out its own charts, which suits up to a few thousand package versions. A promise can't be changed if the versions that it affects, the spare pledges that it needs again and the offers that it takes up come to more than about 100,000, since that's too much for one request. Taking up 20,000 offers takes the server about a second.
 - Removing an edition takes the server under a second for 100,000 leftovers, and about two for 300,000. With 400,000 it's refused for memory, and nothing is saved.
 - A pasted list that gives one new version two different months is refused as "already listed", though it isn't.
-- Semicolons don't separate pasted columns. They become part of the names, so use spaces, commas or tabs.
+- Semicolons don't separate pasted columns. A line that uses them is refused, or else they become part of its names, so use spaces, commas or tabs.
 - Moving a word between a version's package and its number leaves a history entry that doesn't say what changed.
 - In a window that's about 800 pixels wide, a lead's header runs off the side.
 - A store from an early release may have two versions whose titles read the same. The server won't start on it until one is renamed or removed in the release that saved it.
@@ -41,7 +41,7 @@ NOTES.md has the exact rules, and who may do what.
 ## What's proved
 `stet prove` shows that these hold for every input.
 
-**No change that the server can make breaks these rules** (src/rules/).
+**No change that the server can make breaks these rules** (src/state.stet and src/rules/).
 - Only a release lead can change an edition or a proposal. Only a maintainer or a lead can change a package version.
 - Only a maintainer can make, change or withdraw a pledge, and only their own. The one exception is that an extension can make a pledge of months that were offered for it, if the offer hasn't lapsed.
 - A new pledge is for months that are left to carry, and that its maker hasn't already pledged for that version. It never gets longer or moves to another version, and withdrawing it keeps exactly its months that have passed.
